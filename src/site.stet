@@ -1,0 +1,23 @@
+// A storage site, and how much work it may be given in a day.
+
+// The name of a site or a file. It has to be usable in a path as it is.
+pub type Name = Text
+  where is_name(it),
+    "must be 1 to 100 letters, digits, dots, dashes or underscores, starting with a letter or digit"
+
+fn is_name(text: Str) -> Bool {
+  1 <= text.size <= 100
+    and text[0] is not '.' | '-' | '_'
+    and text.bytes.all(byte => byte.is_letter() or byte.is_digit() or byte is '.' | '-' | '_')
+}
+
+// Up to a petabyte, which a JavaScript client can still read exactly.
+pub type ByteCount = Int where 0 <= it <= 1_000_000_000_000_000
+pub type FileCount = Int where 0 <= it <= 1_000_000_000
+
+pub data Limits { daily_bytes: ByteCount, daily_files: FileCount }
+
+pub data Site { limits: Limits }
+
+expect is_name("den-haag") and is_name("WP5.1_disk-1")
+expect not is_name(each("", "..", "a/b", "a b", "café", "a".repeat(101)))
