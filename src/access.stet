@@ -1,15 +1,38 @@
-// Who is calling. Curators are the server's staff, and their tokens come from a setting.
+// Who is calling. Curators are the server's staff, and their tokens come from a setting. Each site
+// has one agent, whose key a curator issues.
+import codec
+import error
 import server/auth
 import server/config
 import server/http
 import server/saved_state { Tx }
+import ./state { database }
 
 pub const curator_role = 2
+const agent_role = 1
+const agent_prefix = "site:"
 
 pub type Curator = http.Staff<Text>
 
 pub fn sign_in(curators: config.Tokens, request: http.SignInRequest) -> auth.SignIn<Text> {
-  auth.by_proof(auth.verify_token(request.bearer(), curators), curator_role)
+  if auth.verify_token(request.bearer(), curators) is some(proof) {
+    return auth.by_proof(proof, curator_role)
+  }
+
+  auth.by_hash(request.bearer(), hash => {
+    site = database.state().site_with_key(codec.hex(hash)) else return :unknown
+    :found(agent_prefix + site, agent_role)
+  })
 }
 
 pub fn is_curator(tx: Tx) -> Bool { tx.role == curator_role }
+
+fn site_of(id: Str, role: Int) -> Str? {
+  if role == agent_role { id.strip_prefix(agent_prefix) } else { none }
+}
+
+// Returns the caller's own site, and refuses anyone who isn't an agent.
+pub fn agent_site(caller: http.SignedIn<Text>) -> Text {
+  site_of(caller.id, caller.role)
+    else fail error.forbidden("only a site's agent may do this", code: "not_an_agent")
+}

@@ -17,7 +17,8 @@ pub type FileCount = Int where 0 <= it <= 1_000_000_000
 
 pub data Limits { daily_bytes: ByteCount, daily_files: FileCount }
 
-pub data Site { limits: Limits }
+// `key_hash` is the SHA-256 of its agent's key, in hex.
+pub data Site { limits: Limits, key_hash: Text }
 
 expect is_name("den-haag") and is_name("WP5.1_disk-1")
 expect not is_name(each("", "..", "a/b", "a b", "café", "a".repeat(101)))

@@ -1,24 +1,75 @@
-// The routes by which curators manage the storage sites.
+// The routes by which curators manage the storage sites, and an agent looks up its own.
+import codec
 import error
 import json { Json }
-import server/http { Created, Reply, Request, Response }
+import server/auth
+import server/http { Created, Reply, Request, Response, SignedIn }
 import server/verbs { Verbs }
 import ./access { Curator }
+import ./paging { Page, Wanted }
 import ./site { ByteCount, FileCount, Limits, Name, Site }
 import ./state { database }
 
-pub fn add_routes(edit router: http.Router<Text>) { router.write("POST /sites", add_site) }
+pub fn add_routes(edit router: http.Router<Text>) {
+  router.write("POST /sites", add_site)
+  router.read("GET /sites", list_sites)
+  router.write("PUT /sites/:site/limits", set_limits)
+  router.write("POST /sites/:site/key", replace_key)
+  router.read("GET /site", show_own_site)
+}
+
+data SiteView is Json { name: Text, daily_bytes: Int, daily_files: Int }
+
+fn view(name: Str, site: Site) -> SiteView {
+  SiteView { name, daily_bytes: site.limits.daily_bytes, daily_files: site.limits.daily_files }
+}
 
 data NewSite is Json { name: Name, daily_bytes: ByteCount, daily_files: FileCount }
 
 fn add_site(curator: Curator, request: Request, new: NewSite) -> Response {
+  key = auth.new_token()
   database.write(request, curator, (state, _) => {
     if state.sites.has(new.name) {
       fail error.conflict("a site has that name", code: "name_taken")
     }
 
     limits = Limits { daily_bytes: new.daily_bytes, daily_files: new.daily_files }
-    state.sites.insert(new.name, Site { limits })
-    Created(new).respond()
+    site = Site { limits, key_hash: codec.hex(key.hash) }
+    state.sites.insert(new.name, site)
+    Created(view(new.name, site)).respond().with_token("key", key)
   })
+}
+
+fn list_sites(_: Curator, request: Request, wanted: Wanted) -> Page<SiteView> {
+  database.read(request, state => {
+    page = state.sites.all().page(wanted.from, wanted.limit, (name, site) => view(name, site))
+    Page { items: page.items, next: page.next }
+  })
+}
+
+data NewLimits is Json { daily_bytes: ByteCount, daily_files: FileCount }
+
+fn set_limits(curator: Curator, request: Request, site: Str, new: NewLimits) -> Response {
+  database.write(request, curator, (state, _) => {
+    var row = error.found(state.sites.get(site))
+    row.limits = Limits { daily_bytes: new.daily_bytes, daily_files: new.daily_files }
+    state.sites.put(site, row)
+    http.json_of(200, view(site, row))
+  })
+}
+
+fn replace_key(curator: Curator, request: Request, site: Str) -> Response {
+  key = auth.new_token()
+  database.write(request, curator, (state, tx) => {
+    tx.allow_when_full()  // A key that has leaked has to be replaced even then.
+    var row = error.found(state.sites.get(site))
+    row.key_hash = codec.hex(key.hash)
+    state.sites.put(site, row)
+    http.json_of(200, view(site, row)).with_token("key", key)
+  })
+}
+
+fn show_own_site(caller: SignedIn<Text>, request: Request) -> SiteView {
+  name = access.agent_site(caller)
+  database.read(request, state => view(name, error.found(state.sites.get(name))))
 }

@@ -1,15 +1,32 @@
 // The stored data, and the rules that every change to it has to pass.
+import error
 import server/saved_state { Tx }
 import server/store
 import ./access
 import ./site { Site }
 
-pub type State { pub sites: store.Table<Text, Site> = store.Table() }
+pub data SiteIndexes { key_hash: store.Index<Text> }
+
+pub SiteIndexes is store.Indexes<Text, Site> {
+  fn add_keys(edit self, _name: Text, site: Site) { @key_hash.add_unique(site.key_hash) }
+}
+
+pub type State { pub sites: store.Table<Text, Site, store.InMemory, SiteIndexes> = store.Table() }
 pub State is store.Tables
 
 pub const database = saved_state.Database<State>.new()
 
+pub fn State.site_with_key(self, key_hash: Str) -> Text? {
+  (name, _) = try @sites.find(it => it.key_hash, key_hash)
+  name
+}
+
 pub State is saved_state.Stored {
+  fn check_caller(self, user: saved_state.AppUser, _now: Moment) {
+    key_hash = user.key_hash else return
+    if @site_with_key(key_hash) is none { fail error.new(401, code: "key_revoked") }
+  }
+
   fn rules(before: State, after: State, edit tx: Tx) {
     State { sites } = after  // A new table won't compile until it's listed here.
 
