@@ -8,11 +8,13 @@ import server/config
 import server/http
 import server/saved_state
 import ./access
+import ./file_routes
 import ./site_routes
 import ./state { database }
 
 fn add_routes(edit router: http.Router<Text>) {
   site_routes.add_routes(edit router)
+  file_routes.add_routes(edit router)
   router.health("/healthz", () => true)
 }
 

@@ -27,3 +27,32 @@ pub fn post_site(name: Str, daily_bytes: Int = 1_000_000, daily_files: Int = 100
     json.object().put("name", name).put("daily_bytes", daily_bytes).put("daily_files", daily_files)
   curator().post("/sites", body.finish())
 }
+
+// A checksum that's all one digit. Every test deposits its files with `sum("d")`.
+pub fn sum(digit: Str) -> Text { digit.repeat(64) }
+
+pub fn post_file(name: Str, size: Int = 100) -> Reply {
+  body = json.object().put("name", name).put("title", "Disk {name}").put("size", size)
+  curator().post("/files", body.put("checksum", sum("d")).finish())
+}
+
+pub fn post_copy(file: Str, site: Str, source: Int? = none, location: Str? = none) -> Reply {
+  source_json = if source is some(number) { "{number}" } else { "null" }
+  path = json.quote(location else "vault/{file}")
+  curator().post(
+    "/files/{file}/copies",
+    "\{\"site\":\"{site}\",\"location\":{path},\"source\":{source_json}}",
+  )
+}
+
+// Deposits a file, with an independent copy at each of the sites.
+pub fn new_file(name: Str, sites: [Str], size: Int = 100) {
+  expect post_file(name, size).status() == 201
+  for site in sites { expect post_copy(name, site).status() == 201 }
+}
+
+pub fn show(file: Str) -> Reply { curator().get("/files/{file}") }
+
+pub fn is_refused(reply: Reply, code: Str) -> Bool {
+  reply.status() == 409 and reply.contains(code)
+}

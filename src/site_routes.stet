@@ -52,6 +52,11 @@ data NewLimits is Json { daily_bytes: ByteCount, daily_files: FileCount }
 fn set_limits(curator: Curator, request: Request, site: Str, new: NewLimits) -> Response {
   database.write(request, curator, (state, _) => {
     var row = error.found(state.sites.get(site))
+    too_large = state.files.all_by(it => it.sizes).under(site).after((site, new.daily_bytes))
+    if too_large.count() > 0 {
+      fail error.conflict("the site holds a file that's larger than that", code: "file_too_large")
+    }
+
     row.limits = Limits { daily_bytes: new.daily_bytes, daily_files: new.daily_files }
     state.sites.put(site, row)
     http.json_of(200, view(site, row))

@@ -3,6 +3,7 @@ import error
 import server/saved_state { Tx }
 import server/store
 import ./access
+import ./file { File }
 import ./site { Site }
 
 pub data SiteIndexes { key_hash: store.Index<Text> }
@@ -11,7 +12,23 @@ pub SiteIndexes is store.Indexes<Text, Site> {
   fn add_keys(edit self, _name: Text, site: Site) { @key_hash.add_unique(site.key_hash) }
 }
 
-pub type State { pub sites: store.Table<Text, Site, store.InMemory, SiteIndexes> = store.Table() }
+// Each of these keys begins with a site's name.
+pub data FileIndexes { locations: store.Index<(Text, Text)>, sizes: store.Index<(Text, Int)> }
+
+pub FileIndexes is store.Indexes<Text, File> {
+  fn add_keys(edit self, _name: Text, file: File) {
+    for replica in file.replicas {
+      @locations.add_unique((replica.site, replica.location))
+      @sizes.add((replica.site, file.size))
+    }
+  }
+}
+
+pub type State {
+  pub sites: store.Table<Text, Site, store.InMemory, SiteIndexes> = store.Table(),
+  pub files: store.Table<Text, File, store.InMemory, FileIndexes> = store.Table(),
+}
+
 pub State is store.Tables
 
 pub const database = saved_state.Database<State>.new()
@@ -28,9 +45,27 @@ pub State is saved_state.Stored {
   }
 
   fn rules(before: State, after: State, edit tx: Tx) {
-    State { sites } = after  // A new table won't compile until it's listed here.
+    State { sites, files } = after  // A new table won't compile until it's listed here.
 
     only_curators = sites.all_changes(before.sites, (_, _, _) => access.is_curator(tx))
     tx.guard_rule("only a curator changes a site", only_curators)
+
+    deposits_are_fixed = files.all_changes(before.files, (_, was, now) => match (was, now) {
+      (none, _) => access.is_curator(tx)
+      (some(_), none) => false
+      (some(earlier), some(later)) => keeps_records(earlier, later)
+    })
+
+    tx.guard_rule("a curator makes a deposit record, and nobody rewrites it", deposits_are_fixed)
   }
+}
+
+fn keeps_records(earlier: File, later: File) -> Bool {
+  later.deposited == earlier.deposited
+    and later.size == earlier.size
+    and later.replicas.size >= earlier.replicas.size
+    and every number in 0..earlier.replicas.size {
+      (was, now) = (earlier.replicas[number], later.replicas[number])
+      now.site == was.site and now.location == was.location and now.source == was.source
+    }
 }

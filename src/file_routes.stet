@@ -1,0 +1,74 @@
+// The routes by which curators record files and their copies, and look them up.
+import error
+import json { Json }
+import server/http { Created, Reply, Request, Response }
+import server/verbs { Verbs }
+import ./access { Curator }
+import ./checksum { Checksum, SentChecksum }
+import ./file { File, Replica }
+import ./site { ByteCount, Name }
+import ./state { database }
+import ./views { FileView, file_view }
+
+pub fn add_routes(edit router: http.Router<Text>) {
+  router.write("POST /files", deposit)
+  router.read("GET /files/:name", show_file)
+  router.write("POST /files/:name/copies", register_copy)
+}
+
+type Title = Text where 1 <= it.size <= 1000
+data NewFile is Json { name: Name, title: Title, size: ByteCount, checksum: SentChecksum }
+
+fn deposit(curator: Curator, request: Request, new: NewFile) -> Response {
+  database.write(request, curator, (state, _) => {
+    if state.files.has(new.name) {
+      fail error.conflict("a file has that name", code: "name_taken")
+    }
+
+    file = File { title: new.title, size: new.size, deposited: Checksum(new.checksum) }
+    state.files.insert(new.name, file)
+    Created(file_view(new.name, file)).respond()
+  })
+}
+
+fn show_file(_: Curator, request: Request, name: Str) -> FileView {
+  database.read(request, state => file_view(name, error.found(state.files.get(name))))
+}
+
+const max_copies = 30
+
+type Location = Text where 1 <= it.size <= 1000
+
+// `source` has to be sent even if it's null, since a copy without one is an independent witness.
+data NewCopy is Json { site: Name, location: Location, source: Size?? }
+
+fn register_copy(curator: Curator, request: Request, name: Str, new: NewCopy) -> Response {
+  source = error.check_field("source", new.source, "must be a copy's number, or null")
+  database.write(request, curator, (state, tx) => {
+    var file = error.found(state.files.get(name))
+    site = error.check_field("site", state.sites.get(new.site), "must be the name of a site")
+    if source is some(number) and number >= file.replicas.size {
+      fail error.conflict("the file has no copy with that number", code: "no_such_source")
+    }
+
+    if file.size > site.limits.daily_bytes {
+      fail error.conflict("the site couldn't read this file in a day", code: "file_too_large")
+    }
+
+    if file.replicas.any(replica => replica.site == new.site) {
+      fail error.conflict("the site already has a copy of this file", code: "site_has_copy")
+    }
+
+    if file.replicas.size >= max_copies {
+      fail error.conflict("the file has too many copies", code: "too_many_copies")
+    }
+
+    file.replicas.push(Replica { site: new.site, location: new.location, source, added: tx.now })
+    if state.files.has_conflict(name, file) {
+      fail error.conflict("another copy has that location", code: "location_taken")
+    }
+
+    state.files.put(name, file)
+    Created(file_view(name, file)).respond()
+  })
+}
