@@ -2,9 +2,19 @@
 import ./checksum { Checksum }
 import ./site { ByteCount }
 
-// `source` is the number of the copy that this one was made from, or none if it was made from the
-// deposited medium itself.
-pub data Replica { site: Text, location: Text, source: Size?, added: Moment }
+pub type Finding = checksum(Checksum) | missing | unreadable
+
+// `at` is when the reading was ordered, which is the earliest that it can have been made.
+pub data Reading { finding: Finding, at: Moment }
+
+pub data Replica {
+  site: Text,
+  location: Text,
+  source: Size?,  // the copy that it was made from, or none for the deposited medium itself
+  added: Moment,
+  latest: Reading? = none,
+  previous: Finding? = none,
+}
 
 // A copy's number is its position in `replicas`. None is ever removed, so that its descendants
 // keep their history.
@@ -12,3 +22,31 @@ pub data File { title: Text, size: ByteCount, deposited: Checksum, replicas: Lis
   where every number in 0..replicas.size {
     if replicas[number].source is some(source) { source < number }
   }
+
+// The checksum that the copies ought to have.
+pub fn File.accepted(self) -> Checksum { @deposited }
+
+// A copy is suspect after one reading that disagrees with the record, and damaged after two in a
+// row.
+pub type Condition = unread | good | suspect | damaged
+
+pub fn File.condition(self, replica: Replica) -> Condition {
+  latest = replica.latest else return :unread
+  if @agrees_with(latest.finding) { return :good }
+  if replica.previous is some(previous) and not @agrees_with(previous) {
+    :damaged
+  } else {
+    :suspect
+  }
+}
+
+fn File.agrees_with(self, finding: Finding) -> Bool {
+  finding is :checksum(found) and found == @accepted()
+}
+
+pub fn File.has_damage(self) -> Bool { @replicas.any(replica => @condition(replica) is :damaged) }
+
+pub fn Replica.record(edit self, reading: Reading) {
+  @previous = @latest?.finding
+  @latest = reading
+}

@@ -15,6 +15,7 @@ test "a file is deposited once, and remembers which copy came from which" {
     file = show("wp51")
     expect file.text_at("deposited") == sum("d")
     expect file.json_at("copies.0.source") == "null" and file.int_at("copies.1.source") == 0
+    expect file.text_at("copies.0.condition") == "unread"
     expect show("other").status() == 404
     expect delft.get("/files/wp51").status() == 403
   })

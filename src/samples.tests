@@ -1,0 +1,37 @@
+// Builds files for the tests that need no server.
+import ./checksum { Checksum }
+import ./file { File, Finding, Reading, Replica }
+
+pub const start = Moment.from_seconds(1_800_000_000)
+
+pub fn checksum_of(letter: u8) -> Checksum { Checksum { hex: "{Char(letter)}".repeat(64) } }
+
+// A letter stands for a checksum, where `d` is the deposit's. `-` is a missing copy.
+pub fn finding_of(letter: u8) -> Finding {
+  if letter == '-' { :missing } else { :checksum(checksum_of(letter)) }
+}
+
+// Each word is a copy at a site of its own: its readings in order, or `?` for none, and then `<`
+// and the number of its source, if it has one. So "d aa<0" is a good copy and its damaged child.
+pub fn file_of(copies: Str) -> File {
+  var file = File { title: "Disk", size: 100, deposited: checksum_of('d') }
+  for word in copies.words() {
+    (readings, source) = word.cut('<')
+    var replica = Replica {
+      site: "site{file.replicas.size}",
+      location: "vault/{file.replicas.size}",
+      source: source.map(number => Size(number.to_int() else panic("a source is a number"))),
+      added: start,
+    }
+
+    for letter in readings.bytes {
+      if letter != '?' {
+        replica.record(Reading { finding: finding_of(letter), at: start })
+      }
+    }
+
+    file.replicas.push(replica)
+  }
+
+  file
+}
