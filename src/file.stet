@@ -7,6 +7,9 @@ pub type Finding = checksum(Checksum) | missing | unreadable
 // `at` is when the reading was ordered, which is the earliest that it can have been made.
 pub data Reading { finding: Finding, at: Moment }
 
+pub type Task = reread
+pub data Order { id: Text, task: Task, issued: Moment }
+
 pub data Replica {
   site: Text,
   location: Text,
@@ -14,6 +17,7 @@ pub data Replica {
   added: Moment,
   latest: Reading? = none,
   previous: Finding? = none,
+  order: Order? = none,  // the work that its site has been given, and hasn't reported yet
 }
 
 // A copy's number is its position in `replicas`. None is ever removed, so that its descendants

@@ -11,10 +11,12 @@ import ./access
 import ./file_routes
 import ./site_routes
 import ./state { database }
+import ./work_routes
 
 fn add_routes(edit router: http.Router<Text>) {
   site_routes.add_routes(edit router)
   file_routes.add_routes(edit router)
+  work_routes.add_routes(edit router)
   router.health("/healthz", () => true)
 }
 

@@ -56,3 +56,23 @@ pub fn show(file: Str) -> Reply { curator().get("/files/{file}") }
 pub fn is_refused(reply: Reply, code: Str) -> Bool {
   reply.status() == 409 and reply.contains(code)
 }
+
+// Takes the site's only new order, which has to be for this action.
+pub fn take_order(agent: TestClient, action: Str) -> Reply {
+  orders = agent.post("/orders", "")
+  expect orders.int_at("items.size") == 1 and orders.text_at("items.0.action") == action
+  orders
+}
+
+pub fn report_sum(agent: TestClient, id: Str, digit: Str) -> Reply {
+  body = json.object().put("result", "read").put("checksum", sum(digit))
+  agent.post("/orders/{id}/report", body.finish())
+}
+
+// Takes an order to read for each digit in turn, and reports that checksum.
+pub fn read_as(agent: TestClient, digits: Str) {
+  for digit in digits.chars {
+    id = take_order(agent, "read").text_at("items.0.id")
+    expect report_sum(agent, id, "{digit}").status() == 204
+  }
+}

@@ -20,5 +20,14 @@ pub data Limits { daily_bytes: ByteCount, daily_files: FileCount }
 // `key_hash` is the SHA-256 of its agent's key, in hex.
 pub data Site { limits: Limits, key_hash: Text }
 
+// The work that a site has been given on one day.
+pub data Usage { bytes: ByteCount = 0, files: FileCount = 0 }
+
+// Returns the usage with one more file, or none if that doesn't fit in the day.
+pub fn Usage.with_file(self, size: ByteCount, limits: Limits) -> Usage? {
+  if size > limits.daily_bytes - @bytes or @files >= limits.daily_files { return none }
+  Usage { bytes: @bytes + size, files: @files + 1 }
+}
+
 expect is_name("den-haag") and is_name("WP5.1_disk-1")
 expect not is_name(each("", "..", "a/b", "a b", "café", "a".repeat(101)))

@@ -7,8 +7,8 @@ import server/http { Created, Reply, Request, Response, SignedIn }
 import server/verbs { Verbs }
 import ./access { Curator }
 import ./paging { Page, Wanted }
-import ./site { ByteCount, FileCount, Limits, Name, Site }
-import ./state { database }
+import ./site { ByteCount, FileCount, Limits, Name, Site, Usage }
+import ./state { State, database }
 
 pub fn add_routes(edit router: http.Router<Text>) {
   router.write("POST /sites", add_site)
@@ -18,17 +18,20 @@ pub fn add_routes(edit router: http.Router<Text>) {
   router.read("GET /site", show_own_site)
 }
 
-data SiteView is Json { name: Text, daily_bytes: Int, daily_files: Int }
+data SiteView is Json { name: Text, daily_bytes: Int, daily_files: Int, today: UsageView }
+data UsageView { bytes: Int, files: Int }
 
-fn view(name: Str, site: Site) -> SiteView {
-  SiteView { name, daily_bytes: site.limits.daily_bytes, daily_files: site.limits.daily_files }
+fn view(state: State, name: Str, site: Site, now: Moment) -> SiteView {
+  Limits { daily_bytes, daily_files } = site.limits
+  Usage { bytes, files } = state.usage_on(name, now)
+  SiteView { name, daily_bytes, daily_files, today: UsageView { bytes, files } }
 }
 
 data NewSite is Json { name: Name, daily_bytes: ByteCount, daily_files: FileCount }
 
 fn add_site(curator: Curator, request: Request, new: NewSite) -> Response {
   key = auth.new_token()
-  database.write(request, curator, (state, _) => {
+  database.write(request, curator, (state, tx) => {
     if state.sites.has(new.name) {
       fail error.conflict("a site has that name", code: "name_taken")
     }
@@ -36,13 +39,15 @@ fn add_site(curator: Curator, request: Request, new: NewSite) -> Response {
     limits = Limits { daily_bytes: new.daily_bytes, daily_files: new.daily_files }
     site = Site { limits, key_hash: codec.hex(key.hash) }
     state.sites.insert(new.name, site)
-    Created(view(new.name, site)).respond().with_token("key", key)
+    Created(view(state, new.name, site, tx.now)).respond().with_token("key", key)
   })
 }
 
 fn list_sites(_: Curator, request: Request, wanted: Wanted) -> Page<SiteView> {
+  now = Clock.now()
   database.read(request, state => {
-    page = state.sites.all().page(wanted.from, wanted.limit, (name, site) => view(name, site))
+    page = state.sites.all()
+      .page(wanted.from, wanted.limit, (name, site) => view(state, name, site, now))
     Page { items: page.items, next: page.next }
   })
 }
@@ -50,7 +55,7 @@ fn list_sites(_: Curator, request: Request, wanted: Wanted) -> Page<SiteView> {
 data NewLimits is Json { daily_bytes: ByteCount, daily_files: FileCount }
 
 fn set_limits(curator: Curator, request: Request, site: Str, new: NewLimits) -> Response {
-  database.write(request, curator, (state, _) => {
+  database.write(request, curator, (state, tx) => {
     var row = error.found(state.sites.get(site))
     too_large = state.files.all_by(it => it.sizes).under(site).after((site, new.daily_bytes))
     if too_large.count() > 0 {
@@ -59,7 +64,7 @@ fn set_limits(curator: Curator, request: Request, site: Str, new: NewLimits) -> 
 
     row.limits = Limits { daily_bytes: new.daily_bytes, daily_files: new.daily_files }
     state.sites.put(site, row)
-    http.json_of(200, view(site, row))
+    http.json_of(200, view(state, site, row, tx.now))
   })
 }
 
@@ -70,11 +75,12 @@ fn replace_key(curator: Curator, request: Request, site: Str) -> Response {
     var row = error.found(state.sites.get(site))
     row.key_hash = codec.hex(key.hash)
     state.sites.put(site, row)
-    http.json_of(200, view(site, row)).with_token("key", key)
+    http.json_of(200, view(state, site, row, tx.now)).with_token("key", key)
   })
 }
 
 fn show_own_site(caller: SignedIn<Text>, request: Request) -> SiteView {
   name = access.agent_site(caller)
-  database.read(request, state => view(name, error.found(state.sites.get(name))))
+  now = Clock.now()
+  database.read(request, state => view(state, name, error.found(state.sites.get(name)), now))
 }

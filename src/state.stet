@@ -1,10 +1,12 @@
 // The stored data, and the rules that every change to it has to pass.
 import error
+import time
 import server/saved_state { Tx }
 import server/store
 import ./access
 import ./file { File }
-import ./site { Site }
+import ./schedule
+import ./site { Site, Usage }
 
 pub data SiteIndexes { key_hash: store.Index<Text> }
 
@@ -13,13 +15,25 @@ pub SiteIndexes is store.Indexes<Text, Site> {
 }
 
 // Each of these keys begins with a site's name.
-pub data FileIndexes { locations: store.Index<(Text, Text)>, sizes: store.Index<(Text, Int)> }
+pub data FileIndexes {
+  locations: store.Index<(Text, Text)>,
+  sizes: store.Index<(Text, Int)>,
+  readings: store.Index<(Text, Text, Moment)>,  // by reason, and when it's due
+  open_orders: store.Index<(Text, Text)>,
+}
 
 pub FileIndexes is store.Indexes<Text, File> {
   fn add_keys(edit self, _name: Text, file: File) {
     for replica in file.replicas {
       @locations.add_unique((replica.site, replica.location))
       @sizes.add((replica.site, file.size))
+      if replica.order is some(order) {
+        @open_orders.add_unique((replica.site, order.id))
+        continue
+      }
+
+      next = schedule.next_reading(file, replica)
+      @readings.add((replica.site, next.reason.name, next.due))
     }
   }
 }
@@ -27,6 +41,7 @@ pub FileIndexes is store.Indexes<Text, File> {
 pub type State {
   pub sites: store.Table<Text, Site, store.InMemory, SiteIndexes> = store.Table(),
   pub files: store.Table<Text, File, store.InMemory, FileIndexes> = store.Table(),
+  pub usage: store.Table<(Text, time.Date), Usage> = store.Table(),  // by site and UTC day
 }
 
 pub State is store.Tables
@@ -38,6 +53,10 @@ pub fn State.site_with_key(self, key_hash: Str) -> Text? {
   name
 }
 
+pub fn State.usage_on(self, site: Str, now: Moment) -> Usage {
+  @usage.get((site, time.date(now))) else Usage {}
+}
+
 pub State is saved_state.Stored {
   fn check_caller(self, user: saved_state.AppUser, _now: Moment) {
     key_hash = user.key_hash else return
@@ -45,7 +64,7 @@ pub State is saved_state.Stored {
   }
 
   fn rules(before: State, after: State, edit tx: Tx) {
-    State { sites, files } = after  // A new table won't compile until it's listed here.
+    State { sites, files, usage } = after  // A new table won't compile until it's listed here.
 
     only_curators = sites.all_changes(before.sites, (_, _, _) => access.is_curator(tx))
     tx.guard_rule("only a curator changes a site", only_curators)
@@ -57,6 +76,15 @@ pub State is saved_state.Stored {
     })
 
     tx.guard_rule("a curator makes a deposit record, and nobody rewrites it", deposits_are_fixed)
+
+    within_limits = usage.all_changes(before.usage, ((name, _), _, now) => {
+      now is some(used)
+        and sites.get(name) is some(site)
+        and used.bytes <= site.limits.daily_bytes
+        and used.files <= site.limits.daily_files
+    })
+
+    tx.guard_rule("a site's work stays within its daily limits", within_limits)
   }
 }
 

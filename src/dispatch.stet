@@ -1,0 +1,41 @@
+// Chooses a site's next work from all the files, within its daily limits.
+import time
+import server/saved_state { Tx }
+import ./file { Order }
+import ./orders
+import ./schedule { Reason }
+import ./state { State }
+
+// How many files that don't fit in the rest of the day are passed over in each queue. The oldest
+// stays at the head, and has first claim on tomorrow.
+const lookahead = 500
+
+pub data Assignment { file: Text, number: Size, order: Order }
+
+pub fn hand_out(edit state: State, edit tx: Tx, site: Str, wanted: Size) -> List<Assignment> {
+  limits = (state.sites.get(site) else panic("an agent's site is never removed")).limits
+  var usage = state.usage_on(site, tx.now), assigned = List<Assignment>()
+  for name in candidates(state, site, tx.now, wanted + lookahead) {
+    if assigned.size == wanted { break }
+    var file = state.files.get(name) else panic("an indexed file is there")
+    for number in 0..file.replicas.size {
+      if file.replicas[number].site != site or assigned.size == wanted { continue }
+      if orders.next_task(file, number, tx.now) is none { continue }
+      usage = usage.with_file(file.size, limits) else continue
+      order = orders.issue(edit file, number, tx.new_id(), tx.now) else panic("it has a task")
+      state.files.put(name, file)
+      state.usage.put((site, time.date(tx.now)), usage)
+      assigned.push(Assignment { file: name, number, order })
+    }
+  }
+
+  assigned
+}
+
+// The files that have work for a site, with the most urgent first, and then the longest overdue.
+fn candidates(state: State, site: Str, now: Moment, per_queue: Int) -> List<Text> {
+  Reason.all.flat_map(reason => {
+    queue = state.files.all_by(it => it.readings).under((site, reason.name))
+    queue.through((site, reason.name, now)).limit(per_queue).keys()
+  })
+}

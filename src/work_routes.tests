@@ -1,0 +1,69 @@
+import tasks
+import server/scenarios { day, move_clock }
+import ./scenes { new_file, new_site, read_as, report_sum, show, with_server }
+
+with scenarios
+
+fn files_ordered(agent: scenarios.TestClient) -> List<Text> {
+  orders = agent.post("/orders", "")
+  List.filled_by(Size(orders.int_at("items.size")), i => orders.text_at("items.{i}.file"))
+}
+
+test "a new copy is read at once, and again after 90 days" {
+  with_server(() => {
+    delft = new_site("delft")
+    new_file("wp51", ["delft"])
+    read_as(delft, "D")  // Upper case is the same checksum.
+    expect show("wp51").text_at("copies.0.condition") == "good"
+
+    move_clock(day * 89)
+    expect files_ordered(delft) == []
+    move_clock(day)
+    expect files_ordered(delft) == ["wp51"]
+  })
+}
+
+test "a bad reading gets a second one, and a repeated report isn't that" {
+  with_server(() => {
+    (delft, leiden) = (new_site("delft"), new_site("leiden"))
+    new_file("wp51", ["delft"])
+    id = delft.post("/orders", "").text_at("items.0.id")
+    expect report_sum(leiden, id, "a").status() == 404
+    expect report_sum(delft, id, "a").status() == 204
+    expect report_sum(delft, id, "a").status() == 404
+    expect show("wp51").text_at("copies.0.condition") == "suspect"
+
+    // It goes ahead of a copy that has never been read.
+    new_file("dos", ["delft"])
+    second = delft.post("/orders?limit=1", "")
+    expect second.int_at("items.size") == 1 and second.text_at("items.0.file") == "wp51"
+    missing = delft.post("/orders/{second.text_at("items.0.id")}/report", `{"result":"missing"}`)
+    expect missing.status() == 204
+    expect show("wp51").text_at("copies.0.condition") == "damaged"
+  })
+}
+
+test "a site gets what fits in its day, and the rest on the next" {
+  with_server(() => {
+    delft = new_site("delft", daily_bytes: 100, daily_files: 3)
+    for (name, size) in [("a", 60), ("b", 60), ("c", 40), ("d", 0), ("e", 0)] {
+      new_file(name, ["delft"], size)
+    }
+
+    expect files_ordered(delft) == ["a", "c", "d"]
+    expect files_ordered(delft) == []
+    expect delft.get("/site").int_at("today.bytes") == 100
+
+    move_clock(15h)  // The scene began at 09:00 UTC.
+    expect files_ordered(delft) == ["b", "e"]
+  })
+}
+
+test "requests at the same time share one limit, and no order" {
+  with_server(() => {
+    delft = new_site("delft", daily_files: 2)
+    for name in ["a", "b", "c"] { new_file(name, ["delft"]) }
+    batches = simulate(only: [], () => tasks.map_index(3, _ => files_ordered(delft)))
+    expect batches.flat_map(batch => batch).sorted() == ["a", "b"]
+  })
+}
