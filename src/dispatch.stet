@@ -39,3 +39,14 @@ fn candidates(state: State, site: Str, now: Moment, per_queue: Int) -> List<Text
     queue.through((site, reason.name, now)).limit(per_queue).keys()
   })
 }
+
+// Drops a file's expired orders, so that their work is ordered again.
+pub fn drop_expired(edit state: State, edit tx: Tx, name: Str) {
+  var file = state.files.get(name) else panic("an indexed file is there")
+  for number in 0..file.replicas.size {
+    order = file.replicas[number].order else continue
+    if order.expires() <= tx.now { file.replicas[number].order = none }
+  }
+
+  state.files.put(name, file)
+}

@@ -10,6 +10,10 @@ pub data Reading { finding: Finding, at: Moment }
 pub type Task = reread
 pub data Order { id: Text, task: Task, issued: Moment }
 
+pub const order_lifetime = 24h
+
+pub fn Order.expires(self) -> Moment { @issued + order_lifetime }
+
 pub data Replica {
   site: Text,
   location: Text,

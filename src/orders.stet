@@ -17,10 +17,12 @@ pub fn issue(edit file: File, number: Size, id: Str, now: Moment) -> Order? {
 }
 
 pub type Report = found(Finding)
+pub type BadReport = expired
 
 // Closes the order on a copy, so that one reading can't be counted twice.
-pub fn complete(edit file: File, number: Size, report: Report) {
+pub fn complete(edit file: File, number: Size, report: Report, now: Moment) {
   order = file.replicas[number].order else panic("only an open order is reported")
+  if now >= order.expires() { fail BadReport.expired }
   match (order.task, report) {
     (:reread, :found(finding)) =>
       file.replicas[number].record(Reading { finding, at: order.issued })

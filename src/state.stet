@@ -14,12 +14,14 @@ pub SiteIndexes is store.Indexes<Text, Site> {
   fn add_keys(edit self, _name: Text, site: Site) { @key_hash.add_unique(site.key_hash) }
 }
 
-// Each of these keys begins with a site's name.
+// A key that has several parts begins with a site's name.
 pub data FileIndexes {
   locations: store.Index<(Text, Text)>,
   sizes: store.Index<(Text, Int)>,
   readings: store.Index<(Text, Text, Moment)>,  // by reason, and when it's due
   open_orders: store.Index<(Text, Text)>,
+  busy_sites: store.Index<Text>,  // the sites that have an open order
+  expiries: store.Due,
 }
 
 pub FileIndexes is store.Indexes<Text, File> {
@@ -29,6 +31,8 @@ pub FileIndexes is store.Indexes<Text, File> {
       @sizes.add((replica.site, file.size))
       if replica.order is some(order) {
         @open_orders.add_unique((replica.site, order.id))
+        @busy_sites.add(replica.site)
+        @expiries.add(order.expires())
         continue
       }
 

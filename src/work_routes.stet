@@ -2,22 +2,34 @@
 import error
 import json { Json }
 import server/http { Request, Response, SignedIn }
+import server/jobs
 import server/verbs { Verbs }
 import ./access
 import ./checksum { Checksum, SentChecksum }
 import ./dispatch
 import ./file { File, Order }
 import ./orders { Report }
-import ./paging { PageSize }
+import ./paging { Page, PageSize, Wanted }
 import ./state { database }
 
 pub fn add_routes(edit router: http.Router<Text>) {
   router.write("POST /orders", take_orders)
   router.write("POST /orders/:id/report", report)
+  router.read("GET /orders", list_orders)
+  router.background(() => {
+    jobs.when_due(database, state => state.files.times(it => it.expiries), dispatch.drop_expired)
+  })
 }
 
 // An order doesn't say which checksum is expected, so an agent has to read the file to know it.
-data OrderView is Json { id: Text, action: Text, file: Text, size: Int, location: Text }
+data OrderView is Json {
+  id: Text,
+  action: Text,
+  file: Text,
+  size: Int,
+  location: Text,
+  expires: Moment,
+}
 
 fn view(name: Str, file: File, number: Size, order: Order) -> OrderView {
   OrderView {
@@ -26,6 +38,7 @@ fn view(name: Str, file: File, number: Size, order: Order) -> OrderView {
     file: name,
     size: file.size,
     location: file.replicas[number].location,
+    expires: order.expires(),
   }
 }
 
@@ -42,6 +55,29 @@ fn take_orders(caller: SignedIn<Text>, request: Request, batch: Batch) -> Respon
 
     http.json_of(200, NewOrders { items })
   })
+}
+
+// The site's open orders, for an agent that has lost track of them. A page is counted in files.
+fn list_orders(caller: SignedIn<Text>, request: Request, wanted: Wanted) -> Page<OrderView> {
+  site = access.agent_site(caller)
+  now = Clock.now()
+  database.read(request, state => {
+    files = state.files.all_with_key(it => it.busy_sites, site)
+    page = files.page(wanted.from, wanted.limit, (name, file) => open_orders(name, file, site, now))
+    Page { items: page.items.flat_map(views => views), next: page.next }
+  })
+}
+
+fn open_orders(name: Str, file: File, site: Str, now: Moment) -> List<OrderView> {
+  var views = List<OrderView>()
+  for number, replica in file.replicas {
+    order = replica.order else continue
+    if replica.site == site and now < order.expires() {
+      views.push(view(name, file, number, order))
+    }
+  }
+
+  views
 }
 
 data SentReading { checksum: SentChecksum }
@@ -62,13 +98,16 @@ fn SentReport.report(self) -> Report {
 
 fn report(caller: SignedIn<Text>, request: Request, id: Str, sent: SentReport) -> Response {
   site = access.agent_site(caller)
-  database.write(request, caller, (state, _) => {
+  database.write(request, caller, (state, tx) => {
     (name, found) = error.found(state.files.find(it => it.open_orders, (site, id)))
     var file = found
     number = file.replicas.find_where(replica => replica.order?.id == id)
       else panic("an indexed order is there")
 
-    orders.complete(edit file, number, sent.report())
+    orders.complete(edit file, number, sent.report(), tx.now) catch :expired {
+      fail error.not_found()
+    }
+
     state.files.put(name, file)
     http.empty(204)
   })

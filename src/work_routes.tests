@@ -1,5 +1,5 @@
 import tasks
-import server/scenarios { day, move_clock }
+import server/scenarios { day, move_clock, wait }
 import ./scenes { new_file, new_site, read_as, report_sum, show, with_server }
 
 with scenarios
@@ -56,6 +56,25 @@ test "a site gets what fits in its day, and the rest on the next" {
 
     move_clock(15h)  // The scene began at 09:00 UTC.
     expect files_ordered(delft) == ["b", "e"]
+  })
+}
+
+test "an order can be looked up until it expires, and then its work is ordered again" {
+  with_server(() => {
+    (delft, leiden) = (new_site("delft"), new_site("leiden"))
+    new_file("wp51", ["delft", "leiden"])
+    id = delft.post("/orders", "").text_at("items.0.id")
+    move_clock(23h)
+    expect files_ordered(delft) == []
+    expect delft.get("/orders").text_at("items.0.id") == id
+    expect leiden.get("/orders").int_at("items.size") == 0
+
+    move_clock(1h)
+    expect delft.get("/orders").int_at("items.size") == 0
+    expect report_sum(delft, id, "d").status() == 404
+    wait(5s)
+    expect files_ordered(delft) == ["wp51"]
+    expect show("wp51").text_at("copies.0.condition") == "unread"
   })
 }
 
