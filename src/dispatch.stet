@@ -23,7 +23,7 @@ pub fn hand_out(edit state: State, edit tx: Tx, site: Str, wanted: Size) -> List
       if orders.next_task(file, number, tx.now) is none { continue }
       usage = usage.with_file(file.size, limits) else continue
       order = orders.issue(edit file, number, tx.new_id(), tx.now) else panic("it has a task")
-      state.files.put(name, file)
+      state.save(edit tx, name, file, :ordered(number, order))
       state.usage.put((site, time.date(tx.now)), usage)
       assigned.push(Assignment { file: name, number, order })
     }
@@ -45,8 +45,8 @@ pub fn drop_expired(edit state: State, edit tx: Tx, name: Str) {
   var file = state.files.get(name) else panic("an indexed file is there")
   for number in 0..file.replicas.size {
     order = file.replicas[number].order else continue
-    if order.expires() <= tx.now { file.replicas[number].order = none }
+    if tx.now < order.expires() { continue }
+    file.replicas[number].order = none
+    state.save(edit tx, name, file, :expired(number, order))
   }
-
-  state.files.put(name, file)
 }

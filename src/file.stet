@@ -8,6 +8,14 @@ pub type Finding = checksum(Checksum) | missing | unreadable
 pub data Reading { finding: Finding, at: Moment }
 
 pub type Task = reread
+
+// What the API calls a task.
+pub fn Task.action(self) -> Str {
+  match self {
+    :reread => "read"
+  }
+}
+
 pub data Order { id: Text, task: Task, issued: Moment }
 
 pub const order_lifetime = 24h

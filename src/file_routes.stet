@@ -20,13 +20,13 @@ type Title = Text where 1 <= it.size <= 1000
 data NewFile is Json { name: Name, title: Title, size: ByteCount, checksum: SentChecksum }
 
 fn deposit(curator: Curator, request: Request, new: NewFile) -> Response {
-  database.write(request, curator, (state, _) => {
+  database.write(request, curator, (state, tx) => {
     if state.files.has(new.name) {
       fail error.conflict("a file has that name", code: "name_taken")
     }
 
     file = File { title: new.title, size: new.size, deposited: Checksum(new.checksum) }
-    state.files.insert(new.name, file)
+    state.save(edit tx, new.name, file, :deposited)
     Created(file_view(new.name, file)).respond()
   })
 }
@@ -68,7 +68,7 @@ fn register_copy(curator: Curator, request: Request, name: Str, new: NewCopy) ->
       fail error.conflict("another copy has that location", code: "location_taken")
     }
 
-    state.files.put(name, file)
+    state.save(edit tx, name, file, :registered(file.replicas.size - 1))
     Created(file_view(name, file)).respond()
   })
 }

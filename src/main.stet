@@ -7,8 +7,10 @@ import system
 import server/config
 import server/http
 import server/saved_state
+import server/saved_state_disk
 import ./access
 import ./file_routes
+import ./history_routes
 import ./site_routes
 import ./state { database }
 import ./work_routes
@@ -17,6 +19,7 @@ fn add_routes(edit router: http.Router<Text>) {
   site_routes.add_routes(edit router)
   file_routes.add_routes(edit router)
   work_routes.add_routes(edit router)
+  history_routes.add_routes(edit router)
   router.health("/healthz", () => true)
 }
 
@@ -29,7 +32,7 @@ fn main() {
 
   // Check the settings first, since opening the data may upgrade it, and that can't be undone.
   http_config.validate(host)
-  with saved_state.Store = database.open() {
+  with saved_state.Store = saved_state_disk.open(database) {
     cores.each(config.core_count(port), _ => {
       http.serve(
         host,

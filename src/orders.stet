@@ -1,5 +1,6 @@
 // The work on one file: what each copy needs now, and what a report of it changes.
 import ./file { File, Finding, Order, Reading, Task }
+import ./history { Event }
 import ./schedule
 
 // Returns the work that's needed on a copy, unless its site already has some.
@@ -20,13 +21,14 @@ pub type Report = found(Finding)
 pub type BadReport = expired
 
 // Closes the order on a copy, so that one reading can't be counted twice.
-pub fn complete(edit file: File, number: Size, report: Report, now: Moment) {
+pub fn complete(edit file: File, number: Size, report: Report, now: Moment) -> Event {
   order = file.replicas[number].order else panic("only an open order is reported")
   if now >= order.expires() { fail BadReport.expired }
-  match (order.task, report) {
-    (:reread, :found(finding)) =>
-      file.replicas[number].record(Reading { finding, at: order.issued })
-  }
-
   file.replicas[number].order = none
+  match (order.task, report) {
+    (:reread, :found(finding)) => {
+      file.replicas[number].record(Reading { finding, at: order.issued })
+      :reported(number, finding)
+    }
+  }
 }

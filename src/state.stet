@@ -5,6 +5,7 @@ import server/saved_state { Tx }
 import server/store
 import ./access
 import ./file { File }
+import ./history { Entry, Event }
 import ./schedule
 import ./site { Site, Usage }
 
@@ -46,6 +47,7 @@ pub type State {
   pub sites: store.Table<Text, Site, store.InMemory, SiteIndexes> = store.Table(),
   pub files: store.Table<Text, File, store.InMemory, FileIndexes> = store.Table(),
   pub usage: store.Table<(Text, time.Date), Usage> = store.Table(),  // by site and UTC day
+  pub history: store.Table<(Text, Text), Entry, store.OnDisk> = store.Table(),  // by file and id
 }
 
 pub State is store.Tables
@@ -55,6 +57,12 @@ pub const database = saved_state.Database<State>.new()
 pub fn State.site_with_key(self, key_hash: Str) -> Text? {
   (name, _) = try @sites.find(it => it.key_hash, key_hash)
   name
+}
+
+// Saves a file, along with the event that changed it.
+pub fn State.save(edit self, edit tx: Tx, name: Str, file: File, event: Event) {
+  @files.put(name, file)
+  @history.insert((name, tx.new_id()), Entry { at: tx.now, by: tx.user_id, event })
 }
 
 pub fn State.usage_on(self, site: Str, now: Moment) -> Usage {
@@ -68,7 +76,8 @@ pub State is saved_state.Stored {
   }
 
   fn rules(before: State, after: State, edit tx: Tx) {
-    State { sites, files, usage } = after  // A new table won't compile until it's listed here.
+    // A new table won't compile until it's listed here.
+    State { sites, files, usage, history } = after
 
     only_curators = sites.all_changes(before.sites, (_, _, _) => access.is_curator(tx))
     tx.guard_rule("only a curator changes a site", only_curators)
@@ -89,6 +98,7 @@ pub State is saved_state.Stored {
     })
 
     tx.guard_rule("a site's work stays within its daily limits", within_limits)
+    tx.guard_rule("history is never rewritten", history.all_old_rows(before.history, _ => false))
   }
 }
 

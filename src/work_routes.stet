@@ -34,7 +34,7 @@ data OrderView is Json {
 fn view(name: Str, file: File, number: Size, order: Order) -> OrderView {
   OrderView {
     id: order.id,
-    action: "read",
+    action: order.task.action(),
     file: name,
     size: file.size,
     location: file.replicas[number].location,
@@ -104,11 +104,11 @@ fn report(caller: SignedIn<Text>, request: Request, id: Str, sent: SentReport) -
     number = file.replicas.find_where(replica => replica.order?.id == id)
       else panic("an indexed order is there")
 
-    orders.complete(edit file, number, sent.report(), tx.now) catch :expired {
+    event = orders.complete(edit file, number, sent.report(), tx.now) catch :expired {
       fail error.not_found()
     }
 
-    state.files.put(name, file)
+    state.save(edit tx, name, file, event)
     http.empty(204)
   })
 }

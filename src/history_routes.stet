@@ -1,0 +1,56 @@
+// The route by which curators read a file's history.
+import error
+import json { Json }
+import server/http { Request }
+import server/verbs { Verbs }
+import ./access { Curator }
+import ./file { Order }
+import ./history { Entry }
+import ./paging { Page, Wanted }
+import ./state { database }
+import ./views { FindingView, finding_view }
+
+pub fn add_routes(edit router: http.Router<Text>) {
+  router.read("GET /files/:name/history", list_history)
+}
+
+data EntryView {
+  at: Moment,
+  by: Text,
+  event: Text,
+  number: Int? = none,
+  order: Text? = none,
+  action: Text? = none,
+  finding: FindingView? = none,
+}
+
+EntryView is Json { number as "copy" }
+
+fn view(entry: Entry) -> EntryView {
+  plain = EntryView { at: entry.at, by: entry.by, event: "" }
+  match entry.event {
+    :deposited => EntryView { ..plain, event: "deposited" }
+    :registered(number) => EntryView { ..plain, event: "registered", number }
+    :ordered(number, order) => with_order(EntryView { ..plain, event: "ordered", number }, order)
+    :expired(number, order) => with_order(EntryView { ..plain, event: "expired", number }, order)
+    :reported(number, finding) => EntryView {
+      ..plain,
+      event: "reported",
+      number,
+      finding: finding_view(finding),
+    }
+  }
+}
+
+fn with_order(entry: EntryView, order: Order) -> EntryView {
+  EntryView { ..entry, order: order.id, action: order.task.action() }
+}
+
+fn list_history(_: Curator, request: Request, name: Str, wanted: Wanted) -> Page<EntryView> {
+  database.read(request, state => {
+    if not state.files.has(name) { fail error.not_found() }
+    newest_first = state.history.all().under(name).reversed()
+    page = newest_first.page(wanted.from, wanted.limit, (_, entry) => view(entry))
+    Page { items: page.items, next: page.next }
+  })
+}
