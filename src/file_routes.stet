@@ -6,12 +6,15 @@ import server/verbs { Verbs }
 import ./access { Curator }
 import ./checksum { Checksum, SentChecksum }
 import ./file { File, Replica }
+import ./paging { Page, PageSize }
 import ./site { ByteCount, Name }
 import ./state { database }
-import ./views { FileView, file_view }
+import ./status { Status }
+import ./views { FileSummary, FileView, file_summary, file_view }
 
 pub fn add_routes(edit router: http.Router<Text>) {
   router.write("POST /files", deposit)
+  router.read("GET /files", list_files)
   router.read("GET /files/:name", show_file)
   router.write("POST /files/:name/copies", register_copy)
 }
@@ -28,6 +31,21 @@ fn deposit(curator: Curator, request: Request, new: NewFile) -> Response {
     file = File { title: new.title, size: new.size, deposited: Checksum(new.checksum) }
     state.save(edit tx, new.name, file, :deposited)
     Created(file_view(new.name, file)).respond()
+  })
+}
+
+data Search is http.Query { status: Status?, from: Text = "", limit: PageSize = 50 }
+
+fn list_files(_: Curator, request: Request, search: Search) -> Page<FileSummary> {
+  database.read(request, state => {
+    page = if search.status is some(status) {
+      matching = state.files.all_with_key(it => it.status, status.name)
+      matching.page(search.from, search.limit, (name, file) => file_summary(name, file))
+    } else {
+      state.files.all().page(search.from, search.limit, (name, file) => file_summary(name, file))
+    }
+
+    Page { items: page.items, next: page.next }
   })
 }
 

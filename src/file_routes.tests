@@ -56,3 +56,22 @@ test "a file has at most 30 copies" {
     expect is_refused(post_copy("wp51", names[30]), "too_many_copies")
   })
 }
+
+test "a tie is listed as a case, until another reading settles it" {
+  with_server(() => {
+    (delft, leiden) = (new_site("delft"), new_site("leiden"))
+    new_file("dos", [])
+    new_file("wp51", ["delft", "leiden"])
+    scenes.read_as(delft, "aa")
+    expect curator().get("/files").int_at("items.size") == 2
+
+    cases = curator().get("/files?status=case")
+    expect cases.int_at("items.size") == 1 and cases.text_at("items.0.case") == "tied"
+
+    scenes.read_as(leiden, "d")
+    expect curator().get("/files?status=case").int_at("items.size") == 0
+    file = show("wp51")
+    expect file.text_at("status") == "repairing"
+    expect file.int_at("evidence.0.witnesses") == 2 and file.int_at("evidence.1.witnesses") == 1
+  })
+}

@@ -8,6 +8,7 @@ import ./file { File }
 import ./history { Entry, Event }
 import ./schedule
 import ./site { Site, Usage }
+import ./status { status_of }
 
 pub data SiteIndexes { key_hash: store.Index<Text> }
 
@@ -17,6 +18,7 @@ pub SiteIndexes is store.Indexes<Text, Site> {
 
 // A key that has several parts begins with a site's name.
 pub data FileIndexes {
+  status: store.Index<Text>,
   locations: store.Index<(Text, Text)>,
   sizes: store.Index<(Text, Int)>,
   readings: store.Index<(Text, Text, Moment)>,  // by reason, and when it's due
@@ -27,6 +29,7 @@ pub data FileIndexes {
 
 pub FileIndexes is store.Indexes<Text, File> {
   fn add_keys(edit self, _name: Text, file: File) {
+    @status.add(status_of(file).name)
     for replica in file.replicas {
       @locations.add_unique((replica.site, replica.location))
       @sizes.add((replica.site, file.size))

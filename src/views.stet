@@ -1,7 +1,10 @@
 // What curators are shown of a file.
 import json { Json }
+import ./checksum { Checksum }
+import ./evidence
 import ./file { File, Finding }
 import ./schedule
+import ./status { open_case, status_of }
 
 pub data FindingView { result: Text, checksum: Text? = none }
 pub FindingView is Json
@@ -19,6 +22,7 @@ data ReplicaView {
   site: Text,
   location: Text,
   source: Int?,
+  witness: Int,
   condition: Text,
   finding: FindingView?,
   last_reading: Moment?,
@@ -27,7 +31,19 @@ data ReplicaView {
 
 ReplicaView is Json { writes_null = true }
 
-pub data FileView { name: Text, title: Text, size: Int, deposited: Text, copies: List<ReplicaView> }
+data SupportView { checksum: Text, witnesses: Int }
+
+pub data FileView {
+  name: Text,
+  title: Text,
+  size: Int,
+  deposited: Text,
+  status: Text,
+  case: Text?,
+  evidence: List<SupportView>,
+  copies: List<ReplicaView>,
+}
+
 pub FileView is Json { writes_null = true }
 
 pub fn file_view(name: Str, file: File) -> FileView {
@@ -36,8 +52,19 @@ pub fn file_view(name: Str, file: File) -> FileView {
     title: file.title,
     size: file.size,
     deposited: file.deposited.hex,
+    status: status_of(file).name,
+    case: open_case(file)?.name,
+    evidence: support_views(file),
     copies: List.filled_by(file.replicas.size, number => replica_view(file, number)),
   }
+}
+
+fn support_views(file: File) -> List<SupportView> {
+  var checksums: List<Checksum> = [file.deposited]
+  for checksum in file.replicas.filter_map(evidence.testimony) { checksums.push_unique(checksum) }
+  checksums.map(checksum => {
+    SupportView { checksum: checksum.hex, witnesses: evidence.support(file, checksum) }
+  })
 }
 
 fn replica_view(file: File, number: Size) -> ReplicaView {
@@ -47,9 +74,17 @@ fn replica_view(file: File, number: Size) -> ReplicaView {
     site: replica.site,
     location: replica.location,
     source: replica.source,
+    witness: evidence.witness(file, number),
     condition: file.condition(replica).name,
     finding: replica.latest.map(reading => finding_view(reading.finding)),
     last_reading: replica.latest?.at,
     next_reading: schedule.next_reading(file, replica).due,
   }
+}
+
+pub data FileSummary { name: Text, title: Text, status: Text, case: Text? }
+pub FileSummary is Json { writes_null = true }
+
+pub fn file_summary(name: Str, file: File) -> FileSummary {
+  FileSummary { name, title: file.title, status: status_of(file).name, case: open_case(file)?.name }
 }

@@ -1,0 +1,17 @@
+// Where a file stands, and whether it needs a curator.
+import ./evidence { Dispute }
+import ./file { File }
+
+// A case opens once damage is confirmed, and closes as soon as the evidence allows a repair.
+pub fn open_case(file: File) -> Dispute? {
+  if file.has_damage() { evidence.dispute(file) } else { none }
+}
+
+pub type Status = no_copies | sound | checking | repairing | case
+
+pub fn status_of(file: File) -> Status {
+  if file.replicas.is_empty() { return :no_copies }
+  if open_case(file) is not none { return :case }
+  if file.has_damage() { return :repairing }
+  if file.replicas.all(replica => file.condition(replica) is :good) { :sound } else { :checking }
+}
