@@ -32,12 +32,16 @@ pub fn hand_out(edit state: State, edit tx: Tx, site: Str, wanted: Size) -> List
   assigned
 }
 
-// The files that have work for a site, with the most urgent first, and then the longest overdue.
+// The files that have work for a site, with the most urgent first. Repairs come before readings,
+// and a reason's readings begin with the longest overdue.
 fn candidates(state: State, site: Str, now: Moment, per_queue: Int) -> List<Text> {
-  Reason.all.flat_map(reason => {
+  repairs = state.files.all_by(it => it.repairs).under(site).after((site, now))
+  readings = Reason.all.flat_map(reason => {
     queue = state.files.all_by(it => it.readings).under((site, reason.name))
     queue.through((site, reason.name, now)).limit(per_queue).keys()
   })
+
+  repairs.limit(per_queue).keys() + readings
 }
 
 // Drops a file's expired orders, so that their work is ordered again.

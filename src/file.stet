@@ -7,12 +7,14 @@ pub type Finding = checksum(Checksum) | missing | unreadable
 // `at` is when the reading was ordered, which is the earliest that it can have been made.
 pub data Reading { finding: Finding, at: Moment }
 
-pub type Task = reread
+// A repair makes a new copy from the one with this number.
+pub type Task = reread | repair(Size)
 
 // What the API calls a task.
 pub fn Task.action(self) -> Str {
   match self {
     :reread => "read"
+    :repair(_) => "repair"
   }
 }
 
@@ -29,7 +31,8 @@ pub data Replica {
   added: Moment,
   latest: Reading? = none,
   previous: Finding? = none,
-  order: Order? = none,  // the work that its site has been given, and hasn't reported yet
+  needs_recheck: Bool = false,  // its latest reading has been put in question
+  order: Order? = none,         // the work that its site has been given, and hasn't reported yet
 }
 
 // A copy's number is its position in `replicas`. None is ever removed, so that its descendants
@@ -62,7 +65,12 @@ fn File.agrees_with(self, finding: Finding) -> Bool {
 
 pub fn File.has_damage(self) -> Bool { @replicas.any(replica => @condition(replica) is :damaged) }
 
+pub fn File.has_only_damage_at(self, site: Str) -> Bool {
+  @replicas.all(replica => replica.site != site or @condition(replica) is :damaged)
+}
+
 pub fn Replica.record(edit self, reading: Reading) {
   @previous = @latest?.finding
   @latest = reading
+  @needs_recheck = false
 }

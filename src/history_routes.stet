@@ -33,6 +33,7 @@ fn view(entry: Entry) -> EntryView {
     :registered(number) => EntryView { ..plain, event: "registered", number }
     :ordered(number, order) => with_order(EntryView { ..plain, event: "ordered", number }, order)
     :expired(number, order) => with_order(EntryView { ..plain, event: "expired", number }, order)
+    :replaced(number, order) => with_order(EntryView { ..plain, event: "replaced", number }, order)
     :reported(number, finding) => EntryView {
       ..plain,
       event: "reported",

@@ -1,12 +1,15 @@
 // The work on one file: what each copy needs now, and what a report of it changes.
-import ./file { File, Finding, Order, Reading, Task }
+import ./evidence
+import ./file { File, Finding, Order, Reading, Replica, Task }
 import ./history { Event }
+import ./repair
 import ./schedule
 
 // Returns the work that's needed on a copy, unless its site already has some.
 pub fn next_task(file: File, number: Size, now: Moment) -> Task? {
   replica = file.replicas[number]
   if replica.order is not none { return none }
+  if repair.source_for(file, number, now) is some(source) { return :repair(source) }
   if schedule.next_reading(file, replica).due <= now { :reread } else { none }
 }
 
@@ -17,18 +20,48 @@ pub fn issue(edit file: File, number: Size, id: Str, now: Moment) -> Order? {
   order
 }
 
-pub type Report = found(Finding)
-pub type BadReport = expired
+// Whether an open order may be shown to its agent again. The evidence may have changed since.
+pub fn still_stands(file: File, order: Order, now: Moment) -> Bool {
+  now < order.expires() and match order.task {
+    :reread => true
+    :repair(source) =>
+      evidence.dispute(file) is none and repair.is_verified(file, file.replicas[source], now)
+  }
+}
 
-// Closes the order on a copy, so that one reading can't be counted twice.
+pub type Report = found(Finding) | done
+pub type BadReport = expired | wrong_kind
+
+// Closes the order on a copy, so that one reading can't be counted twice. A report is taken even
+// if its order no longer stands, since it says what has already happened.
 pub fn complete(edit file: File, number: Size, report: Report, now: Moment) -> Event {
   order = file.replicas[number].order else panic("only an open order is reported")
   if now >= order.expires() { fail BadReport.expired }
-  file.replicas[number].order = none
-  match (order.task, report) {
+  event: Event = match (order.task, report) {
     (:reread, :found(finding)) => {
-      file.replicas[number].record(Reading { finding, at: order.issued })
+      record_reading(edit file, number, Reading { finding, at: order.issued })
       :reported(number, finding)
     }
+    (:repair(source), :done) => {
+      location = repair.replacement_location(order.id)
+      site = file.replicas[number].site
+      file.replicas.push(Replica { site, location, source, added: now })
+      :replaced(file.replicas.size - 1, order)
+    }
+    (:reread, :done) | (:repair(_), :found(_)) => fail BadReport.wrong_kind
+  }
+
+  file.replicas[number].order = none
+  event
+}
+
+fn record_reading(edit file: File, number: Size, reading: Reading) {
+  is_first = file.replicas[number].latest is none
+  file.replicas[number].record(reading)
+
+  // A copy that's bad from the start may have been made from a source that has decayed.
+  source = file.replicas[number].source else return
+  if is_first and file.condition(file.replicas[number]) is not :good {
+    file.replicas[source].needs_recheck = true
   }
 }

@@ -76,3 +76,15 @@ pub fn read_as(agent: TestClient, digits: Str) {
     expect report_sum(agent, id, "{digit}").status() == 204
   }
 }
+
+pub fn report_done(agent: TestClient, id: Str) -> Reply {
+  agent.post("/orders/{id}/report", `{"result":"done"}`)
+}
+
+pub fn carry_out(agent: TestClient, action: Str) {
+  expect report_done(agent, take_order(agent, action).text_at("items.0.id")).status() == 204
+}
+
+pub fn has_no_work(agent: TestClient) -> Bool {
+  agent.post("/orders", "").int_at("items.size") == 0
+}

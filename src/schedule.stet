@@ -7,7 +7,7 @@ pub const routine_interval = 24h * 90
 pub const recent_for = 24h * 7
 
 // The reasons for a reading, with the most urgent first.
-pub type Reason = second_reading | comparison | first_reading | routine
+pub type Reason = second_reading | recheck | comparison | first_reading | routine
 
 pub data NextReading { reason: Reason, due: Moment }
 
@@ -20,6 +20,7 @@ pub fn next_reading(file: File, replica: Replica) -> NextReading {
 
   match file.condition(replica) {
     :suspect => NextReading { reason: :second_reading, due: latest.at }
+    _ if replica.needs_recheck => NextReading { reason: :recheck, due: replica.added }
     :good if file.has_damage() => NextReading { reason: :comparison, due: latest.at + recent_for }
     else => NextReading { reason: :routine, due: latest.at + routine_interval }
   }

@@ -6,6 +6,7 @@ import server/store
 import ./access
 import ./file { File }
 import ./history { Entry, Event }
+import ./repair
 import ./schedule
 import ./site { Site, Usage }
 import ./status { status_of }
@@ -22,6 +23,7 @@ pub data FileIndexes {
   locations: store.Index<(Text, Text)>,
   sizes: store.Index<(Text, Int)>,
   readings: store.Index<(Text, Text, Moment)>,  // by reason, and when it's due
+  repairs: store.Index<(Text, Moment)>,         // by when the last source goes stale
   open_orders: store.Index<(Text, Text)>,
   busy_sites: store.Index<Text>,  // the sites that have an open order
   expiries: store.Due,
@@ -30,7 +32,7 @@ pub data FileIndexes {
 pub FileIndexes is store.Indexes<Text, File> {
   fn add_keys(edit self, _name: Text, file: File) {
     @status.add(status_of(file).name)
-    for replica in file.replicas {
+    for number, replica in file.replicas {
       @locations.add_unique((replica.site, replica.location))
       @sizes.add((replica.site, file.size))
       if replica.order is some(order) {
@@ -42,6 +44,9 @@ pub FileIndexes is store.Indexes<Text, File> {
 
       next = schedule.next_reading(file, replica)
       @readings.add((replica.site, next.reason.name, next.due))
+      if repair.repairable_until(file, number) is some(until) {
+        @repairs.add((replica.site, until))
+      }
     }
   }
 }

@@ -1,10 +1,26 @@
 // Where a file stands, and whether it needs a curator.
 import ./evidence { Dispute }
 import ./file { File }
+import ./repair
+
+pub type Case = disputed(Dispute) | repairs_failing
+
+pub fn Case.reason(self) -> Str {
+  match self {
+    :disputed(dispute) => dispute.name
+    :repairs_failing => "repairs_failing"
+  }
+}
 
 // A case opens once damage is confirmed, and closes as soon as the evidence allows a repair.
-pub fn open_case(file: File) -> Dispute? {
-  if file.has_damage() { evidence.dispute(file) } else { none }
+pub fn open_case(file: File) -> Case? {
+  if not file.has_damage() { return none }
+  if evidence.dispute(file) is some(dispute) { return :disputed(dispute) }
+  if file.replicas.any(replica => repair.has_given_up(file, replica.site)) {
+    :repairs_failing
+  } else {
+    none
+  }
 }
 
 pub type Status = no_copies | sound | checking | repairing | case

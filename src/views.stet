@@ -53,7 +53,7 @@ pub fn file_view(name: Str, file: File) -> FileView {
     size: file.size,
     deposited: file.deposited.hex,
     status: status_of(file).name,
-    case: open_case(file)?.name,
+    case: open_case(file)?.reason(),
     evidence: support_views(file),
     copies: List.filled_by(file.replicas.size, number => replica_view(file, number)),
   }
@@ -86,5 +86,10 @@ pub data FileSummary { name: Text, title: Text, status: Text, case: Text? }
 pub FileSummary is Json { writes_null = true }
 
 pub fn file_summary(name: Str, file: File) -> FileSummary {
-  FileSummary { name, title: file.title, status: status_of(file).name, case: open_case(file)?.name }
+  FileSummary {
+    name,
+    title: file.title,
+    status: status_of(file).name,
+    case: open_case(file)?.reason(),
+  }
 }

@@ -10,6 +10,7 @@ import ./dispatch
 import ./file { File, Order }
 import ./orders { Report }
 import ./paging { Page, PageSize, Wanted }
+import ./repair
 import ./state { database }
 
 pub fn add_routes(edit router: http.Router<Text>) {
@@ -28,17 +29,29 @@ data OrderView is Json {
   file: Text,
   size: Int,
   location: Text,
+  source: Place? = none,
   expires: Moment,
 }
 
+data Place { site: Text, location: Text }
+
 fn view(name: Str, file: File, number: Size, order: Order) -> OrderView {
-  OrderView {
+  in_place = OrderView {
     id: order.id,
     action: order.task.action(),
     file: name,
     size: file.size,
     location: file.replicas[number].location,
     expires: order.expires(),
+  }
+
+  match order.task {
+    :reread => in_place
+    :repair(source) => OrderView {
+      ..in_place,
+      location: repair.replacement_location(order.id),
+      source: Place { site: file.replicas[source].site, location: file.replicas[source].location },
+    }
   }
 }
 
@@ -72,7 +85,7 @@ fn open_orders(name: Str, file: File, site: Str, now: Moment) -> List<OrderView>
   var views = List<OrderView>()
   for number, replica in file.replicas {
     order = replica.order else continue
-    if replica.site == site and now < order.expires() {
+    if replica.site == site and orders.still_stands(file, order, now) {
       views.push(view(name, file, number, order))
     }
   }
@@ -81,7 +94,7 @@ fn open_orders(name: Str, file: File, site: Str, now: Moment) -> List<OrderView>
 }
 
 data SentReading { checksum: SentChecksum }
-type SentReport = reading(SentReading) | missing | unreadable
+type SentReport = reading(SentReading) | missing | unreadable | done
 
 SentReport is Json {
   tag = :member("result")
@@ -93,6 +106,7 @@ fn SentReport.report(self) -> Report {
     :reading(sent) => :found(:checksum(Checksum(sent.checksum)))
     :missing => :found(:missing)
     :unreadable => :found(:unreadable)
+    :done => :done
   }
 }
 
@@ -104,8 +118,11 @@ fn report(caller: SignedIn<Text>, request: Request, id: Str, sent: SentReport) -
     number = file.replicas.find_where(replica => replica.order?.id == id)
       else panic("an indexed order is there")
 
-    event = orders.complete(edit file, number, sent.report(), tx.now) catch :expired {
-      fail error.not_found()
+    event = orders.complete(edit file, number, sent.report(), tx.now) catch problem {
+      fail match problem {
+        :expired => error.not_found()
+        :wrong_kind => error.conflict("that result doesn't suit the order", code: "wrong_result")
+      }
     }
 
     state.save(edit tx, name, file, event)

@@ -1,0 +1,77 @@
+// Whole repairs, through the real server.
+import server/scenarios { TestClient, day, move_clock }
+import ./scenes {
+  carry_out, has_no_work, new_file, new_site, read_as, report_done, report_sum, show, take_order,
+  with_server,
+}
+
+with scenarios
+
+// Leaves Delft with a damaged copy of wp51, and Leiden with a good one.
+fn damage_delft() -> (TestClient, TestClient) {
+  (delft, leiden) = (new_site("delft"), new_site("leiden"))
+  new_file("wp51", ["delft", "leiden"])
+  read_as(leiden, "d")
+  read_as(delft, "aa")
+  (delft, leiden)
+}
+
+test "a replacement is written beside the damaged copy, and then read" {
+  with_server(() => {
+    (delft, _) = damage_delft()
+    order = take_order(delft, "repair")
+    id = order.text_at("items.0.id")
+    expect order.text_at("items.0.source.site") == "leiden"
+    expect order.text_at("items.0.source.location") == "vault/wp51"
+    expect order.text_at("items.0.location") == "replacements/{id}"
+    expect delft.get("/site").int_at("today.bytes") == 300
+
+    expect scenes.is_refused(report_sum(delft, id, "d"), "wrong_result")
+    expect report_done(delft, id).status() == 204
+    file = show("wp51")
+    expect file.int_at("copies.2.source") == 1 and file.text_at("copies.2.condition") == "unread"
+    expect take_order(delft, "read").text_at("items.0.location") == "replacements/{id}"
+  })
+}
+
+test "a stale source is read again before it's used" {
+  with_server(() => {
+    (delft, leiden) = damage_delft()
+    move_clock(day * 7)
+    expect has_no_work(delft)
+    read_as(leiden, "d")
+    carry_out(delft, "repair")
+  })
+}
+
+test "a failed replacement puts its source in question, and two make a case" {
+  with_server(() => {
+    (delft, leiden) = damage_delft()
+    for digits in ["bb", "cc"] {
+      carry_out(delft, "repair")
+      read_as(delft, digits)
+      expect has_no_work(delft)
+      read_as(leiden, "d")
+    }
+
+    expect has_no_work(delft)
+    expect show("wp51").text_at("case") == "repairs_failing"
+  })
+}
+
+test "an order to repair isn't shown again once the evidence is tied" {
+  with_server(() => {
+    (delft, _) = damage_delft()
+    id = take_order(delft, "repair").text_at("items.0.id")
+    expect delft.get("/orders").int_at("items.size") == 1
+
+    breda = new_site("breda")
+    expect scenes.post_copy("wp51", "breda").status() == 201
+    read_as(breda, "a")
+    expect delft.get("/orders").int_at("items.size") == 0
+
+    // The copy may have been made already, and then it's recorded.
+    expect report_done(delft, id).status() == 204
+    expect show("wp51").int_at("copies.size") == 4
+  })
+}

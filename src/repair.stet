@@ -1,0 +1,60 @@
+// When a damaged copy may be replaced, and from where.
+import ./evidence
+import ./file { File, Replica }
+import ./schedule { recent_for }
+
+// When a good copy's reading stops being recent. It's none for a copy that can't be relied on.
+fn trusted_until(file: File, replica: Replica) -> Moment? {
+  latest = try replica.latest
+  if file.condition(replica) is :good and not replica.needs_recheck {
+    latest.at + recent_for
+  } else {
+    none
+  }
+}
+
+// A reading from the future has no known age. There are some after the clock has been set back.
+pub fn is_verified(file: File, replica: Replica, now: Moment) -> Bool {
+  trusted_until(file, replica) is some(until) and until - recent_for <= now < until
+}
+
+// A site that keeps spoiling its replacements would otherwise fill up with them.
+const max_damaged_copies = 3
+
+pub fn has_given_up(file: File, site: Str) -> Bool {
+  file.has_only_damage_at(site)
+    and file.replicas.count(replica => replica.site == site) >= max_damaged_copies
+}
+
+// A site makes one replacement at a time, which is ordered on its newest copy.
+pub fn needs_replacement(file: File, number: Size) -> Bool {
+  site = file.replicas[number].site
+  file.has_only_damage_at(site)
+    and file.replicas.find_last_where(replica => replica.site == site) == number
+    and not has_given_up(file, site)
+    and evidence.dispute(file) is none
+}
+
+// Returns the copy to repair this one from, if it may be repaired now.
+pub fn source_for(file: File, number: Size, now: Moment) -> Size? {
+  if not needs_replacement(file, number) { return none }
+  var best: Size? = none, best_at = Moment.epoch()
+  for candidate, replica in file.replicas {
+    latest = replica.latest else continue
+    if is_verified(file, replica, now) and (best is none or latest.at > best_at) {
+      best = candidate
+      best_at = latest.at
+    }
+  }
+
+  best
+}
+
+// Until when this copy may be repaired, if nothing more is reported.
+pub fn repairable_until(file: File, number: Size) -> Moment? {
+  if not needs_replacement(file, number) { return none }
+  file.replicas.filter_map(replica => trusted_until(file, replica)).max()
+}
+
+// Each order has a place of its own to write to, so a repair never overwrites anything.
+pub fn replacement_location(order_id: Str) -> Text { "replacements/{order_id}" }

@@ -1,0 +1,32 @@
+import ./file { Reading }
+import ./samples { file_of, start }
+
+test "a damaged copy is repaired from the most recently verified one" {
+  var file = file_of("aa d d d")
+  file.replicas[2].record(Reading { finding: samples.finding_of('d'), at: start + 1h })
+  expect source_for(file, 0, start + 2h) == 2
+}
+
+test "a source has to have been verified in the last seven days" {
+  file = file_of("aa d")
+  expect source_for(file, 0, start + each(0s, 168h - 1ms)) == 1
+  expect source_for(file, 0, start + each(-1ms, 168h)) is none
+  expect repairable_until(file, 0) == start + 168h
+}
+
+test "nothing is repaired after one bad reading, or while the evidence is disputed" {
+  expect source_for(file_of(each("d d", "a d", "aa ?", "aa aa d", "aa a d d")), 0, start) is none
+}
+
+test "a site makes one replacement at a time" {
+  expect source_for(file_of("aa d {each("?", "b", "d")}<1@0"), 0, start) is none
+
+  failed = file_of("aa d bb<1@0")
+  expect source_for(failed, 0, start) is none and source_for(failed, 2, start) == 1
+}
+
+test "a site gives up when it holds three damaged copies" {
+  file = file_of("aa d bb<1@0 cc<1@0")
+  expect source_for(file, each(0, 2, 3), start) is none
+  expect has_given_up(file, "site0") and not has_given_up(file, "site1")
+}
