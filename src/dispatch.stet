@@ -20,11 +20,14 @@ pub fn hand_out(edit state: State, edit tx: Tx, site: Str, wanted: Size) -> List
     var file = state.files.get(name) else panic("an indexed file is there")
     for number in 0..file.replicas.size {
       if file.replicas[number].site != site or assigned.size == wanted { continue }
-      if orders.next_task(file, number, tx.now) is none { continue }
-      usage = usage.with_file(file.size, limits) else continue
+      task = orders.next_task(file, number, tx.now) else continue
+      if task is not :discard {
+        usage = usage.with_file(file.size, limits) else continue
+        state.usage.put((site, time.date(tx.now)), usage)
+      }
+
       order = orders.issue(edit file, number, tx.new_id(), tx.now) else panic("it has a task")
       state.save(edit tx, name, file, :ordered(number, order))
-      state.usage.put((site, time.date(tx.now)), usage)
       assigned.push(Assignment { file: name, number, order })
     }
   }
@@ -32,16 +35,17 @@ pub fn hand_out(edit state: State, edit tx: Tx, site: Str, wanted: Size) -> List
   assigned
 }
 
-// The files that have work for a site, with the most urgent first. Repairs come before readings,
-// and a reason's readings begin with the longest overdue.
+// The files that have work for a site, with the most urgent first. Each reason's readings begin
+// with the longest overdue.
 fn candidates(state: State, site: Str, now: Moment, per_queue: Int) -> List<Text> {
+  discards = state.files.all_by(it => it.discards).under(site).after((site, now))
   repairs = state.files.all_by(it => it.repairs).under(site).after((site, now))
   readings = Reason.all.flat_map(reason => {
     queue = state.files.all_by(it => it.readings).under((site, reason.name))
     queue.through((site, reason.name, now)).limit(per_queue).keys()
   })
 
-  repairs.limit(per_queue).keys() + readings
+  discards.limit(per_queue).keys() + repairs.limit(per_queue).keys() + readings
 }
 
 // Drops a file's expired orders, so that their work is ordered again.

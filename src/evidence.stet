@@ -13,6 +13,7 @@ pub fn witness(file: File, number: Size) -> Size {
 // The checksum that a copy speaks for. One reading is enough here, so that a disagreement holds up
 // repairs before it's confirmed.
 pub fn testimony(replica: Replica) -> Checksum? {
+  if not replica.is_present() { return none }
   if replica.latest?.finding is some(:checksum(found)) { found } else { none }
 }
 

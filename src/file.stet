@@ -8,13 +8,14 @@ pub type Finding = checksum(Checksum) | missing | unreadable
 pub data Reading { finding: Finding, at: Moment }
 
 // A repair makes a new copy from the one with this number.
-pub type Task = reread | repair(Size)
+pub type Task = reread | repair(Size) | discard
 
 // What the API calls a task.
 pub fn Task.action(self) -> Str {
   match self {
     :reread => "read"
     :repair(_) => "repair"
+    :discard => "discard"
   }
 }
 
@@ -24,16 +25,26 @@ pub const order_lifetime = 24h
 
 pub fn Order.expires(self) -> Moment { @issued + order_lifetime }
 
+// A copy is released when it's first ordered to be discarded. It may be gone at any time after
+// that, so it's never relied on again.
+pub type Standing = stored | released | discarded
+
 pub data Replica {
   site: Text,
   location: Text,
   source: Size?,  // the copy that it was made from, or none for the deposited medium itself
   added: Moment,
+  standing: Standing = :stored,
   latest: Reading? = none,
   previous: Finding? = none,
   needs_recheck: Bool = false,  // its latest reading has been put in question
   order: Order? = none,         // the work that its site has been given, and hasn't reported yet
 }
+
+pub fn Replica.is_stored_at(self, site: Str) -> Bool { @standing is :stored and @site == site }
+
+// Whether it may still be on its site's storage.
+pub fn Replica.is_present(self) -> Bool { @standing is :stored | :released }
 
 // A copy's number is its position in `replicas`. None is ever removed, so that its descendants
 // keep their history.
@@ -47,9 +58,15 @@ pub fn File.accepted(self) -> Checksum { @deposited }
 
 // A copy is suspect after one reading that disagrees with the record, and damaged after two in a
 // row.
-pub type Condition = unread | good | suspect | damaged
+pub type Condition = unread | good | suspect | damaged | released | discarded
 
 pub fn File.condition(self, replica: Replica) -> Condition {
+  match replica.standing {
+    :stored => {}
+    :released => return :released
+    :discarded => return :discarded
+  }
+
   latest = replica.latest else return :unread
   if @agrees_with(latest.finding) { return :good }
   if replica.previous is some(previous) and not @agrees_with(previous) {
@@ -63,10 +80,12 @@ fn File.agrees_with(self, finding: Finding) -> Bool {
   finding is :checksum(found) and found == @accepted()
 }
 
-pub fn File.has_damage(self) -> Bool { @replicas.any(replica => @condition(replica) is :damaged) }
+pub fn File.has_damage(self) -> Bool {
+  @replicas.any(replica => @condition(replica) is :damaged | :released)
+}
 
 pub fn File.has_only_damage_at(self, site: Str) -> Bool {
-  @replicas.all(replica => replica.site != site or @condition(replica) is :damaged)
+  @replicas.all(replica => not replica.is_stored_at(site) or @condition(replica) is :damaged)
 }
 
 pub fn Replica.record(edit self, reading: Reading) {

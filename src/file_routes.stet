@@ -73,11 +73,12 @@ fn register_copy(curator: Curator, request: Request, name: Str, new: NewCopy) ->
       fail error.conflict("the site couldn't read this file in a day", code: "file_too_large")
     }
 
-    if file.replicas.any(replica => replica.site == new.site) {
+    // A copy that's added beside a damaged one is its replacement.
+    if not file.has_only_damage_at(new.site) {
       fail error.conflict("the site already has a copy of this file", code: "site_has_copy")
     }
 
-    if file.replicas.size >= max_copies {
+    if file.replicas.count(replica => replica.is_present()) >= max_copies {
       fail error.conflict("the file has too many copies", code: "too_many_copies")
     }
 

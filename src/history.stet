@@ -9,6 +9,7 @@ pub type Event =
   | expired(Size, Order)
   | reported(Size, Finding)
   | replaced(Size, Order)
+  | discarded(Size)
 
 // `by` is a curator's name, or `site:` and a site's. It's empty for what the server did by itself.
 pub data Entry { at: Moment, by: Text, event: Event }

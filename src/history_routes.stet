@@ -34,6 +34,7 @@ fn view(entry: Entry) -> EntryView {
     :ordered(number, order) => with_order(EntryView { ..plain, event: "ordered", number }, order)
     :expired(number, order) => with_order(EntryView { ..plain, event: "expired", number }, order)
     :replaced(number, order) => with_order(EntryView { ..plain, event: "replaced", number }, order)
+    :discarded(number) => EntryView { ..plain, event: "discarded", number }
     :reported(number, finding) => EntryView {
       ..plain,
       event: "reported",

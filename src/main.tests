@@ -1,5 +1,5 @@
 // Whole repairs, through the real server.
-import server/scenarios { TestClient, day, move_clock }
+import server/scenarios { TestClient, day, move_clock, wait }
 import ./scenes {
   carry_out, has_no_work, new_file, new_site, read_as, report_done, report_sum, show, take_order,
   with_server,
@@ -73,5 +73,40 @@ test "an order to repair isn't shown again once the evidence is tied" {
     // The copy may have been made already, and then it's recorded.
     expect report_done(delft, id).status() == 204
     expect show("wp51").int_at("copies.size") == 4
+  })
+}
+
+test "the damaged copy is discarded once its replacement has passed, even on a full day" {
+  with_server(() => {
+    (delft, _) = damage_delft()
+    carry_out(delft, "repair")
+    check = take_order(delft, "read").text_at("items.0.id")
+    expect has_no_work(delft)
+    paused = `{"daily_bytes":100,"daily_files":0}`
+    expect scenes.curator().put("/sites/delft/limits", paused).status() == 200
+    expect report_sum(delft, check, "d").status() == 204
+
+    discard = take_order(delft, "discard")
+    expect discard.text_at("items.0.location") == "vault/wp51"
+    expect show("wp51").text_at("status") == "repairing"
+    expect report_done(delft, discard.text_at("items.0.id")).status() == 204
+
+    file = show("wp51")
+    expect file.text_at("status") == "sound" and file.text_at("copies.0.condition") == "discarded"
+    expect file.json_at("copies.0.next_reading") == "null"
+  })
+}
+
+test "an unanswered order to discard is only repeated while the replacement is recent" {
+  with_server(() => {
+    (delft, _) = damage_delft()
+    carry_out(delft, "repair")
+    read_as(delft, "d")
+    _ = take_order(delft, "discard")
+    move_clock(day * 7)
+    wait(5s)
+    expect take_order(delft, "read").text_at("items.0.location") != "vault/wp51"
+    expect report_sum(delft, delft.get("/orders").text_at("items.0.id"), "d").status() == 204
+    carry_out(delft, "discard")
   })
 }

@@ -9,21 +9,24 @@ import ./schedule
 pub fn next_task(file: File, number: Size, now: Moment) -> Task? {
   replica = file.replicas[number]
   if replica.order is not none { return none }
+  if repair.may_discard(file, number, now) { return :discard }
   if repair.source_for(file, number, now) is some(source) { return :repair(source) }
-  if schedule.next_reading(file, replica).due <= now { :reread } else { none }
+  if (try schedule.next_reading(file, replica)).due <= now { :reread } else { none }
 }
 
 // Orders the work that's needed on a copy, if there is any.
 pub fn issue(edit file: File, number: Size, id: Str, now: Moment) -> Order? {
   order = Order { id, task: try next_task(file, number, now), issued: now }
   file.replicas[number].order = order
+  if order.task is :discard { file.replicas[number].standing = :released }
   order
 }
 
 // Whether an open order may be shown to its agent again. The evidence may have changed since.
-pub fn still_stands(file: File, order: Order, now: Moment) -> Bool {
+pub fn still_stands(file: File, number: Size, order: Order, now: Moment) -> Bool {
   now < order.expires() and match order.task {
     :reread => true
+    :discard => repair.may_discard(file, number, now)
     :repair(source) =>
       evidence.dispute(file) is none and repair.is_verified(file, file.replicas[source], now)
   }
@@ -48,7 +51,11 @@ pub fn complete(edit file: File, number: Size, report: Report, now: Moment) -> E
       file.replicas.push(Replica { site, location, source, added: now })
       :replaced(file.replicas.size - 1, order)
     }
-    (:reread, :done) | (:repair(_), :found(_)) => fail BadReport.wrong_kind
+    (:discard, :done) => {
+      file.replicas[number].standing = :discarded
+      :discarded(number)
+    }
+    (:reread, :done) | (:repair(_) | :discard, :found(_)) => fail BadReport.wrong_kind
   }
 
   file.replicas[number].order = none

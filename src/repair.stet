@@ -1,4 +1,4 @@
-// When a damaged copy may be replaced, and from where.
+// When a damaged copy may be replaced, from where, and when it may then be discarded.
 import ./evidence
 import ./file { File, Replica }
 import ./schedule { recent_for }
@@ -23,14 +23,14 @@ const max_damaged_copies = 3
 
 pub fn has_given_up(file: File, site: Str) -> Bool {
   file.has_only_damage_at(site)
-    and file.replicas.count(replica => replica.site == site) >= max_damaged_copies
+    and file.replicas.count(replica => replica.is_stored_at(site)) >= max_damaged_copies
 }
 
 // A site makes one replacement at a time, which is ordered on its newest copy.
 pub fn needs_replacement(file: File, number: Size) -> Bool {
   site = file.replicas[number].site
   file.has_only_damage_at(site)
-    and file.replicas.find_last_where(replica => replica.site == site) == number
+    and file.replicas.find_last_where(replica => replica.is_stored_at(site)) == number
     and not has_given_up(file, site)
     and evidence.dispute(file) is none
 }
@@ -58,3 +58,37 @@ pub fn repairable_until(file: File, number: Size) -> Moment? {
 
 // Each order has a place of its own to write to, so a repair never overwrites anything.
 pub fn replacement_location(order_id: Str) -> Text { "replacements/{order_id}" }
+
+// Whether this copy may be discarded now.
+pub fn may_discard(file: File, number: Size, now: Moment) -> Bool {
+  site = file.replicas[number].site
+  is_condemned(file, number)
+    and file.replicas.any(replica => replica.site == site and is_verified(file, replica, now))
+}
+
+// Until when this copy may be discarded, if nothing more is reported.
+pub fn discardable_until(file: File, number: Size) -> Moment? {
+  if not is_condemned(file, number) { return none }
+  site = file.replicas[number].site
+  file.replicas
+    .filter_map(replica => if replica.site == site { trusted_until(file, replica) } else { none })
+    .max()
+}
+
+// Discarding can't be undone, so it waits for every copy that could still turn this into a tie.
+fn is_condemned(file: File, number: Size) -> Bool {
+  damaged = file.replicas[number]
+  found = damaged.latest else return false
+  file.condition(damaged) is :damaged | :released
+    and file.replicas.all(replica => has_been_heard(file, replica, found.at))
+    and evidence.dispute(file) is none
+}
+
+fn has_been_heard(file: File, replica: Replica, damage_found: Moment) -> Bool {
+  match file.condition(replica) {
+    :unread | :suspect => false
+    :good => trusted_until(file, replica) is some(until) and damage_found < until
+    :damaged => not replica.needs_recheck
+    :released | :discarded => true
+  }
+}

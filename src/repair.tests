@@ -30,3 +30,26 @@ test "a site gives up when it holds three damaged copies" {
   expect source_for(file, each(0, 2, 3), start) is none
   expect has_given_up(file, "site0") and not has_given_up(file, "site1")
 }
+
+test "a damaged copy is kept until a replacement at its own site has passed" {
+  expect not may_discard(
+    file_of(each("aa d d", "aa d ?<1@0", "aa d b<1@0", "aa d bb<1@0")),
+    0,
+    start,
+  )
+
+  replaced = file_of("aa d d<1@0")
+  expect may_discard(replaced, 0, start + each(0s, 168h - 1ms))
+  expect not may_discard(replaced, 0, start + each(-1ms, 168h))
+  expect not may_discard(replaced, each(1, 2), start)
+  expect discardable_until(replaced, 0) == start + 168h
+}
+
+test "it's kept while another copy is unheard, or the evidence is disputed" {
+  expect not may_discard(file_of("aa d d<1@0 {each("?", "b", "aa")}"), 0, start)
+  expect may_discard(file_of("aa d d<1@0 {each("d", "bb", "aa<0")}"), 0, start)
+
+  var file = file_of("aa d d<1@0 d")
+  file.replicas[3].record(Reading { finding: samples.finding_of('d'), at: start - 168h })
+  expect not may_discard(file, 0, start)
+}

@@ -11,7 +11,9 @@ pub type Reason = second_reading | recheck | comparison | first_reading | routin
 
 pub data NextReading { reason: Reason, due: Moment }
 
-pub fn next_reading(file: File, replica: Replica) -> NextReading {
+pub fn next_reading(file: File, replica: Replica) -> NextReading? {
+  if replica.standing is not :stored { return none }
+
   // While a file has a damaged copy, its other copies are the evidence, and are kept recent.
   latest = replica.latest else {
     reason: Reason = if file.has_damage() { :comparison } else { :first_reading }

@@ -3,7 +3,7 @@ import ./samples { file_of, start }
 // Returns why the first copy is read next, and after how long.
 fn next_for(copies: Str) -> (Reason, Duration) {
   file = file_of(copies)
-  next = next_reading(file, file.replicas[0])
+  next = next_reading(file, file.replicas[0]) else panic("the copy is stored")
   (next.reason, next.due - start)
 }
 

@@ -24,6 +24,7 @@ pub data FileIndexes {
   sizes: store.Index<(Text, Int)>,
   readings: store.Index<(Text, Text, Moment)>,  // by reason, and when it's due
   repairs: store.Index<(Text, Moment)>,         // by when the last source goes stale
+  discards: store.Index<(Text, Moment)>,        // by when the replacement goes stale
   open_orders: store.Index<(Text, Text)>,
   busy_sites: store.Index<Text>,  // the sites that have an open order
   expiries: store.Due,
@@ -33,6 +34,7 @@ pub FileIndexes is store.Indexes<Text, File> {
   fn add_keys(edit self, _name: Text, file: File) {
     @status.add(status_of(file).name)
     for number, replica in file.replicas {
+      if not replica.is_present() { continue }
       @locations.add_unique((replica.site, replica.location))
       @sizes.add((replica.site, file.size))
       if replica.order is some(order) {
@@ -42,8 +44,14 @@ pub FileIndexes is store.Indexes<Text, File> {
         continue
       }
 
-      next = schedule.next_reading(file, replica)
-      @readings.add((replica.site, next.reason.name, next.due))
+      if schedule.next_reading(file, replica) is some(next) {
+        @readings.add((replica.site, next.reason.name, next.due))
+      }
+
+      if repair.discardable_until(file, number) is some(until) {
+        @discards.add((replica.site, until))
+      }
+
       if repair.repairable_until(file, number) is some(until) {
         @repairs.add((replica.site, until))
       }

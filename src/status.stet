@@ -26,8 +26,12 @@ pub fn open_case(file: File) -> Case? {
 pub type Status = no_copies | sound | checking | repairing | case
 
 pub fn status_of(file: File) -> Status {
-  if file.replicas.is_empty() { return :no_copies }
+  if not file.replicas.any(replica => replica.is_present()) { return :no_copies }
   if open_case(file) is not none { return :case }
   if file.has_damage() { return :repairing }
-  if file.replicas.all(replica => file.condition(replica) is :good) { :sound } else { :checking }
+  if file.replicas.any(replica => file.condition(replica) is :unread | :suspect) {
+    :checking
+  } else {
+    :sound
+  }
 }

@@ -78,7 +78,7 @@ fn replica_view(file: File, number: Size) -> ReplicaView {
     condition: file.condition(replica).name,
     finding: replica.latest.map(reading => finding_view(reading.finding)),
     last_reading: replica.latest?.at,
-    next_reading: schedule.next_reading(file, replica).due,
+    next_reading: schedule.next_reading(file, replica)?.due,
   }
 }
 

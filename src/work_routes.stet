@@ -46,7 +46,7 @@ fn view(name: Str, file: File, number: Size, order: Order) -> OrderView {
   }
 
   match order.task {
-    :reread => in_place
+    :reread | :discard => in_place
     :repair(source) => OrderView {
       ..in_place,
       location: repair.replacement_location(order.id),
@@ -85,7 +85,7 @@ fn open_orders(name: Str, file: File, site: Str, now: Moment) -> List<OrderView>
   var views = List<OrderView>()
   for number, replica in file.replicas {
     order = replica.order else continue
-    if replica.site == site and orders.still_stands(file, order, now) {
+    if replica.site == site and orders.still_stands(file, number, order, now) {
       views.push(view(name, file, number, order))
     }
   }
