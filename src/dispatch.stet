@@ -27,7 +27,7 @@ pub fn hand_out(edit state: State, edit tx: Tx, site: Str, wanted: Size) -> List
       }
 
       order = orders.issue(edit file, number, tx.new_id(), tx.now) else panic("it has a task")
-      state.save(edit tx, name, file, :ordered(number, order))
+      state.save(edit tx, name, edit file, :ordered(number, order))
       assigned.push(Assignment { file: name, number, order })
     }
   }
@@ -55,6 +55,6 @@ pub fn drop_expired(edit state: State, edit tx: Tx, name: Str) {
     order = file.replicas[number].order else continue
     if tx.now < order.expires() { continue }
     file.replicas[number].order = none
-    state.save(edit tx, name, file, :expired(number, order))
+    state.save(edit tx, name, edit file, :expired(number, order))
   }
 }

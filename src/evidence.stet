@@ -13,18 +13,19 @@ pub fn witness(file: File, number: Size) -> Size {
 // The checksum that a copy speaks for. One reading is enough here, so that a disagreement holds up
 // repairs before it's confirmed.
 pub fn testimony(replica: Replica) -> Checksum? {
-  if not replica.is_present() { return none }
-  if replica.latest?.finding is some(:checksum(found)) { found } else { none }
+  found = try replica.checksum()
+  if replica.is_present() and replica.overruled != found { found } else { none }
 }
 
-// How many independent witnesses give this checksum. The record is one.
+// How many independent witnesses give this checksum. The record is one, for the deposit's checksum
+// and for any that a curator has accepted in its place.
 pub fn support(file: File, checksum: Checksum) -> Int {
   var witnesses = Set<Size>()
   for number, replica in file.replicas {
     if testimony(replica) == checksum { witnesses.add(witness(file, number)) }
   }
 
-  witnesses.size + if checksum == file.deposited { 1 } else { 0 }
+  witnesses.size + if checksum == file.deposited or checksum == file.accepted() { 1 } else { 0 }
 }
 
 pub type Dispute = tied | conflict | no_good_copy

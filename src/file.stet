@@ -38,6 +38,7 @@ pub data Replica {
   latest: Reading? = none,
   previous: Finding? = none,
   needs_recheck: Bool = false,  // its latest reading has been put in question
+  overruled: Checksum? = none,  // a checksum of its own that a curator has decided against
   order: Order? = none,         // the work that its site has been given, and hasn't reported yet
 }
 
@@ -46,15 +47,27 @@ pub fn Replica.is_stored_at(self, site: Str) -> Bool { @standing is :stored and 
 // Whether it may still be on its site's storage.
 pub fn Replica.is_present(self) -> Bool { @standing is :stored | :released }
 
+// The checksum of its latest reading, if that gave one.
+pub fn Replica.checksum(self) -> Checksum? {
+  if @latest?.finding is some(:checksum(found)) { found } else { none }
+}
+
 // A copy's number is its position in `replicas`. None is ever removed, so that its descendants
 // keep their history.
-pub data File { title: Text, size: ByteCount, deposited: Checksum, replicas: List<Replica> = [] }
+pub data File {
+  title: Text,
+  size: ByteCount,
+  deposited: Checksum,
+  decided: Checksum? = none,  // by a curator, the last time that one did
+  replicas: List<Replica> = [],
+  revision: Int = 0,  // goes up whenever the evidence changes
+}
   where every number in 0..replicas.size {
     if replicas[number].source is some(source) { source < number }
   }
 
 // The checksum that the copies ought to have.
-pub fn File.accepted(self) -> Checksum { @deposited }
+pub fn File.accepted(self) -> Checksum { @decided else @deposited }
 
 // A copy is suspect after one reading that disagrees with the record, and damaged after two in a
 // row.

@@ -28,8 +28,8 @@ fn deposit(curator: Curator, request: Request, new: NewFile) -> Response {
       fail error.conflict("a file has that name", code: "name_taken")
     }
 
-    file = File { title: new.title, size: new.size, deposited: Checksum(new.checksum) }
-    state.save(edit tx, new.name, file, :deposited)
+    var file = File { title: new.title, size: new.size, deposited: Checksum(new.checksum) }
+    state.save(edit tx, new.name, edit file, :deposited)
     Created(file_view(new.name, file)).respond()
   })
 }
@@ -87,7 +87,7 @@ fn register_copy(curator: Curator, request: Request, name: Str, new: NewCopy) ->
       fail error.conflict("another copy has that location", code: "location_taken")
     }
 
-    state.save(edit tx, name, file, :registered(file.replicas.size - 1))
+    state.save(edit tx, name, edit file, :registered(file.replicas.size - 1))
     Created(file_view(name, file)).respond()
   })
 }

@@ -1,7 +1,8 @@
 // What has happened to a file. Entries are only ever added.
+import ./checksum { Checksum }
 import ./file { Finding, Order }
 
-// A Size here is a copy's number.
+// A Size here is a copy's number, and a Text is a curator's reason.
 pub type Event =
   | deposited
   | registered(Size)
@@ -10,6 +11,9 @@ pub type Event =
   | reported(Size, Finding)
   | replaced(Size, Order)
   | discarded(Size)
+  | decided(Checksum, Text)
+
+pub fn Event.changes_evidence(self) -> Bool { self is not :ordered(_, _) | :expired(_, _) }
 
 // `by` is a curator's name, or `site:` and a site's. It's empty for what the server did by itself.
 pub data Entry { at: Moment, by: Text, event: Event }

@@ -22,6 +22,8 @@ data EntryView {
   order: Text? = none,
   action: Text? = none,
   finding: FindingView? = none,
+  checksum: Text? = none,
+  reason: Text? = none,
 }
 
 EntryView is Json { number as "copy" }
@@ -35,6 +37,12 @@ fn view(entry: Entry) -> EntryView {
     :expired(number, order) => with_order(EntryView { ..plain, event: "expired", number }, order)
     :replaced(number, order) => with_order(EntryView { ..plain, event: "replaced", number }, order)
     :discarded(number) => EntryView { ..plain, event: "discarded", number }
+    :decided(checksum, reason) => EntryView {
+      ..plain,
+      event: "decided",
+      checksum: checksum.hex,
+      reason,
+    }
     :reported(number, finding) => EntryView {
       ..plain,
       event: "reported",

@@ -9,6 +9,7 @@ import server/http
 import server/saved_state
 import server/saved_state_disk
 import ./access
+import ./curation_routes
 import ./file_routes
 import ./history_routes
 import ./site_routes
@@ -20,6 +21,7 @@ fn add_routes(edit router: http.Router<Text>) {
   file_routes.add_routes(edit router)
   work_routes.add_routes(edit router)
   history_routes.add_routes(edit router)
+  curation_routes.add_routes(edit router)
   router.health("/healthz", () => true)
 }
 

@@ -88,3 +88,8 @@ pub fn carry_out(agent: TestClient, action: Str) {
 pub fn has_no_work(agent: TestClient) -> Bool {
   agent.post("/orders", "").int_at("items.size") == 0
 }
+
+pub fn post_decision(file: Str, digit: Str, revision: Int) -> Reply {
+  body = json.object().put("checksum", sum(digit)).put("revision", revision)
+  curator().post("/files/{file}/decision", body.put("reason", "It boots.").finish())
+}

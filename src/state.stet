@@ -76,7 +76,8 @@ pub fn State.site_with_key(self, key_hash: Str) -> Text? {
 }
 
 // Saves a file, along with the event that changed it.
-pub fn State.save(edit self, edit tx: Tx, name: Str, file: File, event: Event) {
+pub fn State.save(edit self, edit tx: Tx, name: Str, edit file: File, event: Event) {
+  if event.changes_evidence() { file.revision += 1 }
   @files.put(name, file)
   @history.insert((name, tx.new_id()), Entry { at: tx.now, by: tx.user_id, event })
 }

@@ -25,6 +25,7 @@ data ReplicaView {
   witness: Int,
   condition: Text,
   finding: FindingView?,
+  overruled: Bool,
   last_reading: Moment?,
   next_reading: Moment?,
 }
@@ -38,6 +39,8 @@ pub data FileView {
   title: Text,
   size: Int,
   deposited: Text,
+  accepted: Text,
+  revision: Int,
   status: Text,
   case: Text?,
   evidence: List<SupportView>,
@@ -52,6 +55,8 @@ pub fn file_view(name: Str, file: File) -> FileView {
     title: file.title,
     size: file.size,
     deposited: file.deposited.hex,
+    accepted: file.accepted().hex,
+    revision: file.revision,
     status: status_of(file).name,
     case: open_case(file)?.reason(),
     evidence: support_views(file),
@@ -60,7 +65,8 @@ pub fn file_view(name: Str, file: File) -> FileView {
 }
 
 fn support_views(file: File) -> List<SupportView> {
-  var checksums: List<Checksum> = [file.deposited]
+  var checksums: List<Checksum> = [file.accepted()]
+  checksums.push_unique(file.deposited)
   for checksum in file.replicas.filter_map(evidence.testimony) { checksums.push_unique(checksum) }
   checksums.map(checksum => {
     SupportView { checksum: checksum.hex, witnesses: evidence.support(file, checksum) }
@@ -77,6 +83,7 @@ fn replica_view(file: File, number: Size) -> ReplicaView {
     witness: evidence.witness(file, number),
     condition: file.condition(replica).name,
     finding: replica.latest.map(reading => finding_view(reading.finding)),
+    overruled: replica.overruled is some(checksum) and replica.checksum() == checksum,
     last_reading: replica.latest?.at,
     next_reading: schedule.next_reading(file, replica)?.due,
   }

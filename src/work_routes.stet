@@ -125,7 +125,7 @@ fn report(caller: SignedIn<Text>, request: Request, id: Str, sent: SentReport) -
       }
     }
 
-    state.save(edit tx, name, file, event)
+    state.save(edit tx, name, edit file, event)
     http.empty(204)
   })
 }

@@ -1,0 +1,34 @@
+import ./evidence
+import ./file { Reading }
+import ./samples { checksum_of, file_of, finding_of, start }
+
+test "a decision for any stored checksum settles a dispute" {
+  var file = file_of("d aa aa bb")
+  decide(edit file, checksum_of(each('d', 'a', 'b')), 0)
+  expect evidence.dispute(file) is none
+  expect file.deposited == checksum_of('d')
+}
+
+test "a decision needs current evidence, some damage and a copy that has the checksum" {
+  var tied = file_of("aa bb"), sound = file_of("d a")
+  expect decide(edit tied, checksum_of('a'), 1) fails :evidence_changed
+  expect decide(edit tied, checksum_of('d'), 0) fails :no_such_copy
+  expect decide(edit sound, checksum_of('a'), 0) fails :nothing_to_decide
+}
+
+test "a new witness for the deposit record reopens a decision against it" {
+  var file = file_of("aa ?")
+  decide(edit file, checksum_of('a'), 0)
+  file.replicas[1].record(Reading { finding: finding_of('d'), at: start })
+  expect evidence.dispute(file) == :tied
+}
+
+test "an overruled copy counts again when it reads differently" {
+  var file = file_of("d aa aa")
+  decide(edit file, checksum_of('d'), 0)
+  for number in [1, 2] {
+    file.replicas[number].record(Reading { finding: finding_of('b'), at: start })
+  }
+
+  expect evidence.dispute(file) == :tied
+}

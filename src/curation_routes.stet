@@ -1,0 +1,50 @@
+// The routes by which curators deal with a case.
+import error
+import json { Json }
+import server/http { Request, Response }
+import server/verbs { Verbs }
+import ./access { Curator }
+import ./checksum { Checksum, SentChecksum }
+import ./curation { Refusal }
+import ./file { File }
+import ./history { Event }
+import ./state { database }
+import ./views { file_view }
+
+pub fn add_routes(edit router: http.Router<Text>) {
+  router.write("POST /files/:name/decision", decide)
+}
+
+type Reason = Text where 1 <= it.size <= 4000
+data Decision is Json { checksum: SentChecksum, revision: Int, reason: Reason }
+
+fn decide(curator: Curator, request: Request, name: Str, decision: Decision) -> Response {
+  chosen = Checksum(decision.checksum)
+  change_file(curator, request, name, file => {
+    curation.decide(edit file, chosen, decision.revision)
+    :decided(chosen, decision.reason)
+  })
+}
+
+fn change_file(
+  curator: Curator,
+  request: Request,
+  name: Str,
+  change: pure fn(edit File) -> Event fails Refusal,
+) -> Response {
+  database.write(request, curator, (state, tx) => {
+    var file = error.found(state.files.get(name))
+    event = change(edit file) catch refusal { fail as_error(refusal) }
+    state.save(edit tx, name, edit file, event)
+    http.json_of(200, file_view(name, file))
+  })
+}
+
+fn as_error(refusal: Refusal) -> error.Error {
+  match refusal {
+    :evidence_changed =>
+      error.conflict("the file has changed since that revision", code: "evidence_changed")
+    :nothing_to_decide => error.conflict("no copy is damaged", code: "nothing_to_decide")
+    :no_such_copy => error.conflict("the file has no such copy", code: "no_such_copy")
+  }
+}

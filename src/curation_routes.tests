@@ -1,0 +1,79 @@
+import tasks
+import server/scenarios { TestClient }
+import ./scenes {
+  carry_out, curator, has_no_work, is_refused, new_file, new_site, post_decision, read_as, show,
+  sum, take_order, with_server,
+}
+
+with scenarios
+
+// Two independent copies of wp51 agree with each other, against Delft's and the deposit record.
+fn tie() -> (TestClient, TestClient, TestClient) {
+  (delft, leiden, breda) = (new_site("delft"), new_site("leiden"), new_site("breda"))
+  new_file("wp51", ["delft", "leiden", "breda"])
+  read_as(delft, "d")
+  read_as(leiden, "aa")
+  read_as(breda, "aa")
+  (delft, leiden, breda)
+}
+
+test "a tie stops all repairs until a curator decides" {
+  with_server(() => {
+    (delft, leiden, breda) = tie()
+    expect show("wp51").text_at("case") == "tied"
+    expect has_no_work(delft) and has_no_work(leiden) and has_no_work(breda)
+
+    revision = show("wp51").int_at("revision")
+    expect is_refused(post_decision("wp51", "d", revision - 1), "evidence_changed")
+    expect is_refused(post_decision("wp51", "b", revision), "no_such_copy")
+    expect post_decision("wp51", "d", revision).text_at("status") == "repairing"
+    expect take_order(leiden, "repair").text_at("items.0.source.site") == "delft"
+
+    entry = curator().get("/files/wp51/history")
+    expect entry.text_at("items.1.event") == "decided" and entry.text_at("items.1.by") == "marit"
+    expect entry.text_at("items.1.reason") == "It boots."
+  })
+}
+
+test "a curator may decide against the deposit record, which is kept" {
+  with_server(() => {
+    (delft, _, _) = tie()
+    decided = post_decision("wp51", "a", show("wp51").int_at("revision"))
+    expect decided.text_at("accepted") == sum("a") and decided.text_at("deposited") == sum("d")
+
+    read_as(delft, "d")
+    carry_out(delft, "repair")
+    read_as(delft, "a")
+    carry_out(delft, "discard")
+    expect show("wp51").text_at("status") == "sound"
+  })
+}
+
+test "of two decisions at the same time, one is refused" {
+  with_server(() => {
+    _ = tie()
+    revision = show("wp51").int_at("revision")
+    digits = ["a", "d"]
+    statuses = simulate(
+      only: [],
+      () => tasks.map_index(2, i => post_decision("wp51", digits[i], revision).status()),
+    )
+    expect statuses.sorted() == [200, 409]
+  })
+}
+
+test "changing a decision can't have a site discard both of its copies" {
+  with_server(() => {
+    (_, leiden, _) = tie()
+    expect post_decision("wp51", "d", show("wp51").int_at("revision")).status() == 200
+    carry_out(leiden, "repair")
+    read_as(leiden, "d")
+    _ = take_order(leiden, "discard")
+
+    // Leiden's first copy now has the accepted checksum, but it may already be gone.
+    expect post_decision("wp51", "a", show("wp51").int_at("revision")).status() == 200
+    expect leiden.get("/orders").int_at("items.size") == 0
+    read_as(leiden, "d")
+    expect take_order(leiden, "repair").text_at("items.0.source.site") == "breda"
+  })
+}
