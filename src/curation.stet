@@ -2,7 +2,7 @@
 import ./checksum { Checksum }
 import ./file { File }
 
-pub type Refusal = evidence_changed | nothing_to_decide | no_such_copy
+pub type Refusal = evidence_changed | nothing_to_decide | no_such_copy | discard_pending
 
 // Makes `chosen` the accepted checksum, and sets aside the readings that contradict it. `revision`
 // is the one that the curator saw, so that no reading is set aside unseen.
@@ -20,4 +20,21 @@ pub fn decide(edit file: File, chosen: Checksum, revision: Int) {
     found = file.replicas[number].checksum()
     file.replicas[number].overruled = if found == chosen { none } else { found }
   }
+}
+
+// Has every copy read again. Until it has been, none is repaired, used as a source or discarded.
+pub fn recheck(edit file: File) {
+  for number in 0..file.replicas.size { file.replicas[number].needs_recheck = true }
+}
+
+// Stops auditing a copy, as when its site has closed. Nobody is told to delete it.
+pub fn write_off(edit file: File, number: Size) {
+  if not (file.replicas.get(number) is some(replica) and replica.is_present()) {
+    fail Refusal.no_such_copy
+  }
+
+  // Its location is free afterward, and that order could then delete another copy.
+  if file.replicas[number].order?.task is some(:discard) { fail Refusal.discard_pending }
+  file.replicas[number].standing = :written_off
+  file.replicas[number].order = none
 }

@@ -13,6 +13,8 @@ import ./views { file_view }
 
 pub fn add_routes(edit router: http.Router<Text>) {
   router.write("POST /files/:name/decision", decide)
+  router.write("POST /files/:name/recheck", recheck)
+  router.write("POST /files/:name/copies/:number/write-off", write_off)
 }
 
 type Reason = Text where 1 <= it.size <= 4000
@@ -23,6 +25,28 @@ fn decide(curator: Curator, request: Request, name: Str, decision: Decision) -> 
   change_file(curator, request, name, file => {
     curation.decide(edit file, chosen, decision.revision)
     :decided(chosen, decision.reason)
+  })
+}
+
+fn recheck(curator: Curator, request: Request, name: Str) -> Response {
+  change_file(curator, request, name, file => {
+    curation.recheck(edit file)
+    :recheck_requested
+  })
+}
+
+data WriteOff is Json { reason: Reason }
+
+fn write_off(
+  curator: Curator,
+  request: Request,
+  name: Str,
+  number: Size,
+  sent: WriteOff,
+) -> Response {
+  change_file(curator, request, name, file => {
+    curation.write_off(edit file, number)
+    :written_off(number, sent.reason)
   })
 }
 
@@ -46,5 +70,7 @@ fn as_error(refusal: Refusal) -> error.Error {
       error.conflict("the file has changed since that revision", code: "evidence_changed")
     :nothing_to_decide => error.conflict("no copy is damaged", code: "nothing_to_decide")
     :no_such_copy => error.conflict("the file has no such copy", code: "no_such_copy")
+    :discard_pending =>
+      error.conflict("its site has an open order to discard it", code: "discard_pending")
   }
 }

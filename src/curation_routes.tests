@@ -77,3 +77,38 @@ test "changing a decision can't have a site discard both of its copies" {
     expect take_order(leiden, "repair").text_at("items.0.source.site") == "breda"
   })
 }
+
+test "a recheck has every site read again, and a copy can recover" {
+  with_server(() => {
+    (delft, leiden, breda) = tie()
+    expect curator().post("/files/wp51/recheck", "").status() == 200
+    for agent in [delft, leiden, breda] { read_as(agent, "d") }
+    expect show("wp51").text_at("status") == "sound" and has_no_work(delft)
+  })
+}
+
+fn post_write_off(number: Int) -> scenarios.Reply {
+  curator().post("/files/wp51/copies/{number}/write-off", `{"reason":"The site has closed."}`)
+}
+
+test "writing off a silent site's copy lets a repair finish" {
+  with_server(() => {
+    (delft, leiden, breda) = (new_site("delft"), new_site("leiden"), new_site("breda"))
+    new_file("wp51", ["delft", "leiden", "breda"])
+    unanswered = take_order(breda, "read").text_at("items.0.id")
+    read_as(delft, "d")
+    read_as(leiden, "aa")
+    carry_out(leiden, "repair")
+    read_as(leiden, "d")
+    expect has_no_work(leiden)
+
+    expect post_write_off(2).text_at("copies.2.condition") == "written_off"
+    expect is_refused(post_write_off(2), "no_such_copy")
+    expect is_refused(post_write_off(9), "no_such_copy")
+    expect scenes.report_sum(breda, unanswered, "d").status() == 404
+
+    _ = take_order(leiden, "discard")
+    expect is_refused(post_write_off(1), "discard_pending")
+    expect scenes.post_copy("wp51", "breda", source: 0).status() == 201
+  })
+}

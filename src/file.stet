@@ -27,7 +27,7 @@ pub fn Order.expires(self) -> Moment { @issued + order_lifetime }
 
 // A copy is released when it's first ordered to be discarded. It may be gone at any time after
 // that, so it's never relied on again.
-pub type Standing = stored | released | discarded
+pub type Standing = stored | released | discarded | written_off
 
 pub data Replica {
   site: Text,
@@ -71,13 +71,14 @@ pub fn File.accepted(self) -> Checksum { @decided else @deposited }
 
 // A copy is suspect after one reading that disagrees with the record, and damaged after two in a
 // row.
-pub type Condition = unread | good | suspect | damaged | released | discarded
+pub type Condition = unread | good | suspect | damaged | released | discarded | written_off
 
 pub fn File.condition(self, replica: Replica) -> Condition {
   match replica.standing {
     :stored => {}
     :released => return :released
     :discarded => return :discarded
+    :written_off => return :written_off
   }
 
   latest = replica.latest else return :unread

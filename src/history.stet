@@ -12,6 +12,8 @@ pub type Event =
   | replaced(Size, Order)
   | discarded(Size)
   | decided(Checksum, Text)
+  | recheck_requested
+  | written_off(Size, Text)
 
 pub fn Event.changes_evidence(self) -> Bool { self is not :ordered(_, _) | :expired(_, _) }
 

@@ -43,6 +43,8 @@ fn view(entry: Entry) -> EntryView {
       checksum: checksum.hex,
       reason,
     }
+    :recheck_requested => EntryView { ..plain, event: "recheck_requested" }
+    :written_off(number, reason) => EntryView { ..plain, event: "written_off", number, reason }
     :reported(number, finding) => EntryView {
       ..plain,
       event: "reported",

@@ -29,7 +29,8 @@ pub fn has_given_up(file: File, site: Str) -> Bool {
 // A site makes one replacement at a time, which is ordered on its newest copy.
 pub fn needs_replacement(file: File, number: Size) -> Bool {
   site = file.replicas[number].site
-  file.has_only_damage_at(site)
+  not file.replicas[number].needs_recheck
+    and file.has_only_damage_at(site)
     and file.replicas.find_last_where(replica => replica.is_stored_at(site)) == number
     and not has_given_up(file, site)
     and evidence.dispute(file) is none
@@ -89,6 +90,6 @@ fn has_been_heard(file: File, replica: Replica, damage_found: Moment) -> Bool {
     :unread | :suspect => false
     :good => trusted_until(file, replica) is some(until) and damage_found < until
     :damaged => not replica.needs_recheck
-    :released | :discarded => true
+    :released | :discarded | :written_off => true
   }
 }
