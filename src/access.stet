@@ -31,6 +31,9 @@ fn site_of(id: Str, role: Int) -> Str? {
   if role == agent_role { id.strip_prefix(agent_prefix) } else { none }
 }
 
+// The site whose agent is making this change, if one is.
+pub fn acting_site(tx: Tx) -> Str? { site_of(tx.user_id, tx.role) }
+
 // Returns the caller's own site, and refuses anyone who isn't an agent.
 pub fn agent_site(caller: http.SignedIn<Text>) -> Text {
   site_of(caller.id, caller.role)

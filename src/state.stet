@@ -7,6 +7,7 @@ import ./access
 import ./file { File }
 import ./history { Entry, Event }
 import ./repair
+import ./rules
 import ./schedule
 import ./site { Site, Usage }
 import ./status { status_of }
@@ -100,12 +101,33 @@ pub State is saved_state.Stored {
     tx.guard_rule("only a curator changes a site", only_curators)
 
     deposits_are_fixed = files.all_changes(before.files, (_, was, now) => match (was, now) {
-      (none, _) => access.is_curator(tx)
+      (none, later) => access.is_curator(tx) and later?.replicas.size == 0
       (some(_), none) => false
-      (some(earlier), some(later)) => keeps_records(earlier, later)
+      (some(earlier), some(later)) => rules.keeps_records(earlier, later)
     })
 
     tx.guard_rule("a curator makes a deposit record, and nobody rewrites it", deposits_are_fixed)
+
+    safe = all_edits(before, after, (was, now) => rules.orders_are_safe(was, now, tx.now))
+    tx.guard_rule("a repair or a discard needs a recent good copy, and no dispute", safe)
+
+    in_order = all_edits(before, after, (was, now) => {
+      rules.standings_are_in_order(was, now, access.is_curator(tx))
+    })
+
+    tx.guard_rule("a copy is kept until it has failed twice, or is written off", in_order)
+
+    own_readings = all_edits(before, after, (was, now) => {
+      rules.readings_are_ordered(was, now, access.acting_site(tx))
+    })
+
+    tx.guard_rule("a reading answers an order to the copy's own site", own_readings)
+
+    curator_decides = all_edits(before, after, (was, now) => {
+      now.decided == was.decided or access.is_curator(tx)
+    })
+
+    tx.guard_rule("only a curator changes the accepted checksum", curator_decides)
 
     within_limits = usage.all_changes(before.usage, ((name, _), _, now) => {
       now is some(used)
@@ -119,12 +141,10 @@ pub State is saved_state.Stored {
   }
 }
 
-fn keeps_records(earlier: File, later: File) -> Bool {
-  later.deposited == earlier.deposited
-    and later.size == earlier.size
-    and later.replicas.size >= earlier.replicas.size
-    and every number in 0..earlier.replicas.size {
-      (was, now) = (earlier.replicas[number], later.replicas[number])
-      now.site == was.site and now.location == was.location and now.source == was.source
-    }
+// Whether `rule` holds of each file that a change has edited, as it was and as it is.
+fn all_edits(before: State, after: State, rule: fn(File, File) -> Bool) -> Bool {
+  after.files.all_changes(before.files, (_, was, now) => match (was, now) {
+    (some(earlier), some(later)) => rule(earlier, later)
+    else => true
+  })
 }

@@ -1,0 +1,78 @@
+// What no change to a file may do, whichever route or job makes it. These are written from NOTES.md
+// and not from the code that plans the work, so keep the two apart.
+import ./evidence
+import ./file { File, Finding, Order, Replica }
+
+pub fn keeps_records(before: File, after: File) -> Bool {
+  after.deposited == before.deposited
+    and after.size == before.size
+    and after.replicas.size >= before.replicas.size
+    and every number in 0..before.replicas.size {
+      (was, now) = (before.replicas[number], after.replicas[number])
+      now.site == was.site and now.location == was.location and now.source == was.source
+    }
+}
+
+// Whether each new order to repair or discard rests on a good copy, with no dispute.
+pub fn orders_are_safe(before: File, after: File, now: Moment) -> Bool {
+  every number in 0..after.replicas.size {
+    replica = after.replicas[number]
+    if replica.order is some(order) and before.replicas.get(number)?.order != order {
+      is_safe(after, replica, order, now)
+    } else {
+      true
+    }
+  }
+}
+
+fn is_safe(file: File, replica: Replica, order: Order, now: Moment) -> Bool {
+  has_basis = match order.task {
+    :reread => return true
+    :repair(source) => file.replicas.get(source) is some(used) and passed_lately(file, used, now)
+    :discard => replica.standing is :released
+      and file.replicas.any(other => other.site == replica.site and passed_lately(file, other, now))
+  }
+
+  has_basis and evidence.dispute(file) is none
+}
+
+fn passed_lately(file: File, replica: Replica, now: Moment) -> Bool {
+  replica.standing is :stored
+    and replica.latest is some(reading)
+    and reading.finding == Finding.checksum(file.accepted())
+    and 0s <= now - reading.at < 168h
+}
+
+// Whether copies leave the audit only as they should, and never come back.
+pub fn standings_are_in_order(before: File, after: File, is_curator: Bool) -> Bool {
+  every number in 0..min(before.replicas.size, after.replicas.size) {
+    (was, now) = (before.replicas[number], after.replicas[number])
+    match (was.standing, now.standing) {
+      (:stored, :released) => failed_twice(after, now) and now.order?.task is some(:discard)
+      (:released, :discarded) => true
+      (:stored | :released, :written_off) => is_curator
+      (earlier, later) => earlier == later
+    }
+  }
+}
+
+fn failed_twice(file: File, replica: Replica) -> Bool {
+  right = Finding.checksum(file.accepted())
+  replica.latest is some(latest)
+    and replica.previous is some(previous)
+    and latest.finding != right
+    and previous != right
+}
+
+// Whether each new reading answers an order, and comes from the agent at that copy's site.
+pub fn readings_are_ordered(before: File, after: File, agent_site: Str?) -> Bool {
+  every number in 0..after.replicas.size {
+    now = after.replicas[number]
+    if before.replicas.get(number) is some(was) {
+      (now.latest == was.latest and now.previous == was.previous)
+        or (agent_site == now.site and was.order?.task is some(:reread) and now.order is none)
+    } else {
+      now.latest is none
+    }
+  }
+}

@@ -1,0 +1,84 @@
+// These break each rule in `State.rules` on purpose. The routes never do, so nothing else would
+// notice if one were weakened.
+import ./file { Order, Reading, Task }
+import ./samples { checksum_of, file_of, finding_of, start }
+import ./site { Limits }
+
+const a_site = Site { limits: Limits { daily_bytes: 100, daily_files: 1 }, key_hash: "" }
+
+// Returns whether the rules let the caller make this edit. Ids with a colon are agents'.
+fn is_allowed(caller: Str, file: File, change: fn(edit State), now: Moment = start) -> Bool {
+  var before = State {}, tx = saved_state.fake_tx(caller, now, if caller.has(':') { 1 } else { 2 })
+  before.sites.put("site0", a_site)
+  before.files.put("f", file)
+  before.history.put(("f", "1"), Entry { at: start, by: "marit", event: :deposited })
+  var after = copy before
+  change(edit after)
+  saved_state.run_rules(before, after, edit tx)
+  tx.broken_rule is none
+}
+
+fn may_edit(caller: Str, file: File, change: fn(edit File), now: Moment = start) -> Bool {
+  is_allowed(caller, file, state => { _ = state.files.update("f", change) }, now)
+}
+
+fn may_order(task: Task, copies: Str, now: Moment = start, releases: Bool = true) -> Bool {
+  may_edit("site:site0", file_of(copies), file => {
+    file.replicas[0].order = Order { id: "1", task, issued: now }
+    if task is :discard and releases { file.replicas[0].standing = :released }
+  }, now)
+}
+
+test "a repair needs a recent good source, and no dispute" {
+  expect may_order(:repair(1), "aa d")
+  expect not may_order(:repair(1), "aa d", start + 168h)
+  expect not may_order(:repair(1), each("aa ? d", "aa b d", "aa d aa"))
+}
+
+test "a discard needs two bad readings, a recent replacement at the site, and no dispute" {
+  expect may_order(:discard, "aa d@0")
+  expect not may_order(:discard, "aa d@0", start + 168h)
+  expect not may_order(:discard, "aa d@0", releases: false)
+  expect not may_order(:discard, each("aa d", "aa d ?@0", "da d@0", "dd d@0", "aa d@0 aa"))
+}
+
+test "only a curator writes off a copy, and nobody skips its release" {
+  expect may_edit("marit", file_of("d"), file => file.replicas[0].standing = :written_off)
+  expect not may_edit("site:site0", file_of("d"), file => file.replicas[0].standing = :written_off)
+  expect not may_edit("marit", file_of("aa d@0"), file => file.replicas[0].standing = :discarded)
+}
+
+fn answer(edit file: File) {
+  file.replicas[0].record(Reading { finding: finding_of('a'), at: start })
+  file.replicas[0].order = none
+}
+
+test "a reading comes from the copy's own site, in answer to an order" {
+  var ordered = file_of("d d")
+  ordered.replicas[0].order = Order { id: "1", task: :reread, issued: start }
+  expect may_edit("site:site0", ordered, answer)
+  expect not may_edit(each("site:site1", "marit"), ordered, answer)
+  expect not may_edit("site:site0", file_of("d d"), answer)
+}
+
+test "only a curator decides, and nobody rewrites a deposit, a lineage or the history" {
+  file = file_of("d aa<0")
+  expect may_edit("marit", file, it => it.decided = checksum_of('a'))
+  expect not may_edit("site:site1", file, it => it.decided = checksum_of('a'))
+  expect not may_edit("marit", file, it => it.deposited = checksum_of('a'))
+  expect not may_edit("marit", file, it => it.replicas[1].source = none)
+  expect not is_allowed("marit", file, state => state.files.remove("f"))
+  expect not is_allowed("marit", file, state => state.history.remove(("f", "1")))
+  expect not is_allowed("site:site0", file, state => state.files.put("g", file_of("")))
+  expect not is_allowed("site:site0", file, state => state.sites.remove("site0"))
+}
+
+fn may_use(bytes: u8, files: u8) -> Bool {
+  is_allowed("site:site0", file_of(""), state => {
+    state.usage.put(("site0", time.date(start)), Usage { bytes, files })
+  })
+}
+
+test "a day's usage stays within the site's limits" {
+  expect may_use(100, 1) and not may_use(101, 1) and not may_use(100, 2)
+}
