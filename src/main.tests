@@ -1,4 +1,6 @@
-// Whole repairs, through the real server.
+// Whole repairs through the real server, and the tests that try every route.
+import server/access_test { Customer }
+import server/request_search
 import server/scenarios { TestClient, day, move_clock, wait }
 import ./scenes {
   carry_out, has_no_work, new_file, new_site, read_as, report_done, report_sum, show, take_order,
@@ -108,5 +110,54 @@ test "an unanswered order to discard is only repeated while the replacement is r
     expect take_order(delft, "read").text_at("items.0.location") != "vault/wp51"
     expect report_sum(delft, delft.get("/orders").text_at("items.0.id"), "d").status() == 204
     carry_out(delft, "discard")
+  })
+}
+
+// An agent that gets no reply sends the same request again, under the same key.
+fn post_once(agent: TestClient, key: Str, path: Str, body: Str) -> scenarios.Reply {
+  agent.with_header("idempotency-key", key).post(path, body)
+}
+
+test "whatever fails, a repair is recorded once and its reading is charged once" {
+  with_server(() => {
+    (delft, _) = damage_delft()
+    path = "/orders/{take_order(delft, "repair").text_at("items.0.id")}/report"
+    simulate(() => {
+      if post_once(delft, "report", path, `{"result":"done"}`).end is :status(204) {
+        _ = post_once(delft, "ask", "/orders", "")
+      }
+    })
+
+    expect post_once(delft, "report", path, `{"result":"done"}`).status() == 204
+    expect post_once(delft, "ask", "/orders", "").text_at("items.0.action") == "read"
+    expect show("wp51").int_at("copies.size") == 3
+    expect delft.get("/site").int_at("today.files") == 4
+  })
+}
+
+// A customer is a site. Its set-up passes through a case and a repair, and leaves an order open.
+fn set_up_site(name: Str) -> Customer {
+  (agent, other) = (new_site(name), new_site("{name}-annex"))
+  new_file("{name}-disk", [name, "{name}-annex"])
+  read_as(agent, "aa")
+  read_as(other, "d")
+  expect scenes.post_decision("{name}-disk", "d", show("{name}-disk").int_at("revision")).status()
+    == 200
+  carry_out(agent, "repair")
+  _ = take_order(agent, "read")
+  new_file("{name}-tape", [name])
+  Customer { people: [agent], staff: [scenes.curator()], staff_only: ["/sites/*", "/files/*"] }
+}
+
+test "an agent can't see or change another site's work, or use a curator's routes" {
+  set_time_limit(5m)
+  access_test.run(with_server, set_up_site)
+}
+
+test "no sequence of requests breaks a rule" (seed: request_search.Seed) {
+  set_time_limit(5m)
+  request_search.run(with_server, seed, name => {
+    site = set_up_site(name)
+    Customer { people: site.staff + site.people }
   })
 }

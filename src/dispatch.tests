@@ -1,0 +1,193 @@
+// Runs the audit against a model of the sites' disks, where files really decay and are really
+// deleted. Agents are slow, lose reports and misread, and curators change their minds.
+import random
+import server/saved_state
+import ./checksum { Checksum }
+import ./curation
+import ./file { File }
+import ./orders { Report }
+import ./repair
+import ./samples { checksum_of, file_of, finding_of, start }
+import ./site { Limits, Site }
+import ./status { open_case, status_of }
+
+const limits = Limits { daily_bytes: 500, daily_files: 4 }
+
+// A letter stands for a file's contents, as in samples.tests.
+data Stored { contents: u8, last_read_as: u8? = none }
+
+type World {
+  state: State = State {},
+  now: Moment = start,
+  sites: List<Text> = [],
+  disks: Map<(Text, Text), Stored> = Map(),
+  held: List<Assignment> = [],  // the orders that agents have taken, and not yet carried out
+  ever_accepted: List<Checksum> = [checksum_of('d')],
+  reads_ordered: Map<(Text, time.Date), Int> = Map(),
+}
+
+fn World.new(copies: Str) -> World {
+  var world = World {}
+  file = file_of(copies)
+  world.state.files.put("f", file)
+  for replica in file.replicas {
+    world.sites.push(replica.site)
+    world.state.sites.put(replica.site, Site { limits, key_hash: replica.site })
+    world.disks[(replica.site, replica.location)] = Stored { contents: 'd' }
+  }
+
+  world
+}
+
+fn World.file(self) -> File {
+  @state.files.get("f") else panic("the file is never removed")
+}
+
+// Makes a change as the server would, and expects it to pass the store's rules.
+fn World.change(edit self, caller: Str, make: fn(edit State, edit Tx)) {
+  var tx = saved_state.fake_tx(caller, @now, if caller.has(':') { 1 } else { 2 })
+  before = copy @state
+  make(edit @state, edit tx)
+  saved_state.run_rules(before, @state, edit tx)
+  expect tx.broken_rule is none
+  @state.history.clear()  // A fake transaction can repeat an id.
+}
+
+fn World.ask(edit self, site: Str) {
+  var assigned = List<Assignment>()
+  @change("site:{site}", (state, tx) => assigned = hand_out(edit state, edit tx, site, 50))
+  for assignment in assigned {
+    if assignment.order.task is not :discard { @reads_ordered.increment((site, time.date(@now))) }
+    @held.push(assignment)
+  }
+
+  expect (@reads_ordered.get((site, time.date(@now))) else 0) <= limits.daily_files
+}
+
+// Does an order's work on the disks. Returns none if it can't be done.
+fn World.carry_out(edit self, assignment: Assignment) -> Report? {
+  file = @file()
+  replica = file.replicas[assignment.number]
+  place = (replica.site, replica.location)
+  match assignment.order.task {
+    :reread => {
+      edit stored = @disks.get(place) else return :found(:missing)
+      stored.last_read_as = stored.contents
+      :found(finding_of(stored.contents))
+    }
+    :repair(number) => {
+      source = file.replicas[number]
+      contents = (try @disks.get((source.site, source.location))).contents
+      target = (replica.site, repair.replacement_location(assignment.order.id))
+      expect not @disks.has(target)
+      @disks[target] = Stored { contents }
+      :done
+    }
+    :discard => {
+      _ = @disks.swap_remove(place)
+
+      // The harm: a deletion leaves its site without a copy that has been seen to be right.
+      expect @disks.any(((site, _), stored) => {
+        site == replica.site
+          and stored.last_read_as is some(letter)
+          and @ever_accepted.has(checksum_of(letter))
+      })
+
+      :done
+    }
+  }
+}
+
+type Diligence = honest | loses_report | misreads
+
+fn World.work(edit self, index: Size, diligence: Diligence) {
+  assignment = @held.remove(index)
+  if @now >= assignment.order.expires() { return }
+  var report = @carry_out(assignment) else return
+  if diligence is :loses_report { return }
+  if diligence is :misreads and report is :found(_) { report = :found(:unreadable) }
+
+  var file = @file()
+  @change("site:{file.replicas[assignment.number].site}", (state, tx) => {
+    event = orders.complete(edit file, assignment.number, report, tx.now)
+    state.save(edit tx, "f", edit file, event)
+  })
+}
+
+fn World.wait(edit self, duration: Duration) {
+  @now += duration
+  @change("", (state, tx) => drop_expired(edit state, edit tx, "f"))
+}
+
+fn World.decide_for(edit self, number: Size) {
+  var file = @file()
+  chosen = file.replicas[number].checksum() else return
+  curation.decide(edit file, chosen, file.revision) catch _ { return }
+  @ever_accepted.push(chosen)
+  @change("marit", (state, tx) => state.save(edit tx, "f", edit file, :decided(chosen, "")))
+}
+
+fn World.take_random_step(edit self, edit rng: random.Rng) {
+  replicas = @file().replicas
+  number = Size(rng.below(replicas.size))
+  match rng.below(40) {
+    0..=1 => {
+      edit stored = @disks.get((replicas[number].site, replicas[number].location)) else return
+      stored.contents = "aabc-".bytes[rng.below(5)]
+    }
+    2 => @decide_for(number)
+    3..=6 => @wait([1h, 24h, 170h, 2160h][rng.below(4)])
+    7..=22 => @ask(replicas[number].site)
+    else => if not @held.is_empty() {
+      diligence: Diligence = match rng.below(12) {
+        0 => :loses_report
+        1 => :misreads
+        else => :honest
+      }
+
+      @work(Size(rng.below(@held.size)), diligence)
+    }
+  }
+}
+
+// Gives honest agents three weeks, once every copy has come due.
+fn World.settle(edit self) {
+  @wait(2160h)
+  for _ in 0..21 {
+    for site in copy @sites { @ask(site) }
+    while not @held.is_empty() { @work(0, :honest) }
+    @wait(24h)
+  }
+}
+
+test "no deletion leaves a site without a good copy, and honest work ends in health or a case" (
+  seed: u64,
+) {
+  set_time_limit(120s)
+  var rng = random.new(seed)
+  var world = World(["? ?", "? ? ?", "? ?<0 ?<0 ?", "? ?<0 ?<1 ? ?<3"][rng.below(4)])
+  for _ in 0..300 { world.take_random_step(edit rng) }
+  world.settle()
+
+  file = world.file()
+  if open_case(file) is not none { return }
+  expect status_of(file) == :sound
+  for site in world.sites {
+    expect file.replicas.any(replica => replica.is_stored_at(site))
+  }
+
+  for replica in file.replicas {
+    on_disk =
+      world.disks.get((replica.site, replica.location)).map(stored => checksum_of(stored.contents))
+    expect on_disk == if replica.is_present() { some(file.accepted()) } else { none }
+  }
+}
+
+test "a site that has lost its copy gets it back, with nothing left over" {
+  var world = World("? ? ?")
+  world.settle()
+  _ = world.disks.swap_remove(("site1", "vault/1"))
+  world.settle()
+  expect status_of(world.file()) == :sound
+  expect world.disks.size == 3 and world.disks.all((_, stored) => stored.contents == 'd')
+}
