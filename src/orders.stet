@@ -48,6 +48,8 @@ pub fn complete(edit file: File, number: Size, report: Report, now: Moment) -> E
     (:repair(source), :done) => {
       location = repair.replacement_location(order.id)
       site = file.replicas[number].site
+
+      // allow(slow-guard): a file has only a few copies
       file.replicas.push(Replica { site, location, source, added: now })
       :replaced(file.replicas.size - 1, order)
     }

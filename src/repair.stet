@@ -27,18 +27,17 @@ pub fn has_given_up(file: File, site: Str) -> Bool {
 }
 
 // A site makes one replacement at a time, which is ordered on its newest copy.
-pub fn needs_replacement(file: File, number: Size) -> Bool {
+fn needs_replacement(file: File, number: Size) -> Bool {
   site = file.replicas[number].site
   not file.replicas[number].needs_recheck
     and file.has_only_damage_at(site)
     and file.replicas.find_last_where(replica => replica.is_stored_at(site)) == number
     and not has_given_up(file, site)
-    and evidence.dispute(file) is none
 }
 
 // Returns the copy to repair this one from, if it may be repaired now.
 pub fn source_for(file: File, number: Size, now: Moment) -> Size? {
-  if not needs_replacement(file, number) { return none }
+  if not needs_replacement(file, number) or evidence.dispute(file) is not none { return none }
   var best: Size? = none, best_at = Moment.epoch()
   for candidate, replica in file.replicas {
     latest = replica.latest else continue
@@ -51,7 +50,7 @@ pub fn source_for(file: File, number: Size, now: Moment) -> Size? {
   best
 }
 
-// Until when this copy may be repaired, if nothing more is reported.
+// Until when this copy may be repaired, if there's no dispute and nothing more is reported.
 pub fn repairable_until(file: File, number: Size) -> Moment? {
   if not needs_replacement(file, number) { return none }
   file.replicas.filter_map(replica => trusted_until(file, replica)).max()
@@ -65,9 +64,10 @@ pub fn may_discard(file: File, number: Size, now: Moment) -> Bool {
   site = file.replicas[number].site
   is_condemned(file, number)
     and file.replicas.any(replica => replica.site == site and is_verified(file, replica, now))
+    and evidence.dispute(file) is none
 }
 
-// Until when this copy may be discarded, if nothing more is reported.
+// Until when this copy may be discarded, if there's no dispute and nothing more is reported.
 pub fn discardable_until(file: File, number: Size) -> Moment? {
   if not is_condemned(file, number) { return none }
   site = file.replicas[number].site
@@ -82,7 +82,6 @@ fn is_condemned(file: File, number: Size) -> Bool {
   found = damaged.latest else return false
   file.condition(damaged) is :damaged | :released
     and file.replicas.all(replica => has_been_heard(file, replica, found.at))
-    and evidence.dispute(file) is none
 }
 
 fn has_been_heard(file: File, replica: Replica, damage_found: Moment) -> Bool {

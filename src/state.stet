@@ -4,6 +4,7 @@ import time
 import server/saved_state { Tx }
 import server/store
 import ./access
+import ./evidence
 import ./file { File }
 import ./history { Entry, Event }
 import ./repair
@@ -34,6 +35,7 @@ pub data FileIndexes {
 pub FileIndexes is store.Indexes<Text, File> {
   fn add_keys(edit self, _name: Text, file: File) {
     @status.add(status_of(file).name)
+    may_mend = file.has_damage() and evidence.dispute(file) is none
     for number, replica in file.replicas {
       if not replica.is_present() { continue }
       @locations.add_unique((replica.site, replica.location))
@@ -49,6 +51,7 @@ pub FileIndexes is store.Indexes<Text, File> {
         @readings.add((replica.site, next.reason.name, next.due))
       }
 
+      if not may_mend { continue }
       if repair.discardable_until(file, number) is some(until) {
         @discards.add((replica.site, until))
       }
