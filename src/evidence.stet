@@ -5,9 +5,45 @@ import ./file { File, Replica }
 // Returns the number of the copy that stands for this one as a witness. That's its oldest doubtful
 // ancestor, or else itself, so the copies under one doubtful source all get the same answer.
 pub fn witness(file: File, number: Size) -> Size {
+  require number < file.replicas.size
+  decreases number
+  claim terminates
+  claim result <= number and descends_from(file, number, result)
+  claim result == number or is_doubtful(file, result)
+
   source = file.replicas[number].source else return number
+
+  // allow(deep-input): it goes one level for each generation of a file's copies
   elder = witness(file, source)
   if file.condition(file.replicas[elder]) is :good { number } else { elder }
+}
+
+// A copy counts as its own descendant.
+spec fn descends_from(file: File, number: Size, ancestor: Size) -> Bool {
+  decreases number
+
+  number == ancestor
+    or (file.replicas.get(number)?.source is some(source)
+      and source < number
+      and descends_from(file, source, ancestor))
+}
+
+spec fn is_doubtful(file: File, number: Size) -> Bool {
+  not (file.replicas.get(number) is some(replica)
+    and replica.standing is :stored
+    and replica.latest?.finding is some(:checksum(found))
+    and found == (file.decided else file.deposited))
+}
+
+pub proof fn descendants_share_a_witness(file: File, number: Size, ancestor: Size) {
+  require number < file.replicas.size and ancestor < file.replicas.size
+  require descends_from(file, number, ancestor) and is_doubtful(file, ancestor)
+  decreases number
+  claim witness(file, number) == witness(file, ancestor)
+
+  if number != ancestor and file.replicas[number].source is some(source) {
+    descendants_share_a_witness(file, source, ancestor)
+  }
 }
 
 // The checksum that a copy speaks for. One reading is enough here, so that a disagreement holds up
@@ -20,18 +56,53 @@ pub fn testimony(replica: Replica) -> Checksum? {
 // How many independent witnesses give this checksum. The record is one, for the deposit's checksum
 // and for any that a curator has accepted in its place.
 pub fn support(file: File, checksum: Checksum) -> Int {
+  // Two independent copies are never counted as one.
+  claim every one in 0..file.replicas.size {
+    every another in 0..file.replicas.size {
+      if testimony(file.replicas[one]) == checksum
+          and testimony(file.replicas[another]) == checksum
+          and witness(file, one) != witness(file, another) {
+        result >= 2
+      }
+    }
+  }
+
+  is_on_record = checksum == file.deposited or checksum == file.accepted()
+  witnesses_for(file, checksum).size + if is_on_record { 1 } else { 0 }
+}
+
+fn witnesses_for(file: File, checksum: Checksum) -> Set<Size> {
+  claim every number in 0..file.replicas.size {
+    if testimony(file.replicas[number]) == checksum { result.has(witness(file, number)) }
+  }
+
+  claim every counted in result {
+    any number in 0..file.replicas.size {
+      testimony(file.replicas[number]) == checksum and witness(file, number) == counted
+    }
+  }
+
   var witnesses = Set<Size>()
   for number, replica in file.replicas {
     if testimony(replica) == checksum { witnesses.add(witness(file, number)) }
   }
 
-  witnesses.size + if checksum == file.deposited or checksum == file.accepted() { 1 } else { 0 }
+  witnesses
 }
 
 pub type Dispute = tied | conflict | no_good_copy
 
 // Returns why the evidence can't justify a repair, or none if it can.
 pub fn dispute(file: File) -> Dispute? {
+  // With no dispute, the accepted checksum has more witnesses than any other copy's.
+  claim if result is none {
+    every replica in file.replicas {
+      if testimony(replica) is some(other) and other != file.accepted() {
+        support(file, other) < support(file, file.accepted()) and support(file, other) <= 1
+      }
+    }
+  }
+
   rival = strongest_rival(file)
   if rival == support(file, file.accepted()) { return :tied }
 
@@ -42,6 +113,12 @@ pub fn dispute(file: File) -> Dispute? {
 
 // The most support that any copy's checksum has, apart from the accepted one.
 fn strongest_rival(file: File) -> Int {
+  claim every replica in file.replicas {
+    if testimony(replica) is some(other) and other != file.accepted() {
+      support(file, other) <= result
+    }
+  }
+
   var strongest = 0
   for replica in file.replicas {
     checksum = testimony(replica) else continue

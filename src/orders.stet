@@ -1,4 +1,5 @@
 // The work on one file: what each copy needs now, and what a report of it changes.
+import ./checksum { Checksum }
 import ./evidence
 import ./file { File, Finding, Order, Reading, Replica, Task }
 import ./history { Event }
@@ -16,10 +17,50 @@ pub fn next_task(file: File, number: Size, now: Moment) -> Task? {
 
 // Orders the work that's needed on a copy, if there is any.
 pub fn issue(edit file: File, number: Size, id: Str, now: Moment) -> Order? {
+  require number < file.replicas.size
+  claim if result?.task is some(:repair(source)) {
+    source < file.replicas.size and passed_this_week(file, file.replicas[source], now)
+  }
+
+  // Whatever is discarded, its site keeps another copy that has passed.
+  claim if result?.task is some(:discard) {
+    any kept in 0..file.replicas.size {
+      kept != number
+        and file.replicas[kept].site == (old file).replicas[number].site
+        and passed_this_week(file, file.replicas[kept], now)
+    }
+  }
+
+  claim if result?.task is some(:repair(_) | :discard) { evidence.dispute(old file) is none }
+  claim if result?.task is some(:repair(_) | :discard)
+      and (old file).replicas[number].standing is :stored {
+    failed_twice(old file, (old file).replicas[number])
+  }
+
   order = Order { id, task: try next_task(file, number, now), issued: now }
   file.replicas[number].order = order
   if order.task is :discard { file.replicas[number].standing = :released }
   order
+}
+
+spec fn right_checksum(file: File) -> Checksum { file.decided else file.deposited }
+
+spec fn is_right(file: File, finding: Finding) -> Bool {
+  finding is :checksum(found) and found == right_checksum(file)
+}
+
+spec fn passed_this_week(file: File, replica: Replica, now: Moment) -> Bool {
+  replica.standing is :stored
+    and replica.latest is some(reading)
+    and is_right(file, reading.finding)
+    and reading.at <= now < reading.at + 168h
+}
+
+spec fn failed_twice(file: File, replica: Replica) -> Bool {
+  replica.latest is some(latest)
+    and replica.previous is some(previous)
+    and not is_right(file, latest.finding)
+    and not is_right(file, previous)
 }
 
 // Whether an open order may be shown to its agent again. The evidence may have changed since.

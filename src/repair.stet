@@ -15,7 +15,8 @@ fn trusted_until(file: File, replica: Replica) -> Moment? {
 
 // A reading from the future has no known age. There are some after the clock has been set back.
 pub fn is_verified(file: File, replica: Replica, now: Moment) -> Bool {
-  trusted_until(file, replica) is some(until) and until - recent_for <= now < until
+  latest = replica.latest else return false
+  trusted_until(file, replica) is some(until) and latest.at <= now < until
 }
 
 // A site that keeps spoiling its replacements would otherwise fill up with them.
@@ -37,6 +38,10 @@ fn needs_replacement(file: File, number: Size) -> Bool {
 
 // Returns the copy to repair this one from, if it may be repaired now.
 pub fn source_for(file: File, number: Size, now: Moment) -> Size? {
+  claim if result is some(source) {
+    source < file.replicas.size and is_verified(file, file.replicas[source], now)
+  }
+
   if not needs_replacement(file, number) or evidence.dispute(file) is not none { return none }
   var best: Size? = none, best_at = Moment.epoch()
   for candidate, replica in file.replicas {

@@ -25,6 +25,10 @@ pub data Usage { bytes: ByteCount = 0, files: FileCount = 0 }
 
 // Returns the usage with one more file, or none if that doesn't fit in the day.
 pub fn Usage.with_file(self, size: ByteCount, limits: Limits) -> Usage? {
+  claim (result is not none)
+    == (@bytes + size <= limits.daily_bytes and @files < limits.daily_files)
+  claim if result is some(used) { used.bytes == @bytes + size and used.files == @files + 1 }
+
   if size > limits.daily_bytes - @bytes or @files >= limits.daily_files { return none }
   Usage { bytes: @bytes + size, files: @files + 1 }
 }

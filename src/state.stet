@@ -139,7 +139,9 @@ pub State is saved_state.Stored {
         and used.files <= site.limits.daily_files
     })
 
-    tx.guard_rule("a site's work stays within its daily limits", within_limits)
+    kept_within_limits = tx.keeps_rule("a site's work stays within its daily limits", within_limits)
+    proved require kept_within_limits
+
     tx.guard_rule("history is never rewritten", history.all_old_rows(before.history, _ => false))
   }
 }
