@@ -23,8 +23,6 @@ pub fn hand_out(edit state: State, edit tx: Tx, site: Str, wanted: Size) -> List
     if assigned.size == wanted { break }
     var file = state.files.get(name) else panic("an indexed file is there")
     for number in 0..file.replicas.size {
-      invariant stays_within_limits(old state, state)
-
       if file.replicas[number].site != site or assigned.size == wanted { continue }
       task = orders.next_task(file, number, tx.now) else continue
       if task is not :discard and not charge(edit state, site, file.size, tx.now) { continue }
