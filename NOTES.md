@@ -14,6 +14,9 @@ SPEC.md is a short brief, so these were decided without the owner.
   counted when the work is handed out. A repair counts at the site that receives it, and not at the
   source's.
 - **How often is a healthy copy reread?** Every 90 days.
+- **May a silent site hold up a discard?** Yes. Repairs go ahead, but the damaged copies are kept
+  until that site's copy is written off, or has a reading from the week before the damage was
+  confirmed or later, since it could still make a tie.
 
 ## Rules that must always hold
 
@@ -26,3 +29,27 @@ SPEC.md is a short brief, so these were decided without the owner.
 5. One bad reading never condemns a copy. It takes a second, separately ordered one.
 6. No site is given more work in a day than its limits allow.
 7. An agent speaks only for its own site, and only a curator changes the record.
+
+## Other rules
+
+- Work is handed out in this order: discards, repairs, second readings, rechecks, comparisons with a
+  damaged copy, first readings, routine readings. A file that doesn't fit in the day is passed over.
+- An order lasts 24 hours. One that expires still counts against the day that it was handed out. A
+  discard counts against no limit.
+- An order can't be recalled from an agent. If the evidence changes, the order is no longer listed,
+  but a report of it is still recorded. So a released copy is never relied on again.
+- A repair that expires may leave a file at `replacements/` and its order's id, which the history has.
+- While a file has a damaged copy, its good copies are reread every seven days.
+- A missing or unreadable copy is a bad reading, but a witness for no checksum.
+- One bad reading already counts as a witness, so it can hold up repairs. A case only opens once a
+  copy is damaged, and closes by itself if later readings settle it.
+- If a copy's first reading is bad, its source is reread before it's used again.
+- A recheck is met by the next reading that's reported, even one that was ordered before it.
+- A decision sets aside the readings that contradict it at that time. Later ones count, and can open
+  a new case. A curator may decide again for as long as any copy is damaged or released.
+- A copy can be added at a site only if all that the site stores of that file is damaged, or it
+  stores none. A curator can't add one to a file that has 30.
+- Two copies can't share a location at a site. Locations are compared exactly as they're written.
+- A site's daily bytes can't be less than the largest file that it holds.
+- A copy can't be written off while its site has an open order to discard it.
+- Sites and files are never removed or renamed.
