@@ -50,18 +50,21 @@ fn World.change(edit self, caller: Str, make: fn(edit State, edit Tx)) {
   make(edit @state, edit tx)
   saved_state.run_rules(before, @state, edit tx)
   expect tx.broken_rule is none
-  @state.history.clear()  // A fake transaction can repeat an id.
+
+  // The store never repeats an id, but two fake transactions in one millisecond can.
+  @now += 1ms
 }
 
 fn World.ask(edit self, site: Str) {
+  today = time.date(@now)
   var assigned = List<Assignment>()
   @change("site:{site}", (state, tx) => assigned = hand_out(edit state, edit tx, site, 50))
   for assignment in assigned {
-    if assignment.order.task is not :discard { @reads_ordered.increment((site, time.date(@now))) }
+    if assignment.order.task is not :discard { @reads_ordered.increment((site, today)) }
     @held.push(assignment)
   }
 
-  expect (@reads_ordered.get((site, time.date(@now))) else 0) <= limits.daily_files
+  expect (@reads_ordered.get((site, today)) else 0) <= limits.daily_files
 }
 
 // Does an order's work on the disks. Returns none if it can't be done.
