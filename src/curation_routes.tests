@@ -1,8 +1,8 @@
 import tasks
 import server/scenarios { TestClient }
 import ./scenes {
-  carry_out, curator, has_no_work, is_refused, new_file, new_site, post_decision, read_as, show,
-  sum, take_order, with_server,
+  carry_out, curator, has_no_work, is_refused, new_file, new_site, post_decision, post_write_off,
+  read_as, show, sum, take_order, with_server,
 }
 
 with scenarios
@@ -85,10 +85,6 @@ test "a recheck has every site read again, and a copy can recover" {
     for agent in [delft, leiden, breda] { read_as(agent, "d") }
     expect show("wp51").text_at("status") == "sound" and has_no_work(delft)
   })
-}
-
-fn post_write_off(number: Int) -> scenarios.Reply {
-  curator().post("/files/wp51/copies/{number}/write-off", `{"reason":"The site has closed."}`)
 }
 
 test "writing off a silent site's copy lets a repair finish" {

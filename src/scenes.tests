@@ -93,3 +93,7 @@ pub fn post_decision(file: Str, digit: Str, revision: Int) -> Reply {
   body = json.object().put("checksum", sum(digit)).put("revision", revision)
   curator().post("/files/{file}/decision", body.put("reason", "It boots.").finish())
 }
+
+pub fn post_write_off(number: Int, file: Str = "wp51") -> Reply {
+  curator().post("/files/{file}/copies/{number}/write-off", `{"reason":"The site has closed."}`)
+}
