@@ -1,9 +1,11 @@
 // Who may have a location at a site, through the real server.
+import json { Json }
+import random
 import tasks
-import server/scenarios { Reply, TestClient, move_clock, wait }
+import server/scenarios { Reply, TestClient, checkpoint, move_clock, wait }
 import ./scenes {
   carry_out, curator, has_no_work, is_refused, new_site, post_copy, post_file, post_write_off,
-  read_as, report_done, show, take_order, with_server,
+  read_as, report_done, report_sum, show, take_order, with_server,
 }
 
 with scenarios
@@ -147,5 +149,99 @@ test "a registration at a repair's location loses to its report, whichever comes
     }))
 
     expect statuses == [204, 409, 409]
+  })
+}
+
+data Place { site: Text, location: Text }
+data ShownCopy { site: Text, location: Text, condition: Text }
+data ShownFile is Json { copies: List<ShownCopy> }
+data HeldOrder is Json { id: Text, action: Text, location: Text, expires: Moment }
+data Batch is Json { items: List<HeldOrder> }
+
+const sites: List<Text> = ["delft", "leiden"]
+const files: List<Text> = ["wp51", "dos"]
+
+// What curators and agents know, from the service's replies alone.
+type Library {
+  agents: List<TestClient>,
+  places: List<Place> = [],            // the ones that a curator may try
+  held: List<(Size, HeldOrder)> = [],  // by site: orders that are neither recorded nor expired
+}
+
+// The conditions of the copies at a place that are neither discarded nor written off.
+fn copies_at(place: Place) -> List<Text> {
+  files
+    .flat_map(name => json.decode<ShownFile>(show(name).body).copies)
+    .filter(it => it.site == place.site and it.location == place.location)
+    .map(it => it.condition)
+    .filter(condition => condition != "discarded" and condition != "written_off")
+}
+
+fn Library.register(self, name: Str, place: Place) {
+  is_free = copies_at(place).is_empty() and not @held.any(((site, order)) => {
+    order.action == "repair" and sites[site] == place.site and order.location == place.location
+  })
+
+  reply = post_copy(name, place.site, location: place.location)
+  if is_refused(reply, "site_has_copy") { return }
+  expect if is_free { reply.status() == 201 } else { is_taken(reply) }
+}
+
+fn Library.ask(edit self, site: Size) {
+  for order in json.decode<Batch>(@agents[site].post("/orders", "").body).items {
+    if order.action == "repair" {
+      @places.push(Place { site: sites[site], location: order.location })
+    }
+
+    @held.push((site, order))
+  }
+}
+
+// Agents carry out what they hold, whether or not it's still listed.
+fn Library.work(edit self, index: Size, digit: Str) {
+  (site, order) = @held[index]
+  reply = if order.action == "read" {
+    report_sum(@agents[site], order.id, digit)
+  } else {
+    hit = copies_at(Place { site: sites[site], location: order.location })
+    expect hit == if order.action == "discard" { ["released"] } else { [] }
+    report_done(@agents[site], order.id)
+  }
+
+  // Writing off a copy closes its order.
+  if reply.status() == 404 { return }
+  expect reply.status() == 204
+  _ = @held.remove(index)
+}
+
+fn Library.take_random_step(edit self, edit rng: random.Rng) {
+  name = files[rng.below(2)]
+  match rng.below(20) {
+    0..=4 => @register(name, @places[rng.below(@places.size)])
+    5 => expect post_write_off(rng.below(4), name).status() is 200 | 409
+    6 => {
+      move_clock(13h)
+      now = Moment.from_ms(checkpoint().at)
+      @held.retain(((_, order)) => now < order.expires)
+    }
+    7..=11 => @ask(Size(rng.below(2)))
+    else => if not @held.is_empty() {
+      @work(Size(rng.below(@held.size)), if rng.below(4) == 0 { "b" } else { "d" })
+    }
+  }
+}
+
+test "just the free locations are given out, and no order destroys another copy" (seed: u64) {
+  set_time_limit(5m)
+  with_server(() => {
+    (delft, leiden) = damage_delft()
+    expect post_copy("wp51", "leiden", location: vault).status() == 201
+    var rng = random.new(seed), library = Library { agents: [delft, leiden] }
+    for site in sites {
+      for location in [vault, "spare"] { library.places.push(Place { site, location }) }
+    }
+
+    for _ in 0..80 { library.take_random_step(edit rng) }
+    for place in library.places { expect copies_at(place).size <= 1 }
   })
 }

@@ -1,7 +1,7 @@
 // What no change to a file may do, whichever route or job makes it. These are written from NOTES.md
 // and not from the code that plans the work, so keep the two apart.
 import ./evidence
-import ./file { File, Finding, Order, Replica }
+import ./file { File, Finding, Order, Replica, Standing }
 
 pub fn keeps_records(before: File, after: File) -> Bool {
   after.deposited == before.deposited
@@ -11,6 +11,33 @@ pub fn keeps_records(before: File, after: File) -> Bool {
       (was, now) = (before.replicas[number], after.replicas[number])
       now.site == was.site and now.location == was.location and now.source == was.source
     }
+}
+
+// Whether each new copy is where no repair writes, and where the file has no other copy that's
+// neither discarded nor written off. A unique index keeps it apart from other files' copies.
+pub fn new_copies_are_alone(
+  before: File,
+  after: File,
+  is_repair_target: fn(Replica) -> Bool,
+) -> Bool {
+  every number in before.replicas.size..after.replicas.size {
+    added = after.replicas[number]
+    not is_repair_target(added)
+      and others_beside(after, number).all(standing => standing is :discarded | :written_off)
+  }
+}
+
+// The standings of the file's other copies at this one's site and location.
+fn others_beside(file: File, number: Size) -> List<Standing> {
+  own = file.replicas[number]
+  var standings = List<Standing>()
+  for other, replica in file.replicas {
+    if other != number and replica.site == own.site and replica.location == own.location {
+      standings.push(replica.standing)
+    }
+  }
+
+  standings
 }
 
 // Whether each new order to repair or discard rests on a good copy, with no dispute.

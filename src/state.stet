@@ -22,7 +22,8 @@ pub SiteIndexes is store.Indexes<Text, Site> {
 // A key that has several parts begins with a site's name.
 pub data FileIndexes {
   status: store.Index<Text>,
-  locations: store.Index<(Text, Text)>,
+  locations: store.Index<(Text, Text)>,               // unique between files, but not within one
+  repair_targets: store.Index<(Text, Text, Moment)>,  // by location, and when the order expires
   sizes: store.Index<(Text, Int)>,
   readings: store.Index<(Text, Text, Moment)>,  // by reason, and when it's due
   repairs: store.Index<(Text, Moment)>,         // by when the last source goes stale
@@ -37,6 +38,10 @@ pub FileIndexes is store.Indexes<Text, File> {
     @status.add(status_of(file).name)
     may_mend = file.has_damage() and evidence.dispute(file) is none
     for number, replica in file.replicas {
+      if replica.order is some(order) and order.task is :repair(_) {
+        @repair_targets.add((replica.site, repair.replacement_location(order.id), order.expires()))
+      }
+
       if not replica.is_present() { continue }
       @locations.add_unique((replica.site, replica.location))
       @sizes.add((replica.site, file.size))
@@ -79,6 +84,12 @@ pub fn State.site_with_key(self, key_hash: Str) -> Text? {
   name
 }
 
+// Whether an agent may still act on an order to write a repair here, for any file.
+pub fn State.is_repair_target(self, site: Str, location: Str, now: Moment) -> Bool {
+  targets = @files.all_by(it => it.repair_targets).under((site, location))
+  targets.after((site, location, now)).count() > 0
+}
+
 // Saves a file, along with the event that changed it.
 pub fn State.save(edit self, edit tx: Tx, name: Str, edit file: File, event: Event) {
   if event.changes_evidence() { file.revision += 1 }
@@ -113,6 +124,14 @@ pub State is saved_state.Stored {
 
     safe = all_edits(before, after, (was, now) => rules.orders_are_safe(was, now, tx.now))
     tx.guard_rule("a repair or a discard needs a recent good copy, and no dispute", safe)
+
+    own_places = all_edits(before, after, (was, now) => {
+      rules.new_copies_are_alone(was, now, replica => {
+        after.is_repair_target(replica.site, replica.location, tx.now)
+      })
+    })
+
+    tx.guard_rule("a new copy has its location to itself", own_places)
 
     in_order = all_edits(before, after, (was, now) => {
       rules.standings_are_in_order(was, now, access.is_curator(tx))

@@ -1,6 +1,6 @@
 // These break each rule in `State.rules` on purpose. The routes never do, so nothing else would
 // notice if one were weakened.
-import ./file { Order, Reading, Task }
+import ./file { Order, Reading, Replica, Standing, Task }
 import ./samples { checksum_of, file_of, finding_of, start }
 import ./site { Limits }
 
@@ -40,6 +40,27 @@ test "a discard needs two bad readings, a recent replacement at the site, and no
   expect not may_order(:discard, "aa d@0", start + 168h)
   expect not may_order(:discard, "aa d@0", releases: false)
   expect not may_order(:discard, each("aa d", "aa d ?@0", "da d@0", "dd d@0", "aa d@0 aa"))
+}
+
+fn may_add(file: File, site: Str, location: Str, now: Moment = start) -> Bool {
+  added = Replica { site, location, source: none, added: now }
+  may_edit("marit", file, it => it.replicas.push(added), now)
+}
+
+test "a new copy can't go where another may still be" {
+  var file = file_of("aa")
+  standing = each(Standing.all)
+  file.replicas[0].standing = standing
+  expect may_add(file, "site0", "vault/0") == (standing is :discarded | :written_off)
+  expect may_add(file, "site0", "vault/1") and may_add(file, "site1", "vault/0")
+}
+
+test "a new copy can't go where a repair may still write" {
+  var file = file_of("aa d")
+  file.replicas[0].order = Order { id: "1", task: :repair(1), issued: start }
+  expect not may_add(file, "site0", "replacements/1", start + each(0s, 24h - 1ms))
+  expect may_add(file, "site0", "replacements/1", start + 24h)
+  expect may_add(file, "site0", "replacements/") and may_add(file, "site1", "replacements/1")
 }
 
 test "only a curator writes off a copy, and nobody skips its release" {
