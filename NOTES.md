@@ -17,6 +17,9 @@ SPEC.md is a short brief, so these were decided without the owner.
 - **May a silent site hold up a discard?** Yes. Repairs go ahead, but the damaged copies are kept
   until that site's copy is written off, or has a reading from the week before the damage was
   confirmed or later, since it could still make a tie.
+- **Is a repair still "open" once its copy is written off?** Only for its location. The order isn't
+  listed and its report gets 404, but the agent may still act on it, so its location stays taken
+  until it would have expired (rule 8).
 
 ## Rules that must always hold
 
@@ -29,6 +32,8 @@ SPEC.md is a short brief, so these were decided without the owner.
 5. One bad reading never condemns a copy. It takes a second, separately ordered one.
 6. No site is given more work in a day than its limits allow.
 7. An agent speaks only for its own site, and only a curator changes the record.
+8. No order deletes or writes over a location where another stored copy is.
+9. No request puts two copies that are neither discarded nor written off at one location of a site.
 
 ## Other rules
 
@@ -49,7 +54,8 @@ SPEC.md is a short brief, so these were decided without the owner.
   a new case. A curator may decide again for as long as any copy is damaged or released.
 - A copy can be added at a site only if all that the site stores of that file is damaged, or it
   stores none. A curator can't add one to a file that has 30.
-- Two copies can't share a location at a site. Locations are compared exactly as they're written.
+- Locations are compared exactly as they're written.
+- A registration gets `location_taken` only if no other refusal applies.
 - A site's daily bytes can't be less than the largest file that it holds.
 - A copy can't be written off while its site has an open order to discard it.
 - Sites and files are never removed or renamed.

@@ -47,6 +47,21 @@ A file's `status` is `no_copies`, `checking`, `sound`, `repairing` or `case`. A 
 | `no_good_copy` | No copy has the accepted checksum | Add a copy, decide, or ask for a recheck |
 | `repairs_failing` | A site holds three damaged copies and nothing else | Add a copy there, or write off the failed ones |
 
+## Restoring a file in place
+
+A location at a site is taken while a copy of any file is there that's neither discarded nor written
+off, and while an open repair order writes to it, even one that's no longer listed. Registering a
+copy there gets 409 `location_taken`.
+
+So to record a file that was restored in place, write off the old copy, and then register the new
+one with its source. Here copy 0 was restored from copy 1. For the deposited medium, send null.
+
+    call $CURATOR /files/wp51/copies/0/write-off '{"reason":"Restored in place."}'
+    call $CURATOR /files/wp51/copies '{"site":"delft","location":"vault/wp51.img","source":1}'
+
+It's safest to write it off before you touch the file. If that gets 409 `discard_pending`, the site
+holds an order to delete that location, so wait until the order is reported or has expired.
+
 ## The API
 
 Bodies are JSON, and a checksum is a SHA-256 in hex. A list comes as `items` and `next`. Pass `next`

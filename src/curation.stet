@@ -36,5 +36,7 @@ pub fn write_off(edit file: File, number: Size) {
   // Its location is free afterward, and that order could then delete another copy.
   if file.replicas[number].order?.task is some(:discard) { fail Refusal.discard_pending }
   file.replicas[number].standing = :written_off
-  file.replicas[number].order = none
+
+  // Its agent may still write a repair, so that order stays, just to keep its location taken.
+  if file.replicas[number].order?.task is some(:reread) { file.replicas[number].order = none }
 }

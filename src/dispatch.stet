@@ -71,7 +71,7 @@ pub fn drop_expired(edit state: State, edit tx: Tx, name: Str) {
   var file = state.files.get(name) else panic("an indexed file is there")
   for number in 0..file.replicas.size {
     order = file.replicas[number].order else continue
-    if tx.now < order.expires() { continue }
+    if tx.now < order.expires() or not file.replicas[number].is_present() { continue }
     file.replicas[number].order = none
     state.save(edit tx, name, edit file, :expired(number, order))
   }

@@ -82,11 +82,15 @@ fn register_copy(curator: Curator, request: Request, name: Str, new: NewCopy) ->
       fail error.conflict("the file has too many copies", code: "too_many_copies")
     }
 
-    file.replicas.push(Replica { site: new.site, location: new.location, source, added: tx.now })
-    if state.files.has_conflict(name, file) {
+    if state.has_copy_at(new.site, new.location) {
       fail error.conflict("another copy has that location", code: "location_taken")
     }
 
+    if state.is_repair_target(new.site, new.location, tx.now) {
+      fail error.conflict("a repair has been ordered at that location", code: "location_taken")
+    }
+
+    file.replicas.push(Replica { site: new.site, location: new.location, source, added: tx.now })
     state.save(edit tx, name, edit file, :registered(file.replicas.size - 1))
     Created(file_view(name, file)).respond()
   })

@@ -65,7 +65,7 @@ spec fn failed_twice(file: File, replica: Replica) -> Bool {
 
 // Whether an open order may be shown to its agent again. The evidence may have changed since.
 pub fn still_stands(file: File, number: Size, order: Order, now: Moment) -> Bool {
-  now < order.expires() and match order.task {
+  file.replicas[number].is_present() and now < order.expires() and match order.task {
     :reread => true
     :discard => repair.may_discard(file, number, now)
     :repair(source) =>

@@ -84,6 +84,11 @@ pub fn State.site_with_key(self, key_hash: Str) -> Text? {
   name
 }
 
+// Whether a copy of any file may still be here.
+pub fn State.has_copy_at(self, site: Str, location: Str) -> Bool {
+  @files.count_by(it => it.locations, (site, location)) > 0
+}
+
 // Whether an agent may still act on an order to write a repair here, for any file.
 pub fn State.is_repair_target(self, site: Str, location: Str, now: Moment) -> Bool {
   targets = @files.all_by(it => it.repair_targets).under((site, location))
