@@ -13,15 +13,16 @@ pub fn finding_of(letter: u8) -> Finding {
 
 // Each word is a copy at a site of its own: its readings in order, or `?` for none, and then `<`
 // and the number of its source, if it has one. So "d aa<0" is a good copy and its damaged child.
-// A word that ends in `@0` is at the same site as copy 0.
+// A word that ends in `@0` is at the same site as copy 0, and with `=0` at its location too.
 pub fn file_of(copies: Str) -> File {
   var file = File { title: "Disk", size: 100, deposited: checksum_of('d') }
   for word in copies.words() {
-    (lineage, site) = word.cut('@')
+    (_, twin) = word.cut('=')
+    (lineage, site) = word.cut(if twin is none { '@' } else { '=' })
     (readings, source) = lineage.cut('<')
     var replica = Replica {
       site: "site{site else "{file.replicas.size}"}",
-      location: "vault/{file.replicas.size}",
+      location: "vault/{twin else "{file.replicas.size}"}",
       source: source.map(number => Size(number.to_int() else panic("a source is a number"))),
       added: start,
     }

@@ -4,9 +4,10 @@ import server/scenarios { Reply, TestClient, as_user }
 import ./main
 
 const curator_token = "a-curators-long-token"
+pub const curator_setting = "CURATOR_TOKENS=marit:{curator_token}"
 
 pub fn with_server(scene: fn()) {
-  scenarios.run(main.main, settings: ["CURATOR_TOKENS=marit:{curator_token}"], scene)
+  scenarios.run(main.main, settings: [curator_setting], scene)
 }
 
 pub fn curator() -> TestClient {

@@ -1,0 +1,117 @@
+// Starts the real server on saved data that has two things at one location. No request can make
+// that, so a program without `State.rules` writes it.
+import server/rules
+import server/saved_state { Tx }
+import server/scenarios { TestClient, checkpoint, move_clock, run_command, wait }
+import server/store
+import ./file { File, Order, Replica }
+import ./main
+import ./samples { file_of, start }
+import ./scenes {
+  curator, has_no_work, is_refused, post_write_off, read_as, report_done, show, take_order,
+}
+import ./site { Limits, Site }
+
+with scenarios
+
+type Unchecked {
+  sites: store.Table<Text, Site> = store.Table(),
+  files: store.Table<Text, File> = store.Table(),
+}
+
+Unchecked is store.Tables
+
+Unchecked is saved_state.Stored {
+  fn rules(_before: Unchecked, _after: Unchecked, edit _tx: Tx) {}
+}
+
+const unchecked = saved_state.Database<Unchecked>.new()
+const limits = Limits { daily_bytes: 1_000_000, daily_files: 1000 }
+
+fn save_unchecked(wp51: File, dos: File) {
+  with saved_state.Store = unchecked.open() {
+    unchecked.change(rules.no_caller(), (state, _) => {
+      for name in ["site0", "site1"] { state.sites.put(name, Site { limits, key_hash: name }) }
+      state.files.put("wp51", wp51)
+      state.files.put("dos", dos)
+    })
+  }
+}
+
+// Runs a scene on these saved files, with the agent of site0.
+fn with_saved(wp51: File, dos: File, scene: fn(TestClient)) {
+  scenarios.run(
+    main.main,
+    autostart: false,
+    other_programs: _ => {
+      save_unchecked(wp51, dos) catch _ { return 1 }
+      0
+    },
+    () => {
+      move_clock(start - Moment.from_ms(checkpoint().at))
+      expect run_command("", program: "old-release").exit_code == 0
+      scenarios.start([scenes.curator_setting])
+      scene(scenes.agent_with_key("site0", curator().post("/sites/site0/key", "")))
+    },
+  )
+}
+
+fn listed(agent: TestClient) -> Int { agent.get("/orders").int_at("items.size") }
+
+test "a location that two copies share isn't discarded, and a write-off ends the clash" {
+  with_saved(file_of("aa ?=0"), file_of(""), agent => {
+    read_as(agent, "d")
+    expect has_no_work(agent)
+    expect post_write_off(0).text_at("status") == "sound" and has_no_work(agent)
+  })
+}
+
+// The site holds order 1, to discard copy 0, where copy 2 is too.
+fn file_with_discard() -> File {
+  var file = file_of("aa d d=0")
+  file.replicas[0].standing = :released
+  file.replicas[0].order = Order { id: "1", task: :discard, issued: start }
+  file
+}
+
+test "an open discard of another copy's location is neither listed nor ordered again" {
+  with_saved(file_with_discard(), file_of(""), agent => {
+    expect listed(agent) == 0
+    expect is_refused(post_write_off(0), "discard_pending")
+    move_clock(24h)
+    wait(1m)
+    expect has_no_work(agent)
+    expect post_write_off(0).text_at("status") == "sound"
+  })
+}
+
+test "if that discard is carried out anyway, the other copy is read again" {
+  with_saved(file_with_discard(), file_of(""), agent => {
+    expect report_done(agent, "1").status() == 204
+    expect take_order(agent, "read").text_at("items.0.location") == "vault/0"
+    expect show("wp51").text_at("copies.1.next_reading") == "{start + 2160h}"
+  })
+}
+
+test "an open repair at a copy's location is neither listed nor recorded until that's written off" {
+  var wp51 = file_of("aa d"), dos = file_of("")
+  wp51.replicas[0].order = Order { id: "1", task: :repair(1), issued: start }
+  (name, number) = each(("wp51", 2), ("dos", 0))
+  edit other = if name == "wp51" { wp51 } else { dos }
+  other.replicas.push(Replica {
+    site: "site0",
+    location: "replacements/1",
+    source: none,
+    added: start,
+  })
+
+  with_saved(wp51, dos, agent => {
+    expect listed(agent) == 0
+    before = show("wp51").body
+    expect is_refused(report_done(agent, "1"), "location_taken")
+    expect show("wp51").body == before
+
+    expect post_write_off(number, name).status() == 200
+    expect listed(agent) == 1 and report_done(agent, "1").status() == 204
+  })
+}
