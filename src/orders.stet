@@ -31,6 +31,7 @@ pub fn issue(edit file: File, number: Size, id: Str, now: Moment) -> Order? {
     }
   }
 
+  claim if result?.task is some(:discard) { deletes_no_stored_copy(file, number) }
   claim if result?.task is some(:repair(_) | :discard) { evidence.dispute(old file) is none }
   claim if result?.task is some(:repair(_) | :discard)
       and (old file).replicas[number].standing is :stored {
@@ -63,8 +64,20 @@ spec fn failed_twice(file: File, replica: Replica) -> Bool {
     and not is_right(file, previous)
 }
 
+// Whether deleting what's at this copy's location leaves all of the file's stored copies alone.
+spec fn deletes_no_stored_copy(file: File, number: Size) -> Bool {
+  file.replicas.get(number) is some(doomed) and every other in 0..file.replicas.size {
+    kept = file.replicas[other]
+    if other != number and kept.standing is :stored {
+      kept.site != doomed.site or kept.location != doomed.location
+    }
+  }
+}
+
 // Whether an open order may be shown to its agent again. The evidence may have changed since.
 pub fn still_stands(file: File, number: Size, order: Order, now: Moment) -> Bool {
+  claim if result and order.task is :discard { deletes_no_stored_copy(file, number) }
+
   file.replicas[number].is_present() and now < order.expires() and match order.task {
     :reread => true
     :discard => repair.may_discard(file, number, now)

@@ -2,6 +2,7 @@
 // and not from the code that plans the work, so keep the two apart.
 import ./evidence
 import ./file { File, Finding, Order, Replica, Standing }
+import ./repair
 
 pub fn keeps_records(before: File, after: File) -> Bool {
   after.deposited == before.deposited
@@ -24,6 +25,27 @@ pub fn new_copies_are_alone(
     added = after.replicas[number]
     not is_repair_target(added)
       and others_beside(after, number).all(standing => standing is :discarded | :written_off)
+  }
+}
+
+// Whether each new order leaves the other stored copies alone. A copy that's discarded can only
+// share its location within its file, but a repair writes where any file could have one.
+pub fn orders_spare_other_copies(
+  before: File,
+  after: File,
+  has_copy_at: fn(Str, Str) -> Bool,
+) -> Bool {
+  every number in 0..after.replicas.size {
+    replica = after.replicas[number]
+    if replica.order is some(order) and before.replicas.get(number)?.order != order {
+      match order.task {
+        :reread => true
+        :repair(_) => not has_copy_at(replica.site, repair.replacement_location(order.id))
+        :discard => not others_beside(after, number).has(:stored)
+      }
+    } else {
+      true
+    }
   }
 }
 

@@ -138,6 +138,16 @@ pub State is saved_state.Stored {
 
     tx.guard_rule("a new copy has its location to itself", own_places)
 
+    spares_others = all_edits(before, after, (was, now) => {
+      rules.orders_spare_other_copies(
+        was,
+        now,
+        (site, location) => after.has_copy_at(site, location),
+      )
+    })
+
+    tx.guard_rule("no order deletes or writes over another stored copy", spares_others)
+
     in_order = all_edits(before, after, (was, now) => {
       rules.standings_are_in_order(was, now, access.is_curator(tx))
     })

@@ -42,6 +42,19 @@ test "a discard needs two bad readings, a recent replacement at the site, and no
   expect not may_order(:discard, each("aa d", "aa d ?@0", "da d@0", "dd d@0", "aa d@0 aa"))
 }
 
+test "an order can't delete or write over another stored copy" {
+  expect not may_order(:discard, each("aa d=0", "aa d@0 bb=0"))
+
+  var file = file_of("aa d bb@0")
+  expect may_edit("site:site0", file, order_repair)
+  file.replicas[2].location = "replacements/1"
+  expect not may_edit("site:site0", file, order_repair)
+}
+
+fn order_repair(edit file: File) {
+  file.replicas[0].order = Order { id: "1", task: :repair(1), issued: start }
+}
+
 fn may_add(file: File, site: Str, location: Str, now: Moment = start) -> Bool {
   added = Replica { site, location, source: none, added: now }
   may_edit("marit", file, it => it.replicas.push(added), now)
