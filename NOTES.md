@@ -56,6 +56,10 @@ SPEC.md is a short brief, so these were decided without the owner.
   stores none. A curator can't add one to a file that has 30.
 - Locations are compared exactly as they're written.
 - A registration gets `location_taken` only if no other refusal applies.
+- Older saved data may have two copies at one location, or a copy where an open repair writes. An
+  open order that would delete or write over another stored copy isn't listed. If its agent reports
+  it done anyway, the file's copy at that location is read again, and none is added. The report of a
+  repair over another file's copy gets 409.
 - A site's daily bytes can't be less than the largest file that it holds.
 - A copy can't be written off while its site has an open order to discard it.
 - Sites and files are never removed or renamed.

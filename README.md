@@ -62,6 +62,11 @@ one with its source. Here copy 0 was restored from copy 1. For the deposited med
 It's safest to write it off before you touch the file. If that gets 409 `discard_pending`, the site
 holds an order to delete that location, so wait until the order is reported or has expired.
 
+Older saved data may already have two copies of a file at one location. That location isn't
+discarded while another stored copy has it, so a file with a damaged copy there stays `repairing`.
+End the clash by writing one of them off, normally the older. If an agent may already have deleted
+or written over a copy, ask for a recheck of its file.
+
 ## The API
 
 Bodies are JSON, and a checksum is a SHA-256 in hex. A list comes as `items` and `next`. Pass `next`

@@ -47,6 +47,10 @@ pub fn Replica.is_stored_at(self, site: Str) -> Bool { @standing is :stored and 
 // Whether it may still be on its site's storage.
 pub fn Replica.is_present(self) -> Bool { @standing is :stored | :released }
 
+pub fn Replica.is_present_at(self, site: Str, location: Str) -> Bool {
+  @is_present() and @site == site and @location == location
+}
+
 // The checksum of its latest reading, if that gave one.
 pub fn Replica.checksum(self) -> Checksum? {
   if @latest?.finding is some(:checksum(found)) { found } else { none }

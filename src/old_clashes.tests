@@ -4,7 +4,7 @@ import server/rules
 import server/saved_state { Tx }
 import server/scenarios { TestClient, checkpoint, move_clock, run_command, wait }
 import server/store
-import ./file { File, Order, Replica }
+import ./file { File, Order }
 import ./main
 import ./samples { file_of, start }
 import ./scenes {
@@ -93,25 +93,37 @@ test "if that discard is carried out anyway, the other copy is read again" {
   })
 }
 
-test "an open repair at a copy's location is neither listed nor recorded until that's written off" {
-  var wp51 = file_of("aa d"), dos = file_of("")
-  wp51.replicas[0].order = Order { id: "1", task: :repair(1), issued: start }
-  (name, number) = each(("wp51", 2), ("dos", 0))
-  edit other = if name == "wp51" { wp51 } else { dos }
-  other.replicas.push(Replica {
-    site: "site0",
-    location: "replacements/1",
-    source: none,
-    added: start,
-  })
+// The site holds order 1, to repair copy 0.
+fn file_with_repair(copies: Str) -> File {
+  var file = file_of(copies)
+  file.replicas[0].order = Order { id: "1", task: :repair(1), issued: start }
+  file
+}
 
-  with_saved(wp51, dos, agent => {
+test "an open repair at the file's own copy isn't listed, and if it's done that copy is reread" {
+  var wp51 = file_with_repair("aa d d@0")
+  wp51.replicas[2].location = "replacements/1"
+  with_saved(wp51, file_of(""), agent => {
+    expect listed(agent) == 0
+    expect report_done(agent, "1").status() == 204
+    expect show("wp51").int_at("copies.size") == 3
+
+    // The damaged copy is kept until what was written has passed.
+    read_as(agent, "d")
+    expect take_order(agent, "discard").text_at("items.0.location") == "vault/0"
+  })
+}
+
+test "an open repair at another file's copy is neither listed nor recorded, while that's there" {
+  var dos = file_of("d")
+  dos.replicas[0].location = "replacements/1"
+  with_saved(file_with_repair("aa d"), dos, agent => {
     expect listed(agent) == 0
     before = show("wp51").body
-    expect is_refused(report_done(agent, "1"), "location_taken")
+    expect report_done(agent, "1").status() == 409
     expect show("wp51").body == before
 
-    expect post_write_off(number, name).status() == 200
+    expect post_write_off(0, "dos").status() == 200
     expect listed(agent) == 1 and report_done(agent, "1").status() == 204
   })
 }

@@ -92,6 +92,16 @@ pub type BadReport = expired | wrong_kind
 // Closes the order on a copy, so that one reading can't be counted twice. A report is taken even
 // if its order no longer stands, since it says what has already happened.
 pub fn complete(edit file: File, number: Size, report: Report, now: Moment) -> Event {
+  // A report never adds a copy where the file already has one.
+  claim every added in (old file).replicas.size..file.replicas.size {
+    every earlier in (old file).replicas {
+      if earlier.site == file.replicas[added].site
+          and earlier.location == file.replicas[added].location {
+        earlier.standing is :discarded | :written_off
+      }
+    }
+  }
+
   order = file.replicas[number].order else panic("only an open order is reported")
   if now >= order.expires() { fail BadReport.expired }
   event: Event = match (order.task, report) {
@@ -102,13 +112,13 @@ pub fn complete(edit file: File, number: Size, report: Report, now: Moment) -> E
     (:repair(source), :done) => {
       location = repair.replacement_location(order.id)
       site = file.replicas[number].site
-
-      // allow(slow-guard): a file has only a few copies
-      file.replicas.push(Replica { site, location, source, added: now })
-      :replaced(file.replicas.size - 1, order)
+      question_copies_at(edit file, site, location)
+      :replaced(find_or_add(edit file, Replica { site, location, source, added: now }), order)
     }
     (:discard, :done) => {
       file.replicas[number].standing = :discarded
+      Replica { site, location, .. } = file.replicas[number]
+      question_copies_at(edit file, site, location)
       :discarded(number)
     }
     (:reread, :done) | (:repair(_) | :discard, :found(_)) => fail BadReport.wrong_kind
@@ -116,6 +126,25 @@ pub fn complete(edit file: File, number: Size, report: Report, now: Moment) -> E
 
   file.replicas[number].order = none
   event
+}
+
+// In older saved data, an order may have deleted or written over another copy.
+fn question_copies_at(edit file: File, site: Str, location: Str) {
+  for number in 0..file.replicas.size {
+    if file.replicas[number].is_present_at(site, location) {
+      file.replicas[number].needs_recheck = true
+    }
+  }
+}
+
+// Returns the number of the copy at this one's location, after adding it if there's none.
+fn find_or_add(edit file: File, take new: Replica) -> Size {
+  found = file.replicas.find_where(replica => replica.is_present_at(new.site, new.location))
+  if found is some(number) { return number }
+
+  // allow(slow-guard): a file has only a few copies
+  file.replicas.push(new)
+  file.replicas.size - 1
 }
 
 fn record_reading(edit file: File, number: Size, reading: Reading) {

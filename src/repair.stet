@@ -87,6 +87,17 @@ fn is_condemned(file: File, number: Size) -> Bool {
   found = damaged.latest else return false
   file.condition(damaged) is :damaged | :released
     and file.replicas.all(replica => has_been_heard(file, replica, found.at))
+    and not shares_location(file, number)
+}
+
+// Whether another stored copy is at this one's location. Older saved data may have that, though
+// only within a file.
+fn shares_location(file: File, number: Size) -> Bool {
+  own = file.replicas[number]
+  any other in 0..file.replicas.size {
+    replica = file.replicas[other]
+    other != number and replica.is_stored_at(own.site) and replica.location == own.location
+  }
 }
 
 fn has_been_heard(file: File, replica: Replica, damage_found: Moment) -> Bool {

@@ -45,6 +45,14 @@ test "a damaged copy is kept until a replacement at its own site has passed" {
   expect discardable_until(replaced, 0) == start + 168h
 }
 
+test "it's kept while another stored copy has its location" {
+  var file = file_of("aa d {each("d=0", "bb=0")} d@0")
+  expect not may_discard(file, each(0, 2), start) and discardable_until(file, 0) is none
+
+  file.replicas[2].standing = each(:released, :discarded, :written_off)
+  expect may_discard(file, 0, start)
+}
+
 test "it's kept while another copy is unheard, or the evidence is disputed" {
   expect not may_discard(file_of("aa d d<1@0 {each("?", "b", "aa")}"), 0, start)
   expect may_discard(file_of("aa d d<1@0 {each("d", "bb", "aa<0")}"), 0, start)

@@ -6,9 +6,7 @@ import ./main
 const curator_token = "a-curators-long-token"
 pub const curator_setting = "CURATOR_TOKENS=marit:{curator_token}"
 
-pub fn with_server(scene: fn()) {
-  scenarios.run(main.main, settings: [curator_setting], scene)
-}
+pub fn with_server(scene: fn()) { scenarios.run(main.main, settings: [curator_setting], scene) }
 
 pub fn curator() -> TestClient {
   as_user("marit").with_header("authorization", "Bearer {curator_token}")

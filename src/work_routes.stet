@@ -11,7 +11,7 @@ import ./file { File, Order }
 import ./orders { Report }
 import ./paging { Page, PageSize, Wanted }
 import ./repair
-import ./state { database }
+import ./state { State, database }
 
 pub fn add_routes(edit router: http.Router<Text>) {
   router.write("POST /orders", take_orders)
@@ -76,18 +76,25 @@ fn list_orders(caller: SignedIn<Text>, request: Request, wanted: Wanted) -> Page
   now = Clock.now()
   database.read(request, state => {
     files = state.files.all_with_key(it => it.busy_sites, site)
-    page = files.page(wanted.from, wanted.limit, (name, file) => open_orders(name, file, site, now))
+    page = files.page(
+      wanted.from,
+      wanted.limit,
+      (name, file) => open_orders(state, name, file, site, now),
+    )
     Page { items: page.items.flat_map(views => views), next: page.next }
   })
 }
 
-fn open_orders(name: Str, file: File, site: Str, now: Moment) -> List<OrderView> {
+fn open_orders(state: State, name: Str, file: File, site: Str, now: Moment) -> List<OrderView> {
   var views = List<OrderView>()
   for number, replica in file.replicas {
     order = replica.order else continue
-    if replica.site == site and orders.still_stands(file, number, order, now) {
-      views.push(view(name, file, number, order))
-    }
+    if replica.site != site or not orders.still_stands(file, number, order, now) { continue }
+
+    // Older saved data may have a copy, of any file, where a repair would write.
+    shown = view(name, file, number, order)
+    if order.task is :repair(_) and state.has_copy_at(site, shown.location) { continue }
+    views.push(shown)
   }
 
   views
