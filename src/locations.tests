@@ -214,34 +214,59 @@ fn Library.work(edit self, index: Size, digit: Str) {
   _ = @held.remove(index)
 }
 
+// Has the curator write off a copy that's about to be deleted or replaced, if there is one.
+fn Library.interfere(self) {
+  if @held.all(((_, order)) => order.action == "read") { return }
+  copies = json.decode<ShownFile>(show("wp51").body).copies
+  doomed = copies.find_where(it => it.condition == "damaged" or it.condition == "released")
+  expect post_write_off(doomed else return).status() is 200 | 409
+}
+
 fn Library.take_random_step(edit self, edit rng: random.Rng) {
   name = files[rng.below(2)]
   match rng.below(20) {
-    0..=4 => @register(name, @places[rng.below(@places.size)])
-    5 => expect post_write_off(rng.below(4), name).status() is 200 | 409
-    6 => {
+    0..=1 => @register(name, @places[rng.below(@places.size)])
+    2..=3 => @register(name, @places[@places.size - 1])
+    4 => expect post_write_off(rng.below(4), name).status() is 200 | 409
+    5..=6 => @interfere()
+    7..=8 => {
       move_clock(13h)
       now = Moment.from_ms(checkpoint().at)
       @held.retain(((_, order)) => now < order.expires)
     }
-    7..=11 => @ask(Size(rng.below(2)))
+    9..=13 => @ask(Size(rng.below(2)))
     else => if not @held.is_empty() {
       @work(Size(rng.below(@held.size)), if rng.below(4) == 0 { "b" } else { "d" })
     }
+  }
+
+  // Whatever has happened, nothing can be put in the way of an order that an agent holds.
+  for (site, order) in @held {
+    if order.action == "read" { continue }
+    expect post_copy(name, sites[site], location: order.location).status() == 409
   }
 }
 
 test "just the free locations are given out, and no order destroys another copy" (seed: u64) {
   set_time_limit(5m)
+  steps_taken = each(0..4)
   with_server(() => {
     (delft, leiden) = damage_delft()
     expect post_copy("wp51", "leiden", location: vault).status() == 201
+    read_as(leiden, "d")
     var rng = random.new(seed), library = Library { agents: [delft, leiden] }
     for site in sites {
       for location in [vault, "spare"] { library.places.push(Place { site, location }) }
     }
 
-    for _ in 0..80 { library.take_random_step(edit rng) }
+    // It starts with Delft holding its repair, the replacement's reading, its discard or nothing.
+    library.ask(0)
+    for _ in 0..steps_taken {
+      library.work(0, "d")
+      library.ask(0)
+    }
+
+    for _ in 0..40 { library.take_random_step(edit rng) }
     for place in library.places { expect copies_at(place).size <= 1 }
   })
 }
