@@ -107,11 +107,13 @@ order for a while should check that `GET /orders` still lists it.
 
 ## What's proved, and what isn't
 
-These are proved, of the function that issues orders and the ones that count witnesses:
+These are proved, of the functions that issue, list and close orders, and that count witnesses:
 
 - A repair is ordered only from a stored copy whose latest reading matched the accepted checksum,
   and was ordered in the last seven days.
 - A discard is ordered only while the same site stores another copy that has passed in that way.
+- A discard is neither ordered nor listed while another stored copy of that file has its location.
+- A report never adds a copy where the file has one that's neither discarded nor written off.
 - A stored copy is ordered to be replaced or discarded only after two bad readings in a row.
 - Neither is ordered unless the accepted checksum has more witnesses than each other copy's, and
   none of those has more than one. Which readings count, as after a decision, and that the record
@@ -123,13 +125,16 @@ It's also proved that no route records usage above a site's daily limits. That e
 repair is counted in that usage is only tested.
 
 The store checks these on every change, and saves nothing if one is broken: the conditions above on
-sources, discards and disputes; that a reading answers an order to that copy's own site; that only
-a curator makes a deposit, a decision or a write-off, or changes a site; and that deposited
-checksums, lineage and history are never rewritten.
+sources, discards and disputes; that a new copy's location isn't taken, by any file; that no new
+order deletes or writes over another stored copy; that a reading answers an order to that copy's own
+site; that only a curator makes a deposit, a decision or a write-off, or changes a site; and that
+deposited checksums, lineage and history are never rewritten.
 
 The rest is only tested: the schedule and its priorities, that repairs do finish, the wait for other
-sites, what an order's JSON says, who may read what, races, and recovery from crashes. One test runs
-the audit against a model of disks that decay, with slow agents and curators who change their minds.
+sites, that a free location can be registered, which repairs are listed, starting on older data with
+a clash, what an order's JSON says, who may read what, races, and recovery from crashes. One test
+runs the audit against a model of disks that decay, with slow agents and curators who change their
+minds. Another has curators register and write off copies at random while agents hold orders.
 Nothing can check that an agent tells the truth, or does just what it was ordered to.
 
 Files are kept in memory, and their history on disk. 30,000 files with three copies each took 90 MB.
