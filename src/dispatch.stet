@@ -66,7 +66,8 @@ fn candidates(state: State, site: Str, now: Moment, per_queue: Int) -> List<Text
   discards.limit(per_queue).keys() + repairs.limit(per_queue).keys() + readings
 }
 
-// Drops a file's expired orders, so that their work is ordered again.
+// Drops a file's expired orders, so that their work is ordered again. A written-off copy's repair
+// is left alone, since it's closed already, and only says how long its location is taken.
 pub fn drop_expired(edit state: State, edit tx: Tx, name: Str) {
   var file = state.files.get(name) else panic("an indexed file is there")
   for number in 0..file.replicas.size {
