@@ -1,6 +1,10 @@
 // Weighs the readings of a file's copies against its deposit record and each other.
 import ./checksum { Checksum }
 import ./file { File, Replica }
+import ./terms {
+  adds_a_witness, copy_witnesses, descends_from, is_doubtful, record_gives, is_undisputed,
+  share_a_doubtful_source, speaks_for, witness_count,
+}
 
 // Returns the number of the copy that stands for this one as a witness. That's its oldest doubtful
 // ancestor, or else itself, so the copies under one doubtful source all get the same answer.
@@ -18,23 +22,6 @@ pub fn witness(file: File, number: Size) -> Size {
   if file.condition(file.replicas[elder]) is :good { number } else { elder }
 }
 
-// A copy counts as its own descendant.
-spec fn descends_from(file: File, number: Size, ancestor: Size) -> Bool {
-  decreases number
-
-  number == ancestor
-    or (file.replicas.get(number)?.source is some(source)
-      and source < number
-      and descends_from(file, source, ancestor))
-}
-
-spec fn is_doubtful(file: File, number: Size) -> Bool {
-  not (file.replicas.get(number) is some(replica)
-    and replica.standing is :stored
-    and replica.latest?.finding is some(:checksum(found))
-    and found == (file.decided else file.deposited))
-}
-
 pub proof fn descendants_share_a_witness(file: File, number: Size, ancestor: Size) {
   require number < file.replicas.size and ancestor < file.replicas.size
   require descends_from(file, number, ancestor) and is_doubtful(file, ancestor)
@@ -43,6 +30,23 @@ pub proof fn descendants_share_a_witness(file: File, number: Size, ancestor: Siz
 
   if number != ancestor and file.replicas[number].source is some(source) {
     descendants_share_a_witness(file, source, ancestor)
+  }
+}
+
+pub proof fn only_they_share_a_witness(file: File, one: Size, another: Size) {
+  require one < another < file.replicas.size
+  claim (witness(file, one) == witness(file, another))
+    == share_a_doubtful_source(file, one, another)
+
+  prove every source in 0..file.replicas.size {
+    if is_doubtful(file, source)
+        and descends_from(file, one, source)
+        and descends_from(file, another, source) {
+      witness(file, one) == witness(file, another)
+    }
+  } by {
+    descendants_share_a_witness(file, one, source)
+    descendants_share_a_witness(file, another, source)
   }
 }
 
@@ -56,6 +60,8 @@ pub fn testimony(replica: Replica) -> Checksum? {
 // How many independent witnesses give this checksum. The record is one, for the deposit's checksum
 // and for any that a curator has accepted in its place.
 pub fn support(file: File, checksum: Checksum) -> Int {
+  claim result == witness_count(file, checksum)
+
   // Two independent copies are never counted as one.
   claim every one in 0..file.replicas.size {
     every another in 0..file.replicas.size {
@@ -71,7 +77,18 @@ pub fn support(file: File, checksum: Checksum) -> Int {
   witnesses_for(file, checksum).size + if is_on_record { 1 } else { 0 }
 }
 
+// However often a doubtful source has been copied, it can't outvote anyone.
+pub proof fn one_source_adds_one(file: File, checksum: Checksum, source: Size) {
+  require source < file.replicas.size and is_doubtful(file, source)
+  require every number in 0..file.replicas.size {
+    if speaks_for(file, number, checksum) { descends_from(file, number, source) }
+  }
+
+  claim support(file, checksum) <= if record_gives(file, checksum) { 2 } else { 1 }
+}
+
 fn witnesses_for(file: File, checksum: Checksum) -> Set<Size> {
+  claim result.size == copy_witnesses(file, checksum)
   claim every number in 0..file.replicas.size {
     if testimony(file.replicas[number]) == checksum { result.has(witness(file, number)) }
   }
@@ -84,6 +101,28 @@ fn witnesses_for(file: File, checksum: Checksum) -> Set<Size> {
 
   var witnesses = Set<Size>()
   for number, replica in file.replicas {
+    invariant witnesses.size
+      == range_list(0, number).count(done => adds_a_witness(file, done, checksum))
+    invariant every done in 0..number {
+      if speaks_for(file, done, checksum) { witnesses.has(witness(file, done)) }
+    }
+
+    invariant every counted in witnesses {
+      any done in 0..number {
+        speaks_for(file, done, checksum) and witness(file, done) == counted
+      }
+    }
+
+    prove every earlier in 0..number {
+      (witness(file, earlier) == witness(file, number))
+        == share_a_doubtful_source(file, earlier, number)
+    } by {
+      only_they_share_a_witness(file, earlier, number)
+    }
+
+    prove speaks_for(file, number, checksum) == (testimony(replica) == checksum)
+    prove adds_a_witness(file, number, checksum)
+      == (speaks_for(file, number, checksum) and not witnesses.has(witness(file, number)))
     if testimony(replica) == checksum { witnesses.add(witness(file, number)) }
   }
 
@@ -94,6 +133,8 @@ pub type Dispute = tied | conflict | no_good_copy
 
 // Returns why the evidence can't justify a repair, or none if it can.
 pub fn dispute(file: File) -> Dispute? {
+  claim (result is none) == is_undisputed(file)
+
   // With no dispute, the accepted checksum has more witnesses than any other copy's.
   claim if result is none {
     every replica in file.replicas {
@@ -115,8 +156,14 @@ pub fn dispute(file: File) -> Dispute? {
 fn strongest_rival(file: File) -> Int {
   claim every replica in file.replicas {
     if testimony(replica) is some(other) and other != file.accepted() {
-      support(file, other) <= result
+      witness_count(file, other) <= result
     }
+  }
+
+  claim result == 0 or any replica in file.replicas {
+    testimony(replica) is some(other)
+      and other != file.accepted()
+      and witness_count(file, other) == result
   }
 
   var strongest = 0

@@ -1,10 +1,10 @@
 // The work on one file: what each copy needs now, and what a report of it changes.
-import ./checksum { Checksum }
 import ./evidence
 import ./file { File, Finding, Order, Reading, Replica, Task }
 import ./history { Event }
 import ./repair
 import ./schedule
+import ./terms { is_right }
 
 // Returns the work that's needed on a copy, unless its site already has some.
 pub fn next_task(file: File, number: Size, now: Moment) -> Task? {
@@ -42,12 +42,6 @@ pub fn issue(edit file: File, number: Size, id: Str, now: Moment) -> Order? {
   file.replicas[number].order = order
   if order.task is :discard { file.replicas[number].standing = :released }
   order
-}
-
-spec fn right_checksum(file: File) -> Checksum { file.decided else file.deposited }
-
-spec fn is_right(file: File, finding: Finding) -> Bool {
-  finding is :checksum(found) and found == right_checksum(file)
 }
 
 spec fn passed_this_week(file: File, replica: Replica, now: Moment) -> Bool {
