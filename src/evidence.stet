@@ -2,7 +2,7 @@
 import ./checksum { Checksum }
 import ./file { File, Replica }
 import ./terms {
-  adds_a_witness, copy_witnesses, descends_from, is_doubtful, record_gives, is_undisputed,
+  adds_a_witness, copy_witnesses, descends_from, is_doubtful, is_undisputed, record_gives,
   share_a_doubtful_source, speaks_for, witness_count,
 }
 

@@ -1,8 +1,9 @@
 // What no change to a file may do, whichever route or job makes it. These are written from NOTES.md
 // and not from the code that plans the work, so keep the two apart.
-import ./evidence
+import ./checksum { Checksum }
 import ./file { File, Finding, Order, Replica, Standing }
 import ./repair
+import ./terms
 
 pub fn keeps_records(before: File, after: File) -> Bool {
   after.deposited == before.deposited
@@ -82,14 +83,90 @@ fn is_safe(file: File, replica: Replica, order: Order, now: Moment) -> Bool {
       and file.replicas.any(other => other.site == replica.site and passed_lately(file, other, now))
   }
 
-  has_basis and evidence.dispute(file) is none
+  has_basis and is_undisputed(file)
 }
 
 fn passed_lately(file: File, replica: Replica, now: Moment) -> Bool {
-  replica.standing is :stored
-    and replica.latest is some(reading)
-    and reading.finding == Finding.checksum(file.accepted())
-    and 0s <= now - reading.at < 168h
+  has_passed(file, replica) and replica.latest is some(reading) and 0s <= now - reading.at < 168h
+}
+
+fn has_passed(file: File, replica: Replica) -> Bool {
+  replica.standing is :stored and replica.latest?.finding == Finding.checksum(file.accepted())
+}
+
+// Whether a copy is good, and each other checksum has one witness, who is outnumbered.
+fn is_undisputed(file: File) -> Bool {
+  claim result == terms.is_undisputed(file)
+
+  if not file.replicas.any(replica => has_passed(file, replica)) { return false }
+  right = file.accepted()
+  in_favor = witnesses(file, right)
+  for replica in file.replicas {
+    if replica.latest?.finding is some(:checksum(other))
+        and other != right
+        and speaks_for(replica, other) {
+      against = witnesses(file, other)
+      if against > 1 or against >= in_favor { return false }
+    }
+  }
+
+  true
+}
+
+fn speaks_for(replica: Replica, checksum: Checksum) -> Bool {
+  replica.standing is :stored | :released
+    and replica.latest?.finding is some(:checksum(found))
+    and found == checksum
+    and replica.overruled != checksum
+}
+
+// This compares the copies in pairs, where the planner finds one ancestor to stand for each.
+fn witnesses(file: File, checksum: Checksum) -> Int {
+  claim result == terms.witness_count(file, checksum)
+
+  var count = 0
+  for number, replica in file.replicas {
+    invariant count
+      == range_list(0, number).count(done => terms.adds_a_witness(file, done, checksum))
+
+    if speaks_for(replica, checksum) and not echoes_earlier(file, number, checksum) { count += 1 }
+  }
+
+  count + if checksum == file.deposited or checksum == file.accepted() { 1 } else { 0 }
+}
+
+fn echoes_earlier(file: File, number: Size, checksum: Checksum) -> Bool {
+  require number < file.replicas.size
+  claim result == any earlier in 0..number {
+    terms.speaks_for(file, earlier, checksum)
+      and terms.share_a_doubtful_source(file, earlier, number)
+  }
+
+  for earlier in 0..number {
+    if speaks_for(file.replicas[earlier], checksum)
+        and share_a_doubtful_source(file, earlier, number) {
+      return true
+    }
+  }
+
+  false
+}
+
+// Goes up both lines of descent, always from the younger copy, until they meet at a doubtful one.
+fn share_a_doubtful_source(file: File, one: Size, another: Size) -> Bool {
+  require one < file.replicas.size and another < file.replicas.size
+  claim result == terms.share_a_doubtful_source(file, one, another)
+
+  var older = min(one, another), younger = max(one, another)
+  loop {
+    invariant older <= younger < file.replicas.size
+    invariant terms.share_a_doubtful_source(file, older, younger)
+      == terms.share_a_doubtful_source(file, one, another)
+
+    if older == younger and not has_passed(file, file.replicas[older]) { return true }
+    source = file.replicas[younger].source else return false
+    (older, younger) = (min(older, source), max(older, source))
+  }
 }
 
 // Whether copies leave the audit only as they should, and never come back.

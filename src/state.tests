@@ -35,6 +35,14 @@ test "a repair needs a recent good source, and no dispute" {
   expect not may_order(:repair(1), each("aa ? d", "aa b d", "aa d aa"))
 }
 
+test "the descendants of one doubtful source are one dissenter, and others are two" {
+  expect may_order(
+    :repair(1),
+    each("aa d aa<0 aa<0 aa<2", "aa d ? bb<2 bb<2", "aa d d<0 bb<2 bb<2"),
+  )
+  expect not may_order(:repair(1), each("aa d bb<1 bb<1", "aa d ? ? bb<2 bb<3", "aa d d d aa"))
+}
+
 test "a discard needs two bad readings, a recent replacement at the site, and no dispute" {
   expect may_order(:discard, "aa d@0")
   expect not may_order(:discard, "aa d@0", start + 168h)

@@ -22,6 +22,7 @@ pub spec fn is_doubtful(file: File, number: Size) -> Bool {
 // A copy counts as its own descendant.
 pub spec fn descends_from(file: File, number: Size, ancestor: Size) -> Bool {
   decreases number
+  claim if result { ancestor <= number }
 
   number == ancestor
     or (file.replicas.get(number)?.source is some(source)
