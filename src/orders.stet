@@ -2,9 +2,12 @@
 import ./evidence
 import ./file { File, Finding, Order, Reading, Replica, Task }
 import ./history { Event }
+import ./lemmas
 import ./repair
 import ./schedule
-import ./terms { is_right }
+import ./terms {
+  is_damaged, is_given_order, is_justified, is_listable, needs_first_repair, only_orders_differ,
+}
 
 // Returns the work that's needed on a copy, unless its site already has some.
 pub fn next_task(file: File, number: Size, now: Moment) -> Task? {
@@ -18,59 +21,40 @@ pub fn next_task(file: File, number: Size, now: Moment) -> Task? {
 // Orders the work that's needed on a copy, if there is any.
 pub fn issue(edit file: File, number: Size, id: Str, now: Moment) -> Order? {
   require number < file.replicas.size
-  claim if result?.task is some(:repair(source)) {
-    source < file.replicas.size and passed_this_week(file, file.replicas[source], now)
+  spec was = (old file).replicas[number]
+  claim if result is some(order) {
+    order.id == id
+      and file.replicas[number].order == order
+      and is_given_order(was, file.replicas[number], now)
+      and is_justified(old file, number, order.task, now)
+      and is_justified(file, number, order.task, now)
   }
 
-  // Whatever is discarded, its site keeps another copy that has passed.
-  claim if result?.task is some(:discard) {
-    any kept in 0..file.replicas.size {
-      kept != number
-        and file.replicas[kept].site == (old file).replicas[number].site
-        and passed_this_week(file, file.replicas[kept], now)
-    }
+  claim if result?.task is some(:repair(_)) { is_damaged(old file, was) }
+  claim only_orders_differ(old file, file)
+  claim every other in 0..file.replicas.size {
+    if other != number or result is none { file.replicas[other] == (old file).replicas[other] }
   }
 
-  claim if result?.task is some(:discard) { deletes_no_stored_copy(file, number) }
-  claim if result?.task is some(:repair(_) | :discard) { evidence.dispute(old file) is none }
-  claim if result?.task is some(:repair(_) | :discard)
-      and (old file).replicas[number].standing is :stored {
-    failed_twice(old file, (old file).replicas[number])
+  // A discard that's justified is never put off, and nor is the repair of a site's only copy.
+  claim if was.order is none and is_justified(old file, number, :discard, now) {
+    result?.task is some(:discard)
+  }
+
+  claim if was.order is none and needs_first_repair(old file, number, now) {
+    result?.task is some(:repair(_))
   }
 
   order = Order { id, task: try next_task(file, number, now), issued: now }
   file.replicas[number].order = order
   if order.task is :discard { file.replicas[number].standing = :released }
+  proof lemmas.orders_stay_justified(old file, file, now)
   order
-}
-
-spec fn passed_this_week(file: File, replica: Replica, now: Moment) -> Bool {
-  replica.standing is :stored
-    and replica.latest is some(reading)
-    and is_right(file, reading.finding)
-    and reading.at <= now < reading.at + 168h
-}
-
-spec fn failed_twice(file: File, replica: Replica) -> Bool {
-  replica.latest is some(latest)
-    and replica.previous is some(previous)
-    and not is_right(file, latest.finding)
-    and not is_right(file, previous)
-}
-
-// Whether deleting what's at this copy's location leaves all of the file's stored copies alone.
-spec fn deletes_no_stored_copy(file: File, number: Size) -> Bool {
-  file.replicas.get(number) is some(doomed) and every other in 0..file.replicas.size {
-    kept = file.replicas[other]
-    if other != number and kept.standing is :stored {
-      kept.site != doomed.site or kept.location != doomed.location
-    }
-  }
 }
 
 // Whether an open order may be shown to its agent again. The evidence may have changed since.
 pub fn still_stands(file: File, number: Size, order: Order, now: Moment) -> Bool {
-  claim if result and order.task is :discard { deletes_no_stored_copy(file, number) }
+  claim result == is_listable(file, number, order, now)
 
   file.replicas[number].is_present() and now < order.expires() and match order.task {
     :reread => true

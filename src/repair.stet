@@ -2,6 +2,7 @@
 import ./evidence
 import ./file { File, Replica }
 import ./schedule { recent_for }
+import ./terms { is_damaged, is_justified, needs_first_repair }
 
 // When a good copy's reading stops being recent. It's none for a copy that can't be relied on.
 fn trusted_until(file: File, replica: Replica) -> Moment? {
@@ -39,8 +40,10 @@ fn needs_replacement(file: File, number: Size) -> Bool {
 // Returns the copy to repair this one from, if it may be repaired now.
 pub fn source_for(file: File, number: Size, now: Moment) -> Size? {
   claim if result is some(source) {
-    source < file.replicas.size and is_verified(file, file.replicas[source], now)
+    is_justified(file, number, :repair(source), now) and is_damaged(file, file.replicas[number])
   }
+
+  claim if needs_first_repair(file, number, now) { result is not none }
 
   if not needs_replacement(file, number) or evidence.dispute(file) is not none { return none }
   var best: Size? = none, best_at = Moment.epoch()
@@ -66,6 +69,8 @@ pub fn replacement_location(order_id: Str) -> Text { "replacements/{order_id}" }
 
 // Whether this copy may be discarded now.
 pub fn may_discard(file: File, number: Size, now: Moment) -> Bool {
+  claim result == is_justified(file, number, :discard, now)
+
   site = file.replicas[number].site
   is_condemned(file, number)
     and file.replicas.any(replica => replica.site == site and is_verified(file, replica, now))

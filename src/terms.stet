@@ -1,7 +1,7 @@
 // The terms that the claims are stated in. They're written from NOTES.md, and call none of the code
 // that they judge, so that a slip there can't change them too. Keep it that way.
 import ./checksum { Checksum }
-import ./file { File, Finding, Replica }
+import ./file { File, Finding, Order, Replica, Standing, Task }
 
 pub spec fn right_checksum(file: File) -> Checksum { file.decided else file.deposited }
 
@@ -77,5 +77,115 @@ pub spec fn is_undisputed(file: File) -> Bool {
         witness_count(file, other) <= 1
           and witness_count(file, other) < witness_count(file, right_checksum(file))
       }
+    }
+}
+
+pub spec fn passed_this_week(file: File, replica: Replica, now: Moment) -> Bool {
+  is_good(file, replica)
+    and replica.latest is some(reading)
+    and reading.at <= now < reading.at + 168h
+}
+
+// Whether a copy can be relied on, as a source or as a replacement.
+pub spec fn is_reliable(file: File, replica: Replica, now: Moment) -> Bool {
+  passed_this_week(file, replica, now) and not replica.needs_recheck
+}
+
+pub spec fn failed_twice(file: File, replica: Replica) -> Bool {
+  replica.latest is some(latest)
+    and replica.previous is some(previous)
+    and not is_right(file, latest.finding)
+    and not is_right(file, previous)
+}
+
+pub spec fn is_damaged(file: File, replica: Replica) -> Bool {
+  replica.standing is :stored and failed_twice(file, replica)
+}
+
+// Whether every stored copy has either failed twice, or passed in the week before `damage_found` or
+// later, and none is waiting for a recheck.
+pub spec fn all_are_heard(file: File, damage_found: Moment) -> Bool {
+  every replica in file.replicas {
+    if replica.standing is :stored {
+      not replica.needs_recheck
+        and replica.latest is some(reading)
+        and (failed_twice(file, replica)
+          or (is_right(file, reading.finding) and damage_found < reading.at + 168h))
+    }
+  }
+}
+
+// Whether deleting what's at this copy's location leaves the file's other stored copies alone.
+pub spec fn deletes_no_stored_copy(file: File, number: Size) -> Bool {
+  file.replicas.get(number) is some(doomed) and every other in 0..file.replicas.size {
+    kept = file.replicas[other]
+    if other != number and kept.standing is :stored {
+      kept.site != doomed.site or kept.location != doomed.location
+    }
+  }
+}
+
+// Whether the site of this copy keeps another that can be relied on.
+pub spec fn is_replaced(file: File, number: Size, now: Moment) -> Bool {
+  file.replicas.get(number) is some(doomed) and any other in 0..file.replicas.size {
+    kept = file.replicas[other]
+    other != number and kept.site == doomed.site and is_reliable(file, kept, now)
+  }
+}
+
+// Whether the evidence allows this work on a copy now.
+pub spec fn is_justified(file: File, number: Size, task: Task, now: Moment) -> Bool {
+  file.replicas.get(number) is some(replica)
+    and replica.standing is :stored | :released
+    and match task {
+      :reread => true
+      :repair(source) => file.replicas.get(source) is some(used)
+        and is_reliable(file, used, now)
+        and is_undisputed(file)
+      :discard => (is_damaged(file, replica) or replica.standing is :released)
+        and is_replaced(file, number, now)
+        and replica.latest is some(damage)
+        and all_are_heard(file, damage.at)
+        and deletes_no_stored_copy(file, number)
+        and is_undisputed(file)
+    }
+}
+
+pub spec fn is_listable(file: File, number: Size, order: Order, now: Moment) -> Bool {
+  now < order.issued + 24h and is_justified(file, number, order.task, now)
+}
+
+// Whether this damaged copy is all that its site stores, and there's a source to repair it from.
+pub spec fn needs_first_repair(file: File, number: Size, now: Moment) -> Bool {
+  file.replicas.get(number) is some(replica)
+    and is_damaged(file, replica)
+    and not replica.needs_recheck
+    and is_undisputed(file)
+    and (any source in file.replicas { is_reliable(file, source, now) })
+    and every other in 0..file.replicas.size {
+      beside = file.replicas[other]
+      other == number or beside.site != replica.site or beside.standing is not :stored
+    }
+}
+
+// Whether a copy had no order and has just been given one. Only a discard releases it.
+pub spec fn is_given_order(before: Replica, after: Replica, now: Moment) -> Bool {
+  before.order is none
+    and after.order is some(order)
+    and order.issued == now
+    and after.standing == if order.task is :discard { Standing.released } else { before.standing }
+}
+
+// Whether all that has changed is the copies' orders, and that some damaged ones are released.
+pub spec fn only_orders_differ(before: File, after: File) -> Bool {
+  after.deposited == before.deposited
+    and after.decided == before.decided
+    and after.size == before.size
+    and after.replicas.size == before.replicas.size
+    and every number in 0..before.replicas.size {
+      (was, now) = (before.replicas[number], after.replicas[number])
+      now == Replica { ..was, order: now.order, standing: now.standing }
+        and (now.standing == was.standing
+          or (is_damaged(before, was) and now.standing is :released))
     }
 }
