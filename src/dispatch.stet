@@ -1,11 +1,13 @@
 // Chooses a site's next work from all the files, within its daily limits.
 import time
 import server/saved_state { Tx }
-import ./file { Order }
+import ./file { File, Order }
+import ./lemmas
 import ./orders
 import ./schedule { Reason }
 import ./site { ByteCount }
 import ./state { State }
+import ./terms { is_listable, only_gains_orders }
 
 // How many files that don't fit in the rest of the day are passed over in each queue. The oldest
 // stays at the head, and has first claim on tomorrow.
@@ -15,24 +17,111 @@ pub data Assignment { file: Text, number: Size, order: Order }
 
 pub fn hand_out(edit state: State, edit tx: Tx, site: Str, wanted: Size) -> List<Assignment> {
   claim stays_within_limits(old state, state)
+  claim only_gives_orders(old state, state, site, old tx.now)
+  claim every assignment in result { is_open(state, assignment, site, old tx.now) }
 
   var assigned = List<Assignment>()
   for name in candidates(state, site, tx.now, wanted + lookahead) {
     invariant stays_within_limits(old state, state)
+    invariant only_gives_orders(old state, state, site, tx.now)
+    invariant every assignment in assigned { is_open(state, assignment, site, tx.now) }
 
     if assigned.size == wanted { break }
     var file = state.files.get(name) else panic("an indexed file is there")
     for number in 0..file.replicas.size {
+      invariant state.files.row(name) == file
+        and file.replicas.size == (state.files.row(name)?.replicas.size else 0)
+      invariant stays_within_limits(old state, state)
+      invariant only_gives_orders(old state, state, site, tx.now)
+      invariant every assignment in assigned { is_open(state, assignment, site, tx.now) }
+
       if file.replicas[number].site != site or assigned.size == wanted { continue }
-      task = orders.next_task(file, number, tx.now) else continue
-      if task is not :discard and not charge(edit state, site, file.size, tx.now) { continue }
-      order = orders.issue(edit file, number, tx.new_id(), tx.now) else panic("it has a task")
-      state.save(edit tx, name, edit file, :ordered(number, order))
-      assigned.push(Assignment { file: name, number, order })
+      spec before = state
+      assignment = assign(edit state, edit tx, site, name, edit file, number) else continue
+      proof batches_join(old state, before, state, site, tx.now)
+      assigned.push(assignment)
     }
   }
 
   assigned
+}
+
+// Orders the work that one copy needs, if it fits in its site's day.
+fn assign(
+  edit state: State,
+  edit tx: Tx,
+  site: Str,
+  name: Str,
+  edit file: File,
+  number: Size,
+) -> Assignment? {
+  proved require state.files.row(name) == file
+  proved require file.replicas.get(number) is some(replica) and replica.site == site
+  claim state.files.row(name) == file and file.replicas.size == (old file).replicas.size
+  claim tx.now == old tx.now
+  claim if result is some(assignment) {
+    stays_within_limits(old state, state)
+      and only_gives_orders(old state, state, site, tx.now)
+      and is_open(state, assignment, site, tx.now)
+  } else {
+    identical(state, old state)
+  }
+
+  task = try orders.next_task(file, number, tx.now)
+  if task is not :discard and not charge(edit state, site, file.size, tx.now) { return none }
+  order = orders.issue(edit file, number, tx.new_id(), tx.now) else panic("it has a task")
+  spec issued = file
+  state.save(edit tx, name, edit file, :ordered(number, order))
+  prove file == issued
+  prove only_gains_orders(old file, file, site, tx.now)
+  Assignment { file: name, number, order }
+}
+
+// Whether all that has happened to the files is that this site was given some justified orders.
+pub spec fn only_gives_orders(before: State, after: State, site: Str, now: Moment) -> Bool {
+  every name: Text {
+    match (before.files.row(name), after.files.row(name)) {
+      (some(was), some(file)) => only_gains_orders(was, file, site, now)
+      (was, file) => was is none and file is none
+    }
+  }
+}
+
+// Whether this order is saved on one of the site's copies, and is justified.
+pub spec fn is_open(state: State, assignment: Assignment, site: Str, now: Moment) -> Bool {
+  state.files.row(assignment.file) is some(file)
+    and file.replicas.get(assignment.number) is some(replica)
+    and replica.site == site
+    and replica.order == assignment.order
+    and is_listable(file, assignment.number, assignment.order, now)
+}
+
+proof fn batches_join(first: State, middle: State, last: State, site: Str, now: Moment) {
+  require only_gives_orders(first, middle, site, now) and only_gives_orders(middle, last, site, now)
+  claim only_gives_orders(first, last, site, now)
+  claim every assignment: Assignment {
+    if is_open(middle, assignment, site, now) { is_open(last, assignment, site, now) }
+  }
+
+  prove every name: Text {
+    if first.files.row(name) is some(one) and last.files.row(name) is some(three) {
+      only_gains_orders(one, three, site, now)
+    }
+  } by {
+    if first.files.row(name) is some(a)
+        and middle.files.row(name) is some(b)
+        and last.files.row(name) is some(c) {
+      lemmas.gains_join(a, b, c, site, now)
+    }
+  }
+
+  prove every assignment: Assignment {
+    if is_open(middle, assignment, site, now) { is_open(last, assignment, site, now) }
+  } by {
+    if middle.files.row(assignment.file) is some(b) and last.files.row(assignment.file) is some(c) {
+      lemmas.orders_stay_justified(b, c, now)
+    }
+  }
 }
 
 spec fn stays_within_limits(before: State, after: State) -> Bool {

@@ -4,7 +4,6 @@ import random
 import server/saved_state
 import ./checksum { Checksum }
 import ./curation
-import ./file { File }
 import ./orders { Report }
 import ./repair
 import ./samples { checksum_of, file_of, finding_of, start }

@@ -2,8 +2,8 @@
 import ./checksum { Checksum }
 import ./file { File, Task }
 import ./terms {
-  adds_a_witness, descends_from, is_doubtful, is_justified, is_undisputed, only_orders_differ,
-  share_a_doubtful_source, speaks_for, witness_count,
+  adds_a_witness, descends_from, is_doubtful, is_justified, is_undisputed, only_gains_orders,
+  only_orders_differ, share_a_doubtful_source, speaks_for, witness_count,
 }
 
 pub proof fn orders_stay_justified(before: File, after: File, now: Moment) {
@@ -15,6 +15,14 @@ pub proof fn orders_stay_justified(before: File, after: File, now: Moment) {
   }
 
   orders_start_no_dispute(before, after)
+}
+
+pub proof fn gains_join(first: File, middle: File, last: File, site: Str, now: Moment) {
+  require only_gains_orders(first, middle, site, now) and only_gains_orders(middle, last, site, now)
+  claim only_gains_orders(first, last, site, now)
+
+  orders_stay_justified(middle, last, now)
+  prove only_orders_differ(first, last)
 }
 
 proof fn orders_start_no_dispute(before: File, after: File) {

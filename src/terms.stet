@@ -189,3 +189,16 @@ pub spec fn only_orders_differ(before: File, after: File) -> Bool {
           or (is_damaged(before, was) and now.standing is :released))
     }
 }
+
+// Whether all that has changed is that this site was given some orders, each of them justified.
+pub spec fn only_gains_orders(before: File, after: File, site: Str, now: Moment) -> Bool {
+  only_orders_differ(before, after) and every number in 0..before.replicas.size {
+    (was, replica) = (before.replicas[number], after.replicas[number])
+    replica == was
+      or (replica.site == site
+        and is_given_order(was, replica, now)
+        and replica.order is some(order)
+        and is_justified(after, number, order.task, now)
+        and (order.task is not :repair(_) or is_damaged(after, replica)))
+  }
+}
