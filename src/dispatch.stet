@@ -5,7 +5,7 @@ import ./file { File, Order }
 import ./lemmas
 import ./orders
 import ./schedule { Reason }
-import ./site { ByteCount }
+import ./site { ByteCount, Usage }
 import ./state { State }
 import ./terms { is_listable, only_gains_orders }
 
@@ -19,12 +19,14 @@ pub fn hand_out(edit state: State, edit tx: Tx, site: Str, wanted: Size) -> List
   claim stays_within_limits(old state, state)
   claim only_gives_orders(old state, state, site, old tx.now)
   claim every assignment in result { is_open(state, assignment, site, old tx.now) }
+  claim is_charged(old state, state, site, old tx.now, result)
 
   var assigned = List<Assignment>()
   for name in candidates(state, site, tx.now, wanted + lookahead) {
     invariant stays_within_limits(old state, state)
     invariant only_gives_orders(old state, state, site, tx.now)
     invariant every assignment in assigned { is_open(state, assignment, site, tx.now) }
+    invariant is_charged(old state, state, site, tx.now, assigned)
 
     if assigned.size == wanted { break }
     var file = state.files.get(name) else panic("an indexed file is there")
@@ -34,11 +36,13 @@ pub fn hand_out(edit state: State, edit tx: Tx, site: Str, wanted: Size) -> List
       invariant stays_within_limits(old state, state)
       invariant only_gives_orders(old state, state, site, tx.now)
       invariant every assignment in assigned { is_open(state, assignment, site, tx.now) }
+      invariant is_charged(old state, state, site, tx.now, assigned)
 
       if file.replicas[number].site != site or assigned.size == wanted { continue }
       spec before = state
       assignment = assign(edit state, edit tx, site, name, edit file, number) else continue
       proof batches_join(old state, before, state, site, tx.now)
+      prove bytes_of(before, assignment) == bytes_of(old state, assignment)
       assigned.push(assignment)
     }
   }
@@ -63,6 +67,7 @@ fn assign(
     stays_within_limits(old state, state)
       and only_gives_orders(old state, state, site, tx.now)
       and is_open(state, assignment, site, tx.now)
+      and is_charged(old state, state, site, tx.now, [assignment])
   } else {
     identical(state, old state)
   }
@@ -94,6 +99,29 @@ pub spec fn is_open(state: State, assignment: Assignment, site: Str, now: Moment
     and replica.site == site
     and replica.order == assignment.order
     and is_listable(file, assignment.number, assignment.order, now)
+}
+
+// Whether the site's usage on this day has gone up by just the readings and repairs among these
+// orders, and no other usage has changed.
+pub spec fn is_charged(
+  before: State,
+  after: State,
+  site: Str,
+  now: Moment,
+  orders_given: [Assignment],
+) -> Bool {
+  today = (site, time.date(now))
+  was = before.usage.row(today) else Usage {}
+  used = after.usage.row(today) else Usage {}
+  used.files == was.files + orders_given.count(given => given.order.task is not :discard)
+    and used.bytes == was.bytes + orders_given.sum(given => bytes_of(before, given))
+    and every key: (Text, time.Date) {
+      key == today or after.usage.row(key) == before.usage.row(key)
+    }
+}
+
+spec fn bytes_of(state: State, given: Assignment) -> Int {
+  if given.order.task is :discard { 0 } else { state.files.row(given.file)?.size else 0 }
 }
 
 proof fn batches_join(first: State, middle: State, last: State, site: Str, now: Moment) {

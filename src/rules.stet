@@ -169,6 +169,19 @@ fn share_a_doubtful_source(file: File, one: Size, another: Size) -> Bool {
   }
 }
 
+// The site of each new order to read or repair. Those are what count against its limits.
+pub fn sites_given_work(before: File?, after: File) -> List<Text> {
+  var sites = List<Text>()
+  for number, replica in after.replicas {
+    order = replica.order else continue
+    if order.task is not :discard and before?.replicas.get(number)?.order != order {
+      sites.push(replica.site)
+    }
+  }
+
+  sites
+}
+
 // Whether copies leave the audit only as they should, and never come back.
 pub fn standings_are_in_order(before: File, after: File, is_curator: Bool) -> Bool {
   every number in 0..min(before.replicas.size, after.replicas.size) {

@@ -176,6 +176,16 @@ pub State is saved_state.Stored {
     kept_within_limits = tx.keeps_rule("a site's work stays within its daily limits", within_limits)
     proved require kept_within_limits
 
+    only_rises = usage.all_changes(before.usage, (_, was, now) => {
+      now is some(used) and used.bytes >= (was?.bytes else 0) and used.files >= (was?.files else 0)
+    })
+
+    kept_only_rises = tx.keeps_rule("a day's usage never goes down", only_rises)
+    proved require kept_only_rises
+
+    is_charged = charges_new_work(before, after, tx.now)
+    tx.guard_rule("each reading and repair is charged to its site's day", is_charged)
+
     tx.guard_rule("history is never rewritten", history.all_old_rows(before.history, _ => false))
   }
 }
@@ -185,5 +195,23 @@ fn all_edits(before: State, after: State, rule: fn(File, File) -> Bool) -> Bool 
   after.files.all_changes(before.files, (_, was, now) => match (was, now) {
     (some(earlier), some(later)) => rule(earlier, later)
     else => true
+  })
+}
+
+// Whether each site's usage today has gone up by just the work that a change has given it.
+fn charges_new_work(before: State, after: State, now: Moment) -> Bool {
+  var sizes = Map<Text, List<Int>>()
+  _ = after.files.all_changes(before.files, (_, earlier, later) => {
+    file = later else return true
+    for site in rules.sites_given_work(earlier, file) {
+      sizes.get_or_insert(site, []).push(file.size)
+    }
+
+    true
+  })
+
+  sizes.all((site, given) => {
+    (was, used) = (before.usage_on(site, now), after.usage_on(site, now))
+    used.files == was.files + given.size and used.bytes == was.bytes + given.sum()
   })
 }

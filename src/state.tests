@@ -5,11 +5,13 @@ import ./samples { checksum_of, file_of, finding_of, start }
 import ./site { Limits }
 
 const a_site = Site { limits: Limits { daily_bytes: 100, daily_files: 1 }, key_hash: "" }
+const yesterday = start - 24h
 
 // Returns whether the rules let the caller make this edit. Ids with a colon are agents'.
 fn is_allowed(caller: Str, file: File, change: fn(edit State), now: Moment = start) -> Bool {
   var before = State {}, tx = saved_state.fake_tx(caller, now, if caller.has(':') { 1 } else { 2 })
   before.sites.put("site0", a_site)
+  before.usage.put(("site0", time.date(yesterday)), Usage { bytes: 50, files: 1 })
   before.files.put("f", file)
   before.history.put(("f", "1"), Entry { at: start, by: "marit", event: :deposited })
   var after = copy before
@@ -22,8 +24,16 @@ fn may_edit(caller: Str, file: File, change: fn(edit File), now: Moment = start)
   is_allowed(caller, file, state => { _ = state.files.update("f", change) }, now)
 }
 
+// Makes an edit as the agent of site0, and charges the file to that site's day.
+fn may_edit_charged(file: File, change: fn(edit File), now: Moment = start) -> Bool {
+  is_allowed("site:site0", file, state => {
+    _ = state.files.update("f", change)
+    state.usage.put(("site0", time.date(now)), Usage { bytes: file.size, files: 1 })
+  }, now)
+}
+
 fn may_order(task: Task, copies: Str, now: Moment = start, releases: Bool = true) -> Bool {
-  may_edit("site:site0", file_of(copies), file => {
+  may_edit_charged(file_of(copies), file => {
     file.replicas[0].order = Order { id: "1", task, issued: now }
     if task is :discard and releases { file.replicas[0].standing = :released }
   }, now)
@@ -54,9 +64,9 @@ test "an order can't delete or write over another stored copy" {
   expect not may_order(:discard, each("aa d=0", "aa d@0 bb=0"))
 
   var file = file_of("aa d bb@0")
-  expect may_edit("site:site0", file, order_repair)
+  expect may_edit_charged(file, order_repair)
   file.replicas[2].location = "replacements/1"
-  expect not may_edit("site:site0", file, order_repair)
+  expect not may_edit_charged(file, order_repair)
 }
 
 fn order_repair(edit file: File) {
@@ -123,4 +133,41 @@ fn may_use(bytes: u8, files: u8) -> Bool {
 
 test "a day's usage stays within the site's limits" {
   expect may_use(100, 1) and not may_use(101, 1) and not may_use(100, 2)
+}
+
+fn may_restate(bytes: u8, files: u8) -> Bool {
+  is_allowed("marit", file_of(""), state => {
+    state.usage.put(("site0", time.date(yesterday)), Usage { bytes, files })
+  })
+}
+
+test "usage is never given back" {
+  expect may_restate(51, 1) and not may_restate(49, 1) and not may_restate(50, 0)
+  expect not is_allowed(
+    "marit",
+    file_of(""),
+    it => it.usage.remove(("site0", time.date(yesterday))),
+  )
+}
+
+// Orders a task on each of these copies, and records this usage for site0.
+fn may_charge(task: Task, numbers: [Size], usage: Usage, day: Moment = start) -> Bool {
+  is_allowed("site:site0", file_of("aa d bb@0"), state => {
+    _ = state.files.update("f", file => {
+      for number in numbers {
+        file.replicas[number].order = Order { id: "{number}", task, issued: start }
+      }
+    })
+
+    state.usage.put(("site0", time.date(day)), usage)
+  })
+}
+
+test "each reading and repair is charged in full, on the day that it's ordered" {
+  task = each(Task.reread, :repair(1))
+  full = Usage { bytes: 100, files: 1 }
+  expect may_charge(task, [0], full)
+  expect not may_charge(task, [0], each(Usage { ..full, bytes: 99 }, Usage { ..full, files: 0 }))
+  expect not may_charge(task, [0, 2], full)
+  expect not may_charge(task, [0], full, start + 24h)
 }
