@@ -120,7 +120,7 @@ pub spec fn is_charged(
     }
 }
 
-spec fn bytes_of(state: State, given: Assignment) -> Int {
+pub spec fn bytes_of(state: State, given: Assignment) -> Int {
   if given.order.task is :discard { 0 } else { state.files.row(given.file)?.size else 0 }
 }
 

@@ -4,8 +4,8 @@ import random
 import server/saved_state
 import ./checksum { Checksum }
 import ./curation
+import ./instructions { OrderView }
 import ./orders { Report }
-import ./repair
 import ./samples { checksum_of, file_of, finding_of, start }
 import ./site { Limits, Site }
 import ./status { open_case, status_of }
@@ -15,12 +15,15 @@ const limits = Limits { daily_bytes: 500, daily_files: 4 }
 // A letter stands for a file's contents, as in samples.tests.
 data Stored { contents: u8, last_read_as: u8? = none }
 
+// An agent knows only its own site, and what it was told.
+data Held { site: Text, told: OrderView }
+
 type World {
   state: State = State {},
   now: Moment = start,
   sites: List<Text> = [],
   disks: Map<(Text, Text), Stored> = Map(),
-  held: List<Assignment> = [],  // the orders that agents have taken, and not yet carried out
+  held: List<Held> = [],  // the orders that agents have taken, and not yet carried out
   ever_accepted: List<Checksum> = [checksum_of('d')],
   reads_ordered: Map<(Text, time.Date), Int> = Map(),
 }
@@ -56,62 +59,66 @@ fn World.change(edit self, caller: Str, make: fn(edit State, edit Tx)) {
 
 fn World.ask(edit self, site: Str) {
   today = time.date(@now)
-  var assigned = List<Assignment>()
-  @change("site:{site}", (state, tx) => assigned = hand_out(edit state, edit tx, site, 50))
-  for assignment in assigned {
-    if assignment.order.task is not :discard { @reads_ordered.increment((site, today)) }
-    @held.push(assignment)
+  var batch = List<OrderView>()
+  @change(
+    "site:{site}",
+    (state, tx) => batch = instructions.new_orders(edit state, edit tx, site, 50),
+  )
+  for told in batch {
+    if told.action != "discard" { @reads_ordered.increment((site, today)) }
+    @held.push(Held { site, told })
   }
 
   expect (@reads_ordered.get((site, today)) else 0) <= limits.daily_files
 }
 
 // Does an order's work on the disks. Returns none if it can't be done.
-fn World.carry_out(edit self, assignment: Assignment) -> Report? {
-  file = @file()
-  replica = file.replicas[assignment.number]
-  place = (replica.site, replica.location)
-  match assignment.order.task {
-    :reread => {
+fn World.carry_out(edit self, held: Held) -> Report? {
+  place = (held.site, held.told.location)
+  match held.told.action {
+    "read" => {
       edit stored = @disks.get(place) else return :found(:missing)
       stored.last_read_as = stored.contents
       :found(finding_of(stored.contents))
     }
-    :repair(number) => {
-      source = file.replicas[number]
-      contents = (try @disks.get((source.site, source.location))).contents
-      target = (replica.site, repair.replacement_location(assignment.order.id))
-      expect not @disks.has(target)
-      @disks[target] = Stored { contents }
+    "repair" => {
+      source = held.told.source else panic("a repair has a source")
+      original = try @disks.get((source.site, source.location))
+      expect original.last_read_as is not none and not @disks.has(place)
+      @disks[place] = Stored { contents: original.contents }
       :done
     }
-    :discard => {
+    "discard" => {
       _ = @disks.swap_remove(place)
 
       // The harm: a deletion leaves its site without a copy that has been seen to be right.
       expect @disks.any(((site, _), stored) => {
-        site == replica.site
+        site == held.site
           and stored.last_read_as is some(letter)
           and @ever_accepted.has(checksum_of(letter))
       })
 
       :done
     }
+    else => panic("there's no other action")
   }
 }
 
 type Diligence = honest | loses_report | misreads
 
 fn World.work(edit self, index: Size, diligence: Diligence) {
-  assignment = @held.remove(index)
-  if @now >= assignment.order.expires() { return }
-  var report = @carry_out(assignment) else return
+  held = @held.remove(index)
+  if @now >= held.told.expires { return }
+  var report = @carry_out(held) else return
   if diligence is :loses_report { return }
   if diligence is :misreads and report is :found(_) { report = :found(:unreadable) }
 
   var file = @file()
-  @change("site:{file.replicas[assignment.number].site}", (state, tx) => {
-    event = orders.complete(edit file, assignment.number, report, tx.now)
+  number = file.replicas.find_where(replica => replica.order?.id == held.told.id)
+    else panic("an order is open until it expires")
+
+  @change("site:{held.site}", (state, tx) => {
+    event = orders.complete(edit file, number, report, tx.now)
     state.save(edit tx, "f", edit file, event)
   })
 }

@@ -7,11 +7,10 @@ import server/verbs { Verbs }
 import ./access
 import ./checksum { Checksum, SentChecksum }
 import ./dispatch
-import ./file { File, Order }
+import ./instructions { OrderView }
 import ./orders { Report }
 import ./paging { Page, PageSize, Wanted }
-import ./repair
-import ./state { State, database }
+import ./state { database }
 
 pub fn add_routes(edit router: http.Router<Text>) {
   router.write("POST /orders", take_orders)
@@ -22,82 +21,22 @@ pub fn add_routes(edit router: http.Router<Text>) {
   })
 }
 
-// An order doesn't say which checksum is expected, so an agent has to read the file to know it.
-data OrderView is Json {
-  id: Text,
-  action: Text,
-  file: Text,
-  size: Int,
-  location: Text,
-  source: Place? = none,
-  expires: Moment,
-}
-
-data Place { site: Text, location: Text }
-
-fn view(name: Str, file: File, number: Size, order: Order) -> OrderView {
-  in_place = OrderView {
-    id: order.id,
-    action: order.task.action(),
-    file: name,
-    size: file.size,
-    location: file.replicas[number].location,
-    expires: order.expires(),
-  }
-
-  match order.task {
-    :reread | :discard => in_place
-    :repair(source) => OrderView {
-      ..in_place,
-      location: repair.replacement_location(order.id),
-      source: Place { site: file.replicas[source].site, location: file.replicas[source].location },
-    }
-  }
-}
-
 data Batch is http.Query { limit: PageSize = 50 }
 data NewOrders is Json { items: List<OrderView> }
 
 fn take_orders(caller: SignedIn<Text>, request: Request, batch: Batch) -> Response {
   site = access.agent_site(caller)
   database.write(request, caller, (state, tx) => {
-    items = dispatch.hand_out(edit state, edit tx, site, batch.limit).map(assigned => {
-      file = state.files.get(assigned.file) else panic("an assigned file is there")
-      view(assigned.file, file, assigned.number, assigned.order)
-    })
-
+    items = instructions.new_orders(edit state, edit tx, site, batch.limit)
     http.json_of(200, NewOrders { items })
   })
 }
 
-// The site's open orders, for an agent that has lost track of them. A page is counted in files.
+// The site's open orders, for an agent that has lost track of them.
 fn list_orders(caller: SignedIn<Text>, request: Request, wanted: Wanted) -> Page<OrderView> {
   site = access.agent_site(caller)
   now = Clock.now()
-  database.read(request, state => {
-    files = state.files.all_with_key(it => it.busy_sites, site)
-    page = files.page(
-      wanted.from,
-      wanted.limit,
-      (name, file) => open_orders(state, name, file, site, now),
-    )
-    Page { items: page.items.flat_map(views => views), next: page.next }
-  })
-}
-
-fn open_orders(state: State, name: Str, file: File, site: Str, now: Moment) -> List<OrderView> {
-  var views = List<OrderView>()
-  for number, replica in file.replicas {
-    order = replica.order else continue
-    if replica.site != site or not orders.still_stands(file, number, order, now) { continue }
-
-    // Older saved data may have a copy, of any file, where a repair would write.
-    shown = view(name, file, number, order)
-    if order.task is :repair(_) and state.has_copy_at(site, shown.location) { continue }
-    views.push(shown)
-  }
-
-  views
+  database.read(request, state => instructions.open_orders(state, site, wanted, now))
 }
 
 data SentReading { checksum: SentChecksum }
