@@ -70,6 +70,12 @@ pub type BadReport = expired | wrong_kind
 // Closes the order on a copy, so that one reading can't be counted twice. A report is taken even
 // if its order no longer stands, since it says what has already happened.
 pub fn complete(edit file: File, number: Size, report: Report, now: Moment) -> Event {
+  require number < file.replicas.size
+  spec was = (old file).replicas[number]
+  claim succeeds
+    == (was.order is some(open) and now < open.issued + 24h and suits(report, open.task))
+  claim if succeeds { records_report(old file, file, number, report) } else { file == old file }
+
   // A report never adds a copy where the file already has one.
   claim every added in (old file).replicas.size..file.replicas.size {
     every earlier in (old file).replicas {
@@ -106,8 +112,61 @@ pub fn complete(edit file: File, number: Size, report: Report, now: Moment) -> E
   event
 }
 
+spec fn suits(report: Report, task: Task) -> Bool { (report is :found(_)) == (task is :reread) }
+
+// Whether the order is closed, just what was reported is recorded, and no other copy has changed
+// except to be read again.
+spec fn records_report(before: File, after: File, number: Size, report: Report) -> Bool {
+  before.replicas.get(number) is some(was)
+    and was.order is some(order)
+    and after.replicas.get(number) is some(now)
+    and after.deposited == before.deposited
+    and after.decided == before.decided
+    and after.size == before.size
+    and match (order.task, report) {
+      (:reread, :found(finding)) => now == Replica {
+        ..was,
+        latest: Reading { finding, at: order.issued },
+        previous: was.latest?.finding,
+        needs_recheck: false,
+        order: none,
+      }
+      (:discard, _) =>
+        is_at_most_questioned(Replica { ..was, standing: :discarded, order: none }, now)
+      else => is_at_most_questioned(Replica { ..was, order: none }, now)
+    }
+    and before.replicas.size <= after.replicas.size <= before.replicas.size + 1
+    and (every other in 0..before.replicas.size {
+      other == number or is_at_most_questioned(before.replicas[other], after.replicas[other])
+    })
+    and every added in before.replicas.size..after.replicas.size {
+      is_replacement(after.replicas[added], was.site, order)
+    }
+}
+
+spec fn is_at_most_questioned(was: Replica, now: Replica) -> Bool {
+  now == was or now == Replica { ..was, needs_recheck: true }
+}
+
+// Whether a new copy is unread, and is where this repair wrote, from the source that it named.
+spec fn is_replacement(added: Replica, site: Str, order: Order) -> Bool {
+  order.task is :repair(source)
+    and added.source == source
+    and added.site == site
+    and added.location == "replacements/{order.id}"
+    and added.standing is :stored
+    and added.latest is none
+    and added.previous is none
+    and added.order is none
+}
+
 // In older saved data, an order may have deleted or written over another copy.
 fn question_copies_at(edit file: File, site: Str, location: Str) {
+  claim file == File { ..old file, replicas: file.replicas }
+  claim file.replicas.size == (old file).replicas.size and every number in 0..file.replicas.size {
+    is_at_most_questioned((old file).replicas[number], file.replicas[number])
+  }
+
   for number in 0..file.replicas.size {
     if file.replicas[number].is_present_at(site, location) {
       file.replicas[number].needs_recheck = true
