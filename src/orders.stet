@@ -157,6 +157,7 @@ spec fn is_replacement(added: Replica, site: Str, order: Order) -> Bool {
     and added.standing is :stored
     and added.latest is none
     and added.previous is none
+    and added.overruled is none
     and added.order is none
 }
 

@@ -78,7 +78,9 @@ pub fn orders_are_safe(before: File, after: File, now: Moment) -> Bool {
 fn is_safe(file: File, replica: Replica, order: Order, now: Moment) -> Bool {
   has_basis = match order.task {
     :reread => return true
-    :repair(source) => file.replicas.get(source) is some(used) and passed_lately(file, used, now)
+    :repair(source) => failed_twice(file, replica)
+      and file.replicas.get(source) is some(used)
+      and passed_lately(file, used, now)
     :discard => replica.standing is :released
       and file.replicas.any(other => other.site == replica.site and passed_lately(file, other, now))
   }
@@ -189,7 +191,7 @@ pub fn standings_are_in_order(before: File, after: File, is_curator: Bool) -> Bo
     match (was.standing, now.standing) {
       (:stored, :released) => failed_twice(after, now) and now.order?.task is some(:discard)
       (:released, :discarded) => true
-      (:stored | :released, :written_off) => is_curator
+      (:stored | :released, :written_off) => is_curator and was.order?.task is not some(:discard)
       (earlier, later) => earlier == later
     }
   }
@@ -203,15 +205,73 @@ fn failed_twice(file: File, replica: Replica) -> Bool {
     and previous != right
 }
 
-// Whether each new reading answers an order, and comes from the agent at that copy's site.
+// Whether each new reading answers an order, comes from the agent at that copy's site, and counts
+// once. Nothing else meets a recheck.
 pub fn readings_are_ordered(before: File, after: File, agent_site: Str?) -> Bool {
   every number in 0..after.replicas.size {
     now = after.replicas[number]
     if before.replicas.get(number) is some(was) {
-      (now.latest == was.latest and now.previous == was.previous)
-        or (agent_site == now.site and was.order?.task is some(:reread) and now.order is none)
+      keeps_readings(was, now) or (agent_site == now.site and answers_order_to_read(was, now))
     } else {
-      now.latest is none
+      now.latest is none and now.previous is none
     }
+  }
+}
+
+fn keeps_readings(was: Replica, now: Replica) -> Bool {
+  now.latest == was.latest
+    and now.previous == was.previous
+    and (now.needs_recheck or not was.needs_recheck)
+}
+
+fn answers_order_to_read(was: Replica, now: Replica) -> Bool {
+  was.order is some(order)
+    and order.task is :reread
+    and now.order is none
+    and now.latest?.at == order.issued
+    and now.previous == was.latest?.finding
+}
+
+// Whether only a copy's own site takes an order for it, or says that one is done. An agent may act
+// on a repair or a discard until it expires, so nobody else can make the service forget one sooner.
+pub fn orders_stay_with_their_site(
+  before: File,
+  after: File,
+  agent_site: Str?,
+  now: Moment,
+) -> Bool {
+  every number in 0..min(before.replicas.size, after.replicas.size) {
+    (was, replica) = (before.replicas[number], after.replicas[number])
+    is_own = agent_site == was.site
+    is_order_kept = replica.order == was.order or match (was.order, replica.order) {
+      (none, some(given)) => is_own and given.issued == now
+      (some(closed), none) => is_own or closed.task is :reread or now >= closed.issued + 24h
+      else => false
+    }
+
+    is_newly_discarded = replica.standing is :discarded and was.standing is not :discarded
+    is_order_kept and (not is_newly_discarded or (is_own and was.order?.task is some(:discard)))
+  }
+}
+
+// Whether each new copy is one that this agent was ordered to write, from the source that it was
+// ordered to use.
+pub fn new_copies_are_ordered(before: File, after: File, agent_site: Str?) -> Bool {
+  every number in before.replicas.size..after.replicas.size {
+    added = after.replicas[number]
+    agent_site == added.site and before.replicas.any(damaged => {
+      damaged.site == added.site
+        and damaged.order is some(order)
+        and order.task is :repair(source)
+        and added.source == source
+        and added.location == repair.replacement_location(order.id)
+    })
+  }
+}
+
+// Whether the accepted checksum, and the readings that are set aside, are as they were.
+pub fn keeps_decision(before: File, after: File) -> Bool {
+  after.decided == before.decided and every number in 0..after.replicas.size {
+    after.replicas[number].overruled == before.replicas.get(number)?.overruled
   }
 }

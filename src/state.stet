@@ -160,11 +160,26 @@ pub State is saved_state.Stored {
 
     tx.guard_rule("a reading answers an order to the copy's own site", own_readings)
 
-    curator_decides = all_edits(before, after, (was, now) => {
-      now.decided == was.decided or access.is_curator(tx)
+    own_orders = all_edits(before, after, (was, now) => {
+      rules.orders_stay_with_their_site(was, now, access.acting_site(tx), tx.now)
     })
 
-    tx.guard_rule("only a curator changes the accepted checksum", curator_decides)
+    tx.guard_rule("only a copy's own site takes an order, or reports it done", own_orders)
+
+    own_copies = all_edits(before, after, (was, now) => {
+      access.is_curator(tx) or rules.new_copies_are_ordered(was, now, access.acting_site(tx))
+    })
+
+    tx.guard_rule("a new copy comes from a curator, or from a repair at its site", own_copies)
+
+    curator_decides = all_edits(before, after, (was, now) => {
+      access.is_curator(tx) or rules.keeps_decision(was, now)
+    })
+
+    tx.guard_rule(
+      "only a curator changes the accepted checksum, or sets a reading aside",
+      curator_decides,
+    )
 
     within_limits = usage.all_changes(before.usage, ((name, _), _, now) => {
       now is some(used)

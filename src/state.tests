@@ -45,6 +45,10 @@ test "a repair needs a recent good source, and no dispute" {
   expect not may_order(:repair(1), each("aa ? d", "aa b d", "aa d aa"))
 }
 
+test "a copy isn't replaced until it has failed twice" {
+  expect not may_order(:repair(1), each("? d", "d d", "a d", "da d", "ad d"))
+}
+
 test "the descendants of one doubtful source are one dissenter, and others are two" {
   expect may_order(
     :repair(1),
@@ -100,6 +104,62 @@ test "only a curator writes off a copy, and nobody skips its release" {
   expect not may_edit("marit", file_of("aa d@0"), file => file.replicas[0].standing = :discarded)
 }
 
+// Copy 0 has an open order for this task.
+fn with_order(copies: Str, task: Task) -> File {
+  var file = file_of(copies)
+  file.replicas[0].order = Order { id: "1", task, issued: start }
+  if task is :discard { file.replicas[0].standing = :released }
+  file
+}
+
+test "a copy isn't written off while its site may delete it" {
+  file = with_order("aa d@0", :discard)
+  expect not may_edit("marit", file, it => it.replicas[0].standing = :written_off)
+}
+
+test "only a copy's own site is given an order, which starts then and replaces no other" {
+  order = Order { id: "2", task: :reread, issued: start }
+  expect may_edit_charged(file_of("?"), it => it.replicas[0].order = order)
+  expect not may_edit_charged(with_order("?", :reread), it => it.replicas[0].order = order)
+  expect not may_edit_charged(file_of("?"), it => it.replicas[0].order = order, start + 1ms)
+  expect not is_allowed(each("site:site1", "marit"), file_of("?"), state => {
+    _ = state.files.update("f", it => it.replicas[0].order = order)
+    state.usage.put(("site0", time.date(start)), Usage { bytes: 100, files: 1 })
+  })
+}
+
+test "an order to repair or discard is kept until its own site reports it, or it expires" {
+  file = with_order("aa d", each(Task.repair(1), :discard))
+  other = each("site:site1", "marit")
+  expect may_edit("site:site0", file, it => it.replicas[0].order = none)
+  expect not may_edit(other, file, it => it.replicas[0].order = none, start + 24h - 1ms)
+  expect may_edit(other, file, it => it.replicas[0].order = none, start + 24h)
+}
+
+test "only the site that was ordered to discard a copy says that it has" {
+  var file = with_order("aa d@0", :discard)
+  expect may_edit("site:site0", file, it => it.replicas[0].standing = :discarded)
+  expect not may_edit(each("site:site1", "marit"), file, it => it.replicas[0].standing = :discarded)
+  file.replicas[0].order = none
+  expect not may_edit("site:site0", file, it => it.replicas[0].standing = :discarded)
+}
+
+fn may_replace(caller: Str, added: Replica) -> Bool {
+  may_edit(caller, with_order("aa d", :repair(1)), file => {
+    file.replicas[0].order = none
+    file.replicas.push(added)
+  })
+}
+
+test "an agent adds only the copy that it was ordered to write, with its true source" {
+  ordered = Replica { site: "site0", location: "replacements/1", source: 1, added: start }
+  expect may_replace("site:site0", ordered) and not may_replace("site:site1", ordered)
+  expect not may_replace("site:site0", Replica { ..ordered, source: none })
+  expect not may_replace("site:site0", Replica { ..ordered, location: "elsewhere" })
+  expect not may_replace("site:site0", Replica { ..ordered, site: "site2" })
+  expect not may_replace("site:site0", Replica { ..ordered, previous: :missing })
+}
+
 fn answer(edit file: File) {
   file.replicas[0].record(Reading { finding: finding_of('a'), at: start })
   file.replicas[0].order = none
@@ -111,6 +171,25 @@ test "a reading comes from the copy's own site, in answer to an order" {
   expect may_edit("site:site0", ordered, answer)
   expect not may_edit(each("site:site1", "marit"), ordered, answer)
   expect not may_edit("site:site0", file_of("d d"), answer)
+}
+
+test "a reading counts once, from when it was ordered, and nothing else meets a recheck" {
+  var file = with_order("d d", :reread)
+  expect not may_edit("site:site0", file, it => {
+    for _ in 0..2 { answer(edit it) }
+  })
+
+  file.replicas[0].order = Order { id: "1", task: :reread, issued: start - 1h }
+  expect not may_edit("site:site0", file, answer)
+
+  file.replicas[1].needs_recheck = true
+  expect not may_edit(each("site:site1", "marit"), file, it => it.replicas[1].needs_recheck = false)
+}
+
+test "only a curator sets a reading aside" {
+  file = file_of("d aa")
+  expect may_edit("marit", file, it => it.replicas[1].overruled = checksum_of('a'))
+  expect not may_edit("site:site1", file, it => it.replicas[1].overruled = checksum_of('a'))
 }
 
 test "only a curator decides, and nobody rewrites a deposit, a lineage or the history" {
