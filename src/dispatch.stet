@@ -1,7 +1,7 @@
 // Chooses a site's next work from all the files, within its daily limits.
 import time
 import server/saved_state { Tx }
-import ./file { File, Order }
+import ./file { File, Order, Replica }
 import ./lemmas
 import ./orders
 import ./schedule { Reason }
@@ -16,14 +16,14 @@ const lookahead = 500
 pub data Assignment { file: Text, number: Size, order: Order }
 
 pub fn hand_out(edit state: State, edit tx: Tx, site: Str, wanted: Size) -> List<Assignment> {
-  claim stays_within_limits(old state, state)
+  claim stays_within_limits(old state, state) and takes_nothing_back(old state, state)
   claim only_gives_orders(old state, state, site, old tx.now)
   claim every assignment in result { is_open(state, assignment, site, old tx.now) }
   claim is_charged(old state, state, site, old tx.now, result)
 
   var assigned = List<Assignment>()
   for name in candidates(state, site, tx.now, wanted + lookahead) {
-    invariant stays_within_limits(old state, state)
+    invariant stays_within_limits(old state, state) and takes_nothing_back(old state, state)
     invariant only_gives_orders(old state, state, site, tx.now)
     invariant every assignment in assigned { is_open(state, assignment, site, tx.now) }
     invariant is_charged(old state, state, site, tx.now, assigned)
@@ -33,7 +33,7 @@ pub fn hand_out(edit state: State, edit tx: Tx, site: Str, wanted: Size) -> List
     for number in 0..file.replicas.size {
       invariant state.files.row(name) == file
         and file.replicas.size == (state.files.row(name)?.replicas.size else 0)
-      invariant stays_within_limits(old state, state)
+      invariant stays_within_limits(old state, state) and takes_nothing_back(old state, state)
       invariant only_gives_orders(old state, state, site, tx.now)
       invariant every assignment in assigned { is_open(state, assignment, site, tx.now) }
       invariant is_charged(old state, state, site, tx.now, assigned)
@@ -65,6 +65,7 @@ fn assign(
   claim tx.now == old tx.now
   claim if result is some(assignment) {
     stays_within_limits(old state, state)
+      and takes_nothing_back(old state, state)
       and only_gives_orders(old state, state, site, tx.now)
       and is_open(state, assignment, site, tx.now)
       and is_charged(old state, state, site, tx.now, [assignment])
@@ -152,7 +153,7 @@ proof fn batches_join(first: State, middle: State, last: State, site: Str, now: 
   }
 }
 
-spec fn stays_within_limits(before: State, after: State) -> Bool {
+pub spec fn stays_within_limits(before: State, after: State) -> Bool {
   identical(after.sites, before.sites) and every key: (Text, time.Date) {
     after.usage.row(key) == before.usage.row(key)
       or (after.usage.row(key) is some(used)
@@ -160,6 +161,18 @@ spec fn stays_within_limits(before: State, after: State) -> Bool {
         and used.bytes <= site.limits.daily_bytes
         and used.files <= site.limits.daily_files)
   }
+}
+
+// Whether no usage has gone down, and the history has only grown.
+pub spec fn takes_nothing_back(before: State, after: State) -> Bool {
+  (every day: (Text, time.Date) {
+    if before.usage.row(day) is some(was) {
+      after.usage.row(day) is some(used) and used.bytes >= was.bytes and used.files >= was.files
+    }
+  })
+    and every key: (Text, Text) {
+      before.history.row(key) is none or after.history.row(key) == before.history.row(key)
+    }
 }
 
 // Counts a file against the site's day, or returns false if it doesn't fit.
@@ -187,10 +200,29 @@ fn candidates(state: State, site: Str, now: Moment, per_queue: Int) -> List<Text
 // is left alone, since it's closed already, and only says how long its location is taken.
 pub fn drop_expired(edit state: State, edit tx: Tx, name: Str) {
   var file = state.files.get(name) else panic("an indexed file is there")
+  spec original = file
   for number in 0..file.replicas.size {
+    invariant state.files.row(name) == file
+    invariant only_loses_expired_orders(original, file, tx.now)
+    invariant every other: Text {
+      other == name or state.files.row(other) == (old state).files.row(other)
+    }
+
     order = file.replicas[number].order else continue
     if tx.now < order.expires() or not file.replicas[number].is_present() { continue }
     file.replicas[number].order = none
     state.save(edit tx, name, edit file, :expired(number, order))
   }
+}
+
+spec fn only_loses_expired_orders(before: File, after: File, now: Moment) -> Bool {
+  after == File { ..before, replicas: after.replicas }
+    and after.replicas.size == before.replicas.size
+    and every number in 0..before.replicas.size {
+      (was, replica) = (before.replicas[number], after.replicas[number])
+      replica == was
+        or (replica == Replica { ..was, order: none }
+          and was.order is some(order)
+          and now >= order.issued + 24h)
+    }
 }

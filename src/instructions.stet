@@ -30,6 +30,9 @@ pub data Place { site: Text, location: Text }
 pub fn new_orders(edit state: State, edit tx: Tx, site: Str, wanted: Size) -> List<OrderView> {
   claim every told in result { is_safe_to_follow(state, site, told, old tx.now) }
   claim is_charged_for(old state, state, site, old tx.now, result)
+  claim dispatch.only_gives_orders(old state, state, site, old tx.now)
+  claim dispatch.stays_within_limits(old state, state)
+  claim dispatch.takes_nothing_back(old state, state)
 
   spec now = tx.now
   assignments = dispatch.hand_out(edit state, edit tx, site, wanted)

@@ -100,6 +100,7 @@ pub fn complete(edit file: File, number: Size, report: Report, now: Moment) -> E
       :replaced(find_or_add(edit file, Replica { site, location, source, added: now }), order)
     }
     (:discard, :done) => {
+      if file.replicas[number].standing is not :released { panic("its order has released it") }
       file.replicas[number].standing = :discarded
       Replica { site, location, .. } = file.replicas[number]
       question_copies_at(edit file, site, location)
@@ -131,8 +132,8 @@ spec fn records_report(before: File, after: File, number: Size, report: Report) 
         needs_recheck: false,
         order: none,
       }
-      (:discard, _) =>
-        is_at_most_questioned(Replica { ..was, standing: :discarded, order: none }, now)
+      (:discard, _) => was.standing is :released
+        and is_at_most_questioned(Replica { ..was, standing: :discarded, order: none }, now)
       else => is_at_most_questioned(Replica { ..was, order: none }, now)
     }
     and before.replicas.size <= after.replicas.size <= before.replicas.size + 1

@@ -185,15 +185,22 @@ pub fn sites_given_work(before: File?, after: File) -> List<Text> {
 }
 
 // Whether copies leave the audit only as they should, and never come back.
-pub fn standings_are_in_order(before: File, after: File, is_curator: Bool) -> Bool {
+pub fn standings_are_in_order(before: File, after: File) -> Bool {
   every number in 0..min(before.replicas.size, after.replicas.size) {
     (was, now) = (before.replicas[number], after.replicas[number])
     match (was.standing, now.standing) {
       (:stored, :released) => failed_twice(after, now) and now.order?.task is some(:discard)
       (:released, :discarded) => true
-      (:stored | :released, :written_off) => is_curator and was.order?.task is not some(:discard)
+      (:stored | :released, :written_off) => was.order?.task is not some(:discard)
       (earlier, later) => earlier == later
     }
+  }
+}
+
+pub fn writes_off_nothing(before: File, after: File) -> Bool {
+  every number in 0..min(before.replicas.size, after.replicas.size) {
+    after.replicas[number].standing is not :written_off
+      or before.replicas[number].standing is :written_off
   }
 }
 

@@ -119,16 +119,25 @@ pub State is saved_state.Stored {
     only_curators = sites.all_changes(before.sites, (_, _, _) => access.is_curator(tx))
     tx.guard_rule("only a curator changes a site", only_curators)
 
-    deposits_are_fixed = files.all_changes(before.files, (_, was, now) => match (was, now) {
-      (none, later) => access.is_curator(tx) and later?.replicas.size == 0
+    curator_deposits = files.all_changes(before.files, (_, was, now) => {
+      was is not none or (access.is_curator(tx) and now?.replicas.size == 0)
+    })
+
+    tx.guard_rule("a curator makes a deposit record", curator_deposits)
+
+    records_are_fixed = files.all_changes(before.files, (_, was, now) => match (was, now) {
+      (none, _) => true
       (some(_), none) => false
       (some(earlier), some(later)) => rules.keeps_records(earlier, later)
     })
 
-    tx.guard_rule("a curator makes a deposit record, and nobody rewrites it", deposits_are_fixed)
+    kept_records = tx.keeps_rule("nobody rewrites a deposit record or a lineage", records_are_fixed)
+    proved require kept_records
 
     safe = all_edits(before, after, (was, now) => rules.orders_are_safe(was, now, tx.now))
-    tx.guard_rule("a repair or a discard needs a recent good copy, and no dispute", safe)
+    kept_safe =
+      tx.keeps_rule("a repair or a discard needs a recent good copy, and no dispute", safe)
+    proved require kept_safe
 
     own_places = all_edits(before, after, (was, now) => {
       rules.new_copies_are_alone(was, now, replica => {
@@ -148,11 +157,16 @@ pub State is saved_state.Stored {
 
     tx.guard_rule("no order deletes or writes over another stored copy", spares_others)
 
-    in_order = all_edits(before, after, (was, now) => {
-      rules.standings_are_in_order(was, now, access.is_curator(tx))
+    in_order = all_edits(before, after, (was, now) => rules.standings_are_in_order(was, now))
+    kept_in_order =
+      tx.keeps_rule("a copy is kept until it has failed twice, or is written off", in_order)
+    proved require kept_in_order
+
+    curator_writes_off = all_edits(before, after, (was, now) => {
+      access.is_curator(tx) or rules.writes_off_nothing(was, now)
     })
 
-    tx.guard_rule("a copy is kept until it has failed twice, or is written off", in_order)
+    tx.guard_rule("only a curator writes off a copy", curator_writes_off)
 
     own_readings = all_edits(before, after, (was, now) => {
       rules.readings_are_ordered(was, now, access.acting_site(tx))
@@ -201,7 +215,9 @@ pub State is saved_state.Stored {
     is_charged = charges_new_work(before, after, tx.now)
     tx.guard_rule("each reading and repair is charged to its site's day", is_charged)
 
-    tx.guard_rule("history is never rewritten", history.all_old_rows(before.history, _ => false))
+    history_is_fixed = history.all_old_rows(before.history, _ => false)
+    kept_history = tx.keeps_rule("history is never rewritten", history_is_fixed)
+    proved require kept_history
   }
 }
 
