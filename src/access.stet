@@ -36,6 +36,12 @@ pub fn acting_site(tx: Tx) -> Str? { site_of(tx.user_id, tx.role) }
 
 // Returns the caller's own site, and refuses anyone who isn't an agent.
 pub fn agent_site(caller: http.SignedIn<Text>) -> Text {
-  site_of(caller.id, caller.role)
-    else fail error.forbidden("only a site's agent may do this", code: "not_an_agent")
+  site_of(caller.id, caller.role) else fail not_an_agent()
+}
+
+// The same inside a change, where the store's rules go by `tx`.
+pub fn agent_site_in(tx: Tx) -> Text { acting_site(tx) else fail not_an_agent() }
+
+fn not_an_agent() -> error.Error {
+  error.forbidden("only a site's agent may do this", code: "not_an_agent")
 }

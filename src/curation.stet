@@ -1,6 +1,6 @@
 // What a curator may do about a file's evidence.
 import ./checksum { Checksum }
-import ./file { File }
+import ./file { File, Replica }
 
 pub type Refusal = evidence_changed | nothing_to_decide | no_such_copy | discard_pending
 
@@ -24,6 +24,11 @@ pub fn decide(edit file: File, chosen: Checksum, revision: Int) {
 
 // Has every copy read again. Until it has been, none is repaired, used as a source or discarded.
 pub fn recheck(edit file: File) {
+  claim file == File { ..old file, replicas: file.replicas }
+  claim file.replicas.size == (old file).replicas.size and every number in 0..file.replicas.size {
+    file.replicas[number] == Replica { ..(old file).replicas[number], needs_recheck: true }
+  }
+
   for number in 0..file.replicas.size { file.replicas[number].needs_recheck = true }
 }
 

@@ -172,13 +172,17 @@ pub State is saved_state.Stored {
       rules.readings_are_ordered(was, now, access.acting_site(tx))
     })
 
-    tx.guard_rule("a reading answers an order to the copy's own site", own_readings)
+    kept_own_readings =
+      tx.keeps_rule("a reading answers an order to the copy's own site", own_readings)
+    proved require kept_own_readings
 
     own_orders = all_edits(before, after, (was, now) => {
       rules.orders_stay_with_their_site(was, now, access.acting_site(tx), tx.now)
     })
 
-    tx.guard_rule("only a copy's own site takes an order, or reports it done", own_orders)
+    kept_own_orders =
+      tx.keeps_rule("only a copy's own site takes an order, or reports it done", own_orders)
+    proved require kept_own_orders
 
     own_copies = all_edits(before, after, (was, now) => {
       access.is_curator(tx) or rules.new_copies_are_ordered(was, now, access.acting_site(tx))

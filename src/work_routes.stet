@@ -25,8 +25,8 @@ data Batch is http.Query { limit: PageSize = 50 }
 data NewOrders is Json { items: List<OrderView> }
 
 fn take_orders(caller: SignedIn<Text>, request: Request, batch: Batch) -> Response {
-  site = access.agent_site(caller)
   database.write(request, caller, (state, tx) => {
+    site = access.agent_site_in(tx)
     items = instructions.new_orders(edit state, edit tx, site, batch.limit)
     http.json_of(200, NewOrders { items })
   })
@@ -57,11 +57,11 @@ fn SentReport.report(self) -> Report {
 }
 
 fn report(caller: SignedIn<Text>, request: Request, id: Str, sent: SentReport) -> Response {
-  site = access.agent_site(caller)
   database.write(request, caller, (state, tx) => {
+    site = access.agent_site_in(tx)
     (name, found) = error.found(state.files.find(it => it.open_orders, (site, id)))
     var file = found
-    number = file.replicas.find_where(replica => replica.order?.id == id)
+    number = file.replicas.find_where(replica => replica.site == site and replica.order?.id == id)
       else panic("an indexed order is there")
 
     event = orders.complete(edit file, number, sent.report(), tx.now) catch problem {
