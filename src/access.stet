@@ -28,6 +28,9 @@ pub fn sign_in(curators: config.Tokens, request: http.SignInRequest) -> auth.Sig
 pub fn is_curator(tx: Tx) -> Bool { tx.role == curator_role }
 
 fn site_of(id: Str, role: Int) -> Str? {
+  claim (result is not none) == (role == 1 and id.starts_with("site:"))
+  claim if result is some(site) { id == "site:{site}" }
+
   if role == agent_role { id.strip_prefix(agent_prefix) } else { none }
 }
 

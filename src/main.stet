@@ -17,12 +17,26 @@ import ./state { database }
 import ./work_routes
 
 fn add_routes(edit router: http.Router<Text>) {
+  // Every route is for curators, except an agent's four and the health check.
+  claim before http.Router.adds(_, route, _) {
+    route.entry is :staff
+      or (route.entry is :credential and is_for_agents(route.text))
+      or route.text == "GET /healthz"
+  }
+
   site_routes.add_routes(edit router)
   file_routes.add_routes(edit router)
   work_routes.add_routes(edit router)
   history_routes.add_routes(edit router)
   curation_routes.add_routes(edit router)
   router.health("/healthz", () => true)
+}
+
+spec fn is_for_agents(route: Str) -> Bool {
+  route == "GET /site"
+    or route == "GET /orders"
+    or route == "POST /orders"
+    or route == "POST /orders/:id/report"
 }
 
 fn main() {

@@ -80,6 +80,8 @@ fn replace_key(curator: Curator, request: Request, site: Str) -> Response {
 }
 
 fn show_own_site(caller: SignedIn<Text>, request: Request) -> SiteView {
+  claim before view(_, shown, _, _) { caller.id == "site:{shown}" }
+
   name = access.agent_site(caller)
   now = Clock.now()
   database.read(request, state => view(state, name, error.found(state.sites.get(name)), now))

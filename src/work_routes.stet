@@ -26,6 +26,11 @@ data NewOrders is Json { items: List<OrderView> }
 
 fn take_orders(caller: SignedIn<Text>, request: Request, batch: Batch) -> Response {
   database.write(request, caller, (state, tx) => {
+    // The reply is made from just the orders that the claims of `new_orders` are about.
+    claim before http.json_of<NewOrders>(_, reply) {
+      last instructions.new_orders returned given and reply.items == given
+    }
+
     site = access.agent_site_in(tx)
     items = instructions.new_orders(edit state, edit tx, site, batch.limit)
     http.json_of(200, NewOrders { items })
@@ -34,6 +39,8 @@ fn take_orders(caller: SignedIn<Text>, request: Request, batch: Batch) -> Respon
 
 // The site's open orders, for an agent that has lost track of them.
 fn list_orders(caller: SignedIn<Text>, request: Request, wanted: Wanted) -> Page<OrderView> {
+  claim before instructions.open_orders(_, shown, _, _) { caller.id == "site:{shown}" }
+
   site = access.agent_site(caller)
   now = Clock.now()
   database.read(request, state => instructions.open_orders(state, site, wanted, now))
