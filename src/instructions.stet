@@ -8,7 +8,7 @@ import ./orders
 import ./paging { Page, Wanted }
 import ./repair
 import ./site { Usage }
-import ./state { State }
+import ./state { State, is_occupied }
 import ./terms { all_are_heard, failed_twice, is_listable, is_reliable, is_undisputed }
 
 // An order doesn't say which checksum is expected, so an agent has to read the file to know it.
@@ -55,6 +55,7 @@ pub fn new_orders(edit state: State, edit tx: Tx, site: Str, wanted: Size) -> Li
 // The site's open orders that still stand. A page is counted in files.
 pub fn open_orders(state: State, site: Str, wanted: Wanted, now: Moment) -> Page<OrderView> {
   claim every told in result.items { is_safe_to_follow(state, site, told, now) }
+  claim every told in result.items { overwrites_nothing(state, site, told) }
 
   files = state.files.all_with_key(it => it.busy_sites, site)
   page =
@@ -64,10 +65,12 @@ pub fn open_orders(state: State, site: Str, wanted: Wanted, now: Moment) -> Page
 
 fn open_for(state: State, name: Str, file: File, site: Str, now: Moment) -> List<OrderView> {
   claim every told in result { told.file == name and is_safe_for(file, site, told, now) }
+  claim every told in result { overwrites_nothing(state, site, told) }
 
   var views = List<OrderView>()
   for number, replica in file.replicas {
     invariant every told in views { told.file == name and is_safe_for(file, site, told, now) }
+    invariant every told in views { overwrites_nothing(state, site, told) }
 
     order = replica.order else continue
     if replica.site != site or not orders.still_stands(file, number, order, now) { continue }
@@ -84,6 +87,7 @@ fn open_for(state: State, name: Str, file: File, site: Str, now: Moment) -> List
 fn view(name: Str, file: File, number: Size, order: Order) -> OrderView {
   claim result.file == name and result.size == file.size
   claim (result.action == "discard") == (order.task is :discard)
+  claim (result.action == "repair") == (order.task is :repair(_))
   claim every now: Moment {
     if is_listable(file, number, order, now) and file.replicas[number].order == order {
       is_safe_for(file, file.replicas[number].site, result, now)
@@ -136,6 +140,10 @@ spec fn is_safe_for(file: File, site: Str, told: OrderView, now: Moment) -> Bool
           and all_are_heard(file, damage.at)
       }
   }
+}
+
+spec fn overwrites_nothing(state: State, site: Str, told: OrderView) -> Bool {
+  told.action != "repair" or not is_occupied(state, site, told.location)
 }
 
 spec fn may_copy_from(file: File, used: Replica, place: Place, now: Moment) -> Bool {

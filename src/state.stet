@@ -12,6 +12,7 @@ import ./rules
 import ./schedule
 import ./site { Site, Usage }
 import ./status { status_of }
+import ./terms { holds_place, is_at }
 
 pub data SiteIndexes { key_hash: store.Index<Text> }
 
@@ -35,9 +36,19 @@ pub data FileIndexes {
 
 pub FileIndexes is store.Indexes<Text, File> {
   fn add_keys(edit self, _name: Text, file: File) {
+    claim every place: (Text, Text) {
+      @locations.has(place) == ((old @locations).has(place) or holds_place(file, place.0, place.1))
+    }
+
     @status.add(status_of(file).name)
     may_mend = file.has_damage() and evidence.dispute(file) is none
     for number, replica in file.replicas {
+      invariant every place: (Text, Text) {
+        @locations.has(place)
+          == ((old @locations).has(place)
+            or any done in 0..number { is_at(file.replicas[done], place.0, place.1) })
+      }
+
       if replica.order is some(order) and order.task is :repair(_) {
         @repair_targets.add((replica.site, repair.replacement_location(order.id), order.expires()))
       }
@@ -86,7 +97,15 @@ pub fn State.site_with_key(self, key_hash: Str) -> Text? {
 
 // Whether a copy of any file may still be here.
 pub fn State.has_copy_at(self, site: Str, location: Str) -> Bool {
+  claim result == is_occupied(self, site, location)
+
   @files.count_by(it => it.locations, (site, location)) > 0
+}
+
+pub spec fn is_occupied(state: State, site: Str, location: Str) -> Bool {
+  any name: Text {
+    state.files.row(name) is some(file) and holds_place(file, site, location)
+  }
 }
 
 // Whether an agent may still act on an order to write a repair here, for any file.

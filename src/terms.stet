@@ -125,6 +125,15 @@ pub spec fn deletes_no_stored_copy(file: File, number: Size) -> Bool {
   }
 }
 
+// Whether a copy that's neither discarded nor written off is here.
+pub spec fn is_at(replica: Replica, site: Str, location: Str) -> Bool {
+  replica.standing is :stored | :released and replica.site == site and replica.location == location
+}
+
+pub spec fn holds_place(file: File, site: Str, location: Str) -> Bool {
+  any replica in file.replicas { is_at(replica, site, location) }
+}
+
 // Whether the site of this copy keeps another that can be relied on.
 pub spec fn is_replaced(file: File, number: Size, now: Moment) -> Bool {
   file.replicas.get(number) is some(doomed) and any other in 0..file.replicas.size {
