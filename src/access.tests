@@ -1,6 +1,6 @@
 // What an agent can't learn. Each scene runs in two worlds, and what it's sent has to be the same.
 import json
-import server/scenarios { Reply, anonymous }
+import server/scenarios { Reply, TestClient, anonymous }
 import server/two_worlds
 import ./scenes {
   curator, new_file, new_site, post_copy, read_as, report_sum, sum, take_order, with_server,
@@ -11,6 +11,14 @@ with scenarios
 fn deposit_with(digit: Str) -> Reply {
   body = json.object().put("name", "wp51").put("title", "Disk").put("size", 100)
   curator().post("/files", body.put("checksum", sum(digit)).finish())
+}
+
+// A decision's refusal would say whether some copy has a checksum.
+fn expect_no_decision(agent: TestClient) {
+  guess =
+    json.object().put("checksum", sum("a")).put("revision", 2).put("reason", "A guess.").finish()
+  expect agent.post("/files/wp51/decision", guess).status() == 403
+  expect anonymous().post("/files/wp51/decision", guess).status() == 401
 }
 
 test "an agent that's told to read a file isn't told which checksum is expected" {
@@ -26,6 +34,7 @@ test "an agent that's told to read a file isn't told which checksum is expected"
     expect post_copy("wp51", "delft").status() == 201
     id = take_order(delft, "read").text_at("items.0.id")
     expect delft.post("/orders/{id}/report", `{"result":"done"}`).status() == 409
+    expect_no_decision(delft)
   })
 }
 
@@ -55,5 +64,6 @@ test "an agent can't copy another site's reading of the same file" {
     )
 
     _ = take_order(delft, "read")
+    expect_no_decision(delft)
   })
 }

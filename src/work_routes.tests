@@ -1,6 +1,9 @@
+import json
 import tasks
-import server/scenarios { day, move_clock, wait }
-import ./scenes { new_file, new_site, read_as, report_sum, show, with_server }
+import server/scenarios { day, move_clock, power_loss, start, wait }
+import ./scenes {
+  agent_with_key, curator, new_file, new_site, read_as, report_sum, show, with_server,
+}
 
 with scenarios
 
@@ -84,5 +87,56 @@ test "requests at the same time share one limit, and no order" {
     for name in ["a", "b", "c"] { new_file(name, ["delft"]) }
     batches = simulate(only: [], () => tasks.map_index(3, _ => files_ordered(delft)))
     expect batches.flat_map(batch => batch).sorted() == ["a", "b"]
+  })
+}
+
+test "one bad reading that's reported three times at once counts once" {
+  with_server(() => {
+    delft = new_site("delft")
+    new_file("wp51", ["delft"])
+    id = delft.post("/orders", "").text_at("items.0.id")
+    statuses =
+      simulate(only: [], () => tasks.map_index(3, _ => report_sum(delft, id, "a").status()))
+    expect statuses.sorted() == [204, 404, 404]
+    expect show("wp51").text_at("copies.0.condition") == "suspect"
+  })
+}
+
+fn set_daily_files(count: Int) {
+  limits = json.object().put("daily_bytes", 1000).put("daily_files", count).finish()
+  expect curator().put("/sites/delft/limits", limits).status() == 200
+}
+
+test "neither a restart, a new key nor new limits give a site its day again" {
+  with_server(() => {
+    first = new_site("delft", daily_files: 2)
+    for name in ["a", "b", "c", "d"] { new_file(name, ["delft"]) }
+    expect files_ordered(first) == ["a", "b"]
+
+    power_loss()
+    start([])
+    delft = agent_with_key("delft", curator().post("/sites/delft/key", ""))
+    for count in [1, 2] {
+      set_daily_files(count)
+      expect files_ordered(delft) == []
+    }
+
+    set_daily_files(3)
+    expect files_ordered(delft) == ["c"]
+  })
+}
+
+test "a curator can't take, list or report a site's orders" {
+  with_server(() => {
+    delft = new_site("delft")
+    new_file("wp51", ["delft"])
+    id = delft.post("/orders", "").text_at("items.0.id")
+    for reply in [
+      curator().post("/orders", ""),
+      curator().get("/orders"),
+      report_sum(curator(), id, "d"),
+    ] {
+      expect reply.status() == 403 and reply.contains("not_an_agent")
+    }
   })
 }
