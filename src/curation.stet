@@ -1,12 +1,22 @@
 // What a curator may do about a file's evidence.
 import ./checksum { Checksum }
 import ./file { File, Replica }
+import ./terms { is_undisputed }
 
 pub type Refusal = evidence_changed | nothing_to_decide | no_such_copy | discard_pending
 
 // Makes `chosen` the accepted checksum, and sets aside the readings that contradict it. `revision`
 // is the one that the curator saw, so that no reading is set aside unseen.
 pub fn decide(edit file: File, chosen: Checksum, revision: Int) {
+  claim if fails {
+    file == old file
+  } else {
+    revision == (old file).revision and file.decided == chosen
+  }
+
+  // A decision ends the dispute, and leaves a good copy to repair from.
+  claim if succeeds { is_undisputed(file) }
+
   if revision != file.revision { fail Refusal.evidence_changed }
   if not file.has_damage() { fail Refusal.nothing_to_decide }
   if not file.replicas.any(
