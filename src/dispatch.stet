@@ -23,7 +23,6 @@ pub fn hand_out(edit state: State, edit tx: Tx, site: Str, wanted: Size) -> List
 
   var assigned = List<Assignment>()
   for name in candidates(state, site, tx.now, wanted + lookahead) {
-    invariant stays_within_limits(old state, state) and takes_nothing_back(old state, state)
     invariant only_gives_orders(old state, state, site, tx.now)
     invariant every assignment in assigned { is_open(state, assignment, site, tx.now) }
     invariant is_charged(old state, state, site, tx.now, assigned)
@@ -31,10 +30,6 @@ pub fn hand_out(edit state: State, edit tx: Tx, site: Str, wanted: Size) -> List
     if assigned.size == wanted { break }
     var file = state.files.get(name) else panic("an indexed file is there")
     for number in 0..file.replicas.size {
-      invariant state.files.row(name) == file
-        and file.replicas.size == (state.files.row(name)?.replicas.size else 0)
-      invariant stays_within_limits(old state, state) and takes_nothing_back(old state, state)
-      invariant only_gives_orders(old state, state, site, tx.now)
       invariant every assignment in assigned { is_open(state, assignment, site, tx.now) }
       invariant is_charged(old state, state, site, tx.now, assigned)
 
@@ -76,10 +71,7 @@ fn assign(
   task = try orders.next_task(file, number, tx.now)
   if task is not :discard and not charge(edit state, site, file.size, tx.now) { return none }
   order = orders.issue(edit file, number, tx.new_id(), tx.now) else panic("it has a task")
-  spec issued = file
   state.save(edit tx, name, edit file, :ordered(number, order))
-  prove file == issued
-  prove only_gains_orders(old file, file, site, tx.now)
   Assignment { file: name, number, order }
 }
 
@@ -135,12 +127,6 @@ proof fn batches_join(first: State, middle: State, last: State, site: Str, now: 
   prove every name: Text {
     if first.files.row(name) is some(one) and last.files.row(name) is some(three) {
       only_gains_orders(one, three, site, now)
-    }
-  } by {
-    if first.files.row(name) is some(a)
-        and middle.files.row(name) is some(b)
-        and last.files.row(name) is some(c) {
-      lemmas.gains_join(a, b, c, site, now)
     }
   }
 

@@ -38,6 +38,7 @@ pub proof fn only_they_share_a_witness(file: File, one: Size, another: Size) {
   claim (witness(file, one) == witness(file, another))
     == share_a_doubtful_source(file, one, another)
 
+  // Both have the witness of any doubtful source that they share.
   prove every source in 0..file.replicas.size {
     if is_doubtful(file, source)
         and descends_from(file, one, source)
@@ -101,6 +102,7 @@ fn witnesses_for(file: File, checksum: Checksum) -> Set<Size> {
 
   var witnesses = Set<Size>()
   for number, replica in file.replicas {
+    // A copy adds to the set just when no earlier one that agrees shares a doubtful source with it.
     invariant witnesses.size
       == range_list(0, number).count(done => adds_a_witness(file, done, checksum))
     invariant every done in 0..number {

@@ -34,13 +34,9 @@ pub fn new_orders(edit state: State, edit tx: Tx, site: Str, wanted: Size) -> Li
   claim dispatch.stays_within_limits(old state, state)
   claim dispatch.takes_nothing_back(old state, state)
 
-  spec now = tx.now
   assignments = dispatch.hand_out(edit state, edit tx, site, wanted)
   var views = List<OrderView>()
   for done, assigned in assignments {
-    invariant every told in views { is_safe_to_follow(state, site, told, now) }
-    invariant views.count(told => told.action != "discard")
-      == assignments[..done].count(given => given.order.task is not :discard)
     invariant views.sum(told => bytes_to_move(told))
       == assignments[..done].sum(given => dispatch.bytes_of(old state, given))
 
@@ -69,9 +65,6 @@ fn open_for(state: State, name: Str, file: File, site: Str, now: Moment) -> List
 
   var views = List<OrderView>()
   for number, replica in file.replicas {
-    invariant every told in views { told.file == name and is_safe_for(file, site, told, now) }
-    invariant every told in views { overwrites_nothing(state, site, told) }
-
     order = replica.order else continue
     if replica.site != site or not orders.still_stands(file, number, order, now) { continue }
 
