@@ -128,7 +128,7 @@ spec fn is_safe_for(file: File, site: Str, told: OrderView, now: Moment) -> Bool
         :discard => told.action == "discard"
           and told.location == replica.location
           and told.source is none
-          and may_delete(file, site, told.location, now)
+          and may_delete(file, replica, site, told.location, now)
           and replica.latest is some(damage)
           and all_are_heard(file, damage.at)
       }
@@ -146,15 +146,16 @@ spec fn may_copy_from(file: File, used: Replica, place: Place, now: Moment) -> B
     and is_undisputed(file)
 }
 
-// Whatever is stored at this location has failed twice, and the site has a good copy at another.
-spec fn may_delete(file: File, site: Str, location: Str, now: Moment) -> Bool {
+// Whether all that's stored at this location is the damaged copy, and the site has a good one at
+// another.
+spec fn may_delete(file: File, damaged: Replica, site: Str, location: Str, now: Moment) -> Bool {
   is_undisputed(file)
     and (any kept in file.replicas {
       kept.site == site and kept.location != location and is_reliable(file, kept, now)
     })
     and every hit in file.replicas {
       if hit.site == site and hit.location == location and hit.standing is :stored {
-        failed_twice(file, hit)
+        hit == damaged and failed_twice(file, hit)
       }
     }
 }

@@ -186,6 +186,10 @@ pub fn sites_given_work(before: File?, after: File) -> List<Text> {
 
 // Whether copies leave the audit only as they should, and never come back.
 pub fn standings_are_in_order(before: File, after: File) -> Bool {
+  for number in before.replicas.size..after.replicas.size {
+    if after.replicas[number].standing is not :stored { return false }
+  }
+
   every number in 0..min(before.replicas.size, after.replicas.size) {
     (was, now) = (before.replicas[number], after.replicas[number])
     match (was.standing, now.standing) {
@@ -247,6 +251,10 @@ pub fn orders_stay_with_their_site(
   agent_site: Str?,
   now: Moment,
 ) -> Bool {
+  for number in before.replicas.size..after.replicas.size {
+    if after.replicas[number].order is not none { return false }
+  }
+
   every number in 0..min(before.replicas.size, after.replicas.size) {
     (was, replica) = (before.replicas[number], after.replicas[number])
     is_own = agent_site == was.site

@@ -80,7 +80,9 @@ fn replace_key(curator: Curator, request: Request, site: Str) -> Response {
 }
 
 fn show_own_site(caller: SignedIn<Text>, request: Request) -> SiteView {
-  claim before view(_, shown, _, _) { caller.id == "site:{shown}" }
+  claim before view(stored, shown, row, _) {
+    caller.id == "site:{shown}" and stored.sites.row(shown) == row
+  }
 
   name = access.agent_site(caller)
   now = Clock.now()

@@ -144,6 +144,19 @@ test "only the site that was ordered to discard a copy says that it has" {
   expect not may_edit("site:site0", file, it => it.replicas[0].standing = :discarded)
 }
 
+test "a new copy starts out stored, and with no order" {
+  fresh = Replica { site: "site0", location: "new", source: none, added: start }
+  ordered = Replica { ..fresh, order: Order { id: "1", task: :reread, issued: start } }
+  released = Replica { ..fresh, standing: :released }
+  added = each(fresh, ordered, released)
+  allowed = is_allowed("marit", file_of("d"), state => {
+    _ = state.files.update("f", it => it.replicas.push(added))
+    state.usage.put(("site0", time.date(start)), Usage { bytes: 100, files: 1 })
+  })
+
+  expect allowed == (added == fresh)
+}
+
 fn may_replace(caller: Str, added: Replica) -> Bool {
   may_edit(caller, with_order("aa d", :repair(1)), file => {
     file.replicas[0].order = none
