@@ -16,7 +16,8 @@ SPEC.md is a short brief, so these were decided without the owner.
 - **How often is a healthy copy reread?** Every 90 days.
 - **May a silent site hold up a discard?** Yes. Repairs go ahead, but the damaged copies are kept
   until that site's copy is written off, or has a reading from the week before the damage was
-  confirmed or later, since it could still make a tie.
+  confirmed or later, since it could still make a tie. A copy that has itself failed twice doesn't
+  hold one up, however old its readings are.
 - **Is a repair still "open" once its copy is written off?** Only for its location. The order isn't
   listed and its report gets 404, but the agent may still act on it, so its location stays taken
   until it would have expired (rule 8).
@@ -50,8 +51,9 @@ SPEC.md is a short brief, so these were decided without the owner.
   copy is damaged, and closes by itself if later readings settle it.
 - If a copy's first reading is bad, its source is reread before it's used again.
 - A recheck is met by the next reading that's reported, even one that was ordered before it.
-- A decision sets aside the readings that contradict it at that time. Later ones count, and can open
-  a new case. A curator may decide again for as long as any copy is damaged or released.
+- A decision sets aside the readings that contradict it at that time, and any later reading of the
+  same checksum from the same copy. Other later ones count, and can open a new case. A curator may
+  decide again for as long as any copy is damaged or released.
 - A copy can be added at a site only if all that the site stores of that file is damaged, or it
   stores none. A curator can't add one to a file that has 30.
 - Locations are compared exactly as they're written.

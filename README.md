@@ -107,34 +107,86 @@ order for a while should check that `GET /orders` still lists it.
 
 ## What's proved, and what isn't
 
-These are proved, of the functions that issue, list and close orders, and that count witnesses:
+The claims are worded in src/terms.stet, which calls none of the code that it judges. They're about
+what's been recorded: nothing can check that an agent tells the truth, or does just what it's told.
+The proofs also trust Stet's store and server libraries.
 
-- A repair is ordered only from a stored copy whose latest reading matched the accepted checksum,
-  and was ordered in the last seven days.
-- A discard is ordered only while the same site stores another copy that has passed in that way.
-- A discard is neither ordered nor listed while another stored copy of that file has its location.
-- A report never adds a copy where the file has one that's neither discarded nor written off.
-- A stored copy is ordered to be replaced or discarded only after two bad readings in a row.
-- Neither is ordered unless the accepted checksum has more witnesses than each other copy's, and
-  none of those has more than one. Which readings count, as after a decision, and that the record
-  adds one, are only tested.
-- Copies descended from the same doubtful source have the same witness. A copy's witness is itself
-  or a doubtful ancestor, and two different witnesses are never counted as one.
+Here a copy has *passed* if it's stored, its latest reading matched the accepted checksum and was
+ordered in the last seven days, and it isn't waiting for a recheck.
 
-It's also proved that no route records usage above a site's daily limits. That each reading and
-repair is counted in that usage is only tested.
+### Proved
 
-The store checks these on every change, and saves nothing if one is broken: the conditions above on
-sources, discards and disputes; that a new copy's location isn't taken, by any file; that no new
-order deletes or writes over another stored copy; that a reading answers an order to that copy's own
-site; that only a curator makes a deposit, a decision or a write-off, or changes a site; and that
-deposited checksums, lineage and history are never rewritten.
+**Of the evidence** (rules 3 and 4):
 
-The rest is only tested: the schedule and its priorities, that repairs do finish, the wait for other
-sites, that a free location can be registered, which repairs are listed, starting on older data with
-a clash, what an order's JSON says, who may read what, races, and recovery from crashes. One test
-runs the audit against a model of disks that decay, with slow agents and curators who change their
-minds. Another has curators register and write off copies at random while agents hold orders.
-Nothing can check that an agent tells the truth, or does just what it was ordered to.
+- A checksum's count of witnesses is exact. Copies that share a doubtful source add one between
+  them, each other copy adds one, and so does the record. A copy that's gone or set aside adds none.
+- There's no dispute just when some copy is good, and any other checksum that a copy gives has one
+  witness, who is outnumbered. Which kind of case a curator is shown is only tested.
+- A decision ends the dispute. It's refused unless it names the file's current `revision`.
+
+**Of each order that an agent is given or that's listed,** at that moment (rules 1 to 3, 7 and 8):
+
+- It's an open order for a copy at the agent's own site. A reading's `location` is that copy's.
+- A repair's `source` is the site and location of a copy that has passed, and its `location` is
+  `replacements/` and its own id. A listed repair's `location` has no copy of any file.
+- A discard's `location` has no stored copy of the file but the damaged one, and the site keeps a
+  copy at another location that has passed.
+- A discard has waited for the other sites. Each stored copy has failed twice, or has a good reading
+  from the week before the damaged copy's last one or later, and none is waiting for a recheck.
+- There's no dispute, if it's a repair or a discard.
+
+Those proofs end at the list of orders. How it's written as JSON and sent is only tested.
+
+**Of the work that's handed out** (rule 6): each reading and repair in a batch adds one file and its
+size to that site's usage for the day, which stays within the site's limits.
+
+**Of the choice of work for a copy that has no open order:** a discard that meets the conditions
+above is chosen, and so is the repair of a site's only copy once it has failed twice, given a source
+that has passed, no dispute and no recheck. Finding such copies, and fitting their work into the
+batch and the day, are only tested.
+
+**Of a report** (rules 5 and 9): it's refused unless it suits its order and is in time. It closes
+the order, and records one reading, dated when that was ordered, or one discard, or at most one new
+copy, with the source that was ordered. It adds none where the file has one that's neither discarded
+nor written off. Finding the order by its id is only tested.
+
+**Of every route and job,** including any that's added later:
+
+- A repair or a discard is ordered only for a copy that has failed twice in a row or is already
+  released, with no dispute, and with a source or a replacement that was good in the last seven days.
+- A copy is discarded only after it's released, isn't written off while it has an order to discard
+  it, and never comes back.
+- Only a copy's own site is given an order for it, reports a reading or reports a discard. A reading
+  answers an order and counts once, and nothing else meets a recheck.
+- An order to repair or discard is kept until its own site closes it, or it expires.
+- No usage is recorded above a site's limits, and a day's usage never goes down.
+- Deposited checksums, sizes, locations, lineage and history are never rewritten.
+
+**Of who may call** (rule 7): every route is for curators, but for an agent's four and `/healthz`.
+`GET /site` and `GET /orders` look up only the caller's own site. That a token or a key signs in the
+right caller, with the right role, is only tested.
+
+### Checked on every change
+
+These aren't proved. The store tests them as it runs, and saves nothing if one is broken:
+
+- A new copy's location isn't taken, by any file's copy or by an open repair, and no new order
+  deletes or writes over another stored copy (rules 8 and 9).
+- Whichever route orders a reading or a repair charges it to its site's day (rule 6).
+- Only a curator makes a deposit, a decision or a write-off, sets a reading aside or changes a site.
+  An agent adds only the copy that it was ordered to write (rule 7).
+
+### Only tested
+
+The schedule and its priorities, that repairs do finish, that every order that still stands is
+listed, that a free location can be registered, that `revision` goes up with the evidence, what
+curators are shown, starting on older data with a clash, races, and recovery from crashes.
+
+So is that an agent's replies don't give away the expected checksum, another site's orders or its
+first reading. An agent can still tell that a reading was bad, since a second one is ordered.
+
+One test runs the audit against a model of disks that decay, with slow agents who act only on what
+they're told, and curators who change their minds. Another has curators register and write off
+copies at random while agents hold orders.
 
 Files are kept in memory, and their history on disk. 30,000 files with three copies each took 90 MB.
