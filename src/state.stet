@@ -181,9 +181,8 @@ pub State is saved_state.Stored {
       tx.keeps_rule("a copy is kept until it has failed twice, or is written off", in_order)
     proved require kept_in_order
 
-    curator_writes_off = all_edits(before, after, (was, now) => {
-      access.is_curator(tx) or rules.writes_off_nothing(was, now)
-    })
+    curator_writes_off = access.is_curator(tx)
+      or all_edits(before, after, (was, now) => rules.writes_off_nothing(was, now))
 
     tx.guard_rule("only a curator writes off a copy", curator_writes_off)
 
@@ -203,15 +202,14 @@ pub State is saved_state.Stored {
       tx.keeps_rule("only a copy's own site takes an order, or reports it done", own_orders)
     proved require kept_own_orders
 
-    own_copies = all_edits(before, after, (was, now) => {
-      access.is_curator(tx) or rules.new_copies_are_ordered(was, now, access.acting_site(tx))
+    own_copies = access.is_curator(tx) or all_edits(before, after, (was, now) => {
+      rules.new_copies_are_ordered(was, now, access.acting_site(tx))
     })
 
     tx.guard_rule("a new copy comes from a curator, or from a repair at its site", own_copies)
 
-    curator_decides = all_edits(before, after, (was, now) => {
-      access.is_curator(tx) or rules.keeps_decision(was, now)
-    })
+    curator_decides = access.is_curator(tx)
+      or all_edits(before, after, (was, now) => rules.keeps_decision(was, now))
 
     tx.guard_rule(
       "only a curator changes the accepted checksum, or sets a reading aside",
