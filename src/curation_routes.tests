@@ -87,6 +87,30 @@ test "a recheck has every site read again, and a copy can recover" {
   })
 }
 
+test "a tie stays when one of its copies can't be read, or decays further" {
+  report = each(
+    `{"result":"unreadable"}`,
+    `{"result":"missing"}`,
+    "\{\"result\":\"read\",\"checksum\":\"{sum("b")}\"}",
+  )
+
+  with_server(() => {
+    (delft, leiden, breda) = tie()
+    for _ in 0..3 {
+      expect curator().post("/files/wp51/recheck", "").status() == 200
+      read_as(delft, "d")
+      read_as(leiden, "a")
+      id = take_order(breda, "read").text_at("items.0.id")
+      expect breda.post("/orders/{id}/report", report).status() == 204
+      expect has_no_work(leiden) and has_no_work(breda)
+      expect show("wp51").text_at("case") == "tied"
+    }
+
+    expect post_decision("wp51", "d", show("wp51").int_at("revision")).status() == 200
+    for agent in [leiden, breda] { carry_out(agent, "repair") }
+  })
+}
+
 test "writing off a silent site's copy lets a repair finish" {
   with_server(() => {
     (delft, leiden, breda) = (new_site("delft"), new_site("leiden"), new_site("breda"))
