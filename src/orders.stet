@@ -6,7 +6,8 @@ import ./lemmas
 import ./repair
 import ./schedule
 import ./terms {
-  is_damaged, is_given_order, is_justified, is_listable, needs_first_repair, only_orders_differ,
+  is_damaged, is_given_order, is_justified, is_listable, keeps_dissent, needs_first_repair,
+  only_orders_differ,
 }
 
 // Returns the work that's needed on a copy, unless its site already has some.
@@ -75,6 +76,9 @@ pub fn complete(edit file: File, number: Size, report: Report, now: Moment) -> E
   claim succeeds
     == (was.order is some(open) and now < open.issued + 24h and suits(report, open.task))
   claim if succeeds { records_report(old file, file, number, report) } else { file == old file }
+
+  // More damage is no answer to a disagreement.
+  claim keeps_dissent(old file, file)
 
   // A report never adds a copy where the file already has one.
   claim every added in (old file).replicas.size..file.replicas.size {

@@ -284,6 +284,21 @@ pub fn new_copies_are_ordered(before: File, after: File, agent_site: Str?) -> Bo
   }
 }
 
+// Whether each copy still speaks for every wrong checksum that it did, unless it has passed or is
+// discarded.
+pub fn keeps_dissent(before: File, after: File) -> Bool {
+  every number in 0..min(before.replicas.size, after.replicas.size) {
+    (was, now) = (before.replicas[number], after.replicas[number])
+    has_passed(after, now) or now.standing is :discarded or checksums_given(was).all(given => {
+      given == before.accepted() or not speaks_for(was, given) or speaks_for(now, given)
+    })
+  }
+}
+
+fn checksums_given(replica: Replica) -> List<Checksum> {
+  if replica.latest?.finding is some(:checksum(found)) { [found] } else { [] }
+}
+
 // Whether the accepted checksum, and the readings that are set aside, are as they were.
 pub fn keeps_decision(before: File, after: File) -> Bool {
   after.decided == before.decided and every number in 0..after.replicas.size {

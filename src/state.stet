@@ -216,6 +216,11 @@ pub State is saved_state.Stored {
       curator_decides,
     )
 
+    keeps_dissent =
+      access.is_curator(tx) or all_edits(before, after, (was, now) => rules.keeps_dissent(was, now))
+
+    tx.guard_rule("a bad reading never takes a witness away", keeps_dissent)
+
     within_limits = usage.all_changes(before.usage, ((name, _), _, now) => {
       now is some(used)
         and sites.get(name) is some(site)

@@ -199,6 +199,17 @@ test "a reading counts once, from when it was ordered, and nothing else meets a 
   expect not may_edit(each("site:site1", "marit"), file, it => it.replicas[1].needs_recheck = false)
 }
 
+test "a copy that disagrees stays a witness until it passes" {
+  letter: u8 = each('d', 'a', 'b', '-')
+  allowed = may_edit("site:site0", with_order("aa d", :reread), file => {
+    replica = file.replicas[0]
+    latest = Reading { finding: finding_of(letter), at: start }
+    file.replicas[0] = Replica { ..replica, latest, previous: replica.latest?.finding, order: none }
+  })
+
+  expect allowed == (letter is 'd' | 'a')
+}
+
 test "only a curator sets a reading aside" {
   file = file_of("d aa")
   expect may_edit("marit", file, it => it.replicas[1].overruled = checksum_of('a'))

@@ -80,6 +80,19 @@ pub spec fn is_undisputed(file: File) -> Bool {
     }
 }
 
+// Whether each copy still speaks for every wrong checksum that it did, unless it now reads right
+// or is discarded.
+pub spec fn keeps_dissent(before: File, after: File) -> Bool {
+  every number, replica in after.replicas {
+    reads_right = replica.latest is some(reading) and is_right(after, reading.finding)
+    reads_right or replica.standing is :discarded or every checksum: Checksum {
+      if checksum != right_checksum(before) and speaks_for(before, number, checksum) {
+        speaks_for(after, number, checksum)
+      }
+    }
+  }
+}
+
 pub spec fn passed_this_week(file: File, replica: Replica, now: Moment) -> Bool {
   is_good(file, replica)
     and replica.latest is some(reading)
