@@ -28,7 +28,7 @@ SPEC.md is a short brief, so these were decided without the owner.
    site has been read and has passed.
 2. A repair is only made from a copy that was verified recently.
 3. When the evidence is tied or in conflict, nothing is repaired or discarded until a curator
-   decides, or new readings settle it.
+   decides, or new readings settle it. A bad reading never takes a witness away.
 4. Copies that descend from the same doubtful source count as one witness.
 5. One bad reading never condemns a copy. It takes a second, separately ordered one.
 6. No site is given more work in a day than its limits allow.
@@ -46,13 +46,15 @@ SPEC.md is a short brief, so these were decided without the owner.
   but a report of it is still recorded. So a released copy is never relied on again.
 - A repair that expires may leave a file at `replacements/` and its order's id, which the history has.
 - While a file has a damaged copy, its good copies are reread every seven days.
-- A missing or unreadable copy is a bad reading, but a witness for no checksum.
+- A missing or unreadable copy is a bad reading, which gives no checksum.
+- A copy is a witness for each wrong checksum that it has given since it last read right, even if it
+  now gives another or can't be read.
 - One bad reading already counts as a witness, so it can hold up repairs. A case only opens once a
   copy is damaged, and closes by itself if later readings settle it.
 - If a copy's first reading is bad, its source is reread before it's used again.
 - A recheck is met by the next reading that's reported, even one that was ordered before it.
-- A decision sets aside the readings that contradict it at that time, and any later reading of the
-  same checksum from the same copy. Other later ones count, and can open a new case. A curator may
+- A decision sets aside the readings that contradict it at that time, and any later one that repeats
+  what the same copy had given last. Other later ones count, and can open a new case. A curator may
   decide again for as long as any copy is damaged or released.
 - A copy can be added at a site only if all that the site stores of that file is damaged, or it
   stores none. A curator can't add one to a file that has 30.

@@ -32,7 +32,8 @@ This adds a site, a file and a copy, and has the site's agent verify the copy:
 1. A reading that disagrees with the record makes a copy `suspect`, and a second reading is ordered.
    If that disagrees too, the copy is `damaged`, and the other sites' readings are brought up to date.
 2. The witnesses for each checksum are counted. The deposit record is one, and so is each copy,
-   except that copies descended from the same doubtful source are one between them.
+   except that copies descended from the same doubtful source are one between them. A copy that has
+   given a wrong checksum stays a witness for it until it reads right, however it decays meanwhile.
 3. If a good copy exists, and no other checksum has more than one witness, the site is ordered to
    write a replacement beside the damaged copy, and then to read it. Otherwise a case opens.
 4. Once the replacement has passed and every other copy has been heard, the damaged copy is
@@ -122,6 +123,8 @@ ordered in the last seven days, and it isn't waiting for a recheck.
   them, each other copy adds one, and so does the record. A copy that's gone or set aside adds none.
 - There's no dispute just when some copy is good, and any other checksum that a copy gives has one
   witness, who is outnumbered. Which kind of case a curator is shown is only tested.
+- After a report, each copy is still a witness for the wrong checksums that it was, unless it has
+  read right or been discarded.
 - A decision ends the dispute. It's refused unless it names the file's current `revision`.
 
 **Of each order that an agent is given or that's listed,** at that moment (rules 1 to 3, 7 and 8):
@@ -172,6 +175,8 @@ These aren't proved. The store tests them as it runs, and saves nothing if one i
 
 - A new copy's location isn't taken, by any file's copy or by an open repair, and no new order
   deletes or writes over another stored copy (rules 8 and 9).
+- On any route, only a curator, a right reading or a discard takes a wrong checksum's witness away
+  (rule 3).
 - Whichever route orders a reading or a repair charges it to its site's day (rule 6).
 - Only a curator makes a deposit, a decision or a write-off, sets a reading aside or changes a site.
   An agent adds only the copy that it was ordered to write (rule 7).

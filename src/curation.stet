@@ -29,6 +29,7 @@ pub fn decide(edit file: File, chosen: Checksum, revision: Int) {
   for number in 0..file.replicas.size {
     found = file.replicas[number].checksum()
     file.replicas[number].overruled = if found == chosen { none } else { found }
+    file.replicas[number].dissent = []
   }
 }
 

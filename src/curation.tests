@@ -3,7 +3,7 @@ import ./file { Reading }
 import ./samples { checksum_of, file_of, finding_of, start }
 
 test "a decision for any stored checksum settles a dispute" {
-  var file = file_of("d aa aa bb")
+  var file = file_of(each("d aa aa bb", "d aa a- ba bb"))
   decide(edit file, checksum_of(each('d', 'a', 'b')), 0)
   expect evidence.dispute(file) is none
   expect file.deposited == checksum_of('d')
@@ -19,7 +19,7 @@ test "a decision needs current evidence, some damage and a copy that has the che
 test "a new witness for the deposit record reopens a decision against it" {
   var file = file_of("aa ?")
   decide(edit file, checksum_of('a'), 0)
-  file.replicas[1].record(Reading { finding: finding_of('d'), at: start })
+  file.replicas[1].record(Reading { finding: finding_of('d'), at: start }, file.accepted())
   expect evidence.dispute(file) == :tied
 }
 
@@ -27,7 +27,7 @@ test "an overruled copy counts again when it reads differently" {
   var file = file_of("d aa aa")
   decide(edit file, checksum_of('d'), 0)
   for number in [1, 2] {
-    file.replicas[number].record(Reading { finding: finding_of('b'), at: start })
+    file.replicas[number].record(Reading { finding: finding_of('b'), at: start }, file.accepted())
   }
 
   expect evidence.dispute(file) == :tied

@@ -2,7 +2,7 @@
 import ./checksum { Checksum }
 import ./file { File, Replica }
 import ./terms {
-  adds_a_witness, copy_witnesses, descends_from, is_doubtful, is_undisputed, record_gives,
+  adds_a_witness, copy_witnesses, descends_from, is_doubtful, is_rival, is_undisputed, record_gives,
   share_a_doubtful_source, speaks_for, witness_count,
 }
 
@@ -51,11 +51,12 @@ pub proof fn only_they_share_a_witness(file: File, one: Size, another: Size) {
   }
 }
 
-// The checksum that a copy speaks for. One reading is enough here, so that a disagreement holds up
-// repairs before it's confirmed.
-pub fn testimony(replica: Replica) -> Checksum? {
-  found = try replica.checksum()
-  if replica.is_present() and replica.overruled != found { found } else { none }
+// Whether a copy speaks for this checksum. One reading is enough here, so that a disagreement holds
+// up repairs before it's confirmed.
+pub fn testifies(replica: Replica, checksum: Checksum) -> Bool {
+  replica.is_present()
+    and (replica.checksum() == checksum or replica.dissent.has(checksum))
+    and replica.overruled != checksum
 }
 
 // How many independent witnesses give this checksum. The record is one, for the deposit's checksum
@@ -66,8 +67,8 @@ pub fn support(file: File, checksum: Checksum) -> Int {
   // Two independent copies are never counted as one.
   claim every one in 0..file.replicas.size {
     every another in 0..file.replicas.size {
-      if testimony(file.replicas[one]) == checksum
-          and testimony(file.replicas[another]) == checksum
+      if testifies(file.replicas[one], checksum)
+          and testifies(file.replicas[another], checksum)
           and witness(file, one) != witness(file, another) {
         result >= 2
       }
@@ -91,12 +92,12 @@ pub proof fn one_source_adds_one(file: File, checksum: Checksum, source: Size) {
 fn witnesses_for(file: File, checksum: Checksum) -> Set<Size> {
   claim result.size == copy_witnesses(file, checksum)
   claim every number in 0..file.replicas.size {
-    if testimony(file.replicas[number]) == checksum { result.has(witness(file, number)) }
+    if testifies(file.replicas[number], checksum) { result.has(witness(file, number)) }
   }
 
   claim every counted in result {
     any number in 0..file.replicas.size {
-      testimony(file.replicas[number]) == checksum and witness(file, number) == counted
+      testifies(file.replicas[number], checksum) and witness(file, number) == counted
     }
   }
 
@@ -122,10 +123,10 @@ fn witnesses_for(file: File, checksum: Checksum) -> Set<Size> {
       only_they_share_a_witness(file, earlier, number)
     }
 
-    prove speaks_for(file, number, checksum) == (testimony(replica) == checksum)
+    prove speaks_for(file, number, checksum) == testifies(replica, checksum)
     prove adds_a_witness(file, number, checksum)
       == (speaks_for(file, number, checksum) and not witnesses.has(witness(file, number)))
-    if testimony(replica) == checksum { witnesses.add(witness(file, number)) }
+    if testifies(replica, checksum) { witnesses.add(witness(file, number)) }
   }
 
   witnesses
@@ -139,8 +140,8 @@ pub fn dispute(file: File) -> Dispute? {
 
   // With no dispute, the accepted checksum has more witnesses than any other copy's.
   claim if result is none {
-    every replica in file.replicas {
-      if testimony(replica) is some(other) and other != file.accepted() {
+    every other: Checksum {
+      if is_rival(file, other) {
         support(file, other) < support(file, file.accepted()) and support(file, other) <= 1
       }
     }
@@ -156,23 +157,51 @@ pub fn dispute(file: File) -> Dispute? {
 
 // The most support that any copy's checksum has, apart from the accepted one.
 fn strongest_rival(file: File) -> Int {
-  claim every replica in file.replicas {
-    if testimony(replica) is some(other) and other != file.accepted() {
-      witness_count(file, other) <= result
-    }
+  claim every other: Checksum {
+    if is_rival(file, other) { witness_count(file, other) <= result }
   }
 
-  claim result == 0 or any replica in file.replicas {
-    testimony(replica) is some(other)
-      and other != file.accepted()
-      and witness_count(file, other) == result
+  claim result == 0 or any other: Checksum {
+    is_rival(file, other) and witness_count(file, other) == result
   }
 
   var strongest = 0
-  for replica in file.replicas {
-    checksum = testimony(replica) else continue
+  spoken = testimony(file)
+  for done, checksum in spoken {
+    invariant every other in spoken[..done] {
+      other == file.accepted() or witness_count(file, other) <= strongest
+    }
+
     if checksum != file.accepted() { strongest = max(strongest, support(file, checksum)) }
   }
 
   strongest
+}
+
+// Each checksum that some copy speaks for.
+pub fn testimony(file: File) -> List<Checksum> {
+  claim every checksum: Checksum {
+    result.has(checksum)
+      == any number in 0..file.replicas.size { speaks_for(file, number, checksum) }
+  }
+
+  var checksums = List<Checksum>()
+  for number, replica in file.replicas {
+    invariant every checksum: Checksum {
+      checksums.has(checksum) == any done in 0..number { speaks_for(file, done, checksum) }
+    }
+
+    given = replica.checksums()
+    for at, found in given {
+      invariant every checksum: Checksum {
+        checksums.has(checksum)
+          == ((any done in 0..number { speaks_for(file, done, checksum) })
+            or (given[..at].has(checksum) and testifies(replica, checksum)))
+      }
+
+      if testifies(replica, found) { checksums.push_unique(found) }
+    }
+  }
+
+  checksums
 }

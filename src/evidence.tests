@@ -31,6 +31,14 @@ test "equal evidence is a tie" {
   expect dispute(file_of(each("aa", "aa bb", "aa aa<0 aa<0", "d aa aa", "d aa a"))) == :tied
 }
 
+test "a copy stands by a wrong checksum until it reads right" {
+  expect dispute(file_of("d aa {each("a-", "aa--", "aabb", "b-a-c")}")) == :tied
+  expect dispute(file_of("d aa {each("aad", "a-d", "ad--", "abdb")}")) is none
+
+  // It's no witness for the record once it has failed.
+  expect support_for('d', "d-") == 1
+}
+
 test "independent witnesses for another checksum are a conflict, whoever has more" {
   expect dispute(file_of(each("aa aa", "d aa aa aa", "d d d aa aa"))) == :conflict
 }

@@ -37,9 +37,10 @@ pub data Replica {
   standing: Standing = :stored,
   latest: Reading? = none,
   previous: Finding? = none,
-  needs_recheck: Bool = false,  // its latest reading has been put in question
-  overruled: Checksum? = none,  // a checksum of its own that a curator has decided against
-  order: Order? = none,         // the work that its site has been given, and hasn't reported yet
+  dissent: List<Checksum> = [],  // the wrong checksums of earlier readings, since it was last right
+  needs_recheck: Bool = false,   // its latest reading has been put in question
+  overruled: Checksum? = none,   // a checksum of its own that a curator has decided against
+  order: Order? = none,          // the work that its site has been given, and hasn't reported yet
 }
 
 pub fn Replica.is_stored_at(self, site: Str) -> Bool { @standing is :stored and @site == site }
@@ -106,7 +107,19 @@ pub fn File.has_only_damage_at(self, site: Str) -> Bool {
   @replicas.all(replica => not replica.is_stored_at(site) or @condition(replica) is :damaged)
 }
 
-pub fn Replica.record(edit self, reading: Reading) {
+// Its latest checksum, and those that it still stands by from before.
+pub fn Replica.checksums(self) -> List<Checksum> {
+  if @checksum() is some(found) and not @dissent.has(found) { @dissent + [found] } else { @dissent }
+}
+
+// Further decay doesn't take back what a copy was seen to hold. Only a right reading does.
+pub fn Replica.record(edit self, reading: Reading, accepted: Checksum) {
+  if reading.finding == Finding.checksum(accepted) {
+    @dissent = []
+  } else if @checksum() is some(found) and found != accepted {
+    @dissent.push_unique(found)
+  }
+
   @previous = @latest?.finding
   @latest = reading
   @needs_recheck = false

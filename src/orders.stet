@@ -6,8 +6,8 @@ import ./lemmas
 import ./repair
 import ./schedule
 import ./terms {
-  is_damaged, is_given_order, is_justified, is_listable, keeps_dissent, needs_first_repair,
-  only_orders_differ,
+  is_damaged, is_given_order, is_justified, is_listable, is_right, keeps_dissent,
+  needs_first_repair, only_orders_differ,
 }
 
 // Returns the work that's needed on a copy, unless its site already has some.
@@ -133,9 +133,14 @@ spec fn records_report(before: File, after: File, number: Size, report: Report) 
         ..was,
         latest: Reading { finding, at: order.issued },
         previous: was.latest?.finding,
+        dissent: now.dissent,
         needs_recheck: false,
         order: none,
       }
+        and every checksum in now.dissent {
+          not is_right(before, finding)
+            and (was.dissent.has(checksum) or was.latest?.finding == Finding.checksum(checksum))
+        }
       (:discard, _) => was.standing is :released
         and is_at_most_questioned(Replica { ..was, standing: :discarded, order: none }, now)
       else => is_at_most_questioned(Replica { ..was, order: none }, now)
@@ -162,6 +167,7 @@ spec fn is_replacement(added: Replica, site: Str, order: Order) -> Bool {
     and added.standing is :stored
     and added.latest is none
     and added.previous is none
+    and added.dissent.is_empty()
     and added.overruled is none
     and added.order is none
 }
@@ -192,7 +198,7 @@ fn find_or_add(edit file: File, take new: Replica) -> Size {
 
 fn record_reading(edit file: File, number: Size, reading: Reading) {
   is_first = file.replicas[number].latest is none
-  file.replicas[number].record(reading)
+  file.replicas[number].record(reading, file.accepted())
 
   // A copy that's bad from the start may have been made from a source that has decayed.
   source = file.replicas[number].source else return

@@ -3,7 +3,10 @@ import ./samples { file_of, start }
 
 test "a damaged copy is repaired from the most recently verified one" {
   var file = file_of("aa d d d")
-  file.replicas[2].record(Reading { finding: samples.finding_of('d'), at: start + 1h })
+  file.replicas[2].record(
+    Reading { finding: samples.finding_of('d'), at: start + 1h },
+    file.accepted(),
+  )
   expect source_for(file, 0, start + 2h) == 2
 }
 
@@ -58,6 +61,9 @@ test "it's kept while another copy is unheard, or the evidence is disputed" {
   expect may_discard(file_of("aa d d<1@0 {each("d", "bb", "aa<0")}"), 0, start)
 
   var file = file_of("aa d d<1@0 d")
-  file.replicas[3].record(Reading { finding: samples.finding_of('d'), at: start - 168h })
+  file.replicas[3].record(
+    Reading { finding: samples.finding_of('d'), at: start - 168h },
+    file.accepted(),
+  )
   expect not may_discard(file, 0, start)
 }

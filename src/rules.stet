@@ -103,10 +103,17 @@ fn is_undisputed(file: File) -> Bool {
   if not file.replicas.any(replica => has_passed(file, replica)) { return false }
   right = file.accepted()
   in_favor = witnesses(file, right)
-  for replica in file.replicas {
-    if replica.latest?.finding is some(:checksum(other))
-        and other != right
-        and speaks_for(replica, other) {
+  for number, replica in file.replicas {
+    invariant every done in 0..number {
+      every other: Checksum {
+        if other != right and terms.speaks_for(file, done, other) {
+          terms.witness_count(file, other) <= 1 and terms.witness_count(file, other) < in_favor
+        }
+      }
+    }
+
+    for other in checksums_given(replica) {
+      if other == right or not speaks_for(replica, other) { continue }
       against = witnesses(file, other)
       if against > 1 or against >= in_favor { return false }
     }
@@ -117,9 +124,18 @@ fn is_undisputed(file: File) -> Bool {
 
 fn speaks_for(replica: Replica, checksum: Checksum) -> Bool {
   replica.standing is :stored | :released
-    and replica.latest?.finding is some(:checksum(found))
-    and found == checksum
+    and (replica.latest?.finding == Finding.checksum(checksum) or replica.dissent.has(checksum))
     and replica.overruled != checksum
+}
+
+fn checksums_given(replica: Replica) -> List<Checksum> {
+  claim every checksum: Checksum {
+    if speaks_for(replica, checksum) { result.has(checksum) }
+  }
+
+  var given = replica.dissent
+  if replica.latest?.finding is some(:checksum(found)) { given.push_unique(found) }
+  given
 }
 
 // This compares the copies in pairs, where the planner finds one ancestor to stand for each.
@@ -224,7 +240,7 @@ pub fn readings_are_ordered(before: File, after: File, agent_site: Str?) -> Bool
     if before.replicas.get(number) is some(was) {
       keeps_readings(was, now) or (agent_site == now.site and answers_order_to_read(was, now))
     } else {
-      now.latest is none and now.previous is none
+      now.latest is none and now.previous is none and now.dissent.is_empty()
     }
   }
 }
@@ -232,6 +248,7 @@ pub fn readings_are_ordered(before: File, after: File, agent_site: Str?) -> Bool
 fn keeps_readings(was: Replica, now: Replica) -> Bool {
   now.latest == was.latest
     and now.previous == was.previous
+    and (now.dissent == was.dissent or now.dissent.is_empty())
     and (now.needs_recheck or not was.needs_recheck)
 }
 
@@ -293,10 +310,6 @@ pub fn keeps_dissent(before: File, after: File) -> Bool {
       given == before.accepted() or not speaks_for(was, given) or speaks_for(now, given)
     })
   }
-}
-
-fn checksums_given(replica: Replica) -> List<Checksum> {
-  if replica.latest?.finding is some(:checksum(found)) { [found] } else { [] }
 }
 
 // Whether the accepted checksum, and the readings that are set aside, are as they were.

@@ -29,7 +29,7 @@ pub fn file_of(copies: Str) -> File {
 
     for letter in readings.bytes {
       if letter != '?' {
-        replica.record(Reading { finding: finding_of(letter), at: start })
+        replica.record(Reading { finding: finding_of(letter), at: start }, file.accepted())
       }
     }
 

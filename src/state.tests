@@ -42,7 +42,7 @@ fn may_order(task: Task, copies: Str, now: Moment = start, releases: Bool = true
 test "a repair needs a recent good source, and no dispute" {
   expect may_order(:repair(1), "aa d")
   expect not may_order(:repair(1), "aa d", start + 168h)
-  expect not may_order(:repair(1), each("aa ? d", "aa b d", "aa d aa"))
+  expect not may_order(:repair(1), each("aa ? d", "aa b d", "aa d aa", "a- d ab"))
 }
 
 test "a copy isn't replaced until it has failed twice" {
@@ -174,7 +174,7 @@ test "an agent adds only the copy that it was ordered to write, with its true so
 }
 
 fn answer(edit file: File) {
-  file.replicas[0].record(Reading { finding: finding_of('a'), at: start })
+  file.replicas[0].record(Reading { finding: finding_of('a'), at: start }, file.accepted())
   file.replicas[0].order = none
 }
 
@@ -202,12 +202,18 @@ test "a reading counts once, from when it was ordered, and nothing else meets a 
 test "a copy that disagrees stays a witness until it passes" {
   letter: u8 = each('d', 'a', 'b', '-')
   allowed = may_edit("site:site0", with_order("aa d", :reread), file => {
-    replica = file.replicas[0]
-    latest = Reading { finding: finding_of(letter), at: start }
-    file.replicas[0] = Replica { ..replica, latest, previous: replica.latest?.finding, order: none }
+    file.replicas[0].record(Reading { finding: finding_of(letter), at: start }, checksum_of('d'))
+    file.replicas[0].dissent = []
+    file.replicas[0].order = none
   })
 
   expect allowed == (letter is 'd' | 'a')
+}
+
+test "a copy is no witness for what it wasn't read as" {
+  expect not may_edit(each("site:site0", "marit"), file_of("d"), file => {
+    file.replicas[0].dissent.push(checksum_of('a'))
+  })
 }
 
 test "only a curator sets a reading aside" {

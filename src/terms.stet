@@ -38,12 +38,11 @@ pub spec fn share_a_doubtful_source(file: File, one: Size, another: Size) -> Boo
   }
 }
 
-// Whether this copy's latest reading is evidence for the checksum.
+// Whether this copy is evidence for the checksum, by its latest reading or by an earlier wrong one.
 pub spec fn speaks_for(file: File, number: Size, checksum: Checksum) -> Bool {
   file.replicas.get(number) is some(replica)
     and replica.standing is :stored | :released
-    and replica.latest?.finding is some(:checksum(found))
-    and found == checksum
+    and (replica.latest?.finding == Finding.checksum(checksum) or replica.dissent.has(checksum))
     and replica.overruled != checksum
 }
 
@@ -66,18 +65,21 @@ pub spec fn witness_count(file: File, checksum: Checksum) -> Int {
   copy_witnesses(file, checksum) + if record_gives(file, checksum) { 1 } else { 0 }
 }
 
+// Whether a copy speaks for this checksum, and it isn't the accepted one.
+pub spec fn is_rival(file: File, checksum: Checksum) -> Bool {
+  checksum != right_checksum(file)
+    and any number in 0..file.replicas.size { speaks_for(file, number, checksum) }
+}
+
 // Whether some copy is good, and any other checksum that a copy speaks for has just one witness,
 // who is outnumbered.
 pub spec fn is_undisputed(file: File) -> Bool {
-  (any replica in file.replicas { is_good(file, replica) })
-    and every number, replica in file.replicas {
-      if replica.latest?.finding is some(:checksum(other))
-          and other != right_checksum(file)
-          and speaks_for(file, number, other) {
-        witness_count(file, other) <= 1
-          and witness_count(file, other) < witness_count(file, right_checksum(file))
-      }
+  (any replica in file.replicas { is_good(file, replica) }) and every other: Checksum {
+    if is_rival(file, other) {
+      witness_count(file, other) <= 1
+        and witness_count(file, other) < witness_count(file, right_checksum(file))
     }
+  }
 }
 
 // Whether each copy still speaks for every wrong checksum that it did, unless it now reads right

@@ -67,7 +67,7 @@ pub fn file_view(name: Str, file: File) -> FileView {
 fn support_views(file: File) -> List<SupportView> {
   var checksums: List<Checksum> = [file.accepted()]
   checksums.push_unique(file.deposited)
-  for checksum in file.replicas.filter_map(evidence.testimony) { checksums.push_unique(checksum) }
+  for checksum in evidence.testimony(file) { checksums.push_unique(checksum) }
   checksums.map(checksum => {
     SupportView { checksum: checksum.hex, witnesses: evidence.support(file, checksum) }
   })
