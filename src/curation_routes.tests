@@ -87,6 +87,45 @@ test "a recheck has every site read again, and a copy can recover" {
   })
 }
 
+test "a reading that was ordered before a recheck is recorded, but doesn't meet it" {
+  with_server(() => {
+    delft = new_site("delft")
+    new_file("wp51", ["delft"])
+    early = take_order(delft, "read").text_at("items.0.id")
+    expect curator().post("/files/wp51/recheck", "").status() == 200
+    expect scenes.report_sum(delft, early, "d").status() == 204
+    expect show("wp51").text_at("copies.0.condition") == "good"
+
+    // The same goes for a second recheck, while the first one's reading is under way.
+    first = take_order(delft, "read").text_at("items.0.id")
+    expect curator().post("/files/wp51/recheck", "").status() == 200
+    expect scenes.report_sum(delft, first, "d").status() == 204
+    read_as(delft, "d")
+    expect has_no_work(delft)
+  })
+}
+
+test "a discard waits for a reading of the replacement from after a recheck" {
+  with_server(() => {
+    (delft, leiden) = (new_site("delft"), new_site("leiden"))
+    new_file("wp51", ["delft", "leiden"])
+    read_as(leiden, "d")
+    read_as(delft, "aa")
+    carry_out(delft, "repair")
+    early = take_order(delft, "read")
+
+    expect curator().post("/files/wp51/recheck", "").status() == 200
+    read_as(leiden, "d")
+    read_as(delft, "a")
+    expect scenes.report_sum(delft, early.text_at("items.0.id"), "d").status() == 204
+
+    again = take_order(delft, "read")
+    expect again.text_at("items.0.location") == early.text_at("items.0.location")
+    expect scenes.report_sum(delft, again.text_at("items.0.id"), "d").status() == 204
+    carry_out(delft, "discard")
+  })
+}
+
 test "a tie stays when one of its copies can't be read, or decays further" {
   report = each(
     `{"result":"unreadable"}`,

@@ -61,6 +61,22 @@ test "a failed replacement puts its source in question, and two make a case" {
   })
 }
 
+test "a source that's put in question isn't cleared by a reading that was already under way" {
+  with_server(() => {
+    (delft, leiden) = damage_delft()
+    move_clock(day * 7 - 1h)
+    carry_out(delft, "repair")
+    move_clock(1h)
+    early = take_order(leiden, "read").text_at("items.0.id")
+    read_as(delft, "bb")
+    expect report_sum(leiden, early, "d").status() == 204
+
+    expect has_no_work(delft)
+    read_as(leiden, "d")
+    carry_out(delft, "repair")
+  })
+}
+
 test "an order to repair isn't shown again once the evidence is tied" {
   with_server(() => {
     (delft, _) = damage_delft()
