@@ -4,7 +4,8 @@ import random
 import server/saved_state
 import ./checksum { Checksum }
 import ./curation
-import ./instructions { OrderView }
+import ./file { Finding }
+import ./instructions { OrderView, Place }
 import ./orders { Report }
 import ./samples { checksum_of, file_of, finding_of, start }
 import ./site { Limits, Site }
@@ -26,6 +27,9 @@ type World {
   held: List<Held> = [],  // the orders that agents have taken, and not yet carried out
   ever_accepted: List<Checksum> = [checksum_of('d')],
   reads_ordered: Map<(Text, time.Date), Int> = Map(),
+
+  // The copies that have to be read again, each with the orders that were given too early for that.
+  doubts: Map<Size, List<Text>> = Map(),
 }
 
 fn World.new(copies: Str) -> World {
@@ -66,10 +70,23 @@ fn World.ask(edit self, site: Str) {
   )
   for told in batch {
     if told.action != "discard" { @reads_ordered.increment((site, today)) }
+    expect not @rests_on_doubt(told)
     @held.push(Held { site, told })
   }
 
   expect (@reads_ordered.get((site, today)) else 0) <= limits.daily_files
+}
+
+fn World.doubt(edit self, number: Size) { @doubts[number] = @held.map(held => held.told.id) }
+
+// Whether an order copies from a copy that has yet to be read again, or deletes while there's one.
+fn World.rests_on_doubt(self, told: OrderView) -> Bool {
+  replicas = @file().replicas
+  @doubts.any((number, _) => {
+    replica = replicas[number]
+    is_source = told.source == Place { site: replica.site, location: replica.location }
+    replica.standing is :stored and (is_source or told.action == "discard")
+  })
 }
 
 // Does an order's work on the disks. Returns none if it can't be done.
@@ -117,6 +134,13 @@ fn World.work(edit self, index: Size, diligence: Diligence) {
   number = file.replicas.find_where(replica => replica.order?.id == held.told.id)
     else panic("an order is open until it expires")
 
+  if report is :found(finding) {
+    if @doubts.get(number)?.has(held.told.id) == false { _ = @doubts.swap_remove(number) }
+    is_bad_from_the_start =
+      file.replicas[number].latest is none and finding != Finding.checksum(file.accepted())
+    if is_bad_from_the_start and file.replicas[number].source is some(source) { @doubt(source) }
+  }
+
   @change("site:{held.site}", (state, tx) => {
     event = orders.complete(edit file, number, report, tx.now)
     state.save(edit tx, "f", edit file, event)
@@ -134,6 +158,13 @@ fn World.decide_for(edit self, number: Size) {
   curation.decide(edit file, chosen, file.revision) catch _ { return }
   @ever_accepted.push(chosen)
   @change("marit", (state, tx) => state.save(edit tx, "f", edit file, :decided(chosen, "")))
+}
+
+fn World.recheck(edit self) {
+  var file = @file()
+  for number in 0..file.replicas.size { @doubt(number) }
+  curation.recheck(edit file)
+  @change("marit", (state, tx) => state.save(edit tx, "f", edit file, :recheck_requested))
 }
 
 fn World.take_random_step(edit self, edit rng: random.Rng) {
@@ -190,6 +221,18 @@ test "no deletion leaves a site without a good copy, and honest work ends in hea
       world.disks.get((replica.site, replica.location)).map(stored => checksum_of(stored.contents))
     expect on_disk == if replica.is_present() { some(file.accepted()) } else { none }
   }
+}
+
+test "a copy in question isn't relied on until it's been ordered and read again" (seed: u64) {
+  set_time_limit(120s)
+  var rng = random.new(seed)
+  var world = World(["? ?", "? ?<0 ?<0 ?"][rng.below(2)])
+  for _ in 0..300 {
+    if rng.below(30) == 0 { world.recheck() } else { world.take_random_step(edit rng) }
+  }
+
+  world.settle()
+  expect world.doubts.all((number, _) => world.file().replicas[number].standing is not :stored)
 }
 
 test "a site that has lost its copy gets it back, with nothing left over" {
