@@ -52,7 +52,8 @@ SPEC.md is a short brief, so these were decided without the owner.
 - One bad reading already counts as a witness, so it can hold up repairs. A case only opens once a
   copy is damaged, and closes by itself if later readings settle it.
 - If a copy's first reading is bad, its source is reread before it's used again.
-- A recheck is met by the next reading that's reported, even one that was ordered before it.
+- A recheck is met only by a reading that's ordered after it. One that was ordered before is still
+  recorded.
 - A decision sets aside the readings that contradict it at that time, and any later one that repeats
   what the same copy had given last. Other later ones count, and can open a new case. A curator may
   decide again for as long as any copy is damaged or released.

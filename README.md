@@ -160,7 +160,7 @@ nor written off. Finding the order by its id is only tested.
 - A copy is discarded only after it's released, isn't written off while it has an order to discard
   it, and never comes back.
 - Only a copy's own site is given an order for it, reports a reading or reports a discard. A reading
-  answers an order and counts once, and nothing else meets a recheck.
+  answers an order and counts once. A recheck is met only by a reading that was ordered after it.
 - An order to repair or discard is kept until its own site closes it, or it expires.
 - No usage is recorded above a site's limits, and a day's usage never goes down.
 - Deposited checksums, sizes, locations, lineage and history are never rewritten.

@@ -1,7 +1,7 @@
 // What a curator may do about a file's evidence.
 import ./checksum { Checksum }
 import ./file { File, Replica }
-import ./terms { is_undisputed }
+import ./terms { is_undisputed, questioned }
 
 pub type Refusal = evidence_changed | nothing_to_decide | no_such_copy | discard_pending
 
@@ -37,10 +37,10 @@ pub fn decide(edit file: File, chosen: Checksum, revision: Int) {
 pub fn recheck(edit file: File) {
   claim file == File { ..old file, replicas: file.replicas }
   claim file.replicas.size == (old file).replicas.size and every number in 0..file.replicas.size {
-    file.replicas[number] == Replica { ..(old file).replicas[number], needs_recheck: true }
+    file.replicas[number] == questioned((old file).replicas[number])
   }
 
-  for number in 0..file.replicas.size { file.replicas[number].needs_recheck = true }
+  for number in 0..file.replicas.size { file.replicas[number].question() }
 }
 
 // Stops auditing a copy, as when its site has closed. Nobody is told to delete it.

@@ -39,6 +39,7 @@ pub data Replica {
   previous: Finding? = none,
   dissent: List<Checksum> = [],  // the wrong checksums of earlier readings, since it was last right
   needs_recheck: Bool = false,   // its latest reading has been put in question
+  early_order: Text? = none,     // the order that was already open then, which can't answer that
   overruled: Checksum? = none,   // a checksum of its own that a curator has decided against
   order: Order? = none,          // the work that its site has been given, and hasn't reported yet
 }
@@ -122,5 +123,11 @@ pub fn Replica.record(edit self, reading: Reading, accepted: Checksum) {
 
   @previous = @latest?.finding
   @latest = reading
-  @needs_recheck = false
+  @needs_recheck = @order is some(order) and @early_order == order.id
+}
+
+// Has it read again. If its site holds an order, it may have made that reading already.
+pub fn Replica.question(edit self) {
+  @needs_recheck = true
+  @early_order = @order?.id
 }

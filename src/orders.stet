@@ -7,7 +7,7 @@ import ./repair
 import ./schedule
 import ./terms {
   is_damaged, is_given_order, is_justified, is_listable, is_right, keeps_dissent,
-  needs_first_repair, only_orders_differ,
+  needs_first_repair, only_orders_differ, questioned,
 }
 
 // Returns the work that's needed on a copy, unless its site already has some.
@@ -134,7 +134,7 @@ spec fn records_report(before: File, after: File, number: Size, report: Report) 
         latest: Reading { finding, at: order.issued },
         previous: was.latest?.finding,
         dissent: now.dissent,
-        needs_recheck: false,
+        needs_recheck: was.early_order == order.id,
         order: none,
       }
         and every checksum in now.dissent {
@@ -142,8 +142,9 @@ spec fn records_report(before: File, after: File, number: Size, report: Report) 
             and (was.dissent.has(checksum) or was.latest?.finding == Finding.checksum(checksum))
         }
       (:discard, _) => was.standing is :released
-        and is_at_most_questioned(Replica { ..was, standing: :discarded, order: none }, now)
-      else => is_at_most_questioned(Replica { ..was, order: none }, now)
+        and now == Replica { ..was, standing: :discarded, order: none }
+      else => now == Replica { ..was, order: none }
+        or now == Replica { ..questioned(was), order: none }
     }
     and before.replicas.size <= after.replicas.size <= before.replicas.size + 1
     and (every other in 0..before.replicas.size {
@@ -155,7 +156,7 @@ spec fn records_report(before: File, after: File, number: Size, report: Report) 
 }
 
 spec fn is_at_most_questioned(was: Replica, now: Replica) -> Bool {
-  now == was or now == Replica { ..was, needs_recheck: true }
+  now == was or now == questioned(was)
 }
 
 // Whether a new copy is unread, and is where this repair wrote, from the source that it named.
@@ -180,9 +181,7 @@ fn question_copies_at(edit file: File, site: Str, location: Str) {
   }
 
   for number in 0..file.replicas.size {
-    if file.replicas[number].is_present_at(site, location) {
-      file.replicas[number].needs_recheck = true
-    }
+    if file.replicas[number].is_present_at(site, location) { file.replicas[number].question() }
   }
 }
 
@@ -203,6 +202,6 @@ fn record_reading(edit file: File, number: Size, reading: Reading) {
   // A copy that's bad from the start may have been made from a source that has decayed.
   source = file.replicas[number].source else return
   if is_first and file.condition(file.replicas[number]) is not :good {
-    file.replicas[source].needs_recheck = true
+    file.replicas[source].question()
   }
 }

@@ -233,7 +233,7 @@ fn failed_twice(file: File, replica: Replica) -> Bool {
 }
 
 // Whether each new reading answers an order, comes from the agent at that copy's site, and counts
-// once. Nothing else meets a recheck.
+// once. Nothing meets a recheck but a reading that was ordered after it.
 pub fn readings_are_ordered(before: File, after: File, agent_site: Str?) -> Bool {
   every number in 0..after.replicas.size {
     now = after.replicas[number]
@@ -249,7 +249,8 @@ fn keeps_readings(was: Replica, now: Replica) -> Bool {
   now.latest == was.latest
     and now.previous == was.previous
     and (now.dissent == was.dissent or now.dissent.is_empty())
-    and (now.needs_recheck or not was.needs_recheck)
+    and ((now.needs_recheck, now.early_order) == (was.needs_recheck, was.early_order)
+      or (now.needs_recheck and now.early_order == was.order?.id))
 }
 
 fn answers_order_to_read(was: Replica, now: Replica) -> Bool {
@@ -258,6 +259,7 @@ fn answers_order_to_read(was: Replica, now: Replica) -> Bool {
     and now.order is none
     and now.latest?.at == order.issued
     and now.previous == was.latest?.finding
+    and (now.needs_recheck or was.early_order != order.id)
 }
 
 // Whether only a copy's own site takes an order for it, or says that one is done. An agent may act

@@ -199,6 +199,20 @@ test "a reading counts once, from when it was ordered, and nothing else meets a 
   expect not may_edit(each("site:site1", "marit"), file, it => it.replicas[1].needs_recheck = false)
 }
 
+test "a recheck isn't met by an order from before it" {
+  var file = with_order("d", :reread)
+  expect may_edit("marit", file, it => it.replicas[0].question())
+  expect not may_edit("marit", file, it => it.replicas[0].needs_recheck = true)
+
+  file.replicas[0].question()
+  expect may_edit("site:site0", file, answer)
+  expect not may_edit("marit", file, it => it.replicas[0].early_order = none)
+  expect not may_edit("site:site0", file, it => {
+    answer(edit it)
+    it.replicas[0].needs_recheck = false
+  })
+}
+
 test "a copy that disagrees stays a witness until it passes" {
   letter: u8 = each('d', 'a', 'b', '-')
   allowed = may_edit("site:site0", with_order("aa d", :reread), file => {

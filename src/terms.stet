@@ -95,6 +95,11 @@ pub spec fn keeps_dissent(before: File, after: File) -> Bool {
   }
 }
 
+// A copy once it's waiting for a recheck, which the order that it has now won't meet.
+pub spec fn questioned(replica: Replica) -> Replica {
+  Replica { ..replica, needs_recheck: true, early_order: replica.order?.id }
+}
+
 pub spec fn passed_this_week(file: File, replica: Replica, now: Moment) -> Bool {
   is_good(file, replica)
     and replica.latest is some(reading)
