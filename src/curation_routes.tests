@@ -62,6 +62,20 @@ test "of two decisions at the same time, one is refused" {
   })
 }
 
+test "a decision is refused if a copy has been released since the curator looked" {
+  with_server(() => {
+    (_, leiden, _) = tie()
+    expect post_decision("wp51", "d", show("wp51").int_at("revision")).status() == 200
+    carry_out(leiden, "repair")
+    read_as(leiden, "d")
+    seen = show("wp51")
+    expect seen.text_at("copies.1.condition") == "damaged"
+
+    _ = take_order(leiden, "discard")
+    expect is_refused(post_decision("wp51", "a", seen.int_at("revision")), "evidence_changed")
+  })
+}
+
 test "changing a decision can't have a site discard both of its copies" {
   with_server(() => {
     (_, leiden, _) = tie()
