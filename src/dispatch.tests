@@ -10,6 +10,7 @@ import ./orders { Report }
 import ./samples { checksum_of, file_of, finding_of, start }
 import ./site { Limits, Site }
 import ./status { open_case, status_of }
+import ./views { file_view }
 
 const limits = Limits { daily_bytes: 500, daily_files: 4 }
 
@@ -52,10 +53,14 @@ fn World.file(self) -> File {
 // Makes a change as the server would, and expects it to pass the store's rules.
 fn World.change(edit self, caller: Str, make: fn(edit State, edit Tx)) {
   var tx = saved_state.fake_tx(caller, @now, if caller.has(':') { 1 } else { 2 })
-  before = copy @state
+  (before, seen) = (copy @state, file_view("f", @file()))
   make(edit @state, edit tx)
   saved_state.run_rules(before, @state, edit tx)
   expect tx.broken_rule is none
+
+  // A decision names a revision, so that has to go up with anything that a curator is shown.
+  shown = file_view("f", @file())
+  expect shown == seen or shown.revision > seen.revision
 
   // The store never repeats an id, but two fake transactions in one millisecond can.
   @now += 1ms
