@@ -72,6 +72,7 @@ fn assign(
   if task is not :discard and not charge(edit state, site, file.size, tx.now) { return none }
   order = orders.issue(edit file, number, tx.new_id(), tx.now) else panic("it has a task")
   state.save(edit tx, name, edit file, :ordered(number, order))
+  proof lemmas.orders_stay_justified(old file, file, tx.now)
   Assignment { file: name, number, order }
 }
 

@@ -15,7 +15,13 @@ pub type Event =
   | recheck_requested
   | written_off(Size, Text)
 
-pub fn Event.changes_evidence(self) -> Bool { self is not :ordered(_, _) | :expired(_, _) }
+pub fn Event.changes_evidence(self) -> Bool {
+  match self {
+    :ordered(_, order) => order.task is :discard  // which releases its copy
+    :expired(_, _) => false
+    else => true
+  }
+}
 
 // `by` is a curator's name, or `site:` and a site's. It's empty for what the server did by itself.
 pub data Entry { at: Moment, by: Text, event: Event }
