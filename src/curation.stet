@@ -17,6 +17,12 @@ pub fn decide(edit file: File, chosen: Checksum, revision: Int) {
   // A decision ends the dispute, and leaves a good copy to repair from.
   claim if succeeds { is_undisputed(file) }
 
+  // It changes nothing of a copy but what's set aside.
+  claim file.replicas.size == (old file).replicas.size and every number in 0..file.replicas.size {
+    (was, now) = ((old file).replicas[number], file.replicas[number])
+    now == was or now == Replica { ..was, overruled: now.overruled, dissent: [] }
+  }
+
   if revision != file.revision { fail Refusal.evidence_changed }
   if not file.has_damage() { fail Refusal.nothing_to_decide }
   if not file.replicas.any(
