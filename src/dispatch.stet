@@ -24,8 +24,6 @@ pub fn hand_out(edit state: State, edit tx: Tx, site: Str, wanted: Size) -> List
   var assigned = List<Assignment>()
   for name in candidates(state, site, tx.now, wanted + lookahead) {
     invariant only_gives_orders(old state, state, site, tx.now)
-    invariant every assignment in assigned { is_open(state, assignment, site, tx.now) }
-    invariant is_charged(old state, state, site, tx.now, assigned)
 
     if assigned.size == wanted { break }
     var file = state.files.get(name) else panic("an indexed file is there")

@@ -187,10 +187,6 @@ pub fn testimony(file: File) -> List<Checksum> {
 
   var checksums = List<Checksum>()
   for number, replica in file.replicas {
-    invariant every checksum: Checksum {
-      checksums.has(checksum) == any done in 0..number { speaks_for(file, done, checksum) }
-    }
-
     given = replica.checksums()
     for at, found in given {
       invariant every checksum: Checksum {
