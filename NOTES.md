@@ -2,6 +2,26 @@
 
 ## Open questions about the spec
 
+These could hurt, and are for the owner to decide. Each says what the program does today.
+
+- **Can one place be spelled in two ways?** Locations are compared exactly as they're written. If a
+  file that was restored at `vault/f` is registered as `./vault/f`, it passes, `vault/f` is
+  discarded, and the only good copy is gone. Rereading a damaged copy before its discard would catch
+  that within one file. Between files it takes a rule for how each site spells its locations.
+- **Should a repair that can't be made open a case?** It doesn't. It expires and is ordered again
+  each day, ahead of all readings, and may leave a file behind each time. If such repairs fill a
+  site's day, nothing there is read, and the files just show as `repairing`. They could count toward
+  `repairs_failing`.
+- **Should a write-off end a dispute?** It does, since that copy stops being a witness. Writing off
+  one of two copies that agree has the other replaced and deleted, with no decision. The copy could
+  stay a witness until a curator decides.
+- **Should an overdue file still be `sound`?** It is, however old its readings are, and nothing
+  lists the overdue ones. A file that needs nearly all of a site's day is never reread while any
+  more urgent work comes first each day. A copy that was read while the clock ran ahead isn't read
+  again until 90 days after that false date, unless a curator asks for a recheck.
+- **Does a repair count against its source's limits?** No, only against the site that receives it. A
+  site can be the source of any number of repairs in a day, even while it's paused.
+
 SPEC.md is a short brief, so these were decided without the owner.
 
 - **How recent is "recently verified"?** Seven days, counted from when the reading was ordered.
@@ -11,8 +31,7 @@ SPEC.md is a short brief, so these were decided without the owner.
   other than the record's, even if they're outnumbered. Decay doesn't give the same wrong checksum
   twice, so that goes to a curator. The deposit record is one witness, and not the last word.
 - **What are a site's "daily limits"?** A number of bytes and a number of files for each UTC day,
-  counted when the work is handed out. A repair counts at the site that receives it, and not at the
-  source's.
+  counted when the work is handed out.
 - **How often is a healthy copy reread?** Every 90 days.
 - **May a silent site hold up a discard?** Yes. Repairs go ahead, but the damaged copies are kept
   until that site's copy is written off, or has a reading from the week before the damage was
@@ -39,12 +58,14 @@ SPEC.md is a short brief, so these were decided without the owner.
 ## Other rules
 
 - Work is handed out in this order: discards, repairs, second readings, rechecks, comparisons with a
-  damaged copy, first readings, routine readings. A file that doesn't fit in the day is passed over.
+  damaged copy, first readings, routine readings. A file that doesn't fit in the day is passed over,
+  though once about 500 of one kind have been, the rest of that kind wait for another day.
 - An order lasts 24 hours. One that expires still counts against the day that it was handed out. A
   discard counts against no limit.
 - An order can't be recalled from an agent. If the evidence changes, the order is no longer listed,
   but a report of it is still recorded. So a released copy is never relied on again.
-- A repair that expires may leave a file at `replacements/` and its order's id, which the history has.
+- A repair that expires may leave a file at `replacements/` and its order's id, which the history
+  has.
 - While a file has a damaged copy, its good copies are reread every seven days.
 - A missing or unreadable copy is a bad reading, which gives no checksum.
 - A copy is a witness for each wrong checksum that it has given since it last read right, even if it
@@ -59,7 +80,6 @@ SPEC.md is a short brief, so these were decided without the owner.
   decide again for as long as any copy is damaged or released.
 - A copy can be added at a site only if all that the site stores of that file is damaged, or it
   stores none. A curator can't add one to a file that has 30.
-- Locations are compared exactly as they're written.
 - A registration gets `location_taken` only if no other refusal applies.
 - Older saved data may have two copies at one location, or a copy where an open repair writes. An
   open order that would delete or write over another stored copy isn't listed. If its agent reports

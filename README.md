@@ -30,7 +30,8 @@ This adds a site, a file and a copy, and has the site's agent verify the copy:
 ## How damage is mended
 
 1. A reading that disagrees with the record makes a copy `suspect`, and a second reading is ordered.
-   If that disagrees too, the copy is `damaged`, and the other sites' readings are brought up to date.
+   If that disagrees too, the copy is `damaged`, and the other sites' readings are brought up to
+   date.
 2. The witnesses for each checksum are counted. The deposit record is one, and so is each copy,
    except that copies descended from the same doubtful source are one between them. A copy that has
    given a wrong checksum stays a witness for it until it reads right, however it decays meanwhile.
@@ -39,7 +40,8 @@ This adds a site, a file and a copy, and has the site's agent verify the copy:
 4. Once the replacement has passed and every other copy has been heard, the damaged copy is
    `released`: its site is ordered to discard it.
 
-A file's `status` is `no_copies`, `checking`, `sound`, `repairing` or `case`. A case is one of these:
+A file's `status` is `no_copies`, `checking`, `sound`, `repairing` or `case`. A case is one of
+these:
 
 | `case` | Meaning | What a curator can do |
 |-|-|-|
@@ -47,6 +49,9 @@ A file's `status` is `no_copies`, `checking`, `sound`, `repairing` or `case`. A 
 | `conflict` | Independent witnesses agree on another checksum | Decide, or ask for a recheck |
 | `no_good_copy` | No copy has the accepted checksum | Add a copy, decide, or ask for a recheck |
 | `repairs_failing` | A site holds three damaged copies and nothing else | Add a copy there, or write off the failed ones |
+
+Decide a `tied` or `conflict` case before you write off any of its copies. A copy that's written off
+is no witness, so the case may close, and the copies that agreed with it are then replaced.
 
 ## Restoring a file in place
 
@@ -59,6 +64,9 @@ one with its source. Here copy 0 was restored from copy 1. For the deposited med
 
     call $CURATOR /files/wp51/copies/0/write-off '{"reason":"Restored in place."}'
     call $CURATOR /files/wp51/copies '{"site":"delft","location":"vault/wp51.img","source":1}'
+
+**Spell each location in just one way.** The service takes `vault/f` and `./vault/f` for two places,
+so if both are registered, discarding one deletes the other.
 
 It's safest to write it off before you touch the file. If that gets 409 `discard_pending`, the site
 holds an order to delete that location, so wait until the order is reported or has expired.
@@ -104,13 +112,15 @@ it with an `Idempotency-Key` header.
 
 An agent must not act on an order after its `expires`, or delete anything without an order. If it
 can't carry one out, it lets it expire, and the work is ordered again. An agent that has held an
-order for a while should check that `GET /orders` still lists it.
+order for a while should check that `GET /orders` still lists it. So should one that has retried
+`POST /orders` under an `Idempotency-Key`, since it gets the first reply again, however old that is.
 
 ## What's proved, and what isn't
 
 The claims are worded in src/terms.stet, which calls none of the code that it judges. They're about
 what's been recorded: nothing can check that an agent tells the truth, or does just what it's told.
-The proofs also trust Stet's store and server libraries.
+Two locations count as one place only if they're spelled the same. The proofs also trust Stet's
+store and server libraries.
 
 Here a copy has *passed* if it's stored, its latest reading matched the accepted checksum and was
 ordered in the last seven days, and it isn't waiting for a recheck.
@@ -138,7 +148,8 @@ ordered in the last seven days, and it isn't waiting for a recheck.
   from the week before the damaged copy's last one or later, and none is waiting for a recheck.
 - There's no dispute, if it's a repair or a discard.
 
-Those proofs end at the list of orders. How it's written as JSON and sent is only tested.
+Those proofs end at the list of orders. How it's written as JSON and sent is only tested. A reply
+that's repeated for an `Idempotency-Key` was right when it was first given, and isn't checked again.
 
 **Of the work that's handed out** (rule 6): each reading and repair in a batch adds one file and its
 size to that site's usage for the day, which stays within the site's limits.
@@ -156,7 +167,8 @@ nor written off. Finding the order by its id is only tested.
 **Of every route and job,** including any that's added later:
 
 - A repair or a discard is ordered only for a copy that has failed twice in a row or is already
-  released, with no dispute, and with a source or a replacement that was good in the last seven days.
+  released, with no dispute, and with a source or a replacement that was good in the last seven
+  days.
 - A copy is discarded only after it's released, isn't written off while it has an order to discard
   it, and never comes back.
 - Only a copy's own site is given an order for it, reports a reading or reports a discard. A reading
@@ -184,14 +196,15 @@ These aren't proved. The store tests them as it runs, and saves nothing if one i
 ### Only tested
 
 The schedule and its priorities, that repairs do finish, that every order that still stands is
-listed, that a free location can be registered, that `revision` goes up with the evidence, what
-curators are shown, starting on older data with a clash, races, and recovery from crashes.
+listed, that a free location can be registered, that a fitting decision is accepted, that `revision`
+goes up with the evidence, that a bad first reading has its source rechecked, what curators are
+shown, starting on older data with a clash, races, and recovery from crashes.
 
 So is that an agent's replies don't give away the expected checksum, another site's orders or its
 first reading. An agent can still tell that a reading was bad, since a second one is ordered.
 
 One test runs the audit against a model of disks that decay, with slow agents who act only on what
-they're told, and curators who change their minds. Another has curators register and write off
-copies at random while agents hold orders.
+they're told, and curators who change their minds or ask for rechecks. Another has curators register
+and write off copies at random while agents hold orders.
 
 Files are kept in memory, and their history on disk. 30,000 files with three copies each took 90 MB.
