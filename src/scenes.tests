@@ -96,3 +96,21 @@ pub fn post_decision(file: Str, digit: Str, revision: Int) -> Reply {
 pub fn post_write_off(number: Int, file: Str = "wp51") -> Reply {
   curator().post("/files/{file}/copies/{number}/write-off", `{"reason":"The site has closed."}`)
 }
+
+pub fn post_recheck() -> Reply { curator().post("/files/wp51/recheck", "") }
+
+// Adds a site with an independent copy of wp51 at vault/f, and has it report these readings.
+pub fn site_with_copy(name: Str, digits: Str) -> TestClient {
+  agent = new_site(name)
+  expect post_copy("wp51", name, location: "vault/f").status() == 201
+  read_as(agent, digits)
+  agent
+}
+
+// Runs a scene with Delft's agent, once it has reported these readings of the only copy of wp51.
+pub fn with_delft(digits: Str, scene: fn(TestClient)) {
+  with_server(() => {
+    new_file("wp51", [], size: 5)
+    scene(site_with_copy("delft", digits))
+  })
+}
