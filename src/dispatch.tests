@@ -4,7 +4,7 @@ import random
 import server/saved_state
 import ./checksum { Checksum }
 import ./curation
-import ./file { Finding }
+import ./file { Finding, Replica }
 import ./instructions { OrderView, Place }
 import ./orders { Report }
 import ./samples { checksum_of, file_of, finding_of, start }
@@ -32,6 +32,9 @@ type World {
   // The copies that have to be read again, each with the orders that were given too early for that.
   doubts: Map<Size, List<Text>> = Map(),
 }
+
+// A disk, unlike the service, knows that two spellings can be one place.
+fn place_of(site: Str, location: Str) -> (Text, Text) { (site, location.trim_prefix("./")) }
 
 fn World.new(copies: Str) -> World {
   var world = World {}
@@ -96,7 +99,7 @@ fn World.rests_on_doubt(self, told: OrderView) -> Bool {
 
 // Does an order's work on the disks. Returns none if it can't be done.
 fn World.carry_out(edit self, held: Held) -> Report? {
-  place = (held.site, held.told.location)
+  place = place_of(held.site, held.told.location)
   match held.told.action {
     "read" => {
       edit stored = @disks.get(place) else return :found(:missing)
@@ -105,7 +108,7 @@ fn World.carry_out(edit self, held: Held) -> Report? {
     }
     "repair" => {
       source = held.told.source else panic("a repair has a source")
-      original = try @disks.get((source.site, source.location))
+      original = try @disks.get(place_of(source.site, source.location))
       expect original.last_read_as is not none and not @disks.has(place)
       @disks[place] = Stored { contents: original.contents }
       :done
@@ -170,6 +173,15 @@ fn World.recheck(edit self) {
   for number in 0..file.replicas.size { @doubt(number) }
   curation.recheck(edit file)
   @change("marit", (state, tx) => state.save(edit tx, "f", edit file, :recheck_requested))
+}
+
+// Writes over site0's first copy, and registers that under another spelling.
+fn World.restore_in_place(edit self, contents: u8) {
+  @disks[("site0", "vault/0")] = Stored { contents }
+  var file = @file()
+  number = file.replicas.size
+  file.replicas.push(Replica { site: "site0", location: "./vault/0", source: none, added: @now })
+  @change("marit", (state, tx) => state.save(edit tx, "f", edit file, :registered(number)))
 }
 
 fn World.take_random_step(edit self, edit rng: random.Rng) {
@@ -238,6 +250,30 @@ test "a copy in question isn't relied on until it's been ordered and read again"
 
   world.settle()
   expect world.doubts.all((number, _) => world.file().replicas[number].standing is not :stored)
+}
+
+// Nothing decays or is misread after the restoration, since a second spelling doesn't survive that.
+test "what's restored in place isn't deleted, whatever order things then happen in" (seed: u64) {
+  set_time_limit(120s)
+  var rng = random.new(seed)
+  var world = World(["aa", "--", "aa ?", "aa d", "-- d d"][rng.below(5)])
+  restored = world.file().replicas.size
+  contents = "db".bytes[rng.below(2)]
+  world.restore_in_place(contents)
+  for _ in 0..80 {
+    match rng.below(20) {
+      0 => world.recheck()
+      1..=2 => world.decide_for(restored)
+      3..=4 => world.wait([1h, 24h, 170h][rng.below(3)])
+      5..=11 => world.ask(world.sites[rng.below(world.sites.size)])
+      else => if not world.held.is_empty() {
+        diligence: Diligence = if rng.below(12) == 0 { :loses_report } else { :honest }
+        world.work(Size(rng.below(world.held.size)), diligence)
+      }
+    }
+  }
+
+  expect contents != 'd' or world.disks.has(("site0", "vault/0"))
 }
 
 test "a site that has lost its copy gets it back, with nothing left over" {
