@@ -4,10 +4,10 @@
 
 These could hurt, and are for the owner to decide. Each says what the program does today.
 
-- **Can one place be spelled in two ways?** Locations are compared exactly as they're written. If a
-  file that was restored at `vault/f` is registered as `./vault/f`, it passes, `vault/f` is
-  discarded, and the only good copy is gone. Rereading a damaged copy before its discard would catch
-  that within one file. Between files it takes a rule for how each site spells its locations.
+- **Should more be done about two spellings of one place?** Rule 10 only compares copies of one
+  file, and one reading decides. It doesn't save a copy that's already released, or one beside a
+  copy that passed in older saved data. README.md lists these limits. Removing them all takes a rule
+  for how each site spells its locations.
 - **Should a repair that can't be made open a case?** It doesn't. It expires and is ordered again
   each day, ahead of all readings, and may leave a file behind each time. If such repairs fill a
   site's day, nothing there is read, and the files just show as `repairing`. They could count toward
@@ -40,6 +40,9 @@ SPEC.md is a short brief, so these were decided without the owner.
 - **Is a repair still "open" once its copy is written off?** Only for its location. The order isn't
   listed and its report gets 404, but the agent may still act on it, so its location stays taken
   until it would have expired (rule 8).
+- **Is a damaged copy reread if the one that passed has the very same location?** No. Only older
+  data has that, rule 8 already keeps it, and case 7 of the ticket on restoring in place says that
+  the site then gets no new orders.
 
 ## Rules that must always hold
 
@@ -54,6 +57,8 @@ SPEC.md is a short brief, so these were decided without the owner.
 7. An agent speaks only for its own site, and only a curator changes the record.
 8. No order deletes or writes over a location where another stored copy is.
 9. No request puts two copies that are neither discarded nor written off at one location of a site.
+10. When a copy that a curator registered comes to pass, no damaged copy of the file at another
+    location of that site is released until it has had a reading that was ordered after that.
 
 ## Other rules
 
@@ -75,6 +80,10 @@ SPEC.md is a short brief, so these were decided without the owner.
 - If a copy's first reading is bad, its source is reread before it's used again.
 - A recheck is met only by a reading that's ordered after it. One that was ordered before is still
   recorded.
+- A copy "comes to pass" (rule 10) whenever it turns `good`, by a reading or by a decision, but not
+  when a good one is reread. A suspect copy at its site is then rechecked too. Older saved data
+  doesn't say who added a copy, so one counts as registered unless it has a source and is at
+  `replacements/` and an order's id.
 - A decision sets aside the readings that contradict it at that time, and any later one that repeats
   what the same copy had given last. Other later ones count, and can open a new case. A curator may
   decide again for as long as any copy is damaged or released.

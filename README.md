@@ -38,7 +38,8 @@ This adds a site, a file and a copy, and has the site's agent verify the copy:
 3. If a good copy exists, and no other checksum has more than one witness, the site is ordered to
    write a replacement beside the damaged copy, and then to read it. Otherwise a case opens.
 4. Once the replacement has passed and every other copy has been heard, the damaged copy is
-   `released`: its site is ordered to discard it.
+   `released`: its site is ordered to discard it. If a curator registered the replacement, the
+   damaged copy is first read once more, and stays if it reads right.
 
 A file's `status` is `no_copies`, `checking`, `sound`, `repairing` or `case`. A case is one of
 these:
@@ -65,11 +66,22 @@ one with its source. Here copy 0 was restored from copy 1. For the deposited med
     call $CURATOR /files/wp51/copies/0/write-off '{"reason":"Restored in place."}'
     call $CURATOR /files/wp51/copies '{"site":"delft","location":"vault/wp51.img","source":1}'
 
-**Spell each location in just one way.** The service takes `vault/f` and `./vault/f` for two places,
-so if both are registered, discarding one deletes the other.
-
 It's safest to write it off before you touch the file. If that gets 409 `discard_pending`, the site
 holds an order to delete that location, so wait until the order is reported or has expired.
+
+**Spell each location in just one way.** The service takes `vault/f` and `./vault/f` for two places,
+so discarding one deletes the other. As a safeguard, when a copy that you registered comes to pass,
+each damaged copy of that file at the site is read again before it can be released. If the two are
+one place, both then read right, and both stay. **Write off one of the two records then,** or they
+count as two witnesses. That deletes nothing.
+
+The safeguard has limits. A place can still be deleted under its other spelling if:
+
+- the two spellings belong to different files;
+- that one reading is bad, because the place decayed again or couldn't be read just then;
+- the old copy was already `released`, so write that off before you restore it; or
+- the new copy passed under a version of the service without the safeguard. Ask for a recheck of
+  such a file.
 
 Older saved data may already have two copies of a file at one location. That location isn't
 discarded while another stored copy has it, so a file with a damaged copy there stays `repairing`.
@@ -189,6 +201,8 @@ These aren't proved. The store tests them as it runs, and saves nothing if one i
   deletes or writes over another stored copy (rules 8 and 9).
 - On any route, only a curator, a right reading or a discard takes a wrong checksum's witness away
   (rule 3).
+- When a copy that's recorded as registered comes to pass, each damaged copy of the file at its site
+  is marked for a recheck (rule 10). For a copy from older data, that's only tested.
 - Whichever route orders a reading or a repair charges it to its site's day (rule 6).
 - Only a curator makes a deposit, a decision or a write-off, sets a reading aside or changes a site.
   An agent adds only the copy that it was ordered to write (rule 7).

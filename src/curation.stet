@@ -1,7 +1,7 @@
 // What a curator may do about a file's evidence.
 import ./checksum { Checksum }
 import ./file { File, Replica }
-import ./terms { is_undisputed, questioned }
+import ./terms { is_at_most_questioned, is_undisputed, only_questions, questioned }
 
 pub type Refusal = evidence_changed | nothing_to_decide | no_such_copy | discard_pending
 
@@ -17,10 +17,11 @@ pub fn decide(edit file: File, chosen: Checksum, revision: Int) {
   // A decision ends the dispute, and leaves a good copy to repair from.
   claim if succeeds { is_undisputed(file) }
 
-  // It changes nothing of a copy but what's set aside.
+  // It changes nothing of a copy but what's set aside, and whether it's read again.
   claim file.replicas.size == (old file).replicas.size and every number in 0..file.replicas.size {
     (was, now) = ((old file).replicas[number], file.replicas[number])
-    now == was or now == Replica { ..was, overruled: now.overruled, dissent: [] }
+    now == was
+      or is_at_most_questioned(Replica { ..was, overruled: now.overruled, dissent: [] }, now)
   }
 
   if revision != file.revision { fail Refusal.evidence_changed }
@@ -31,11 +32,24 @@ pub fn decide(edit file: File, chosen: Checksum, revision: Int) {
     fail Refusal.no_such_copy
   }
 
+  is_new = chosen != file.accepted()
   file.decided = chosen
   for number in 0..file.replicas.size {
     found = file.replicas[number].checksum()
     file.replicas[number].overruled = if found == chosen { none } else { found }
     file.replicas[number].dissent = []
+  }
+
+  if is_new { question_beside_good_copies(edit file) }
+}
+
+fn question_beside_good_copies(edit file: File) {
+  claim only_questions(old file, file)
+
+  for number in 0..file.replicas.size {
+    invariant only_questions(old file, file)
+
+    if file.condition(file.replicas[number]) is :good { file.question_failed_beside(number) }
   }
 }
 

@@ -43,7 +43,8 @@ fn World.new(copies: Str) -> World {
   for replica in file.replicas {
     world.sites.push(replica.site)
     world.state.sites.put(replica.site, Site { limits, key_hash: replica.site })
-    world.disks[(replica.site, replica.location)] = Stored { contents: 'd' }
+    last_read_as = replica.checksum().map(found => found.hex[0])
+    world.disks[(replica.site, replica.location)] = Stored { contents: 'd', last_read_as }
   }
 
   world
@@ -180,7 +181,14 @@ fn World.restore_in_place(edit self, contents: u8) {
   @disks[("site0", "vault/0")] = Stored { contents }
   var file = @file()
   number = file.replicas.size
-  file.replicas.push(Replica { site: "site0", location: "./vault/0", source: none, added: @now })
+  file.replicas.push(Replica {
+    site: "site0",
+    location: "./vault/0",
+    source: none,
+    added: @now,
+    origin: :registered,
+  })
+
   @change("marit", (state, tx) => state.save(edit tx, "f", edit file, :registered(number)))
 }
 

@@ -1,6 +1,7 @@
 // A deposited file and all of its copies. A copy is a Replica here, since `copy` is a keyword.
 import ./checksum { Checksum }
 import ./site { ByteCount }
+import ./terms { only_questions }
 
 pub type Finding = checksum(Checksum) | missing | unreadable
 
@@ -29,6 +30,9 @@ pub fn Order.expires(self) -> Moment { @issued + order_lifetime }
 // that, so it's never relied on again.
 pub type Standing = stored | released | discarded | written_off
 
+// Whether a curator registered a copy, or a repair made it. Older saved data doesn't say.
+pub type Origin = registered | repair | unrecorded
+
 pub data Replica {
   site: Text,
   location: Text,
@@ -42,6 +46,14 @@ pub data Replica {
   early_order: Text? = none,     // the order that was already open then, which can't answer that
   overruled: Checksum? = none,   // a checksum of its own that a curator has decided against
   order: Order? = none,          // the work that its site has been given, and hasn't reported yet
+  origin: Origin = :unrecorded,
+}
+
+// In older data, a repair's copy is known by having a source, and an order's id in its location.
+fn Replica.is_registered(self) -> Bool {
+  if @origin is not :unrecorded { return @origin is :registered }
+  id = @location.strip_prefix("replacements/") else return true
+  @source is none or id.size != 32 or id.bytes.any(byte => byte is not '0'..='9' | 'a'..='f')
 }
 
 pub fn Replica.is_stored_at(self, site: Str) -> Bool { @standing is :stored and @site == site }
@@ -130,4 +142,17 @@ pub fn Replica.record(edit self, reading: Reading, accepted: Checksum) {
 pub fn Replica.question(edit self) {
   @needs_recheck = true
   @early_order = @order?.id
+}
+
+// Call this when a copy comes to pass. If a curator registered it, it may be one of its site's
+// failed copies, restored in place and spelled another way, so those are read again.
+pub fn File.question_failed_beside(edit self, passed: Size) {
+  claim only_questions(old self, self) and @replicas[passed] == (old self).replicas[passed]
+
+  if not @replicas[passed].is_registered() { return }
+  for number in 0..@replicas.size {
+    (good, other) = (@replicas[passed], @replicas[number])
+    if other.site != good.site or other.location == good.location { continue }
+    if @condition(other) is :suspect | :damaged { @replicas[number].question() }
+  }
 }

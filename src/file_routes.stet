@@ -90,7 +90,14 @@ fn register_copy(curator: Curator, request: Request, name: Str, new: NewCopy) ->
       fail error.conflict("a repair has been ordered at that location", code: "location_taken")
     }
 
-    file.replicas.push(Replica { site: new.site, location: new.location, source, added: tx.now })
+    file.replicas.push(Replica {
+      site: new.site,
+      location: new.location,
+      source,
+      added: tx.now,
+      origin: :registered,
+    })
+
     state.save(edit tx, name, edit file, :registered(file.replicas.size - 1))
     Created(file_view(name, file)).respond()
   })

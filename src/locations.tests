@@ -60,7 +60,7 @@ test "a location is free once its copy is discarded" {
   with_server(() => {
     (delft, _) = damage_delft()
     expect post_copy("wp51", "delft", location: "vault/wp51-new.img").status() == 201
-    read_as(delft, "d")
+    read_as(delft, "da")
     discard = take_order(delft, "discard")
     expect discard.text_at("items.0.location") == vault
     expect report_done(delft, discard.text_at("items.0.id")).status() == 204

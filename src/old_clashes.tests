@@ -127,3 +127,14 @@ test "an open repair at another file's copy is neither listed nor recorded, whil
     expect listed(agent) == 1 and report_done(agent, "1").status() == 204
   })
 }
+
+test "a copy whose origin wasn't saved is taken for a registered one, unless a repair wrote there" {
+  written = "replacements/{"0a".repeat(16)}"
+  var wp51 = file_of("aa d ?<1@0")
+  wp51.replicas[2].location = each(written, "./vault/0", "replacements/../vault/0")
+  with_saved(wp51, file_of(""), agent => {
+    read_as(agent, "d")
+    action = if wp51.replicas[2].location == written { "discard" } else { "read" }
+    expect take_order(agent, action).text_at("items.0.location") == "vault/0"
+  })
+}

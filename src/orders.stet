@@ -6,8 +6,8 @@ import ./lemmas
 import ./repair
 import ./schedule
 import ./terms {
-  is_damaged, is_given_order, is_justified, is_listable, is_right, keeps_dissent,
-  needs_first_repair, only_orders_differ, questioned,
+  is_at_most_questioned, is_damaged, is_given_order, is_justified, is_listable, is_right,
+  keeps_dissent, needs_first_repair, only_orders_differ, only_questions, questioned,
 }
 
 // Returns the work that's needed on a copy, unless its site already has some.
@@ -101,7 +101,8 @@ pub fn complete(edit file: File, number: Size, report: Report, now: Moment) -> E
       location = repair.replacement_location(order.id)
       site = file.replicas[number].site
       question_copies_at(edit file, site, location)
-      :replaced(find_or_add(edit file, Replica { site, location, source, added: now }), order)
+      written = Replica { site, location, source, added: now, origin: :repair }
+      :replaced(find_or_add(edit file, written), order)
     }
     (:discard, :done) => {
       if file.replicas[number].standing is not :released { panic("its order has released it") }
@@ -155,16 +156,13 @@ spec fn records_report(before: File, after: File, number: Size, report: Report) 
     }
 }
 
-spec fn is_at_most_questioned(was: Replica, now: Replica) -> Bool {
-  now == was or now == questioned(was)
-}
-
 // Whether a new copy is unread, and is where this repair wrote, from the source that it named.
 spec fn is_replacement(added: Replica, site: Str, order: Order) -> Bool {
   order.task is :repair(source)
     and added.source == source
     and added.site == site
     and added.location == "replacements/{order.id}"
+    and added.origin is :repair
     and added.standing is :stored
     and added.latest is none
     and added.previous is none
@@ -175,10 +173,7 @@ spec fn is_replacement(added: Replica, site: Str, order: Order) -> Bool {
 
 // In older saved data, an order may have deleted or written over another copy.
 fn question_copies_at(edit file: File, site: Str, location: Str) {
-  claim file == File { ..old file, replicas: file.replicas }
-  claim file.replicas.size == (old file).replicas.size and every number in 0..file.replicas.size {
-    is_at_most_questioned((old file).replicas[number], file.replicas[number])
-  }
+  claim only_questions(old file, file)
 
   for number in 0..file.replicas.size {
     if file.replicas[number].is_present_at(site, location) { file.replicas[number].question() }
@@ -197,11 +192,12 @@ fn find_or_add(edit file: File, take new: Replica) -> Size {
 
 fn record_reading(edit file: File, number: Size, reading: Reading) {
   is_first = file.replicas[number].latest is none
+  was_good = file.condition(file.replicas[number]) is :good
   file.replicas[number].record(reading, file.accepted())
+  is_good = file.condition(file.replicas[number]) is :good
+  if is_good and not was_good { file.question_failed_beside(number) }
 
   // A copy that's bad from the start may have been made from a source that has decayed.
   source = file.replicas[number].source else return
-  if is_first and file.condition(file.replicas[number]) is not :good {
-    file.replicas[source].question()
-  }
+  if is_first and not is_good { file.replicas[source].question() }
 }

@@ -262,6 +262,21 @@ fn answers_order_to_read(was: Replica, now: Replica) -> Bool {
     and (now.needs_recheck or was.early_order != order.id)
 }
 
+// Whether, wherever a registered copy has just passed, each damaged copy at its site waits for a
+// reading that has yet to be ordered.
+pub fn rereads_beside_new_passes(before: File, after: File) -> Bool {
+  every number in 0..min(before.replicas.size, after.replicas.size) {
+    (was, now) = (before.replicas[number], after.replicas[number])
+    is_new_pass =
+      now.origin is :registered and has_passed(after, now) and not has_passed(before, was)
+    not is_new_pass or after.replicas.all(other => {
+      is_at_risk =
+        other.site == now.site and other.standing is :stored and failed_twice(after, other)
+      not is_at_risk or (other.needs_recheck and other.early_order == other.order?.id)
+    })
+  }
+}
+
 // Whether only a copy's own site takes an order for it, or says that one is done. An agent may act
 // on a repair or a discard until it expires, so nobody else can make the service forget one sooner.
 pub fn orders_stay_with_their_site(

@@ -194,6 +194,9 @@ pub State is saved_state.Stored {
       tx.keeps_rule("a reading answers an order to the copy's own site", own_readings)
     proved require kept_own_readings
 
+    rereads = all_edits(before, after, (was, now) => rules.rereads_beside_new_passes(was, now))
+    tx.guard_rule("a damaged copy is read again once a registered one passes at its site", rereads)
+
     own_orders = all_edits(before, after, (was, now) => {
       rules.orders_stay_with_their_site(was, now, access.acting_site(tx), tx.now)
     })

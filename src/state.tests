@@ -213,6 +213,19 @@ test "a recheck isn't met by an order from before it" {
   })
 }
 
+test "a registered copy can't pass without the damaged one beside it being put in question" {
+  var file = with_order("? aa@0", :reread)
+  file.replicas[0].origin = each(:registered, :repair)
+  questions = each(true, false)
+  allowed = may_edit("site:site0", file, it => {
+    it.replicas[0].record(Reading { finding: finding_of('d'), at: start }, it.accepted())
+    it.replicas[0].order = none
+    if questions { it.replicas[1].question() }
+  })
+
+  expect allowed == (questions or file.replicas[0].origin is :repair)
+}
+
 test "a copy that disagrees stays a witness until it passes" {
   letter: u8 = each('d', 'a', 'b', '-')
   allowed = may_edit("site:site0", with_order("aa d", :reread), file => {

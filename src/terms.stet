@@ -100,6 +100,19 @@ pub spec fn questioned(replica: Replica) -> Replica {
   Replica { ..replica, needs_recheck: true, early_order: replica.order?.id }
 }
 
+pub spec fn is_at_most_questioned(was: Replica, now: Replica) -> Bool {
+  now == was or now == questioned(was)
+}
+
+// Whether all that has changed is that some copies are to be read again.
+pub spec fn only_questions(before: File, after: File) -> Bool {
+  after == File { ..before, replicas: after.replicas }
+    and after.replicas.size == before.replicas.size
+    and every number in 0..before.replicas.size {
+      is_at_most_questioned(before.replicas[number], after.replicas[number])
+    }
+}
+
 pub spec fn passed_this_week(file: File, replica: Replica, now: Moment) -> Bool {
   is_good(file, replica)
     and replica.latest is some(reading)
