@@ -2,7 +2,7 @@ import tasks
 import server/scenarios { TestClient }
 import ./scenes {
   carry_out, curator, has_no_work, is_refused, new_file, new_site, post_decision, post_write_off,
-  read_as, show, sum, take_order, with_server,
+  read_as, show, site_with_copy, sum, take_order, with_delft, with_server,
 }
 
 with scenarios
@@ -183,5 +183,48 @@ test "writing off a silent site's copy lets a repair finish" {
     _ = take_order(leiden, "discard")
     expect is_refused(post_write_off(1), "discard_pending")
     expect scenes.post_copy("wp51", "breda", source: 0).status() == 201
+  })
+}
+
+// Leiden's copy agrees with Delft's, against Utrecht's and the deposit record.
+fn with_tie(scene: fn(TestClient)) {
+  with_delft("aa", delft => {
+    _ = (site_with_copy("leiden", "aa"), site_with_copy("utrecht", "d"))
+    expect show("wp51").text_at("case") == "tied"
+    scene(delft)
+  })
+}
+
+test "a write-off can't take the place of a decision" {
+  with_tie(delft => {
+    (file, history) = (show("wp51"), curator().get("/files/wp51/history"))
+    for number in [1, 0] { expect is_refused(post_write_off(number), "decision_needed") }
+    expect show("wp51").body == file.body
+    expect curator().get("/files/wp51/history").body == history.body
+    expect has_no_work(delft)
+
+    expect post_decision("wp51", "d", file.int_at("revision")).status() == 200
+    expect post_write_off(1).status() == 200
+    _ = take_order(delft, "repair")
+  })
+}
+
+test "a file's only copy can be written off, though it ties with the record" {
+  with_delft("aa", _ => {
+    expect show("wp51").text_at("case") == "tied"
+    expect post_write_off(0).text_at("status") == "no_copies"
+  })
+}
+
+test "a copy in a tie can be written off if a case remains" {
+  with_tie(_ => { expect post_write_off(2).text_at("case") == "conflict" })
+}
+
+test "of two write-offs at the same time that would end a case together, one is refused" {
+  with_tie(delft => {
+    _ = site_with_copy("breda", "aa")
+    statuses =
+      simulate(only: [], () => tasks.map([1, 3], number => post_write_off(number).status()))
+    expect statuses.sorted() == [200, 409] and has_no_work(delft)
   })
 }
