@@ -1,7 +1,7 @@
 // What a curator may do about a file's evidence.
 import ./checksum { Checksum }
 import ./file { File, Replica }
-import ./terms { is_at_most_questioned, is_undisputed, only_questions, questioned }
+import ./terms { is_at_most_questioned, is_undisputed, lifts_a_hold, only_questions, questioned }
 
 pub type Refusal = evidence_changed | nothing_to_decide | no_such_copy | discard_pending
 
@@ -65,6 +65,9 @@ pub fn recheck(edit file: File) {
 
 // Stops auditing a copy, as when its site has closed. Nobody is told to delete it.
 pub fn write_off(edit file: File, number: Size) {
+  // It never lets a repair or a discard go ahead that a dispute was holding up.
+  claim if fails { file == old file } else { not lifts_a_hold(old file, file) }
+
   if not (file.replicas.get(number) is some(replica) and replica.is_present()) {
     fail Refusal.no_such_copy
   }

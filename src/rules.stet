@@ -224,6 +224,17 @@ pub fn writes_off_nothing(before: File, after: File) -> Bool {
   }
 }
 
+// Whether a dispute has ended, and left a copy to be replaced or discarded.
+pub fn lifts_a_hold(before: File, after: File) -> Bool {
+  claim result == terms.lifts_a_hold(before, after)
+
+  is_at_stake = after.replicas.any(replica => {
+    replica.standing is :released or (replica.standing is :stored and failed_twice(after, replica))
+  })
+
+  is_at_stake and is_undisputed(after) and not is_undisputed(before)
+}
+
 fn failed_twice(file: File, replica: Replica) -> Bool {
   right = Finding.checksum(file.accepted())
   replica.latest is some(latest)

@@ -186,6 +186,13 @@ pub State is saved_state.Stored {
 
     tx.guard_rule("only a curator writes off a copy", curator_writes_off)
 
+    holds_stay = all_edits(before, after, (was, now) => {
+      rules.writes_off_nothing(was, now) or not rules.lifts_a_hold(was, now)
+    })
+
+    kept_holds = tx.keeps_rule("a write-off doesn't end a dispute over a damaged copy", holds_stay)
+    proved require kept_holds
+
     own_readings = all_edits(before, after, (was, now) => {
       rules.readings_are_ordered(was, now, access.acting_site(tx))
     })

@@ -104,6 +104,15 @@ test "only a curator writes off a copy, and nobody skips its release" {
   expect not may_edit("marit", file_of("aa d@0"), file => file.replicas[0].standing = :discarded)
 }
 
+fn may_write_off(copies: Str) -> Bool {
+  may_edit("marit", file_of(copies), file => file.replicas[0].standing = :written_off)
+}
+
+test "a write-off can't end a dispute and leave a copy to be replaced" {
+  expect not may_write_off(each("aa aa d", "a aa d", "aa aa d d", "a a d --"))
+  expect may_write_off(each("aa", "d aa aa", "aa aa aa d", "aa a d", "aa bb d"))
+}
+
 // Copy 0 has an open order for this task.
 fn with_order(copies: Str, task: Task) -> File {
   var file = file_of(copies)

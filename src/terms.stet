@@ -82,6 +82,13 @@ pub spec fn is_undisputed(file: File) -> Bool {
   }
 }
 
+// Whether a dispute has ended, and left a copy to be replaced or discarded.
+pub spec fn lifts_a_hold(before: File, after: File) -> Bool {
+  not is_undisputed(before) and is_undisputed(after) and any replica in after.replicas {
+    is_damaged(after, replica) or replica.standing is :released
+  }
+}
+
 // Whether each copy still speaks for every wrong checksum that it did, unless it now reads right
 // or is discarded.
 pub spec fn keeps_dissent(before: File, after: File) -> Bool {
