@@ -12,9 +12,9 @@ These could hurt, and are for the owner to decide. Each says what the program do
   each day, ahead of all readings, and may leave a file behind each time. If such repairs fill a
   site's day, nothing there is read, and the files just show as `repairing`. They could count toward
   `repairs_failing`.
-- **Should a write-off end a dispute?** It does, since that copy stops being a witness. Writing off
-  one of two copies that agree has the other replaced and deleted, with no decision. The copy could
-  stay a witness until a curator decides.
+- **Should a write-off also be refused if it leaves a suspect copy, or no good one?** It isn't. The
+  copy stops being a witness, so one that agreed with it can be replaced with no decision, once its
+  own damage is confirmed or a good copy turns up.
 - **Should an overdue file still be `sound`?** It is, however old its readings are, and nothing
   lists the overdue ones. A file that needs nearly all of a site's day is never reread while any
   more urgent work comes first each day. A copy that was read while the clock ran ahead isn't read
@@ -59,6 +59,8 @@ SPEC.md is a short brief, so these were decided without the owner.
 9. No request puts two copies that are neither discarded nor written off at one location of a site.
 10. When a copy that a curator registered comes to pass, no damaged copy of the file at another
     location of that site is released until it has had a reading that was ordered after that.
+11. No write-off lets a repair or a discard go ahead that a `tied` or `conflict` case was holding
+    up.
 
 ## Other rules
 
@@ -89,7 +91,8 @@ SPEC.md is a short brief, so these were decided without the owner.
   decide again for as long as any copy is damaged or released.
 - A copy can be added at a site only if all that the site stores of that file is damaged, or it
   stores none. A curator can't add one to a file that has 30.
-- A registration gets `location_taken` only if no other refusal applies.
+- A registration gets `location_taken`, and a write-off `decision_needed`, only if no other refusal
+  applies.
 - Older saved data may have two copies at one location, or a copy where an open repair writes. An
   open order that would delete or write over another stored copy isn't listed. If its agent reports
   it done anyway, the file's copy at that location is read again, and none is added. The report of a

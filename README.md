@@ -52,7 +52,8 @@ these:
 | `repairs_failing` | A site holds three damaged copies and nothing else | Add a copy there, or write off the failed ones |
 
 Decide a `tied` or `conflict` case before you write off any of its copies. A copy that's written off
-is no witness, so the case may close, and the copies that agreed with it are then replaced.
+is no witness. So a write-off gets 409 `decision_needed` if it would end such a case, and leave both
+a good copy and a damaged or released one.
 
 ## Restoring a file in place
 
@@ -183,6 +184,7 @@ nor written off. Finding the order by its id is only tested.
   days.
 - A copy is discarded only after it's released, isn't written off while it has an order to discard
   it, and never comes back.
+- No write-off ends a dispute and leaves a damaged or released copy (rule 11).
 - Only a copy's own site is given an order for it, reports a reading or reports a discard. A reading
   answers an order and counts once. A recheck is met only by a reading that was ordered after it.
 - An order to repair or discard is kept until its own site closes it, or it expires.
@@ -210,9 +212,9 @@ These aren't proved. The store tests them as it runs, and saves nothing if one i
 ### Only tested
 
 The schedule and its priorities, that repairs do finish, that every order that still stands is
-listed, that a free location can be registered, that a fitting decision is accepted, that `revision`
-goes up with the evidence, that a bad first reading has its source rechecked, what curators are
-shown, starting on older data with a clash, races, and recovery from crashes.
+listed, that a free location can be registered, that a fitting decision or write-off is accepted,
+that `revision` goes up with the evidence, that a bad first reading has its source rechecked, what
+curators are shown, starting on older data with a clash, races, and recovery from crashes.
 
 So is that an agent's replies don't give away the expected checksum, another site's orders or its
 first reading. An agent can still tell that a reading was bad, since a second one is ordered.

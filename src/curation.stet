@@ -1,9 +1,15 @@
 // What a curator may do about a file's evidence.
 import ./checksum { Checksum }
+import ./evidence
 import ./file { File, Replica }
 import ./terms { is_at_most_questioned, is_undisputed, lifts_a_hold, only_questions, questioned }
 
-pub type Refusal = evidence_changed | nothing_to_decide | no_such_copy | discard_pending
+pub type Refusal =
+  | evidence_changed
+  | nothing_to_decide
+  | no_such_copy
+  | discard_pending
+  | decision_needed
 
 // Makes `chosen` the accepted checksum, and sets aside the readings that contradict it. `revision`
 // is the one that the curator saw, so that no reading is set aside unseen.
@@ -74,8 +80,14 @@ pub fn write_off(edit file: File, number: Size) {
 
   // Its location is free afterward, and that order could then delete another copy.
   if file.replicas[number].order?.task is some(:discard) { fail Refusal.discard_pending }
-  file.replicas[number].standing = :written_off
+  var after = file
+  after.replicas[number].standing = :written_off
 
   // Its agent may still write a repair, so that order stays, just to keep its location taken.
-  if file.replicas[number].order?.task is some(:reread) { file.replicas[number].order = none }
+  if after.replicas[number].order?.task is some(:reread) { after.replicas[number].order = none }
+
+  // It would stop being a witness, and the copies that agreed with it could then be replaced.
+  ends_dispute = evidence.dispute(file) is not none and evidence.dispute(after) is none
+  if ends_dispute and after.has_damage() { fail Refusal.decision_needed }
+  file = after
 }

@@ -1,5 +1,5 @@
 import ./evidence
-import ./file { Reading }
+import ./file { Order, Reading }
 import ./samples { checksum_of, file_of, finding_of, start }
 
 test "a decision for any stored checksum settles a dispute" {
@@ -31,4 +31,22 @@ test "an overruled copy counts again when it reads differently" {
   }
 
   expect evidence.dispute(file) == :tied
+}
+
+test "a write-off is refused just when it ends a dispute, and leaves good and damaged copies" {
+  var held = file_of(each("aa aa d", "a aa d", "aa aa d d", "a a d --"))
+  expect write_off(edit held, 0) fails :decision_needed
+
+  var free = file_of(each("aa", "aa --", "d aa aa", "aa aa aa d", "aa a d", "a a d", "aa bb d"))
+  write_off(edit free, 0)
+  expect free.replicas[0].standing is :written_off
+}
+
+test "a write-off can't let the discard of a released copy go ahead" {
+  var file = file_of("aa aa d@1")
+  file.replicas[1].standing = :released
+  expect write_off(edit file, each(0, 1)) fails :decision_needed
+
+  file.replicas[1].order = Order { id: "1", task: :discard, issued: start }
+  expect write_off(edit file, 1) fails :discard_pending
 }

@@ -72,5 +72,7 @@ fn as_error(refusal: Refusal) -> error.Error {
     :no_such_copy => error.conflict("the file has no such copy", code: "no_such_copy")
     :discard_pending =>
       error.conflict("its site has an open order to discard it", code: "discard_pending")
+    :decision_needed =>
+      error.conflict("the file's case has to be decided first", code: "decision_needed")
   }
 }
