@@ -28,6 +28,8 @@ type World {
   held: List<Held> = [],  // the orders that agents have taken, and not yet carried out
   ever_accepted: List<Checksum> = [checksum_of('d')],
   reads_ordered: Map<(Text, time.Date), Int> = Map(),
+  cut_off: Text? = none,                   // a site that can't reach any source
+  lapsed_repairs: Map<Size, Int> = Map(),  // by copy, since its count last started
 
   // The copies that have to be read again, each with the orders that were given too early for that.
   doubts: Map<Size, List<Text>> = Map(),
@@ -80,10 +82,16 @@ fn World.ask(edit self, site: Str) {
   for told in batch {
     if told.action != "discard" { @reads_ordered.increment((site, today)) }
     expect not @rests_on_doubt(told)
+    if told.action == "repair" { expect (@lapsed_repairs.get(@copy_for(told)) else 0) < 3 }
     @held.push(Held { site, told })
   }
 
   expect (@reads_ordered.get((site, today)) else 0) <= limits.daily_files
+}
+
+fn World.copy_for(self, told: OrderView) -> Size {
+  @file().replicas.find_where(replica => replica.order?.id == told.id)
+    else panic("an order is open until it expires")
 }
 
 fn World.doubt(edit self, number: Size) { @doubts[number] = @held.map(held => held.told.id) }
@@ -108,6 +116,7 @@ fn World.carry_out(edit self, held: Held) -> Report? {
       :found(finding_of(stored.contents))
     }
     "repair" => {
+      if @cut_off == held.site { return none }
       source = held.told.source else panic("a repair has a source")
       original = try @disks.get(place_of(source.site, source.location))
       expect original.last_read_as is not none and not @disks.has(place)
@@ -140,8 +149,10 @@ fn World.work(edit self, index: Size, diligence: Diligence) {
   if diligence is :misreads and report is :found(_) { report = :found(:unreadable) }
 
   var file = @file()
-  number = file.replicas.find_where(replica => replica.order?.id == held.told.id)
-    else panic("an order is open until it expires")
+  number = @copy_for(held.told)
+  if report is :done or report == Report.found(:checksum(file.accepted())) {
+    @lapsed_repairs[number] = 0
+  }
 
   if report is :found(finding) {
     if @doubts.get(number)?.has(held.told.id) == false { _ = @doubts.swap_remove(number) }
@@ -158,6 +169,12 @@ fn World.work(edit self, index: Size, diligence: Diligence) {
 
 fn World.wait(edit self, duration: Duration) {
   @now += duration
+  for number, replica in @file().replicas {
+    if replica.order is some(order) and order.task is :repair(_) and @now >= order.issued + 24h {
+      @lapsed_repairs.increment(number)
+    }
+  }
+
   @change("", (state, tx) => drop_expired(edit state, edit tx, "f"))
 }
 
@@ -172,6 +189,7 @@ fn World.decide_for(edit self, number: Size) {
 fn World.recheck(edit self) {
   var file = @file()
   for number in 0..file.replicas.size { @doubt(number) }
+  @lapsed_repairs = Map()
   curation.recheck(edit file)
   @change("marit", (state, tx) => state.save(edit tx, "f", edit file, :recheck_requested))
 }
@@ -258,6 +276,26 @@ test "a copy in question isn't relied on until it's been ordered and read again"
 
   world.settle()
   expect world.doubts.all((number, _) => world.file().replicas[number].standing is not :stored)
+}
+
+test "repairs that can't be made end in a case, and aren't ordered forever" (seed: u64) {
+  set_time_limit(120s)
+  var rng = random.new(seed)
+  var world = World(["? ?", "? ? ?<0"][rng.below(2)])
+  world.cut_off = "site0"
+  _ = world.disks.swap_remove(("site0", "vault/0"))
+  world.settle()
+  for _ in 0..300 {
+    match rng.below(40) {
+      0 => world.recheck()
+      1 => world.cut_off = world.sites[rng.below(2)]
+      2..=5 => world.wait(24h)
+      else => world.take_random_step(edit rng)
+    }
+  }
+
+  world.settle()
+  expect status_of(world.file()) is :sound | :case
 }
 
 // Nothing decays or is misread after the restoration, since a second spelling doesn't survive that.
