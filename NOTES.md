@@ -8,10 +8,6 @@ These could hurt, and are for the owner to decide. Each says what the program do
   file, and one reading decides. It doesn't save a copy that's already released, or one beside a
   copy that passed in older saved data. README.md lists these limits. Removing them all takes a rule
   for how each site spells its locations.
-- **Should a repair that can't be made open a case?** It doesn't. It expires and is ordered again
-  each day, ahead of all readings, and may leave a file behind each time. If such repairs fill a
-  site's day, nothing there is read, and the files just show as `repairing`. They could count toward
-  `repairs_failing`.
 - **Should a write-off also be refused if it leaves a suspect copy, or no good one?** It isn't. The
   copy stops being a witness, so one that agreed with it can be replaced with no decision, once its
   own damage is confirmed or a good copy turns up.
@@ -61,6 +57,7 @@ SPEC.md is a short brief, so these were decided without the owner.
     location of that site is released until it has had a reading that was ordered after that.
 11. No write-off lets a repair or a discard go ahead that a `tied` or `conflict` case was holding
     up.
+12. After three expired repairs, a copy gets no more until its count starts again.
 
 ## Other rules
 
@@ -73,6 +70,9 @@ SPEC.md is a short brief, so these were decided without the owner.
   but a report of it is still recorded. So a released copy is never relied on again.
 - A repair that expires may leave a file at `replacements/` and its order's id, which the history
   has.
+- A site's repair is ordered on its newest damaged copy, and only that copy's count of expired
+  repairs matters. The count starts at zero in older data. An expiry raises `revision` only if it
+  opens a case.
 - While a file has a damaged copy, its good copies are reread every seven days.
 - A missing or unreadable copy is a bad reading, which gives no checksum.
 - A copy is a witness for each wrong checksum that it has given since it last read right, even if it

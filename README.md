@@ -50,6 +50,7 @@ these:
 | `conflict` | Independent witnesses agree on another checksum | Decide, or ask for a recheck |
 | `no_good_copy` | No copy has the accepted checksum | Add a copy, decide, or ask for a recheck |
 | `repairs_failing` | A site holds three damaged copies and nothing else | Add a copy there, or write off the failed ones |
+| `repairs_failing` | A repair is still needed, and three orders for it have expired in a row | The same, or ask for a recheck to try again |
 
 Decide a `tied` or `conflict` case before you write off any of its copies. A copy that's written off
 is no witness. So a write-off gets 409 `decision_needed` if it would end such a case, and leave both
@@ -124,9 +125,13 @@ it with an `Idempotency-Key` header.
 | `discard` | Deletes `location`, if it's there | `{"result":"done"}` |
 
 An agent must not act on an order after its `expires`, or delete anything without an order. If it
-can't carry one out, it lets it expire, and the work is ordered again. An agent that has held an
-order for a while should check that `GET /orders` still lists it. So should one that has retried
-`POST /orders` under an `Idempotency-Key`, since it gets the first reply again, however old that is.
+can't carry one out, it lets it expire, and the work is ordered again. But after three repairs of one
+copy have expired in a row, no more are ordered. That count starts again when a repair of the copy
+is done, when it reads right, or when a curator asks for a recheck.
+
+An agent that has held an order for a while should check that `GET /orders` still lists it. So
+should one that has retried `POST /orders` under an `Idempotency-Key`, since it gets the first reply
+again, however old that is.
 
 ## What's proved, and what isn't
 
@@ -169,8 +174,8 @@ size to that site's usage for the day, which stays within the site's limits.
 
 **Of the choice of work for a copy that has no open order:** a discard that meets the conditions
 above is chosen, and so is the repair of a site's only copy once it has failed twice, given a source
-that has passed, no dispute and no recheck. Finding such copies, and fitting their work into the
-batch and the day, are only tested.
+that has passed, no dispute, no recheck and fewer than three expired repairs. Finding such copies,
+and fitting their work into the batch and the day, are only tested.
 
 **Of a report** (rules 5 and 9): it's refused unless it suits its order and is in time. It closes
 the order, and records one reading, dated when that was ordered, or one discard, or at most one new
@@ -182,6 +187,7 @@ nor written off. Finding the order by its id is only tested.
 - A repair or a discard is ordered only for a copy that has failed twice in a row or is already
   released, with no dispute, and with a source or a replacement that was good in the last seven
   days.
+- No repair is ordered for a copy whose count of expired repairs has reached three (rule 12).
 - A copy is discarded only after it's released, isn't written off while it has an order to discard
   it, and never comes back.
 - No write-off ends a dispute and leaves a damaged or released copy (rule 11).
@@ -205,6 +211,8 @@ These aren't proved. The store tests them as it runs, and saves nothing if one i
   (rule 3).
 - When a copy that's recorded as registered comes to pass, each damaged copy of the file at its site
   is marked for a recheck (rule 10). For a copy from older data, that's only tested.
+- Each repair that's dropped as expired adds one to its copy's count. Only a finished repair, a
+  right reading or a curator's recheck takes that back to zero (rule 12).
 - Whichever route orders a reading or a repair charges it to its site's day (rule 6).
 - Only a curator makes a deposit, a decision or a write-off, sets a reading aside or changes a site.
   An agent adds only the copy that it was ordered to write (rule 7).

@@ -7,6 +7,7 @@ import ./orders
 import ./schedule { Reason }
 import ./site { ByteCount, Usage }
 import ./state { State }
+import ./status { open_case }
 import ./terms { is_listable, only_gains_orders }
 
 // How many files that don't fit in the rest of the day are passed over in each queue. The oldest
@@ -181,8 +182,8 @@ fn candidates(state: State, site: Str, now: Moment, per_queue: Int) -> List<Text
   discards.limit(per_queue).keys() + repairs.limit(per_queue).keys() + readings
 }
 
-// Drops a file's expired orders, so that their work is ordered again. A written-off copy's repair
-// is left alone, since it's closed already, and only says how long its location is taken.
+// Drops a file's expired orders, so that their work can be ordered again. A written-off copy's
+// repair is left alone, since it's closed already, and only says how long its location is taken.
 pub fn drop_expired(edit state: State, edit tx: Tx, name: Str) {
   var file = state.files.get(name) else panic("an indexed file is there")
   spec original = file
@@ -196,17 +197,25 @@ pub fn drop_expired(edit state: State, edit tx: Tx, name: Str) {
     order = file.replicas[number].order else continue
     if tx.now < order.expires() or not file.replicas[number].is_present() { continue }
     file.replicas[number].order = none
+    if order.task is :repair(_) { count_expired_repair(edit file, number) }
     state.save(edit tx, name, edit file, :expired(number, order))
   }
 }
 
+// An expiry leaves the revision alone, unless it opens a case.
+fn count_expired_repair(edit file: File, number: Size) {
+  shown = open_case(file)
+  file.replicas[number].expired_repairs += 1
+  if open_case(file) != shown { file.revision += 1 }
+}
+
 spec fn only_loses_expired_orders(before: File, after: File, now: Moment) -> Bool {
-  after == File { ..before, replicas: after.replicas }
+  after == File { ..before, replicas: after.replicas, revision: after.revision }
     and after.replicas.size == before.replicas.size
     and every number in 0..before.replicas.size {
       (was, replica) = (before.replicas[number], after.replicas[number])
       replica == was
-        or (replica == Replica { ..was, order: none }
+        or (replica == Replica { ..was, order: none, expired_repairs: replica.expired_repairs }
           and was.order is some(order)
           and now >= order.issued + 24h)
     }

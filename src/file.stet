@@ -46,6 +46,7 @@ pub data Replica {
   early_order: Text? = none,     // the order that was already open then, which can't answer that
   overruled: Checksum? = none,   // a checksum of its own that a curator has decided against
   order: Order? = none,          // the work that its site has been given, and hasn't reported yet
+  expired_repairs: Int = 0,      // how many orders to repair it have expired in a row
   origin: Origin = :unrecorded,
 }
 
@@ -129,6 +130,7 @@ pub fn Replica.checksums(self) -> List<Checksum> {
 pub fn Replica.record(edit self, reading: Reading, accepted: Checksum) {
   if reading.finding == Finding.checksum(accepted) {
     @dissent = []
+    @expired_repairs = 0
   } else if @checksum() is some(found) and found != accepted {
     @dissent.push_unique(found)
   }

@@ -6,7 +6,7 @@ import ./lemmas
 import ./repair
 import ./schedule
 import ./terms {
-  is_at_most_questioned, is_damaged, is_given_order, is_justified, is_listable, is_right,
+  is_at_most_questioned, is_given_order, is_justified, is_listable, is_repairable, is_right,
   keeps_dissent, needs_first_repair, only_orders_differ, only_questions, questioned,
 }
 
@@ -31,7 +31,7 @@ pub fn issue(edit file: File, number: Size, id: Str, now: Moment) -> Order? {
       and is_justified(file, number, order.task, now)
   }
 
-  claim if result?.task is some(:repair(_)) { is_damaged(old file, was) }
+  claim if result?.task is some(:repair(_)) { is_repairable(old file, was) }
   claim only_orders_differ(old file, file)
   claim every other in 0..file.replicas.size {
     if other != number or result is none { file.replicas[other] == (old file).replicas[other] }
@@ -100,6 +100,7 @@ pub fn complete(edit file: File, number: Size, report: Report, now: Moment) -> E
     (:repair(source), :done) => {
       location = repair.replacement_location(order.id)
       site = file.replicas[number].site
+      file.replicas[number].expired_repairs = 0
       question_copies_at(edit file, site, location)
       written = Replica { site, location, source, added: now, origin: :repair }
       :replaced(find_or_add(edit file, written), order)
@@ -137,6 +138,7 @@ spec fn records_report(before: File, after: File, number: Size, report: Report) 
         dissent: now.dissent,
         needs_recheck: was.early_order == order.id,
         order: none,
+        expired_repairs: if is_right(before, finding) { 0 } else { was.expired_repairs },
       }
         and every checksum in now.dissent {
           not is_right(before, finding)
@@ -144,8 +146,8 @@ spec fn records_report(before: File, after: File, number: Size, report: Report) 
         }
       (:discard, _) => was.standing is :released
         and now == Replica { ..was, standing: :discarded, order: none }
-      else => now == Replica { ..was, order: none }
-        or now == Replica { ..questioned(was), order: none }
+      else => now == Replica { ..was, order: none, expired_repairs: 0 }
+        or now == Replica { ..questioned(was), order: none, expired_repairs: 0 }
     }
     and before.replicas.size <= after.replicas.size <= before.replicas.size + 1
     and (every other in 0..before.replicas.size {

@@ -2,7 +2,7 @@
 import ./evidence
 import ./file { File, Replica }
 import ./schedule { recent_for }
-import ./terms { is_damaged, is_justified, needs_first_repair }
+import ./terms { is_justified, is_repairable, needs_first_repair }
 
 // When a good copy's reading stops being recent. It's none for a copy that can't be relied on.
 fn trusted_until(file: File, replica: Replica) -> Moment? {
@@ -23,9 +23,14 @@ pub fn is_verified(file: File, replica: Replica, now: Moment) -> Bool {
 // A site that keeps spoiling its replacements would otherwise fill up with them.
 const max_damaged_copies = 3
 
+// One that can't write them at all would otherwise spend every day's limit on that.
+const max_expired_repairs = 3
+
 pub fn has_given_up(file: File, site: Str) -> Bool {
   file.has_only_damage_at(site)
-    and file.replicas.count(replica => replica.is_stored_at(site)) >= max_damaged_copies
+    and file.replicas.last_where(replica => replica.is_stored_at(site)) is some(newest)
+    and (newest.expired_repairs >= max_expired_repairs
+      or file.replicas.count(replica => replica.is_stored_at(site)) >= max_damaged_copies)
 }
 
 // A site makes one replacement at a time, which is ordered on its newest copy.
@@ -40,7 +45,7 @@ fn needs_replacement(file: File, number: Size) -> Bool {
 // Returns the copy to repair this one from, if it may be repaired now.
 pub fn source_for(file: File, number: Size, now: Moment) -> Size? {
   claim if result is some(source) {
-    is_justified(file, number, :repair(source), now) and is_damaged(file, file.replicas[number])
+    is_justified(file, number, :repair(source), now) and is_repairable(file, file.replicas[number])
   }
 
   claim if needs_first_repair(file, number, now) { result is not none }

@@ -79,6 +79,7 @@ fn is_safe(file: File, replica: Replica, order: Order, now: Moment) -> Bool {
   has_basis = match order.task {
     :reread => return true
     :repair(source) => failed_twice(file, replica)
+      and replica.expired_repairs < 3
       and file.replicas.get(source) is some(used)
       and passed_lately(file, used, now)
     :discard => replica.standing is :released
@@ -311,6 +312,26 @@ pub fn orders_stay_with_their_site(
 
     is_newly_discarded = replica.standing is :discarded and was.standing is not :discarded
     is_order_kept and (not is_newly_discarded or (is_own and was.order?.task is some(:discard)))
+  }
+}
+
+// Whether each repair that expires is counted, and a count only starts again for a repair that's
+// done, a right reading or a curator's recheck.
+pub fn counts_expired_repairs(before: File, after: File, is_curator: Bool, now: Moment) -> Bool {
+  every number in 0..min(before.replicas.size, after.replicas.size) {
+    (was, replica) = (before.replicas[number], after.replicas[number])
+    count = replica.expired_repairs
+    if was.order is some(order) and order.task is :repair(_) and replica.order != order {
+      count == if now >= order.issued + 24h { was.expired_repairs + 1 } else { 0 }
+    } else {
+      may_restart = if is_curator {
+        replica.needs_recheck
+      } else {
+        replica.latest != was.latest and has_passed(after, replica)
+      }
+
+      count == was.expired_repairs or (count == 0 and may_restart)
+    }
   }
 }
 

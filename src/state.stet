@@ -212,6 +212,12 @@ pub State is saved_state.Stored {
       tx.keeps_rule("only a copy's own site takes an order, or reports it done", own_orders)
     proved require kept_own_orders
 
+    counts_expiries = all_edits(before, after, (was, now) => {
+      rules.counts_expired_repairs(was, now, access.is_curator(tx), tx.now)
+    })
+
+    tx.guard_rule("an expired repair is counted until the count starts again", counts_expiries)
+
     own_copies = access.is_curator(tx) or all_edits(before, after, (was, now) => {
       rules.new_copies_are_ordered(was, now, access.acting_site(tx))
     })

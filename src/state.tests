@@ -142,7 +142,21 @@ test "an order to repair or discard is kept until its own site reports it, or it
   other = each("site:site1", "marit")
   expect may_edit("site:site0", file, it => it.replicas[0].order = none)
   expect not may_edit(other, file, it => it.replicas[0].order = none, start + 24h - 1ms)
-  expect may_edit(other, file, it => it.replicas[0].order = none, start + 24h)
+  expect may_edit(other, file, it => {
+    if it.replicas[0].order?.task is some(:repair(_)) { it.replicas[0].expired_repairs = 1 }
+    it.replicas[0].order = none
+  }, start + 24h)
+}
+
+test "an expired repair is counted, and after three there are no more" {
+  held = with_order("aa d", :repair(1))
+  expect not may_edit("marit", held, it => it.replicas[0].order = none, start + 24h)
+
+  var file = file_of("aa d")
+  count = each(2, 3)
+  file.replicas[0].expired_repairs = count
+  expect may_edit_charged(file, order_repair) == (count == 2)
+  expect not may_edit(each("marit", "site:site0"), file, it => it.replicas[0].expired_repairs = 0)
 }
 
 test "only the site that was ordered to discard a copy says that it has" {

@@ -142,6 +142,11 @@ pub spec fn is_damaged(file: File, replica: Replica) -> Bool {
   replica.standing is :stored and failed_twice(file, replica)
 }
 
+// Whether a copy may be given a new order to repair it.
+pub spec fn is_repairable(file: File, replica: Replica) -> Bool {
+  is_damaged(file, replica) and replica.expired_repairs < 3
+}
+
 // Whether every stored copy has either failed twice, or passed in the week before `damage_found` or
 // later, and none is waiting for a recheck.
 pub spec fn all_are_heard(file: File, damage_found: Moment) -> Bool {
@@ -207,7 +212,7 @@ pub spec fn is_listable(file: File, number: Size, order: Order, now: Moment) -> 
 // Whether this damaged copy is all that its site stores, and there's a source to repair it from.
 pub spec fn needs_first_repair(file: File, number: Size, now: Moment) -> Bool {
   file.replicas.get(number) is some(replica)
-    and is_damaged(file, replica)
+    and is_repairable(file, replica)
     and not replica.needs_recheck
     and is_undisputed(file)
     and (any source in file.replicas { is_reliable(file, source, now) })
@@ -248,6 +253,6 @@ pub spec fn only_gains_orders(before: File, after: File, site: Str, now: Moment)
         and is_given_order(was, replica, now)
         and replica.order is some(order)
         and is_justified(after, number, order.task, now)
-        and (order.task is not :repair(_) or is_damaged(after, replica)))
+        and (order.task is not :repair(_) or is_repairable(after, replica)))
   }
 }
