@@ -1,0 +1,127 @@
+// Readings that are too old, or are dated ahead, through the real server.
+import server/scenarios { Reply, day, move_clock }
+import ./scenes {
+  carry_out, curator, has_no_work, new_file, new_site, post_recheck, post_write_off, read_as, show,
+  site_with_copy, with_delft, with_server,
+}
+
+with scenarios
+
+const year = day * 365
+
+fn column(list: Reply, field: Str) -> List<Text> {
+  List.filled_by(Size(list.int_at("items.size")), i => list.text_at("items.{i}.{field}"))
+}
+
+// Expects the only file to have this status, by itself and in every list.
+fn expect_status(status: Str) {
+  expect show("wp51").text_at("status") == status
+  expect column(curator().get("/files"), "status") == [status]
+  for wanted in ["sound", "overdue", "checking", "repairing"] {
+    listed = column(curator().get("/files?status={wanted}"), "status")
+    expect listed == if wanted == status { [status] } else { [] }
+  }
+}
+
+test "time alone makes a file overdue after 97 days, until it's read" {
+  with_delft("d", delft => {
+    revision = show("wp51").int_at("revision")
+    move_clock(day * 96)
+    expect_status("sound")
+    move_clock(day + 1m)
+    expect_status("overdue")
+    expect show("wp51").int_at("revision") == revision
+    read_as(delft, "d")
+    expect_status("sound")
+  })
+}
+
+test "a copy that was read while the clock ran ahead is overdue, and is read again" {
+  with_delft("", delft => {
+    move_clock(year)
+    read_as(delft, "d")
+    move_clock(-year)
+    expect_status("overdue")
+    expect show("wp51").text_at("copies.0.next_reading").starts_with("2027-03-01")
+    read_as(delft, "d")
+    expect_status("sound")
+    expect has_no_work(delft)
+  })
+}
+
+test "one overdue copy is enough, in the reply to a change too, unless it's written off" {
+  with_delft("d", delft => {
+    _ = site_with_copy("leiden", "d")
+    move_clock(day * 400)
+    read_as(delft, "d")
+    expect post_recheck().text_at("status") == "overdue"
+    expect post_write_off(1).text_at("status") == "sound"
+  })
+}
+
+test "a file that wouldn't be sound keeps its status" {
+  (digits, status) = each(("", "checking"), ("a", "checking"), ("aa", "repairing"))
+  with_delft("d", _ => {
+    _ = site_with_copy("leiden", digits)
+    move_clock(day * 400)
+    expect_status(status)
+  })
+}
+
+test "sound and overdue files are listed by name, in full pages" {
+  with_server(() => {
+    delft = new_site("delft")
+    for names in ["eca", "fdb"] {
+      move_clock(day * 50)
+      for name in names.chars {
+        new_file("{name}", ["delft"])
+        read_as(delft, "d")
+      }
+    }
+
+    move_clock(day * 50)
+    for (status, names) in [("overdue", "ace"), ("sound", "bdf")] {
+      first = curator().get("/files?status={status}&limit=2")
+      second = curator().get("/files?status={status}&limit=2&from={first.text_at("next")}")
+      expect column(first, "name").join("") == names[..2]
+      expect column(second, "name").join("") == names[2..] and second.json_at("next") == "null"
+    }
+  })
+}
+
+test "a first reading, a second one and a recheck don't wait for a date that's ahead" {
+  digits = each("", "a", "d")
+  with_server(() => {
+    move_clock(year)
+    new_file("wp51", [])
+    delft = site_with_copy("delft", digits)
+    move_clock(-year)
+    read_as(delft, "d")
+    expect post_recheck().status() == 200
+    read_as(delft, "d")
+    expect has_no_work(delft)
+  })
+}
+
+test "a repair finishes though its evidence was dated ahead" {
+  with_delft("", delft => {
+    move_clock(year)
+    read_as(delft, "aa")
+    leiden = site_with_copy("leiden", "d")
+    move_clock(-year)
+    read_as(delft, "a")
+    expect has_no_work(delft)
+    read_as(leiden, "d")
+    carry_out(delft, "repair")
+    read_as(delft, "d")
+    carry_out(delft, "discard")
+  })
+}
+
+test "an overdue reading still comes after more urgent ones" {
+  with_delft("d", delft => {
+    move_clock(each(year, -year))
+    new_file("dos", ["delft"])
+    expect column(delft.post("/orders", ""), "file") == ["dos", "wp51"]
+  })
+}
