@@ -1,4 +1,5 @@
 // Readings that are too old, or are dated ahead, through the real server.
+import random
 import server/scenarios { Reply, day, move_clock }
 import ./scenes {
   carry_out, curator, has_no_work, new_file, new_site, post_recheck, post_write_off, read_as, show,
@@ -123,5 +124,29 @@ test "an overdue reading still comes after more urgent ones" {
     move_clock(each(year, -year))
     new_file("dos", ["delft"])
     expect column(delft.post("/orders", ""), "file") == ["dos", "wp51"]
+  })
+}
+
+test "however the clock moves, a file's status and its readings go by their age" (seed: u64) {
+  set_time_limit(120s)
+  with_delft("d", delft => {
+    agents = [delft, site_with_copy("leiden", "d")]
+    var rng = random.new(seed), ages = [0s, 0s]
+    for _ in 0..25 {
+      jump = [1m, day, day * 7, day * 90, day * 97, year][rng.below(6)] * [1, 1, -1][rng.below(3)]
+      move_clock(jump)
+      for edit age in ages { age += jump }
+      expect_status(if ages.all(age => -day <= age < day * 97) { "sound" } else { "overdue" })
+
+      for site in 0..2 {
+        if rng.below(3) == 0 { continue }
+        if not (-day <= ages[site] < day * 90) {
+          read_as(agents[site], "d")
+          ages[site] = 0s
+        }
+
+        expect has_no_work(agents[site])
+      }
+    }
   })
 }
