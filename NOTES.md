@@ -11,12 +11,9 @@ These could hurt, and are for the owner to decide. Each says what the program do
 - **Should a write-off also be refused if it leaves a suspect copy, or no good one?** It isn't. The
   copy stops being a witness, so one that agreed with it can be replaced with no decision, once its
   own damage is confirmed or a good copy turns up.
-- **Should an overdue file still be `sound`?** It is, however old its readings are, and nothing
-  lists the overdue ones. A file that needs nearly all of a site's day is never reread while any
-  more urgent work comes first each day. A copy that was read while the clock ran ahead isn't read
-  again until 90 days after that false date, unless a curator asks for a recheck.
-- **Does a repair count against its source's limits?** No, only against the site that receives it. A
-  site can be the source of any number of repairs in a day, even while it's paused.
+- **Should an order that was given while the clock ran ahead expire sooner?** It doesn't. It stays
+  open and listed until it's reported or its false date comes, and its copy gets no other order
+  meanwhile. The agent was told that date, and may act until then.
 
 SPEC.md is a short brief, so these were decided without the owner.
 
@@ -58,12 +55,17 @@ SPEC.md is a short brief, so these were decided without the owner.
 11. No write-off lets a repair or a discard go ahead that a `tied` or `conflict` case was holding
     up.
 12. After three expired repairs, a copy gets no more until its count starts again.
+13. A file is never shown as `sound` while one of its copies is overdue.
 
 ## Other rules
 
 - Work is handed out in this order: discards, repairs, second readings, rechecks, comparisons with a
   damaged copy, first readings, routine readings. A file that doesn't fit in the day is passed over,
   though once about 500 of one kind have been, the rest of that kind wait for another day.
+- A reading that's due because of a date that's ahead keeps its kind, and comes last of that kind.
+  A first reading, a second one or a recheck never waits for such a date. A comparison waits for
+  eight days at most.
+- A repair counts only against the site that receives it. Even a paused site can be its source.
 - An order lasts 24 hours. One that expires still counts against the day that it was handed out. A
   discard counts against no limit.
 - An order can't be recalled from an agent. If the evidence changes, the order is no longer listed,

@@ -41,8 +41,14 @@ This adds a site, a file and a copy, and has the site's agent verify the copy:
    `released`: its site is ordered to discard it. If a curator registered the replacement, the
    damaged copy is first read once more, and stays if it reads right.
 
-A file's `status` is `no_copies`, `checking`, `sound`, `repairing` or `case`. A case is one of
-these:
+A file's `status` is `no_copies`, `checking`, `sound`, `overdue`, `repairing` or `case`.
+
+A file that would be `sound` is `overdue` while the latest reading of a stored copy was ordered 97
+days ago or more, which is a week past its routine reading. The same goes for a reading that's dated
+more than a day ahead, and that copy is due to be read at once. Time alone brings this about, and
+doesn't change the file's `revision` or the priority of its work.
+
+A case is one of these:
 
 | `case` | Meaning | What a curator can do |
 |-|-|-|
@@ -104,7 +110,7 @@ it with an `Idempotency-Key` header.
 | `POST /sites/:site/key` | | Replaces the agent's key |
 | `POST /files` | `name`, `title`, `size`, `checksum` | The deposit record |
 | `POST /files/:name/copies` | `site`, `location`, `source` | `source` is the `number` of the copy that it was made from, or null for the deposited medium |
-| `GET /files` | | `?status=case` lists the open cases |
+| `GET /files` | | `?status=case` lists the open cases, and `?status=overdue` the overdue files |
 | `GET /files/:name` | | Its copies, lineage, evidence and `revision` |
 | `GET /files/:name/history` | | Every order, report and decision, newest first |
 | `POST /files/:name/decision` | `checksum`, `revision`, `reason` | Accepts a checksum that a stored copy has. It's refused if the file has changed since `revision` |
@@ -169,13 +175,19 @@ ordered in the last seven days, and it isn't waiting for a recheck.
 Those proofs end at the list of orders. How it's written as JSON and sent is only tested. A reply
 that's repeated for an `Idempotency-Key` was right when it was first given, and isn't checked again.
 
+**Of a file's status** (rule 13), alone or in a list: it's `sound` just when the file has copies,
+all of them good and none overdue, and `overdue` just when they're all good and one is. That the
+routes pass the current time, and that `?status=` picks the right files, are only tested. A repeated
+reply has the status that it first had.
+
 **Of the work that's handed out** (rule 6): each reading and repair in a batch adds one file and its
 size to that site's usage for the day, which stays within the site's limits.
 
 **Of the choice of work for a copy that has no open order:** a discard that meets the conditions
 above is chosen, and so is the repair of a site's only copy once it has failed twice, given a source
-that has passed, no dispute, no recheck and fewer than three expired repairs. Finding such copies,
-and fitting their work into the batch and the day, are only tested.
+that has passed, no dispute, no recheck and fewer than three expired repairs. Some work is chosen
+for every overdue copy. Finding such copies, and fitting their work into the batch and the day, are
+only tested.
 
 **Of a report** (rules 5 and 9): it's refused unless it suits its order and is in time. It closes
 the order, and records one reading, dated when that was ordered, or one discard, or at most one new
@@ -229,6 +241,7 @@ first reading. An agent can still tell that a reading was bad, since a second on
 
 One test runs the audit against a model of disks that decay, with slow agents who act only on what
 they're told, and curators who change their minds or ask for rechecks. Another has curators register
-and write off copies at random while agents hold orders.
+and write off copies at random while agents hold orders. Others draw restorations under a second
+spelling, sites that can't make their repairs, and jumps of the clock.
 
 Files are kept in memory, and their history on disk. 30,000 files with three copies each took 90 MB.

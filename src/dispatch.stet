@@ -170,13 +170,15 @@ fn charge(edit state: State, site: Str, size: ByteCount, now: Moment) -> Bool {
 }
 
 // The files that have work for a site, with the most urgent first. Each reason's readings begin
-// with the longest overdue.
+// with the one that has been due longest, and end with those dated by a clock that ran ahead.
 fn candidates(state: State, site: Str, now: Moment, per_queue: Int) -> List<Text> {
   discards = state.files.all_by(it => it.discards).under(site).after((site, now))
   repairs = state.files.all_by(it => it.repairs).under(site).after((site, now))
   readings = Reason.all.flat_map(reason => {
     queue = state.files.all_by(it => it.readings).under((site, reason.name))
-    queue.through((site, reason.name, now)).limit(per_queue).keys()
+    due = queue.through((site, reason.name, now)).limit(per_queue).keys()
+    misdated = queue.after((site, reason.name, now + schedule.longest_wait(reason)))
+    due + misdated.limit(per_queue - due.size).keys()
   })
 
   discards.limit(per_queue).keys() + repairs.limit(per_queue).keys() + readings

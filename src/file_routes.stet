@@ -9,7 +9,7 @@ import ./file { File, Replica }
 import ./paging { Page, PageSize }
 import ./site { ByteCount, Name }
 import ./state { database }
-import ./status { Status }
+import ./status { Status, status_at }
 import ./views { FileSummary, FileView, file_summary, file_view }
 
 pub fn add_routes(edit router: http.Router<Text>) {
@@ -30,19 +30,24 @@ fn deposit(curator: Curator, request: Request, new: NewFile) -> Response {
 
     var file = File { title: new.title, size: new.size, deposited: Checksum(new.checksum) }
     state.save(edit tx, new.name, edit file, :deposited)
-    Created(file_view(new.name, file)).respond()
+    Created(file_view(new.name, file, tx.now)).respond()
   })
 }
 
 data Search is http.Query { status: Status?, from: Text = "", limit: PageSize = 50 }
 
 fn list_files(_: Curator, request: Request, search: Search) -> Page<FileSummary> {
+  now = Clock.now()
   database.read(request, state => {
     page = if search.status is some(status) {
-      matching = state.files.all_with_key(it => it.status, status.name)
-      matching.page(search.from, search.limit, (name, file) => file_summary(name, file))
+      indexed = if status is :overdue { Status.sound } else { status }
+      candidates = state.files.all_with_key(it => it.status, indexed.name)
+      candidates.page(search.from, search.limit, (name, file) => {
+        if status_at(file, now) == status { file_summary(name, file, now) } else { none }
+      })
     } else {
-      state.files.all().page(search.from, search.limit, (name, file) => file_summary(name, file))
+      state.files.all()
+        .page(search.from, search.limit, (name, file) => file_summary(name, file, now))
     }
 
     Page { items: page.items, next: page.next }
@@ -50,7 +55,8 @@ fn list_files(_: Curator, request: Request, search: Search) -> Page<FileSummary>
 }
 
 fn show_file(_: Curator, request: Request, name: Str) -> FileView {
-  database.read(request, state => file_view(name, error.found(state.files.get(name))))
+  now = Clock.now()
+  database.read(request, state => file_view(name, error.found(state.files.get(name)), now))
 }
 
 const max_copies = 30
@@ -99,6 +105,6 @@ fn register_copy(curator: Curator, request: Request, name: Str, new: NewCopy) ->
     })
 
     state.save(edit tx, name, edit file, :registered(file.replicas.size - 1))
-    Created(file_view(name, file)).respond()
+    Created(file_view(name, file, tx.now)).respond()
   })
 }

@@ -6,8 +6,8 @@ import ./lemmas
 import ./repair
 import ./schedule
 import ./terms {
-  is_at_most_questioned, is_given_order, is_justified, is_listable, is_repairable, is_right,
-  keeps_dissent, needs_first_repair, only_orders_differ, only_questions, questioned,
+  is_at_most_questioned, is_given_order, is_justified, is_listable, is_overdue, is_repairable,
+  is_right, keeps_dissent, needs_first_repair, only_orders_differ, only_questions, questioned,
 }
 
 // Returns the work that's needed on a copy, unless its site already has some.
@@ -16,7 +16,7 @@ pub fn next_task(file: File, number: Size, now: Moment) -> Task? {
   if replica.order is not none { return none }
   if repair.may_discard(file, number, now) { return :discard }
   if repair.source_for(file, number, now) is some(source) { return :repair(source) }
-  if (try schedule.next_reading(file, replica)).due <= now { :reread } else { none }
+  if (try schedule.next_reading(file, replica)).due_as_of(now) <= now { :reread } else { none }
 }
 
 // Orders the work that's needed on a copy, if there is any.
@@ -45,6 +45,10 @@ pub fn issue(edit file: File, number: Size, id: Str, now: Moment) -> Order? {
   claim if was.order is none and needs_first_repair(old file, number, now) {
     result?.task is some(:repair(_))
   }
+
+  // An overdue copy always has some work. Times are clamped at the end of their range.
+  spec year_10000 = Moment.from_seconds(253_402_300_800)
+  claim if was.order is none and is_overdue(was, now) and now < year_10000 { result is not none }
 
   order = Order { id, task: try next_task(file, number, now), issued: now }
   file.replicas[number].order = order

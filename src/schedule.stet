@@ -3,13 +3,36 @@ import ./file { File, Replica }
 
 pub const routine_interval = 24h * 90
 
+// That's a week past the routine reading.
+const overdue_after = 24h * 97
+
+// A reading that's dated further ahead than this was ordered while the clock was wrong.
+const clock_slack = 24h
+
 // How long a reading counts as recent.
 pub const recent_for = 24h * 7
 
 // The reasons for a reading, with the most urgent first.
 pub type Reason = second_reading | recheck | comparison | first_reading | routine
 
+// A date that's further off than this comes from a clock that ran ahead, so it isn't waited for.
+pub table longest_wait(reason: Reason) -> Duration {
+  :routine                                      => routine_interval + clock_slack
+  :comparison                                   => recent_for + clock_slack
+  :second_reading or :recheck or :first_reading => 0s
+}
+
 pub data NextReading { reason: Reason, due: Moment }
+
+pub fn NextReading.due_as_of(self, now: Moment) -> Moment {
+  if @due > now + longest_wait(@reason) { now } else { @due }
+}
+
+pub fn is_overdue(replica: Replica, now: Moment) -> Bool {
+  replica.standing is :stored
+    and replica.latest is some(latest)
+    and (now - latest.at >= overdue_after or latest.at - now > clock_slack)
+}
 
 pub fn next_reading(file: File, replica: Replica) -> NextReading? {
   if replica.standing is not :stored { return none }

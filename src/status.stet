@@ -2,6 +2,7 @@
 import ./evidence { Dispute }
 import ./file { File }
 import ./repair
+import ./schedule
 
 pub type Case = disputed(Dispute) | repairs_failing
 
@@ -23,8 +24,18 @@ pub fn open_case(file: File) -> Case? {
   }
 }
 
-pub type Status = no_copies | sound | checking | repairing | case
+pub type Status = no_copies | sound | overdue | checking | repairing | case
 
+pub fn status_at(file: File, now: Moment) -> Status {
+  status = status_of(file)
+  if status is :sound and file.replicas.any(replica => schedule.is_overdue(replica, now)) {
+    :overdue
+  } else {
+    status
+  }
+}
+
+// The status that a file is indexed by. It leaves out the time, so an overdue file is sound here.
 pub fn status_of(file: File) -> Status {
   if not file.replicas.any(replica => replica.is_present()) { return :no_copies }
   if open_case(file) is not none { return :case }

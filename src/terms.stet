@@ -131,6 +131,26 @@ pub spec fn is_reliable(file: File, replica: Replica, now: Moment) -> Bool {
   passed_this_week(file, replica, now) and not replica.needs_recheck
 }
 
+pub spec fn is_overdue(replica: Replica, now: Moment) -> Bool {
+  replica.standing is :stored
+    and replica.latest is some(reading)
+    and not (-24h <= now - reading.at < 24h * 97)
+}
+
+// Whether the file has a copy, and each one that's neither discarded nor written off is good.
+pub spec fn is_intact(file: File) -> Bool {
+  (any replica in file.replicas { is_good(file, replica) }) and every replica in file.replicas {
+    is_good(file, replica) or replica.standing is :discarded | :written_off
+  }
+}
+
+// Whether a status is `sound` or `overdue` just when it should be.
+pub spec fn shows_age(status: Str, file: File, now: Moment) -> Bool {
+  is_late = any replica in file.replicas { is_overdue(replica, now) }
+  (status == "sound") == (is_intact(file) and not is_late)
+    and (status == "overdue") == (is_intact(file) and is_late)
+}
+
 pub spec fn failed_twice(file: File, replica: Replica) -> Bool {
   replica.latest is some(latest)
     and replica.previous is some(previous)

@@ -4,7 +4,8 @@ import ./checksum { Checksum }
 import ./evidence
 import ./file { File, Finding }
 import ./schedule
-import ./status { open_case, status_of }
+import ./status { open_case, status_at }
+import ./terms { shows_age }
 
 pub data FindingView { result: Text, checksum: Text? = none }
 pub FindingView is Json
@@ -49,7 +50,9 @@ pub data FileView {
 
 pub FileView is Json { writes_null = true }
 
-pub fn file_view(name: Str, file: File) -> FileView {
+pub fn file_view(name: Str, file: File, now: Moment) -> FileView {
+  claim shows_age(result.status, file, now)
+
   FileView {
     name,
     title: file.title,
@@ -57,10 +60,10 @@ pub fn file_view(name: Str, file: File) -> FileView {
     deposited: file.deposited.hex,
     accepted: file.accepted().hex,
     revision: file.revision,
-    status: status_of(file).name,
+    status: status_at(file, now).name,
     case: open_case(file)?.reason(),
     evidence: support_views(file),
-    copies: List.filled_by(file.replicas.size, number => replica_view(file, number)),
+    copies: List.filled_by(file.replicas.size, number => replica_view(file, number, now)),
   }
 }
 
@@ -73,7 +76,7 @@ fn support_views(file: File) -> List<SupportView> {
   })
 }
 
-fn replica_view(file: File, number: Size) -> ReplicaView {
+fn replica_view(file: File, number: Size, now: Moment) -> ReplicaView {
   replica = file.replicas[number]
   ReplicaView {
     number,
@@ -85,18 +88,20 @@ fn replica_view(file: File, number: Size) -> ReplicaView {
     finding: replica.latest.map(reading => finding_view(reading.finding)),
     overruled: replica.overruled is some(checksum) and replica.checksum() == checksum,
     last_reading: replica.latest?.at,
-    next_reading: schedule.next_reading(file, replica)?.due,
+    next_reading: schedule.next_reading(file, replica)?.due_as_of(now),
   }
 }
 
 pub data FileSummary { name: Text, title: Text, status: Text, case: Text? }
 pub FileSummary is Json { writes_null = true }
 
-pub fn file_summary(name: Str, file: File) -> FileSummary {
+pub fn file_summary(name: Str, file: File, now: Moment) -> FileSummary {
+  claim shows_age(result.status, file, now)
+
   FileSummary {
     name,
     title: file.title,
-    status: status_of(file).name,
+    status: status_at(file, now).name,
     case: open_case(file)?.reason(),
   }
 }
