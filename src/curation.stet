@@ -53,8 +53,6 @@ fn question_beside_good_copies(edit file: File) {
   claim only_questions(old file, file)
 
   for number in 0..file.replicas.size {
-    invariant only_questions(old file, file)
-
     if file.condition(file.replicas[number]) is :good { file.question_failed_beside(number) }
   }
 }

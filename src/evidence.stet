@@ -47,7 +47,7 @@ pub proof fn only_they_share_a_witness(file: File, one: Size, another: Size) {
     }
   } by {
     descendants_share_a_witness(file, one, source)
-    descendants_share_a_witness(file, another, source)
+    descendants_share_a_witness(file, another, source)  // The same goes for the other copy.
   }
 }
 
