@@ -75,10 +75,11 @@ one with its source. Here copy 0 was restored from copy 1. For the deposited med
     call $CURATOR /files/wp51/copies '{"site":"delft","location":"vault/wp51.img","source":1}'
 
 It's safest to write it off before you touch the file. If that gets 409 `discard_pending`, the site
-holds an order to delete that location, so wait until the order is reported or has expired.
+holds an order to delete that location, so wait until the order is reported or has expired. If it
+gets `decision_needed`, decide the file's case first.
 
 **Spell each location in just one way.** The service takes `vault/f` and `./vault/f` for two places,
-so discarding one deletes the other. As a safeguard, when a copy that you registered comes to pass,
+so discarding one deletes the other. As a safeguard, when a copy that you registered turns `good`,
 each damaged copy of that file at the site is read again before it can be released. If the two are
 one place, both then read right, and both stay. **Write off one of the two records then,** or they
 count as two witnesses. That deletes nothing.
@@ -175,10 +176,10 @@ ordered in the last seven days, and it isn't waiting for a recheck.
 Those proofs end at the list of orders. How it's written as JSON and sent is only tested. A reply
 that's repeated for an `Idempotency-Key` was right when it was first given, and isn't checked again.
 
-**Of a file's status** (rule 13), alone or in a list: it's `sound` just when the file has copies,
-all of them good and none overdue, and `overdue` just when they're all good and one is. That the
-routes pass the current time, and that `?status=` picks the right files, are only tested. A repeated
-reply has the status that it first had.
+**Of a file's status** (rule 13), alone or in a list: it's `sound` just when the file has copies
+left, all of them good and none overdue, and `overdue` just when they're all good and one is
+overdue. That the routes pass the current time, and that `?status=` picks the right files, are only
+tested. A reply that's repeated for an `Idempotency-Key` has the status that it first had.
 
 **Of the work that's handed out** (rule 6): each reading and repair in a batch adds one file and its
 size to that site's usage for the day, which stays within the site's limits.
@@ -221,7 +222,7 @@ These aren't proved. The store tests them as it runs, and saves nothing if one i
   deletes or writes over another stored copy (rules 8 and 9).
 - On any route, only a curator, a right reading or a discard takes a wrong checksum's witness away
   (rule 3).
-- When a copy that's recorded as registered comes to pass, each damaged copy of the file at its site
+- When a copy that's recorded as registered turns `good`, each damaged copy of the file at its site
   is marked for a recheck (rule 10). For a copy from older data, that's only tested.
 - Each repair that's dropped as expired adds one to its copy's count. Only a finished repair, a
   right reading or a curator's recheck takes that back to zero (rule 12).
@@ -245,3 +246,4 @@ and write off copies at random while agents hold orders. Others draw restoration
 spelling, sites that can't make their repairs, and jumps of the clock.
 
 Files are kept in memory, and their history on disk. 30,000 files with three copies each took 90 MB.
+`?status=overdue` looks through the sound files too, which took 20 ms at that size.

@@ -147,7 +147,8 @@ pub fn Replica.question(edit self) {
 }
 
 // Call this when a copy comes to pass. If a curator registered it, it may be one of its site's
-// failed copies, restored in place and spelled another way, so those are read again.
+// failed copies, restored in place and spelled another way, so those are read again. One with the
+// same spelling needn't be, since it isn't discarded while the two share a location.
 pub fn File.question_failed_beside(edit self, passed: Size) {
   claim only_questions(old self, self) and @replicas[passed] == (old self).replicas[passed]
 
