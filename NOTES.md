@@ -65,6 +65,8 @@ SPEC.md is a short brief, so these were decided without the owner.
 - A reading that's due because of a date that's ahead keeps its kind, and comes last of that kind.
   A first reading, a second one or a recheck never waits for such a date. A comparison waits for
   eight days at most.
+- If the clock steps back by a minute or less, orders and other changes go by the time before that
+  step, until the clock has caught up.
 - A repair counts only against the site that receives it. Even a paused site can be its source.
 - An order lasts 24 hours. One that expires still counts against the day that it was handed out. A
   discard counts against no limit.

@@ -132,9 +132,9 @@ it with an `Idempotency-Key` header.
 | `discard` | Deletes `location`, if it's there | `{"result":"done"}` |
 
 An agent must not act on an order after its `expires`, or delete anything without an order. If it
-can't carry one out, it lets it expire, and the work is ordered again. But after three repairs of one
-copy have expired in a row, no more are ordered. That count starts again when a repair of the copy
-is done, when it reads right, or when a curator asks for a recheck.
+can't carry one out, it lets it expire, and the work is ordered again. But after three repairs of
+one copy have expired in a row, no more are ordered. That count starts again when a repair of the
+copy is done, when it reads right, or when a curator asks for a recheck.
 
 An agent that has held an order for a while should check that `GET /orders` still lists it. So
 should one that has retried `POST /orders` under an `Idempotency-Key`, since it gets the first reply

@@ -132,17 +132,22 @@ test "however the clock moves, a file's status and its readings go by their age"
   with_delft("d", delft => {
     agents = [delft, site_with_copy("leiden", "d")]
     var rng = random.new(seed), ages = [0s, 0s]
+    var behind = 0s  // how far the clock is behind the time of the last change
     for _ in 0..25 {
       jump = [1m, day, day * 7, day * 90, day * 97, year][rng.below(6)] * [1, 1, -1][rng.below(3)]
       move_clock(jump)
+      behind -= jump
       for edit age in ages { age += jump }
       expect_status(if ages.all(age => -day <= age < day * 97) { "sound" } else { "overdue" })
 
       for site in 0..2 {
         if rng.below(3) == 0 { continue }
-        if not (-day <= ages[site] < day * 90) {
+
+        // The store's time stands still through a step back of up to a minute.
+        if not (0s < behind <= 1m) { behind = 0s }
+        if not (-day <= ages[site] + behind < day * 90) {
           read_as(agents[site], "d")
-          ages[site] = 0s
+          ages[site] = -behind
         }
 
         expect has_no_work(agents[site])
