@@ -7,6 +7,7 @@ import ./curation
 import ./file { Finding, Replica }
 import ./instructions { OrderView, Place }
 import ./orders { Report }
+import ./paging { Wanted }
 import ./samples { checksum_of, file_of, finding_of, start }
 import ./site { Limits, Site }
 import ./status { open_case, status_of }
@@ -30,6 +31,9 @@ type World {
   reads_ordered: Map<(Text, time.Date), Int> = Map(),
   cut_off: Text? = none,                   // a site that can't reach any source
   lapsed_repairs: Map<Size, Int> = Map(),  // by copy, since its count last started
+
+  // By order: the places at its site that had been seen to be right when it was given.
+  grounds: Map<Text, List<(Text, Text)>> = Map(),
 
   // The copies that have to be read again, each with the orders that were given too early for that.
   doubts: Map<Size, List<Text>> = Map(),
@@ -83,10 +87,23 @@ fn World.ask(edit self, site: Str) {
     if told.action != "discard" { @reads_ordered.increment((site, today)) }
     expect not @rests_on_doubt(told)
     if told.action == "repair" { expect (@lapsed_repairs.get(@copy_for(told)) else 0) < 3 }
+    @grounds[told.id] = @seen_right_at(site)
     @held.push(Held { site, told })
   }
 
   expect (@reads_ordered.get((site, today)) else 0) <= limits.daily_files
+}
+
+fn World.seen_right_at(self, site: Str) -> List<(Text, Text)> {
+  @disks.filter_map((place, stored) => {
+    is_right = @ever_accepted.has(checksum_of(try stored.last_read_as))
+    if place.0 == site and is_right { some(place) } else { none }
+  })
+}
+
+fn World.is_listed(self, held: Held) -> Bool {
+  listed = instructions.open_orders(@state, held.site, Wanted {}, @now)
+  listed.items.any(told => told.id == held.told.id)
 }
 
 fn World.copy_for(self, told: OrderView) -> Size {
@@ -126,12 +143,10 @@ fn World.carry_out(edit self, held: Held) -> Report? {
     "discard" => {
       _ = @disks.swap_remove(place)
 
-      // The harm: a deletion leaves its site without a copy that has been seen to be right.
-      expect @disks.any(((site, _), stored) => {
-        site == held.site
-          and stored.last_read_as is some(letter)
-          and @ever_accepted.has(checksum_of(letter))
-      })
+      // The harm: a deletion leaves its site without a copy that has been seen to be right. If that
+      // copy has only failed since the order was given, all the service can do is stop listing it.
+      expect not @seen_right_at(held.site).is_empty()
+        or (@grounds[held.told.id].any(kept => @disks.has(kept)) and not @is_listed(held))
 
       :done
     }
@@ -329,4 +344,17 @@ test "a site that has lost its copy gets it back, with nothing left over" {
   world.settle()
   expect status_of(world.file()) == :sound
   expect world.disks.size == 3 and world.disks.all((_, stored) => stored.contents == 'd')
+}
+
+test "a discard is withdrawn if its replacement then fails, and the site recovers if it's done" {
+  var world = World("aa d d@0")
+  world.ask("site0")
+  world.disks[("site0", "vault/2")] = Stored { contents: 'b', last_read_as: 'd' }
+  world.recheck()
+  world.ask("site0")
+  world.work(1, :honest)
+  expect world.held[0].told.action == "discard" and not world.is_listed(world.held[0])
+  world.work(0, :honest)
+  world.settle()
+  expect status_of(world.file()) == :sound and world.seen_right_at("site0").size == 1
 }
