@@ -2,19 +2,6 @@
 
 ## Open questions about the spec
 
-These could hurt, and are for the owner to decide. Each says what the program does today.
-
-- **Should more be done about two spellings of one place?** Rule 10 only compares copies of one
-  file, and one reading decides. It doesn't save a copy that's already released, or one beside a
-  copy that passed in older saved data. README.md lists these limits. Removing them all takes a rule
-  for how each site spells its locations.
-- **Should a write-off also be refused if it leaves a suspect copy, or no good one?** It isn't. The
-  copy stops being a witness, so one that agreed with it can be replaced with no decision, once its
-  own damage is confirmed or a good copy turns up.
-- **Should an order that was given while the clock ran ahead expire sooner?** It doesn't. It stays
-  open and listed until it's reported or its false date comes, and its copy gets no other order
-  meanwhile. The agent was told that date, and may act until then.
-
 SPEC.md is a short brief, so these were decided without the owner.
 
 - **How recent is "recently verified"?** Seven days, counted from when the reading was ordered.
@@ -36,6 +23,10 @@ SPEC.md is a short brief, so these were decided without the owner.
 - **Is a damaged copy reread if the one that passed has the very same location?** No. Only older
   data has that, rule 8 already keeps it, and case 7 of the ticket on restoring in place says that
   the site then gets no new orders.
+- **Is a file that's both overdue and at too few sites `short`?** No, it's `overdue`. Only a file
+  that would be `sound` is `short`. Its `good_sites` still shows the shortage, in lists too.
+- **May a site's daily bytes drop below a file that it has an open `copy` order for?** No, that gets
+  `file_too_large`, as for a file that it holds. The new copy could never be read otherwise.
 
 ## Rules that must always hold
 
@@ -56,24 +47,34 @@ SPEC.md is a short brief, so these were decided without the owner.
     up.
 12. After three expired repairs, a copy gets no more until its count starts again.
 13. A file is never shown as `sound` while one of its copies is overdue.
+14. A new copy is ordered only for a file that lacks one, from a recently verified source, with no
+    dispute and within the site's limits, and it overwrites nothing.
+15. A withdrawal never leaves a file with good copies at fewer than `min_sites` sites that are
+    staying.
+16. A file is never shown as `sound` while it has too few sites.
 
 ## Other rules
 
 - Work is handed out in this order: discards, repairs, second readings, rechecks, comparisons with a
-  damaged copy, first readings, routine readings. A file that doesn't fit in the day is passed over,
-  though once about 500 of one kind have been, the rest of that kind wait for another day.
+  damaged copy, first readings, routine readings, `copy` orders, and the extra readings that a
+  `copy` order or a withdrawal waits for. The last two go by file name. A file that doesn't fit in
+  the day is passed over, though once about 500 of one kind have been, the rest of that kind wait
+  for another day. For the last two kinds, they only wait for the site's next request.
 - A reading that's due because of a date that's ahead keeps its kind, and comes last of that kind.
   A first reading, a second one or a recheck never waits for such a date. A comparison waits for
   eight days at most.
 - If the clock steps back by a minute or less, orders and other changes go by the time before that
   step, until the clock has caught up.
-- A repair counts only against the site that receives it. Even a paused site can be its source.
+- An order that was given while the clock ran ahead stays open and listed until it's reported or its
+  false date comes, and its copy gets no other order meanwhile.
+- A repair or a `copy` order counts only against the site that receives it. Even a paused site can
+  be its source.
 - An order lasts 24 hours. One that expires still counts against the day that it was handed out. A
   discard counts against no limit.
 - An order can't be recalled from an agent. If the evidence changes, the order is no longer listed,
   but a report of it is still recorded. So a released copy is never relied on again.
 - A repair that expires may leave a file at `replacements/` and its order's id, which the history
-  has.
+  has. A `copy` order may leave one under `copies/` and its id.
 - A site's repair is ordered on its newest damaged copy, and only that copy's count of expired
   repairs matters. The count starts at zero in older data. An expiry raises `revision` only if it
   opens a case.
@@ -94,13 +95,24 @@ SPEC.md is a short brief, so these were decided without the owner.
   what the same copy had given last. Other later ones count, and can open a new case. A curator may
   decide again for as long as any copy is damaged or released.
 - A copy can be added at a site only if all that the site stores of that file is damaged, or it
-  stores none. A curator can't add one to a file that has 30.
+  stores none. A curator can't add one to a file that has 30, though an order can.
 - A registration gets `location_taken`, and a write-off `decision_needed`, only if no other refusal
   applies.
 - Older saved data may have two copies at one location, or a copy where an open repair writes. An
   open order that would delete or write over another stored copy isn't listed. If its agent reports
   it done anyway, the file's copy at that location is read again, and none is added. The report of a
   repair over another file's copy gets 409.
-- A site's daily bytes can't be less than the largest file that it holds.
+- A site's daily bytes can't be less than the largest file that it holds or is ordered to copy.
 - A copy can't be written off while its site has an open order to discard it.
+- A write-off may leave a suspect copy, or no good one. The copy stops being a witness, so one that
+  agreed with it can later be replaced with no decision.
+- A retiring site covers no file, even by an open `copy` order. Nor does a released copy cover one.
+  An open `copy` order covers its file even while it isn't listed.
+- A site's count of expired `copy` orders for a file starts again when it reports one done, or at a
+  curator's recheck. Giving such an order, or its expiry, opens no case and leaves `revision` alone.
+- An extra reading is for a `copy` order only if some receiving site could be given that order, and
+  then any good copy could supply it. Only the copies at staying sites can supply a withdrawal.
+  While it's due, the copy's `next_reading` is when its last one stopped being recent.
+- A withdrawal takes all of a site's stored and released copies of a file, or none. `remaining`
+  doesn't count a `copy` order that the site still has open.
 - Sites and files are never removed or renamed.
