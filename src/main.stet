@@ -12,6 +12,7 @@ import ./access
 import ./curation_routes
 import ./file_routes
 import ./history_routes
+import ./policy_routes
 import ./site_routes
 import ./state { database }
 import ./work_routes
@@ -25,6 +26,7 @@ fn add_routes(edit router: http.Router<Text>) {
   }
 
   site_routes.add_routes(edit router)
+  policy_routes.add_routes(edit router)
   file_routes.add_routes(edit router)
   work_routes.add_routes(edit router)
   history_routes.add_routes(edit router)

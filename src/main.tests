@@ -162,7 +162,11 @@ fn set_up_site(name: Str) -> Customer {
   carry_out(agent, "repair")
   _ = take_order(agent, "read")
   new_file("{name}-tape", [name])
-  Customer { people: [agent], staff: [scenes.curator()], staff_only: ["/sites/*", "/files/*"] }
+  Customer {
+    people: [agent],
+    staff: [scenes.curator()],
+    staff_only: ["/sites/*", "/files/*", "/policy"],
+  }
 }
 
 test "an agent can't see or change another site's work, or use a curator's routes" {

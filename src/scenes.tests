@@ -99,6 +99,14 @@ pub fn post_write_off(number: Int, file: Str = "wp51") -> Reply {
 
 pub fn post_recheck() -> Reply { curator().post("/files/wp51/recheck", "") }
 
+pub fn put_policy(min_sites: Int) -> Reply {
+  curator().put("/policy", json.object().put("min_sites", min_sites).finish())
+}
+
+pub fn put_mode(site: Str, mode: Str) -> Reply {
+  curator().put("/sites/{site}/mode", json.object().put("mode", mode).finish())
+}
+
 // Adds a site with an independent copy of wp51 at vault/f, and has it report these readings.
 pub fn site_with_copy(name: Str, digits: Str) -> TestClient {
   agent = new_site(name)

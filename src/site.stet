@@ -17,8 +17,11 @@ pub type FileCount = Int where 0 <= it <= 1_000_000_000
 
 pub data Limits { daily_bytes: ByteCount, daily_files: FileCount }
 
+// A receiving site takes new copies. A retiring one works as before, but no file can count on it.
+pub type Mode = holding | receiving | retiring
+
 // `key_hash` is the SHA-256 of its agent's key, in hex.
-pub data Site { limits: Limits, key_hash: Text }
+pub data Site { limits: Limits, key_hash: Text, mode: Mode = :holding }
 
 // The work that a site has been given on one day.
 pub data Usage { bytes: ByteCount = 0, files: FileCount = 0 }

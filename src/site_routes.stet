@@ -7,24 +7,32 @@ import server/http { Created, Reply, Request, Response, SignedIn }
 import server/verbs { Verbs }
 import ./access { Curator }
 import ./paging { Page, Wanted }
-import ./site { ByteCount, FileCount, Limits, Name, Site, Usage }
+import ./site { ByteCount, FileCount, Limits, Mode, Name, Site, Usage }
 import ./state { State, database }
 
 pub fn add_routes(edit router: http.Router<Text>) {
   router.write("POST /sites", add_site)
   router.read("GET /sites", list_sites)
   router.write("PUT /sites/:site/limits", set_limits)
+  router.write("PUT /sites/:site/mode", set_mode)
   router.write("POST /sites/:site/key", replace_key)
   router.read("GET /site", show_own_site)
 }
 
-data SiteView is Json { name: Text, daily_bytes: Int, daily_files: Int, today: UsageView }
+data SiteView is Json {
+  name: Text,
+  daily_bytes: Int,
+  daily_files: Int,
+  mode: Mode,
+  today: UsageView,
+}
+
 data UsageView { bytes: Int, files: Int }
 
 fn view(state: State, name: Str, site: Site, now: Moment) -> SiteView {
   Limits { daily_bytes, daily_files } = site.limits
   Usage { bytes, files } = state.usage_on(name, now)
-  SiteView { name, daily_bytes, daily_files, today: UsageView { bytes, files } }
+  SiteView { name, daily_bytes, daily_files, mode: site.mode, today: UsageView { bytes, files } }
 }
 
 data NewSite is Json { name: Name, daily_bytes: ByteCount, daily_files: FileCount }
@@ -63,6 +71,17 @@ fn set_limits(curator: Curator, request: Request, site: Str, new: NewLimits) -> 
     }
 
     row.limits = Limits { daily_bytes: new.daily_bytes, daily_files: new.daily_files }
+    state.sites.put(site, row)
+    http.json_of(200, view(state, site, row, tx.now))
+  })
+}
+
+data NewMode is Json { mode: Mode }
+
+fn set_mode(curator: Curator, request: Request, site: Str, new: NewMode) -> Response {
+  database.write(request, curator, (state, tx) => {
+    var row = error.found(state.sites.get(site))
+    row.mode = new.mode
     state.sites.put(site, row)
     http.json_of(200, view(state, site, row, tx.now))
   })

@@ -7,6 +7,7 @@ import ./access
 import ./evidence
 import ./file { File }
 import ./history { Entry, Event }
+import ./policy { MinSites }
 import ./repair
 import ./rules
 import ./schedule
@@ -84,6 +85,7 @@ pub type State {
   pub files: store.Table<Text, File, store.InMemory, FileIndexes> = store.Table(),
   pub usage: store.Table<(Text, time.Date), Usage> = store.Table(),  // by site and UTC day
   pub history: store.Table<(Text, Text), Entry, store.OnDisk> = store.Table(),  // by file and id
+  pub min_sites: MinSites = 1,
 }
 
 pub State is store.Tables
@@ -133,10 +135,13 @@ pub State is saved_state.Stored {
 
   fn rules(before: State, after: State, edit tx: Tx) {
     // A new table won't compile until it's listed here.
-    State { sites, files, usage, history } = after
+    State { sites, files, usage, history, min_sites } = after
 
     only_curators = sites.all_changes(before.sites, (_, _, _) => access.is_curator(tx))
     tx.guard_rule("only a curator changes a site", only_curators)
+
+    curator_sets_policy = min_sites == before.min_sites or access.is_curator(tx)
+    tx.guard_rule("only a curator changes the policy", curator_sets_policy)
 
     curator_deposits = files.all_changes(before.files, (_, was, now) => {
       was is not none or (access.is_curator(tx) and now?.replicas.size == 0)

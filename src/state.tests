@@ -284,6 +284,11 @@ test "only a curator decides, and nobody rewrites a deposit, a lineage or the hi
   expect not is_allowed("site:site0", file, state => state.sites.remove("site0"))
 }
 
+test "only a curator changes the policy" {
+  expect is_allowed("marit", file_of(""), state => state.min_sites = 2)
+  expect not is_allowed("site:site0", file_of(""), state => state.min_sites = 2)
+}
+
 fn may_use(bytes: u8, files: u8) -> Bool {
   is_allowed("site:site0", file_of(""), state => {
     state.usage.put(("site0", time.date(start)), Usage { bytes, files })
