@@ -60,7 +60,7 @@ fn change_file(
     var file = error.found(state.files.get(name))
     event = change(edit file) catch refusal { fail as_error(refusal) }
     state.save(edit tx, name, edit file, event)
-    http.json_of(200, file_view(name, file, tx.now))
+    http.json_of(200, file_view(name, file, state.policy(), tx.now))
   })
 }
 

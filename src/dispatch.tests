@@ -63,13 +63,13 @@ fn World.file(self) -> File {
 // Makes a change as the server would, and expects it to pass the store's rules.
 fn World.change(edit self, caller: Str, make: fn(edit State, edit Tx)) {
   var tx = saved_state.fake_tx(caller, @now, if caller.has(':') { 1 } else { 2 })
-  (before, seen) = (copy @state, file_view("f", @file(), @now))
+  (before, seen) = (copy @state, file_view("f", @file(), @state.policy(), @now))
   make(edit @state, edit tx)
   saved_state.run_rules(before, @state, edit tx)
   expect tx.broken_rule is none
 
   // A decision names a revision, so that has to go up with anything that a curator is shown.
-  shown = file_view("f", @file(), @now)
+  shown = file_view("f", @file(), @state.policy(), @now)
   expect shown == seen or shown.revision > seen.revision
 
   // The store never repeats an id, but two fake transactions in one millisecond can.

@@ -30,7 +30,7 @@ fn deposit(curator: Curator, request: Request, new: NewFile) -> Response {
 
     var file = File { title: new.title, size: new.size, deposited: Checksum(new.checksum) }
     state.save(edit tx, new.name, edit file, :deposited)
-    Created(file_view(new.name, file, tx.now)).respond()
+    Created(file_view(new.name, file, state.policy(), tx.now)).respond()
   })
 }
 
@@ -39,15 +39,20 @@ data Search is http.Query { status: Status?, from: Text = "", limit: PageSize = 
 fn list_files(_: Curator, request: Request, search: Search) -> Page<FileSummary> {
   now = Clock.now()
   database.read(request, state => {
+    policy = state.policy()
     page = if search.status is some(status) {
-      indexed = if status is :overdue { Status.sound } else { status }
+      indexed = if status is :overdue | :short { Status.sound } else { status }
       candidates = state.files.all_with_key(it => it.status, indexed.name)
       candidates.page(search.from, search.limit, (name, file) => {
-        if status_at(file, now) == status { file_summary(name, file, now) } else { none }
+        if status_at(file, policy, now) == status {
+          file_summary(name, file, policy, now)
+        } else {
+          none
+        }
       })
     } else {
       state.files.all()
-        .page(search.from, search.limit, (name, file) => file_summary(name, file, now))
+        .page(search.from, search.limit, (name, file) => file_summary(name, file, policy, now))
     }
 
     Page { items: page.items, next: page.next }
@@ -56,7 +61,10 @@ fn list_files(_: Curator, request: Request, search: Search) -> Page<FileSummary>
 
 fn show_file(_: Curator, request: Request, name: Str) -> FileView {
   now = Clock.now()
-  database.read(request, state => file_view(name, error.found(state.files.get(name)), now))
+  database.read(
+    request,
+    state => file_view(name, error.found(state.files.get(name)), state.policy(), now),
+  )
 }
 
 const max_copies = 30
@@ -105,6 +113,6 @@ fn register_copy(curator: Curator, request: Request, name: Str, new: NewCopy) ->
     })
 
     state.save(edit tx, name, edit file, :registered(file.replicas.size - 1))
-    Created(file_view(name, file, tx.now)).respond()
+    Created(file_view(name, file, state.policy(), tx.now)).respond()
   })
 }

@@ -1,18 +1,14 @@
 // Readings that are too old, or are dated ahead, through the real server.
 import random
-import server/scenarios { Reply, day, move_clock }
+import server/scenarios { day, move_clock }
 import ./scenes {
-  carry_out, curator, has_no_work, new_file, new_site, post_recheck, post_write_off, read_as, show,
-  site_with_copy, with_delft, with_server,
+  carry_out, column, curator, has_no_work, new_file, new_site, post_recheck, post_write_off,
+  read_as, show, site_with_copy, with_delft, with_server,
 }
 
 with scenarios
 
 const year = day * 365
-
-fn column(list: Reply, field: Str) -> List<Text> {
-  List.filled_by(Size(list.int_at("items.size")), i => list.text_at("items.{i}.{field}"))
-}
 
 // Expects the only file to have this status, by itself and in every list.
 fn expect_status(status: Str) {

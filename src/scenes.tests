@@ -52,6 +52,10 @@ pub fn new_file(name: Str, sites: [Str], size: Int = 100) {
 
 pub fn show(file: Str) -> Reply { curator().get("/files/{file}") }
 
+pub fn column(list: Reply, field: Str) -> List<Text> {
+  List.filled_by(Size(list.int_at("items.size")), i => list.text_at("items.{i}.{field}"))
+}
+
 pub fn is_refused(reply: Reply, code: Str) -> Bool {
   reply.status() == 409 and reply.contains(code)
 }

@@ -7,18 +7,21 @@ import ./access
 import ./evidence
 import ./file { File }
 import ./history { Entry, Event }
-import ./policy { MinSites }
+import ./policy { MinSites, Policy }
 import ./repair
 import ./rules
 import ./schedule
-import ./site { Site, Usage }
+import ./site { Mode, Site, Usage }
 import ./status { status_of }
 import ./terms { holds_place, is_at }
 
-pub data SiteIndexes { key_hash: store.Index<Text> }
+pub data SiteIndexes { key_hash: store.Index<Text>, mode: store.Index<Text> }
 
 pub SiteIndexes is store.Indexes<Text, Site> {
-  fn add_keys(edit self, _name: Text, site: Site) { @key_hash.add_unique(site.key_hash) }
+  fn add_keys(edit self, _name: Text, site: Site) {
+    @key_hash.add_unique(site.key_hash)
+    @mode.add(site.mode.name)
+  }
 }
 
 // A key that has several parts begins with a site's name.
@@ -95,6 +98,19 @@ pub const database = saved_state.Database<State>.new()
 pub fn State.site_with_key(self, key_hash: Str) -> Text? {
   (name, _) = try @sites.find(it => it.key_hash, key_hash)
   name
+}
+
+pub fn State.policy(self) -> Policy {
+  claim result.min_sites == @min_sites and every site: Text {
+    result.receiving.has(site) == (@sites.row(site)?.mode is some(:receiving))
+      and result.retiring.has(site) == (@sites.row(site)?.mode is some(:retiring))
+  }
+
+  Policy {
+    min_sites: @min_sites,
+    receiving: @sites.all_with_key(it => it.mode, Mode.receiving.name).keys(),
+    retiring: @sites.all_with_key(it => it.mode, Mode.retiring.name).keys(),
+  }
 }
 
 // Whether a copy of any file may still be here.

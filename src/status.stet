@@ -1,6 +1,7 @@
 // Where a file stands, and whether it needs a curator.
 import ./evidence { Dispute }
 import ./file { File }
+import ./policy { Policy }
 import ./repair
 import ./schedule
 
@@ -24,18 +25,17 @@ pub fn open_case(file: File) -> Case? {
   }
 }
 
-pub type Status = no_copies | sound | overdue | checking | repairing | case
+pub type Status = no_copies | sound | short | overdue | checking | repairing | case
 
-pub fn status_at(file: File, now: Moment) -> Status {
+pub fn status_at(file: File, policy: Policy, now: Moment) -> Status {
   status = status_of(file)
-  if status is :sound and file.replicas.any(replica => schedule.is_overdue(replica, now)) {
-    :overdue
-  } else {
-    status
-  }
+  if status is not :sound { return status }
+  if file.replicas.any(replica => schedule.is_overdue(replica, now)) { return :overdue }
+  if policy.good_sites(file) < policy.min_sites { :short } else { :sound }
 }
 
-// The status that a file is indexed by. It leaves out the time, so an overdue file is sound here.
+// The status that a file is indexed by. It leaves out the time and the settings, so a file that's
+// overdue or short is sound here.
 pub fn status_of(file: File) -> Status {
   if not file.replicas.any(replica => replica.is_present()) { return :no_copies }
   if open_case(file) is not none { return :case }

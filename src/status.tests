@@ -9,6 +9,12 @@ test "a file's status follows its copies" {
 }
 
 test "a file is overdue from 97 days after a reading, and more than a day before one" {
-  expect status_at(file_of("d"), start + each(-24h, 0s, 24h * 97 - 1ms)) == :sound
-  expect status_at(file_of("d"), start + each(-24h - 1ms, 24h * 97)) == :overdue
+  expect status_at(file_of("d"), Policy {}, start + each(-24h, 0s, 24h * 97 - 1ms)) == :sound
+  expect status_at(file_of("d"), Policy {}, start + each(-24h - 1ms, 24h * 97)) == :overdue
+}
+
+test "two good copies at one site are one good site" {
+  two_sites = Policy { min_sites: 2 }
+  expect status_at(file_of("d d@0"), two_sites, start) == :short
+  expect status_at(file_of(each("d d", "d d@0 d")), two_sites, start) == :sound
 }

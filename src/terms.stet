@@ -2,6 +2,7 @@
 // that they judge, so that a slip there can't change them too. Keep it that way.
 import ./checksum { Checksum }
 import ./file { File, Finding, Order, Replica, Standing, Task }
+import ./policy { Policy }
 
 pub spec fn right_checksum(file: File) -> Checksum { file.decided else file.deposited }
 
@@ -144,10 +145,28 @@ pub spec fn is_intact(file: File) -> Bool {
   }
 }
 
-// Whether a status is `sound` or `overdue` just when it should be.
-pub spec fn shows_age(status: Str, file: File, now: Moment) -> Bool {
+// A site is counted once, at the first copy that it ever had.
+pub spec fn is_first_at_site(file: File, number: Size) -> Bool {
+  file.replicas.get(number) is some(replica)
+    and every earlier in 0..number { file.replicas[earlier].site != replica.site }
+}
+
+// How many sites have a good copy, and aren't retiring.
+pub spec fn good_sites(file: File, policy: Policy) -> Int {
+  range_list(0, file.replicas.size).count(number => {
+    site = file.replicas[number].site
+    is_first_at_site(file, number)
+      and not policy.retiring.has(site)
+      and any replica in file.replicas { replica.site == site and is_good(file, replica) }
+  })
+}
+
+// Whether a status is `sound`, `short` or `overdue` just when it should be.
+pub spec fn shows_health(status: Str, file: File, policy: Policy, now: Moment) -> Bool {
   is_late = any replica in file.replicas { is_overdue(replica, now) }
-  (status == "sound") == (is_intact(file) and not is_late)
+  has_enough_sites = good_sites(file, policy) >= policy.min_sites
+  (status == "sound") == (is_intact(file) and not is_late and has_enough_sites)
+    and (status == "short") == (is_intact(file) and not is_late and not has_enough_sites)
     and (status == "overdue") == (is_intact(file) and is_late)
 }
 

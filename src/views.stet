@@ -3,9 +3,10 @@ import json { Json }
 import ./checksum { Checksum }
 import ./evidence
 import ./file { File, Finding }
+import ./policy { Policy }
 import ./schedule
 import ./status { open_case, status_at }
-import ./terms { shows_age }
+import ./terms { good_sites, shows_health }
 
 pub data FindingView { result: Text, checksum: Text? = none }
 pub FindingView is Json
@@ -44,14 +45,16 @@ pub data FileView {
   revision: Int,
   status: Text,
   case: Text?,
+  good_sites: Int,
   evidence: List<SupportView>,
   copies: List<ReplicaView>,
 }
 
 pub FileView is Json { writes_null = true }
 
-pub fn file_view(name: Str, file: File, now: Moment) -> FileView {
-  claim shows_age(result.status, file, now)
+pub fn file_view(name: Str, file: File, policy: Policy, now: Moment) -> FileView {
+  claim shows_health(result.status, file, policy, now)
+  claim result.good_sites == good_sites(file, policy)
 
   FileView {
     name,
@@ -60,8 +63,9 @@ pub fn file_view(name: Str, file: File, now: Moment) -> FileView {
     deposited: file.deposited.hex,
     accepted: file.accepted().hex,
     revision: file.revision,
-    status: status_at(file, now).name,
+    status: status_at(file, policy, now).name,
     case: open_case(file)?.reason(),
+    good_sites: policy.good_sites(file),
     evidence: support_views(file),
     copies: List.filled_by(file.replicas.size, number => replica_view(file, number, now)),
   }
@@ -92,16 +96,18 @@ fn replica_view(file: File, number: Size, now: Moment) -> ReplicaView {
   }
 }
 
-pub data FileSummary { name: Text, title: Text, status: Text, case: Text? }
+pub data FileSummary { name: Text, title: Text, status: Text, case: Text?, good_sites: Int }
 pub FileSummary is Json { writes_null = true }
 
-pub fn file_summary(name: Str, file: File, now: Moment) -> FileSummary {
-  claim shows_age(result.status, file, now)
+pub fn file_summary(name: Str, file: File, policy: Policy, now: Moment) -> FileSummary {
+  claim shows_health(result.status, file, policy, now)
+  claim result.good_sites == good_sites(file, policy)
 
   FileSummary {
     name,
     title: file.title,
-    status: status_at(file, now).name,
+    status: status_at(file, policy, now).name,
     case: open_case(file)?.reason(),
+    good_sites: policy.good_sites(file),
   }
 }
