@@ -7,6 +7,7 @@ import ./access { Curator }
 import ./checksum { Checksum, SentChecksum }
 import ./file { File, Replica }
 import ./paging { Page, PageSize }
+import ./policy { Policy }
 import ./site { ByteCount, Name }
 import ./state { database }
 import ./status { Status, status_at }
@@ -34,25 +35,29 @@ fn deposit(curator: Curator, request: Request, new: NewFile) -> Response {
   })
 }
 
-data Search is http.Query { status: Status?, from: Text = "", limit: PageSize = 50 }
+data Search is http.Query { status: Status?, site: Text?, from: Text = "", limit: PageSize = 50 }
+
+fn Search.summary(self, name: Str, file: File, policy: Policy, now: Moment) -> FileSummary? {
+  if @status is some(status) and status_at(file, policy, now) != status { return none }
+  file_summary(name, file, policy, now)
+}
 
 fn list_files(_: Curator, request: Request, search: Search) -> Page<FileSummary> {
   now = Clock.now()
   database.read(request, state => {
     policy = state.policy()
-    page = if search.status is some(status) {
+    page = if search.site is some(site) {
+      state.files
+        .all_with_key(it => it.holders, site)
+        .page(search.from, search.limit, (name, file) => search.summary(name, file, policy, now))
+    } else if search.status is some(status) {
       indexed = if status is :overdue | :short { Status.sound } else { status }
-      candidates = state.files.all_with_key(it => it.status, indexed.name)
-      candidates.page(search.from, search.limit, (name, file) => {
-        if status_at(file, policy, now) == status {
-          file_summary(name, file, policy, now)
-        } else {
-          none
-        }
-      })
+      state.files
+        .all_with_key(it => it.status, indexed.name)
+        .page(search.from, search.limit, (name, file) => search.summary(name, file, policy, now))
     } else {
       state.files.all()
-        .page(search.from, search.limit, (name, file) => file_summary(name, file, policy, now))
+        .page(search.from, search.limit, (name, file) => search.summary(name, file, policy, now))
     }
 
     Page { items: page.items, next: page.next }

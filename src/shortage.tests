@@ -1,8 +1,8 @@
 // Files that are at too few sites, through the real server.
 import server/scenarios { day, move_clock }
 import ./scenes {
-  column, curator, has_no_work, new_site, post_recheck, put_mode, put_policy, show, site_with_copy,
-  with_delft,
+  carry_out, column, curator, new_file, post_write_off, read_as, report_done, take_order,
+  has_no_work, new_site, post_recheck, put_mode, put_policy, show, site_with_copy, with_delft,
 }
 
 with scenarios
@@ -53,5 +53,36 @@ test "a file that wouldn't be sound isn't short" {
     expect put_policy(3).status() == 200
     move_clock(day * 400)
     expect_shown(status, good_sites)
+  })
+}
+
+test "a site's files are listed by name, in full pages, and by status too" {
+  with_delft("d", _ => {
+    _ = new_site("leiden")
+    for name in ["c", "a", "b"] { new_file(name, ["delft"]) }
+    expect put_policy(2).status() == 200
+    expect names("status=short&site=delft") == ["wp51"]
+    expect names("status=sound&site=delft").is_empty()
+    for site in ["leiden", "nowhere", "del", "x".repeat(20_000)] {
+      expect names("site={site}").is_empty() and names("site={site}&status=short").is_empty()
+    }
+
+    first = curator().get("/files?site=delft&limit=2")
+    expect column(first, "name") == ["a", "b"]
+    expect names("site=delft&from={first.text_at("next")}") == ["c", "wp51"]
+  })
+}
+
+test "a file is listed once at a site, for as long as it has a stored or released copy there" {
+  with_delft("aa", delft => {
+    _ = site_with_copy("leiden", "d")
+    carry_out(delft, "repair")
+    read_as(delft, "d")
+    expect names("site=delft") == ["wp51"]
+    discard = take_order(delft, "discard").text_at("items.0.id")
+    expect post_write_off(2).status() == 200
+    expect names("site=delft") == ["wp51"]
+    expect report_done(delft, discard).status() == 204
+    expect names("site=delft").is_empty()
   })
 }

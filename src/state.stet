@@ -27,7 +27,8 @@ pub SiteIndexes is store.Indexes<Text, Site> {
 // A key that has several parts begins with a site's name.
 pub data FileIndexes {
   status: store.Index<Text>,
-  locations: store.Index<(Text, Text)>,               // unique between files, but not within one
+  holders: store.Index<Text>,  // the sites that have a stored or released copy
+  locations: store.Index<(Text, Text)>,  // unique between files, but not within one
   repair_targets: store.Index<(Text, Text, Moment)>,  // by location, and when the order expires
   sizes: store.Index<(Text, Int)>,
   readings: store.Index<(Text, Text, Moment)>,  // by reason, and when it's due
@@ -59,6 +60,7 @@ pub FileIndexes is store.Indexes<Text, File> {
 
       if not replica.is_present() { continue }
       @locations.add_unique((replica.site, replica.location))
+      @holders.add(replica.site)
       @sizes.add((replica.site, file.size))
       if replica.order is some(order) {
         @open_orders.add_unique((replica.site, order.id))
