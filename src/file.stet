@@ -26,6 +26,9 @@ pub const order_lifetime = 24h
 
 pub fn Order.expires(self) -> Moment { @issued + order_lifetime }
 
+// An order for a site to make a copy where it has none, from the copy with the number `source`.
+pub data CopyOrder { id: Text, site: Text, source: Size, issued: Moment }
+
 // A copy is released when it's first ordered to be discarded. It may be gone at any time after
 // that, so it's never relied on again.
 pub type Standing = stored | released | discarded | written_off
@@ -80,6 +83,7 @@ pub data File {
   decided: Checksum? = none,  // by a curator, the last time that one did
   replicas: List<Replica> = [],
   revision: Int = 0,  // goes up whenever the evidence changes
+  copy_orders: List<CopyOrder> = [],  // the open ones, and at most one for each site
 }
   where every number in 0..replicas.size {
     if replicas[number].source is some(source) { source < number }

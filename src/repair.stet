@@ -51,6 +51,11 @@ pub fn source_for(file: File, number: Size, now: Moment) -> Size? {
   claim if needs_first_repair(file, number, now) { result is not none }
 
   if not needs_replacement(file, number) or evidence.dispute(file) is not none { return none }
+  best_source(file, now)
+}
+
+// Returns the copy that was verified most recently, if any can be relied on.
+pub fn best_source(file: File, now: Moment) -> Size? {
   var best: Size? = none, best_at = Moment.epoch()
   for candidate, replica in file.replicas {
     latest = replica.latest else continue

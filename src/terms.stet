@@ -295,3 +295,49 @@ pub spec fn only_gains_orders(before: File, after: File, site: Str, now: Moment)
         and (order.task is not :repair(_) or is_repairable(after, replica)))
   }
 }
+
+// Whether a new copy may be made from the one with this number.
+pub spec fn is_safe_source(file: File, source: Size, now: Moment) -> Bool {
+  file.replicas.get(source) is some(used) and is_reliable(file, used, now) and is_undisputed(file)
+}
+
+pub spec fn is_stored_at(replica: Replica, site: Str) -> Bool {
+  replica.standing is :stored and replica.site == site
+}
+
+// Whether all that the site stores is damaged, and that's three copies, or three repairs of the
+// newest have expired.
+pub spec fn has_given_up(file: File, site: Str) -> Bool {
+  (every replica in file.replicas {
+    if is_stored_at(replica, site) { failed_twice(file, replica) }
+  })
+    and file.replicas.last_where(replica => is_stored_at(replica, site)) is some(newest)
+    and (newest.expired_repairs >= 3
+      or file.replicas.count(replica => is_stored_at(replica, site)) >= 3)
+}
+
+pub spec fn keeps_a_copy(file: File, site: Str) -> Bool {
+  (any replica in file.replicas { is_stored_at(replica, site) }) and not has_given_up(file, site)
+}
+
+// How many sites that aren't retiring keep a copy, or have an open order to make one.
+pub spec fn covering_sites(file: File, policy: Policy) -> Int {
+  keeping = range_list(0, file.replicas.size).count(number => {
+    site = file.replicas[number].site
+    is_first_at_site(file, number) and not policy.retiring.has(site) and keeps_a_copy(file, site)
+  })
+
+  keeping + file.copy_orders.count(order => {
+    not policy.retiring.has(order.site) and not keeps_a_copy(file, order.site)
+  })
+}
+
+// Whether the file lacks a copy, and this site is one that may make it.
+pub spec fn needs_copy_at(file: File, site: Str, policy: Policy) -> Bool {
+  covering_sites(file, policy) < policy.min_sites
+    and policy.receiving.has(site)
+    and (every order in file.copy_orders { order.site != site })
+    and every replica in file.replicas {
+      replica.site != site or replica.standing is :discarded | :written_off
+    }
+}

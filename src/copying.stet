@@ -1,0 +1,45 @@
+// When a file is given a new copy at a receiving site, and from where.
+import ./evidence
+import ./file { File }
+import ./policy { Policy }
+import ./repair
+import ./terms { is_safe_source, needs_copy_at }
+
+fn keeps_a_copy(file: File, site: Str) -> Bool {
+  claim result == terms.keeps_a_copy(file, site)
+
+  file.replicas.any(replica => replica.is_stored_at(site)) and not repair.has_given_up(file, site)
+}
+
+// How many sites have a copy that's good or can become so, or have been ordered to make one.
+pub fn covering_sites(file: File, policy: Policy) -> Int {
+  claim result == terms.covering_sites(file, policy)
+
+  ordered = file.copy_orders.count(order => {
+    policy.is_staying(order.site) and not keeps_a_copy(file, order.site)
+  })
+
+  policy.count_sites(file, site => keeps_a_copy(file, site)) + ordered
+}
+
+// Whether this site should make a copy, given a source and no dispute.
+fn is_wanted_at(file: File, site: Str, policy: Policy) -> Bool {
+  claim result == needs_copy_at(file, site, policy)
+
+  policy.receiving.has(site)
+    and not file.copy_orders.any(order => order.site == site)
+    and not file.replicas.any(replica => replica.is_present() and replica.site == site)
+    and covering_sites(file, policy) < policy.min_sites
+}
+
+// Returns the copy to make this site's from, if it may be ordered to make one now.
+pub fn source_for(file: File, site: Str, policy: Policy, now: Moment) -> Size? {
+  claim if result is some(source) { is_safe_source(file, source, now) }
+  claim (result is not none)
+    == (needs_copy_at(file, site, policy)
+      and any source in 0..file.replicas.size { is_safe_source(file, source, now) })
+
+  if not is_wanted_at(file, site, policy) { return none }
+  source = try repair.best_source(file, now)
+  if evidence.dispute(file) is none { source } else { none }
+}
