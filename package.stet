@@ -8,5 +8,5 @@ limits src/main.stet
   may edit ($DATA or data) including $MORE_DATA
   // What an agent is told goes through src/instructions, whose claims say that it's safe to follow.
   only src/instructions may use src/dispatch.hand_out
-  only src/dispatch may use src/orders.issue
+  only src/dispatch may use src/orders.issue, src/copying.issue
   nobody may use saved_state.Tx.skip_proof

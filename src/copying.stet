@@ -1,6 +1,6 @@
 // When a file is given a new copy at a receiving site, and from where.
 import ./evidence
-import ./file { File }
+import ./file { CopyOrder, File }
 import ./policy { Policy }
 import ./repair
 import ./terms { is_safe_source, needs_copy_at }
@@ -42,4 +42,32 @@ pub fn source_for(file: File, site: Str, policy: Policy, now: Moment) -> Size? {
   if not is_wanted_at(file, site, policy) { return none }
   source = try repair.best_source(file, now)
   if evidence.dispute(file) is none { source } else { none }
+}
+
+// Orders this site to make a copy, if the file needs one there.
+pub fn issue(edit file: File, site: Str, policy: Policy, id: Str, now: Moment) -> CopyOrder? {
+  claim if result is some(order) {
+    order.id == id
+      and order.site == site
+      and order.issued == now
+      and needs_copy_at(old file, site, policy)
+      and is_safe_source(old file, order.source, now)
+      and file == File { ..old file, copy_orders: file.copy_orders }
+      and file.copy_orders == (old file).copy_orders + [order]
+  } else {
+    file == old file
+  }
+
+  order = CopyOrder { id, site, source: try source_for(file, site, policy, now), issued: now }
+  file.copy_orders.push(order)
+  order
+}
+
+// Whether an open order may be shown to its agent again. The settings have no say in that.
+pub fn still_stands(file: File, order: CopyOrder, now: Moment) -> Bool {
+  claim result == (now < order.issued + 24h and is_safe_source(file, order.source, now))
+
+  now < order.expires()
+    and repair.is_verified(file, file.replicas[order.source], now)
+    and evidence.dispute(file) is none
 }

@@ -1,20 +1,29 @@
 // Chooses a site's next work from all the files, within its daily limits.
 import time
 import server/saved_state { Tx }
-import ./file { File, Order, Replica }
+import server/store
+import ./copying
+import ./file { CopyOrder, File, Order, Replica }
 import ./lemmas
 import ./orders
+import ./policy { Policy }
 import ./schedule { Reason }
 import ./site { ByteCount, Usage }
 import ./state { State }
 import ./status { open_case }
-import ./terms { is_listable, only_gains_orders }
+import ./terms { is_listable, is_safe_source, only_gains_orders }
 
 // How many files that don't fit in the rest of the day are passed over in each queue. The oldest
 // stays at the head, and has first claim on tomorrow.
 const lookahead = 500
 
-pub data Assignment { file: Text, number: Size, order: Order }
+// An order is for the copy with this number, or for one that isn't there yet.
+pub type Work = on_copy(Size, Order) | new_copy(CopyOrder)
+
+pub data Assignment { file: Text, work: Work }
+
+// The kinds of work, in the order that they're handed out.
+type Stage = audit | new_copies
 
 pub fn hand_out(edit state: State, edit tx: Tx, site: Str, wanted: Size) -> List<Assignment> {
   claim stays_within_limits(old state, state) and takes_nothing_back(old state, state)
@@ -23,21 +32,34 @@ pub fn hand_out(edit state: State, edit tx: Tx, site: Str, wanted: Size) -> List
   claim is_charged(old state, state, site, old tx.now, result)
 
   var assigned = List<Assignment>()
-  for name in candidates(state, site, tx.now, wanted + lookahead) {
-    invariant only_gives_orders(old state, state, site, tx.now)
-
+  policy = state.policy()
+  for stage in Stage.all {
     if assigned.size == wanted { break }
-    var file = state.files.get(name) else panic("an indexed file is there")
-    for number in 0..file.replicas.size {
-      invariant every assignment in assigned { is_open(state, assignment, site, tx.now) }
-      invariant is_charged(old state, state, site, tx.now, assigned)
+    for name in candidates(state, site, stage, policy, tx.now, wanted + lookahead) {
+      invariant only_gives_orders(old state, state, site, tx.now)
 
-      if file.replicas[number].site != site or assigned.size == wanted { continue }
-      spec before = state
-      assignment = assign(edit state, edit tx, site, name, edit file, number) else continue
-      proof batches_join(old state, before, state, site, tx.now)
-      prove bytes_of(before, assignment) == bytes_of(old state, assignment)
-      assigned.push(assignment)
+      if assigned.size == wanted { break }
+      var file = state.files.get(name) else panic("an indexed file is there")
+      if stage is :new_copies {
+        spec before = state
+        assignment = assign_copy(edit state, edit tx, site, name, edit file, policy) else continue
+        proof batches_join(old state, before, state, site, tx.now)
+        prove bytes_of(before, assignment) == bytes_of(old state, assignment)
+        assigned.push(assignment)
+        continue
+      }
+
+      for number in 0..file.replicas.size {
+        invariant every assignment in assigned { is_open(state, assignment, site, tx.now) }
+        invariant is_charged(old state, state, site, tx.now, assigned)
+
+        if file.replicas[number].site != site or assigned.size == wanted { continue }
+        spec before = state
+        assignment = assign(edit state, edit tx, site, name, edit file, number) else continue
+        proof batches_join(old state, before, state, site, tx.now)
+        prove bytes_of(before, assignment) == bytes_of(old state, assignment)
+        assigned.push(assignment)
+      }
     }
   }
 
@@ -57,22 +79,50 @@ fn assign(
   proved require file.replicas.get(number) is some(replica) and replica.site == site
   claim state.files.row(name) == file and file.replicas.size == (old file).replicas.size
   claim tx.now == old tx.now
-  claim if result is some(assignment) {
-    stays_within_limits(old state, state)
-      and takes_nothing_back(old state, state)
-      and only_gives_orders(old state, state, site, tx.now)
-      and is_open(state, assignment, site, tx.now)
-      and is_charged(old state, state, site, tx.now, [assignment])
-  } else {
-    identical(state, old state)
-  }
+  claim gives_just(old state, state, site, tx.now, result)
 
   task = try orders.next_task(file, number, tx.now)
   if task is not :discard and not charge(edit state, site, file.size, tx.now) { return none }
   order = orders.issue(edit file, number, tx.new_id(), tx.now) else panic("it has a task")
   state.save(edit tx, name, edit file, :ordered(number, order))
   proof lemmas.orders_stay_justified(old file, file, tx.now)
-  Assignment { file: name, number, order }
+  Assignment { file: name, work: :on_copy(number, order) }
+}
+
+// Orders a new copy of a file, if it needs one at this site and that fits in the site's day.
+fn assign_copy(
+  edit state: State,
+  edit tx: Tx,
+  site: Str,
+  name: Str,
+  edit file: File,
+  policy: Policy,
+) -> Assignment? {
+  proved require state.files.row(name) == file
+  claim tx.now == old tx.now
+  claim gives_just(old state, state, site, tx.now, result)
+
+  order = try copying.issue(edit file, site, policy, tx.new_id(), tx.now)
+  if not charge(edit state, site, file.size, tx.now) { return none }
+  state.save(edit tx, name, edit file, :copy_ordered(order))
+  proof lemmas.orders_stay_justified(old file, file, tx.now)
+  Assignment { file: name, work: :new_copy(order) }
+}
+
+// Whether the site was given this order and charged for it, or else nothing has changed.
+spec fn gives_just(
+  before: State,
+  after: State,
+  site: Str,
+  now: Moment,
+  given: Assignment?,
+) -> Bool {
+  assignment = given else return identical(after, before)
+  stays_within_limits(before, after)
+    and takes_nothing_back(before, after)
+    and only_gives_orders(before, after, site, now)
+    and is_open(after, assignment, site, now)
+    and is_charged(before, after, site, now, [assignment])
 }
 
 // Whether all that has happened to the files is that this site was given some justified orders.
@@ -85,17 +135,22 @@ pub spec fn only_gives_orders(before: State, after: State, site: Str, now: Momen
   }
 }
 
-// Whether this order is saved on one of the site's copies, and is justified.
+// Whether this order is saved as one of the site's, and is justified.
 pub spec fn is_open(state: State, assignment: Assignment, site: Str, now: Moment) -> Bool {
-  state.files.row(assignment.file) is some(file)
-    and file.replicas.get(assignment.number) is some(replica)
-    and replica.site == site
-    and replica.order == assignment.order
-    and is_listable(file, assignment.number, assignment.order, now)
+  state.files.row(assignment.file) is some(file) and match assignment.work {
+    :on_copy(number, order) => file.replicas.get(number) is some(replica)
+      and replica.site == site
+      and replica.order == order
+      and is_listable(file, number, order, now)
+    :new_copy(order) => file.copy_orders.has(order)
+      and order.site == site
+      and now < order.issued + 24h
+      and is_safe_source(file, order.source, now)
+  }
 }
 
-// Whether the site's usage on this day has gone up by just the readings and repairs among these
-// orders, and no other usage has changed.
+// Whether the site's usage on this day has gone up by just these orders, apart from the discards,
+// and no other usage has changed.
 pub spec fn is_charged(
   before: State,
   after: State,
@@ -106,15 +161,19 @@ pub spec fn is_charged(
   today = (site, time.date(now))
   was = before.usage.row(today) else Usage {}
   used = after.usage.row(today) else Usage {}
-  used.files == was.files + orders_given.count(given => given.order.task is not :discard)
+  used.files == was.files + orders_given.count(given => not is_discard(given))
     and used.bytes == was.bytes + orders_given.sum(given => bytes_of(before, given))
     and every key: (Text, time.Date) {
       key == today or after.usage.row(key) == before.usage.row(key)
     }
 }
 
+pub spec fn is_discard(given: Assignment) -> Bool {
+  given.work is :on_copy(_, order) and order.task is :discard
+}
+
 pub spec fn bytes_of(state: State, given: Assignment) -> Int {
-  if given.order.task is :discard { 0 } else { state.files.row(given.file)?.size else 0 }
+  if is_discard(given) { 0 } else { state.files.row(given.file)?.size else 0 }
 }
 
 proof fn batches_join(first: State, middle: State, last: State, site: Str, now: Moment) {
@@ -169,9 +228,74 @@ fn charge(edit state: State, site: Str, size: ByteCount, now: Moment) -> Bool {
   true
 }
 
-// The files that have work for a site, with the most urgent first. Each reason's readings begin
-// with the one that has been due longest, and end with those dated by a clock that ran ahead.
-fn candidates(state: State, site: Str, now: Moment, per_queue: Int) -> List<Text> {
+// The files that may have this kind of work for a site, in the order that it's handed out.
+fn candidates(
+  state: State,
+  site: Str,
+  stage: Stage,
+  policy: Policy,
+  now: Moment,
+  per_queue: Int,
+) -> List<Text> {
+  match stage {
+    :audit => files_to_audit(state, site, now, per_queue)
+    :new_copies if not policy.receiving.has(site) => []
+    :new_copies => files_to_move(state, site, policy, now, per_queue, file => {
+      copying.source_for(file, site, policy, now) is not none
+    })
+  }
+}
+
+// The first files by name that fit in the rest of the site's day, and that `has_work` picks. It
+// only looks at those that have too few sites or a retiring one, so it costs nothing otherwise.
+fn files_to_move(
+  state: State,
+  site: Str,
+  policy: Policy,
+  now: Moment,
+  limit: Int,
+  has_work: fn(File) -> Bool,
+) -> List<Text> {
+  row = state.sites.get(site) else panic("an agent's site is never removed")
+  usage = state.usage_on(site, now)
+  if usage.with_file(0, row.limits) is none { return [] }
+
+  var walks = List<FileWalk>()
+  if not policy.receiving.is_empty() {
+    for count in 0..policy.min_sites {
+      walks.push(state.files.all_with_key(it => it.coverage, count))
+    }
+  }
+
+  for retiring in policy.retiring {
+    walks.push(state.files.all_with_key(it => it.holders, retiring))
+    walks.push(state.files.all_with_key(it => it.busy_sites, retiring))
+  }
+
+  var names = List<Text>()
+  for walk in take walks {
+    found = walk.page("", limit, (name, file) => {
+      if usage.with_file(file.size, row.limits) is not none and has_work(file) {
+        some(copy name)
+      } else {
+        none
+      }
+    })
+
+    names.append(found.items)
+  }
+
+  names.sort()
+  names.dedup()
+  names.truncate(limit)
+  names
+}
+
+type FileWalk = store.Iter<Text, File, store.InMemory, store.ByIndex<Text>>
+
+// The files whose copies have work for a site, with the most urgent first. Each reason's readings
+// begin with the one that has been due longest, and end with those dated by a clock that ran ahead.
+fn files_to_audit(state: State, site: Str, now: Moment, per_queue: Int) -> List<Text> {
   discards = state.files.all_by(it => it.discards).under(site).after((site, now))
   repairs = state.files.all_by(it => it.repairs).under(site).after((site, now))
   readings = Reason.all.flat_map(reason => {
@@ -201,6 +325,11 @@ pub fn drop_expired(edit state: State, edit tx: Tx, name: Str) {
     file.replicas[number].order = none
     if order.task is :repair(_) { count_expired_repair(edit file, number) }
     state.save(edit tx, name, edit file, :expired(number, order))
+  }
+
+  while file.copy_orders.find_where(order => tx.now >= order.expires()) is some(at) {
+    order = file.copy_orders.remove(at)
+    state.save(edit tx, name, edit file, :copy_expired(order))
   }
 }
 

@@ -29,12 +29,17 @@ pub fn Order.expires(self) -> Moment { @issued + order_lifetime }
 // An order for a site to make a copy where it has none, from the copy with the number `source`.
 pub data CopyOrder { id: Text, site: Text, source: Size, issued: Moment }
 
+pub fn CopyOrder.expires(self) -> Moment { @issued + order_lifetime }
+
+// Each order has a place of its own to write to, so it never overwrites anything.
+pub fn CopyOrder.location(self, file_name: Str) -> Text { "copies/{@id}/{file_name}" }
+
 // A copy is released when it's first ordered to be discarded. It may be gone at any time after
 // that, so it's never relied on again.
 pub type Standing = stored | released | discarded | written_off
 
-// Whether a curator registered a copy, or a repair made it. Older saved data doesn't say.
-pub type Origin = registered | repair | unrecorded
+// Whether a curator registered a copy, or an order made it. Older saved data doesn't say.
+pub type Origin = registered | repair | copy_order | unrecorded
 
 pub data Replica {
   site: Text,
@@ -82,7 +87,7 @@ pub data File {
   deposited: Checksum,
   decided: Checksum? = none,  // by a curator, the last time that one did
   replicas: List<Replica> = [],
-  revision: Int = 0,  // goes up whenever the evidence changes
+  revision: Int = 0,                  // goes up whenever the evidence changes
   copy_orders: List<CopyOrder> = [],  // the open ones, and at most one for each site
 }
   where every number in 0..replicas.size {

@@ -1,6 +1,6 @@
 // What has happened to a file. Entries are only ever added.
 import ./checksum { Checksum }
-import ./file { Finding, Order }
+import ./file { CopyOrder, Finding, Order }
 
 // A Size here is a copy's number, and a Text is a curator's reason.
 pub type Event =
@@ -14,11 +14,14 @@ pub type Event =
   | decided(Checksum, Text)
   | recheck_requested
   | written_off(Size, Text)
+  | copy_ordered(CopyOrder)
+  | copy_expired(CopyOrder)
+  | copied(Size, CopyOrder)
 
 pub fn Event.changes_evidence(self) -> Bool {
   match self {
     :ordered(_, order) => order.task is :discard  // which releases its copy
-    :expired(_, _) => false
+    :expired(_, _) | :copy_ordered(_) | :copy_expired(_) => false
     else => true
   }
 }

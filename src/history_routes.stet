@@ -4,7 +4,7 @@ import json { Json }
 import server/http { Request }
 import server/verbs { Verbs }
 import ./access { Curator }
-import ./file { Order }
+import ./file { CopyOrder, Order }
 import ./history { Entry }
 import ./paging { Page, Wanted }
 import ./state { database }
@@ -21,6 +21,7 @@ data EntryView {
   number: Int? = none,
   order: Text? = none,
   action: Text? = none,
+  site: Text? = none,
   finding: FindingView? = none,
   checksum: Text? = none,
   reason: Text? = none,
@@ -36,6 +37,9 @@ fn view(entry: Entry) -> EntryView {
     :ordered(number, order) => with_order(EntryView { ..plain, event: "ordered", number }, order)
     :expired(number, order) => with_order(EntryView { ..plain, event: "expired", number }, order)
     :replaced(number, order) => with_order(EntryView { ..plain, event: "replaced", number }, order)
+    :copy_ordered(order) => with_copy_order(EntryView { ..plain, event: "ordered" }, order)
+    :copy_expired(order) => with_copy_order(EntryView { ..plain, event: "expired" }, order)
+    :copied(number, order) => with_copy_order(EntryView { ..plain, event: "copied", number }, order)
     :discarded(number) => EntryView { ..plain, event: "discarded", number }
     :decided(checksum, reason) => EntryView {
       ..plain,
@@ -56,6 +60,11 @@ fn view(entry: Entry) -> EntryView {
 
 fn with_order(entry: EntryView, order: Order) -> EntryView {
   EntryView { ..entry, order: order.id, action: order.task.action() }
+}
+
+// Until it's done there's no copy to name, so the entry names the site.
+fn with_copy_order(entry: EntryView, order: CopyOrder) -> EntryView {
+  EntryView { ..entry, order: order.id, action: "copy", site: order.site }
 }
 
 fn list_history(_: Curator, request: Request, name: Str, wanted: Wanted) -> Page<EntryView> {

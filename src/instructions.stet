@@ -2,14 +2,17 @@
 import json { Json }
 import time
 import server/saved_state { Tx }
+import ./copying
 import ./dispatch
-import ./file { File, Order, Replica }
+import ./file { CopyOrder, File, Order, Replica }
 import ./orders
 import ./paging { Page, Wanted }
 import ./repair
 import ./site { Usage }
 import ./state { State, is_occupied }
-import ./terms { all_are_heard, failed_twice, is_listable, is_reliable, is_undisputed }
+import ./terms {
+  all_are_heard, failed_twice, is_listable, is_reliable, is_safe_source, is_undisputed,
+}
 
 // An order doesn't say which checksum is expected, so an agent has to read the file to know it.
 pub type OrderView {
@@ -41,7 +44,11 @@ pub fn new_orders(edit state: State, edit tx: Tx, site: Str, wanted: Size) -> Li
       == assignments[..done].sum(given => dispatch.bytes_of(old state, given))
 
     file = state.files.get(assigned.file) else panic("an assigned file is there")
-    shown = view(assigned.file, file, assigned.number, assigned.order)
+    shown = match assigned.work {
+      :on_copy(number, order) => view(assigned.file, file, number, order)
+      :new_copy(order) => copy_view(assigned.file, file, order)
+    }
+
     views.push(shown)
   }
 
@@ -74,12 +81,19 @@ fn open_for(state: State, name: Str, file: File, site: Str, now: Moment) -> List
     views.push(shown)
   }
 
+  for order in file.copy_orders {
+    if order.site != site or not copying.still_stands(file, order, now) { continue }
+    shown = copy_view(name, file, order)
+    if not state.has_copy_at(site, shown.location) { views.push(shown) }
+  }
+
   views
 }
 
 fn view(name: Str, file: File, number: Size, order: Order) -> OrderView {
   claim result.file == name and result.size == file.size
   claim (result.action == "discard") == (order.task is :discard)
+  claim result.action != "copy"
   claim (result.action == "repair") == (order.task is :repair(_))
   claim every now: Moment {
     if is_listable(file, number, order, now) and file.replicas[number].order == order {
@@ -106,13 +120,54 @@ fn view(name: Str, file: File, number: Size, order: Order) -> OrderView {
   }
 }
 
+fn copy_view(name: Str, file: File, order: CopyOrder) -> OrderView {
+  claim result.file == name and result.size == file.size and result.action == "copy"
+  claim every now: Moment {
+    if file.copy_orders.has(order)
+        and now < order.issued + 24h
+        and is_safe_source(file, order.source, now) {
+      is_safe_for(file, order.site, result, now)
+    }
+  }
+
+  source = file.replicas[order.source]
+  OrderView {
+    id: order.id,
+    action: "copy",
+    file: name,
+    size: file.size,
+    location: order.location(name),
+    source: Place { site: source.site, location: source.location },
+    expires: order.expires(),
+  }
+}
+
 pub spec fn is_safe_to_follow(state: State, site: Str, told: OrderView, now: Moment) -> Bool {
   state.files.row(told.file) is some(file) and is_safe_for(file, site, told, now)
 }
 
 // Whether the agent is told of an open order of its own site, and can do just what that says.
 spec fn is_safe_for(file: File, site: Str, told: OrderView, now: Moment) -> Bool {
-  told.size == file.size and now < told.expires and any replica in file.replicas {
+  told.size == file.size
+    and now < told.expires
+    and (is_safe_on_copy(file, site, told, now) or is_safe_new_copy(file, site, told, now))
+}
+
+spec fn is_safe_new_copy(file: File, site: Str, told: OrderView, now: Moment) -> Bool {
+  any order in file.copy_orders {
+    order.site == site
+      and told.id == order.id
+      and told.expires == order.issued + 24h
+      and told.action == "copy"
+      and told.location == "copies/{told.id}/{told.file}"
+      and told.source is some(place)
+      and file.replicas.get(order.source) is some(used)
+      and may_copy_from(file, used, place, now)
+  }
+}
+
+spec fn is_safe_on_copy(file: File, site: Str, told: OrderView, now: Moment) -> Bool {
+  any replica in file.replicas {
     replica.site == site
       and replica.order is some(order)
       and told.id == order.id
@@ -136,7 +191,7 @@ spec fn is_safe_for(file: File, site: Str, told: OrderView, now: Moment) -> Bool
 }
 
 spec fn overwrites_nothing(state: State, site: Str, told: OrderView) -> Bool {
-  told.action != "repair" or not is_occupied(state, site, told.location)
+  (told.action != "repair" and told.action != "copy") or not is_occupied(state, site, told.location)
 }
 
 spec fn may_copy_from(file: File, used: Replica, place: Place, now: Moment) -> Bool {
@@ -160,8 +215,8 @@ spec fn may_delete(file: File, damaged: Replica, site: Str, location: Str, now: 
     }
 }
 
-// Whether the site's usage on this day has gone up by the readings and repairs that it's told of,
-// and is still within its limits if there are any.
+// Whether the site's usage on this day has gone up by the work that it's told of, apart from
+// discards, and is still within its limits if there are any.
 spec fn is_charged_for(
   before: State,
   after: State,

@@ -2,8 +2,8 @@
 import ./checksum { Checksum }
 import ./file { File, Task }
 import ./terms {
-  adds_a_witness, descends_from, is_doubtful, is_justified, is_undisputed, only_orders_differ,
-  share_a_doubtful_source, speaks_for, witness_count,
+  adds_a_witness, descends_from, is_doubtful, is_justified, is_safe_source, is_undisputed,
+  only_orders_differ, share_a_doubtful_source, speaks_for, witness_count,
 }
 
 pub proof fn orders_stay_justified(before: File, after: File, now: Moment) {
@@ -12,6 +12,10 @@ pub proof fn orders_stay_justified(before: File, after: File, now: Moment) {
     every task: Task {
       if is_justified(before, number, task, now) { is_justified(after, number, task, now) }
     }
+  }
+
+  claim every source: Size {
+    if is_safe_source(before, source, now) { is_safe_source(after, source, now) }
   }
 
   orders_start_no_dispute(before, after)

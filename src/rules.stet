@@ -1,7 +1,7 @@
 // What no change to a file may do, whichever route or job makes it. These are written from NOTES.md
 // and not from the code that plans the work, so keep the two apart.
 import ./checksum { Checksum }
-import ./file { File, Finding, Order, Replica, Standing }
+import ./file { CopyOrder, File, Finding, Order, Replica, Standing }
 import ./repair
 import ./terms
 
@@ -188,7 +188,7 @@ fn share_a_doubtful_source(file: File, one: Size, another: Size) -> Bool {
   }
 }
 
-// The site of each new order to read or repair. Those are what count against its limits.
+// The site of each new order to read, repair or copy. Those are what count against its limits.
 pub fn sites_given_work(before: File?, after: File) -> List<Text> {
   var sites = List<Text>()
   for number, replica in after.replicas {
@@ -196,6 +196,10 @@ pub fn sites_given_work(before: File?, after: File) -> List<Text> {
     if order.task is not :discard and before?.replicas.get(number)?.order != order {
       sites.push(replica.site)
     }
+  }
+
+  for order in after.copy_orders {
+    if before?.copy_orders.has(order) != true { sites.push(order.site) }
   }
 
   sites

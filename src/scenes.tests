@@ -111,6 +111,18 @@ pub fn put_mode(site: Str, mode: Str) -> Reply {
   curator().put("/sites/{site}/mode", json.object().put("mode", mode).finish())
 }
 
+pub fn set_mode(site: Str, mode: Str) { expect put_mode(site, mode).status() == 200 }
+
+pub fn receiving_site(
+  name: Str,
+  daily_bytes: Int = 1_000_000,
+  daily_files: Int = 1000,
+) -> TestClient {
+  agent = new_site(name, daily_bytes, daily_files)
+  set_mode(name, "receiving")
+  agent
+}
+
 // Adds a site with an independent copy of wp51 at vault/f, and has it report these readings.
 pub fn site_with_copy(name: Str, digits: Str) -> TestClient {
   agent = new_site(name)

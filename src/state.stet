@@ -4,6 +4,7 @@ import time
 import server/saved_state { Tx }
 import server/store
 import ./access
+import ./copying
 import ./evidence
 import ./file { File }
 import ./history { Entry, Event }
@@ -32,8 +33,9 @@ pub data FileIndexes {
   repair_targets: store.Index<(Text, Text, Moment)>,  // by location, and when the order expires
   sizes: store.Index<(Text, Int)>,
   readings: store.Index<(Text, Text, Moment)>,  // by reason, and when it's due
-  repairs: store.Index<(Text, Moment)>,         // by when the last source goes stale
-  discards: store.Index<(Text, Moment)>,        // by when the replacement goes stale
+  repairs: store.Index<(Text, Moment)>,  // by when the last source goes stale
+  discards: store.Index<(Text, Moment)>,  // by when the replacement goes stale
+  coverage: store.Index<Int>,  // how many sites cover it, counting those that are retiring
   open_orders: store.Index<(Text, Text)>,
   busy_sites: store.Index<Text>,  // the sites that have an open order
   expiries: store.Due,
@@ -46,6 +48,16 @@ pub FileIndexes is store.Indexes<Text, File> {
     }
 
     @status.add(status_of(file).name)
+    if file.replicas.any(replica => file.condition(replica) is :good) {
+      @coverage.add(copying.covering_sites(file, Policy {}))
+    }
+
+    for order in file.copy_orders {
+      @open_orders.add_unique((order.site, order.id))
+      @busy_sites.add(order.site)
+      @expiries.add(order.expires())
+    }
+
     may_mend = file.has_damage() and evidence.dispute(file) is none
     for number, replica in file.replicas {
       invariant every place: (Text, Text) {

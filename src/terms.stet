@@ -285,15 +285,25 @@ pub spec fn only_orders_differ(before: File, after: File) -> Bool {
 
 // Whether all that has changed is that this site was given some orders, each of them justified.
 pub spec fn only_gains_orders(before: File, after: File, site: Str, now: Moment) -> Bool {
-  only_orders_differ(before, after) and every number in 0..before.replicas.size {
-    (was, replica) = (before.replicas[number], after.replicas[number])
-    replica == was
-      or (replica.site == site
-        and is_given_order(was, replica, now)
-        and replica.order is some(order)
-        and is_justified(after, number, order.task, now)
-        and (order.task is not :repair(_) or is_repairable(after, replica)))
-  }
+  only_orders_differ(before, after)
+    and only_gains_copy_orders(before, after, site, now)
+    and every number in 0..before.replicas.size {
+      (was, replica) = (before.replicas[number], after.replicas[number])
+      replica == was
+        or (replica.site == site
+          and is_given_order(was, replica, now)
+          and replica.order is some(order)
+          and is_justified(after, number, order.task, now)
+          and (order.task is not :repair(_) or is_repairable(after, replica)))
+    }
+}
+
+spec fn only_gains_copy_orders(before: File, after: File, site: Str, now: Moment) -> Bool {
+  (every order in before.copy_orders { after.copy_orders.has(order) })
+    and every order in after.copy_orders {
+      before.copy_orders.has(order)
+        or (order.site == site and order.issued == now and is_safe_source(after, order.source, now))
+    }
 }
 
 // Whether a new copy may be made from the one with this number.

@@ -1,0 +1,136 @@
+// Orders to make a new copy, through the real server.
+import tasks
+import server/scenarios { TestClient, day, move_clock, wait }
+import ./scenes {
+  column, curator, has_no_work, new_file, new_site, post_decision, post_recheck, put_policy,
+  read_as, receiving_site, report_sum, set_mode, show, site_with_copy, take_order, with_delft,
+}
+
+with scenarios
+
+// Runs a scene with Delft, which has the only copy, and Leiden, which is to make the second.
+fn with_shortage(scene: fn(TestClient, TestClient)) {
+  with_delft("d", delft => {
+    expect put_policy(2).status() == 200
+    scene(delft, receiving_site("leiden"))
+  })
+}
+
+fn listed(agent: TestClient) -> List<Text> { column(agent.get("/orders"), "id") }
+
+fn pass_a_day() {
+  move_clock(24h)
+  wait(1m)
+}
+
+// Adds files that Delft has the only copy of, and has read.
+fn add_at_delft(delft: TestClient, files: [(Str, Int)]) {
+  for (name, size) in files {
+    new_file(name, ["delft"], size)
+    read_as(delft, "d")
+  }
+}
+
+test "of the sites that ask at the same time, only as many get a copy as the file lacks" {
+  with_shortage((_, leiden) => {
+    agents = [leiden, receiving_site("utrecht"), receiving_site("breda"), leiden]
+    expect put_policy(3).status() == 200
+    given = tasks.map(agents, agent => agent.post("/orders", "").int_at("items.size"))
+    expect given.sum() == 2 and given[0] + given[3] <= 1
+  })
+}
+
+test "a tie holds up a new copy, and damaged copies cover the file" {
+  with_delft("d", _ => {
+    for site in ["leiden", "utrecht"] { _ = site_with_copy(site, "aa") }
+    expect show("wp51").text_at("case") == "tied"
+    expect put_policy(4).status() == 200
+    breda = receiving_site("breda")
+    expect has_no_work(breda)
+
+    expect put_policy(3).status() == 200
+    expect post_decision("wp51", "d", show("wp51").int_at("revision")).status() == 200
+    expect has_no_work(breda)
+    expect put_policy(4).status() == 200
+    expect take_order(breda, "copy").text_at("items.0.source.site") == "delft"
+  })
+}
+
+test "a new copy waits for a site's readings, and for room in its day" {
+  with_delft("d", _ => {
+    expect put_policy(2).status() == 200
+    leiden = receiving_site("leiden", daily_files: 1)
+    new_file("dos", ["leiden"])
+    read_as(leiden, "d")
+    expect has_no_work(leiden)
+    move_clock(day)
+    expect take_order(leiden, "copy").text_at("items.0.file") == "wp51"
+  })
+}
+
+test "new copies come after routine readings, by name, whatever each file is short of" {
+  with_delft("d", delft => {
+    leiden = receiving_site("leiden")
+    new_file("z", ["leiden"])
+    read_as(leiden, "d")
+    move_clock(day * 90)
+    read_as(delft, "d")
+    for site in ["utrecht", "breda"] { _ = new_site(site) }
+    for (name, sites) in [("c", 1), ("b", 3), ("a", 2)] {
+      new_file(name, ["delft", "utrecht", "breda"][..sites])
+      read_as(delft, "d")
+    }
+
+    expect put_policy(3).status() == 200
+    set_mode("breda", "retiring")
+    expect column(leiden.post("/orders?limit=3", ""), "file") == ["z", "a", "b"]
+    expect column(leiden.post("/orders", ""), "file") == ["c", "wp51"]
+  })
+}
+
+test "a file that doesn't fit in the day is passed over" {
+  with_shortage((delft, _) => {
+    add_at_delft(delft, [("a", 101), ("b", 60), ("c", 60), ("d", 35)])
+    small = receiving_site("utrecht", daily_bytes: 100)
+    expect column(small.post("/orders", ""), "file") == ["b", "d", "wp51"]
+    expect small.get("/site").int_at("today.bytes") == 100
+  })
+}
+
+test "no setting cancels an order, but one at a retiring site doesn't cover the file" {
+  with_shortage((_, leiden) => {
+    id = take_order(leiden, "copy").text_at("items.0.id")
+    mode = each("holding", "retiring")
+    set_mode("leiden", mode)
+    expect has_no_work(receiving_site("utrecht")) == (mode == "holding")
+    expect put_policy(1).status() == 200
+    expect listed(leiden) == [id]
+  })
+}
+
+test "an order isn't listed while its source is in question, or there's a dispute" {
+  with_shortage((delft, leiden) => {
+    id = take_order(leiden, "copy").text_at("items.0.id")
+    expect post_recheck().status() == 200
+    expect listed(leiden).is_empty()
+    read_as(delft, "d")
+    expect listed(leiden) == [id] and listed(delft).is_empty()
+    for site in ["utrecht", "breda"] { _ = site_with_copy(site, "aa") }
+    expect listed(leiden).is_empty()
+  })
+}
+
+test "an order that expires is in the history, changes no revision and is given again" {
+  with_shortage((_, leiden) => {
+    revision = show("wp51").int_at("revision")
+    id = take_order(leiden, "copy").text_at("items.0.id")
+    pass_a_day()
+    history = curator().get("/files/wp51/history?limit=2")
+    expect column(history, "event") == ["expired", "ordered"]
+      and column(history, "order") == [id, id]
+    expect column(history, "action") == ["copy", "copy"]
+      and history.text_at("items.0.site") == "leiden"
+    expect show("wp51").int_at("revision") == revision and listed(leiden).is_empty()
+    expect take_order(leiden, "copy").text_at("items.0.id") != id
+  })
+}
