@@ -97,6 +97,10 @@ fn register_copy(curator: Curator, request: Request, name: Str, new: NewCopy) ->
       fail error.conflict("the site already has a copy of this file", code: "site_has_copy")
     }
 
+    if file.copy_orders.any(order => order.site == new.site and tx.now < order.expires()) {
+      fail error.conflict("the site has been ordered to copy this file", code: "site_has_copy")
+    }
+
     if file.replicas.count(replica => replica.is_present()) >= max_copies {
       fail error.conflict("the file has too many copies", code: "too_many_copies")
     }
@@ -105,8 +109,8 @@ fn register_copy(curator: Curator, request: Request, name: Str, new: NewCopy) ->
       fail error.conflict("another copy has that location", code: "location_taken")
     }
 
-    if state.is_repair_target(new.site, new.location, tx.now) {
-      fail error.conflict("a repair has been ordered at that location", code: "location_taken")
+    if state.is_write_target(new.site, new.location, tx.now) {
+      fail error.conflict("an open order writes to that location", code: "location_taken")
     }
 
     file.replicas.push(Replica {

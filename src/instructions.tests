@@ -41,3 +41,14 @@ test "an agent is told where to read, where to copy from and to, and what to del
     _ = expect_order(delft, "discard", `"location":"disk/3"`)
   })
 }
+
+test "an agent is told where to make a new copy, and from where" {
+  with_server(() => {
+    (delft, leiden) = (new_site("delft"), scenes.receiving_site("leiden"))
+    expect post_file("wp51").status() == 201 and scenes.put_policy(2).status() == 200
+    expect post_copy("wp51", "delft", location: "disk/3").status() == 201
+    read_as(delft, "d")
+    from_delft = `"location":"copies/ID/wp51","source":{"site":"delft","location":"disk/3"}`
+    _ = expect_order(leiden, "copy", from_delft)
+  })
+}

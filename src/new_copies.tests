@@ -1,9 +1,10 @@
 // Orders to make a new copy, through the real server.
 import tasks
-import server/scenarios { TestClient, day, move_clock, wait }
+import server/scenarios { TestClient, day, move_clock, power_loss, start, wait }
 import ./scenes {
-  column, curator, has_no_work, new_file, new_site, post_decision, post_recheck, put_policy,
-  read_as, receiving_site, report_sum, set_mode, show, site_with_copy, take_order, with_delft,
+  carry_out, is_refused, post_copy, report_done, column, curator, has_no_work, new_file, new_site,
+  post_decision, post_recheck, put_policy, read_as, receiving_site, report_sum, set_mode, show,
+  site_with_copy, take_order, with_delft,
 }
 
 with scenarios
@@ -29,6 +30,36 @@ fn add_at_delft(delft: TestClient, files: [(Str, Int)]) {
     new_file(name, ["delft"], size)
     read_as(delft, "d")
   }
+}
+
+test "the first receiving site to ask makes the copy, which counts once it has passed" {
+  with_shortage((_, leiden) => {
+    utrecht = receiving_site("utrecht")
+    id = take_order(leiden, "copy").text_at("items.0.id")
+    expect leiden.get("/site").json_at("today") == `{"bytes":5,"files":1}`
+    expect has_no_work(utrecht) and has_no_work(leiden)
+    new_file("dos", [])
+    expect is_refused(post_copy("wp51", "leiden"), "site_has_copy")
+    expect is_refused(post_copy("dos", "leiden", location: "copies/{id}/wp51"), "location_taken")
+
+    power_loss()
+    start([])
+    expect curator().get("/policy").int_at("min_sites") == 2 and listed(leiden) == [id]
+    expect report_done(utrecht, id).status() == 404
+    expect is_refused(report_sum(leiden, id, "d"), "wrong_result")
+    expect report_done(leiden, id).status() == 204 and report_done(leiden, id).status() == 404
+
+    file = show("wp51")
+    expect file.text_at("status") == "checking" and file.text_at("copies.1.condition") == "unread"
+    expect file.int_at("copies.1.source") == 0
+    expect file.text_at("copies.1.location") == "copies/{id}/wp51"
+    copied = curator().get("/files/wp51/history")
+    expect copied.text_at("items.0.event") == "copied" and copied.int_at("items.0.copy") == 1
+    expect has_no_work(utrecht)
+
+    read_as(leiden, "d")
+    expect show("wp51").text_at("status") == "sound" and show("wp51").int_at("good_sites") == 2
+  })
 }
 
 test "of the sites that ask at the same time, only as many get a copy as the file lacks" {
@@ -117,6 +148,9 @@ test "an order isn't listed while its source is in question, or there's a disput
     expect listed(leiden) == [id] and listed(delft).is_empty()
     for site in ["utrecht", "breda"] { _ = site_with_copy(site, "aa") }
     expect listed(leiden).is_empty()
+
+    // The copy may have been made already, and then it's recorded.
+    expect report_done(leiden, id).status() == 204 and show("wp51").int_at("copies.size") == 4
   })
 }
 
@@ -132,5 +166,49 @@ test "an order that expires is in the history, changes no revision and is given 
       and history.text_at("items.0.site") == "leiden"
     expect show("wp51").int_at("revision") == revision and listed(leiden).is_empty()
     expect take_order(leiden, "copy").text_at("items.0.id") != id
+  })
+}
+
+test "an order that has expired can't be reported, and leaves its site and its location free" {
+  with_shortage((_, leiden) => {
+    id = take_order(leiden, "copy").text_at("items.0.id")
+    move_clock(24h)
+    expect report_done(leiden, id).status() == 404
+    expect post_copy("wp51", "leiden", location: "copies/{id}/wp51").status() == 201
+  })
+}
+
+test "a site's daily bytes stay enough to read the copy that it's making" {
+  with_shortage((_, leiden) => {
+    _ = take_order(leiden, "copy")
+    too_few = curator().put("/sites/leiden/limits", `{"daily_bytes":4,"daily_files":1}`)
+    expect is_refused(too_few, "file_too_large")
+  })
+}
+
+test "a new copy that's bad is repaired, once its source has been read again" {
+  with_shortage((delft, leiden) => {
+    carry_out(leiden, "copy")
+    read_as(leiden, "bb")
+    expect has_no_work(leiden) and has_no_work(receiving_site("utrecht"))
+    read_as(delft, "d")
+    carry_out(leiden, "repair")
+  })
+}
+
+test "whatever fails, a new copy is ordered, charged and recorded once" {
+  with_shortage((_, leiden) => {
+    (asking, reporting) = (
+      leiden.with_header("idempotency-key", "ask"),
+      leiden.with_header("idempotency-key", "report"),
+    )
+    simulate(() => {
+      given = asking.post("/orders", "")
+      if given.end is :status(200) { _ = report_done(reporting, given.text_at("items.0.id")) }
+    })
+
+    expect report_done(reporting, take_order(asking, "copy").text_at("items.0.id")).status() == 204
+    expect show("wp51").int_at("copies.size") == 2
+      and leiden.get("/site").int_at("today.files") == 1
   })
 }

@@ -1,13 +1,14 @@
 // The work on one file: what each copy needs now, and what a report of it changes.
 import ./evidence
-import ./file { File, Finding, Order, Reading, Replica, Task }
+import ./file { CopyOrder, File, Finding, Order, Reading, Replica, Task }
 import ./history { Event }
 import ./lemmas
 import ./repair
 import ./schedule
 import ./terms {
-  is_at_most_questioned, is_given_order, is_justified, is_listable, is_overdue, is_repairable,
-  is_right, keeps_dissent, needs_first_repair, only_orders_differ, only_questions, questioned,
+  holds_place, is_at_most_questioned, is_given_order, is_justified, is_listable, is_overdue,
+  is_repairable, is_right, keeps_dissent, needs_first_repair, only_orders_differ, only_questions,
+  questioned,
 }
 
 // Returns the work that's needed on a copy, unless its site already has some.
@@ -175,6 +176,52 @@ spec fn is_replacement(added: Replica, site: Str, order: Order) -> Bool {
     and added.dissent.is_empty()
     and added.overruled is none
     and added.order is none
+}
+
+// Closes the order for a new copy that's at this position in `copy_orders`. Like any other, it's
+// taken even if it no longer stands.
+pub fn complete_copy(edit file: File, name: Str, at: Size, report: Report, now: Moment) -> Event {
+  require at < file.copy_orders.size
+  spec open = (old file).copy_orders[at]
+  claim succeeds == (now < open.issued + 24h and report is :done)
+  claim if succeeds { records_copy(old file, file, name, at) } else { file == old file }
+
+  order = file.copy_orders[at]
+  if now >= order.expires() { fail BadReport.expired }
+  if report is not :done { fail BadReport.wrong_kind }
+  CopyOrder { site, source, .. } = order
+  location = order.location(name)
+  question_copies_at(edit file, site, location)
+  number =
+    find_or_add(edit file, Replica { site, location, source, added: now, origin: :copy_order })
+  _ = file.copy_orders.remove(at)
+  :copied(number, order)
+}
+
+// Whether just that order is closed, and an unread copy is added where it wrote, from the source
+// that it named. If the file already had a copy there, none is added.
+spec fn records_copy(before: File, after: File, name: Str, at: Size) -> Bool {
+  before.copy_orders.get(at) is some(order) and {
+    location = "copies/{order.id}/{name}"
+    count = before.replicas.size
+    after == File { ..before, replicas: after.replicas, copy_orders: after.copy_orders }
+      and after.copy_orders == before.copy_orders[..at] + before.copy_orders[at + 1..]
+      and after.replicas.size
+        == (if holds_place(before, order.site, location) { count } else { count + 1 })
+      and (every other in 0..count {
+        is_at_most_questioned(before.replicas[other], after.replicas[other])
+      })
+      and every number in count..after.replicas.size {
+        added = after.replicas[number]
+        added == Replica {
+          site: order.site,
+          location: added.location,
+          source: order.source,
+          added: added.added,
+          origin: :copy_order,
+        } and added.location == location
+      }
+  }
 }
 
 // In older saved data, an order may have deleted or written over another copy.

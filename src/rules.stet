@@ -15,16 +15,16 @@ pub fn keeps_records(before: File, after: File) -> Bool {
     }
 }
 
-// Whether each new copy is where no repair writes, and where the file has no other copy that's
+// Whether each new copy is where no order writes, and where the file has no other copy that's
 // neither discarded nor written off. A unique index keeps it apart from other files' copies.
 pub fn new_copies_are_alone(
   before: File,
   after: File,
-  is_repair_target: fn(Replica) -> Bool,
+  is_write_target: fn(Replica) -> Bool,
 ) -> Bool {
   every number in before.replicas.size..after.replicas.size {
     added = after.replicas[number]
-    not is_repair_target(added)
+    not is_write_target(added)
       and others_beside(after, number).all(standing => standing is :discarded | :written_off)
   }
 }
@@ -341,16 +341,24 @@ pub fn counts_expired_repairs(before: File, after: File, is_curator: Bool, now: 
 
 // Whether each new copy is one that this agent was ordered to write, from the source that it was
 // ordered to use.
-pub fn new_copies_are_ordered(before: File, after: File, agent_site: Str?) -> Bool {
+pub fn new_copies_are_ordered(name: Str, before: File, after: File, agent_site: Str?) -> Bool {
   every number in before.replicas.size..after.replicas.size {
     added = after.replicas[number]
-    agent_site == added.site and before.replicas.any(damaged => {
+    is_copy = before.copy_orders.any(order => {
+      order.site == added.site
+        and added.source == order.source
+        and added.location == order.location(name)
+    })
+
+    is_repair = before.replicas.any(damaged => {
       damaged.site == added.site
         and damaged.order is some(order)
         and order.task is :repair(source)
         and added.source == source
         and added.location == repair.replacement_location(order.id)
     })
+
+    agent_site == added.site and (is_copy or is_repair)
   }
 }
 

@@ -30,7 +30,7 @@ pub data FileIndexes {
   status: store.Index<Text>,
   holders: store.Index<Text>,  // the sites that have a stored or released copy
   locations: store.Index<(Text, Text)>,  // unique between files, but not within one
-  repair_targets: store.Index<(Text, Text, Moment)>,  // by location, and when the order expires
+  write_targets: store.Index<(Text, Text, Moment)>,  // by location, and when the order expires
   sizes: store.Index<(Text, Int)>,
   readings: store.Index<(Text, Text, Moment)>,  // by reason, and when it's due
   repairs: store.Index<(Text, Moment)>,  // by when the last source goes stale
@@ -42,7 +42,7 @@ pub data FileIndexes {
 }
 
 pub FileIndexes is store.Indexes<Text, File> {
-  fn add_keys(edit self, _name: Text, file: File) {
+  fn add_keys(edit self, name: Text, file: File) {
     claim every place: (Text, Text) {
       @locations.has(place) == ((old @locations).has(place) or holds_place(file, place.0, place.1))
     }
@@ -53,6 +53,8 @@ pub FileIndexes is store.Indexes<Text, File> {
     }
 
     for order in file.copy_orders {
+      @write_targets.add((order.site, order.location(name), order.expires()))
+      @sizes.add((order.site, file.size))
       @open_orders.add_unique((order.site, order.id))
       @busy_sites.add(order.site)
       @expiries.add(order.expires())
@@ -67,7 +69,7 @@ pub FileIndexes is store.Indexes<Text, File> {
       }
 
       if replica.order is some(order) and order.task is :repair(_) {
-        @repair_targets.add((replica.site, repair.replacement_location(order.id), order.expires()))
+        @write_targets.add((replica.site, repair.replacement_location(order.id), order.expires()))
       }
 
       if not replica.is_present() { continue }
@@ -140,9 +142,9 @@ pub spec fn is_occupied(state: State, site: Str, location: Str) -> Bool {
   }
 }
 
-// Whether an agent may still act on an order to write a repair here, for any file.
-pub fn State.is_repair_target(self, site: Str, location: Str, now: Moment) -> Bool {
-  targets = @files.all_by(it => it.repair_targets).under((site, location))
+// Whether an agent may still act on an order to write here, for any file.
+pub fn State.is_write_target(self, site: Str, location: Str, now: Moment) -> Bool {
+  targets = @files.all_by(it => it.write_targets).under((site, location))
   targets.after((site, location, now)).count() > 0
 }
 
@@ -195,7 +197,7 @@ pub State is saved_state.Stored {
 
     own_places = all_edits(before, after, (was, now) => {
       rules.new_copies_are_alone(was, now, replica => {
-        after.is_repair_target(replica.site, replica.location, tx.now)
+        after.is_write_target(replica.site, replica.location, tx.now)
       })
     })
 
@@ -253,11 +255,11 @@ pub State is saved_state.Stored {
 
     tx.guard_rule("an expired repair is counted until the count starts again", counts_expiries)
 
-    own_copies = access.is_curator(tx) or all_edits(before, after, (was, now) => {
-      rules.new_copies_are_ordered(was, now, access.acting_site(tx))
+    own_copies = access.is_curator(tx) or all_named_edits(before, after, (name, was, now) => {
+      rules.new_copies_are_ordered(name, was, now, access.acting_site(tx))
     })
 
-    tx.guard_rule("a new copy comes from a curator, or from a repair at its site", own_copies)
+    tx.guard_rule("a new copy comes from a curator, or from an order to its site", own_copies)
 
     curator_decides = access.is_curator(tx)
       or all_edits(before, after, (was, now) => rules.keeps_decision(was, now))
@@ -300,8 +302,12 @@ pub State is saved_state.Stored {
 
 // Whether `rule` holds of each file that a change has edited, as it was and as it is.
 fn all_edits(before: State, after: State, rule: fn(File, File) -> Bool) -> Bool {
-  after.files.all_changes(before.files, (_, was, now) => match (was, now) {
-    (some(earlier), some(later)) => rule(earlier, later)
+  all_named_edits(before, after, (_, was, now) => rule(was, now))
+}
+
+fn all_named_edits(before: State, after: State, rule: fn(Text, File, File) -> Bool) -> Bool {
+  after.files.all_changes(before.files, (name, was, now) => match (was, now) {
+    (some(earlier), some(later)) => rule(name, earlier, later)
     else => true
   })
 }

@@ -7,6 +7,8 @@ import server/verbs { Verbs }
 import ./access
 import ./checksum { Checksum, SentChecksum }
 import ./dispatch
+import ./file { File }
+import ./history { Event }
 import ./instructions { OrderView }
 import ./orders { Report }
 import ./paging { Page, PageSize, Wanted }
@@ -68,10 +70,7 @@ fn report(caller: SignedIn<Text>, request: Request, id: Str, sent: SentReport) -
     site = access.agent_site_in(tx)
     (name, found) = error.found(state.files.find(it => it.open_orders, (site, id)))
     var file = found
-    number = file.replicas.find_where(replica => replica.site == site and replica.order?.id == id)
-      else panic("an indexed order is there")
-
-    event = orders.complete(edit file, number, sent.report(), tx.now) catch problem {
+    event = close_order(edit file, name, site, id, sent.report(), tx.now) catch problem {
       fail match problem {
         :expired => error.not_found()
         :wrong_kind => error.conflict("that result doesn't suit the order", code: "wrong_result")
@@ -81,4 +80,22 @@ fn report(caller: SignedIn<Text>, request: Request, id: Str, sent: SentReport) -
     state.save(edit tx, name, edit file, event)
     http.empty(204)
   })
+}
+
+fn close_order(
+  edit file: File,
+  name: Str,
+  site: Str,
+  id: Str,
+  result: Report,
+  now: Moment,
+) -> Event {
+  if file.copy_orders.find_where(order => order.site == site and order.id == id) is some(at) {
+    return orders.complete_copy(edit file, name, at, result, now)
+  }
+
+  number = file.replicas.find_where(replica => replica.site == site and replica.order?.id == id)
+    else panic("an indexed order is there")
+
+  orders.complete(edit file, number, result, now)
 }
