@@ -5,6 +5,9 @@ import ./policy { Policy }
 import ./repair
 import ./terms { is_safe_source, needs_copy_at }
 
+// A site that can't make a copy would otherwise keep the others from being asked.
+const max_expired_orders = 3
+
 fn keeps_a_copy(file: File, site: Str) -> Bool {
   claim result == terms.keeps_a_copy(file, site)
 
@@ -29,6 +32,7 @@ fn is_wanted_at(file: File, site: Str, policy: Policy) -> Bool {
   policy.receiving.has(site)
     and not file.copy_orders.any(order => order.site == site)
     and not file.replicas.any(replica => replica.is_present() and replica.site == site)
+    and file.missed_by.count(missed => missed == site) < max_expired_orders
     and covering_sites(file, policy) < policy.min_sites
 }
 

@@ -58,9 +58,9 @@ fn question_beside_good_copies(edit file: File) {
 }
 
 // Has every copy read again. Until it has been, none is repaired, used as a source or discarded.
-// Repairs that kept expiring are then tried again.
+// Repairs and new copies that kept expiring are then tried again.
 pub fn recheck(edit file: File) {
-  claim file == File { ..old file, replicas: file.replicas }
+  claim file == File { ..old file, replicas: file.replicas, missed_by: [] }
   claim file.replicas.size == (old file).replicas.size and every number in 0..file.replicas.size {
     file.replicas[number]
       == Replica { ..questioned((old file).replicas[number]), expired_repairs: 0 }
@@ -70,6 +70,8 @@ pub fn recheck(edit file: File) {
     file.replicas[number].question()
     file.replicas[number].expired_repairs = 0
   }
+
+  file.missed_by = []
 }
 
 // Stops auditing a copy, as when its site has closed. Nobody is told to delete it.

@@ -329,6 +329,7 @@ pub fn drop_expired(edit state: State, edit tx: Tx, name: Str) {
 
   while file.copy_orders.find_where(order => tx.now >= order.expires()) is some(at) {
     order = file.copy_orders.remove(at)
+    file.missed_by.push(order.site)
     state.save(edit tx, name, edit file, :copy_expired(order))
   }
 }

@@ -87,8 +87,9 @@ pub data File {
   deposited: Checksum,
   decided: Checksum? = none,  // by a curator, the last time that one did
   replicas: List<Replica> = [],
-  revision: Int = 0,                  // goes up whenever the evidence changes
+  revision: Int = 0,  // goes up whenever the evidence changes
   copy_orders: List<CopyOrder> = [],  // the open ones, and at most one for each site
+  missed_by: List<Text> = [],  // a site, once for each of its copy orders that has expired in a row
 }
   where every number in 0..replicas.size {
     if replicas[number].source is some(source) { source < number }

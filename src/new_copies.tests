@@ -3,8 +3,8 @@ import tasks
 import server/scenarios { TestClient, day, move_clock, power_loss, start, wait }
 import ./scenes {
   carry_out, is_refused, post_copy, report_done, column, curator, has_no_work, new_file, new_site,
-  post_decision, post_recheck, put_policy, read_as, receiving_site, report_sum, set_mode, show,
-  site_with_copy, take_order, with_delft,
+  post_decision, post_recheck, post_write_off, put_policy, read_as, receiving_site, report_sum,
+  set_mode, show, site_with_copy, take_order, with_delft,
 }
 
 with scenarios
@@ -210,5 +210,42 @@ test "whatever fails, a new copy is ordered, charged and recorded once" {
     expect report_done(reporting, take_order(asking, "copy").text_at("items.0.id")).status() == 204
     expect show("wp51").int_at("copies.size") == 2
       and leiden.get("/site").int_at("today.files") == 1
+  })
+}
+
+fn let_copies_expire(agent: TestClient, count: Int) {
+  for _ in 0..count {
+    _ = take_order(agent, "copy")
+    pass_a_day()
+  }
+}
+
+test "after three expired orders a site isn't given the file, though another is" {
+  with_shortage((_, leiden) => {
+    let_copies_expire(leiden, 3)
+    expect show("wp51").text_at("status") == "short" and has_no_work(leiden)
+    power_loss()
+    start([])
+    expect has_no_work(leiden)
+
+    // Another site's success doesn't start Leiden's count again.
+    carry_out(receiving_site("utrecht"), "copy")
+    expect put_policy(3).status() == 200 and has_no_work(leiden)
+  })
+}
+
+test "a recheck starts the count of expired orders again, and so does one that's done" {
+  with_shortage((delft, leiden) => {
+    let_copies_expire(leiden, 3)
+    expect post_recheck().status() == 200 and has_no_work(leiden)
+    read_as(delft, "d")
+    let_copies_expire(leiden, 2)
+    carry_out(leiden, "copy")
+
+    expect post_write_off(1).status() == 200
+    move_clock(day * 90)
+    read_as(delft, "d")
+    let_copies_expire(leiden, 3)
+    expect has_no_work(leiden)
   })
 }

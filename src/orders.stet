@@ -195,6 +195,7 @@ pub fn complete_copy(edit file: File, name: Str, at: Size, report: Report, now: 
   number =
     find_or_add(edit file, Replica { site, location, source, added: now, origin: :copy_order })
   _ = file.copy_orders.remove(at)
+  file.missed_by.retain(missed => missed != site)
   :copied(number, order)
 }
 
@@ -204,7 +205,12 @@ spec fn records_copy(before: File, after: File, name: Str, at: Size) -> Bool {
   before.copy_orders.get(at) is some(order) and {
     location = "copies/{order.id}/{name}"
     count = before.replicas.size
-    after == File { ..before, replicas: after.replicas, copy_orders: after.copy_orders }
+    after == File {
+      ..before,
+      replicas: after.replicas,
+      copy_orders: after.copy_orders,
+      missed_by: after.missed_by,
+    }
       and after.copy_orders == before.copy_orders[..at] + before.copy_orders[at + 1..]
       and after.replicas.size
         == (if holds_place(before, order.site, location) { count } else { count + 1 })

@@ -346,6 +346,7 @@ pub spec fn covering_sites(file: File, policy: Policy) -> Int {
 pub spec fn needs_copy_at(file: File, site: Str, policy: Policy) -> Bool {
   covering_sites(file, policy) < policy.min_sites
     and policy.receiving.has(site)
+    and file.missed_by.count(missed => missed == site) < 3
     and (every order in file.copy_orders { order.site != site })
     and every replica in file.replicas {
       replica.site != site or replica.standing is :discarded | :written_off
