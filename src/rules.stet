@@ -1,7 +1,8 @@
 // What no change to a file may do, whichever route or job makes it. These are written from NOTES.md
 // and not from the code that plans the work, so keep the two apart.
 import ./checksum { Checksum }
-import ./file { CopyOrder, File, Finding, Order, Replica, Standing }
+import ./file { File, Finding, Order, Replica, Standing }
+import ./policy { Policy }
 import ./repair
 import ./terms
 
@@ -30,12 +31,19 @@ pub fn new_copies_are_alone(
 }
 
 // Whether each new order leaves the other stored copies alone. A copy that's discarded can only
-// share its location within its file, but a repair writes where any file could have one.
+// share its location within its file, but the others write where any file could have one.
 pub fn orders_spare_other_copies(
+  name: Str,
   before: File,
   after: File,
   has_copy_at: fn(Str, Str) -> Bool,
 ) -> Bool {
+  for order in after.copy_orders {
+    if not before.copy_orders.has(order) and has_copy_at(order.site, order.location(name)) {
+      return false
+    }
+  }
+
   every number in 0..after.replicas.size {
     replica = after.replicas[number]
     if replica.order is some(order) and before.replicas.get(number)?.order != order {
@@ -87,6 +95,49 @@ fn is_safe(file: File, replica: Replica, order: Order, now: Moment) -> Bool {
   }
 
   has_basis and is_undisputed(file)
+}
+
+// Whether each new order for a copy has a good source, with no dispute.
+pub fn copy_orders_are_safe(before: File, after: File, now: Moment) -> Bool {
+  after.copy_orders.all(order => {
+    before.copy_orders.has(order)
+      or (after.replicas.get(order.source) is some(used)
+        and passed_lately(after, used, now)
+        and is_undisputed(after))
+  })
+}
+
+// Whether each new order for a copy goes to a receiving site that has none and hasn't missed three,
+// while too few other sites cover the file.
+pub fn copy_orders_are_needed(before: File, after: File, policy: Policy) -> Bool {
+  after.copy_orders.all(order => {
+    before.copy_orders.has(order)
+      or (policy.receiving.has(order.site)
+        and after.copy_orders.count(other => other.site == order.site) == 1
+        and after.replicas.all(replica => {
+          replica.site != order.site or replica.standing is :discarded | :written_off
+        })
+        and times_missed(after, order.site) < 3
+        and covering(after).count(site => site != order.site and not policy.retiring.has(site))
+          < policy.min_sites)
+  })
+}
+
+fn times_missed(file: File, site: Str) -> Int { file.missed_by.count(missed => missed == site) }
+
+// The sites that have an order for a new copy, or store one and haven't given up on repairs.
+fn covering(file: File) -> List<Text> {
+  var sites = file.copy_orders.map(order => order.site)
+  for replica in file.replicas {
+    stored = file.replicas.filter(other => other.standing is :stored and other.site == replica.site)
+    newest = stored.last() else continue
+    is_beyond_repair = stored.size >= 3 or newest.expired_repairs >= 3
+    if not is_beyond_repair or not stored.all(other => failed_twice(file, other)) {
+      sites.push_unique(replica.site)
+    }
+  }
+
+  sites
 }
 
 fn passed_lately(file: File, replica: Replica, now: Moment) -> Bool {
@@ -317,6 +368,37 @@ pub fn orders_stay_with_their_site(
     is_newly_discarded = replica.standing is :discarded and was.standing is not :discarded
     is_order_kept and (not is_newly_discarded or (is_own and was.order?.task is some(:discard)))
   }
+}
+
+// The same for the orders that make new copies.
+pub fn copy_orders_stay_with_their_site(
+  before: File,
+  after: File,
+  agent_site: Str?,
+  now: Moment,
+) -> Bool {
+  (after.copy_orders.all(given => {
+    before.copy_orders.has(given) or (agent_site == given.site and given.issued == now)
+  }))
+    and before.copy_orders.all(open => {
+      after.copy_orders.has(open) or agent_site == open.site or now >= open.issued + 24h
+    })
+}
+
+// Whether each order for a copy that expires is counted against its site, and a count only starts
+// again for one that's done, or a curator's recheck.
+pub fn counts_missed_copies(before: File, after: File, is_curator: Bool, now: Moment) -> Bool {
+  is_recheck = is_curator and after.replicas.all(replica => replica.needs_recheck)
+  sites = before.missed_by + after.missed_by + before.copy_orders.map(order => order.site)
+  sites.all(site => {
+    (was, count) = (times_missed(before, site), times_missed(after, site))
+    if before.copy_orders.first_where(order => order.site == site) is some(order)
+        and not after.copy_orders.has(order) {
+      count == if now >= order.issued + 24h { was + 1 } else { 0 }
+    } else {
+      count == was or (count == 0 and is_recheck)
+    }
+  })
 }
 
 // Whether each repair that expires is counted, and a count only starts again for a repair that's

@@ -176,7 +176,8 @@ pub State is saved_state.Stored {
     tx.guard_rule("only a curator changes the policy", curator_sets_policy)
 
     curator_deposits = files.all_changes(before.files, (_, was, now) => {
-      was is not none or (access.is_curator(tx) and now?.replicas.size == 0)
+      was is not none
+        or (access.is_curator(tx) and now?.replicas.size == 0 and now?.copy_orders.size == 0)
     })
 
     tx.guard_rule("a curator makes a deposit record", curator_deposits)
@@ -195,6 +196,18 @@ pub State is saved_state.Stored {
       tx.keeps_rule("a repair or a discard needs a recent good copy, and no dispute", safe)
     proved require kept_safe
 
+    safe_copies =
+      all_edits(before, after, (was, now) => rules.copy_orders_are_safe(was, now, tx.now))
+    kept_safe_copies =
+      tx.keeps_rule("a new copy needs a recent good source, and no dispute", safe_copies)
+    proved require kept_safe_copies
+
+    needed_copies = all_edits(before, after, (was, now) => {
+      now.copy_orders.is_empty() or rules.copy_orders_are_needed(was, now, after.policy())
+    })
+
+    tx.guard_rule("a new copy is only ordered for a file that lacks one", needed_copies)
+
     own_places = all_edits(before, after, (was, now) => {
       rules.new_copies_are_alone(was, now, replica => {
         after.is_write_target(replica.site, replica.location, tx.now)
@@ -203,8 +216,9 @@ pub State is saved_state.Stored {
 
     tx.guard_rule("a new copy has its location to itself", own_places)
 
-    spares_others = all_edits(before, after, (was, now) => {
+    spares_others = all_named_edits(before, after, (name, was, now) => {
       rules.orders_spare_other_copies(
+        name,
         was,
         now,
         (site, location) => after.has_copy_at(site, location),
@@ -249,6 +263,20 @@ pub State is saved_state.Stored {
       tx.keeps_rule("only a copy's own site takes an order, or reports it done", own_orders)
     proved require kept_own_orders
 
+    own_copy_orders = all_edits(before, after, (was, now) => {
+      rules.copy_orders_stay_with_their_site(was, now, access.acting_site(tx), tx.now)
+    })
+
+    kept_own_copy_orders =
+      tx.keeps_rule("only its own site takes or closes an order for a new copy", own_copy_orders)
+    proved require kept_own_copy_orders
+
+    counts_misses = all_edits(before, after, (was, now) => {
+      rules.counts_missed_copies(was, now, access.is_curator(tx), tx.now)
+    })
+
+    tx.guard_rule("an expired order for a new copy is counted against its site", counts_misses)
+
     counts_expiries = all_edits(before, after, (was, now) => {
       rules.counts_expired_repairs(was, now, access.is_curator(tx), tx.now)
     })
@@ -292,7 +320,7 @@ pub State is saved_state.Stored {
     proved require kept_only_rises
 
     is_charged = charges_new_work(before, after, tx.now)
-    tx.guard_rule("each reading and repair is charged to its site's day", is_charged)
+    tx.guard_rule("each reading, repair and new copy is charged to its site's day", is_charged)
 
     history_is_fixed = history.all_old_rows(before.history, _ => false)
     kept_history = tx.keeps_rule("history is never rewritten", history_is_fixed)

@@ -1,6 +1,6 @@
 // These break each rule in `State.rules` on purpose. The routes never do, so nothing else would
 // notice if one were weakened.
-import ./file { Order, Reading, Replica, Standing, Task }
+import ./file { CopyOrder, Order, Reading, Replica, Standing, Task }
 import ./samples { checksum_of, file_of, finding_of, start }
 import ./site { Limits }
 
@@ -334,4 +334,77 @@ test "each reading and repair is charged in full, on the day that it's ordered" 
   expect not may_charge(task, [0], each(Usage { ..full, bytes: 99 }, Usage { ..full, files: 0 }))
   expect not may_charge(task, [0, 2], full)
   expect not may_charge(task, [0], full, start + 24h)
+}
+
+const to_new = CopyOrder { id: "1", site: "new", source: 0, issued: start }
+
+// The site "new" is receiving, "site1" is retiring, and two sites should keep each file.
+fn may_copy(
+  file: File,
+  caller: Str = "site:new",
+  mode: Mode = :receiving,
+  charged: Usage = Usage { bytes: 100, files: 1 },
+  now: Moment = start,
+) -> Bool {
+  var before = State { min_sites: 2 }, tx = saved_state.fake_tx(caller, now, 1)
+  before.sites.put("new", Site { ..a_site, key_hash: "new", mode })
+  before.sites.put("site1", Site { ..a_site, mode: :retiring })
+  before.files.put("f", file)
+  var after = copy before
+  _ = after.files.update("f", it => it.copy_orders.push(CopyOrder { ..to_new, issued: now }))
+  after.usage.put(("new", time.date(now)), charged)
+  saved_state.run_rules(before, after, edit tx)
+  tx.broken_rule is none
+}
+
+test "a new copy needs a recent good source, no dispute and a file that lacks one" {
+  expect may_copy(file_of(each("d", "d d", "d aa", "d d aa bb@2 cc@2")))
+  expect not may_copy(file_of(each("?", "a d", "d aa aa@1", "d d ?", "d d aa")))
+  expect not may_copy(file_of("d"), now: start + 168h)
+}
+
+test "a new copy is ordered by a receiving site for itself, and is charged in full" {
+  file = file_of("d")
+  expect not may_copy(file, caller: "site:site0")
+  expect not may_copy(file, mode: each(:holding, :retiring))
+  expect not may_copy(file, charged: each(Usage { bytes: 99, files: 1 }, Usage { bytes: 100 }))
+}
+
+test "a site isn't ordered to make a second copy, or after three misses, or beside another order" {
+  var holding = file_of("d d"), missed = file_of("d"), ordered = file_of("d")
+  holding.replicas[1].site = "new"
+  missed.missed_by = ["new", "new", "new"]
+  ordered.copy_orders.push(CopyOrder { ..to_new, id: "0", site: each("new", "other") })
+  expect not may_copy(holding) and not may_copy(missed) and not may_copy(ordered)
+}
+
+fn with_copy_order() -> File { File { ..file_of("d"), copy_orders: [to_new] } }
+
+test "an order for a new copy is kept until its own site reports it, and is counted if it expires" {
+  file = with_copy_order()
+  expect may_edit("site:new", file, it => it.copy_orders = [])
+  expect not may_edit(each("site:site0", "marit"), file, it => it.copy_orders = [])
+  expect not may_edit("marit", file, it => it.copy_orders = [], start + 24h)
+  expect may_edit(
+    "marit",
+    file,
+    it => it = File { ..it, copy_orders: [], missed_by: ["new"] },
+    start + 24h,
+  )
+  expect not may_edit(
+    each("site:new", "marit"),
+    File { ..file, missed_by: ["new"] },
+    it => it.missed_by = [],
+  )
+}
+
+test "only the copy that was ordered goes where that order writes" {
+  ordered = Replica { site: "new", location: "copies/1/f", source: 0, added: start }
+  added = each(ordered, Replica { ..ordered, source: none }, Replica { ..ordered, location: "f" })
+  allowed = may_edit("site:new", with_copy_order(), file => {
+    file.copy_orders = []
+    file.replicas.push(added)
+  })
+
+  expect allowed == (added == ordered) and not may_add(with_copy_order(), "new", "copies/1/f")
 }
