@@ -21,6 +21,12 @@ fn expect_no_decision(agent: TestClient) {
   expect anonymous().post("/files/wp51/decision", guess).status() == 401
 }
 
+// A withdrawal's counts would say whether other sites' copies are good.
+fn expect_no_withdrawal(agent: TestClient) {
+  expect agent.post("/sites/delft/withdraw", `{"reason":"A guess."}`).status() == 403
+  expect anonymous().post("/sites/delft/withdraw", `{"reason":"A guess."}`).status() == 401
+}
+
 test "an agent that's told to read a file isn't told which checksum is expected" {
   two_worlds.run(with_server, worlds => {
     delft = new_site("delft")
@@ -35,6 +41,7 @@ test "an agent that's told to read a file isn't told which checksum is expected"
     id = take_order(delft, "read").text_at("items.0.id")
     expect delft.post("/orders/{id}/report", `{"result":"done"}`).status() == 409
     expect_no_decision(delft)
+    expect_no_withdrawal(delft)
   })
 }
 
@@ -65,5 +72,6 @@ test "an agent can't copy another site's reading of the same file" {
 
     _ = take_order(delft, "read")
     expect_no_decision(delft)
+    expect_no_withdrawal(delft)
   })
 }

@@ -1,4 +1,4 @@
-// The routes by which curators deal with a case.
+// The routes by which curators deal with a case, or with a site that's closing.
 import error
 import json { Json }
 import server/http { Request, Response }
@@ -10,11 +10,13 @@ import ./file { File }
 import ./history { Event }
 import ./state { database }
 import ./views { file_view }
+import ./withdrawal
 
 pub fn add_routes(edit router: http.Router<Text>) {
   router.write("POST /files/:name/decision", decide)
   router.write("POST /files/:name/recheck", recheck)
   router.write("POST /files/:name/copies/:number/write-off", write_off)
+  router.write("POST /sites/:site/withdraw", withdraw)
 }
 
 type Reason = Text where 1 <= it.size <= 4000
@@ -47,6 +49,28 @@ fn write_off(
   change_file(curator, request, name, file => {
     curation.write_off(edit file, number)
     :written_off(number, sent.reason)
+  })
+}
+
+const files_per_withdrawal = 1000
+
+data Withdrawn is Json { written_off: Int, remaining: Int }
+
+fn withdraw(curator: Curator, request: Request, site: Str, sent: WriteOff) -> Response {
+  database.write(request, curator, (state, tx) => {
+    if not state.sites.has(site) { fail error.not_found() }
+    written_off = withdrawal.withdraw(
+      edit state,
+      edit tx,
+      site,
+      sent.reason,
+      files_per_withdrawal,
+    ) catch _ {
+      fail error.conflict("the site isn't retiring", code: "not_retiring")
+    }
+
+    remaining = state.files.sum_by(it => it.holders, site)
+    http.json_of(200, Withdrawn { written_off, remaining })
   })
 }
 

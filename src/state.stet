@@ -28,7 +28,7 @@ pub SiteIndexes is store.Indexes<Text, Site> {
 // A key that has several parts begins with a site's name.
 pub data FileIndexes {
   status: store.Index<Text>,
-  holders: store.Index<Text>,  // the sites that have a stored or released copy
+  holders: store.Index<Text>,  // the sites with stored or released copies, and how many
   locations: store.Index<(Text, Text)>,  // unique between files, but not within one
   write_targets: store.Index<(Text, Text, Moment)>,  // by location, and when the order expires
   sizes: store.Index<(Text, Int)>,
@@ -74,7 +74,7 @@ pub FileIndexes is store.Indexes<Text, File> {
 
       if not replica.is_present() { continue }
       @locations.add_unique((replica.site, replica.location))
-      @holders.add(replica.site)
+      @holders.add_amount(replica.site, 1)
       @sizes.add((replica.site, file.size))
       if replica.order is some(order) {
         @open_orders.add_unique((replica.site, order.id))

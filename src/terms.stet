@@ -352,3 +352,52 @@ pub spec fn needs_copy_at(file: File, site: Str, policy: Policy) -> Bool {
       replica.site != site or replica.standing is :discarded | :written_off
     }
 }
+
+// How many sites that aren't retiring have a good copy that's neither overdue nor waiting for a
+// recheck.
+pub spec fn settled_sites(file: File, policy: Policy, now: Moment) -> Int {
+  range_list(0, file.replicas.size).count(number => {
+    site = file.replicas[number].site
+    is_first_at_site(file, number)
+      and not policy.retiring.has(site)
+      and any replica in file.replicas { replica.site == site and is_settled(file, replica, now) }
+  })
+}
+
+pub spec fn is_settled(file: File, replica: Replica, now: Moment) -> Bool {
+  is_good(file, replica) and not is_overdue(replica, now) and not replica.needs_recheck
+}
+
+pub spec fn is_suspect(file: File, replica: Replica) -> Bool {
+  replica.standing is :stored
+    and replica.latest is not none
+    and not is_good(file, replica)
+    and not failed_twice(file, replica)
+}
+
+// Whether a withdrawal may write off this site's copies of the file.
+pub spec fn can_spare(file: File, site: Str, policy: Policy, now: Moment) -> Bool {
+  is_undisputed(file)
+    and (every replica in file.replicas {
+      not is_suspect(file, replica)
+        and not (replica.site == site and replica.order?.task is some(:discard))
+    })
+    and settled_sites(file, policy, now) >= policy.min_sites
+    and any replica in file.replicas {
+      not policy.retiring.has(replica.site) and is_reliable(file, replica, now)
+    }
+}
+
+// Whether all that has changed is that some of this site's copies are written off.
+pub spec fn only_loses_copies_at(before: File, after: File, site: Str) -> Bool {
+  after == File { ..before, replicas: after.replicas, revision: after.revision }
+    and after.replicas.size == before.replicas.size
+    and every number in 0..before.replicas.size {
+      (was, now) = (before.replicas[number], after.replicas[number])
+      order = if was.order?.task is some(:reread) { none } else { was.order }
+      now == was
+        or (was.site == site
+          and was.standing is :stored | :released
+          and now == Replica { ..was, standing: :written_off, order })
+    }
+}
