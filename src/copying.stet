@@ -48,6 +48,13 @@ pub fn source_for(file: File, site: Str, policy: Policy, now: Moment) -> Size? {
   if evidence.dispute(file) is none { source } else { none }
 }
 
+// Whether some site would be given an order, if a good copy had been read recently.
+pub fn lacks_only_a_reading(file: File, policy: Policy, now: Moment) -> Bool {
+  repair.best_source(file, now) is none
+    and policy.receiving.any(site => is_wanted_at(file, site, policy))
+    and evidence.dispute(file) is none
+}
+
 // Orders this site to make a copy, if the file needs one there.
 pub fn issue(edit file: File, site: Str, policy: Policy, id: Str, now: Moment) -> CopyOrder? {
   claim if result is some(order) {

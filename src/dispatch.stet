@@ -3,6 +3,7 @@ import time
 import server/saved_state { Tx }
 import server/store
 import ./copying
+import ./extra_readings
 import ./file { CopyOrder, File, Order, Replica }
 import ./lemmas
 import ./orders
@@ -23,7 +24,7 @@ pub type Work = on_copy(Size, Order) | new_copy(CopyOrder)
 pub data Assignment { file: Text, work: Work }
 
 // The kinds of work, in the order that they're handed out.
-type Stage = audit | new_copies
+type Stage = audit | new_copies | extra_readings
 
 pub fn hand_out(edit state: State, edit tx: Tx, site: Str, wanted: Size) -> List<Assignment> {
   claim stays_within_limits(old state, state) and takes_nothing_back(old state, state)
@@ -54,8 +55,11 @@ pub fn hand_out(edit state: State, edit tx: Tx, site: Str, wanted: Size) -> List
         invariant is_charged(old state, state, site, tx.now, assigned)
 
         if file.replicas[number].site != site or assigned.size == wanted { continue }
+        reads_early = stage is :extra_readings
+          and extra_readings.is_due(file, file.replicas[number], policy, tx.now)
         spec before = state
-        assignment = assign(edit state, edit tx, site, name, edit file, number) else continue
+        assignment =
+          assign(edit state, edit tx, site, name, edit file, number, reads_early) else continue
         proof batches_join(old state, before, state, site, tx.now)
         prove bytes_of(before, assignment) == bytes_of(old state, assignment)
         assigned.push(assignment)
@@ -74,6 +78,7 @@ fn assign(
   name: Str,
   edit file: File,
   number: Size,
+  reads_early: Bool,
 ) -> Assignment? {
   proved require state.files.row(name) == file
   proved require file.replicas.get(number) is some(replica) and replica.site == site
@@ -81,9 +86,10 @@ fn assign(
   claim tx.now == old tx.now
   claim gives_just(old state, state, site, tx.now, result)
 
-  task = try orders.next_task(file, number, tx.now)
+  task = try orders.next_task(file, number, tx.now, reads_early)
   if task is not :discard and not charge(edit state, site, file.size, tx.now) { return none }
-  order = orders.issue(edit file, number, tx.new_id(), tx.now) else panic("it has a task")
+  order =
+    orders.issue(edit file, number, tx.new_id(), tx.now, reads_early) else panic("it has a task")
   state.save(edit tx, name, edit file, :ordered(number, order))
   proof lemmas.orders_stay_justified(old file, file, tx.now)
   Assignment { file: name, work: :on_copy(number, order) }
@@ -242,6 +248,13 @@ fn candidates(
     :new_copies if not policy.receiving.has(site) => []
     :new_copies => files_to_move(state, site, policy, now, per_queue, file => {
       copying.source_for(file, site, policy, now) is not none
+    })
+    :extra_readings => files_to_move(state, site, policy, now, per_queue, file => {
+      file.replicas.any(replica => {
+        replica.site == site
+          and replica.order is none
+          and extra_readings.is_due(file, replica, policy, now)
+      })
     })
   }
 }

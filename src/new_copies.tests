@@ -249,3 +249,37 @@ test "a recheck starts the count of expired orders again, and so does one that's
     expect has_no_work(leiden)
   })
 }
+
+test "a stale source is read again for a new copy, which then needs it to be right" {
+  with_delft("d", delft => {
+    move_clock(day * 8)
+    expect put_policy(2).status() == 200 and has_no_work(delft)
+    leiden = receiving_site("leiden")
+    expect has_no_work(leiden)
+    expect show("wp51").text_at("copies.0.next_reading").starts_with("2027-03-08")
+
+    order = take_order(delft, "read")
+    expect order.text_at("items.0.location") == "vault/f" and has_no_work(delft)
+    digit = each("d", "a")
+    expect report_sum(delft, order.text_at("items.0.id"), digit).status() == 204
+    expect column(leiden.post("/orders", ""), "action") == if digit == "d" { ["copy"] } else { [] }
+  })
+}
+
+test "a source is read again though the site that waits for it is paused, and that comes last" {
+  with_delft("d", delft => {
+    leiden = new_site("leiden")
+    move_clock(day * 8)
+    new_file("x", ["leiden"])
+    read_as(leiden, "d")
+    new_file("y", ["delft"])
+    _ = receiving_site("utrecht", daily_bytes: 0, daily_files: 0)
+    set_mode("delft", "receiving")
+    expect put_policy(2).status() == 200
+
+    batch = delft.post("/orders", "")
+    expect column(batch, "file") == ["y", "x", "wp51"]
+    expect column(batch, "action") == ["read", "copy", "read"]
+    expect delft.get("/site").int_at("today.files") == 3
+  })
+}

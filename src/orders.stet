@@ -11,17 +11,19 @@ import ./terms {
   questioned,
 }
 
-// Returns the work that's needed on a copy, unless its site already has some.
-pub fn next_task(file: File, number: Size, now: Moment) -> Task? {
+// Returns the work that's needed on a copy, unless its site already has some. With
+// `reads_early`, a reading doesn't wait for its usual date.
+pub fn next_task(file: File, number: Size, now: Moment, reads_early: Bool) -> Task? {
   replica = file.replicas[number]
   if replica.order is not none { return none }
   if repair.may_discard(file, number, now) { return :discard }
   if repair.source_for(file, number, now) is some(source) { return :repair(source) }
-  if (try schedule.next_reading(file, replica)).due_as_of(now) <= now { :reread } else { none }
+  next = try schedule.next_reading(file, replica)
+  if reads_early or next.due_as_of(now) <= now { :reread } else { none }
 }
 
 // Orders the work that's needed on a copy, if there is any.
-pub fn issue(edit file: File, number: Size, id: Str, now: Moment) -> Order? {
+pub fn issue(edit file: File, number: Size, id: Str, now: Moment, reads_early: Bool) -> Order? {
   require number < file.replicas.size
   spec was = (old file).replicas[number]
   claim if result is some(order) {
@@ -51,7 +53,7 @@ pub fn issue(edit file: File, number: Size, id: Str, now: Moment) -> Order? {
   spec year_10000 = Moment.from_seconds(253_402_300_800)
   claim if was.order is none and is_overdue(was, now) and now < year_10000 { result is not none }
 
-  order = Order { id, task: try next_task(file, number, now), issued: now }
+  order = Order { id, task: try next_task(file, number, now, reads_early), issued: now }
   file.replicas[number].order = order
   if order.task is :discard { file.replicas[number].standing = :released }
   proof lemmas.orders_stay_justified(old file, file, now)

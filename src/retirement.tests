@@ -1,6 +1,6 @@
 // Moving files off a site, through the real server.
 import tasks
-import server/scenarios { Reply }
+import server/scenarios { Reply, day, move_clock }
 import ./scenes {
   carry_out, column, curator, has_no_work, new_file, post_copy, post_write_off, put_policy, read_as,
   receiving_site, set_mode, show, site_with_copy, with_delft,
@@ -42,6 +42,20 @@ test "a retiring site's copy is written off once another site has made and read 
       and entry.text_at("items.0.by") == "marit"
     expect entry.text_at("items.0.reason") == "The lease has ended."
     expect column(curator().get("/files?site=delft"), "name").is_empty() and has_no_work(delft)
+  })
+}
+
+test "a withdrawal waits for a recent reading at a site that's staying, which is ordered" {
+  with_delft("d", delft => {
+    leiden = site_with_copy("leiden", "d")
+    move_clock(day * 8)
+    set_mode("delft", "retiring")
+    expect show("wp51").text_at("status") == "sound" and withdraw("delft") == (0, 1)
+    expect has_no_work(delft)
+    read_as(leiden, "d")
+    expect withdraw("delft") == (1, 0)
+    move_clock(day * 8)
+    expect has_no_work(leiden)
   })
 }
 

@@ -2,9 +2,9 @@
 import json { Json }
 import ./checksum { Checksum }
 import ./evidence
+import ./extra_readings
 import ./file { File, Finding }
 import ./policy { Policy }
-import ./schedule
 import ./status { open_case, status_at }
 import ./terms { good_sites, shows_health }
 
@@ -67,7 +67,7 @@ pub fn file_view(name: Str, file: File, policy: Policy, now: Moment) -> FileView
     case: open_case(file)?.reason(),
     good_sites: policy.good_sites(file),
     evidence: support_views(file),
-    copies: List.filled_by(file.replicas.size, number => replica_view(file, number, now)),
+    copies: List.filled_by(file.replicas.size, number => replica_view(file, number, policy, now)),
   }
 }
 
@@ -80,7 +80,7 @@ fn support_views(file: File) -> List<SupportView> {
   })
 }
 
-fn replica_view(file: File, number: Size, now: Moment) -> ReplicaView {
+fn replica_view(file: File, number: Size, policy: Policy, now: Moment) -> ReplicaView {
   replica = file.replicas[number]
   ReplicaView {
     number,
@@ -92,7 +92,7 @@ fn replica_view(file: File, number: Size, now: Moment) -> ReplicaView {
     finding: replica.latest.map(reading => finding_view(reading.finding)),
     overruled: replica.overruled is some(checksum) and replica.checksum() == checksum,
     last_reading: replica.latest?.at,
-    next_reading: schedule.next_reading(file, replica)?.due_as_of(now),
+    next_reading: extra_readings.next_due(file, replica, policy, now),
   }
 }
 

@@ -71,11 +71,22 @@ spec fn only_withdraws(
 fn can_spare(file: File, site: Str, policy: Policy, now: Moment) -> Bool {
   claim result == terms.can_spare(file, site, policy, now)
 
-  has_recent_reading = file.replicas.any(replica => {
+  has_recent_reading(file, policy, now) and is_settled_elsewhere(file, site, policy, now)
+}
+
+// Whether some retiring site's copies could be spared, if one that stays had been read recently.
+pub fn lacks_only_a_reading(file: File, policy: Policy, now: Moment) -> Bool {
+  not has_recent_reading(file, policy, now) and file.replicas.any(replica => {
+    replica.is_present()
+      and not policy.is_staying(replica.site)
+      and is_settled_elsewhere(file, replica.site, policy, now)
+  })
+}
+
+fn has_recent_reading(file: File, policy: Policy, now: Moment) -> Bool {
+  file.replicas.any(replica => {
     policy.is_staying(replica.site) and repair.is_verified(file, replica, now)
   })
-
-  has_recent_reading and is_settled_elsewhere(file, site, policy, now)
 }
 
 // Whether the file could spare the site's copies, given a recent reading.
