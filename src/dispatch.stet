@@ -27,32 +27,29 @@ pub data Assignment { file: Text, work: Work }
 type Stage = audit | new_copies | extra_readings
 
 pub fn hand_out(edit state: State, edit tx: Tx, site: Str, wanted: Size) -> List<Assignment> {
-  claim stays_within_limits(old state, state) and takes_nothing_back(old state, state)
-  claim only_gives_orders(old state, state, site, old tx.now)
-  claim every assignment in result { is_open(state, assignment, site, old tx.now) }
-  claim is_charged(old state, state, site, old tx.now, result)
+  claim gives_just(old state, state, site, old tx.now, result)
 
   var assigned = List<Assignment>()
   policy = state.policy()
   for stage in Stage.all {
+    invariant gives_just(old state, state, site, tx.now, assigned)
+
     if assigned.size == wanted { break }
     for name in candidates(state, site, stage, policy, tx.now, wanted + lookahead) {
-      invariant only_gives_orders(old state, state, site, tx.now)
+      invariant gives_just(old state, state, site, tx.now, assigned)
 
       if assigned.size == wanted { break }
       var file = state.files.get(name) else panic("an indexed file is there")
       if stage is :new_copies {
         spec before = state
         assignment = assign_copy(edit state, edit tx, site, name, edit file, policy) else continue
-        proof batches_join(old state, before, state, site, tx.now)
-        prove bytes_of(before, assignment) == bytes_of(old state, assignment)
+        proof batch_grows(old state, before, state, site, tx.now, assigned, assignment)
         assigned.push(assignment)
         continue
       }
 
       for number in 0..file.replicas.size {
-        invariant every assignment in assigned { is_open(state, assignment, site, tx.now) }
-        invariant is_charged(old state, state, site, tx.now, assigned)
+        invariant gives_just(old state, state, site, tx.now, assigned)
 
         if file.replicas[number].site != site or assigned.size == wanted { continue }
         reads_early = stage is :extra_readings
@@ -60,8 +57,7 @@ pub fn hand_out(edit state: State, edit tx: Tx, site: Str, wanted: Size) -> List
         spec before = state
         assignment =
           assign(edit state, edit tx, site, name, edit file, number, reads_early) else continue
-        proof batches_join(old state, before, state, site, tx.now)
-        prove bytes_of(before, assignment) == bytes_of(old state, assignment)
+        proof batch_grows(old state, before, state, site, tx.now, assigned, assignment)
         assigned.push(assignment)
       }
     }
@@ -84,7 +80,11 @@ fn assign(
   proved require file.replicas.get(number) is some(replica) and replica.site == site
   claim state.files.row(name) == file and file.replicas.size == (old file).replicas.size
   claim tx.now == old tx.now
-  claim gives_just(old state, state, site, tx.now, result)
+  claim if result is some(assignment) {
+    gives_just(old state, state, site, tx.now, [assignment])
+  } else {
+    identical(state, old state)
+  }
 
   task = try orders.next_task(file, number, tx.now, reads_early)
   if task is not :discard and not charge(edit state, site, file.size, tx.now) { return none }
@@ -106,7 +106,11 @@ fn assign_copy(
 ) -> Assignment? {
   proved require state.files.row(name) == file
   claim tx.now == old tx.now
-  claim gives_just(old state, state, site, tx.now, result)
+  claim if result is some(assignment) {
+    gives_just(old state, state, site, tx.now, [assignment])
+  } else {
+    identical(state, old state)
+  }
 
   order = try copying.issue(edit file, site, policy, tx.new_id(), tx.now)
   if not charge(edit state, site, file.size, tx.now) { return none }
@@ -115,20 +119,19 @@ fn assign_copy(
   Assignment { file: name, work: :new_copy(order) }
 }
 
-// Whether the site was given this order and charged for it, or else nothing has changed.
+// Whether the site was given these orders, and was charged for them within its limits.
 spec fn gives_just(
   before: State,
   after: State,
   site: Str,
   now: Moment,
-  given: Assignment?,
+  given: [Assignment],
 ) -> Bool {
-  assignment = given else return identical(after, before)
   stays_within_limits(before, after)
     and takes_nothing_back(before, after)
     and only_gives_orders(before, after, site, now)
-    and is_open(after, assignment, site, now)
-    and is_charged(before, after, site, now, [assignment])
+    and (every assignment in given { is_open(after, assignment, site, now) })
+    and is_charged(before, after, site, now, given)
 }
 
 // Whether all that has happened to the files is that this site was given some justified orders.
@@ -180,6 +183,23 @@ pub spec fn is_discard(given: Assignment) -> Bool {
 
 pub spec fn bytes_of(state: State, given: Assignment) -> Int {
   if is_discard(given) { 0 } else { state.files.row(given.file)?.size else 0 }
+}
+
+proof fn batch_grows(
+  first: State,
+  middle: State,
+  last: State,
+  site: Str,
+  now: Moment,
+  given: [Assignment],
+  next: Assignment,
+) {
+  require gives_just(first, middle, site, now, given)
+    and gives_just(middle, last, site, now, [next])
+  claim gives_just(first, last, site, now, given + [next])
+
+  batches_join(first, middle, last, site, now)
+  prove bytes_of(middle, next) == bytes_of(first, next)
 }
 
 proof fn batches_join(first: State, middle: State, last: State, site: Str, now: Moment) {
@@ -340,7 +360,14 @@ pub fn drop_expired(edit state: State, edit tx: Tx, name: Str) {
     state.save(edit tx, name, edit file, :expired(number, order))
   }
 
+  spec with_copy_orders = file
   while file.copy_orders.find_where(order => tx.now >= order.expires()) is some(at) {
+    invariant state.files.row(name) == file
+    invariant only_loses_expired_copy_orders(with_copy_orders, file, tx.now)
+    invariant every other: Text {
+      other == name or state.files.row(other) == (old state).files.row(other)
+    }
+
     order = file.copy_orders.remove(at)
     file.missed_by.push(order.site)
     state.save(edit tx, name, edit file, :copy_expired(order))
@@ -363,5 +390,13 @@ spec fn only_loses_expired_orders(before: File, after: File, now: Moment) -> Boo
         or (replica == Replica { ..was, order: none, expired_repairs: replica.expired_repairs }
           and was.order is some(order)
           and now >= order.issued + 24h)
+    }
+}
+
+spec fn only_loses_expired_copy_orders(before: File, after: File, now: Moment) -> Bool {
+  after == File { ..before, copy_orders: after.copy_orders, missed_by: after.missed_by }
+    and (every order in after.copy_orders { before.copy_orders.has(order) })
+    and every order in before.copy_orders {
+      after.copy_orders.has(order) or now >= order.issued + 24h
     }
 }

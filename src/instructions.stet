@@ -40,6 +40,8 @@ pub fn new_orders(edit state: State, edit tx: Tx, site: Str, wanted: Size) -> Li
   assignments = dispatch.hand_out(edit state, edit tx, site, wanted)
   var views = List<OrderView>()
   for done, assigned in assignments {
+    invariant views.count(told => told.action != "discard")
+      == assignments[..done].count(given => not dispatch.is_discard(given))
     invariant views.sum(told => bytes_to_move(told))
       == assignments[..done].sum(given => dispatch.bytes_of(old state, given))
 

@@ -1,9 +1,12 @@
-// Why one order never undoes the grounds for another, even in the same batch.
+// Why one order never undoes the grounds for another, even in the same batch, and why a withdrawal
+// leaves a file its good sites.
 import ./checksum { Checksum }
 import ./file { File, Task }
+import ./policy { Policy }
 import ./terms {
-  adds_a_witness, descends_from, is_doubtful, is_justified, is_safe_source, is_undisputed,
-  only_orders_differ, share_a_doubtful_source, speaks_for, witness_count,
+  good_sites, only_loses_copies_at, settled_sites, adds_a_witness, descends_from, is_doubtful,
+  is_justified, is_safe_source, is_undisputed, only_orders_differ, share_a_doubtful_source,
+  speaks_for, witness_count,
 }
 
 pub proof fn orders_stay_justified(before: File, after: File, now: Moment) {
@@ -44,5 +47,17 @@ proof fn orders_keep_witnesses(before: File, after: File, checksum: Checksum) {
 
   prove every number in 0..before.replicas.size {
     adds_a_witness(after, number, checksum) == adds_a_witness(before, number, checksum)
+  }
+}
+
+pub proof fn withdrawal_keeps_sites(
+  before: File,
+  after: File,
+  site: Str,
+  policy: Policy,
+  now: Moment,
+) {
+  claim if policy.retiring.has(site) and only_loses_copies_at(before, after, site) {
+    good_sites(after, policy) >= settled_sites(before, policy, now)
   }
 }

@@ -11,6 +11,11 @@ pub fn Policy.is_staying(self, site: Str) -> Bool { not @retiring.has(site) }
 
 // How many of the sites that have had a copy of the file aren't retiring, and pass this test.
 pub fn Policy.count_sites(self, file: File, counts: pure fn(Str) -> Bool) -> Int {
+  claim result == range_list(0, file.replicas.size).count(number => {
+    site = file.replicas[number].site
+    is_first_at_site(file, number) and not @retiring.has(site) and counts(site)
+  })
+
   var count = 0
   for number, replica in file.replicas {
     invariant count == range_list(0, number).count(done => {

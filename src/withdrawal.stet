@@ -3,6 +3,7 @@ import server/saved_state { Tx }
 import ./curation
 import ./evidence
 import ./file { File, Replica }
+import ./lemmas
 import ./policy { Policy }
 import ./repair
 import ./schedule
@@ -27,21 +28,55 @@ pub fn withdraw(edit state: State, edit tx: Tx, site: Str, reason: Str, max_file
 
   (policy, now) = (state.policy(), tx.now)
   if policy.is_staying(site) { fail NotRetiring {} }
-  sparing = state.files.all_with_key(it => it.holders, site).page("", max_files, (name, file) => {
-    if can_spare(file, site, policy, now) { some(copy name) } else { none }
-  })
-
   var count = 0
-  for name in sparing.items {
+  for name in first_to_spare(state, site, policy, now, max_files) {
+    invariant only_withdraws(old state, state, site, policy, now)
+
     count += write_off_copies(edit state, edit tx, name, site, reason)
+  }
+
+  prove every name: Text {
+    if (old state).files.row(name) is some(was)
+        and state.files.row(name) is some(file)
+        and file != was {
+      good_sites(file, policy) >= policy.min_sites
+    }
+  } by {
+    if (old state).files.row(name) is some(was) and state.files.row(name) is some(file) {
+      lemmas.withdrawal_keeps_sites(was, file, site, policy, now)
+    }
   }
 
   count
 }
 
+fn first_to_spare(state: State, site: Str, policy: Policy, now: Moment, limit: Int) -> List<Text> {
+  claim every name in result {
+    state.files.row(name) is some(file) and terms.can_spare(file, site, policy, now)
+  }
+
+  var names = List<Text>()
+  for row in state.files.all_with_key(it => it.holders, site) {
+    if names.size == limit { break }
+    if can_spare(row.value(), site, policy, now) { names.push(row.key()) }
+  }
+
+  names
+}
+
 fn write_off_copies(edit state: State, edit tx: Tx, name: Str, site: Str, reason: Str) -> Int {
+  claim (old state).files.row(name) is some(was)
+    and state.files.row(name) is some(now)
+    and only_loses_copies_at(was, now, site)
+
+  claim only_changes_file(old state, state, name)
+
   var file = state.files.get(name) else panic("an indexed file is there"), count = 0
+  spec original = file
   for number in 0..file.replicas.size {
+    invariant state.files.row(name) == file and only_loses_copies_at(original, file, site)
+    invariant only_changes_file(old state, state, name)
+
     if file.replicas[number].site != site or not file.replicas[number].is_present() { continue }
     curation.write_off(edit file, number) catch _ { panic("it has no dispute or open discard") }
     state.save(edit tx, name, edit file, :written_off(number, reason))
@@ -49,6 +84,12 @@ fn write_off_copies(edit state: State, edit tx: Tx, name: Str, site: Str, reason
   }
 
   count
+}
+
+spec fn only_changes_file(before: State, after: State, name: Str) -> Bool {
+  every other: Text {
+    other == name or after.files.row(other) == before.files.row(other)
+  }
 }
 
 // Whether each file is as it was, or could spare the site's copies and has lost nothing else.
