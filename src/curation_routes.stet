@@ -16,7 +16,12 @@ pub fn add_routes(edit router: http.Router<Text>) {
   router.write("POST /files/:name/decision", decide)
   router.write("POST /files/:name/recheck", recheck)
   router.write("POST /files/:name/copies/:number/write-off", write_off)
-  router.write("POST /sites/:site/withdraw", withdraw)
+
+  // A curator can't ask for a smaller batch, so the largest has to have time to finish.
+  router.with(
+    http.Options { cpu: 30s },
+    group => group.write("POST /sites/:site/withdraw", withdraw),
+  )
 }
 
 type Reason = Text where 1 <= it.size <= 4000

@@ -2,56 +2,15 @@
 // longest texts, where every copy but one has decayed in its own way. It's killed partway through.
 import exec
 import json { Json }
-import settings
 import tasks
 import web
+import ./server { NewCopy, NewFile, Orders, Report, add_site, client, curator_token, deposited }
 
 const file_count = 200
 const site_count = 30
-const curator_token: Literal = "the-curators-token-for-this-test"
-const deposited = "d".repeat(64)
 
-data NewSite is Json { name: Text, daily_bytes: Int, daily_files: Int }
-data AddedSite is Json { key: Text }
-data NewFile is Json { name: Text, title: Text, size: Int, checksum: Text }
-data NewCopy { site: Text, location: Text, source: Int? }
-NewCopy is Json { writes_null = true }
-data Report is Json { result: Text, checksum: Text? = none }
-data Order is Json { id: Text, action: Text }
-data Orders is Json { items: List<Order> }
 data Summary is Json { status: Text }
 data Summaries is Json { items: List<Summary> }
-
-// Starts the server, and waits until it says that it's ready.
-fn start() -> exec.Child {
-  program = settings.program("PROGRAM") else panic("PROGRAM isn't set")
-  options = exec.Start {
-    output: :pipe,
-    settings: [exec.EnvVar { name: "CURATOR_TOKENS", value: "marit:{curator_token}" }],
-    overrides: exec.any_environment(),
-  }
-
-  :started(server) = exec.start(program, options) else panic("the server didn't start")
-  if Exec.stream(server, :output)?.next() is none { panic("the server didn't start") }
-  server
-}
-
-fn client(token: Str) -> web.Client {
-  url = settings.url("URL") else panic("URL isn't set")
-  var api = web.Client { site: web.site(url) }
-  api.auth = web.bearer_from_secret(copy token, url)
-  api
-}
-
-fn add_site(curator: web.Client, number: Int) -> web.Client {
-  site = NewSite {
-    name: "site{number}",
-    daily_bytes: 1_000_000_000_000_000,
-    daily_files: 1_000_000_000,
-  }
-
-  client(curator.post_json<AddedSite>("/sites", json.encode(site)).key)
-}
 
 // Each copy is made from the one before.
 fn add_file(curator: web.Client, number: Int) {
@@ -79,10 +38,10 @@ fn work(agent: web.Client, action: Str, report: Report) {
 }
 
 fn main() {
-  var server = start()
+  var running = server.start()
   curator = client(curator_token)
   var agents = List<web.Client>()
-  for number in 0..site_count { agents.push(add_site(curator, number)) }
+  for number in 0..site_count { agents.push(add_site(curator, "site{number}")) }
   _ = tasks.map_index(file_count, number => add_file(curator, number))
 
   for number in reverse 1..site_count {
@@ -94,11 +53,11 @@ fn main() {
   work(agents[0], "read", good)
   work(agents[1], "repair", Report { result: "done" })
 
-  _ = exec.stop(server, :kill, 0s)
-  server = start()
+  _ = exec.stop(running, :kill, 0s)
+  running = server.start()
   work(agents[1], "read", good)
   work(agents[1], "discard", Report { result: "done" })
   files = curator.get_json<Summaries>("/files?limit=200").items
   if files.count(file => file.status == "repairing") != file_count { panic("a file is lost") }
-  if exec.stop(server, :term, 10s) is not :exited(0) { panic("the server didn't stop cleanly") }
+  server.stop(running)
 }
