@@ -8,10 +8,12 @@ import ./file { Finding, Replica }
 import ./instructions { OrderView, Place }
 import ./orders { Report }
 import ./paging { Wanted }
+import ./policy { MinSites }
 import ./samples { checksum_of, file_of, finding_of, start }
-import ./site { Limits, Site }
+import ./site { Limits, Mode, Site }
 import ./status { open_case, status_of }
 import ./views { file_view }
+import ./withdrawal
 
 const limits = Limits { daily_bytes: 500, daily_files: 4 }
 
@@ -26,7 +28,8 @@ type World {
   now: Moment = start,
   sites: List<Text> = [],
   disks: Map<(Text, Text), Stored> = Map(),
-  held: List<Held> = [],  // the orders that agents have taken, and not yet carried out
+  held: List<Held> = [],    // the orders that agents have taken, and not yet carried out
+  closed: List<Text> = [],  // the orders for copies that were withdrawn, whose reports get 404
   ever_accepted: List<Checksum> = [checksum_of('d')],
   reads_ordered: Map<(Text, time.Date), Int> = Map(),
   cut_off: Text? = none,                   // a site that can't reach any source
@@ -63,13 +66,14 @@ fn World.file(self) -> File {
 // Makes a change as the server would, and expects it to pass the store's rules.
 fn World.change(edit self, caller: Str, make: fn(edit State, edit Tx)) {
   var tx = saved_state.fake_tx(caller, @now, if caller.has(':') { 1 } else { 2 })
-  (before, seen) = (copy @state, file_view("f", @file(), @state.policy(), @now))
+  (before, seen) = (copy @state, file_view("f", @file(), Policy {}, @now))
   make(edit @state, edit tx)
   saved_state.run_rules(before, @state, edit tx)
   expect tx.broken_rule is none
 
-  // A decision names a revision, so that has to go up with anything that a curator is shown.
-  shown = file_view("f", @file(), @state.policy(), @now)
+  // A decision names a revision, so that has to go up with anything that a curator is shown,
+  // apart from what the settings add.
+  shown = file_view("f", @file(), Policy {}, @now)
   expect shown == seen or shown.revision > seen.revision
 
   // The store never repeats an id, but two fake transactions in one millisecond can.
@@ -132,9 +136,9 @@ fn World.carry_out(edit self, held: Held) -> Report? {
       stored.last_read_as = stored.contents
       :found(finding_of(stored.contents))
     }
-    "repair" => {
+    "repair" | "copy" => {
       if @cut_off == held.site { return none }
-      source = held.told.source else panic("a repair has a source")
+      source = held.told.source else panic("it has a source")
       original = try @disks.get(place_of(source.site, source.location))
       expect original.last_read_as is not none and not @disks.has(place)
       @disks[place] = Stored { contents: original.contents }
@@ -160,10 +164,17 @@ fn World.work(edit self, index: Size, diligence: Diligence) {
   held = @held.remove(index)
   if @now >= held.told.expires { return }
   var report = @carry_out(held) else return
-  if diligence is :loses_report { return }
+  if diligence is :loses_report or @closed.has(held.told.id) { return }
   if diligence is :misreads and report is :found(_) { report = :found(:unreadable) }
 
   var file = @file()
+  if file.copy_orders.find_where(order => order.id == held.told.id) is some(at) {
+    return @change("site:{held.site}", (state, tx) => {
+      event = orders.complete_copy(edit file, "f", at, report, tx.now)
+      state.save(edit tx, "f", edit file, event)
+    })
+  }
+
   number = @copy_for(held.told)
   if report is :done or report == Report.found(:checksum(file.accepted())) {
     @lapsed_repairs[number] = 0
@@ -252,10 +263,14 @@ fn World.take_random_step(edit self, edit rng: random.Rng) {
 fn World.settle(edit self) {
   @wait(2160h)
   for _ in 0..21 {
-    for site in copy @sites { @ask(site) }
-    while not @held.is_empty() { @work(0, :honest) }
+    @work_honestly()
     @wait(24h)
   }
+}
+
+fn World.work_honestly(edit self) {
+  for site in copy @sites { @ask(site) }
+  while not @held.is_empty() { @work(0, :honest) }
 }
 
 test "no deletion leaves a site without a good copy, and honest work ends in health or a case" (
@@ -335,6 +350,73 @@ test "what's restored in place isn't deleted, whatever order things then happen 
   }
 
   expect contents != 'd' or world.disks.has(("site0", "vault/0"))
+}
+
+fn World.set_mode(edit self, site: Str, mode: Mode) {
+  @sites.push_unique(copy site)
+  @state.sites.put(site, Site { limits, key_hash: site, mode })
+}
+
+// Whether a site is staying, and the service has last heard that a copy there is right.
+fn World.can_count_on(self, site: Str) -> Bool {
+  file = @file()
+  @state.sites.get(site)?.mode is not some(:retiring) and file.replicas.any(replica => {
+    replica.is_stored_at(site) and replica.checksum() == file.accepted()
+  })
+}
+
+fn World.withdraw(edit self, site: Str) {
+  before = @file()
+  var count = 0
+  @change("marit", (state, tx) => {
+    count = withdrawal.withdraw(edit state, edit tx, site, "", 1) catch _ { 0 }
+  })
+
+  expect count == 0 or @sites.count(other => @can_count_on(other)) >= @state.min_sites
+  for number, replica in before.replicas {
+    if @file().replicas[number].standing is :written_off and replica.order is some(order) {
+      @closed.push(order.id)
+    }
+  }
+}
+
+test "however the settings change, a file ends up off a retiring site, or in a case" (seed: u64) {
+  set_time_limit(120s)
+  var rng = random.new(seed)
+  var world = World(["?", "? ?", "? ?<0 ?"][rng.below(3)])
+  for site in ["new0", "new1", "new2"] { world.set_mode(site, :receiving) }
+  for _ in 0..300 {
+    site = copy world.sites[rng.below(world.sites.size)]
+    match rng.below(30) {
+      0 => world.state.min_sites = MinSites(1 + rng.below(4))
+      1..=2 => world.set_mode(site, Mode.all[rng.below(3)])
+      3..=5 => world.withdraw(site)
+      6..=11 => world.ask(site)
+      else => world.take_random_step(edit rng)
+    }
+  }
+
+  // The orders that are still held expire, so that the recheck forgives those too.
+  world.wait(24h)
+  world.recheck()
+  for site in copy world.sites { world.set_mode(site, :receiving) }
+  world.set_mode("site0", :retiring)
+  world.state.min_sites = 3
+  world.settle()
+  world.work_honestly()  // The last readings may have just turned a week old.
+  world.withdraw("site0")
+
+  file = world.file()
+  if open_case(file) is not none or not file.replicas.any(replica => replica.is_present()) {
+    return
+  }
+
+  expect file_view("f", file, world.state.policy(), world.now).status == "sound"
+  expect not file.replicas.any(replica => replica.is_present() and replica.site == "site0")
+  for replica in file.replicas.filter(replica => replica.is_present()) {
+    on_disk = world.disks.get((replica.site, replica.location))
+    expect on_disk.map(stored => checksum_of(stored.contents)) == file.accepted()
+  }
 }
 
 test "a site that has lost its copy gets it back, with nothing left over" {
