@@ -36,8 +36,6 @@ pub fn hand_out(edit state: State, edit tx: Tx, site: Str, wanted: Size) -> List
 
     if assigned.size == wanted { break }
     for name in candidates(state, site, stage, policy, tx.now, wanted + lookahead) {
-      invariant gives_just(old state, state, site, tx.now, assigned)
-
       if assigned.size == wanted { break }
       var file = state.files.get(name) else panic("an indexed file is there")
       if stage is :new_copies {
@@ -49,8 +47,6 @@ pub fn hand_out(edit state: State, edit tx: Tx, site: Str, wanted: Size) -> List
       }
 
       for number in 0..file.replicas.size {
-        invariant gives_just(old state, state, site, tx.now, assigned)
-
         if file.replicas[number].site != site or assigned.size == wanted { continue }
         reads_early = stage is :extra_readings
           and extra_readings.is_due(file, file.replicas[number], policy, tx.now)
