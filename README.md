@@ -41,12 +41,15 @@ This adds a site, a file and a copy, and has the site's agent verify the copy:
    `released`: its site is ordered to discard it. If a curator registered the replacement, the
    damaged copy is first read once more, and stays if it reads right.
 
-A file's `status` is `no_copies`, `checking`, `sound`, `overdue`, `repairing` or `case`.
+A file's `status` is `no_copies`, `checking`, `sound`, `short`, `overdue`, `repairing` or `case`.
 
 A file that would be `sound` is `overdue` while the latest reading of a stored copy was ordered 97
 days ago or more, which is a week past its routine reading. The same goes for a reading that's dated
 more than a day ahead, and that copy is due to be read at once. Time alone brings this about, and
 doesn't change the file's `revision` or the priority of its work.
+
+A file's `good_sites` is the number of sites that have a good copy and aren't retiring. While that's
+below `min_sites`, a file that would be `sound` is `short`.
 
 A case is one of these:
 
@@ -62,11 +65,62 @@ Decide a `tied` or `conflict` case before you write off any of its copies. A cop
 is no witness. So a write-off gets 409 `decision_needed` if it would end such a case, and leave both
 a good copy and a damaged or released one.
 
+## Keeping every file at enough sites
+
+`PUT /policy` sets `min_sites`, from 1 to 10, which starts at 1. Each site has a `mode`. Neither
+setting changes a file's `revision`, or cancels an order.
+
+| `mode` | |
+|-|-|
+| `holding` | It keeps the copies that it has. Every site starts this way |
+| `receiving` | It also makes new copies of the files that lack a site |
+| `retiring` | It works as before and can be a source, but never counts toward `min_sites` |
+
+A site *covers* a file if it has an open `copy` order for it, or stores a copy in any condition and
+hasn't given up on repairs. While fewer than `min_sites` cover a file, the first receiving site to
+ask that has no stored or released copy is given a `copy` order. Like a repair, that needs a source
+that has passed in the last seven days, and no dispute. If only the reading is lacking, the good
+copies are read again at once.
+
+After three of a site's orders to copy a file have expired in a row, it isn't given that file until
+you ask for a recheck. A site is never given a file that's larger than its `daily_bytes`. Neither
+opens a case, so watch `?status=short`.
+
+## Moving a collection off a site
+
+Here Delft closes and Utrecht takes over, with every file kept at two sites.
+
+    put() { curl -s -X PUT -H "Authorization: Bearer $CURATOR" "127.0.0.1:8080$1" --json "$2"; }
+    put /policy '{"min_sites":2}'
+    put /sites/utrecht/mode '{"mode":"receiving"}'
+    put /sites/delft/mode '{"mode":"retiring"}'
+
+Keep every agent running, Delft's too. Utrecht copies each file that's now short, and reads it. As
+that goes on, repeat this until `remaining` is 0:
+
+    call $CURATOR /sites/delft/withdraw '{"reason":"Delft is closing."}'
+    # {"written_off":1000,"remaining":4000}
+
+Each call writes off Delft's copies of the first 1,000 files, by name, that can spare them, and
+deletes nothing. Both numbers count copies. A file can spare them when:
+
+- it has no dispute, no suspect copy, and no open discard at that site;
+- `min_sites` staying sites have a good copy that's neither overdue nor waiting for a recheck; and
+- one of those copies has passed in the last seven days. If only that is lacking, they're read again
+  at once.
+
+If `remaining` stops falling, `GET /files?site=delft` lists what's left. Add `&status=case` for the
+files that may need a decision, or `&status=short` for those that need another receiving site. If
+Delft was receiving, let its open `copy` orders end before the last call, since each can add a copy.
+
+A copy that's written off is a doubtful source, so those made from it then count as one witness.
+
 ## Restoring a file in place
 
 A location at a site is taken while a copy of any file is there that's neither discarded nor written
-off, and while an open repair order writes to it, even one that's no longer listed. Registering a
-copy there gets 409 `location_taken`.
+off, and while an open `repair` or `copy` order writes to it, even one that's no longer listed.
+Registering a copy there gets 409 `location_taken`. Registering a file at a site that has an open
+order to copy it gets 409 `site_has_copy`.
 
 So to record a file that was restored in place, write off the old copy, and then register the new
 one with its source. Here copy 0 was restored from copy 1. For the deposited medium, send null.
@@ -106,12 +160,15 @@ it with an `Idempotency-Key` header.
 | For curators | Body | |
 |-|-|-|
 | `POST /sites` | `name`, `daily_bytes`, `daily_files` | Returns the agent's `key`, once |
-| `GET /sites` | | With each site's usage today |
-| `PUT /sites/:site/limits` | `daily_bytes`, `daily_files` | 0 files pauses readings and repairs |
+| `GET /sites` | | With each site's `mode`, and its usage today |
+| `PUT /sites/:site/limits` | `daily_bytes`, `daily_files` | 0 files pauses all work but discards |
+| `PUT /sites/:site/mode` | `mode` | Returns the site |
+| `POST /sites/:site/withdraw` | `reason` | Returns `written_off` and `remaining`. It gets 409 `not_retiring` unless the site is retiring |
 | `POST /sites/:site/key` | | Replaces the agent's key |
+| `GET /policy`, `PUT /policy` | `min_sites` | Returns the policy |
 | `POST /files` | `name`, `title`, `size`, `checksum` | The deposit record |
 | `POST /files/:name/copies` | `site`, `location`, `source` | `source` is the `number` of the copy that it was made from, or null for the deposited medium |
-| `GET /files` | | `?status=case` lists the open cases, and `?status=overdue` the overdue files |
+| `GET /files` | | `?status=case` lists the open cases, and any other status works too. `?site=delft` lists the files with a stored or released copy there, and combines with `status` |
 | `GET /files/:name` | | Its copies, lineage, evidence and `revision` |
 | `GET /files/:name/history` | | Every order, report and decision, newest first |
 | `POST /files/:name/decision` | `checksum`, `revision`, `reason` | Accepts a checksum that a stored copy has. It's refused if the file has changed since `revision` |
@@ -120,7 +177,7 @@ it with an `Idempotency-Key` header.
 
 | For a site's agent | |
 |-|-|
-| `GET /site` | Its limits, and its usage today |
+| `GET /site` | Its limits, its `mode` and its usage today |
 | `POST /orders` | Takes new orders, up to `?limit=` (50) and what's left of the day's limits |
 | `GET /orders` | Its open orders that still stand |
 | `POST /orders/:id/report` | Closes an order. It gets 404 if the order has been reported or has expired |
@@ -129,6 +186,7 @@ it with an `Idempotency-Key` header.
 |-|-|-|
 | `read` | Reads `location` from storage | `{"result":"read","checksum":…}`, `{"result":"missing"}` or `{"result":"unreadable"}` |
 | `repair` | Copies `source.location` at `source.site` to `location`, which is new | `{"result":"done"}` |
+| `copy` | The same. Its `location` is `copies/`, the order's id, `/` and the file's name | `{"result":"done"}` |
 | `discard` | Deletes `location`, if it's there | `{"result":"done"}` |
 
 An agent must not act on an order after its `expires`, or delete anything without an order. If it
@@ -162,33 +220,45 @@ ordered in the last seven days, and it isn't waiting for a recheck.
   read right or been discarded.
 - A decision ends the dispute. It's refused unless it names the file's current `revision`.
 
-**Of each order that an agent is given or that's listed,** at that moment (rules 1 to 3, 7 and 8):
+**Of each order that an agent is given or that's listed,** at that moment (rules 1 to 3, 7, 8 and 14):
 
-- It's an open order for a copy at the agent's own site. A reading's `location` is that copy's.
+- It's an open order of the agent's own site. A reading's `location` is that copy's.
 - A repair's `source` is the site and location of a copy that has passed, and its `location` is
   `replacements/` and its own id. A listed repair's `location` has no copy of any file.
+- The same goes for a `copy` order, whose `location` is `copies/`, its own id and the file's name.
 - A discard's `location` has no stored copy of the file but the damaged one, and the site keeps a
   copy at another location that has passed.
 - A discard has waited for the other sites. Each stored copy has failed twice, or has a good reading
   from the week before the damaged copy's last one or later, and none is waiting for a recheck.
-- There's no dispute, if it's a repair or a discard.
+- There's no dispute, unless it's a reading.
 
 Those proofs end at the list of orders. How it's written as JSON and sent is only tested. A reply
 that's repeated for an `Idempotency-Key` was right when it was first given, and isn't checked again.
 
-**Of a file's status** (rule 13), alone or in a list: it's `sound` just when the file has copies
-left, all of them good and none overdue, and `overdue` just when they're all good and one is
-overdue. That the routes pass the current time, and that `?status=` picks the right files, are only
-tested. A reply that's repeated for an `Idempotency-Key` has the status that it first had.
+**Of a file's status** (rules 13 and 16), alone or in a list: `good_sites` is exact. The status is
+`sound` just when the file has copies left, all of them good and none overdue, at `min_sites` or
+more sites that are staying. It's `short` just when only the sites are lacking, and `overdue` just
+when the copies are all good and one is overdue. That the routes pass the current time and settings,
+and that `?status=` and `?site=` pick the right files, are only tested. A reply that's repeated for
+an `Idempotency-Key` has the status that it first had.
 
-**Of the work that's handed out** (rule 6): each reading and repair in a batch adds one file and its
-size to that site's usage for the day, which stays within the site's limits.
+**Of the work that's handed out** (rule 6): each reading, repair and new copy in a batch adds one
+file and its size to that site's usage for the day, which stays within the site's limits.
 
 **Of the choice of work for a copy that has no open order:** a discard that meets the conditions
 above is chosen, and so is the repair of a site's only copy once it has failed twice, given a source
 that has passed, no dispute, no recheck and fewer than three expired repairs. Some work is chosen
 for every overdue copy. Finding such copies, and fitting their work into the batch and the day, are
 only tested.
+
+**Of the choice of a new copy** (rule 14): a source is chosen for a site just when too few sites
+cover the file, that site is receiving, has no copy or order and has missed fewer than three, a copy
+has passed, and there's no dispute. Finding such files, and their order, are only tested.
+
+**Of a withdrawal** (rule 15): it's refused unless the site is retiring. It changes no copy but by
+writing off that site's, and only if their file can spare them. Each file that it changes is left
+with good copies at `min_sites` or more sites that are staying. That it takes all the copies of the
+first 1,000 such files, its history entries and its two counts are only tested.
 
 **Of a report** (rules 5 and 9): it's refused unless it suits its order and is in time. It closes
 the order, and records one reading, dated when that was ordered, or one discard, or at most one new
@@ -200,13 +270,15 @@ nor written off. Finding the order by its id is only tested.
 - A repair or a discard is ordered only for a copy that has failed twice in a row or is already
   released, with no dispute, and with a source or a replacement that was good in the last seven
   days.
+- A new copy is ordered only with no dispute, from a source that was good in the last seven days.
 - No repair is ordered for a copy whose count of expired repairs has reached three (rule 12).
 - A copy is discarded only after it's released, isn't written off while it has an order to discard
   it, and never comes back.
 - No write-off ends a dispute and leaves a damaged or released copy (rule 11).
 - Only a copy's own site is given an order for it, reports a reading or reports a discard. A reading
   answers an order and counts once. A recheck is met only by a reading that was ordered after it.
-- An order to repair or discard is kept until its own site closes it, or it expires.
+- An order to repair, copy or discard is only given to the site that asks, and is kept until that
+  site closes it, or it expires.
 - No usage is recorded above a site's limits, and a day's usage never goes down.
 - Deposited checksums, sizes, locations, lineage and history are never rewritten.
 
@@ -218,24 +290,28 @@ right caller, with the right role, is only tested.
 
 These aren't proved. The store tests them as it runs, and saves nothing if one is broken:
 
-- A new copy's location isn't taken, by any file's copy or by an open repair, and no new order
-  deletes or writes over another stored copy (rules 8 and 9).
+- A new copy's location isn't taken, by any file's copy or by an open order, and no new order
+  deletes or writes over another stored copy (rules 8, 9 and 14).
+- On any route, a `copy` order only goes to a receiving site that has no copy and has missed fewer
+  than three, for a file that too few others cover (rule 14). Each expiry adds one to that site's
+  count, and only a finished copy or a curator's recheck takes it back to zero.
 - On any route, only a curator, a right reading or a discard takes a wrong checksum's witness away
   (rule 3).
 - When a copy that's recorded as registered turns `good`, each damaged copy of the file at its site
   is marked for a recheck (rule 10). For a copy from older data, that's only tested.
 - Each repair that's dropped as expired adds one to its copy's count. Only a finished repair, a
   right reading or a curator's recheck takes that back to zero (rule 12).
-- Whichever route orders a reading or a repair charges it to its site's day (rule 6).
-- Only a curator makes a deposit, a decision or a write-off, sets a reading aside or changes a site.
-  An agent adds only the copy that it was ordered to write (rule 7).
+- Whichever route orders a reading, a repair or a new copy charges it to its site's day (rule 6).
+- Only a curator makes a deposit, a decision or a write-off, sets a reading aside, or changes a site
+  or the policy. An agent adds only the copy that it was ordered to write (rule 7).
 
 ### Only tested
 
-The schedule and its priorities, that repairs do finish, that every order that still stands is
-listed, that a free location can be registered, that a fitting decision or write-off is accepted,
-that `revision` goes up with the evidence, that a bad first reading has its source rechecked, what
-curators are shown, starting on older data with a clash, races, and recovery from crashes.
+The schedule, its extra readings and its priorities, that repairs and moves do finish, that every
+order that still stands is listed, that a free location can be registered, that a fitting decision
+or write-off is accepted, that `revision` goes up with the evidence, that a bad first reading has
+its source rechecked, what curators are shown, starting on older data with a clash, races, and
+recovery from crashes.
 
 So is that an agent's replies don't give away the expected checksum, another site's orders or its
 first reading. An agent can still tell that a reading was bad, since a second one is ordered.
@@ -243,7 +319,12 @@ first reading. An agent can still tell that a reading was bad, since a second on
 One test runs the audit against a model of disks that decay, with slow agents who act only on what
 they're told, and curators who change their minds or ask for rechecks. Another has curators register
 and write off copies at random while agents hold orders. Others draw restorations under a second
-spelling, sites that can't make their repairs, and jumps of the clock.
+spelling, sites that can't make their repairs, jumps of the clock, and changes of the settings with
+withdrawals among them.
 
 Files are kept in memory, and their history on disk. 30,000 files with three copies each took 90 MB.
-`?status=overdue` looks through the sound files too, which took 20 ms at that size.
+`?status=overdue` and `?status=short` look through the sound files too, which took 20 ms at that
+size. While a site is receiving or retiring, a request for orders may look through the files that
+have too few sites or a retiring one, which took up to 45 ms for 30,000. A withdrawal of 1,000 files
+took 50 ms. With 29 copies of each at the site it took 3 s, and got 413 if its reason also had 4,000
+bytes, so shorten the reason if you see that.
