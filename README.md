@@ -220,7 +220,8 @@ ordered in the last seven days, and it isn't waiting for a recheck.
   read right or been discarded.
 - A decision ends the dispute. It's refused unless it names the file's current `revision`.
 
-**Of each order that an agent is given or that's listed,** at that moment (rules 1 to 3, 7, 8 and 14):
+**Of each order that an agent is given or that's listed,** at that moment (rules 1 to 3, 7, 8 and
+14):
 
 - It's an open order of the agent's own site. A reading's `location` is that copy's.
 - A repair's `source` is the site and location of a copy that has passed, and its `location` is
