@@ -27,6 +27,13 @@ SPEC.md is a short brief, so these were decided without the owner.
   that would be `sound` is `short`. Its `good_sites` still shows the shortage, in lists too.
 - **May a site's daily bytes drop below a file that it has an open `copy` order for?** No, that gets
   `file_too_large`, as for a file that it holds. The new copy could never be read otherwise.
+- **May a copy move to a location that's taken, or while its site has an order to discard it?** No.
+  The ticket on moves names neither refusal, but rules 8 and 9 need them. They get `location_taken`
+  and `discard_pending`, as a registration and a write-off do.
+- **Is a moved copy always reread "alone"?** Not if the file has another copy at that site whose
+  location looks like the old or the new one, as `./vault/f` looks like `vault/f`. That one is
+  reread too, or its discard could delete the moved copy (rule 1). Should every move have the site's
+  damaged copies reread, as a registration does (rule 10)? That would cover links as well.
 
 ## Rules that must always hold
 
@@ -52,6 +59,8 @@ SPEC.md is a short brief, so these were decided without the owner.
 15. A withdrawal never leaves a file with good copies at fewer than `min_sites` sites that are
     staying.
 16. A file is never shown as `sound` while it has too few sites.
+17. A move changes no copy's source or readings, and no checksum's count of witnesses.
+18. Only a curator's move changes a copy's location, and each one is in the history.
 
 ## Other rules
 
@@ -90,7 +99,7 @@ SPEC.md is a short brief, so these were decided without the owner.
 - A copy "comes to pass" (rule 10) whenever it turns `good`, by a reading or by a decision, but not
   when a good one is reread. A suspect copy at its site is then rechecked too. Older saved data
   doesn't say who added a copy, so one counts as registered unless it has a source and is at
-  `replacements/` and an order's id.
+  `replacements/` and an order's id. A move doesn't change which it counts as.
 - A decision sets aside the readings that contradict it at that time, and any later one that repeats
   what the same copy had given last. Other later ones count, and can open a new case. A curator may
   decide again for as long as any copy is damaged or released.
@@ -115,4 +124,8 @@ SPEC.md is a short brief, so these were decided without the owner.
   While it's due, the copy's `next_reading` is when its last one stopped being recent.
 - A withdrawal takes all of a site's stored and released copies of a file, or none. `remaining`
   doesn't count a `copy` order that the site still has open.
+- A released copy can be moved while it has no open order. It isn't read, and its next discard names
+  the new location.
+- A move leaves open an order to repair that copy, or to copy from it. One that copies from it isn't
+  listed until the copy has passed at its new location.
 - Sites and files are never removed or renamed.
