@@ -2,6 +2,7 @@
 import ./checksum { Checksum }
 import ./evidence
 import ./file { File, Replica }
+import ./history { Move }
 import ./terms { is_at_most_questioned, is_undisputed, lifts_a_hold, only_questions, questioned }
 
 pub type Refusal =
@@ -95,4 +96,20 @@ pub fn write_off(edit file: File, number: Size) {
   ends_dispute = evidence.dispute(file) is not none and evidence.dispute(after) is none
   if ends_dispute and after.has_damage() { fail Refusal.decision_needed }
   file = after
+}
+
+// Records that a copy is now at another location of its site, and has it read there. Returns none
+// if that's where it was. The caller has to see that the location is free.
+pub fn move(edit file: File, number: Size, location: Str) -> Move? {
+  if not (file.replicas.get(number) is some(replica) and replica.is_present()) {
+    fail Refusal.no_such_copy
+  }
+
+  from = file.replicas[number].location
+  if from == location { return none }
+
+  // The old location is free afterward, and that order could then delete another copy.
+  if file.replicas[number].order?.task is some(:discard) { fail Refusal.discard_pending }
+  file.replicas[number].move_to(location)
+  Move { from, to: location }
 }

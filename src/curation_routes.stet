@@ -1,4 +1,4 @@
-// The routes by which curators deal with a case, or with a site that's closing.
+// The routes by which curators deal with a case, a copy that has moved or a site that's closing.
 import error
 import json { Json }
 import server/http { Request, Response }
@@ -7,6 +7,7 @@ import ./access { Curator }
 import ./checksum { Checksum, SentChecksum }
 import ./curation { Refusal }
 import ./file { File }
+import ./file_routes { Location, refuse_if_taken }
 import ./history { Event }
 import ./state { database }
 import ./views { file_view }
@@ -16,6 +17,7 @@ pub fn add_routes(edit router: http.Router<Text>) {
   router.write("POST /files/:name/decision", decide)
   router.write("POST /files/:name/recheck", recheck)
   router.write("POST /files/:name/copies/:number/write-off", write_off)
+  router.write("POST /files/:name/copies/:number/move", move_copy)
 
   // A curator can't ask for a smaller batch, so the largest has to have time to finish.
   router.with(
@@ -54,6 +56,27 @@ fn write_off(
   change_file(curator, request, name, file => {
     curation.write_off(edit file, number)
     :written_off(number, sent.reason)
+  })
+}
+
+data Destination is Json { location: Location }
+
+fn move_copy(
+  curator: Curator,
+  request: Request,
+  name: Str,
+  number: Size,
+  sent: Destination,
+) -> Response {
+  database.write(request, curator, (state, tx) => {
+    var file = error.found(state.files.get(name))
+    moved = curation.move(edit file, number, sent.location) catch refusal { fail as_error(refusal) }
+    if moved is some(move) {
+      refuse_if_taken(state, file.replicas[number].site, move.to, tx.now)
+      state.save(edit tx, name, edit file, :moved(number, move))
+    }
+
+    http.json_of(200, file_view(name, file, state.policy(), tx.now))
   })
 }
 

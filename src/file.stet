@@ -156,6 +156,13 @@ pub fn Replica.question(edit self) {
   @early_order = @order?.id
 }
 
+// An order to read it is closed, since that names the old location. A repair writes elsewhere.
+pub fn Replica.move_to(edit self, location: Str) {
+  @location = location
+  @question()
+  if @order?.task is some(:reread) { @order = none }
+}
+
 // Call this when a copy comes to pass. If a curator registered it, it may be one of its site's
 // failed copies, restored in place and spelled another way, so those are read again. One with the
 // same spelling needn't be, since it isn't discarded while the two share a location.

@@ -9,7 +9,7 @@ import ./file { File, Replica }
 import ./paging { Page, PageSize }
 import ./policy { Policy }
 import ./site { ByteCount, Name }
-import ./state { database }
+import ./state { State, database }
 import ./status { Status, status_at }
 import ./views { FileSummary, FileView, file_summary, file_view }
 
@@ -74,7 +74,7 @@ fn show_file(_: Curator, request: Request, name: Str) -> FileView {
 
 const max_copies = 30
 
-type Location = Text where 1 <= it.size <= 1000
+pub type Location = Text where 1 <= it.size <= 1000
 
 // `source` has to be sent even if it's null, since a copy without one is an independent witness.
 data NewCopy is Json { site: Name, location: Location, source: Size?? }
@@ -105,14 +105,7 @@ fn register_copy(curator: Curator, request: Request, name: Str, new: NewCopy) ->
       fail error.conflict("the file has too many copies", code: "too_many_copies")
     }
 
-    if state.has_copy_at(new.site, new.location) {
-      fail error.conflict("another copy has that location", code: "location_taken")
-    }
-
-    if state.is_write_target(new.site, new.location, tx.now) {
-      fail error.conflict("an open order writes to that location", code: "location_taken")
-    }
-
+    refuse_if_taken(state, new.site, new.location, tx.now)
     file.replicas.push(Replica {
       site: new.site,
       location: new.location,
@@ -124,4 +117,14 @@ fn register_copy(curator: Curator, request: Request, name: Str, new: NewCopy) ->
     state.save(edit tx, name, edit file, :registered(file.replicas.size - 1))
     Created(file_view(name, file, state.policy(), tx.now)).respond()
   })
+}
+
+pub fn refuse_if_taken(state: State, site: Str, location: Str, now: Moment) {
+  if state.has_copy_at(site, location) {
+    fail error.conflict("another copy has that location", code: "location_taken")
+  }
+
+  if state.is_write_target(site, location, now) {
+    fail error.conflict("an open order writes to that location", code: "location_taken")
+  }
 }

@@ -17,6 +17,10 @@ pub type Event =
   | copy_ordered(CopyOrder)
   | copy_expired(CopyOrder)
   | copied(Size, CopyOrder)
+  | moved(Size, Move)
+
+// The locations that a copy had before and after a move within its site.
+pub data Move { from: Text, to: Text }
 
 pub fn Event.changes_evidence(self) -> Bool {
   match self {

@@ -5,7 +5,7 @@ import server/http { Request }
 import server/verbs { Verbs }
 import ./access { Curator }
 import ./file { CopyOrder, Order }
-import ./history { Entry }
+import ./history { Entry, Move }
 import ./paging { Page, Wanted }
 import ./state { database }
 import ./views { FindingView, finding_view }
@@ -25,6 +25,8 @@ data EntryView {
   finding: FindingView? = none,
   checksum: Text? = none,
   reason: Text? = none,
+  from: Text? = none,
+  to: Text? = none,
 }
 
 EntryView is Json { number as "copy" }
@@ -49,6 +51,7 @@ fn view(entry: Entry) -> EntryView {
     }
     :recheck_requested => EntryView { ..plain, event: "recheck_requested" }
     :written_off(number, reason) => EntryView { ..plain, event: "written_off", number, reason }
+    :moved(number, Move { from, to }) => EntryView { ..plain, event: "moved", number, from, to }
     :reported(number, finding) => EntryView {
       ..plain,
       event: "reported",

@@ -2,6 +2,7 @@
 // and not from the code that plans the work, so keep the two apart.
 import ./checksum { Checksum }
 import ./file { File, Finding, Order, Replica, Standing }
+import ./history { Event, Move }
 import ./policy { Policy }
 import ./repair
 import ./terms
@@ -12,8 +13,16 @@ pub fn keeps_records(before: File, after: File) -> Bool {
     and after.replicas.size >= before.replicas.size
     and every number in 0..before.replicas.size {
       (was, now) = (before.replicas[number], after.replicas[number])
-      now.site == was.site and now.location == was.location and now.source == was.source
+      now.site == was.site and now.source == was.source
     }
+}
+
+// Whether each change of a copy's location is one that `is_on_record` knows.
+pub fn moves_are_recorded(before: File, after: File, is_on_record: fn(Event) -> Bool) -> Bool {
+  every number in 0..min(before.replicas.size, after.replicas.size) {
+    (from, to) = (before.replicas[number].location, after.replicas[number].location)
+    from == to or is_on_record(:moved(number, Move { from, to }))
+  }
 }
 
 // Whether each new copy is where no order writes, and where the file has no other copy that's

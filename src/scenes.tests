@@ -80,6 +80,13 @@ pub fn read_as(agent: TestClient, digits: Str) {
   }
 }
 
+// Expects the site's only new order to be a reading of this location, and reports it.
+pub fn read_at(agent: TestClient, location: Str, digit: Str) {
+  order = take_order(agent, "read")
+  expect order.text_at("items.0.location") == location
+  expect report_sum(agent, order.text_at("items.0.id"), digit).status() == 204
+}
+
 pub fn report_done(agent: TestClient, id: Str) -> Reply {
   agent.post("/orders/{id}/report", `{"result":"done"}`)
 }
@@ -99,6 +106,11 @@ pub fn post_decision(file: Str, digit: Str, revision: Int) -> Reply {
 
 pub fn post_write_off(number: Int, file: Str = "wp51") -> Reply {
   curator().post("/files/{file}/copies/{number}/write-off", `{"reason":"The site has closed."}`)
+}
+
+pub fn post_move(number: Int, location: Str, file: Str = "wp51") -> Reply {
+  body = json.object().put("location", location).finish()
+  curator().post("/files/{file}/copies/{number}/move", body)
 }
 
 pub fn post_recheck() -> Reply { curator().post("/files/wp51/recheck", "") }

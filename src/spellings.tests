@@ -1,7 +1,7 @@
 // A copy that a curator registers may be the damaged one, under another spelling of its location.
 import server/scenarios { TestClient, day, move_clock }
 import ./scenes {
-  carry_out, has_no_work, post_copy, post_decision, post_recheck, post_write_off, read_as,
+  carry_out, has_no_work, post_copy, post_decision, post_recheck, post_write_off, read_as, read_at,
   report_sum, show, site_with_copy, take_order, with_delft,
 }
 
@@ -9,13 +9,6 @@ with scenarios
 
 fn register(location: Str, source: Int? = none) {
   expect post_copy("wp51", "delft", source, location).status() == 201
-}
-
-// Expects the site's only new order to be a reading of this location, and reports it.
-fn read_at(agent: TestClient, location: Str, digit: Str) {
-  order = take_order(agent, "read")
-  expect order.text_at("items.0.location") == location
-  expect report_sum(agent, order.text_at("items.0.id"), digit).status() == 204
 }
 
 fn next_discard(agent: TestClient) -> Text {

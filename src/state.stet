@@ -191,6 +191,17 @@ pub State is saved_state.Stored {
     kept_records = tx.keeps_rule("nobody rewrites a deposit record or a lineage", records_are_fixed)
     proved require kept_records
 
+    curator_moves = all_named_edits(before, after, (name, was, now) => {
+      rules.moves_are_recorded(was, now, event => {
+        access.is_curator(tx)
+          and adds_entry(before, after, name, Entry { at: tx.now, by: tx.user_id, event })
+      })
+    })
+
+    kept_curator_moves =
+      tx.keeps_rule("only a curator moves a copy, and the history says so", curator_moves)
+    proved require kept_curator_moves
+
     safe = all_edits(before, after, (was, now) => rules.orders_are_safe(was, now, tx.now))
     kept_safe =
       tx.keeps_rule("a repair or a discard needs a recent good copy, and no dispute", safe)
@@ -338,6 +349,11 @@ fn all_named_edits(before: State, after: State, rule: fn(Text, File, File) -> Bo
     (some(earlier), some(later)) => rule(name, earlier, later)
     else => true
   })
+}
+
+// Whether a change has put this entry in a file's history.
+fn adds_entry(before: State, after: State, name: Str, entry: Entry) -> Bool {
+  not after.history.all_changes(before.history, (key, _, added) => key.0 != name or added != entry)
 }
 
 // Whether each site's usage today has gone up by just the work that a change has given it.

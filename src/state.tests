@@ -408,3 +408,38 @@ test "only the copy that was ordered goes where that order writes" {
 
   expect allowed == (added == ordered) and not may_add(with_copy_order(), "new", "copies/1/f")
 }
+
+const to_shelf = history.Move { from: "vault/0", to: "shelf" }
+
+fn shelve(edit file: File) { file.replicas[0].move_to("shelf") }
+
+// Makes an edit, and adds an event to the history of the file with this name.
+fn may_move(
+  file: File,
+  change: fn(edit File),
+  caller: Str = "marit",
+  name: Str = "f",
+  event: Event = :moved(0, to_shelf),
+) -> Bool {
+  is_allowed(caller, file, state => {
+    _ = state.files.update("f", change)
+    state.history.put((name, "2"), Entry { at: start, by: caller, event })
+  })
+}
+
+test "only a curator moves a copy, and the file's history has just that move" {
+  file = file_of("d d")
+  expect may_move(file, shelve)
+  expect not may_move(file, shelve, caller: "site:site0")
+  expect not may_edit("marit", file, shelve) and not may_move(file, shelve, name: "g")
+  expect not may_move(
+    file,
+    shelve,
+    event: each(
+      Event.recheck_requested,
+      :moved(1, to_shelf),
+      :moved(0, history.Move { ..to_shelf, from: "attic" }),
+      :moved(0, history.Move { ..to_shelf, to: "attic" }),
+    ),
+  )
+}
