@@ -25,17 +25,24 @@ pub fn moves_are_recorded(before: File, after: File, is_on_record: fn(Event) -> 
   }
 }
 
-// Whether each new copy is where no order writes, and where the file has no other copy that's
-// neither discarded nor written off. A unique index keeps it apart from other files' copies.
-pub fn new_copies_are_alone(
-  before: File,
-  after: File,
-  is_write_target: fn(Replica) -> Bool,
-) -> Bool {
-  every number in before.replicas.size..after.replicas.size {
-    added = after.replicas[number]
-    not is_write_target(added)
-      and others_beside(after, number).all(standing => standing is :discarded | :written_off)
+// Whether each copy that has moved is waiting to be read, and has no order that names its old
+// location.
+pub fn moved_copies_are_reread(before: File, after: File) -> Bool {
+  every number in 0..min(before.replicas.size, after.replicas.size) {
+    (was, now) = (before.replicas[number], after.replicas[number])
+    now.location == was.location
+      or (now.needs_recheck and now.order?.task is not some(:reread | :discard))
+  }
+}
+
+// Whether each new or moved copy is where no order writes, and where the file has no other copy
+// that's neither discarded nor written off. A unique index keeps it apart from other files' copies.
+pub fn arrivals_are_alone(before: File, after: File, is_write_target: fn(Replica) -> Bool) -> Bool {
+  every number in 0..after.replicas.size {
+    replica = after.replicas[number]
+    before.replicas.get(number)?.location == replica.location
+      or (not is_write_target(replica)
+        and others_beside(after, number).all(standing => standing is :discarded | :written_off))
   }
 }
 

@@ -202,6 +202,11 @@ pub State is saved_state.Stored {
       tx.keeps_rule("only a curator moves a copy, and the history says so", curator_moves)
     proved require kept_curator_moves
 
+    rereads_moved = all_edits(before, after, (was, now) => rules.moved_copies_are_reread(was, now))
+    kept_rereads_moved =
+      tx.keeps_rule("a moved copy is read again, and leaves no order behind", rereads_moved)
+    proved require kept_rereads_moved
+
     safe = all_edits(before, after, (was, now) => rules.orders_are_safe(was, now, tx.now))
     kept_safe =
       tx.keeps_rule("a repair or a discard needs a recent good copy, and no dispute", safe)
@@ -220,12 +225,12 @@ pub State is saved_state.Stored {
     tx.guard_rule("a new copy is only ordered for a file that lacks one", needed_copies)
 
     own_places = all_edits(before, after, (was, now) => {
-      rules.new_copies_are_alone(was, now, replica => {
+      rules.arrivals_are_alone(was, now, replica => {
         after.is_write_target(replica.site, replica.location, tx.now)
       })
     })
 
-    tx.guard_rule("a new copy has its location to itself", own_places)
+    tx.guard_rule("a new or moved copy has its location to itself", own_places)
 
     spares_others = all_named_edits(before, after, (name, was, now) => {
       rules.orders_spare_other_copies(

@@ -443,3 +443,27 @@ test "only a curator moves a copy, and the file's history has just that move" {
     ),
   )
 }
+
+test "a moved copy waits to be read, and has no order for its old location" {
+  expect not may_move(file_of("d"), it => it.replicas[0].location = "shelf")
+  expect may_move(with_order("aa d", each(Task.reread, :repair(1))), shelve)
+  expect not may_move(with_order("aa d", each(Task.reread, :discard)), file => {
+    file.replicas[0].location = "shelf"
+    file.replicas[0].question()
+  })
+}
+
+test "a copy can't move where another may still be" {
+  var file = file_of("d aa@0")
+  standing = each(Standing.all)
+  file.replicas[1].location = "shelf"
+  file.replicas[1].standing = standing
+  expect may_move(file, shelve) == (standing is :discarded | :written_off)
+}
+
+test "a copy can't move where a repair may still write" {
+  to = each("replacements/1", "replacements/2")
+  event = Event.moved(0, history.Move { ..to_shelf, to })
+  allowed = may_move(with_order("aa d", :repair(1)), it => it.replicas[0].move_to(to), event: event)
+  expect allowed == (to == "replacements/2")
+}
