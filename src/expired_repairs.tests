@@ -1,8 +1,8 @@
 // A repair that its site can't make, through the real server.
 import server/scenarios { TestClient, move_clock, power_loss, start, wait }
 import ./scenes {
-  carry_out, curator, has_no_work, new_file, post_copy, post_decision, post_recheck, post_write_off,
-  read_as, show, site_with_copy, take_order, with_delft,
+  carry_out, curator, has_no_work, new_file, post_copy, post_decision, post_move, post_recheck,
+  post_write_off, read_as, show, site_with_copy, take_order, with_delft,
 }
 
 with scenarios
@@ -125,6 +125,14 @@ test "a copy that's added and turns out damaged has a count of its own" {
     read_as(delft, "bb")
     expect not is_failing()
     let_repairs_expire(delft, 3)
+    expect is_failing() and has_no_work(delft)
+  })
+}
+
+test "a move doesn't start the count again" {
+  with_expired(3, (delft, _) => {
+    expect post_move(0, "attic/f").status() == 200 and is_failing()
+    read_as(delft, "a")
     expect is_failing() and has_no_work(delft)
   })
 }

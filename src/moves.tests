@@ -1,9 +1,10 @@
 // Moving a copy within its site, through the real server.
-import server/scenarios { Reply, TestClient, kill, start }
+import tasks
+import server/scenarios { Reply, TestClient, kill, move_clock, start, wait }
 import ./scenes {
-  carry_out, curator, has_no_work, is_refused, post_copy, post_file, post_move, post_recheck,
-  post_write_off, read_as, read_at, report_done, report_sum, show, site_with_copy, take_order,
-  with_delft,
+  carry_out, column, curator, has_no_work, is_refused, new_file, post_copy, post_file, post_move,
+  post_recheck, post_write_off, read_as, read_at, report_done, report_sum, show, site_with_copy,
+  take_order, with_delft,
 }
 
 with scenarios
@@ -24,6 +25,13 @@ fn damage_delft(delft: TestClient, leiden: TestClient) {
   expect post_recheck().status() == 200
   read_as(leiden, "d")
   read_as(delft, "aa")
+}
+
+// Leaves Delft with copy 0 damaged, and copy 2 as its good replacement.
+fn repair_delft(delft: TestClient, leiden: TestClient) {
+  damage_delft(delft, leiden)
+  carry_out(delft, "repair")
+  read_as(delft, "d")
 }
 
 test "a moved copy keeps its evidence, and only it is read again" {
@@ -51,9 +59,7 @@ test "a moved copy keeps its evidence, and only it is read again" {
 
 test "a repaired file is put back at its old path" {
   with_two_sites((delft, leiden) => {
-    damage_delft(delft, leiden)
-    carry_out(delft, "repair")
-    read_as(delft, "d")
+    repair_delft(delft, leiden)
     carry_out(delft, "discard")
     expect post_move(2, "vault/f").int_at("copies.2.source") == 1
     read_at(delft, "vault/f", "d")
@@ -160,5 +166,76 @@ test "no move gets in the way of a repair or its discard" {
     move(0, "vault/f")
     expect report_done(delft, discard.text_at("items.0.id")).status() == 204
     expect_refusal(0, "attic/f", "no_such_copy")
+  })
+}
+
+test "a damaged copy that moves keeps its repair, and is discarded at its new location" {
+  with_two_sites((delft, leiden) => {
+    damage_delft(delft, leiden)
+    id = take_order(delft, "repair").text_at("items.0.id")
+    move(0, "attic/f")
+    expect delft.get("/orders").text_at("items.0.id") == id
+    expect report_done(delft, id).status() == 204
+    move(2, "vault/f")
+
+    batch = delft.post("/orders", "")
+    expect column(batch, "location") == ["attic/f", "vault/f"]
+    expect report_sum(delft, batch.text_at("items.1.id"), "d").status() == 204
+    expect has_no_work(delft)
+    expect report_sum(delft, batch.text_at("items.0.id"), "a").status() == 204
+    expect take_order(delft, "discard").text_at("items.0.location") == "attic/f"
+  })
+}
+
+test "a discard waits until the replacement has passed at its new location" {
+  with_two_sites((delft, leiden) => {
+    repair_delft(delft, leiden)
+    move(2, "shelf/f")
+    read_at(delft, "shelf/f", "d")
+    id = take_order(delft, "discard").text_at("items.0.id")
+
+    move(2, "attic/f")
+    expect delft.get("/orders").int_at("items.size") == 0
+    read_at(delft, "attic/f", "d")
+    expect column(delft.get("/orders"), "id") == [id]
+  })
+}
+
+test "a released copy can move once its discard has expired, and isn't read" {
+  with_two_sites((delft, leiden) => {
+    repair_delft(delft, leiden)
+    _ = take_order(delft, "discard")
+    move_clock(24h)
+    wait(1m)
+    expect post_move(0, "attic/f").text_at("copies.0.condition") == "released"
+    expect take_order(delft, "discard").text_at("items.0.location") == "attic/f"
+  })
+}
+
+test "an open repair is listed again once its source has passed at its new location" {
+  with_two_sites((delft, leiden) => {
+    damage_delft(delft, leiden)
+    id = take_order(delft, "repair").text_at("items.0.id")
+    move(1, "shelf/f")
+    expect delft.get("/orders").int_at("items.size") == 0
+    read_at(leiden, "shelf/f", "d")
+    expect delft.get("/orders").text_at("items.0.source.location") == "shelf/f"
+    expect report_done(delft, id).status() == 204
+  })
+}
+
+test "of two moves and a registration at one location, just one succeeds" {
+  with_two_sites((_, _) => {
+    new_file("dos", ["delft"])
+    new_file("cpm", [])
+    replies = simulate(only: [], () => tasks.map_index(3, i => match i {
+      0 => post_move(0, "shelf/f")
+      1 => post_move(0, "shelf/f", file: "dos")
+      else => post_copy("cpm", "delft", location: "shelf/f")
+    }))
+
+    expect replies.count(reply => reply.status() is 200 | 201) == 1
+    expect replies.count(reply => is_refused(reply, "location_taken")) == 2
+    move(1, "shelf/f")  // Leiden's locations are its own.
   })
 }

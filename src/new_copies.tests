@@ -3,8 +3,8 @@ import tasks
 import server/scenarios { TestClient, day, move_clock, power_loss, start, wait }
 import ./scenes {
   carry_out, is_refused, post_copy, report_done, column, curator, has_no_work, new_file, new_site,
-  post_decision, post_recheck, post_write_off, put_policy, read_as, receiving_site, report_sum,
-  set_mode, show, site_with_copy, take_order, with_delft,
+  post_decision, post_move, post_recheck, post_write_off, put_policy, read_as, receiving_site,
+  report_sum, set_mode, show, site_with_copy, take_order, with_delft,
 }
 
 with scenarios
@@ -281,5 +281,25 @@ test "a source is read again though the site that waits for it is paused, and th
     expect column(batch, "file") == ["y", "x", "wp51"]
     expect column(batch, "action") == ["read", "copy", "read"]
     expect delft.get("/site").int_at("today.files") == 3
+  })
+}
+
+test "a move of the source doesn't start the count of expired orders again" {
+  with_shortage((delft, leiden) => {
+    let_copies_expire(leiden, 3)
+    expect post_move(0, "shelf/f").status() == 200
+    read_as(delft, "d")
+    expect has_no_work(leiden)
+  })
+}
+
+test "an order names a moved source once it has passed, and nothing moves to where it writes" {
+  with_shortage((delft, leiden) => {
+    expect post_move(0, "shelf/f").status() == 200 and has_no_work(leiden)
+    read_as(delft, "d")
+    order = take_order(leiden, "copy")
+    expect order.text_at("items.0.source.location") == "shelf/f"
+    new_file("dos", ["leiden"])
+    expect is_refused(post_move(0, order.text_at("items.0.location"), "dos"), "location_taken")
   })
 }
