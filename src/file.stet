@@ -158,6 +158,11 @@ pub fn Replica.question(edit self) {
 
 // An order to read it is closed, since that names the old location. A repair writes elsewhere.
 pub fn Replica.move_to(edit self, location: Str) {
+  // Older data tells a copy's origin only by the location that it's about to lose.
+  if @origin is :unrecorded {
+    @origin = if @is_registered() { :registered } else { :repair }
+  }
+
   @location = location
   @question()
   if @order?.task is some(:reread) { @order = none }

@@ -8,7 +8,8 @@ import ./file { File, Order }
 import ./main
 import ./samples { file_of, start }
 import ./scenes {
-  curator, has_no_work, is_refused, post_write_off, read_as, report_done, show, take_order,
+  curator, has_no_work, is_refused, post_move, post_write_off, read_as, report_done, show,
+  take_order,
 }
 import ./site { Limits, Site }
 
@@ -135,6 +136,19 @@ test "a copy whose origin wasn't saved is taken for a registered one, unless a r
   with_saved(wp51, file_of(""), agent => {
     read_as(agent, "d")
     action = if wp51.replicas[2].location == written { "discard" } else { "read" }
+    expect take_order(agent, action).text_at("items.0.location") == "vault/0"
+  })
+}
+
+test "a move doesn't change whether such a copy is taken for a registered one" {
+  written = "replacements/{"0a".repeat(16)}"
+  is_repair = each(true, false)
+  var wp51 = file_of("aa d ?<1@0")
+  if is_repair { wp51.replicas[2].location = written }
+  with_saved(wp51, file_of(""), agent => {
+    expect post_move(2, if is_repair { "shelf" } else { written }).status() == 200
+    read_as(agent, "d")
+    action = if is_repair { "discard" } else { "read" }
     expect take_order(agent, action).text_at("items.0.location") == "vault/0"
   })
 }
