@@ -105,11 +105,15 @@ pub fn move(edit file: File, number: Size, location: Str) -> Move? {
     fail Refusal.no_such_copy
   }
 
-  from = file.replicas[number].location
+  Replica { site, location: from, .. } = copy file.replicas[number]
   if from == location { return none }
 
   // The old location is free afterward, and that order could then delete another copy.
   if file.replicas[number].order?.task is some(:discard) { fail Refusal.discard_pending }
+
+  // Another of the file's copies may really be the place that this one has left, or has come to.
+  file.question_lookalikes(site, from)
+  file.question_lookalikes(site, location)
   file.replicas[number].move_to(location)
   Move { from, to: location }
 }

@@ -181,3 +181,32 @@ pub fn File.question_failed_beside(edit self, passed: Size) {
     if @condition(other) is :suspect | :damaged { @replicas[number].question() }
   }
 }
+
+// Has each of the site's copies read again that's at this location, or at one that looks the same.
+pub fn File.question_lookalikes(edit self, site: Str, location: Str) {
+  claim only_questions(old self, self)
+
+  parts = path_parts(location)
+  for number in 0..@replicas.size {
+    replica = @replicas[number]
+    if replica.is_stored_at(site) and path_parts(replica.location) == parts {
+      @replicas[number].question()
+    }
+  }
+}
+
+// A location as a file system might take it. That's a guess, so it only ever causes a reading.
+fn path_parts(location: Str) -> List<Text> {
+  var parts = List<Text>()
+  for name in location.split('/') {
+    match name {
+      "" | "." => {}
+      ".." => { _ = parts.pop() }
+      else => parts.push(name.lower_ascii())
+    }
+  }
+
+  parts
+}
+
+expect path_parts(each("vault/f", "./vault/f", "/Vault//f", "shelf/../vault/f")) == ["vault", "f"]

@@ -152,3 +152,11 @@ test "a move doesn't change whether such a copy is taken for a registered one" {
     expect take_order(agent, action).text_at("items.0.location") == "vault/0"
   })
 }
+
+test "a copy that moves from a shared location has the one that it leaves read again" {
+  with_saved(file_of("d d d=0"), file_of(""), agent => {
+    expect post_move(2, "vault/0").status() == 200 and has_no_work(agent)
+    expect post_move(2, "shelf").status() == 200
+    expect scenes.column(agent.post("/orders", ""), "location") == ["vault/0", "shelf"]
+  })
+}

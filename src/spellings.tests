@@ -1,8 +1,8 @@
 // A copy that a curator registers may be the damaged one, under another spelling of its location.
 import server/scenarios { TestClient, day, move_clock }
 import ./scenes {
-  carry_out, has_no_work, post_copy, post_decision, post_recheck, post_write_off, read_as, read_at,
-  report_sum, show, site_with_copy, take_order, with_delft,
+  carry_out, column, has_no_work, post_copy, post_decision, post_move, post_recheck, post_write_off,
+  read_as, read_at, report_sum, show, site_with_copy, take_order, with_delft,
 }
 
 with scenarios
@@ -76,5 +76,19 @@ test "a registered copy that stays good calls for no more readings of the damage
     read_at(delft, "vault/new", "d")
     expect post_decision("wp51", "d", show("wp51").int_at("revision")).status() == 200
     carry_out(delft, "discard")
+  })
+}
+
+test "a replacement that's moved over the damaged copy under another spelling is kept" {
+  with_delft("aa", delft => {
+    _ = site_with_copy("leiden", "d")
+    carry_out(delft, "repair")
+    read_as(delft, each("", "d"))
+    expect post_move(2, "./vault/f").status() == 200
+
+    batch = delft.post("/orders", "")
+    expect column(batch, "location") == ["vault/f", "./vault/f"]
+    for id in column(batch, "id") { expect report_sum(delft, id, "d").status() == 204 }
+    expect show("wp51").text_at("status") == "sound" and has_no_work(delft)
   })
 }
