@@ -5,6 +5,7 @@ import server/saved_state
 import ./checksum { Checksum }
 import ./curation
 import ./file { Finding, Replica }
+import ./file_routes
 import ./instructions { OrderView, Place }
 import ./orders { Report }
 import ./paging { Wanted }
@@ -29,7 +30,7 @@ type World {
   sites: List<Text> = [],
   disks: Map<(Text, Text), Stored> = Map(),
   held: List<Held> = [],    // the orders that agents have taken, and not yet carried out
-  closed: List<Text> = [],  // the orders for copies that were withdrawn, whose reports get 404
+  closed: List<Text> = [],  // the orders that a withdrawal or a move closed, whose reports get 404
   ever_accepted: List<Checksum> = [checksum_of('d')],
   reads_ordered: Map<(Text, time.Date), Int> = Map(),
   cut_off: Text? = none,                   // a site that can't reach any source
@@ -281,7 +282,10 @@ test "no deletion leaves a site without a good copy, and honest work ends in hea
   var world = World(["? ?", "? ? ?", "? ?<0 ?<0 ?", "? ?<0 ?<1 ? ?<3"][rng.below(4)])
   for _ in 0..300 { world.take_random_step(edit rng) }
   world.settle()
+  expect_health_or_case(world)
+}
 
+fn expect_health_or_case(world: World) {
   file = world.file()
   if open_case(file) is not none { return }
   expect status_of(file) == :sound
@@ -292,7 +296,8 @@ test "no deletion leaves a site without a good copy, and honest work ends in hea
   for replica in file.replicas {
     on_disk =
       world.disks.get((replica.site, replica.location)).map(stored => checksum_of(stored.contents))
-    expect on_disk == if replica.is_present() { some(file.accepted()) } else { none }
+    is_used = file.replicas.any(other => other.is_present_at(replica.site, replica.location))
+    expect on_disk == if is_used { some(file.accepted()) } else { none }
   }
 }
 
@@ -350,6 +355,50 @@ test "what's restored in place isn't deleted, whatever order things then happen 
   }
 
   expect contents != 'd' or world.disks.has(("site0", "vault/0"))
+}
+
+// Moves a copy on its site's disk, if the service would record that.
+fn World.move(edit self, number: Size, location: Str) {
+  var file = @file()
+  was = file.replicas[number]
+  file_routes.refuse_if_taken(@state, was.site, location, @now) catch _ { return }
+  moved = (curation.move(edit file, number, location) catch _ { none }) else return
+  seen = file_view("f", @file(), Policy {}, @now)
+  @change("marit", (state, tx) => state.save(edit tx, "f", edit file, :moved(number, moved)))
+  shown = file_view("f", @file(), Policy {}, @now)
+  expect shown.evidence == seen.evidence and shown.case == seen.case
+
+  if @disks.swap_remove((was.site, was.location)) is some(stored) {
+    @disks[(was.site, location)] = stored
+  }
+
+  // It's still the copy that was seen to be right, wherever it is now.
+  for _, edit places in @grounds {
+    for edit place in places {
+      if place == (was.site, was.location) { place.1 = location }
+    }
+  }
+
+  @doubt(number)
+  if was.order is some(order) and order.task is :reread { @closed.push(order.id) }
+}
+
+test "however copies move, no deletion takes a good one, and it ends in health or a case" (
+  seed: u64,
+) {
+  set_time_limit(120s)
+  var rng = random.new(seed)
+  var world = World(["? ?", "? ?<0 ?"][rng.below(2)])
+  for _ in 0..300 {
+    if rng.below(8) == 0 {
+      world.move(Size(rng.below(world.file().replicas.size)), "vault/{rng.below(3)}")
+    } else {
+      world.take_random_step(edit rng)
+    }
+  }
+
+  world.settle()
+  expect_health_or_case(world)
 }
 
 fn World.set_mode(edit self, site: Str, mode: Mode) {
