@@ -3,7 +3,11 @@ import ./checksum { Checksum }
 import ./evidence
 import ./file { File, Replica }
 import ./history { Move }
-import ./terms { is_at_most_questioned, is_undisputed, lifts_a_hold, only_questions, questioned }
+import ./lemmas
+import ./terms {
+  is_at_most_questioned, is_undisputed, lifts_a_hold, only_moves, only_questions, questioned,
+  witness_count,
+}
 
 pub type Refusal =
   | evidence_changed
@@ -101,6 +105,30 @@ pub fn write_off(edit file: File, number: Size) {
 // Records that a copy is now at another location of its site, and has it read there. Returns none
 // if that's where it was. The caller has to see that the location is free.
 pub fn move(edit file: File, number: Size, location: Str) -> Move? {
+  claim succeeds
+    == ((old file).replicas.get(number) is some(was)
+      and was.standing is :stored | :released
+      and (was.location == location or was.order?.task is not some(:discard)))
+
+  claim if succeeds {
+    (result is none) == ((old file).replicas[number].location == location)
+  }
+
+  claim if succeeds and result is some(moved) {
+    only_moves(old file, file, number, location)
+      and moved.from == (old file).replicas[number].location
+      and moved.to == location
+  } else {
+    file == old file
+  }
+
+  // The harm: moving a file about gives a checksum another witness, or costs it one.
+  claim every checksum: Checksum {
+    witness_count(file, checksum) == witness_count(old file, checksum)
+  } by {
+    lemmas.witnesses_stay(old file, file, checksum)
+  }
+
   if not (file.replicas.get(number) is some(replica) and replica.is_present()) {
     fail Refusal.no_such_copy
   }

@@ -185,6 +185,9 @@ pub fn File.question_failed_beside(edit self, passed: Size) {
 // Has each of the site's copies read again that's at this location, or at one that looks the same.
 pub fn File.question_lookalikes(edit self, site: Str, location: Str) {
   claim only_questions(old self, self)
+  claim every number, replica in @replicas {
+    replica.site == site or replica == (old self).replicas[number]
+  }
 
   parts = path_parts(location)
   for number in 0..@replicas.size {

@@ -31,12 +31,19 @@ proof fn orders_start_no_dispute(before: File, after: File) {
   prove every checksum: Checksum {
     witness_count(after, checksum) == witness_count(before, checksum)
   } by {
-    orders_keep_witnesses(before, after, checksum)
+    witnesses_stay(before, after, checksum)
   }
 }
 
-proof fn orders_keep_witnesses(before: File, after: File, checksum: Checksum) {
-  require only_orders_differ(before, after)
+// A count of witnesses depends on nothing but the record, the lineage and what each copy says.
+pub proof fn witnesses_stay(before: File, after: File, checksum: Checksum) {
+  require after.deposited == before.deposited and after.decided == before.decided
+  require after.replicas.size == before.replicas.size and every number in 0..before.replicas.size {
+    after.replicas[number].source == before.replicas[number].source
+      and is_doubtful(after, number) == is_doubtful(before, number)
+      and speaks_for(after, number, checksum) == speaks_for(before, number, checksum)
+  }
+
   claim witness_count(after, checksum) == witness_count(before, checksum)
 
   prove every number: Size {

@@ -25,6 +25,10 @@ pub fn moves_are_recorded(before: File, after: File, is_on_record: fn(Event) -> 
   }
 }
 
+pub fn moves_nothing(before: File, after: File) -> Bool {
+  moves_are_recorded(before, after, _ => false)
+}
+
 // Whether each copy that has moved is waiting to be read, and has no order that names its old
 // location.
 pub fn moved_copies_are_reread(before: File, after: File) -> Bool {

@@ -191,16 +191,19 @@ pub State is saved_state.Stored {
     kept_records = tx.keeps_rule("nobody rewrites a deposit record or a lineage", records_are_fixed)
     proved require kept_records
 
-    curator_moves = all_named_edits(before, after, (name, was, now) => {
+    curator_moves =
+      access.is_curator(tx) or all_edits(before, after, (was, now) => rules.moves_nothing(was, now))
+
+    tx.guard_rule("only a curator moves a copy", curator_moves)
+
+    moves_on_record = all_named_edits(before, after, (name, was, now) => {
       rules.moves_are_recorded(was, now, event => {
-        access.is_curator(tx)
-          and adds_entry(before, after, name, Entry { at: tx.now, by: tx.user_id, event })
+        adds_entry(before, after, name, Entry { at: tx.now, by: tx.user_id, event })
       })
     })
 
-    kept_curator_moves =
-      tx.keeps_rule("only a curator moves a copy, and the history says so", curator_moves)
-    proved require kept_curator_moves
+    kept_moves_on_record = tx.keeps_rule("each move is in the file's history", moves_on_record)
+    proved require kept_moves_on_record
 
     rereads_moved = all_edits(before, after, (was, now) => rules.moved_copies_are_reread(was, now))
     kept_rereads_moved =

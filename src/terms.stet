@@ -401,3 +401,21 @@ pub spec fn only_loses_copies_at(before: File, after: File, site: Str) -> Bool {
           and now == Replica { ..was, standing: :written_off, order })
     }
 }
+
+// Whether one copy has a new location, is waiting to be read and has no order to read it, and all
+// else that has changed is that some others at its site are to be read again.
+pub spec fn only_moves(before: File, after: File, moved: Size, location: Str) -> Bool {
+  after == File { ..before, replicas: after.replicas }
+    and after.replicas.size == before.replicas.size
+    and every number in 0..before.replicas.size {
+      (was, now) = (before.replicas[number], after.replicas[number])
+      if number == moved {
+        order = if was.order?.task is some(:reread) { none } else { was.order }
+        origin = if was.origin is :unrecorded { now.origin } else { was.origin }
+        now == Replica { ..questioned(was), location: now.location, order, origin }
+          and now.location == location
+      } else {
+        now == was or (now == questioned(was) and before.replicas.get(moved)?.site == was.site)
+      }
+    }
+}
