@@ -12,9 +12,11 @@ const site_count = 30
 data Summary is Json { status: Text }
 data Summaries is Json { items: List<Summary> }
 
+fn file_name(number: Int) -> Text { "{number}".pad_end(100, 'x') }
+
 // Each copy is made from the one before.
 fn add_file(curator: web.Client, number: Int) {
-  name = "{number}".pad_end(100, 'x')
+  name = file_name(number)
   file = NewFile { name, title: "t".repeat(1000), size: 1_000_000_000_000, checksum: deposited }
   _ = curator.post("/files", :json(json.encode(file)))
   for site in 0..site_count {
@@ -22,6 +24,13 @@ fn add_file(curator: web.Client, number: Int) {
     new = NewCopy { site: "site{site}", location: name.pad_end(1000, 'x'), source }
     _ = curator.post("/files/{name}/copies", :json(json.encode(new)))
   }
+}
+
+// Moves a file's replacement to the location of the copy that it replaced.
+fn put_back(curator: web.Client, number: Int) {
+  name = file_name(number)
+  body = json.object().put("location", name.pad_end(1000, 'x')).finish()
+  _ = curator.post("/files/{name}/copies/{site_count}/move", :json(body))
 }
 
 // Takes a batch, which has to have this action for every file, and sends one report for each.
@@ -57,6 +66,8 @@ fn main() {
   running = server.start()
   work(agents[1], "read", good)
   work(agents[1], "discard", Report { result: "done" })
+  _ = tasks.map_index(file_count, number => put_back(curator, number))
+  work(agents[1], "read", good)
   files = curator.get_json<Summaries>("/files?limit=200").items
   if files.count(file => file.status == "repairing") != file_count { panic("a file is lost") }
   server.stop(running)
