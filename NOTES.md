@@ -105,8 +105,8 @@ SPEC.md is a short brief, so these were decided without the owner.
   decide again for as long as any copy is damaged or released.
 - A copy can be added at a site only if all that the site stores of that file is damaged, or it
   stores none. A curator can't add one to a file that has 30, though an order can.
-- A registration gets `location_taken`, and a write-off `decision_needed`, only if no other refusal
-  applies.
+- A registration or a move gets `location_taken`, and a write-off `decision_needed`, only if no
+  other refusal applies.
 - Older saved data may have two copies at one location, or a copy where an open repair writes. An
   open order that would delete or write over another stored copy isn't listed. If its agent reports
   it done anyway, the file's copy at that location is read again, and none is added. The report of a

@@ -115,12 +115,43 @@ Delft was receiving, let its open `copy` orders end before the last call, since 
 
 A copy that's written off is a doubtful source, so those made from it then count as one witness.
 
+## Putting a repaired file back at its old path
+
+A repair leaves its file at `replacements/` and the order's id. Wait until the damaged copy is
+`discarded`, which frees its location. Then have the site move the file, which it does with no
+order, and record that at once. Here the replacement is copy 2.
+
+    call $CURATOR /files/wp51 | jq '.copies[0].condition'    # "discarded"
+    # At Delft: mv replacements/ORDER_ID vault/wp51.img
+    call $CURATOR /files/wp51/copies/2/move '{"location":"vault/wp51.img"}'
+
+Any other move within a site is recorded the same way. The copy keeps its number, source, readings
+and condition, and its old location is free again. The file's `revision` goes up by one, and its
+history gains a `moved` event with `copy`, `from` and `to`. Sending the location that the copy
+already has changes nothing.
+
+A stored copy is then read at its new location, and isn't relied on until it has passed there. An
+open order to read the old one is closed, and still counts against its day. No count of expired
+orders starts again. A released copy isn't read, and its next discard deletes the location that you
+sent, so check that well.
+
+A refused move changes nothing:
+
+| Refusal | When |
+|-|-|
+| 400 | `location` is missing, empty or over 1,000 bytes |
+| 401, 403 | The caller isn't signed in, or isn't a curator |
+| 404 | There's no such file |
+| 409 `no_such_copy` | The copy is discarded, written off or unknown |
+| 409 `discard_pending` | Its site has an open order to discard it. Wait until that's reported or has expired |
+| 409 `location_taken` | A stored or released copy of any file is there, or an open `repair` or `copy` order writes there |
+
 ## Restoring a file in place
 
 A location at a site is taken while a copy of any file is there that's neither discarded nor written
 off, and while an open `repair` or `copy` order writes to it, even one that's no longer listed.
-Registering a copy there gets 409 `location_taken`. Registering a file at a site that has an open
-order to copy it gets 409 `site_has_copy`.
+Registering or moving a copy there gets 409 `location_taken`. Registering a file at a site that has
+an open order to copy it gets 409 `site_has_copy`.
 
 So to record a file that was restored in place, write off the old copy, and then register the new
 one with its source. Here copy 0 was restored from copy 1. For the deposited medium, send null.
@@ -138,11 +169,16 @@ each damaged copy of that file at the site is read again before it can be releas
 one place, both then read right, and both stay. **Write off one of the two records then,** or they
 count as two witnesses. That deletes nothing.
 
-The safeguard has limits. A place can still be deleted under its other spelling if:
+A move has a narrower safeguard. The file's other stored copies at the site are read again if their
+location differs from the old or the new one only by `.`, `..`, extra slashes or ASCII case.
+
+The safeguards have limits. A place can still be deleted under its other spelling if:
 
 - the two spellings belong to different files;
 - that one reading is bad, because the place decayed again or couldn't be read just then;
-- the old copy was already `released`, so write that off before you restore it; or
+- the old copy was already `released`, so write that off before you restore it;
+- a copy was moved there under a name that looks different, such as a link's. Ask for a recheck of
+  the file after such a move; or
 - the new copy passed under a version of the service without the safeguard. Ask for a recheck of
   such a file.
 
@@ -174,13 +210,14 @@ it with an `Idempotency-Key` header.
 | `POST /files/:name/decision` | `checksum`, `revision`, `reason` | Accepts a checksum that a stored copy has. It's refused if the file has changed since `revision` |
 | `POST /files/:name/recheck` | | Has every copy read again |
 | `POST /files/:name/copies/:number/write-off` | `reason` | Stops auditing a copy, and deletes nothing |
+| `POST /files/:name/copies/:number/move` | `location` | Records that a copy has moved within its site, and returns the file |
 
 | For a site's agent | |
 |-|-|
 | `GET /site` | Its limits, its `mode` and its usage today |
 | `POST /orders` | Takes new orders, up to `?limit=` (50) and what's left of the day's limits |
 | `GET /orders` | Its open orders that still stand |
-| `POST /orders/:id/report` | Closes an order. It gets 404 if the order has been reported or has expired |
+| `POST /orders/:id/report` | Closes an order. It gets 404 if the order has been reported or has expired, or a move or a write-off has closed it |
 
 | An order's `action` | What the agent does | Its report |
 |-|-|-|
@@ -266,6 +303,12 @@ the order, and records one reading, dated when that was ordered, or one discard,
 copy, with the source that was ordered. It adds none where the file has one that's neither discarded
 nor written off. Finding the order by its id is only tested.
 
+**Of a move** (rule 17): every checksum keeps its count of witnesses. The copy gets the location
+that was sent, waits for a recheck and loses its order to read. Every copy keeps its site, source,
+readings and count of expired repairs, and those at other sites don't change at all. Apart from a
+location that's taken, it's refused just for a copy that's gone or unknown, or that would leave an
+open discard behind. Which other copies at the site are reread is only tested.
+
 **Of every route and job,** including any that's added later:
 
 - A repair or a discard is ordered only for a copy that has failed twice in a row or is already
@@ -281,7 +324,10 @@ nor written off. Finding the order by its id is only tested.
 - An order to repair, copy or discard is only given to the site that asks, and is kept until that
   site closes it, or it expires.
 - No usage is recorded above a site's limits, and a day's usage never goes down.
-- Deposited checksums, sizes, locations, lineage and history are never rewritten.
+- Deposited checksums, sizes, a copy's site, lineage and history are never rewritten.
+- A copy's location changes only along with a `moved` entry in its file's history, which names the
+  caller, the copy and both locations (rule 18). The copy is then waiting for a recheck, and has no
+  order to read or discard it.
 
 **Of who may call** (rule 7): every route is for curators, but for an agent's four and `/healthz`.
 `GET /site` and `GET /orders` look up only the caller's own site. That a token or a key signs in the
@@ -291,8 +337,8 @@ right caller, with the right role, is only tested.
 
 These aren't proved. The store tests them as it runs, and saves nothing if one is broken:
 
-- A new copy's location isn't taken, by any file's copy or by an open order, and no new order
-  deletes or writes over another stored copy (rules 8, 9 and 14).
+- A new or moved copy's location isn't taken, by any file's copy or by an open order, and no new
+  order deletes or writes over another stored copy (rules 8, 9 and 14).
 - On any route, a `copy` order only goes to a receiving site that has no copy and has missed fewer
   than three, for a file that too few others cover (rule 14). Each expiry adds one to that site's
   count, and only a finished copy or a curator's recheck takes it back to zero.
@@ -303,16 +349,17 @@ These aren't proved. The store tests them as it runs, and saves nothing if one i
 - Each repair that's dropped as expired adds one to its copy's count. Only a finished repair, a
   right reading or a curator's recheck takes that back to zero (rule 12).
 - Whichever route orders a reading, a repair or a new copy charges it to its site's day (rule 6).
-- Only a curator makes a deposit, a decision or a write-off, sets a reading aside, or changes a site
-  or the policy. An agent adds only the copy that it was ordered to write (rule 7).
+- Only a curator makes a deposit, a decision, a move or a write-off, sets a reading aside, or
+  changes a site or the policy. An agent adds only the copy that it was ordered to write (rules 7
+  and 18).
 
 ### Only tested
 
-The schedule, its extra readings and its priorities, that repairs and moves do finish, that every
-order that still stands is listed, that a free location can be registered, that a fitting decision
-or write-off is accepted, that `revision` goes up with the evidence, that a bad first reading has
-its source rechecked, what curators are shown, starting on older data with a clash, races, and
-recovery from crashes.
+The schedule, its extra readings and its priorities, that repairs and moves off a site do finish,
+that every order that still stands is listed, that a free location can be registered or moved to,
+that a fitting decision or write-off is accepted, that `revision` goes up with the evidence or a
+move, that a bad first reading has its source rechecked, what curators are shown, starting on older
+data with a clash, races, and recovery from crashes.
 
 So is that an agent's replies don't give away the expected checksum, another site's orders or its
 first reading. An agent can still tell that a reading was bad, since a second one is ordered.
@@ -320,8 +367,8 @@ first reading. An agent can still tell that a reading was bad, since a second on
 One test runs the audit against a model of disks that decay, with slow agents who act only on what
 they're told, and curators who change their minds or ask for rechecks. Another has curators register
 and write off copies at random while agents hold orders. Others draw restorations under a second
-spelling, sites that can't make their repairs, jumps of the clock, and changes of the settings with
-withdrawals among them.
+spelling, sites that can't make their repairs, jumps of the clock, moves within a site, and changes
+of the settings with withdrawals among them.
 
 Files are kept in memory, and their history on disk. 30,000 files with three copies each took 90 MB.
 `?status=overdue` and `?status=short` look through the sound files too, which took 20 ms at that
