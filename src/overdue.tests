@@ -123,6 +123,18 @@ test "an overdue reading still comes after more urgent ones" {
   })
 }
 
+test "a request that got no orders doesn't date a later reading ahead" {
+  with_delft("d", delft => {
+    move_clock(1m)
+    expect has_no_work(delft)
+    move_clock(-1m)
+    expect post_recheck().status() == 200
+    read_as(delft, "d")
+    move_clock(-day)
+    expect_status("sound")
+  })
+}
+
 test "however the clock moves, a file's status and its readings go by their age" (seed: u64) {
   set_time_limit(120s)
   with_delft("d", delft => {
@@ -136,14 +148,23 @@ test "however the clock moves, a file's status and its readings go by their age"
       for edit age in ages { age += jump }
       expect_status(if ages.all(age => -day <= age < day * 97) { "sound" } else { "overdue" })
 
+      // The store follows a larger step back once it notices. A job may do that at any time, so a
+      // write that's refused makes sure of it.
+      if behind > 1m {
+        expect post_write_off(9).status() == 409
+        behind = 0s
+      }
+
       for site in 0..2 {
         if rng.below(3) == 0 { continue }
 
-        // The store's time stands still through a step back of up to a minute.
-        if not (0s < behind <= 1m) { behind = 0s }
-        if not (-day <= ages[site] + behind < day * 90) {
+        // The store's time stands still through a step back of up to a minute. A request that
+        // saves nothing doesn't move that time forward.
+        lead = max(behind, 0s)
+        if not (-day <= ages[site] + lead < day * 90) {
           read_as(agents[site], "d")
-          ages[site] = -behind
+          ages[site] = -lead
+          behind = lead
         }
 
         expect has_no_work(agents[site])
