@@ -237,13 +237,22 @@ again, however old that is.
 
 ## What's proved, and what isn't
 
-The claims are worded in src/terms.stet, which calls none of the code that it judges. They're about
-what's been recorded: nothing can check that an agent tells the truth, or does just what it's told.
-Two locations count as one place only if they're spelled the same. The proofs also trust Stet's
-store and server libraries.
+The claims are worded in src/terms.stet and src/rules.stet, apart from the code that plans the work.
+They trust Stet's store and server libraries, and they share these limits:
+
+- They're about what's been recorded. Nothing can check that an agent tells the truth, or does just
+  what it's told, or that a copy is where a curator says.
+- Two locations count as one place only if they're spelled the same. So no proof stops a discard
+  from deleting a good copy under another spelling, or inside a folder that it names.
+- A reading's age goes by its recorded date. One from a clock that ran ahead can let a discard go on
+  without waiting for that site. Unless the copy is read again, it also counts as recent when its
+  false date comes.
+- That a route reads its request rightly, and then saves and sends the proved answer, is only
+  tested. That gap doesn't affect the rules under "Of every route and job".
 
 Here a copy has *passed* if it's stored, its latest reading matched the accepted checksum and was
-ordered in the last seven days, and it isn't waiting for a recheck.
+ordered in the last seven days, and it isn't waiting for a recheck. To be *good*, it only has to be
+stored, with a latest reading that matched.
 
 ### Proved
 
@@ -253,8 +262,9 @@ ordered in the last seven days, and it isn't waiting for a recheck.
   them, each other copy adds one, and so does the record. A copy that's gone or set aside adds none.
 - There's no dispute just when some copy is good, and any other checksum that a copy gives has one
   witness, who is outnumbered. Which kind of case a curator is shown is only tested.
-- After a report, each copy is still a witness for the wrong checksums that it was, unless it has
-  read right or been discarded.
+- After a report, a copy's wrong checksums still count as evidence, unless it has read right or been
+  discarded. Their count of witnesses can still fall: one bad reading of a source makes the copies
+  that came from it one witness, and that can end a dispute.
 - A decision ends the dispute. It's refused unless it names the file's current `revision`.
 
 **Of each order that an agent is given or that's listed,** at that moment (rules 1 to 3, 7, 8 and
@@ -270,8 +280,8 @@ ordered in the last seven days, and it isn't waiting for a recheck.
   from the week before the damaged copy's last one or later, and none is waiting for a recheck.
 - There's no dispute, unless it's a reading.
 
-Those proofs end at the list of orders. How it's written as JSON and sent is only tested. A reply
-that's repeated for an `Idempotency-Key` was right when it was first given, and isn't checked again.
+A reply that's repeated for an `Idempotency-Key` was right when it was first given, and isn't
+checked again.
 
 **Of a file's status** (rules 13 and 16), alone or in a list: `good_sites` is exact. The status is
 `sound` just when the file has copies left, all of them good and none overdue, at `min_sites` or
@@ -305,9 +315,10 @@ nor written off. Finding the order by its id is only tested.
 
 **Of a move** (rule 17): every checksum keeps its count of witnesses. The copy gets the location
 that was sent, waits for a recheck and loses its order to read. Every copy keeps its site, source,
-readings and count of expired repairs, and those at other sites don't change at all. Apart from a
-location that's taken, it's refused just for a copy that's gone or unknown, or that would leave an
-open discard behind. Which other copies at the site are reread is only tested.
+readings and count of expired repairs, and those at other sites don't change at all. A move to a
+free location is refused just when the copy is gone or unknown, or has an open order to discard it.
+That a stored copy is then given its reading, and which others at the site are reread, are only
+tested. A released copy is never read again.
 
 **Of every route and job,** including any that's added later:
 
@@ -318,7 +329,8 @@ open discard behind. Which other copies at the site are reread is only tested.
 - No repair is ordered for a copy whose count of expired repairs has reached three (rule 12).
 - A copy is discarded only after it's released, isn't written off while it has an order to discard
   it, and never comes back.
-- No write-off ends a dispute and leaves a damaged or released copy (rule 11).
+- No write-off ends a dispute and leaves a damaged or released copy (rule 11). It may leave a
+  suspect one, which can then be replaced with no decision.
 - Only a copy's own site is given an order for it, reports a reading or reports a discard. A reading
   answers an order and counts once. A recheck is met only by a reading that was ordered after it.
 - An order to repair, copy or discard is only given to the site that asks, and is kept until that
@@ -342,8 +354,8 @@ These aren't proved. The store tests them as it runs, and saves nothing if one i
 - On any route, a `copy` order only goes to a receiving site that has no copy and has missed fewer
   than three, for a file that too few others cover (rule 14). Each expiry adds one to that site's
   count, and only a finished copy or a curator's recheck takes it back to zero.
-- On any route, only a curator, a right reading or a discard takes a wrong checksum's witness away
-  (rule 3).
+- On any route, a copy's wrong checksum stays in the evidence until a curator, a right reading or a
+  discard takes it out (rule 3).
 - When a copy that's recorded as registered turns `good`, each damaged copy of the file at its site
   is marked for a recheck (rule 10). For a copy from older data, that's only tested.
 - Each repair that's dropped as expired adds one to its copy's count. Only a finished repair, a
