@@ -86,3 +86,97 @@ I saw each of these. They follow the rules as written, or the rules disagree, bu
 These you've already settled, and they still happen. Two spellings of one place lose a copy if they
 belong to different files, which a move can now bring about too, or if the one extra reading is bad.
 Writing off a damaged copy ends a tie while the copy that agrees with it is only suspect.
+
+## 2027-01-07, a second review, at 8b5074d
+
+I found four more bugs. The first discards copies that should be tied, but needs data from an early
+version. The other three lose nothing. I didn't try the bugs above again, and the code is the same.
+
+Against the built server I tried decisions and write-offs around a case, the order of work, pages,
+odd reports and queries, each data file cut short, a linked data folder and a second server on the
+same one. I ran 12 random histories of 750 steps through two older builds and then this one, with
+orders open at each upgrade. With 500,000 files of three copies each, no list, request for orders or
+withdrawal that I timed took over 0.6 s, and a start took 4 s. Nothing panicked. In the simulated
+server I ran months of tight daily limits, work that keeps expiring, and a clock that ran behind.
+
+Below, wp51 is deposited with checksum D, and A and B are other checksums. Unless it says otherwise,
+copies 0, 1 and 2 are at delft, leiden and utrecht, each with a null source.
+
+### Bugs, worst first
+
+**1. A wrong checksum from before an upgrade is no witness, so tied copies are discarded.**
+
+1. Under the build of beb438f, Delft reads A twice. Leiden reads A, and then `unreadable`.
+2. Start today's build on that data. Utrecht reads D.
+
+*Right:* a `tied` case, two to two, as when today's build takes all five readings. A copy is a
+witness for each wrong checksum that it has given since it last read right (NOTES.md). Leiden's A is
+still in the history, and README.md makes no exception for older data.
+
+*Seen:* A has one witness, and no case opens. Both sites are ordered to repair and then to discard,
+and the file ends `sound` with no decision.
+
+**2. A decision doesn't hold for copies that were unreadable when it was made.**
+
+1. Delft and Leiden each read A, and then `unreadable`. Utrecht reads D, and the case is `tied`.
+2. A curator decides for D, which closes the case, and asks for a recheck.
+3. Utrecht reads D. Delft and Leiden can read their copies again, and each gives A.
+
+*Right:* the repairs go ahead, as they do if both had read A twice in step 1. A decision sets aside
+a later reading that "repeats what the same copy had given last", and an unreadable copy "gives no
+checksum" (NOTES.md). These are the two witnesses that the curator has just decided against.
+
+*Seen:* the same `tied` case opens again, and Delft gets no repair.
+
+**3. A recheck takes the day's last place ahead of a second reading.**
+
+1. With only Delft's and Leiden's copies, Leiden reads D. Delft reads A twice, makes its repair, and
+   reads the replacement as B.
+2. A curator asks for a recheck. Delft has room for one more file that day, and asks for orders.
+
+*Right:* the replacement's second reading, since those come before rechecks (NOTES.md).
+
+*Seen:* the recheck of the damaged copy 0, and nothing more that day.
+
+**4. `GET /orders` returns more than its limit.** Go on from bug 3, raise Delft's limit, and let it
+take the other reading too. `GET /orders?limit=1` should give one item and a `next`, since README.md
+says that `limit` counts items. It gives both items.
+
+### For the owner to decide
+
+I saw each of these. The first five can cost a copy or its evidence, and the rest stall the audit.
+
+- **Should reporting a discard end a case?** Delft holds an order to discard its A copy when Leiden
+  reads A twice, so a `conflict` opens. Delft reports the discard done, and the case closes.
+  Leiden's copy, now the last A, is then repaired and discarded with no decision. README.md lets a
+  discard take a witness away, but rule 3 says that only a curator or new readings settle a
+  conflict.
+- **Should every write-off of a dissenting copy wait for the decision?** Delft and Leiden read A
+  twice while Utrecht is unread. Writing off Leiden's copy gets 200, since a tie remains. Utrecht
+  then reads D, the case closes, and Delft is given a repair. Without the write-off it would be
+  `tied`, so this gets around rule 11.
+- **Should a right reading end what a decision set aside?** A curator decides for D against Delft's
+  and Leiden's A. Both then read D, and the file is `sound`. When both later read A twice again, A
+  isn't in the evidence, no case opens, and a repair is ordered.
+- **Should a discard's location stay taken if the clock is set back?** The clock jumps two days
+  ahead for a few seconds, and Delft's open discard expires. The copy can then be written off, and
+  the replacement moved to its location, where it passes. The agent still holds an order to delete
+  that location, with nearly a day until its `expires`. Its report gets 404, and the file stays
+  `sound`.
+- **Should a clock that ran behind be allowed for too?** Leiden has been silent for 60 days, and
+  another site's damage is confirmed while the clock is 60 days behind. Once that's put right, the
+  discard is ordered without hearing Leiden. This is the mirror of the first review's bug 2.
+- **Should readings that keep expiring be stopped, as repairs are?** Delft has room for one file a
+  day, and lets one first reading expire, as README.md tells it to if it can't carry it out. It got
+  that order 120 days running, and nothing else. The file only said `checking`, and another went
+  `overdue`.
+- **Should room be kept for a large file?** A file as large as `daily_bytes` fits only on a day with
+  no earlier work. With one small routine reading a day at the receiving site, it got no `copy`
+  order in 200 days. One small deposit a day likewise put off its routine reading until the deposits
+  stopped, 110 days later.
+- **Should a file that no receiving site has room for get extra readings?** You said that daily
+  limits play no part in those. But seven such files, each a day's work for Delft, were reread every
+  week without end. A small file that came after them by name waited 81 days for its `copy` order.
+- **Should a site that has only a released copy open a case?** Write off Delft's replacement while
+  the discard is open, and let that expire. For 200 days Delft got no order, though it was receiving
+  and the file lacked a site. The file said `repairing`, so neither `case` nor `short` lists it.
