@@ -212,6 +212,63 @@ test "a released copy can move once its discard has expired, and isn't read" {
   })
 }
 
+test "a replacement is kept if its move is recorded just before the site makes it" {
+  with_two_sites((delft, leiden) => {
+    repair_delft(delft, leiden)
+    move(2, "./vault/f")
+    batch = delft.post("/orders", "")
+    expect column(batch, "location") == ["vault/f", "./vault/f"]
+    for id in column(batch, "id") { expect report_sum(delft, id, "a").status() == 204 }
+
+    read_at(delft, "./vault/f", "d")
+    read_at(delft, "vault/f", "d")
+    for number in [0, 2] {
+      expect show("wp51").text_at("copies.{number}.condition") == "good"
+    }
+
+    expect has_no_work(delft)
+  })
+}
+
+test "the damaged copy is read again once a moved one passes, whatever its location" {
+  with_two_sites((delft, leiden) => {
+    repair_delft(delft, leiden)
+    move(2, "shelf/f")
+    kill()
+    start([])
+    read_at(delft, "shelf/f", "d")
+    is_a_link = each(true, false)
+    read_at(delft, "vault/f", if is_a_link { "d" } else { "a" })
+    if is_a_link {
+      expect show("wp51").text_at("copies.0.condition") == "good" and has_no_work(delft)
+    } else {
+      expect take_order(delft, "discard").text_at("items.0.location") == "vault/f"
+    }
+  })
+}
+
+test "none of a file's copies moves at a site that has a released one" {
+  with_two_sites((delft, leiden) => {
+    repair_delft(delft, leiden)
+    _ = take_order(delft, "discard")
+    for _ in ["while the order is open", "once it has expired"] {
+      for to in ["./vault/f", "shelf/f", "vault/f"] { expect_refusal(2, to, "discard_pending") }
+      expect_refusal(0, "shelf/f", "discard_pending")
+      for number in [0, 2] {
+        move(number, show("wp51").text_at("copies.{number}.location"))
+      }
+
+      move_clock(24h)
+      wait(1m)
+    }
+
+    move(1, "shelf/f")  // Leiden has nothing to discard.
+    read_as(leiden, "d")
+    carry_out(delft, "discard")
+    move(2, "vault/f")
+  })
+}
+
 test "an open repair is listed again once its source has passed at its new location" {
   with_two_sites((delft, leiden) => {
     damage_delft(delft, leiden)
