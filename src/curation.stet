@@ -5,8 +5,8 @@ import ./file { File, Replica }
 import ./history { Move }
 import ./lemmas
 import ./terms {
-  is_at_most_questioned, is_undisputed, lifts_a_hold, only_moves, only_questions, questioned,
-  witness_count,
+  awaits_discard_at, is_at_most_questioned, is_undisputed, lifts_a_hold, only_moves, only_questions,
+  questioned, witness_count,
 }
 
 pub type Refusal =
@@ -108,7 +108,7 @@ pub fn move(edit file: File, number: Size, location: Str) -> Move? {
   claim succeeds
     == ((old file).replicas.get(number) is some(was)
       and was.standing is :stored | :released
-      and (was.location == location or was.order?.task is not some(:discard)))
+      and (was.location == location or not awaits_discard_at(old file, was.site)))
 
   claim if succeeds {
     (result is none) == ((old file).replicas[number].location == location)

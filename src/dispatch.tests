@@ -43,8 +43,10 @@ type World {
   doubts: Map<Size, List<Text>> = Map(),
 }
 
-// A disk, unlike the service, knows that two spellings can be one place.
-fn place_of(site: Str, location: Str) -> (Text, Text) { (site, location.trim_prefix("./")) }
+// A disk, unlike the service, knows that two spellings can be one place. `link` leads to its top.
+fn place_of(site: Str, location: Str) -> (Text, Text) {
+  (site, location.trim_prefix("./").trim_prefix("link/"))
+}
 
 fn World.new(copies: Str) -> World {
   var world = World {}
@@ -357,30 +359,38 @@ test "what's restored in place isn't deleted, whatever order things then happen 
   expect contents != 'd' or world.disks.has(("site0", "vault/0"))
 }
 
-// Moves a copy on its site's disk, if the service would record that.
-fn World.move(edit self, number: Size, location: Str) {
+// Returns whether the service accepts this move.
+fn World.record_move(edit self, number: Size, location: Str) -> Bool {
   var file = @file()
   was = file.replicas[number]
-  file_routes.refuse_if_taken(@state, was.site, location, @now) catch _ { return }
-  moved = (curation.move(edit file, number, location) catch _ { none }) else return
+  file_routes.refuse_if_taken(@state, was.site, location, @now) catch _ { return false }
+  moved = (curation.move(edit file, number, location) catch _ { none }) else return false
   seen = file_view("f", @file(), Policy {}, @now)
   @change("marit", (state, tx) => state.save(edit tx, "f", edit file, :moved(number, moved)))
   shown = file_view("f", @file(), Policy {}, @now)
   expect shown.evidence == seen.evidence and shown.case == seen.case
 
-  if @disks.swap_remove((was.site, was.location)) is some(stored) {
-    @disks[(was.site, location)] = stored
+  @doubt(number)
+  if was.order is some(order) and order.task is :reread { @closed.push(order.id) }
+  true
+}
+
+fn World.move_on_disk(edit self, site: Str, from: Str, to: Str) {
+  if @disks.swap_remove(place_of(site, from)) is some(stored) {
+    @disks[place_of(site, to)] = stored
   }
 
   // It's still the copy that was seen to be right, wherever it is now.
   for _, edit places in @grounds {
     for edit place in places {
-      if place == (was.site, was.location) { place.1 = location }
+      if place == place_of(site, from) { place = place_of(site, to) }
     }
   }
+}
 
-  @doubt(number)
-  if was.order is some(order) and order.task is :reread { @closed.push(order.id) }
+fn World.move(edit self, number: Size, location: Str) {
+  was = @file().replicas[number]
+  if @record_move(number, location) { @move_on_disk(was.site, was.location, location) }
 }
 
 test "however copies move, no deletion takes a good one, and it ends in health or a case" (
@@ -399,6 +409,36 @@ test "however copies move, no deletion takes a good one, and it ends in health o
 
   world.settle()
   expect_health_or_case(world)
+}
+
+// As with a restoration, nothing decays or is misread after the first damage.
+test "a replacement that's put back isn't deleted, however early and under whatever name" (
+  seed: u64,
+) {
+  set_time_limit(120s)
+  var rng = random.new(seed), world = World(["? d", "? d ?"][rng.below(2)])
+  world.disks[("site0", "vault/0")] = Stored { contents: "a-".bytes[rng.below(2)] }
+  var to_put_back: Text? = none, was_repaired = false
+  for _ in 0..150 {
+    match rng.below(24) {
+      0..=1 if to_put_back is none => {
+        number = Size(world.file().replicas.size - 1)
+        newest = world.file().replicas[number]
+        name = ["vault/0", "./vault/0", "link/vault/0"][rng.below(3)]
+        if newest.site == "site0" and world.record_move(number, name) {
+          to_put_back = newest.location
+        }
+      }
+      2..=5 => if to_put_back.take() is some(from) { world.move_on_disk("site0", from, "vault/0") }
+      6 => world.wait([1h, 24h, 170h][rng.below(3)])
+      7..=15 => world.ask(world.sites[rng.below(world.sites.size)])
+      else => if not world.held.is_empty() { world.work(Size(rng.below(world.held.size)), :honest) }
+    }
+
+    is_repaired = world.disks.any((place, stored) => place.0 == "site0" and stored.contents == 'd')
+    expect is_repaired or not was_repaired
+    was_repaired = is_repaired
+  }
 }
 
 fn World.set_mode(edit self, site: Str, mode: Mode) {

@@ -218,6 +218,11 @@ pub spec fn holds_place(file: File, site: Str, location: Str) -> Bool {
   any replica in file.replicas { is_at(replica, site, location) }
 }
 
+// Whether this site may delete one of the file's copies at any time.
+pub spec fn awaits_discard_at(file: File, site: Str) -> Bool {
+  any replica in file.replicas { replica.site == site and replica.standing is :released }
+}
+
 // Whether the site of this copy keeps another that can be relied on.
 pub spec fn is_replaced(file: File, number: Size, now: Moment) -> Bool {
   file.replicas.get(number) is some(doomed) and any other in 0..file.replicas.size {
