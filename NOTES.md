@@ -27,13 +27,8 @@ SPEC.md is a short brief, so these were decided without the owner.
   that would be `sound` is `short`. Its `good_sites` still shows the shortage, in lists too.
 - **May a site's daily bytes drop below a file that it has an open `copy` order for?** No, that gets
   `file_too_large`, as for a file that it holds. The new copy could never be read otherwise.
-- **May a copy move to a location that's taken, or while its site has an order to discard it?** No.
-  The ticket on moves names neither refusal, but rules 8 and 9 need them. They get `location_taken`
-  and `discard_pending`, as a registration and a write-off do.
-- **Is a moved copy always reread "alone"?** Not if the file has another copy at that site whose
-  location looks like the old or the new one, as `./vault/f` looks like `vault/f`. That one is
-  reread too, or its discard could delete the moved copy (rule 1). Should every move have the site's
-  damaged copies reread, as a registration does (rule 10)? That would cover links as well.
+- **May a copy move to a location that's taken?** No. The ticket on moves doesn't name that refusal,
+  but rule 9 needs it. It gets `location_taken`, as a registration does.
 
 ## Rules that must always hold
 
@@ -48,8 +43,9 @@ SPEC.md is a short brief, so these were decided without the owner.
 7. An agent speaks only for its own site, and only a curator changes the record.
 8. No order deletes or writes over a location where another stored copy is.
 9. No request puts two copies that are neither discarded nor written off at one location of a site.
-10. When a copy that a curator registered comes to pass, no damaged copy of the file at another
-    location of that site is released until it has had a reading that was ordered after that.
+10. When a copy that a curator registered or moved comes to pass, no damaged copy of the file at
+    another location of that site is released until it has had a reading that was ordered after
+    that.
 11. No write-off lets a repair or a discard go ahead that a `tied` or `conflict` case was holding
     up.
 12. After three expired repairs, a copy gets no more until its count starts again.
@@ -61,6 +57,7 @@ SPEC.md is a short brief, so these were decided without the owner.
 16. A file is never shown as `sound` while it has too few sites.
 17. A move changes no copy's source or readings, and no checksum's count of witnesses.
 18. Only a curator's move changes a copy's location, and each one is in the history.
+19. While a site has a released copy of a file, none of that file's copies moves there.
 
 ## Other rules
 
@@ -96,10 +93,10 @@ SPEC.md is a short brief, so these were decided without the owner.
 - If a copy's first reading is bad, its source is reread before it's used again.
 - A recheck is met only by a reading that's ordered after it. One that was ordered before is still
   recorded.
-- A copy "comes to pass" (rule 10) whenever it turns `good`, by a reading or by a decision, but not
-  when a good one is reread. A suspect copy at its site is then rechecked too. Older saved data
-  doesn't say who added a copy, so one counts as registered unless it has a source and is at
-  `replacements/` and an order's id. A move doesn't change which it counts as.
+- A copy "comes to pass" (rule 10) whenever it turns `good`, by a reading or by a decision, and when
+  it first reads right after a move, but not when a good one is otherwise reread. A suspect copy at
+  its site is then rechecked too. Older saved data doesn't say who added a copy or whether it has
+  moved, so one counts as registered or moved unless it has a source and is where an order writes.
 - A decision sets aside the readings that contradict it at that time, and any later one that repeats
   what the same copy had given last. Other later ones count, and can open a new case. A curator may
   decide again for as long as any copy is damaged or released.
@@ -124,8 +121,6 @@ SPEC.md is a short brief, so these were decided without the owner.
   While it's due, the copy's `next_reading` is when its last one stopped being recent.
 - A withdrawal takes all of a site's stored and released copies of a file, or none. `remaining`
   doesn't count a `copy` order that the site still has open.
-- A released copy can be moved while it has no open order. It isn't read, and its next discard names
-  the new location.
 - A move leaves open an order to repair that copy, or to copy from it. One that copies from it isn't
   listed until the copy has passed at its new location.
 - Sites and files are never removed or renamed.

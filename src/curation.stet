@@ -136,8 +136,12 @@ pub fn move(edit file: File, number: Size, location: Str) -> Move? {
   Replica { site, location: from, .. } = copy file.replicas[number]
   if from == location { return none }
 
-  // The old location is free afterward, and that order could then delete another copy.
-  if file.replicas[number].order?.task is some(:discard) { fail Refusal.discard_pending }
+  // A released copy is never read again, so nothing would show what its discard had come to name.
+  if file.replicas.any(other => other.site == site and other.standing is :released) {
+    fail Refusal.discard_pending
+  }
+
+  if file.replicas[number].order?.task is some(:discard) { panic("its order has released it") }
 
   // Another of the file's copies may really be the place that this one has left, or has come to.
   file.question_lookalikes(site, from)

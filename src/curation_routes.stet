@@ -123,7 +123,7 @@ fn as_error(refusal: Refusal) -> error.Error {
     :nothing_to_decide => error.conflict("no copy is damaged", code: "nothing_to_decide")
     :no_such_copy => error.conflict("the file has no such copy", code: "no_such_copy")
     :discard_pending =>
-      error.conflict("its site has an open order to discard it", code: "discard_pending")
+      error.conflict("its site has yet to discard a copy of this file", code: "discard_pending")
     :decision_needed =>
       error.conflict("the file's case has to be decided first", code: "decision_needed")
   }

@@ -41,6 +41,10 @@ pub type Standing = stored | released | discarded | written_off
 // Whether a curator registered a copy, or an order made it. Older saved data doesn't say.
 pub type Origin = registered | repair | copy_order | unrecorded
 
+// A copy's latest move is confirmed once it has read right at its new location. Older saved data
+// has every copy as unmoved.
+pub type Placement = unmoved | move_unconfirmed | move_confirmed
+
 pub data Replica {
   site: Text,
   location: Text,
@@ -56,13 +60,22 @@ pub data Replica {
   order: Order? = none,          // the work that its site has been given, and hasn't reported yet
   expired_repairs: Int = 0,      // how many orders to repair it have expired in a row
   origin: Origin = :unrecorded,
+  placement: Placement = :unmoved,
 }
 
-// In older data, a repair's copy is known by having a source, and an order's id in its location.
-fn Replica.is_registered(self) -> Bool {
-  if @origin is not :unrecorded { return @origin is :registered }
-  id = @location.strip_prefix("replacements/") else return true
-  @source is none or id.size != 32 or id.bytes.any(byte => byte is not '0'..='9' | 'a'..='f')
+// Whether a curator gave its location, by registering or moving it. Older data may not say, but
+// until an order's copy is moved, it has a source, and that order's id in its location.
+fn Replica.is_placed_by_curator(self) -> Bool {
+  if @origin is :registered or @placement is not :unmoved or @source is none { return true }
+  if @origin is :copy_order {
+    not (@location.strip_prefix("copies/") is some(rest) and is_order_id(rest.cut('/').0))
+  } else {
+    not (@location.strip_prefix("replacements/") is some(id) and is_order_id(id))
+  }
+}
+
+fn is_order_id(text: Str) -> Bool {
+  text.size == 32 and text.bytes.all(byte => byte is '0'..='9' | 'a'..='f')
 }
 
 pub fn Replica.is_stored_at(self, site: Str) -> Bool { @standing is :stored and @site == site }
@@ -141,6 +154,7 @@ pub fn Replica.record(edit self, reading: Reading, accepted: Checksum) {
   if reading.finding == Finding.checksum(accepted) {
     @dissent = []
     @expired_repairs = 0
+    if @placement is :move_unconfirmed { @placement = :move_confirmed }
   } else if @checksum() is some(found) and found != accepted {
     @dissent.push_unique(found)
   }
@@ -158,23 +172,19 @@ pub fn Replica.question(edit self) {
 
 // An order to read it is closed, since that names the old location. A repair writes elsewhere.
 pub fn Replica.move_to(edit self, location: Str) {
-  // Older data tells a copy's origin only by the location that it's about to lose.
-  if @origin is :unrecorded {
-    @origin = if @is_registered() { :registered } else { :repair }
-  }
-
   @location = location
+  @placement = :move_unconfirmed
   @question()
   if @order?.task is some(:reread) { @order = none }
 }
 
-// Call this when a copy comes to pass. If a curator registered it, it may be one of its site's
-// failed copies, restored in place and spelled another way, so those are read again. One with the
-// same spelling needn't be, since it isn't discarded while the two share a location.
+// Call this when a copy comes to pass. If a curator gave its location, it may be in the place of
+// one of its site's failed copies, under another name, so those are read again. One with the same
+// spelling needn't be, since it isn't discarded while the two share a location.
 pub fn File.question_failed_beside(edit self, passed: Size) {
   claim only_questions(old self, self) and @replicas[passed] == (old self).replicas[passed]
 
-  if not @replicas[passed].is_registered() { return }
+  if not @replicas[passed].is_placed_by_curator() { return }
   for number in 0..@replicas.size {
     (good, other) = (@replicas[passed], @replicas[number])
     if other.site != good.site or other.location == good.location { continue }

@@ -161,7 +161,7 @@ test "no move gets in the way of a repair or its discard" {
     expect_refusal(2, "vault/f", "location_taken")
 
     discard = take_order(delft, "discard")
-    expect_refusal(2, "vault/f", "location_taken")
+    expect_refusal(2, "vault/f", "discard_pending")
     expect_refusal(0, "attic/f", "discard_pending")
     move(0, "vault/f")
     expect report_done(delft, discard.text_at("items.0.id")).status() == 204
@@ -183,32 +183,23 @@ test "a damaged copy that moves keeps its repair, and is discarded at its new lo
     expect report_sum(delft, batch.text_at("items.1.id"), "d").status() == 204
     expect has_no_work(delft)
     expect report_sum(delft, batch.text_at("items.0.id"), "a").status() == 204
+    read_at(delft, "attic/f", "a")
     expect take_order(delft, "discard").text_at("items.0.location") == "attic/f"
   })
 }
 
-test "a discard waits until the replacement has passed at its new location" {
+test "a discard waits until a moved copy has passed at its new location" {
   with_two_sites((delft, leiden) => {
     repair_delft(delft, leiden)
     move(2, "shelf/f")
     read_at(delft, "shelf/f", "d")
+    read_at(delft, "vault/f", "a")
     id = take_order(delft, "discard").text_at("items.0.id")
 
-    move(2, "attic/f")
+    move(1, "attic/f")
     expect delft.get("/orders").int_at("items.size") == 0
-    read_at(delft, "attic/f", "d")
+    read_at(leiden, "attic/f", "d")
     expect column(delft.get("/orders"), "id") == [id]
-  })
-}
-
-test "a released copy can move once its discard has expired, and isn't read" {
-  with_two_sites((delft, leiden) => {
-    repair_delft(delft, leiden)
-    _ = take_order(delft, "discard")
-    move_clock(24h)
-    wait(1m)
-    expect post_move(0, "attic/f").text_at("copies.0.condition") == "released"
-    expect take_order(delft, "discard").text_at("items.0.location") == "attic/f"
   })
 }
 

@@ -4,7 +4,7 @@ import server/rules
 import server/saved_state { Tx }
 import server/scenarios { TestClient, checkpoint, move_clock, run_command, wait }
 import server/store
-import ./file { File, Order }
+import ./file { File, Order, Origin }
 import ./main
 import ./samples { file_of, start }
 import ./scenes {
@@ -140,7 +140,7 @@ test "a copy whose origin wasn't saved is taken for a registered one, unless a r
   })
 }
 
-test "a move doesn't change whether such a copy is taken for a registered one" {
+test "once such a copy has moved, the damaged one is read again whatever its origin" {
   written = "replacements/{"0a".repeat(16)}"
   is_repair = each(true, false)
   var wp51 = file_of("aa d ?<1@0")
@@ -148,7 +148,21 @@ test "a move doesn't change whether such a copy is taken for a registered one" {
   with_saved(wp51, file_of(""), agent => {
     expect post_move(2, if is_repair { "shelf" } else { written }).status() == 200
     read_as(agent, "d")
-    action = if is_repair { "discard" } else { "read" }
+    expect take_order(agent, "read").text_at("items.0.location") == "vault/0"
+  })
+}
+
+test "a copy whose move wasn't saved with it is known by not being where its order wrote" {
+  id = "0a".repeat(16)
+  (origin, written) =
+    each((Origin.repair, "replacements/{id}"), (Origin.copy_order, "copies/{id}/wp51"))
+  has_moved = each(true, false)
+  var wp51 = file_of("aa d d-<1@0")
+  wp51.replicas[2].origin = origin
+  wp51.replicas[2].location = if has_moved { "link/0" } else { written }
+  with_saved(wp51, file_of(""), agent => {
+    read_as(agent, "d")
+    action = if has_moved { "read" } else { "discard" }
     expect take_order(agent, action).text_at("items.0.location") == "vault/0"
   })
 }

@@ -6,9 +6,9 @@ import ./lemmas
 import ./repair
 import ./schedule
 import ./terms {
-  holds_place, is_at_most_questioned, is_given_order, is_justified, is_listable, is_overdue,
-  is_repairable, is_right, keeps_dissent, needs_first_repair, only_orders_differ, only_questions,
-  questioned,
+  confirms_move, damage_is_in_question, holds_place, is_at_most_questioned, is_given_order,
+  is_justified, is_listable, is_overdue, is_repairable, is_right, keeps_dissent, needs_first_repair,
+  only_orders_differ, only_questions, passes_after_move, questioned,
 }
 
 // Returns the work that's needed on a copy, unless its site already has some. With
@@ -87,6 +87,11 @@ pub fn complete(edit file: File, number: Size, report: Report, now: Moment) -> E
   // More damage is no answer to a disagreement.
   claim keeps_dissent(old file, file)
 
+  // A moved copy may be in a damaged one's place, so older readings of that say nothing now.
+  claim if succeeds and report is :found(finding) and passes_after_move(old file, was, finding) {
+    damage_is_in_question(file, was.site, was.location)
+  }
+
   // A report never adds a copy where the file already has one.
   claim every added in (old file).replicas.size..file.replicas.size {
     every earlier in (old file).replicas {
@@ -146,6 +151,11 @@ spec fn records_report(before: File, after: File, number: Size, report: Report) 
         needs_recheck: was.early_order == order.id,
         order: none,
         expired_repairs: if is_right(before, finding) { 0 } else { was.expired_repairs },
+        placement: if confirms_move(before, was, finding) {
+          :move_confirmed
+        } else {
+          was.placement
+        },
       }
         and every checksum in now.dissent {
           not is_right(before, finding)
@@ -253,10 +263,11 @@ fn find_or_add(edit file: File, take new: Replica) -> Size {
 
 fn record_reading(edit file: File, number: Size, reading: Reading) {
   is_first = file.replicas[number].latest is none
-  was_good = file.condition(file.replicas[number]) is :good
+  had_passed_here = file.condition(file.replicas[number]) is :good
+    and file.replicas[number].placement is not :move_unconfirmed
   file.replicas[number].record(reading, file.accepted())
   is_good = file.condition(file.replicas[number]) is :good
-  if is_good and not was_good { file.question_failed_beside(number) }
+  if is_good and not had_passed_here { file.question_failed_beside(number) }
 
   // A copy that's bad from the start may have been made from a source that has decayed.
   source = file.replicas[number].source else return

@@ -39,6 +39,29 @@ pub fn moved_copies_are_reread(before: File, after: File) -> Bool {
   }
 }
 
+// Whether nothing has moved at a site that has a released copy.
+pub fn moves_wait_for_discards(before: File, after: File) -> Bool {
+  every number in 0..min(before.replicas.size, after.replicas.size) {
+    was = before.replicas[number]
+    after.replicas[number].location == was.location
+      or before.replicas.all(other => other.site != was.site or other.standing is not :released)
+  }
+}
+
+// Whether each move starts out unconfirmed, and only a right reading confirms one.
+pub fn only_readings_confirm_moves(before: File, after: File) -> Bool {
+  every number in 0..min(before.replicas.size, after.replicas.size) {
+    (was, now) = (before.replicas[number], after.replicas[number])
+    reads_right =
+      answers_order_to_read(was, now) and now.latest?.finding == Finding.checksum(after.accepted())
+    if now.location == was.location {
+      now.placement == was.placement or (now.placement is :move_confirmed and reads_right)
+    } else {
+      now.placement is :move_unconfirmed
+    }
+  }
+}
+
 // Whether each new or moved copy is where no order writes, and where the file has no other copy
 // that's neither discarded nor written off. A unique index keeps it apart from other files' copies.
 pub fn arrivals_are_alone(before: File, after: File, is_write_target: fn(Replica) -> Bool) -> Bool {
@@ -349,13 +372,15 @@ fn answers_order_to_read(was: Replica, now: Replica) -> Bool {
     and (now.needs_recheck or was.early_order != order.id)
 }
 
-// Whether, wherever a registered copy has just passed, each damaged copy at its site waits for a
-// reading that has yet to be ordered.
+// Whether, wherever a registered or moved copy has just passed, each damaged copy at its site waits
+// for a reading that has yet to be ordered.
 pub fn rereads_beside_new_passes(before: File, after: File) -> Bool {
   every number in 0..min(before.replicas.size, after.replicas.size) {
     (was, now) = (before.replicas[number], after.replicas[number])
-    is_new_pass =
-      now.origin is :registered and has_passed(after, now) and not has_passed(before, was)
+    is_confirmed = was.placement is :move_unconfirmed and now.placement is :move_confirmed
+    is_new_pass = (now.origin is :registered or now.placement is not :unmoved)
+      and has_passed(after, now)
+      and (is_confirmed or not has_passed(before, was))
     not is_new_pass or after.replicas.all(other => {
       is_at_risk =
         other.site == now.site and other.standing is :stored and failed_twice(after, other)

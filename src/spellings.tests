@@ -92,3 +92,23 @@ test "a replacement that's moved over the damaged copy under another spelling is
     expect show("wp51").text_at("status") == "sound" and has_no_work(delft)
   })
 }
+
+test "a moved copy that turns good later, by a reading or a decision, has the damaged one reread" {
+  with_delft("aa", delft => {
+    leiden = site_with_copy("leiden", "d")
+    carry_out(delft, "repair")
+    expect post_move(2, "link/f").status() == 200
+    read_as(delft, "da")
+    move_clock(day * 7)
+    read_as(leiden, "d")
+    read_at(delft, "link/f", "b")
+    if each(true, false) {
+      read_at(delft, "link/f", "d")
+    } else {
+      expect post_decision("wp51", "b", show("wp51").int_at("revision")).status() == 200
+    }
+
+    read_at(delft, "vault/f", "a")
+    expect next_discard(delft) == "vault/f"
+  })
+}

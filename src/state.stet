@@ -210,6 +210,14 @@ pub State is saved_state.Stored {
       tx.keeps_rule("a moved copy is read again, and leaves no order behind", rereads_moved)
     proved require kept_rereads_moved
 
+    moves_wait = all_edits(before, after, (was, now) => rules.moves_wait_for_discards(was, now))
+    kept_moves_wait = tx.keeps_rule("no copy moves beside a released one", moves_wait)
+    proved require kept_moves_wait
+
+    confirmed = all_edits(before, after, (was, now) => rules.only_readings_confirm_moves(was, now))
+    kept_confirmed = tx.keeps_rule("a move is unconfirmed until its copy reads right", confirmed)
+    proved require kept_confirmed
+
     safe = all_edits(before, after, (was, now) => rules.orders_are_safe(was, now, tx.now))
     kept_safe =
       tx.keeps_rule("a repair or a discard needs a recent good copy, and no dispute", safe)
@@ -272,7 +280,7 @@ pub State is saved_state.Stored {
     proved require kept_own_readings
 
     rereads = all_edits(before, after, (was, now) => rules.rereads_beside_new_passes(was, now))
-    tx.guard_rule("a damaged copy is read again once a registered one passes at its site", rereads)
+    tx.guard_rule("damage is read again once a registered or moved copy passes beside it", rereads)
 
     own_orders = all_edits(before, after, (was, now) => {
       rules.orders_stay_with_their_site(was, now, access.acting_site(tx), tx.now)

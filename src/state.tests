@@ -1,6 +1,6 @@
 // These break each rule in `State.rules` on purpose. The routes never do, so nothing else would
 // notice if one were weakened.
-import ./file { CopyOrder, Order, Reading, Replica, Standing, Task }
+import ./file { CopyOrder, Order, Placement, Reading, Replica, Standing, Task }
 import ./samples { checksum_of, file_of, finding_of, start }
 import ./site { Limits }
 
@@ -236,17 +236,28 @@ test "a recheck isn't met by an order from before it" {
   })
 }
 
-test "a registered copy can't pass without the damaged one beside it being put in question" {
-  var file = with_order("? aa@0", :reread)
-  file.replicas[0].origin = each(:registered, :repair)
-  questions = each(true, false)
-  allowed = may_edit("site:site0", file, it => {
+// Has copy 0 read right, and perhaps puts copy 1 in question.
+fn may_pass(file: File, questions: Bool) -> Bool {
+  may_edit("site:site0", file, it => {
     it.replicas[0].record(Reading { finding: finding_of('d'), at: start }, it.accepted())
     it.replicas[0].order = none
     if questions { it.replicas[1].question() }
   })
+}
 
-  expect allowed == (questions or file.replicas[0].origin is :repair)
+test "a registered copy can't pass without the damaged one beside it being put in question" {
+  var file = with_order("? aa@0", :reread)
+  file.replicas[0].origin = each(:registered, :repair)
+  questions = each(true, false)
+  expect may_pass(file, questions) == (questions or file.replicas[0].origin is :repair)
+}
+
+test "nor can a moved copy, unless it's good and has already read right there" {
+  readings = each("?", "d", "db")
+  var file = with_order("{readings} aa@0", :reread)
+  file.replicas[0].placement = each(:move_unconfirmed, :move_confirmed)
+  is_routine = readings == "d" and file.replicas[0].placement is :move_confirmed
+  expect may_pass(file, true) and may_pass(file, false) == is_routine
 }
 
 test "a copy that disagrees stays a witness until it passes" {
@@ -445,11 +456,42 @@ test "only a curator moves a copy, and the file's history has just that move" {
 }
 
 test "a moved copy waits to be read, and has no order for its old location" {
-  expect not may_move(file_of("d"), it => it.replicas[0].location = "shelf")
+  expect not may_move(file_of("d"), file => {
+    shelve(edit file)
+    file.replicas[0].needs_recheck = false
+  })
+
   expect may_move(with_order("aa d", each(Task.reread, :repair(1))), shelve)
   expect not may_move(with_order("aa d", each(Task.reread, :discard)), file => {
     file.replicas[0].location = "shelf"
+    file.replicas[0].placement = :move_unconfirmed
     file.replicas[0].question()
+  })
+}
+
+test "a copy can't move at a site that has a released one" {
+  var file = file_of(each("d aa", "d aa@0"))
+  file.replicas[1].standing = :released
+  expect may_move(file, shelve) == (file.replicas[1].site == "site1")
+}
+
+test "nothing confirms a move but a right reading" {
+  placement: Placement = each(:unmoved, :move_confirmed)
+  expect not may_move(file_of("d"), file => {
+    shelve(edit file)
+    file.replicas[0].placement = placement
+  })
+
+  var moved = with_order("d", :reread)
+  moved.replicas[0].placement = :move_unconfirmed
+  expect not may_edit(
+    each("marit", "site:site0"),
+    moved,
+    it => it.replicas[0].placement = placement,
+  )
+  expect not may_edit("site:site0", moved, file => {
+    answer(edit file)
+    file.replicas[0].placement = placement
   })
 }
 

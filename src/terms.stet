@@ -121,6 +121,31 @@ pub spec fn only_questions(before: File, after: File) -> Bool {
     }
 }
 
+// Whether this is a copy's first right reading since its latest move.
+pub spec fn confirms_move(file: File, replica: Replica, finding: Finding) -> Bool {
+  replica.placement is :move_unconfirmed and is_right(file, finding)
+}
+
+// Whether a reading confirms a stored copy's move, or turns it good at any time after that.
+pub spec fn passes_after_move(file: File, replica: Replica, finding: Finding) -> Bool {
+  replica.standing is :stored and is_right(file, finding) and match replica.placement {
+    :unmoved => false
+    :move_unconfirmed => true
+    :move_confirmed => not is_good(file, replica)
+  }
+}
+
+// Whether each suspect or damaged copy at the site's other locations waits for a reading that has
+// yet to be ordered.
+pub spec fn damage_is_in_question(file: File, site: Str, location: Str) -> Bool {
+  every other in file.replicas {
+    has_failed = is_suspect(file, other) or is_damaged(file, other)
+    if has_failed and other.site == site and other.location != location {
+      other == questioned(other)
+    }
+  }
+}
+
 pub spec fn passed_this_week(file: File, replica: Replica, now: Moment) -> Bool {
   is_good(file, replica)
     and replica.latest is some(reading)
@@ -416,9 +441,12 @@ pub spec fn only_moves(before: File, after: File, moved: Size, location: Str) ->
       (was, now) = (before.replicas[number], after.replicas[number])
       if number == moved {
         order = if was.order?.task is some(:reread) { none } else { was.order }
-        origin = if was.origin is :unrecorded { now.origin } else { was.origin }
-        now == Replica { ..questioned(was), location: now.location, order, origin }
-          and now.location == location
+        now == Replica {
+          ..questioned(was),
+          location: now.location,
+          order,
+          placement: :move_unconfirmed,
+        } and now.location == location
       } else {
         now == was or (now == questioned(was) and before.replicas.get(moved)?.site == was.site)
       }
