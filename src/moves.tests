@@ -2,9 +2,9 @@
 import tasks
 import server/scenarios { Reply, TestClient, kill, move_clock, start, wait }
 import ./scenes {
-  carry_out, column, curator, has_no_work, is_refused, new_file, post_copy, post_file, post_move,
-  post_recheck, post_write_off, read_as, read_at, report_done, report_sum, show, site_with_copy,
-  take_order, with_delft,
+  carry_out, column, curator, fail_to_read, has_no_work, is_refused, new_file, post_copy, post_file,
+  post_move, post_recheck, post_write_off, read_as, read_at, report_done, report_sum, show,
+  site_with_copy, take_order, with_delft,
 }
 
 with scenarios
@@ -78,6 +78,29 @@ test "a mistyped move is mended by another" {
 
     expect post_move(0, "shelf/f").text_at("copies.0.condition") == "suspect"
     read_at(delft, "shelf/f", "d")
+    expect show("wp51").text_at("status") == "sound"
+  })
+}
+
+test "a copy whose move was mistyped is repaired, but makes a case and isn't discarded" {
+  with_two_sites((delft, _) => {
+    move(0, "shelf/")
+    for _ in 0..2 { fail_to_read(delft) }
+    expect column(curator().get("/files?status=case"), "case") == ["move_unconfirmed"]
+    carry_out(delft, "repair")
+    read_as(delft, "d")
+    expect has_no_work(delft)
+    kill()
+    start([])
+    expect has_no_work(delft) and show("wp51").text_at("case") == "move_unconfirmed"
+
+    if each(true, false) {
+      expect post_write_off(0).status() == 200
+    } else {
+      move(0, "shelf/f")
+      read_at(delft, "shelf/f", "d")
+    }
+
     expect show("wp51").text_at("status") == "sound"
   })
 }

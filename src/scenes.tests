@@ -87,6 +87,11 @@ pub fn read_at(agent: TestClient, location: Str, digit: Str) {
   expect report_sum(agent, order.text_at("items.0.id"), digit).status() == 204
 }
 
+pub fn fail_to_read(agent: TestClient) {
+  id = take_order(agent, "read").text_at("items.0.id")
+  expect agent.post("/orders/{id}/report", `{"result":"unreadable"}`).status() == 204
+}
+
 pub fn report_done(agent: TestClient, id: Str) -> Reply {
   agent.post("/orders/{id}/report", `{"result":"done"}`)
 }
