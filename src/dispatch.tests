@@ -411,6 +411,27 @@ test "however copies move, no deletion takes a good one, and it ends in health o
   expect_health_or_case(world)
 }
 
+test "no discard names a location that a curator mistyped" (seed: u64) {
+  set_time_limit(120s)
+  var rng = random.new(seed)
+  var world = World(["? ?", "? ?<0 ?"][rng.below(2)])
+  for _ in 0..300 {
+    number = Size(rng.below(world.file().replicas.size))
+    match rng.below(40) {
+      0 => { _ = world.record_move(number, "typo/{rng.below(3)}") }
+      1 => world.move(number, "vault/{rng.below(3)}")
+      else => world.take_random_step(edit rng)
+    }
+
+    expect world.held.all(held => {
+      held.told.action != "discard" or not held.told.location.starts_with("typo/")
+    })
+  }
+
+  world.settle()
+  expect status_of(world.file()) is :sound | :case
+}
+
 // As with a restoration, nothing decays or is misread after the first damage.
 test "a replacement that's put back isn't deleted, however early and under whatever name" (
   seed: u64,

@@ -134,6 +134,7 @@ fn is_safe(file: File, replica: Replica, order: Order, now: Moment) -> Bool {
       and file.replicas.get(source) is some(used)
       and passed_lately(file, used, now)
     :discard => replica.standing is :released
+      and replica.placement is not :move_unconfirmed
       and file.replicas.any(other => other.site == replica.site and passed_lately(file, other, now))
   }
 

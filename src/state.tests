@@ -64,6 +64,18 @@ test "a discard needs two bad readings, a recent replacement at the site, and no
   expect not may_order(:discard, each("aa d", "aa d ?@0", "da d@0", "dd d@0", "aa d@0 aa"))
 }
 
+fn order_discard(edit file: File) {
+  file.replicas[0].order = Order { id: "1", task: :discard, issued: start }
+  file.replicas[0].standing = :released
+}
+
+test "a moved copy isn't released until it has read right" {
+  var file = file_of("aa d@0")
+  placement = each(Placement.all)
+  file.replicas[0].placement = placement
+  expect may_edit("site:site0", file, order_discard) == (placement is not :move_unconfirmed)
+}
+
 test "an order can't delete or write over another stored copy" {
   expect not may_order(:discard, each("aa d=0", "aa d@0 bb=0"))
 

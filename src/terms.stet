@@ -266,6 +266,7 @@ pub spec fn is_justified(file: File, number: Size, task: Task, now: Moment) -> B
         and is_reliable(file, used, now)
         and is_undisputed(file)
       :discard => (is_damaged(file, replica) or replica.standing is :released)
+        and replica.placement is not :move_unconfirmed
         and is_replaced(file, number, now)
         and replica.latest is some(damage)
         and all_are_heard(file, damage.at)
