@@ -29,6 +29,8 @@ SPEC.md is a short brief, so these were decided without the owner.
   `file_too_large`, as for a file that it holds. The new copy could never be read otherwise.
 - **May a copy move to a location that's taken?** No. The ticket on moves doesn't name that refusal,
   but rule 9 needs it. It gets `location_taken`, as a registration does.
+- **Does a decision confirm a move, if it accepts what the copy read at its new location?** No. The
+  copy turns `good`, but only a reading that's right when it's reported confirms a move (rule 20).
 
 ## Rules that must always hold
 
@@ -58,6 +60,7 @@ SPEC.md is a short brief, so these were decided without the owner.
 17. A move changes no copy's source or readings, and no checksum's count of witnesses.
 18. Only a curator's move changes a copy's location, and each one is in the history.
 19. While a site has a released copy of a file, none of that file's copies moves there.
+20. A moved copy is never released until it has read right at its new location.
 
 ## Other rules
 
@@ -121,6 +124,8 @@ SPEC.md is a short brief, so these were decided without the owner.
   While it's due, the copy's `next_reading` is when its last one stopped being recent.
 - A withdrawal takes all of a site's stored and released copies of a file, or none. `remaining`
   doesn't count a `copy` order that the site still has open.
+- Moving a damaged copy opens `move_unconfirmed` at once. While it's kept, it counts toward the three
+  damaged copies after which its site gets no more repairs.
 - A move leaves open an order to repair that copy, or to copy from it. One that copies from it isn't
   listed until the copy has passed at its new location.
 - Sites and files are never removed or renamed.

@@ -368,7 +368,9 @@ fn World.record_move(edit self, number: Size, location: Str) -> Bool {
   seen = file_view("f", @file(), Policy {}, @now)
   @change("marit", (state, tx) => state.save(edit tx, "f", edit file, :moved(number, moved)))
   shown = file_view("f", @file(), Policy {}, @now)
-  expect shown.evidence == seen.evidence and shown.case == seen.case
+  opens_case = seen.case is none and file.condition(was) is :damaged
+  expect shown.evidence == seen.evidence
+  expect if opens_case { shown.case == "move_unconfirmed" } else { shown.case == seen.case }
 
   @doubt(number)
   if was.order is some(order) and order.task is :reread { @closed.push(order.id) }
@@ -393,6 +395,20 @@ fn World.move(edit self, number: Size, location: Str) {
   if @record_move(number, location) { @move_on_disk(was.site, was.location, location) }
 }
 
+// Writes off each damaged copy whose move is unconfirmed, and has its site delete it by hand.
+fn World.clear_unconfirmed_moves(edit self) {
+  for number, replica in @file().replicas {
+    var file = @file()
+    if replica.placement is not :move_unconfirmed or file.condition(replica) is not :damaged {
+      continue
+    }
+
+    curation.write_off(edit file, number)
+    @change("marit", (state, tx) => state.save(edit tx, "f", edit file, :written_off(number, "")))
+    _ = @disks.swap_remove(place_of(replica.site, replica.location))
+  }
+}
+
 test "however copies move, no deletion takes a good one, and it ends in health or a case" (
   seed: u64,
 ) {
@@ -408,6 +424,7 @@ test "however copies move, no deletion takes a good one, and it ends in health o
   }
 
   world.settle()
+  if open_case(world.file()) is some(:move_unconfirmed) { world.clear_unconfirmed_moves() }
   expect_health_or_case(world)
 }
 

@@ -192,7 +192,7 @@ test "no move gets in the way of a repair or its discard" {
   })
 }
 
-test "a damaged copy that moves keeps its repair, and is discarded at its new location" {
+test "a damaged copy that moves keeps its repair, and isn't discarded" {
   with_two_sites((delft, leiden) => {
     damage_delft(delft, leiden)
     id = take_order(delft, "repair").text_at("items.0.id")
@@ -207,6 +207,16 @@ test "a damaged copy that moves keeps its repair, and is discarded at its new lo
     expect has_no_work(delft)
     expect report_sum(delft, batch.text_at("items.0.id"), "a").status() == 204
     read_at(delft, "attic/f", "a")
+    expect has_no_work(delft) and show("wp51").text_at("case") == "move_unconfirmed"
+  })
+}
+
+test "a copy that decays after it has read right at its new location is discarded there" {
+  with_two_sites((delft, leiden) => {
+    move(0, "attic/f")
+    read_at(delft, "attic/f", "d")
+    repair_delft(delft, leiden)
+    expect show("wp51").text_at("status") == "repairing"
     expect take_order(delft, "discard").text_at("items.0.location") == "attic/f"
   })
 }

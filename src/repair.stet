@@ -97,10 +97,12 @@ pub fn discardable_until(file: File, number: Size) -> Moment? {
 }
 
 // Discarding can't be undone, so it waits for every copy that could still turn this into a tie.
+// A move that's unconfirmed may have been mistyped, and name something else.
 fn is_condemned(file: File, number: Size) -> Bool {
   damaged = file.replicas[number]
   found = damaged.latest else return false
   file.condition(damaged) is :damaged | :released
+    and damaged.placement is not :move_unconfirmed
     and file.replicas.all(replica => has_been_heard(file, replica, found.at))
     and not shares_location(file, number)
 }

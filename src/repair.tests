@@ -67,3 +67,10 @@ test "it's kept while another copy is unheard, or the evidence is disputed" {
   )
   expect not may_discard(file, 0, start)
 }
+
+test "a copy whose move is unconfirmed is kept, but holds up no other discard" {
+  var file = file_of("-- d bb@0 d@0")
+  file.replicas[0].placement = :move_unconfirmed
+  expect not may_discard(file, 0, start) and discardable_until(file, 0) is none
+  expect may_discard(file, 2, start)
+}

@@ -5,24 +5,29 @@ import ./policy { Policy }
 import ./repair
 import ./schedule
 
-pub type Case = disputed(Dispute) | repairs_failing
+pub type Case = disputed(Dispute) | repairs_failing | move_unconfirmed
 
 pub fn Case.reason(self) -> Str {
   match self {
     :disputed(dispute) => dispute.name
     :repairs_failing => "repairs_failing"
+    :move_unconfirmed => "move_unconfirmed"
   }
 }
 
-// A case opens once damage is confirmed, and closes as soon as the evidence allows a repair.
+// A case opens once damage is confirmed, and closes as soon as agents alone can mend it.
 pub fn open_case(file: File) -> Case? {
   if not file.has_damage() { return none }
   if evidence.dispute(file) is some(dispute) { return :disputed(dispute) }
   if file.replicas.any(replica => repair.has_given_up(file, replica.site)) {
-    :repairs_failing
-  } else {
-    none
+    return :repairs_failing
   }
+
+  may_be_mistyped = file.replicas.any(replica => {
+    replica.placement is :move_unconfirmed and file.condition(replica) is :damaged
+  })
+
+  if may_be_mistyped { :move_unconfirmed } else { none }
 }
 
 pub type Status = no_copies | sound | short | overdue | checking | repairing | case
