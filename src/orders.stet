@@ -1,4 +1,5 @@
 // The work on one file: what each copy needs now, and what a report of it changes.
+import ./checksum { Checksum }
 import ./evidence
 import ./file { CopyOrder, File, Finding, Order, Reading, Replica, Task }
 import ./history { Event }
@@ -6,9 +7,10 @@ import ./lemmas
 import ./repair
 import ./schedule
 import ./terms {
-  confirms_move, damage_is_in_question, holds_place, is_at_most_questioned, is_given_order,
-  is_justified, is_listable, is_overdue, is_repairable, is_right, keeps_dissent, needs_first_repair,
-  only_orders_differ, only_questions, passes_after_move, questioned,
+  confirms_move, damage_is_in_question, holds_place, is_at_most_questioned, is_disputed,
+  is_given_order, is_justified, is_listable, is_overdue, is_repairable, is_right, is_rival,
+  is_undisputed, keeps_dissent, needs_first_repair, only_orders_differ, only_questions,
+  passes_after_move, questioned,
 }
 
 // Returns the work that's needed on a copy, unless its site already has some. With
@@ -87,6 +89,15 @@ pub fn complete(edit file: File, number: Size, report: Report, now: Moment) -> E
   // More damage is no answer to a disagreement.
   claim keeps_dissent(old file, file)
 
+  // The harm: a bad reading of something else ends a dispute over a checksum that a copy gives.
+  claim every checksum: Checksum {
+    if is_disputed(old file, checksum)
+        and is_rival(file, checksum)
+        and not can_settle(old file, report, checksum) {
+      not is_undisputed(file)
+    }
+  }
+
   // A moved copy may be in a damaged one's place, so older readings of that say nothing now.
   claim if succeeds and report is :found(finding) and passes_after_move(old file, was, finding) {
     damage_is_in_question(file, was.site, was.location)
@@ -132,6 +143,11 @@ pub fn complete(edit file: File, number: Size, report: Report, now: Moment) -> E
 }
 
 spec fn suits(report: Report, task: Task) -> Bool { (report is :found(_)) == (task is :reread) }
+
+spec fn can_settle(file: File, report: Report, checksum: Checksum) -> Bool {
+  :found(finding) = report else return true
+  is_right(file, finding) or finding == Finding.checksum(checksum)
+}
 
 // Whether the order is closed, just what was reported is recorded, and no other copy has changed
 // except to be read again.

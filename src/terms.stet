@@ -72,6 +72,11 @@ pub spec fn is_rival(file: File, checksum: Checksum) -> Bool {
     and any number in 0..file.replicas.size { speaks_for(file, number, checksum) }
 }
 
+// Whether a copy gives this wrong checksum, and independent witnesses agree on it.
+pub spec fn is_disputed(file: File, checksum: Checksum) -> Bool {
+  is_rival(file, checksum) and witness_count(file, checksum) >= 2
+}
+
 // Whether some copy is good, and any other checksum that a copy speaks for has just one witness,
 // who is outnumbered.
 pub spec fn is_undisputed(file: File) -> Bool {
