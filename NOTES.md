@@ -31,6 +31,9 @@ SPEC.md is a short brief, so these were decided without the owner.
   but rule 9 needs it. It gets `location_taken`, as a registration does.
 - **Does a decision confirm a move, if it accepts what the copy read at its new location?** No. The
   copy turns `good`, but only a reading that's right when it's reported confirms a move (rule 20).
+- **Which source settles a conflict by reading as its checksum, and when?** One that all the copies
+  that agreed descend from, even those that are gone by then. It does so even if it first gave
+  another bad reading. A source of only some of them explains nothing, so the conflict stays.
 
 ## Rules that must always hold
 
@@ -38,7 +41,7 @@ SPEC.md is a short brief, so these were decided without the owner.
    site has been read and has passed.
 2. A repair is only made from a copy that was verified recently.
 3. When the evidence is tied or in conflict, nothing is repaired or discarded until a curator
-   decides, or new readings settle it. A bad reading never takes a witness away.
+   decides, or new readings settle it. A bad reading never takes back a checksum that a copy gave.
 4. Copies that descend from the same doubtful source count as one witness.
 5. One bad reading never condemns a copy. It takes a second, separately ordered one.
 6. No site is given more work in a day than its limits allow.
@@ -61,6 +64,7 @@ SPEC.md is a short brief, so these were decided without the owner.
 18. Only a curator's move changes a copy's location, and each one is in the history.
 19. While a site has a released copy of a file, none of that file's copies moves there.
 20. A moved copy is never released until it has read right at its new location.
+21. While a copy gives a disputed checksum, no different bad reading ends that dispute.
 
 ## Other rules
 
@@ -93,6 +97,8 @@ SPEC.md is a short brief, so these were decided without the owner.
   now gives another or can't be read.
 - One bad reading already counts as a witness, so it can hold up repairs. A case only opens once a
   copy is damaged, and closes by itself if later readings settle it.
+- A conflict that's kept after its witnesses fell to one (rule 21) stays even if the source reads
+  right again. A write-off never has one kept.
 - If a copy's first reading is bad, its source is reread before it's used again.
 - A recheck is met only by a reading that's ordered after it. One that was ordered before is still
   recorded.

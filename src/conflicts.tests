@@ -1,5 +1,9 @@
-// Disputes that outlast a fall in their count of witnesses, through the real server.
+// Disputes that outlast a fall in their count of witnesses.
 import server/scenarios { TestClient, kill, start }
+import ./curation
+import ./file { Order }
+import ./orders
+import ./samples { file_of, finding_of }
 import ./scenes {
   fail_to_read, has_no_work, new_site, post_copy, post_decision, post_recheck, read_as, show,
   site_with_copy, take_order, with_delft,
@@ -60,10 +64,64 @@ test "a bad reading of their source doesn't end a dispute among its copies" {
 
 test "a source that gives its copies' checksum settles their dispute" {
   with_tied_family(family => {
-    read_as(family.delft, "a")
+    read_as(family.delft, each("a", "ba"))
     expect_case(none, 2, 1)
     read_as(family.gouda, "d")
     read_as(family.children[0], "a")
     _ = take_order(family.children[0], "repair")
   })
+}
+
+// Each word is a copy's number and what it's read as, in the letters of samples.tests.
+fn after_readings(copies: Str, readings: Str) -> File {
+  var file = file_of(copies)
+  for word in readings.words() {
+    number = Size(word[0] - '0')
+    file.replicas[number].order = Order { id: "1", task: :reread, issued: samples.start }
+    _ = orders.complete(edit file, number, :found(finding_of(word[1])), samples.start)
+  }
+
+  file
+}
+
+// Copies 1 and 2 agree with each other, against their source and an independent copy.
+const siblings = "d aa<0 aa<0 d"
+
+fn dispute_after(readings: Str, copies: Str = siblings) -> evidence.Dispute? {
+  evidence.dispute(after_readings(copies, readings))
+}
+
+test "a kept conflict lasts until no copy gives its checksum, and doesn't then come back" {
+  expect dispute_after(each("0-", "0b", "0- 0-", "0- 1d", "0- 1d 0d", "0- 1d 2-", "0- 1d 2b"))
+    == :conflict
+  expect dispute_after(each("0- 1d 2d", "0- 1d 2d 2a 2a")) is none
+}
+
+test "it's a tie if the counts make it one" {
+  expect dispute_after(each("0- 3-", "0- 0d 3-")) == :tied
+}
+
+test "none is kept after a right reading, or while two witnesses remain" {
+  expect dispute_after("1d") is none
+  expect dispute_after("0- 4d", "{siblings} aa") is none
+}
+
+test "only a source of all the copies that agreed can explain them, and just for its checksum" {
+  expect dispute_after(each("0- 1a", "0- 2d 1a", "0- 3a 3d"), "{siblings} aa<1") == :conflict
+  expect dispute_after(each("1- 0a", "0- 1a"), "d d<0 aa<1 aa<1 d") is none
+
+  two_pairs = "{siblings} bb<0 bb<0"
+  expect dispute_after("0a", two_pairs) == :conflict
+  expect dispute_after("0a 4d 5d", two_pairs) is none
+}
+
+test "a write-off ends a kept conflict only if that leaves nothing to replace" {
+  var file = after_readings(siblings, "0-"), with_damage = after_readings(siblings, "0- 0-")
+  curation.write_off(edit file, 1)
+  expect evidence.dispute(file) == :conflict
+  curation.write_off(edit file, 2)
+  expect evidence.dispute(file) is none
+
+  curation.write_off(edit with_damage, 1)
+  expect curation.write_off(edit with_damage, 2) fails :decision_needed
 }

@@ -1,5 +1,6 @@
 // What a curator may do about a file's evidence.
 import ./checksum { Checksum }
+import ./conflicts
 import ./evidence
 import ./file { File, Replica }
 import ./history { Move }
@@ -45,6 +46,7 @@ pub fn decide(edit file: File, chosen: Checksum, revision: Int) {
 
   is_new = chosen != file.accepted()
   file.decided = chosen
+  file.conflicts = []
   for number in 0..file.replicas.size {
     found = file.replicas[number].checksum()
     file.replicas[number].overruled = if found == chosen { none } else { found }
@@ -92,6 +94,7 @@ pub fn write_off(edit file: File, number: Size) {
   if file.replicas[number].order?.task is some(:discard) { fail Refusal.discard_pending }
   var after = file
   after.replicas[number].standing = :written_off
+  conflicts.drop_unwitnessed(edit after)
 
   // Its agent may still write a repair, so that order stays, just to keep its location taken.
   if after.replicas[number].order?.task is some(:reread) { after.replicas[number].order = none }

@@ -151,7 +151,7 @@ pub fn dispute(file: File) -> Dispute? {
   if rival == support(file, file.accepted()) { return :tied }
 
   // Decay doesn't give the same wrong checksum twice, so being outnumbered doesn't explain this.
-  if rival >= 2 { return :conflict }
+  if rival >= 2 or not file.conflicts.is_empty() { return :conflict }
   if file.replicas.any(replica => file.condition(replica) is :good) { none } else { :no_good_copy }
 }
 

@@ -92,6 +92,10 @@ pub fn Replica.checksum(self) -> Checksum? {
   if @latest?.finding is some(:checksum(found)) { found } else { none }
 }
 
+// A wrong checksum that independent witnesses agreed on, and the numbers of the copies that gave
+// it.
+pub data Conflict { checksum: Checksum, copies: List<Size> }
+
 // A copy's number is its position in `replicas`. None is ever removed, so that its descendants
 // keep their history.
 pub data File {
@@ -103,6 +107,7 @@ pub data File {
   revision: Int = 0,  // goes up whenever the evidence changes
   copy_orders: List<CopyOrder> = [],  // the open ones, and at most one for each site
   missed_by: List<Text> = [],  // a site, once for each of its copy orders that has expired in a row
+  conflicts: List<Conflict> = [],  // those that still stand, after their witnesses fell to one
 }
   where every number in 0..replicas.size {
     if replicas[number].source is some(source) { source < number }

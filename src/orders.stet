@@ -1,5 +1,6 @@
 // The work on one file: what each copy needs now, and what a report of it changes.
 import ./checksum { Checksum }
+import ./conflicts
 import ./evidence
 import ./file { CopyOrder, File, Finding, Order, Reading, Replica, Task }
 import ./history { Event }
@@ -94,7 +95,7 @@ pub fn complete(edit file: File, number: Size, report: Report, now: Moment) -> E
     if is_disputed(old file, checksum)
         and is_rival(file, checksum)
         and not can_settle(old file, report, checksum) {
-      not is_undisputed(file)
+      is_disputed(file, checksum) and not is_undisputed(file)
     }
   }
 
@@ -115,9 +116,12 @@ pub fn complete(edit file: File, number: Size, report: Report, now: Moment) -> E
 
   order = file.replicas[number].order else panic("only an open order is reported")
   if now >= order.expires() { fail BadReport.expired }
+  counted = conflicts.counted(file)
   event: Event = match (order.task, report) {
     (:reread, :found(finding)) => {
       record_reading(edit file, number, Reading { finding, at: order.issued })
+      if finding != Finding.checksum(file.accepted()) { conflicts.keep(edit file, counted) }
+      if finding is :checksum(found) { conflicts.drop_explained(edit file, number, found) }
       :reported(number, finding)
     }
     (:repair(source), :done) => {
@@ -139,6 +143,7 @@ pub fn complete(edit file: File, number: Size, report: Report, now: Moment) -> E
   }
 
   file.replicas[number].order = none
+  conflicts.drop_unwitnessed(edit file)
   event
 }
 

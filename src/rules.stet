@@ -192,10 +192,12 @@ fn has_passed(file: File, replica: Replica) -> Bool {
   replica.standing is :stored and replica.latest?.finding == Finding.checksum(file.accepted())
 }
 
-// Whether a copy is good, and each other checksum has one witness, who is outnumbered.
+// Whether no conflict has been kept, a copy is good, and each other checksum has one witness, who
+// is outnumbered.
 fn is_undisputed(file: File) -> Bool {
   claim result == terms.is_undisputed(file)
 
+  if not file.conflicts.is_empty() { return false }
   if not file.replicas.any(replica => has_passed(file, replica)) { return false }
   right = file.accepted()
   in_favor = witnesses(file, right)
@@ -498,6 +500,28 @@ pub fn keeps_dissent(before: File, after: File) -> Bool {
     has_passed(after, now) or now.standing is :discarded or checksums_given(was).all(given => {
       given == before.accepted() or not speaks_for(was, given) or speaks_for(now, given)
     })
+  }
+}
+
+// Whether a conflict is kept for just as long as a copy speaks for its checksum, unless that very
+// checksum has just been read. After a decision, no copy speaks for a wrong one.
+pub fn conflicts_last(before: File, after: File) -> Bool {
+  after.conflicts.all(conflict => is_rival(after, conflict.checksum))
+    and before.conflicts.all(conflict => {
+      after.conflicts.has(conflict)
+        or not is_rival(after, conflict.checksum)
+        or has_just_read(before, after, conflict.checksum)
+    })
+}
+
+fn is_rival(file: File, checksum: Checksum) -> Bool {
+  checksum != file.accepted() and file.replicas.any(replica => speaks_for(replica, checksum))
+}
+
+fn has_just_read(before: File, after: File, checksum: Checksum) -> Bool {
+  any number in 0..min(before.replicas.size, after.replicas.size) {
+    (was, now) = (before.replicas[number], after.replicas[number])
+    answers_order_to_read(was, now) and now.latest?.finding == Finding.checksum(checksum)
   }
 }
 

@@ -329,6 +329,9 @@ pub State is saved_state.Stored {
 
     tx.guard_rule("a bad reading never takes a witness away", keeps_dissent)
 
+    conflicts_last = all_edits(before, after, (was, now) => rules.conflicts_last(was, now))
+    tx.guard_rule("a conflict is kept while a copy gives its checksum", conflicts_last)
+
     within_limits = usage.all_changes(before.usage, ((name, _), _, now) => {
       now is some(used)
         and sites.get(name) is some(site)

@@ -1,6 +1,6 @@
 // These break each rule in `State.rules` on purpose. The routes never do, so nothing else would
 // notice if one were weakened.
-import ./file { CopyOrder, Order, Placement, Reading, Replica, Standing, Task }
+import ./file { Conflict, CopyOrder, Order, Placement, Reading, Replica, Standing, Task }
 import ./samples { checksum_of, file_of, finding_of, start }
 import ./site { Limits }
 
@@ -281,6 +281,31 @@ test "a copy that disagrees stays a witness until it passes" {
   })
 
   expect allowed == (letter is 'd' | 'a')
+}
+
+fn with_conflict(file: File) -> File {
+  File { ..file, conflicts: [Conflict { checksum: checksum_of('a'), copies: [0] }] }
+}
+
+test "a kept conflict holds up a repair, a discard and a new copy" {
+  expect not may_edit_charged(with_conflict(file_of("aa d")), order_repair)
+  expect not may_edit("site:site0", with_conflict(file_of("aa d@0")), order_discard)
+  expect not may_copy(with_conflict(file_of("d aa")))
+}
+
+test "a conflict is kept for just as long as a copy gives its checksum" {
+  file = with_conflict(with_order("aa d", :reread))
+  expect not may_edit(each("marit", "site:site0"), file, it => it.conflicts = [])
+
+  letter: u8 = each('d', 'b', '-')
+  is_dropped = each(true, false)
+  allowed = may_edit("site:site0", file, it => {
+    it.replicas[0].record(Reading { finding: finding_of(letter), at: start }, it.accepted())
+    it.replicas[0].order = none
+    if is_dropped { it.conflicts = [] }
+  })
+
+  expect allowed == (is_dropped == (letter == 'd'))
 }
 
 test "a copy is no witness for what it wasn't read as" {

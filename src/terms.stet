@@ -72,15 +72,22 @@ pub spec fn is_rival(file: File, checksum: Checksum) -> Bool {
     and any number in 0..file.replicas.size { speaks_for(file, number, checksum) }
 }
 
-// Whether a copy gives this wrong checksum, and independent witnesses agree on it.
-pub spec fn is_disputed(file: File, checksum: Checksum) -> Bool {
-  is_rival(file, checksum) and witness_count(file, checksum) >= 2
+pub spec fn has_kept_conflict(file: File, checksum: Checksum) -> Bool {
+  any conflict in file.conflicts { conflict.checksum == checksum }
 }
 
-// Whether some copy is good, and any other checksum that a copy speaks for has just one witness,
-// who is outnumbered.
+// Whether a copy gives this wrong checksum, and independent witnesses agree on it, or did so in a
+// conflict that has been kept.
+pub spec fn is_disputed(file: File, checksum: Checksum) -> Bool {
+  is_rival(file, checksum)
+    and (witness_count(file, checksum) >= 2 or has_kept_conflict(file, checksum))
+}
+
+// Whether no conflict has been kept, some copy is good, and any other checksum that a copy speaks
+// for has just one witness, who is outnumbered.
 pub spec fn is_undisputed(file: File) -> Bool {
-  (any replica in file.replicas { is_good(file, replica) }) and every other: Checksum {
+  has_good_copy = any replica in file.replicas { is_good(file, replica) }
+  file.conflicts.is_empty() and has_good_copy and every other: Checksum {
     if is_rival(file, other) {
       witness_count(file, other) <= 1
         and witness_count(file, other) < witness_count(file, right_checksum(file))
@@ -310,6 +317,7 @@ pub spec fn only_orders_differ(before: File, after: File) -> Bool {
   after.deposited == before.deposited
     and after.decided == before.decided
     and after.size == before.size
+    and after.conflicts == before.conflicts
     and after.replicas.size == before.replicas.size
     and every number in 0..before.replicas.size {
       (was, now) = (before.replicas[number], after.replicas[number])
