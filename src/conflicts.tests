@@ -5,8 +5,8 @@ import ./file { Order }
 import ./orders
 import ./samples { file_of, finding_of }
 import ./scenes {
-  fail_to_read, has_no_work, new_site, post_copy, post_decision, post_recheck, read_as, show,
-  site_with_copy, take_order, with_delft,
+  carry_out, fail_to_read, has_no_work, new_site, post_copy, post_decision, post_recheck, read_as,
+  report_done, show, site_with_copy, take_order, with_delft,
 }
 
 with scenarios
@@ -69,6 +69,36 @@ test "a source that gives its copies' checksum settles their dispute" {
     read_as(family.gouda, "d")
     read_as(family.children[0], "a")
     _ = take_order(family.children[0], "repair")
+  })
+}
+
+test "reporting a discard doesn't end the conflict that its copy was in" {
+  with_delft("d", delft => {
+    (leiden, utrecht) = (site_with_copy("leiden", "d"), site_with_copy("utrecht", "d"))
+    expect post_recheck().status() == 200
+    for agent in [leiden, utrecht] { read_as(agent, "d") }
+    read_as(delft, "aa")
+    carry_out(delft, "repair")
+    read_as(delft, "d")
+    discard = take_order(delft, "discard").text_at("items.0.id")
+
+    expect post_recheck().status() == 200
+    read_as(leiden, "aa")
+    read_as(utrecht, "d")
+    expect_case("conflict", 3, 2)
+    expect report_done(delft, discard).status() == 204
+    expect show("wp51").text_at("copies.0.condition") == "discarded"
+    expect_case("conflict", 3, 1)
+    expect has_no_work(leiden)
+
+    if each(true, false) {
+      decide_for_deposit()
+      _ = take_order(leiden, "repair")
+    } else {
+      expect post_recheck().status() == 200
+      read_as(leiden, "d")
+      expect show("wp51").text_at("status") == "sound"
+    }
   })
 }
 
