@@ -3,7 +3,7 @@
 import ./checksum { Checksum }
 import ./evidence { support, testifies }
 import ./file { Conflict, File }
-import ./terms { is_disputed, is_rival, witness_count }
+import ./terms { is_rival, witness_count }
 
 // The conflicts that the file's counts of witnesses show now.
 pub fn counted(file: File) -> List<Conflict> {

@@ -90,7 +90,7 @@ pub fn complete(edit file: File, number: Size, report: Report, now: Moment) -> E
   // More damage is no answer to a disagreement.
   claim keeps_dissent(old file, file)
 
-  // The harm: a bad reading of something else ends a dispute over a checksum that a copy gives.
+  // The harm: a discard or another bad reading ends a dispute over a checksum that a copy gives.
   claim every checksum: Checksum {
     if is_disputed(old file, checksum)
         and is_rival(file, checksum)
@@ -150,8 +150,7 @@ pub fn complete(edit file: File, number: Size, report: Report, now: Moment) -> E
 spec fn suits(report: Report, task: Task) -> Bool { (report is :found(_)) == (task is :reread) }
 
 spec fn can_settle(file: File, report: Report, checksum: Checksum) -> Bool {
-  :found(finding) = report else return true
-  is_right(file, finding) or finding == Finding.checksum(checksum)
+  report is :found(finding) and (is_right(file, finding) or finding == Finding.checksum(checksum))
 }
 
 // Whether the order is closed, just what was reported is recorded, and no other copy has changed
