@@ -64,7 +64,7 @@ SPEC.md is a short brief, so these were decided without the owner.
 18. Only a curator's move changes a copy's location, and each one is in the history.
 19. While a site has a released copy of a file, none of that file's copies moves there.
 20. A moved copy is never released until it has read right at its new location.
-21. While a copy gives a disputed checksum, no different bad reading ends that dispute.
+21. While a copy gives a disputed checksum, no discard or different bad reading ends that dispute.
 
 ## Other rules
 

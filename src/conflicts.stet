@@ -3,7 +3,7 @@
 import ./checksum { Checksum }
 import ./evidence { support, testifies }
 import ./file { Conflict, File }
-import ./terms { is_rival, witness_count }
+import ./terms { is_rival, right_checksum, witness_count }
 
 // The conflicts that the file's counts of witnesses show now.
 pub fn counted(file: File) -> List<Conflict> {
@@ -26,18 +26,25 @@ fn copies_giving(file: File, checksum: Checksum) -> List<Size> {
   numbers
 }
 
-// Keeps each of these conflicts that the counts no longer show.
-pub fn keep(edit file: File, earlier: [Conflict]) {
-  for conflict in earlier.filter(conflict => support(file, conflict.checksum) < 2) {
-    file.conflicts.push_unique(conflict)
+// The conflicts to keep after a report on the copy with this number. `earlier` is what was counted
+// before it, and `found` is the checksum that it gave, if any.
+pub fn to_keep(file: File, earlier: [Conflict], number: Size, found: Checksum?) -> List<Conflict> {
+  claim every conflict: Conflict {
+    stood = file.conflicts.has(conflict)
+      or (earlier.has(conflict) and witness_count(file, conflict.checksum) < 2)
+    may_settle = found == conflict.checksum or found == right_checksum(file)
+    if stood and is_rival(file, conflict.checksum) and not may_settle { result.has(conflict) }
   }
-}
 
-// A source that has the checksum itself explains why the copies that came from it agree.
-pub fn drop_explained(edit file: File, source: Size, found: Checksum) {
-  file.conflicts = file.conflicts.filter(conflict => {
-    conflict.checksum != found
-      or not conflict.copies.all(number => comes_from(file, number, source))
+  fallen = earlier.filter(conflict => {
+    found != file.accepted()
+      and support(file, conflict.checksum) < 2
+      and not file.conflicts.has(conflict)
+  })
+
+  // A source that has the checksum itself explains why the copies that came from it agree.
+  still_witnessed(file, file.conflicts + fallen).filter(conflict => {
+    found != conflict.checksum or conflict.copies.any(other => not comes_from(file, other, number))
   })
 }
 
@@ -47,8 +54,7 @@ fn comes_from(file: File, number: Size, ancestor: Size) -> Bool {
   reached == ancestor
 }
 
-pub fn drop_unwitnessed(edit file: File) {
-  file.conflicts = file.conflicts.filter(conflict => {
-    file.replicas.any(replica => testifies(replica, conflict.checksum))
-  })
+// Those of these conflicts whose checksum some copy still gives.
+pub fn still_witnessed(file: File, conflicts: [Conflict]) -> List<Conflict> {
+  conflicts.filter(conflict => file.replicas.any(replica => testifies(replica, conflict.checksum)))
 }

@@ -1,7 +1,7 @@
 // Disputes that outlast a fall in their count of witnesses.
 import server/scenarios { TestClient, kill, start }
 import ./curation
-import ./file { Order }
+import ./file { Order, Task }
 import ./orders
 import ./samples { file_of, finding_of }
 import ./scenes {
@@ -102,15 +102,26 @@ test "reporting a discard doesn't end the conflict that its copy was in" {
   })
 }
 
+fn report(edit file: File, number: Size, task: Task, result: orders.Report) {
+  file.replicas[number].order = Order { id: "1", task, issued: samples.start }
+  _ = orders.complete(edit file, number, result, samples.start)
+}
+
+fn discard(edit file: File, number: Size) {
+  file.replicas[number].standing = :released
+  report(edit file, number, :discard, :done)
+}
+
 // Each word is a copy's number and what it's read as, in the letters of samples.tests.
+fn reread(edit file: File, readings: Str) {
+  for word in readings.words() {
+    report(edit file, Size(word[0] - '0'), :reread, :found(finding_of(word[1])))
+  }
+}
+
 fn after_readings(copies: Str, readings: Str) -> File {
   var file = file_of(copies)
-  for word in readings.words() {
-    number = Size(word[0] - '0')
-    file.replicas[number].order = Order { id: "1", task: :reread, issued: samples.start }
-    _ = orders.complete(edit file, number, :found(finding_of(word[1])), samples.start)
-  }
-
+  reread(edit file, readings)
   file
 }
 
@@ -154,4 +165,17 @@ test "a write-off ends a kept conflict only if that leaves nothing to replace" {
 
   curation.write_off(edit with_damage, 1)
   expect curation.write_off(edit with_damage, 2) fails :decision_needed
+}
+
+test "a conflict that a discard leaves isn't settled by rereading its last witness" {
+  var file = file_of("aa aa d d aa<1")
+  discard(edit file, 0)
+  reread(edit file, "1a 4d 1a")
+  expect evidence.dispute(file) == :conflict
+}
+
+test "a conflict ends when its last witness is discarded" {
+  var file = file_of("aa aa d d")
+  for number in 0..2 { discard(edit file, number) }
+  expect evidence.dispute(file) is none
 }

@@ -94,7 +94,7 @@ pub fn write_off(edit file: File, number: Size) {
   if file.replicas[number].order?.task is some(:discard) { fail Refusal.discard_pending }
   var after = file
   after.replicas[number].standing = :written_off
-  conflicts.drop_unwitnessed(edit after)
+  after.conflicts = conflicts.still_witnessed(after, file.conflicts)
 
   // Its agent may still write a repair, so that order stays, just to keep its location taken.
   if after.replicas[number].order?.task is some(:reread) { after.replicas[number].order = none }

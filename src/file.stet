@@ -1,7 +1,7 @@
 // A deposited file and all of its copies. A copy is a Replica here, since `copy` is a keyword.
 import ./checksum { Checksum }
 import ./site { ByteCount }
-import ./terms { only_questions }
+import ./terms { damage_is_in_question, only_questions }
 
 pub type Finding = checksum(Checksum) | missing | unreadable
 
@@ -188,6 +188,9 @@ pub fn Replica.move_to(edit self, location: Str) {
 // spelling needn't be, since it isn't discarded while the two share a location.
 pub fn File.question_failed_beside(edit self, passed: Size) {
   claim only_questions(old self, self) and @replicas[passed] == (old self).replicas[passed]
+  claim if @replicas[passed].placement is not :unmoved {
+    damage_is_in_question(self, @replicas[passed].site, @replicas[passed].location)
+  }
 
   if not @replicas[passed].is_placed_by_curator() { return }
   for number in 0..@replicas.size {

@@ -11,7 +11,7 @@ import ./terms {
   confirms_move, damage_is_in_question, holds_place, is_at_most_questioned, is_disputed,
   is_given_order, is_justified, is_listable, is_overdue, is_repairable, is_right, is_rival,
   is_undisputed, keeps_dissent, needs_first_repair, only_orders_differ, only_questions,
-  passes_after_move, questioned,
+  passes_after_move, questioned, witness_count,
 }
 
 // Returns the work that's needed on a copy, unless its site already has some. With
@@ -78,6 +78,10 @@ pub fn still_stands(file: File, number: Size, order: Order, now: Moment) -> Bool
 pub type Report = found(Finding) | done
 pub type BadReport = expired | wrong_kind
 
+fn Report.checksum(self) -> Checksum? {
+  if self is :found(:checksum(found)) { found } else { none }
+}
+
 // Closes the order on a copy, so that one reading can't be counted twice. A report is taken even
 // if its order no longer stands, since it says what has already happened.
 pub fn complete(edit file: File, number: Size, report: Report, now: Moment) -> Event {
@@ -104,24 +108,36 @@ pub fn complete(edit file: File, number: Size, report: Report, now: Moment) -> E
     damage_is_in_question(file, was.site, was.location)
   }
 
-  // A report never adds a copy where the file already has one.
-  claim every added in (old file).replicas.size..file.replicas.size {
-    every earlier in (old file).replicas {
-      if earlier.site == file.replicas[added].site
-          and earlier.location == file.replicas[added].location {
-        earlier.standing is :discarded | :written_off
-      }
-    }
+  claim adds_no_twin(old file, file)
+
+  counted = conflicts.counted(file)
+  event = record_report(edit file, number, report, now)
+  spec recorded = file
+  file.conflicts = conflicts.to_keep(file, counted, number, report.checksum())
+  prove every checksum: Checksum {
+    witness_count(file, checksum) == witness_count(recorded, checksum)
+  } by {
+    lemmas.witnesses_stay(recorded, file, checksum)
+  }
+
+  event
+}
+
+// Makes the report's changes to the file's copies.
+fn record_report(edit file: File, number: Size, report: Report, now: Moment) -> Event {
+  require number < file.replicas.size
+  spec was = (old file).replicas[number]
+  claim if succeeds { records_report(old file, file, number, report) } else { file == old file }
+  claim keeps_dissent(old file, file) and adds_no_twin(old file, file)
+  claim if succeeds and report is :found(finding) and passes_after_move(old file, was, finding) {
+    damage_is_in_question(file, was.site, was.location)
   }
 
   order = file.replicas[number].order else panic("only an open order is reported")
   if now >= order.expires() { fail BadReport.expired }
-  counted = conflicts.counted(file)
   event: Event = match (order.task, report) {
     (:reread, :found(finding)) => {
       record_reading(edit file, number, Reading { finding, at: order.issued })
-      if finding != Finding.checksum(file.accepted()) { conflicts.keep(edit file, counted) }
-      if finding is :checksum(found) { conflicts.drop_explained(edit file, number, found) }
       :reported(number, finding)
     }
     (:repair(source), :done) => {
@@ -143,8 +159,14 @@ pub fn complete(edit file: File, number: Size, report: Report, now: Moment) -> E
   }
 
   file.replicas[number].order = none
-  conflicts.drop_unwitnessed(edit file)
   event
+}
+
+// Whether no copy has been added where the file already had one.
+spec fn adds_no_twin(before: File, after: File) -> Bool {
+  every added in before.replicas.size..after.replicas.size {
+    not holds_place(before, after.replicas[added].site, after.replicas[added].location)
+  }
 }
 
 spec fn suits(report: Report, task: Task) -> Bool { (report is :found(_)) == (task is :reread) }

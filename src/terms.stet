@@ -72,7 +72,7 @@ pub spec fn is_rival(file: File, checksum: Checksum) -> Bool {
     and any number in 0..file.replicas.size { speaks_for(file, number, checksum) }
 }
 
-pub spec fn has_kept_conflict(file: File, checksum: Checksum) -> Bool {
+spec fn has_kept_conflict(file: File, checksum: Checksum) -> Bool {
   any conflict in file.conflicts { conflict.checksum == checksum }
 }
 
