@@ -3,7 +3,7 @@ import random
 import server/scenarios { day, move_clock }
 import ./scenes {
   carry_out, column, curator, has_no_work, new_file, new_site, post_recheck, post_write_off,
-  read_as, show, site_with_copy, with_delft, with_server,
+  read_as, show, site_with_copy, take_order, with_delft, with_server,
 }
 
 with scenarios
@@ -112,6 +112,23 @@ test "a repair finishes though its evidence was dated ahead" {
     carry_out(delft, "repair")
     read_as(delft, "d")
     carry_out(delft, "discard")
+  })
+}
+
+test "a discard waits for a site whose reading is dated ahead" {
+  with_delft("d", delft => {
+    leiden = site_with_copy("leiden", "d")
+    move_clock(year)
+    read_as(leiden, "d")
+    move_clock(-year)
+    move_clock(day * 200)
+    _ = site_with_copy("utrecht", "d")
+    read_as(delft, "aa")
+    carry_out(delft, "repair")
+    read_as(delft, "d")
+    expect has_no_work(delft)
+    read_as(leiden, "d")
+    expect take_order(delft, "discard").text_at("items.0.location") == "vault/f"
   })
 }
 
