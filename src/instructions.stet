@@ -188,7 +188,7 @@ spec fn is_safe_on_copy(file: File, site: Str, told: OrderView, now: Moment) -> 
           and may_delete(file, replica, site, told.location, now)
           and replica.placement is not :move_unconfirmed
           and replica.latest is some(damage)
-          and all_are_heard(file, damage.at)
+          and all_are_heard(file, damage.at, now)
       }
   }
 }

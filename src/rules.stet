@@ -136,6 +136,7 @@ fn is_safe(file: File, replica: Replica, order: Order, now: Moment) -> Bool {
     :discard => replica.standing is :released
       and replica.placement is not :move_unconfirmed
       and file.replicas.any(other => other.site == replica.site and passed_lately(file, other, now))
+      and not file.replicas.any(other => passed_at_a_false_date(file, other, now))
   }
 
   has_basis and is_undisputed(file)
@@ -186,6 +187,10 @@ fn covering(file: File) -> List<Text> {
 
 fn passed_lately(file: File, replica: Replica, now: Moment) -> Bool {
   has_passed(file, replica) and replica.latest is some(reading) and 0s <= now - reading.at < 168h
+}
+
+fn passed_at_a_false_date(file: File, replica: Replica, now: Moment) -> Bool {
+  has_passed(file, replica) and replica.latest is some(reading) and reading.at - now > 24h
 }
 
 fn has_passed(file: File, replica: Replica) -> Bool {

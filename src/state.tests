@@ -76,6 +76,13 @@ test "a moved copy isn't released until it has read right" {
   expect may_edit("site:site0", file, order_discard) == (placement is not :move_unconfirmed)
 }
 
+test "nothing is released while a good copy's reading is dated more than a day ahead" {
+  var file = file_of("aa d@0 d")
+  lead = each(24h, 24h + 1ms)
+  file.replicas[2].latest = Reading { finding: finding_of('d'), at: start + lead }
+  expect may_edit("site:site0", file, order_discard) == (lead == 24h)
+}
+
 test "an order can't delete or write over another stored copy" {
   expect not may_order(:discard, each("aa d=0", "aa d@0 bb=0"))
 

@@ -223,15 +223,17 @@ pub spec fn is_repairable(file: File, replica: Replica) -> Bool {
   is_damaged(file, replica) and replica.expired_repairs < 3
 }
 
-// Whether every stored copy has either failed twice, or passed in the week before `damage_found` or
-// later, and none is waiting for a recheck.
-pub spec fn all_are_heard(file: File, damage_found: Moment) -> Bool {
+// Whether every stored copy has either failed twice, or passed between a week before `damage_found`
+// and a day from now, and none is waiting for a recheck.
+pub spec fn all_are_heard(file: File, damage_found: Moment, now: Moment) -> Bool {
   every replica in file.replicas {
     if replica.standing is :stored {
       not replica.needs_recheck
         and replica.latest is some(reading)
         and (failed_twice(file, replica)
-          or (is_right(file, reading.finding) and damage_found < reading.at + 168h))
+          or (is_right(file, reading.finding)
+            and damage_found < reading.at + 168h
+            and reading.at - now <= 24h))
     }
   }
 }
@@ -281,7 +283,7 @@ pub spec fn is_justified(file: File, number: Size, task: Task, now: Moment) -> B
         and replica.placement is not :move_unconfirmed
         and is_replaced(file, number, now)
         and replica.latest is some(damage)
-        and all_are_heard(file, damage.at)
+        and all_are_heard(file, damage.at, now)
         and deletes_no_stored_copy(file, number)
         and is_undisputed(file)
     }
