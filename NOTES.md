@@ -65,6 +65,8 @@ SPEC.md is a short brief, so these were decided without the owner.
 19. While a site has a released copy of a file, none of that file's copies moves there.
 20. A moved copy is never released until it has read right at its new location.
 21. While a copy gives a disputed checksum, no discard or different bad reading ends that dispute.
+22. No discard is ordered or listed while a good copy's latest reading is dated more than a day
+    ahead.
 
 ## Other rules
 

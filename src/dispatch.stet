@@ -8,6 +8,7 @@ import ./file { CopyOrder, File, Order, Replica }
 import ./lemmas
 import ./orders
 import ./policy { Policy }
+import ./repair
 import ./schedule { Reason }
 import ./site { ByteCount, Usage }
 import ./state { State }
@@ -325,7 +326,6 @@ type FileWalk = store.Iter<Text, File, store.InMemory, store.ByIndex<Text>>
 // The files whose copies have work for a site, with the most urgent first. Each reason's readings
 // begin with the one that has been due longest, and end with those dated by a clock that ran ahead.
 fn files_to_audit(state: State, site: Str, now: Moment, per_queue: Int) -> List<Text> {
-  discards = state.files.all_by(it => it.discards).under(site).after((site, now))
   repairs = state.files.all_by(it => it.repairs).under(site).after((site, now))
   readings = Reason.all.flat_map(reason => {
     queue = state.files.all_by(it => it.readings).under((site, reason.name))
@@ -334,7 +334,18 @@ fn files_to_audit(state: State, site: Str, now: Moment, per_queue: Int) -> List<
     due + misdated.limit(per_queue - due.size).keys()
   })
 
-  discards.limit(per_queue).keys() + repairs.limit(per_queue).keys() + readings
+  files_to_discard(state, site, now, per_queue) + repairs.limit(per_queue).keys() + readings
+}
+
+// The index can't tell which readings are dated ahead, and those files mustn't fill the queue.
+fn files_to_discard(state: State, site: Str, now: Moment, limit: Int) -> List<Text> {
+  var names = List<Text>()
+  for row in state.files.all_by(it => it.discards).under(site).after((site, now)) {
+    if names.size == limit { break }
+    if not repair.has_misdated_pass(row.value(), now) { names.push(row.key()) }
+  }
+
+  names
 }
 
 // Drops a file's expired orders, so that their work can be ordered again. A written-off copy's

@@ -4,7 +4,7 @@ import random
 import server/saved_state
 import ./checksum { Checksum }
 import ./curation
-import ./file { Finding, Replica }
+import ./file { Finding, Reading, Replica }
 import ./file_routes
 import ./instructions { OrderView, Place }
 import ./orders { Report }
@@ -566,4 +566,19 @@ test "a discard is withdrawn if its replacement then fails, and the site recover
   world.work(0, :honest)
   world.settle()
   expect status_of(world.file()) == :sound and world.seen_right_at("site0").size == 1
+}
+
+test "discards that wait for a reading that's dated ahead don't hold up another file's" {
+  var world = World("aa d d@0"), waiting = file_of("aa d d@0")
+  waiting.replicas[1].latest = Reading { finding: finding_of('d'), at: start + 48h }
+  for number in 0..lookahead + 100 {
+    for edit replica in waiting.replicas {
+      replica.location = "{number}/{replica.location.last_bytes(1)}"
+    }
+
+    world.state.files.put("a{number}", waiting)
+  }
+
+  world.ask("site0")
+  expect world.held.map(held => "{held.told.action} {held.told.file}") == ["discard f"]
 }

@@ -1,7 +1,7 @@
 // When a damaged copy may be replaced, from where, and when it may then be discarded.
 import ./evidence
 import ./file { File, Replica }
-import ./schedule { recent_for }
+import ./schedule { is_dated_ahead, recent_for }
 import ./terms { is_justified, is_repairable, needs_first_repair }
 
 // When a good copy's reading stops being recent. It's none for a copy that can't be relied on.
@@ -84,10 +84,17 @@ pub fn may_discard(file: File, number: Size, now: Moment) -> Bool {
   site = file.replicas[number].site
   is_condemned(file, number)
     and file.replicas.any(replica => replica.site == site and is_verified(file, replica, now))
+    and not has_misdated_pass(file, now)
     and evidence.dispute(file) is none
 }
 
-// Until when this copy may be discarded, if there's no dispute and nothing more is reported.
+// Whether a good copy's reading is dated ahead. It may be of any age, so its site hasn't been
+// heard.
+pub fn has_misdated_pass(file: File, now: Moment) -> Bool {
+  file.replicas.any(replica => is_dated_ahead(replica, now) and file.condition(replica) is :good)
+}
+
+// Until when this copy may be discarded, given no dispute, no misdated pass and no more reports.
 pub fn discardable_until(file: File, number: Size) -> Moment? {
   if not is_condemned(file, number) { return none }
   site = file.replicas[number].site

@@ -28,10 +28,14 @@ pub fn NextReading.due_as_of(self, now: Moment) -> Moment {
   if @due > now + longest_wait(@reason) { now } else { @due }
 }
 
+pub fn is_dated_ahead(replica: Replica, now: Moment) -> Bool {
+  replica.latest is some(latest) and latest.at - now > clock_slack
+}
+
 pub fn is_overdue(replica: Replica, now: Moment) -> Bool {
   replica.standing is :stored
     and replica.latest is some(latest)
-    and (now - latest.at >= overdue_after or latest.at - now > clock_slack)
+    and (now - latest.at >= overdue_after or is_dated_ahead(replica, now))
 }
 
 pub fn next_reading(file: File, replica: Replica) -> NextReading? {
