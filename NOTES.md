@@ -100,7 +100,7 @@ SPEC.md is a short brief, so these were decided without the owner.
 - One bad reading already counts as a witness, so it can hold up repairs. A case only opens once a
   copy is damaged, and closes by itself if later readings settle it.
 - A conflict that's kept after its witnesses fell to one (rule 21) stays even if the source reads
-  right again. A write-off never has one kept.
+  right again. None is kept when a write-off takes them down to one.
 - If a copy's first reading is bad, its source is reread before it's used again.
 - A recheck is met only by a reading that's ordered after it. One that was ordered before is still
   recorded.

@@ -35,11 +35,14 @@ This adds a site, a file and a copy, and has the site's agent verify the copy:
 2. The witnesses for each checksum are counted. The deposit record is one, and so is each copy,
    except that copies descended from the same doubtful source are one between them. A copy that has
    given a wrong checksum stays a witness for it until it reads right, however it decays meanwhile.
-3. If a good copy exists, and no other checksum has more than one witness, the site is ordered to
-   write a replacement beside the damaged copy, and then to read it. Otherwise a case opens.
+3. If a good copy exists, no other checksum has more than one witness and no conflict has been kept
+   (below), the site is ordered to write a replacement beside the damaged copy, and then to read it.
+   Otherwise a case opens.
 4. Once the replacement has passed and every other copy has been heard, the damaged copy is
-   `released`: its site is ordered to discard it. If a curator registered the replacement, the
-   damaged copy is first read once more, and stays if it reads right.
+   `released`: its site is ordered to discard it. A good copy whose reading is dated more than a day
+   ahead hasn't been heard. If a curator registered or moved the replacement, the damaged copy is
+   first read once more, and stays if it reads right. A copy that hasn't read right since its own
+   latest move is never released.
 
 A file's `status` is `no_copies`, `checking`, `sound`, `short`, `overdue`, `repairing` or `case`.
 
@@ -56,10 +59,16 @@ A case is one of these:
 | `case` | Meaning | What a curator can do |
 |-|-|-|
 | `tied` | Another checksum has as many witnesses as the accepted one | Decide, add a copy, or ask for a recheck |
-| `conflict` | Independent witnesses agree on another checksum | Decide, or ask for a recheck |
+| `conflict` | Independent witnesses agree on another checksum, or did in a conflict that has been kept | Decide, or ask for a recheck |
 | `no_good_copy` | No copy has the accepted checksum | Add a copy, decide, or ask for a recheck |
 | `repairs_failing` | A site holds three damaged copies and nothing else | Add a copy there, or write off the failed ones |
 | `repairs_failing` | A repair is still needed, and three orders for it have expired in a row | The same, or ask for a recheck to try again |
+| `move_unconfirmed` | A damaged copy hasn't read right since its latest move, and no other case applies. It holds up no other work | Move it to its true location, or write it off |
+
+A conflict is *kept* when a bad reading or a reported discard takes a wrong checksum from two or
+more witnesses down to one. The file stays in dispute until you decide, or no stored or released
+copy is a witness for that checksum. It's also settled if the source that those copies all came from
+reads as that very checksum.
 
 Decide a `tied` or `conflict` case before you write off any of its copies. A copy that's written off
 is no witness. So a write-off gets 409 `decision_needed` if it would end such a case, and leave both
@@ -118,22 +127,22 @@ A copy that's written off is a doubtful source, so those made from it then count
 ## Putting a repaired file back at its old path
 
 A repair leaves its file at `replacements/` and the order's id. Wait until the damaged copy is
-`discarded`, which frees its location. Then have the site move the file, which it does with no
-order, and record that at once. Here the replacement is copy 2.
+`discarded`, which frees its location. Then record the move, and as soon as that gets 200, have the
+site move the file, which it does with no order. Here the replacement is copy 2.
 
     call $CURATOR /files/wp51 | jq '.copies[0].condition'    # "discarded"
-    # At Delft: mv replacements/ORDER_ID vault/wp51.img
     call $CURATOR /files/wp51/copies/2/move '{"location":"vault/wp51.img"}'
+    # At Delft: mv replacements/ORDER_ID vault/wp51.img
 
 Any other move within a site is recorded the same way. The copy keeps its number, source, readings
 and condition, and its old location is free again. The file's `revision` goes up by one, and its
 history gains a `moved` event with `copy`, `from` and `to`. Sending the location that the copy
 already has changes nothing.
 
-A stored copy is then read at its new location, and isn't relied on until it has passed there. An
-open order to read the old one is closed, and still counts against its day. No count of expired
-orders starts again. A released copy isn't read, and its next discard deletes the location that you
-sent, so check that well.
+The copy is then read at its new location, and is neither relied on nor released until it has read
+right there. An open order to read the old one is closed, and still counts against its day. No count
+of expired orders starts again. When the copy first reads right, or later turns `good`, the file's
+suspect and damaged copies at that site are read again before any is released.
 
 A refused move changes nothing:
 
@@ -143,8 +152,22 @@ A refused move changes nothing:
 | 401, 403 | The caller isn't signed in, or isn't a curator |
 | 404 | There's no such file |
 | 409 `no_such_copy` | The copy is discarded, written off or unknown |
-| 409 `discard_pending` | Its site has an open order to discard it. Wait until that's reported or has expired |
+| 409 `discard_pending` | Its site has a released copy of the file, with or without an open order. Wait until that's discarded or written off |
 | 409 `location_taken` | A stored or released copy of any file is there, or an open `repair` or `copy` order writes there |
+
+**The service can't see a move that it hasn't accepted,** so a discard can delete a file that was
+moved without one. If the site has already moved a file when its move is refused:
+
+1. Stop the site's agent at once. Setting `daily_files` to 0 doesn't stop a discard.
+2. Have the site move the file back to the location that's on record.
+3. Ask for a recheck of the file, and of any other that it was moved over. That finds a copy that
+   has been lost already, so it can be repaired.
+4. Start the agent again, and make the move only once it's accepted.
+
+Moves that were saved by a version without `move_unconfirmed` are treated as confirmed. Such a copy
+can be released though it never read right at its new location, so write it off or move it again if
+that was mistyped. If it's still `good`, its first reading there has no other copy read again, so
+ask for a recheck of its file. Nor does an upgrade reopen a conflict that such a version closed.
 
 ## Restoring a file in place
 
@@ -169,16 +192,16 @@ each damaged copy of that file at the site is read again before it can be releas
 one place, both then read right, and both stay. **Write off one of the two records then,** or they
 count as two witnesses. That deletes nothing.
 
-A move has a narrower safeguard. The file's other stored copies at the site are read again if their
-location differs from the old or the new one only by `.`, `..`, extra slashes or ASCII case.
+A moved copy has the same safeguard, whatever its new location. The file's other stored copies at
+the site are also read again at once if their location differs from the old or the new one only by
+`.`, `..`, extra slashes or ASCII case.
 
 The safeguards have limits. A place can still be deleted under its other spelling if:
 
 - the two spellings belong to different files;
 - that one reading is bad, because the place decayed again or couldn't be read just then;
 - the old copy was already `released`, so write that off before you restore it;
-- a copy was moved there under a name that looks different, such as a link's. Ask for a recheck of
-  the file after such a move; or
+- a file was moved there, and the service hasn't accepted that move; or
 - the new copy passed under a version of the service without the safeguard. Ask for a recheck of
   such a file.
 
@@ -244,9 +267,8 @@ They trust Stet's store and server libraries, and they share these limits:
   what it's told, or that a copy is where a curator says.
 - Two locations count as one place only if they're spelled the same. So no proof stops a discard
   from deleting a good copy under another spelling, or inside a folder that it names.
-- A reading's age goes by its recorded date. One from a clock that ran ahead can let a discard go on
-  without waiting for that site. Unless the copy is read again, it also counts as recent when its
-  false date comes.
+- A reading's age goes by its recorded date. So unless its copy is read again, one from a clock that
+  ran ahead counts as heard from a day before its false date, and as recent when that date comes.
 - That a route reads its request rightly, and then saves and sends the proved answer, is only
   tested. That gap doesn't affect the rules under "Of every route and job".
 
@@ -256,19 +278,22 @@ stored, with a latest reading that matched.
 
 ### Proved
 
-**Of the evidence** (rules 3 and 4):
+**Of the evidence** (rules 3, 4 and 21):
 
 - A checksum's count of witnesses is exact. Copies that share a doubtful source add one between
   them, each other copy adds one, and so does the record. A copy that's gone or set aside adds none.
-- There's no dispute just when some copy is good, and any other checksum that a copy gives has one
-  witness, who is outnumbered. Which kind of case a curator is shown is only tested.
+- There's no dispute just when no conflict is kept, some copy is good, and any other checksum that a
+  copy gives has one witness, who is outnumbered. Which kind of case a curator is shown is only
+  tested.
 - After a report, a copy's wrong checksums still count as evidence, unless it has read right or been
-  discarded. Their count of witnesses can still fall: one bad reading of a source makes the copies
-  that came from it one witness, and that can end a dispute.
+  discarded.
+- If a wrong checksum has two witnesses or a kept conflict, it's still in dispute after a report, so
+  long as a copy gives it. That leaves out a right reading, and a reading of that very checksum.
+  Which of those settle it is only tested.
 - A decision ends the dispute. It's refused unless it names the file's current `revision`.
 
-**Of each order that an agent is given or that's listed,** at that moment (rules 1 to 3, 7, 8 and
-14):
+**Of each order that an agent is given or that's listed,** at that moment (rules 1 to 3, 7, 8, 14,
+20 and 22):
 
 - It's an open order of the agent's own site. A reading's `location` is that copy's.
 - A repair's `source` is the site and location of a copy that has passed, and its `location` is
@@ -276,8 +301,10 @@ stored, with a latest reading that matched.
 - The same goes for a `copy` order, whose `location` is `copies/`, its own id and the file's name.
 - A discard's `location` has no stored copy of the file but the damaged one, and the site keeps a
   copy at another location that has passed.
+- A discard's copy has no move that's unconfirmed.
 - A discard has waited for the other sites. Each stored copy has failed twice, or has a good reading
-  from the week before the damaged copy's last one or later, and none is waiting for a recheck.
+  from the week before the damaged copy's last one or later, and at most a day ahead. None is
+  waiting for a recheck.
 - There's no dispute, unless it's a reading.
 
 A reply that's repeated for an `Idempotency-Key` was right when it was first given, and isn't
@@ -308,17 +335,19 @@ writing off that site's, and only if their file can spare them. Each file that i
 with good copies at `min_sites` or more sites that are staying. That it takes all the copies of the
 first 1,000 such files, its history entries and its two counts are only tested.
 
-**Of a report** (rules 5 and 9): it's refused unless it suits its order and is in time. It closes
-the order, and records one reading, dated when that was ordered, or one discard, or at most one new
-copy, with the source that was ordered. It adds none where the file has one that's neither discarded
-nor written off. Finding the order by its id is only tested.
+**Of a report** (rules 5, 9 and 10): it's refused unless it suits its order and is in time. It
+closes the order, and records one reading, dated when that was ordered, or one discard, or at most
+one new copy, with the source that was ordered. It adds none where the file has one that's neither
+discarded nor written off. If it confirms a move, or turns a moved copy `good`, each suspect or
+damaged copy at the site's other locations then waits for a recheck. That's only tested for a move
+in older data, and so is finding the order by its id.
 
 **Of a move** (rule 17): every checksum keeps its count of witnesses. The copy gets the location
 that was sent, waits for a recheck and loses its order to read. Every copy keeps its site, source,
 readings and count of expired repairs, and those at other sites don't change at all. A move to a
-free location is refused just when the copy is gone or unknown, or has an open order to discard it.
-That a stored copy is then given its reading, and which others at the site are reread, are only
-tested. A released copy is never read again.
+free location is refused just when the copy is gone or unknown, or its site has a released copy of
+the file. That the copy is then given its reading, and which others at the site are reread at once,
+are only tested.
 
 **Of every route and job,** including any that's added later:
 
@@ -340,6 +369,10 @@ tested. A released copy is never read again.
 - A copy's location changes only along with a `moved` entry in its file's history, which names the
   caller, the copy and both locations (rule 18). The copy is then waiting for a recheck, and has no
   order to read or discard it.
+- No copy moves at a site that has a released copy of its file (rule 19).
+- A move is unconfirmed until its copy reads right, in answer to an order that was given after it.
+  Until then, that copy isn't released (rule 20).
+- No discard is ordered while a good copy's reading is dated more than a day ahead (rule 22).
 
 **Of who may call** (rule 7): every route is for curators, but for an agent's four and `/healthz`.
 `GET /site` and `GET /orders` look up only the caller's own site. That a token or a key signs in the
@@ -356,8 +389,11 @@ These aren't proved. The store tests them as it runs, and saves nothing if one i
   count, and only a finished copy or a curator's recheck takes it back to zero.
 - On any route, a copy's wrong checksum stays in the evidence until a curator, a right reading or a
   discard takes it out (rule 3).
-- When a copy that's recorded as registered turns `good`, each damaged copy of the file at its site
-  is marked for a recheck (rule 10). For a copy from older data, that's only tested.
+- A kept conflict stays for just as long as a copy is a witness for its checksum, unless that very
+  checksum is read (rule 21).
+- When a copy that's recorded as registered or moved turns `good`, even by a decision, each damaged
+  copy of the file at its site is marked for a recheck (rule 10). For a copy from older data, that's
+  only tested.
 - Each repair that's dropped as expired adds one to its copy's count. Only a finished repair, a
   right reading or a curator's recheck takes that back to zero (rule 12).
 - Whichever route orders a reading, a repair or a new copy charges it to its site's day (rule 6).
@@ -379,8 +415,8 @@ first reading. An agent can still tell that a reading was bad, since a second on
 One test runs the audit against a model of disks that decay, with slow agents who act only on what
 they're told, and curators who change their minds or ask for rechecks. Another has curators register
 and write off copies at random while agents hold orders. Others draw restorations under a second
-spelling, sites that can't make their repairs, jumps of the clock, moves within a site, and changes
-of the settings with withdrawals among them.
+spelling, sites that can't make their repairs, jumps of the clock, changes of the settings with
+withdrawals among them, and moves within a site, some of them mistyped, made late or through a link.
 
 Files are kept in memory, and their history on disk. 30,000 files with three copies each took 90 MB.
 `?status=overdue` and `?status=short` look through the sound files too, which took 20 ms at that
