@@ -132,8 +132,8 @@ SPEC.md is a short brief, so these were decided without the owner.
   While it's due, the copy's `next_reading` is when its last one stopped being recent.
 - A withdrawal takes all of a site's stored and released copies of a file, or none. `remaining`
   doesn't count a `copy` order that the site still has open.
-- Moving a damaged copy opens `move_unconfirmed` at once. While it's kept, it counts toward the three
-  damaged copies after which its site gets no more repairs.
+- Moving a damaged copy opens `move_unconfirmed` at once. While it's kept, it counts toward the
+  three damaged copies after which its site gets no more repairs.
 - A move leaves open an order to repair that copy, or to copy from it. One that copies from it isn't
   listed until the copy has passed at its new location.
 - Sites and files are never removed or renamed.

@@ -33,6 +33,7 @@ pub fn hand_out(edit state: State, edit tx: Tx, site: Str, wanted: Size) -> List
   var assigned = List<Assignment>()
   policy = state.policy()
   for stage in Stage.all {
+    // Each stage adds to a batch that's already justified and charged.
     invariant gives_just(old state, state, site, tx.now, assigned)
 
     if assigned.size == wanted { break }
