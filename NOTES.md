@@ -1,40 +1,5 @@
 # Notes
 
-## Open questions about the spec
-
-SPEC.md is a short brief, so these were decided without the owner.
-
-- **How recent is "recently verified"?** Seven days, counted from when the reading was ordered.
-- **What is a "doubtful source"?** A copy that isn't known to be good today: it has never been read,
-  its latest reading disagrees with the record, or it's gone.
-- **When does independent evidence "conflict"?** When two independent witnesses agree on a checksum
-  other than the record's, even if they're outnumbered. Decay doesn't give the same wrong checksum
-  twice, so that goes to a curator. The deposit record is one witness, and not the last word.
-- **What are a site's "daily limits"?** A number of bytes and a number of files for each UTC day,
-  counted when the work is handed out.
-- **How often is a healthy copy reread?** Every 90 days.
-- **May a silent site hold up a discard?** Yes. Repairs go ahead, but the damaged copies are kept
-  until that site's copy is written off, or has a reading from the week before the damage was
-  confirmed or later, since it could still make a tie. A copy that has itself failed twice doesn't
-  hold one up, however old its readings are.
-- **Is a repair still "open" once its copy is written off?** Only for its location. The order isn't
-  listed and its report gets 404, but the agent may still act on it, so its location stays taken
-  until it would have expired (rule 8).
-- **Is a damaged copy reread if the one that passed has the very same location?** No. Only older
-  data has that, rule 8 already keeps it, and case 7 of the ticket on restoring in place says that
-  the site then gets no new orders.
-- **Is a file that's both overdue and at too few sites `short`?** No, it's `overdue`. Only a file
-  that would be `sound` is `short`. Its `good_sites` still shows the shortage, in lists too.
-- **May a site's daily bytes drop below a file that it has an open `copy` order for?** No, that gets
-  `file_too_large`, as for a file that it holds. The new copy could never be read otherwise.
-- **May a copy move to a location that's taken?** No. The ticket on moves doesn't name that refusal,
-  but rule 9 needs it. It gets `location_taken`, as a registration does.
-- **Does a decision confirm a move, if it accepts what the copy read at its new location?** No. The
-  copy turns `good`, but only a reading that's right when it's reported confirms a move (rule 20).
-- **Which source settles a conflict by reading as its checksum, and when?** One that all the copies
-  that agreed descend from, even those that are gone by then. It does so even if it first gave
-  another bad reading. A source of only some of them explains nothing, so the conflict stays.
-
 ## Rules that must always hold
 
 1. The last good copy is never overwritten. A damaged copy is kept until a replacement at its own
@@ -70,6 +35,28 @@ SPEC.md is a short brief, so these were decided without the owner.
 
 ## Other rules
 
+- A source is recently verified for seven days, counted from when its reading was ordered.
+- A source is doubtful if it has never been read, its latest reading disagrees with the record, or
+  it's gone.
+- The evidence is in conflict when two independent witnesses agree on a checksum other than the
+  record's, even if they're outnumbered. The deposit record is one witness, and not the last word.
+- A site's daily limits are a number of bytes and a number of files for each UTC day, counted when
+  the work is handed out.
+- A healthy copy is reread every 90 days.
+- A silent site holds up a discard, though not a repair, until its copy is written off or has a
+  reading from the week before the damage was confirmed or later. A copy that has itself failed
+  twice doesn't hold one up, however old its readings are.
+- Once a copy is written off, its repair isn't listed and its report gets 404. The agent may still
+  act on it, so its location stays taken until it would have expired (rule 8).
+- A damaged copy isn't reread if the one that passed has the very same location. Only older data has
+  that, and rule 8 already keeps it.
+- A file that's both overdue and at too few sites is `overdue`. Its `good_sites` still shows the
+  shortage, in lists too.
+- A move to a location that's taken gets `location_taken`, as a registration does.
+- A decision can turn a moved copy `good`, but only a reading that's right when it's reported
+  confirms a move (rule 20).
+- A source settles a conflict by reading as its checksum only if all the copies that agreed descend
+  from it, even those that are gone by then. It does so even if it first gave another bad reading.
 - Work is handed out in this order: discards, repairs, second readings, rechecks, comparisons with a
   damaged copy, first readings, routine readings, `copy` orders, and the extra readings that a
   `copy` order or a withdrawal waits for. The last two go by file name. A file that doesn't fit in
@@ -119,7 +106,8 @@ SPEC.md is a short brief, so these were decided without the owner.
   open order that would delete or write over another stored copy isn't listed. If its agent reports
   it done anyway, the file's copy at that location is read again, and none is added. The report of a
   repair over another file's copy gets 409.
-- A site's daily bytes can't be less than the largest file that it holds or is ordered to copy.
+- A site's daily bytes can't be less than the largest file that it holds or is ordered to copy. A
+  lower limit gets `file_too_large`.
 - A copy can't be written off while its site has an open order to discard it.
 - A write-off may leave a suspect copy, or no good one. The copy stops being a witness, so one that
   agreed with it can later be replaced with no decision.
