@@ -1,9 +1,11 @@
-// The stored data, and the rules that every change to it has to pass.
+// The stored data, and the rules that every change to it has to pass. Most are in guards.stet.
+part guards
+
 import error
 import time
 import server/saved_state { Tx }
 import server/store
-import ./access
+import ./access { acting_site, is_curator }
 import ./copying
 import ./evidence
 import ./file { File }
@@ -167,22 +169,11 @@ pub State is saved_state.Stored {
 
   fn rules(before: State, after: State, edit tx: Tx) {
     // A new table won't compile until it's listed here.
-    State { sites, files, usage, history, min_sites } = after
+    State { sites: _, files, usage: _, history, min_sites: _ } = after
 
-    only_curators = sites.all_changes(before.sites, (_, _, _) => access.is_curator(tx))
-    tx.guard_rule("only a curator changes a site", only_curators)
-
-    curator_sets_policy = min_sites == before.min_sites or access.is_curator(tx)
-    tx.guard_rule("only a curator changes the policy", curator_sets_policy)
-
-    curator_deposits = files.all_changes(before.files, (_, was, now) => {
-      was is not none
-        or (access.is_curator(tx) and now?.replicas.size == 0 and now?.copy_orders.size == 0)
-    })
-
-    tx.guard_rule("a curator makes a deposit record", curator_deposits)
-
-    records_are_fixed = files.all_changes(before.files, (_, was, now) => match (was, now) {
+    // Keep a `proved require` in this function. That's what hands those in guards.stet on to each
+    // route and job.
+    records_are_fixed = files.all_changes(before.files, (_, was, file) => match (was, file) {
       (none, _) => true
       (some(_), none) => false
       (some(earlier), some(later)) => rules.keeps_records(earlier, later)
@@ -191,204 +182,15 @@ pub State is saved_state.Stored {
     kept_records = tx.keeps_rule("nobody rewrites a deposit record or a lineage", records_are_fixed)
     proved require kept_records
 
-    curator_moves =
-      access.is_curator(tx) or all_edits(before, after, (was, now) => rules.moves_nothing(was, now))
-
-    tx.guard_rule("only a curator moves a copy", curator_moves)
-
-    moves_on_record = all_named_edits(before, after, (name, was, now) => {
-      rules.moves_are_recorded(was, now, event => {
-        adds_entry(before, after, name, Entry { at: tx.now, by: tx.user_id, event })
-      })
-    })
-
-    kept_moves_on_record = tx.keeps_rule("each move is in the file's history", moves_on_record)
-    proved require kept_moves_on_record
-
-    rereads_moved = all_edits(before, after, (was, now) => rules.moved_copies_are_reread(was, now))
-    kept_rereads_moved =
-      tx.keeps_rule("a moved copy is read again, and leaves no order behind", rereads_moved)
-    proved require kept_rereads_moved
-
-    moves_wait = all_edits(before, after, (was, now) => rules.moves_wait_for_discards(was, now))
-    kept_moves_wait = tx.keeps_rule("no copy moves beside a released one", moves_wait)
-    proved require kept_moves_wait
-
-    confirmed = all_edits(before, after, (was, now) => rules.only_readings_confirm_moves(was, now))
-    kept_confirmed = tx.keeps_rule("a move is unconfirmed until its copy reads right", confirmed)
-    proved require kept_confirmed
-
-    safe = all_edits(before, after, (was, now) => rules.orders_are_safe(was, now, tx.now))
-    kept_safe =
-      tx.keeps_rule("a repair or a discard needs a recent good copy, and no dispute", safe)
-    proved require kept_safe
-
-    safe_copies =
-      all_edits(before, after, (was, now) => rules.copy_orders_are_safe(was, now, tx.now))
-    kept_safe_copies =
-      tx.keeps_rule("a new copy needs a recent good source, and no dispute", safe_copies)
-    proved require kept_safe_copies
-
-    needed_copies = all_edits(before, after, (was, now) => {
-      now.copy_orders.is_empty() or rules.copy_orders_are_needed(was, now, after.policy())
-    })
-
-    tx.guard_rule("a new copy is only ordered for a file that lacks one", needed_copies)
-
-    own_places = all_edits(before, after, (was, now) => {
-      rules.arrivals_are_alone(was, now, replica => {
-        after.is_write_target(replica.site, replica.location, tx.now)
-      })
-    })
-
-    tx.guard_rule("a new or moved copy has its location to itself", own_places)
-
-    spares_others = all_named_edits(before, after, (name, was, now) => {
-      rules.orders_spare_other_copies(
-        name,
-        was,
-        now,
-        (site, location) => after.has_copy_at(site, location),
-      )
-    })
-
-    tx.guard_rule("no order deletes or writes over another stored copy", spares_others)
-
-    in_order = all_edits(before, after, (was, now) => rules.standings_are_in_order(was, now))
-    kept_in_order =
-      tx.keeps_rule("a copy is kept until it has failed twice, or is written off", in_order)
-    proved require kept_in_order
-
-    curator_writes_off = access.is_curator(tx)
-      or all_edits(before, after, (was, now) => rules.writes_off_nothing(was, now))
-
-    tx.guard_rule("only a curator writes off a copy", curator_writes_off)
-
-    holds_stay = all_edits(before, after, (was, now) => {
-      rules.writes_off_nothing(was, now) or not rules.lifts_a_hold(was, now)
-    })
-
-    kept_holds = tx.keeps_rule("a write-off doesn't end a dispute over a damaged copy", holds_stay)
-    proved require kept_holds
-
-    own_readings = all_edits(before, after, (was, now) => {
-      rules.readings_are_ordered(was, now, access.acting_site(tx))
-    })
-
-    kept_own_readings =
-      tx.keeps_rule("a reading answers an order to the copy's own site", own_readings)
-    proved require kept_own_readings
-
-    rereads = all_edits(before, after, (was, now) => rules.rereads_beside_new_passes(was, now))
-    tx.guard_rule("damage is read again once a registered or moved copy passes beside it", rereads)
-
-    own_orders = all_edits(before, after, (was, now) => {
-      rules.orders_stay_with_their_site(was, now, access.acting_site(tx), tx.now)
-    })
-
-    kept_own_orders =
-      tx.keeps_rule("only a copy's own site takes an order, or reports it done", own_orders)
-    proved require kept_own_orders
-
-    own_copy_orders = all_edits(before, after, (was, now) => {
-      rules.copy_orders_stay_with_their_site(was, now, access.acting_site(tx), tx.now)
-    })
-
-    kept_own_copy_orders =
-      tx.keeps_rule("only its own site takes or closes an order for a new copy", own_copy_orders)
-    proved require kept_own_copy_orders
-
-    counts_misses = all_edits(before, after, (was, now) => {
-      rules.counts_missed_copies(was, now, access.is_curator(tx), tx.now)
-    })
-
-    tx.guard_rule("an expired order for a new copy is counted against its site", counts_misses)
-
-    counts_expiries = all_edits(before, after, (was, now) => {
-      rules.counts_expired_repairs(was, now, access.is_curator(tx), tx.now)
-    })
-
-    tx.guard_rule("an expired repair is counted until the count starts again", counts_expiries)
-
-    own_copies = access.is_curator(tx) or all_named_edits(before, after, (name, was, now) => {
-      rules.new_copies_are_ordered(name, was, now, access.acting_site(tx))
-    })
-
-    tx.guard_rule("a new copy comes from a curator, or from an order to its site", own_copies)
-
-    curator_decides = access.is_curator(tx)
-      or all_edits(before, after, (was, now) => rules.keeps_decision(was, now))
-
-    tx.guard_rule(
-      "only a curator changes the accepted checksum, or sets a reading aside",
-      curator_decides,
-    )
-
-    keeps_dissent =
-      access.is_curator(tx) or all_edits(before, after, (was, now) => rules.keeps_dissent(was, now))
-
-    tx.guard_rule("a bad reading never takes a witness away", keeps_dissent)
-
-    conflicts_last = all_edits(before, after, (was, now) => rules.conflicts_last(was, now))
-    tx.guard_rule("a conflict is kept while a copy gives its checksum", conflicts_last)
-
-    within_limits = usage.all_changes(before.usage, ((name, _), _, now) => {
-      now is some(used)
-        and sites.get(name) is some(site)
-        and used.bytes <= site.limits.daily_bytes
-        and used.files <= site.limits.daily_files
-    })
-
-    kept_within_limits = tx.keeps_rule("a site's work stays within its daily limits", within_limits)
-    proved require kept_within_limits
-
-    only_rises = usage.all_changes(before.usage, (_, was, now) => {
-      now is some(used) and used.bytes >= (was?.bytes else 0) and used.files >= (was?.files else 0)
-    })
-
-    kept_only_rises = tx.keeps_rule("a day's usage never goes down", only_rises)
-    proved require kept_only_rises
-
-    is_charged = charges_new_work(before, after, tx.now)
-    tx.guard_rule("each reading, repair and new copy is charged to its site's day", is_charged)
-
     history_is_fixed = history.all_old_rows(before.history, _ => false)
     kept_history = tx.keeps_rule("history is never rewritten", history_is_fixed)
     proved require kept_history
+
+    guard_access(before, after, edit tx)
+    guard_evidence(before, after, edit tx)
+    guard_discards_and_repairs(before, after, edit tx)
+    guard_new_copies(before, after, edit tx)
+    guard_locations(before, after, edit tx)
+    guard_daily_limits(before, after, edit tx)
   }
-}
-
-// Whether `rule` holds of each file that a change has edited, as it was and as it is.
-fn all_edits(before: State, after: State, rule: fn(File, File) -> Bool) -> Bool {
-  all_named_edits(before, after, (_, was, now) => rule(was, now))
-}
-
-fn all_named_edits(before: State, after: State, rule: fn(Text, File, File) -> Bool) -> Bool {
-  after.files.all_changes(before.files, (name, was, now) => match (was, now) {
-    (some(earlier), some(later)) => rule(name, earlier, later)
-    else => true
-  })
-}
-
-// Whether a change has put this entry in a file's history.
-fn adds_entry(before: State, after: State, name: Str, entry: Entry) -> Bool {
-  not after.history.all_changes(before.history, (key, _, added) => key.0 != name or added != entry)
-}
-
-// Whether each site's usage today has gone up by just the work that a change has given it.
-fn charges_new_work(before: State, after: State, now: Moment) -> Bool {
-  var sizes = Map<Text, List<Int>>()
-  _ = after.files.all_changes(before.files, (_, earlier, later) => {
-    file = later else return true
-    for site in rules.sites_given_work(earlier, file) {
-      sizes.get_or_insert(site, []).push(file.size)
-    }
-
-    true
-  })
-
-  sizes.all((site, given) => {
-    (was, used) = (before.usage_on(site, now), after.usage_on(site, now))
-    used.files == was.files + given.size and used.bytes == was.bytes + given.sum()
-  })
 }
