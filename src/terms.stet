@@ -4,6 +4,8 @@ import ./checksum { Checksum }
 import ./file { File, Finding, Order, Replica, Standing, Task }
 import ./policy { Policy }
 
+// ## A copy's condition
+
 pub spec fn right_checksum(file: File) -> Checksum { file.decided else file.deposited }
 
 pub spec fn is_right(file: File, finding: Finding) -> Bool {
@@ -15,6 +17,58 @@ pub spec fn is_good(file: File, replica: Replica) -> Bool {
     and replica.latest is some(reading)
     and is_right(file, reading.finding)
 }
+
+pub spec fn is_suspect(file: File, replica: Replica) -> Bool {
+  replica.standing is :stored
+    and replica.latest is not none
+    and not is_good(file, replica)
+    and not failed_twice(file, replica)
+}
+
+pub spec fn failed_twice(file: File, replica: Replica) -> Bool {
+  replica.latest is some(latest)
+    and replica.previous is some(previous)
+    and not is_right(file, latest.finding)
+    and not is_right(file, previous)
+}
+
+pub spec fn is_damaged(file: File, replica: Replica) -> Bool {
+  replica.standing is :stored and failed_twice(file, replica)
+}
+
+pub spec fn passed_this_week(file: File, replica: Replica, now: Moment) -> Bool {
+  is_good(file, replica)
+    and replica.latest is some(reading)
+    and reading.at <= now < reading.at + 168h
+}
+
+// Whether a copy can be relied on, as a source or as a replacement.
+pub spec fn is_reliable(file: File, replica: Replica, now: Moment) -> Bool {
+  passed_this_week(file, replica, now) and not replica.needs_recheck
+}
+
+pub spec fn is_overdue(replica: Replica, now: Moment) -> Bool {
+  replica.standing is :stored
+    and replica.latest is some(reading)
+    and not (-24h <= now - reading.at < 24h * 97)
+}
+
+// ## Locations
+
+pub spec fn is_stored_at(replica: Replica, site: Str) -> Bool {
+  replica.standing is :stored and replica.site == site
+}
+
+// Whether a copy that's neither discarded nor written off is here.
+pub spec fn is_at(replica: Replica, site: Str, location: Str) -> Bool {
+  replica.standing is :stored | :released and replica.site == site and replica.location == location
+}
+
+pub spec fn holds_place(file: File, site: Str, location: Str) -> Bool {
+  any replica in file.replicas { is_at(replica, site, location) }
+}
+
+// ## Witnesses
 
 pub spec fn is_doubtful(file: File, number: Size) -> Bool {
   not (file.replicas.get(number) is some(replica) and is_good(file, replica))
@@ -66,6 +120,8 @@ pub spec fn witness_count(file: File, checksum: Checksum) -> Int {
   copy_witnesses(file, checksum) + if record_gives(file, checksum) { 1 } else { 0 }
 }
 
+// ## Disputes
+
 // Whether a copy speaks for this checksum, and it isn't the accepted one.
 pub spec fn is_rival(file: File, checksum: Checksum) -> Bool {
   checksum != right_checksum(file)
@@ -115,6 +171,8 @@ pub spec fn keeps_dissent(before: File, after: File) -> Bool {
   }
 }
 
+// ## Rechecks
+
 // A copy once it's waiting for a recheck, which the order that it has now won't meet.
 pub spec fn questioned(replica: Replica) -> Replica {
   Replica { ..replica, needs_recheck: true, early_order: replica.order?.id }
@@ -133,20 +191,6 @@ pub spec fn only_questions(before: File, after: File) -> Bool {
     }
 }
 
-// Whether this is a copy's first right reading since its latest move.
-pub spec fn confirms_move(file: File, replica: Replica, finding: Finding) -> Bool {
-  replica.placement is :move_unconfirmed and is_right(file, finding)
-}
-
-// Whether a reading confirms a stored copy's move, or turns it good at any time after that.
-pub spec fn passes_after_move(file: File, replica: Replica, finding: Finding) -> Bool {
-  replica.standing is :stored and is_right(file, finding) and match replica.placement {
-    :unmoved => false
-    :move_unconfirmed => true
-    :move_confirmed => not is_good(file, replica)
-  }
-}
-
 // Whether each suspect or damaged copy at the site's other locations waits for a reading that has
 // yet to be ordered.
 pub spec fn damage_is_in_question(file: File, site: Str, location: Str) -> Bool {
@@ -158,22 +202,7 @@ pub spec fn damage_is_in_question(file: File, site: Str, location: Str) -> Bool 
   }
 }
 
-pub spec fn passed_this_week(file: File, replica: Replica, now: Moment) -> Bool {
-  is_good(file, replica)
-    and replica.latest is some(reading)
-    and reading.at <= now < reading.at + 168h
-}
-
-// Whether a copy can be relied on, as a source or as a replacement.
-pub spec fn is_reliable(file: File, replica: Replica, now: Moment) -> Bool {
-  passed_this_week(file, replica, now) and not replica.needs_recheck
-}
-
-pub spec fn is_overdue(replica: Replica, now: Moment) -> Bool {
-  replica.standing is :stored
-    and replica.latest is some(reading)
-    and not (-24h <= now - reading.at < 24h * 97)
-}
+// ## A file's status
 
 // Whether the file has a copy, and each one that's neither discarded nor written off is good.
 pub spec fn is_intact(file: File) -> Bool {
@@ -207,20 +236,33 @@ pub spec fn shows_health(status: Str, file: File, policy: Policy, now: Moment) -
     and (status == "overdue") == (is_intact(file) and is_late)
 }
 
-pub spec fn failed_twice(file: File, replica: Replica) -> Bool {
-  replica.latest is some(latest)
-    and replica.previous is some(previous)
-    and not is_right(file, latest.finding)
-    and not is_right(file, previous)
+// ## When a reading, a repair or a discard may be ordered
+
+// Whether the evidence allows this work on a copy now.
+pub spec fn is_justified(file: File, number: Size, task: Task, now: Moment) -> Bool {
+  file.replicas.get(number) is some(replica)
+    and replica.standing is :stored | :released
+    and match task {
+      :reread => true
+      :repair(source) => file.replicas.get(source) is some(used)
+        and is_reliable(file, used, now)
+        and is_undisputed(file)
+      :discard => (is_damaged(file, replica) or replica.standing is :released)
+        and replica.placement is not :move_unconfirmed
+        and is_replaced(file, number, now)
+        and replica.latest is some(damage)
+        and all_are_heard(file, damage.at, now)
+        and deletes_no_stored_copy(file, number)
+        and is_undisputed(file)
+    }
 }
 
-pub spec fn is_damaged(file: File, replica: Replica) -> Bool {
-  replica.standing is :stored and failed_twice(file, replica)
-}
-
-// Whether a copy may be given a new order to repair it.
-pub spec fn is_repairable(file: File, replica: Replica) -> Bool {
-  is_damaged(file, replica) and replica.expired_repairs < 3
+// Whether the site of this copy keeps another that can be relied on.
+pub spec fn is_replaced(file: File, number: Size, now: Moment) -> Bool {
+  file.replicas.get(number) is some(doomed) and any other in 0..file.replicas.size {
+    kept = file.replicas[other]
+    other != number and kept.site == doomed.site and is_reliable(file, kept, now)
+  }
 }
 
 // Whether every stored copy has either failed twice, or passed between a week before `damage_found`
@@ -248,49 +290,13 @@ pub spec fn deletes_no_stored_copy(file: File, number: Size) -> Bool {
   }
 }
 
-// Whether a copy that's neither discarded nor written off is here.
-pub spec fn is_at(replica: Replica, site: Str, location: Str) -> Bool {
-  replica.standing is :stored | :released and replica.site == site and replica.location == location
-}
-
-pub spec fn holds_place(file: File, site: Str, location: Str) -> Bool {
-  any replica in file.replicas { is_at(replica, site, location) }
-}
-
-// Whether this site may delete one of the file's copies at any time.
-pub spec fn awaits_discard_at(file: File, site: Str) -> Bool {
-  any replica in file.replicas { replica.site == site and replica.standing is :released }
-}
-
-// Whether the site of this copy keeps another that can be relied on.
-pub spec fn is_replaced(file: File, number: Size, now: Moment) -> Bool {
-  file.replicas.get(number) is some(doomed) and any other in 0..file.replicas.size {
-    kept = file.replicas[other]
-    other != number and kept.site == doomed.site and is_reliable(file, kept, now)
-  }
-}
-
-// Whether the evidence allows this work on a copy now.
-pub spec fn is_justified(file: File, number: Size, task: Task, now: Moment) -> Bool {
-  file.replicas.get(number) is some(replica)
-    and replica.standing is :stored | :released
-    and match task {
-      :reread => true
-      :repair(source) => file.replicas.get(source) is some(used)
-        and is_reliable(file, used, now)
-        and is_undisputed(file)
-      :discard => (is_damaged(file, replica) or replica.standing is :released)
-        and replica.placement is not :move_unconfirmed
-        and is_replaced(file, number, now)
-        and replica.latest is some(damage)
-        and all_are_heard(file, damage.at, now)
-        and deletes_no_stored_copy(file, number)
-        and is_undisputed(file)
-    }
-}
-
 pub spec fn is_listable(file: File, number: Size, order: Order, now: Moment) -> Bool {
   now < order.issued + 24h and is_justified(file, number, order.task, now)
+}
+
+// Whether a copy may be given a new order to repair it.
+pub spec fn is_repairable(file: File, replica: Replica) -> Bool {
+  is_damaged(file, replica) and replica.expired_repairs < 3
 }
 
 // Whether this damaged copy is all that its site stores, and there's a source to repair it from.
@@ -305,6 +311,53 @@ pub spec fn needs_first_repair(file: File, number: Size, now: Moment) -> Bool {
       other == number or beside.site != replica.site or beside.standing is not :stored
     }
 }
+
+// ## When a new copy may be ordered
+
+// Whether a new copy may be made from the one with this number.
+pub spec fn is_safe_source(file: File, source: Size, now: Moment) -> Bool {
+  file.replicas.get(source) is some(used) and is_reliable(file, used, now) and is_undisputed(file)
+}
+
+// Whether all that the site stores is damaged, and that's three copies, or three repairs of the
+// newest have expired.
+pub spec fn has_given_up(file: File, site: Str) -> Bool {
+  (every replica in file.replicas {
+    if is_stored_at(replica, site) { failed_twice(file, replica) }
+  })
+    and file.replicas.last_where(replica => is_stored_at(replica, site)) is some(newest)
+    and (newest.expired_repairs >= 3
+      or file.replicas.count(replica => is_stored_at(replica, site)) >= 3)
+}
+
+pub spec fn keeps_a_copy(file: File, site: Str) -> Bool {
+  (any replica in file.replicas { is_stored_at(replica, site) }) and not has_given_up(file, site)
+}
+
+// How many sites that aren't retiring keep a copy, or have an open order to make one.
+pub spec fn covering_sites(file: File, policy: Policy) -> Int {
+  keeping = range_list(0, file.replicas.size).count(number => {
+    site = file.replicas[number].site
+    is_first_at_site(file, number) and not policy.retiring.has(site) and keeps_a_copy(file, site)
+  })
+
+  keeping + file.copy_orders.count(order => {
+    not policy.retiring.has(order.site) and not keeps_a_copy(file, order.site)
+  })
+}
+
+// Whether the file lacks a copy, and this site is one that may make it.
+pub spec fn needs_copy_at(file: File, site: Str, policy: Policy) -> Bool {
+  covering_sites(file, policy) < policy.min_sites
+    and policy.receiving.has(site)
+    and file.missed_by.count(missed => missed == site) < 3
+    and (every order in file.copy_orders { order.site != site })
+    and every replica in file.replicas {
+      replica.site != site or replica.standing is :discarded | :written_off
+    }
+}
+
+// ## What giving an order changes
 
 // Whether a copy had no order and has just been given one. Only a discard releases it.
 pub spec fn is_given_order(before: Replica, after: Replica, now: Moment) -> Bool {
@@ -352,51 +405,52 @@ spec fn only_gains_copy_orders(before: File, after: File, site: Str, now: Moment
     }
 }
 
-// Whether a new copy may be made from the one with this number.
-pub spec fn is_safe_source(file: File, source: Size, now: Moment) -> Bool {
-  file.replicas.get(source) is some(used) and is_reliable(file, used, now) and is_undisputed(file)
+// ## Moves within a site
+
+// Whether this site may delete one of the file's copies at any time.
+pub spec fn awaits_discard_at(file: File, site: Str) -> Bool {
+  any replica in file.replicas { replica.site == site and replica.standing is :released }
 }
 
-pub spec fn is_stored_at(replica: Replica, site: Str) -> Bool {
-  replica.standing is :stored and replica.site == site
-}
-
-// Whether all that the site stores is damaged, and that's three copies, or three repairs of the
-// newest have expired.
-pub spec fn has_given_up(file: File, site: Str) -> Bool {
-  (every replica in file.replicas {
-    if is_stored_at(replica, site) { failed_twice(file, replica) }
-  })
-    and file.replicas.last_where(replica => is_stored_at(replica, site)) is some(newest)
-    and (newest.expired_repairs >= 3
-      or file.replicas.count(replica => is_stored_at(replica, site)) >= 3)
-}
-
-pub spec fn keeps_a_copy(file: File, site: Str) -> Bool {
-  (any replica in file.replicas { is_stored_at(replica, site) }) and not has_given_up(file, site)
-}
-
-// How many sites that aren't retiring keep a copy, or have an open order to make one.
-pub spec fn covering_sites(file: File, policy: Policy) -> Int {
-  keeping = range_list(0, file.replicas.size).count(number => {
-    site = file.replicas[number].site
-    is_first_at_site(file, number) and not policy.retiring.has(site) and keeps_a_copy(file, site)
-  })
-
-  keeping + file.copy_orders.count(order => {
-    not policy.retiring.has(order.site) and not keeps_a_copy(file, order.site)
-  })
-}
-
-// Whether the file lacks a copy, and this site is one that may make it.
-pub spec fn needs_copy_at(file: File, site: Str, policy: Policy) -> Bool {
-  covering_sites(file, policy) < policy.min_sites
-    and policy.receiving.has(site)
-    and file.missed_by.count(missed => missed == site) < 3
-    and (every order in file.copy_orders { order.site != site })
-    and every replica in file.replicas {
-      replica.site != site or replica.standing is :discarded | :written_off
+// Whether one copy has a new location, is waiting to be read and has no order to read it, and all
+// else that has changed is that some others at its site are to be read again.
+pub spec fn only_moves(before: File, after: File, moved: Size, location: Str) -> Bool {
+  after == File { ..before, replicas: after.replicas }
+    and after.replicas.size == before.replicas.size
+    and every number in 0..before.replicas.size {
+      (was, now) = (before.replicas[number], after.replicas[number])
+      if number == moved {
+        order = if was.order?.task is some(:reread) { none } else { was.order }
+        now == Replica {
+          ..questioned(was),
+          location: now.location,
+          order,
+          placement: :move_unconfirmed,
+        } and now.location == location
+      } else {
+        now == was or (now == questioned(was) and before.replicas.get(moved)?.site == was.site)
+      }
     }
+}
+
+// Whether this is a copy's first right reading since its latest move.
+pub spec fn confirms_move(file: File, replica: Replica, finding: Finding) -> Bool {
+  replica.placement is :move_unconfirmed and is_right(file, finding)
+}
+
+// Whether a reading confirms a stored copy's move, or turns it good at any time after that.
+pub spec fn passes_after_move(file: File, replica: Replica, finding: Finding) -> Bool {
+  replica.standing is :stored and is_right(file, finding) and match replica.placement {
+    :unmoved => false
+    :move_unconfirmed => true
+    :move_confirmed => not is_good(file, replica)
+  }
+}
+
+// ## Withdrawals
+
+pub spec fn is_settled(file: File, replica: Replica, now: Moment) -> Bool {
+  is_good(file, replica) and not is_overdue(replica, now) and not replica.needs_recheck
 }
 
 // How many sites that aren't retiring have a good copy that's neither overdue nor waiting for a
@@ -408,17 +462,6 @@ pub spec fn settled_sites(file: File, policy: Policy, now: Moment) -> Int {
       and not policy.retiring.has(site)
       and any replica in file.replicas { replica.site == site and is_settled(file, replica, now) }
   })
-}
-
-pub spec fn is_settled(file: File, replica: Replica, now: Moment) -> Bool {
-  is_good(file, replica) and not is_overdue(replica, now) and not replica.needs_recheck
-}
-
-pub spec fn is_suspect(file: File, replica: Replica) -> Bool {
-  replica.standing is :stored
-    and replica.latest is not none
-    and not is_good(file, replica)
-    and not failed_twice(file, replica)
 }
 
 // Whether a withdrawal may write off this site's copies of the file.
@@ -445,26 +488,5 @@ pub spec fn only_loses_copies_at(before: File, after: File, site: Str) -> Bool {
         or (was.site == site
           and was.standing is :stored | :released
           and now == Replica { ..was, standing: :written_off, order })
-    }
-}
-
-// Whether one copy has a new location, is waiting to be read and has no order to read it, and all
-// else that has changed is that some others at its site are to be read again.
-pub spec fn only_moves(before: File, after: File, moved: Size, location: Str) -> Bool {
-  after == File { ..before, replicas: after.replicas }
-    and after.replicas.size == before.replicas.size
-    and every number in 0..before.replicas.size {
-      (was, now) = (before.replicas[number], after.replicas[number])
-      if number == moved {
-        order = if was.order?.task is some(:reread) { none } else { was.order }
-        now == Replica {
-          ..questioned(was),
-          location: now.location,
-          order,
-          placement: :move_unconfirmed,
-        } and now.location == location
-      } else {
-        now == was or (now == questioned(was) and before.replicas.get(moved)?.site == was.site)
-      }
     }
 }
