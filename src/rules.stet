@@ -183,19 +183,27 @@ pub fn orders_are_safe(before: File, after: File, now: Moment) -> Bool {
 }
 
 fn is_safe(file: File, replica: Replica, order: Order, now: Moment) -> Bool {
-  has_basis = match order.task {
-    :reread => return true
-    :repair(source) => failed_twice(file, replica)
-      and replica.expired_repairs < 3
-      and file.replicas.get(source) is some(used)
-      and passed_lately(file, used, now)
-    :discard => replica.standing is :released
-      and replica.placement is not :move_unconfirmed
-      and file.replicas.any(other => other.site == replica.site and passed_lately(file, other, now))
-      and not file.replicas.any(other => passed_at_a_false_date(file, other, now))
+  match order.task {
+    :reread => true
+    :repair(source) => is_safe_repair(file, replica, source, now)
+    :discard => is_safe_discard(file, replica, now)
   }
+}
 
-  has_basis and is_undisputed(file)
+fn is_safe_repair(file: File, replica: Replica, source: Size, now: Moment) -> Bool {
+  failed_twice(file, replica)
+    and replica.expired_repairs < 3
+    and file.replicas.get(source) is some(used)
+    and passed_lately(file, used, now)
+    and is_undisputed(file)
+}
+
+fn is_safe_discard(file: File, replica: Replica, now: Moment) -> Bool {
+  replica.standing is :released
+    and replica.placement is not :move_unconfirmed
+    and file.replicas.any(other => other.site == replica.site and passed_lately(file, other, now))
+    and not file.replicas.any(other => passed_at_a_false_date(file, other, now))
+    and is_undisputed(file)
 }
 
 // Whether copies leave the audit only as they should, and never come back.
