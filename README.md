@@ -95,7 +95,7 @@ After three of a site's orders to copy a file have expired in a row, it isn't gi
 you ask for a recheck. A site is never given a file that's larger than its `daily_bytes`. Neither
 opens a case, so watch `?status=short`.
 
-## Moving a collection off a site
+## Retiring a site
 
 Here Delft closes and Utrecht takes over, with every file kept at two sites.
 
@@ -403,7 +403,7 @@ These aren't proved. The store tests them as it runs, and saves nothing if one i
 
 ### Only tested
 
-The schedule, its extra readings and its priorities, that repairs and moves off a site do finish,
+The schedule, its extra readings and its priorities, that repairs and retirements do finish,
 that every order that still stands is listed, that a free location can be registered or moved to,
 that a fitting decision or write-off is accepted, that `revision` goes up with the evidence or a
 move, that a bad first reading has its source rechecked, what curators are shown, starting on older

@@ -264,10 +264,10 @@ fn candidates(
   match stage {
     :audit => files_to_audit(state, site, now, per_queue)
     :new_copies if not policy.receiving.has(site) => []
-    :new_copies => files_to_move(state, site, policy, now, per_queue, file => {
+    :new_copies => files_needing_sites(state, site, policy, now, per_queue, file => {
       copying.source_for(file, site, policy, now) is not none
     })
-    :extra_readings => files_to_move(state, site, policy, now, per_queue, file => {
+    :extra_readings => files_needing_sites(state, site, policy, now, per_queue, file => {
       file.replicas.any(replica => {
         replica.site == site
           and replica.order is none
@@ -279,7 +279,7 @@ fn candidates(
 
 // The first files by name that fit in the rest of the site's day, and that `has_work` picks. It
 // only looks at those that have too few sites or a retiring one, so it costs nothing otherwise.
-fn files_to_move(
+fn files_needing_sites(
   state: State,
   site: Str,
   policy: Policy,

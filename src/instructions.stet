@@ -42,7 +42,7 @@ pub fn new_orders(edit state: State, edit tx: Tx, site: Str, wanted: Size) -> Li
   for done, assigned in assignments {
     invariant views.count(told => told.action != "discard")
       == assignments[..done].count(given => not dispatch.is_discard(given))
-    invariant views.sum(told => bytes_to_move(told))
+    invariant views.sum(told => bytes_charged(told))
       == assignments[..done].sum(given => dispatch.bytes_of(old state, given))
 
     file = state.files.get(assigned.file) else panic("an assigned file is there")
@@ -230,13 +230,13 @@ spec fn is_charged_for(
   was = before.usage.row((site, time.date(now))) else Usage {}
   used = after.usage.row((site, time.date(now))) else Usage {}
   used.files == was.files + batch.count(told => told.action != "discard")
-    and used.bytes == was.bytes + batch.sum(told => bytes_to_move(told))
+    and used.bytes == was.bytes + batch.sum(told => bytes_charged(told))
     and (used.files == was.files
       or (after.sites.row(site)?.limits is some(limits)
         and used.files <= limits.daily_files
         and used.bytes <= limits.daily_bytes))
 }
 
-spec fn bytes_to_move(told: OrderView) -> Int {
+spec fn bytes_charged(told: OrderView) -> Int {
   if told.action == "discard" { 0 } else { told.size }
 }

@@ -1,4 +1,4 @@
-// Moving files off a site, through the real server.
+// Retiring a site, through the real server.
 import tasks
 import server/scenarios { Reply, day, move_clock }
 import ./scenes {

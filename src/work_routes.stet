@@ -15,7 +15,8 @@ import ./paging { Page, PageSize, Wanted }
 import ./state { database }
 
 pub fn add_routes(edit router: http.Router<Text>) {
-  // While files are being moved this looks through them, which mustn't lock an agent out.
+  // While a site is receiving or retiring, this looks through every file that needs another site,
+  // which mustn't lock an agent out.
   router.with(http.Options { cpu: 10s }, group => group.write("POST /orders", take_orders))
   router.write("POST /orders/:id/report", report)
   router.read("GET /orders", list_orders)

@@ -1,4 +1,4 @@
-// Moves a collection off a site through the built server. It takes more than one withdrawal, and
+// Retires a site through the built server. It takes more than one withdrawal, and
 // the first files by name are too large for the receiving site, so they mustn't hold up the rest.
 import json { Json }
 import tasks
