@@ -31,9 +31,12 @@ pub fn decide(edit file: File, chosen: Checksum, revision: Int) {
 
   // It changes nothing of a copy but what's set aside, and whether it's read again.
   claim file.replicas.size == (old file).replicas.size and every number in 0..file.replicas.size {
-    (was, now) = ((old file).replicas[number], file.replicas[number])
-    now == was
-      or is_at_most_questioned(Replica { ..was, overruled: now.overruled, dissent: [] }, now)
+    (was, replica) = ((old file).replicas[number], file.replicas[number])
+    replica == was
+      or is_at_most_questioned(
+        Replica { ..was, overruled: replica.overruled, dissent: [] },
+        replica,
+      )
   }
 
   if revision != file.revision { fail Refusal.evidence_changed }

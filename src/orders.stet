@@ -180,16 +180,16 @@ spec fn can_settle(file: File, report: Report, checksum: Checksum) -> Bool {
 spec fn records_report(before: File, after: File, number: Size, report: Report) -> Bool {
   before.replicas.get(number) is some(was)
     and was.order is some(order)
-    and after.replicas.get(number) is some(now)
+    and after.replicas.get(number) is some(replica)
     and after.deposited == before.deposited
     and after.decided == before.decided
     and after.size == before.size
     and match (order.task, report) {
-      (:reread, :found(finding)) => now == Replica {
+      (:reread, :found(finding)) => replica == Replica {
         ..was,
         latest: Reading { finding, at: order.issued },
         previous: was.latest?.finding,
-        dissent: now.dissent,
+        dissent: replica.dissent,
         needs_recheck: was.early_order == order.id,
         order: none,
         expired_repairs: if is_right(before, finding) { 0 } else { was.expired_repairs },
@@ -199,14 +199,14 @@ spec fn records_report(before: File, after: File, number: Size, report: Report) 
           was.placement
         },
       }
-        and every checksum in now.dissent {
+        and every checksum in replica.dissent {
           not is_right(before, finding)
             and (was.dissent.has(checksum) or was.latest?.finding == Finding.checksum(checksum))
         }
       (:discard, _) => was.standing is :released
-        and now == Replica { ..was, standing: :discarded, order: none }
-      else => now == Replica { ..was, order: none, expired_repairs: 0 }
-        or now == Replica { ..questioned(was), order: none, expired_repairs: 0 }
+        and replica == Replica { ..was, standing: :discarded, order: none }
+      else => replica == Replica { ..was, order: none, expired_repairs: 0 }
+        or replica == Replica { ..questioned(was), order: none, expired_repairs: 0 }
     }
     and before.replicas.size <= after.replicas.size <= before.replicas.size + 1
     and (every other in 0..before.replicas.size {

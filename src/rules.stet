@@ -14,8 +14,8 @@ pub fn keeps_records(before: File, after: File) -> Bool {
     and after.size == before.size
     and after.replicas.size >= before.replicas.size
     and every number in 0..before.replicas.size {
-      (was, now) = (before.replicas[number], after.replicas[number])
-      now.site == was.site and now.source == was.source
+      (was, replica) = (before.replicas[number], after.replicas[number])
+      replica.site == was.site and replica.source == was.source
     }
 }
 
@@ -109,40 +109,43 @@ pub fn copy_orders_stay_with_their_site(
 // once. Nothing meets a recheck but a reading that was ordered after it.
 pub fn readings_are_ordered(before: File, after: File, agent_site: Str?) -> Bool {
   every number in 0..after.replicas.size {
-    now = after.replicas[number]
+    replica = after.replicas[number]
     if before.replicas.get(number) is some(was) {
-      keeps_readings(was, now) or (agent_site == now.site and answers_order_to_read(was, now))
+      keeps_readings(was, replica)
+        or (agent_site == replica.site and answers_order_to_read(was, replica))
     } else {
-      now.latest is none and now.previous is none and now.dissent.is_empty()
+      replica.latest is none and replica.previous is none and replica.dissent.is_empty()
     }
   }
 }
 
-fn keeps_readings(was: Replica, now: Replica) -> Bool {
-  now.latest == was.latest
-    and now.previous == was.previous
-    and (now.dissent == was.dissent or now.dissent.is_empty())
-    and ((now.needs_recheck, now.early_order) == (was.needs_recheck, was.early_order)
-      or (now.needs_recheck and now.early_order == was.order?.id))
+fn keeps_readings(was: Replica, replica: Replica) -> Bool {
+  replica.latest == was.latest
+    and replica.previous == was.previous
+    and (replica.dissent == was.dissent or replica.dissent.is_empty())
+    and ((replica.needs_recheck, replica.early_order) == (was.needs_recheck, was.early_order)
+      or (replica.needs_recheck and replica.early_order == was.order?.id))
 }
 
-fn answers_order_to_read(was: Replica, now: Replica) -> Bool {
+fn answers_order_to_read(was: Replica, replica: Replica) -> Bool {
   was.order is some(order)
     and order.task is :reread
-    and now.order is none
-    and now.latest?.at == order.issued
-    and now.previous == was.latest?.finding
-    and (now.needs_recheck or was.early_order != order.id)
+    and replica.order is none
+    and replica.latest?.at == order.issued
+    and replica.previous == was.latest?.finding
+    and (replica.needs_recheck or was.early_order != order.id)
 }
 
 // Whether each copy still speaks for every wrong checksum that it did, unless it has passed or is
 // discarded.
 pub fn keeps_dissent(before: File, after: File) -> Bool {
   every number in 0..min(before.replicas.size, after.replicas.size) {
-    (was, now) = (before.replicas[number], after.replicas[number])
-    has_passed(after, now) or now.standing is :discarded or checksums_given(was).all(given => {
-      given == before.accepted() or not speaks_for(was, given) or speaks_for(now, given)
-    })
+    (was, replica) = (before.replicas[number], after.replicas[number])
+    has_passed(after, replica)
+      or replica.standing is :discarded
+      or checksums_given(was).all(given => {
+        given == before.accepted() or not speaks_for(was, given) or speaks_for(replica, given)
+      })
   }
 }
 
@@ -163,8 +166,8 @@ fn is_rival(file: File, checksum: Checksum) -> Bool {
 
 fn has_just_read(before: File, after: File, checksum: Checksum) -> Bool {
   any number in 0..min(before.replicas.size, after.replicas.size) {
-    (was, now) = (before.replicas[number], after.replicas[number])
-    answers_order_to_read(was, now) and now.latest?.finding == Finding.checksum(checksum)
+    (was, replica) = (before.replicas[number], after.replicas[number])
+    answers_order_to_read(was, replica) and replica.latest?.finding == Finding.checksum(checksum)
   }
 }
 
@@ -213,9 +216,9 @@ pub fn standings_are_in_order(before: File, after: File) -> Bool {
   }
 
   every number in 0..min(before.replicas.size, after.replicas.size) {
-    (was, now) = (before.replicas[number], after.replicas[number])
-    match (was.standing, now.standing) {
-      (:stored, :released) => failed_twice(after, now) and now.order?.task is some(:discard)
+    (was, replica) = (before.replicas[number], after.replicas[number])
+    match (was.standing, replica.standing) {
+      (:stored, :released) => failed_twice(after, replica) and replica.order?.task is some(:discard)
       (:released, :discarded) => true
       (:stored | :released, :written_off) => was.order?.task is not some(:discard)
       (earlier, later) => earlier == later
@@ -255,14 +258,14 @@ pub fn orders_spare_other_copies(
 // for a reading that has yet to be ordered.
 pub fn rereads_beside_new_passes(before: File, after: File) -> Bool {
   every number in 0..min(before.replicas.size, after.replicas.size) {
-    (was, now) = (before.replicas[number], after.replicas[number])
-    is_confirmed = was.placement is :move_unconfirmed and now.placement is :move_confirmed
-    is_new_pass = (now.origin is :registered or now.placement is not :unmoved)
-      and has_passed(after, now)
+    (was, replica) = (before.replicas[number], after.replicas[number])
+    is_confirmed = was.placement is :move_unconfirmed and replica.placement is :move_confirmed
+    is_new_pass = (replica.origin is :registered or replica.placement is not :unmoved)
+      and has_passed(after, replica)
       and (is_confirmed or not has_passed(before, was))
     not is_new_pass or after.replicas.all(other => {
       is_at_risk =
-        other.site == now.site and other.standing is :stored and failed_twice(after, other)
+        other.site == replica.site and other.standing is :stored and failed_twice(after, other)
       not is_at_risk or (other.needs_recheck and other.early_order == other.order?.id)
     })
   }
@@ -407,22 +410,22 @@ pub fn moves_are_recorded(before: File, after: File, is_on_record: fn(Event) -> 
 // location.
 pub fn moved_copies_are_reread(before: File, after: File) -> Bool {
   every number in 0..min(before.replicas.size, after.replicas.size) {
-    (was, now) = (before.replicas[number], after.replicas[number])
-    now.location == was.location
-      or (now.needs_recheck and now.order?.task is not some(:reread | :discard))
+    (was, replica) = (before.replicas[number], after.replicas[number])
+    replica.location == was.location
+      or (replica.needs_recheck and replica.order?.task is not some(:reread | :discard))
   }
 }
 
 // Whether each move starts out unconfirmed, and only a right reading confirms one.
 pub fn only_readings_confirm_moves(before: File, after: File) -> Bool {
   every number in 0..min(before.replicas.size, after.replicas.size) {
-    (was, now) = (before.replicas[number], after.replicas[number])
-    reads_right =
-      answers_order_to_read(was, now) and now.latest?.finding == Finding.checksum(after.accepted())
-    if now.location == was.location {
-      now.placement == was.placement or (now.placement is :move_confirmed and reads_right)
+    (was, replica) = (before.replicas[number], after.replicas[number])
+    reads_right = answers_order_to_read(was, replica)
+      and replica.latest?.finding == Finding.checksum(after.accepted())
+    if replica.location == was.location {
+      replica.placement == was.placement or (replica.placement is :move_confirmed and reads_right)
     } else {
-      now.placement is :move_unconfirmed
+      replica.placement is :move_unconfirmed
     }
   }
 }

@@ -178,8 +178,8 @@ pub spec fn questioned(replica: Replica) -> Replica {
   Replica { ..replica, needs_recheck: true, early_order: replica.order?.id }
 }
 
-pub spec fn is_at_most_questioned(was: Replica, now: Replica) -> Bool {
-  now == was or now == questioned(was)
+pub spec fn is_at_most_questioned(was: Replica, replica: Replica) -> Bool {
+  replica == was or replica == questioned(was)
 }
 
 // Whether all that has changed is that some copies are to be read again.
@@ -375,10 +375,10 @@ pub spec fn only_orders_differ(before: File, after: File) -> Bool {
     and after.conflicts == before.conflicts
     and after.replicas.size == before.replicas.size
     and every number in 0..before.replicas.size {
-      (was, now) = (before.replicas[number], after.replicas[number])
-      now == Replica { ..was, order: now.order, standing: now.standing }
-        and (now.standing == was.standing
-          or (is_damaged(before, was) and now.standing is :released))
+      (was, replica) = (before.replicas[number], after.replicas[number])
+      replica == Replica { ..was, order: replica.order, standing: replica.standing }
+        and (replica.standing == was.standing
+          or (is_damaged(before, was) and replica.standing is :released))
     }
 }
 
@@ -418,17 +418,18 @@ pub spec fn only_moves(before: File, after: File, moved: Size, location: Str) ->
   after == File { ..before, replicas: after.replicas }
     and after.replicas.size == before.replicas.size
     and every number in 0..before.replicas.size {
-      (was, now) = (before.replicas[number], after.replicas[number])
+      (was, replica) = (before.replicas[number], after.replicas[number])
       if number == moved {
         order = if was.order?.task is some(:reread) { none } else { was.order }
-        now == Replica {
+        replica == Replica {
           ..questioned(was),
-          location: now.location,
+          location: replica.location,
           order,
           placement: :move_unconfirmed,
-        } and now.location == location
+        } and replica.location == location
       } else {
-        now == was or (now == questioned(was) and before.replicas.get(moved)?.site == was.site)
+        replica == was
+          or (replica == questioned(was) and before.replicas.get(moved)?.site == was.site)
       }
     }
 }
@@ -482,11 +483,11 @@ pub spec fn only_loses_copies_at(before: File, after: File, site: Str) -> Bool {
   after == File { ..before, replicas: after.replicas, revision: after.revision }
     and after.replicas.size == before.replicas.size
     and every number in 0..before.replicas.size {
-      (was, now) = (before.replicas[number], after.replicas[number])
+      (was, replica) = (before.replicas[number], after.replicas[number])
       order = if was.order?.task is some(:reread) { none } else { was.order }
-      now == was
+      replica == was
         or (was.site == site
           and was.standing is :stored | :released
-          and now == Replica { ..was, standing: :written_off, order })
+          and replica == Replica { ..was, standing: :written_off, order })
     }
 }

@@ -67,8 +67,8 @@ fn first_to_spare(state: State, site: Str, policy: Policy, now: Moment, limit: I
 fn write_off_copies(edit state: State, edit tx: Tx, name: Str, site: Str, reason: Str) -> Int {
   proved require state.files.row(name) is some(spared) and spared.conflicts.is_empty()
   claim (old state).files.row(name) is some(was)
-    and state.files.row(name) is some(now)
-    and only_loses_copies_at(was, now, site)
+    and state.files.row(name) is some(saved)
+    and only_loses_copies_at(was, saved, site)
 
   claim only_changes_file(old state, state, name)
 
