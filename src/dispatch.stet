@@ -343,7 +343,7 @@ fn files_to_discard(state: State, site: Str, now: Moment, limit: Int) -> List<Te
   var names = List<Text>()
   for row in state.files.all_by(it => it.discards).under(site).after((site, now)) {
     if names.size == limit { break }
-    if not repair.has_misdated_pass(row.value(), now) { names.push(row.key()) }
+    if not repair.has_good_copy_dated_ahead(row.value(), now) { names.push(row.key()) }
   }
 
   names

@@ -183,18 +183,19 @@ pub fn Replica.move_to(edit self, location: Str) {
   if @order?.task is some(:reread) { @order = none }
 }
 
-// Call this when a copy comes to pass. If a curator gave its location, it may be in the place of
-// one of its site's failed copies, under another name, so those are read again. One with the same
-// spelling needn't be, since it isn't discarded while the two share a location.
-pub fn File.question_failed_beside(edit self, passed: Size) {
-  claim only_questions(old self, self) and @replicas[passed] == (old self).replicas[passed]
-  claim if @replicas[passed].placement is not :unmoved {
-    damage_is_in_question(self, @replicas[passed].site, @replicas[passed].location)
+// Call this when a copy turns good, or its move is confirmed. If a curator gave its location, it
+// may be in the place of one of its site's failed copies, under another name, so those are read
+// again. One with the same spelling needn't be, since it isn't discarded while the two share a
+// location.
+pub fn File.question_failed_beside(edit self, newly_good: Size) {
+  claim only_questions(old self, self) and @replicas[newly_good] == (old self).replicas[newly_good]
+  claim if @replicas[newly_good].placement is not :unmoved {
+    damage_is_in_question(self, @replicas[newly_good].site, @replicas[newly_good].location)
   }
 
-  if not @replicas[passed].is_placed_by_curator() { return }
+  if not @replicas[newly_good].is_placed_by_curator() { return }
   for number in 0..@replicas.size {
-    (good, other) = (@replicas[passed], @replicas[number])
+    (good, other) = (@replicas[newly_good], @replicas[number])
     if other.site != good.site or other.location == good.location { continue }
     if @condition(other) is :suspect | :damaged { @replicas[number].question() }
   }

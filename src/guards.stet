@@ -57,7 +57,7 @@ fn guard_evidence(before: State, after: State, edit tx: Tx) {
   proved require kept_own_readings
 
   keeps_dissent = is_curator(tx) or all_edits(before, after, rules.keeps_dissent)
-  tx.guard_rule("a bad reading never takes a witness away", keeps_dissent)
+  tx.guard_rule("a bad reading never takes back a wrong checksum that its copy gave", keeps_dissent)
 
   conflicts_last = all_edits(before, after, rules.conflicts_last)
   tx.guard_rule("a conflict is kept while a copy gives its checksum", conflicts_last)
@@ -82,8 +82,8 @@ fn guard_discards_and_repairs(before: State, after: State, edit tx: Tx) {
 
   tx.guard_rule("no order deletes or writes over another stored copy", spares_others)
 
-  rereads = all_edits(before, after, rules.rereads_beside_new_passes)
-  tx.guard_rule("damage is read again once a registered or moved copy passes beside it", rereads)
+  rereads = all_edits(before, after, rules.rereads_beside_newly_good)
+  tx.guard_rule("damage is reread once a registered or moved copy turns good beside it", rereads)
 
   moves_wait = all_edits(before, after, rules.moves_wait_for_discards)
   kept_moves_wait = tx.keeps_rule("no copy moves beside a released one", moves_wait)

@@ -11,7 +11,7 @@ import ./terms {
   confirms_move, damage_is_in_question, holds_place, is_at_most_questioned, is_disputed,
   is_given_order, is_justified, is_listable, is_overdue, is_repairable, is_right, is_rival,
   is_undisputed, keeps_dissent, needs_first_repair, only_orders_differ, only_questions,
-  passes_after_move, questioned, witness_count,
+  turns_good_after_move, questioned, witness_count,
 }
 
 // Returns the work that's needed on a copy, unless its site already has some. With
@@ -104,7 +104,9 @@ pub fn complete(edit file: File, number: Size, report: Report, now: Moment) -> E
   }
 
   // A moved copy may be in a damaged one's place, so older readings of that say nothing now.
-  claim if succeeds and report is :found(finding) and passes_after_move(old file, was, finding) {
+  claim if succeeds
+      and report is :found(finding)
+      and turns_good_after_move(old file, was, finding) {
     damage_is_in_question(file, was.site, was.location)
   }
 
@@ -129,7 +131,9 @@ fn record_report(edit file: File, number: Size, report: Report, now: Moment) -> 
   spec was = (old file).replicas[number]
   claim if succeeds { records_report(old file, file, number, report) } else { file == old file }
   claim keeps_dissent(old file, file) and adds_no_twin(old file, file)
-  claim if succeeds and report is :found(finding) and passes_after_move(old file, was, finding) {
+  claim if succeeds
+      and report is :found(finding)
+      and turns_good_after_move(old file, was, finding) {
     damage_is_in_question(file, was.site, was.location)
   }
 
@@ -305,11 +309,11 @@ fn find_or_add(edit file: File, take new: Replica) -> Size {
 
 fn record_reading(edit file: File, number: Size, reading: Reading) {
   is_first = file.replicas[number].latest is none
-  had_passed_here = file.condition(file.replicas[number]) is :good
+  was_good_here = file.condition(file.replicas[number]) is :good
     and file.replicas[number].placement is not :move_unconfirmed
   file.replicas[number].record(reading, file.accepted())
   is_good = file.condition(file.replicas[number]) is :good
-  if is_good and not had_passed_here { file.question_failed_beside(number) }
+  if is_good and not was_good_here { file.question_failed_beside(number) }
 
   // A copy that's bad from the start may have been made from a source that has decayed.
   source = file.replicas[number].source else return

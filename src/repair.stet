@@ -14,7 +14,8 @@ fn trusted_until(file: File, replica: Replica) -> Moment? {
   }
 }
 
-// A reading from the future has no known age. There are some after the clock has been set back.
+// Whether a copy has passed, as README.md calls it. A reading from the future has no known age.
+// There are some after the clock has been set back.
 pub fn is_verified(file: File, replica: Replica, now: Moment) -> Bool {
   latest = replica.latest else return false
   trusted_until(file, replica) is some(until) and latest.at <= now < until
@@ -84,17 +85,18 @@ pub fn may_discard(file: File, number: Size, now: Moment) -> Bool {
   site = file.replicas[number].site
   is_condemned(file, number)
     and file.replicas.any(replica => replica.site == site and is_verified(file, replica, now))
-    and not has_misdated_pass(file, now)
+    and not has_good_copy_dated_ahead(file, now)
     and evidence.dispute(file) is none
 }
 
 // Whether a good copy's reading is dated ahead. It may be of any age, so its site hasn't been
 // heard.
-pub fn has_misdated_pass(file: File, now: Moment) -> Bool {
+pub fn has_good_copy_dated_ahead(file: File, now: Moment) -> Bool {
   file.replicas.any(replica => is_dated_ahead(replica, now) and file.condition(replica) is :good)
 }
 
-// Until when this copy may be discarded, given no dispute, no misdated pass and no more reports.
+// Until when this copy may be discarded, given no dispute, no good copy dated ahead and no more
+// reports.
 pub fn discardable_until(file: File, number: Size) -> Moment? {
   if not is_condemned(file, number) { return none }
   site = file.replicas[number].site

@@ -136,16 +136,14 @@ fn answers_order_to_read(was: Replica, replica: Replica) -> Bool {
     and (replica.needs_recheck or was.early_order != order.id)
 }
 
-// Whether each copy still speaks for every wrong checksum that it did, unless it has passed or is
+// Whether each copy still speaks for every wrong checksum that it did, unless it is good or is
 // discarded.
 pub fn keeps_dissent(before: File, after: File) -> Bool {
   every number in 0..min(before.replicas.size, after.replicas.size) {
     (was, replica) = (before.replicas[number], after.replicas[number])
-    has_passed(after, replica)
-      or replica.standing is :discarded
-      or checksums_given(was).all(given => {
-        given == before.accepted() or not speaks_for(was, given) or speaks_for(replica, given)
-      })
+    is_good(after, replica) or replica.standing is :discarded or checksums_given(was).all(given => {
+      given == before.accepted() or not speaks_for(was, given) or speaks_for(replica, given)
+    })
   }
 }
 
@@ -197,15 +195,17 @@ fn is_safe_repair(file: File, replica: Replica, source: Size, now: Moment) -> Bo
   failed_twice(file, replica)
     and replica.expired_repairs < 3
     and file.replicas.get(source) is some(used)
-    and passed_lately(file, used, now)
+    and is_recently_good(file, used, now)
     and is_undisputed(file)
 }
 
 fn is_safe_discard(file: File, replica: Replica, now: Moment) -> Bool {
   replica.standing is :released
     and replica.placement is not :move_unconfirmed
-    and file.replicas.any(other => other.site == replica.site and passed_lately(file, other, now))
-    and not file.replicas.any(other => passed_at_a_false_date(file, other, now))
+    and file.replicas.any(
+      other => other.site == replica.site and is_recently_good(file, other, now)
+    )
+    and not file.replicas.any(other => is_good_but_dated_ahead(file, other, now))
     and is_undisputed(file)
 }
 
@@ -254,16 +254,16 @@ pub fn orders_spare_other_copies(
   }
 }
 
-// Whether, wherever a registered or moved copy has just passed, each damaged copy at its site waits
-// for a reading that has yet to be ordered.
-pub fn rereads_beside_new_passes(before: File, after: File) -> Bool {
+// Whether, wherever a registered or moved copy has just turned good, each damaged copy at its site
+// waits for a reading that has yet to be ordered.
+pub fn rereads_beside_newly_good(before: File, after: File) -> Bool {
   every number in 0..min(before.replicas.size, after.replicas.size) {
     (was, replica) = (before.replicas[number], after.replicas[number])
     is_confirmed = was.placement is :move_unconfirmed and replica.placement is :move_confirmed
-    is_new_pass = (replica.origin is :registered or replica.placement is not :unmoved)
-      and has_passed(after, replica)
-      and (is_confirmed or not has_passed(before, was))
-    not is_new_pass or after.replicas.all(other => {
+    is_newly_good = (replica.origin is :registered or replica.placement is not :unmoved)
+      and is_good(after, replica)
+      and (is_confirmed or not is_good(before, was))
+    not is_newly_good or after.replicas.all(other => {
       is_at_risk =
         other.site == replica.site and other.standing is :stored and failed_twice(after, other)
       not is_at_risk or (other.needs_recheck and other.early_order == other.order?.id)
@@ -303,7 +303,7 @@ pub fn counts_expired_repairs(before: File, after: File, is_curator: Bool, now: 
       may_restart = if is_curator {
         replica.needs_recheck
       } else {
-        replica.latest != was.latest and has_passed(after, replica)
+        replica.latest != was.latest and is_good(after, replica)
       }
 
       count == was.expired_repairs or (count == 0 and may_restart)
@@ -318,7 +318,7 @@ pub fn copy_orders_are_safe(before: File, after: File, now: Moment) -> Bool {
   after.copy_orders.all(order => {
     before.copy_orders.has(order)
       or (after.replicas.get(order.source) is some(used)
-        and passed_lately(after, used, now)
+        and is_recently_good(after, used, now)
         and is_undisputed(after))
   })
 }
@@ -451,16 +451,16 @@ pub fn sites_given_work(before: File?, after: File) -> List<Text> {
 
 // ## A copy's condition, for the rules above
 
-fn has_passed(file: File, replica: Replica) -> Bool {
+fn is_good(file: File, replica: Replica) -> Bool {
   replica.standing is :stored and replica.latest?.finding == Finding.checksum(file.accepted())
 }
 
-fn passed_lately(file: File, replica: Replica, now: Moment) -> Bool {
-  has_passed(file, replica) and replica.latest is some(reading) and 0s <= now - reading.at < 168h
+fn is_recently_good(file: File, replica: Replica, now: Moment) -> Bool {
+  is_good(file, replica) and replica.latest is some(reading) and 0s <= now - reading.at < 168h
 }
 
-fn passed_at_a_false_date(file: File, replica: Replica, now: Moment) -> Bool {
-  has_passed(file, replica) and replica.latest is some(reading) and reading.at - now > 24h
+fn is_good_but_dated_ahead(file: File, replica: Replica, now: Moment) -> Bool {
+  is_good(file, replica) and replica.latest is some(reading) and reading.at - now > 24h
 }
 
 fn failed_twice(file: File, replica: Replica) -> Bool {
@@ -479,7 +479,7 @@ fn is_undisputed(file: File) -> Bool {
   claim result == terms.is_undisputed(file)
 
   if not file.conflicts.is_empty() { return false }
-  if not file.replicas.any(replica => has_passed(file, replica)) { return false }
+  if not file.replicas.any(replica => is_good(file, replica)) { return false }
   right = file.accepted()
   in_favor = witnesses(file, right)
   for number, replica in file.replicas {
@@ -560,7 +560,7 @@ fn share_a_doubtful_source(file: File, one: Size, another: Size) -> Bool {
     invariant terms.share_a_doubtful_source(file, older, younger)
       == terms.share_a_doubtful_source(file, one, another)
 
-    if older == younger and not has_passed(file, file.replicas[older]) { return true }
+    if older == younger and not is_good(file, file.replicas[older]) { return true }
     source = file.replicas[younger].source else return false
     (older, younger) = (min(older, source), max(older, source))
   }

@@ -256,7 +256,7 @@ test "a recheck isn't met by an order from before it" {
 }
 
 // Has copy 0 read right, and perhaps puts copy 1 in question.
-fn may_pass(file: File, questions: Bool) -> Bool {
+fn may_turn_good(file: File, questions: Bool) -> Bool {
   may_edit("site:site0", file, it => {
     it.replicas[0].record(Reading { finding: finding_of('d'), at: start }, it.accepted())
     it.replicas[0].order = none
@@ -264,11 +264,11 @@ fn may_pass(file: File, questions: Bool) -> Bool {
   })
 }
 
-test "a registered copy can't pass without the damaged one beside it being put in question" {
+test "a registered copy can't turn good without the damaged one beside it being put in question" {
   var file = with_order("? aa@0", :reread)
   file.replicas[0].origin = each(:registered, :repair)
   questions = each(true, false)
-  expect may_pass(file, questions) == (questions or file.replicas[0].origin is :repair)
+  expect may_turn_good(file, questions) == (questions or file.replicas[0].origin is :repair)
 }
 
 test "nor can a moved copy, unless it's good and has already read right there" {
@@ -276,10 +276,10 @@ test "nor can a moved copy, unless it's good and has already read right there" {
   var file = with_order("{readings} aa@0", :reread)
   file.replicas[0].placement = each(:move_unconfirmed, :move_confirmed)
   is_routine = readings == "d" and file.replicas[0].placement is :move_confirmed
-  expect may_pass(file, true) and may_pass(file, false) == is_routine
+  expect may_turn_good(file, true) and may_turn_good(file, false) == is_routine
 }
 
-test "a copy that disagrees stays a witness until it passes" {
+test "a copy that disagrees stands by its checksum until it reads right" {
   letter: u8 = each('d', 'a', 'b', '-')
   allowed = may_edit("site:site0", with_order("aa d", :reread), file => {
     file.replicas[0].record(Reading { finding: finding_of(letter), at: start }, checksum_of('d'))

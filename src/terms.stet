@@ -36,15 +36,15 @@ pub spec fn is_damaged(file: File, replica: Replica) -> Bool {
   replica.standing is :stored and failed_twice(file, replica)
 }
 
-pub spec fn passed_this_week(file: File, replica: Replica, now: Moment) -> Bool {
+pub spec fn is_recently_good(file: File, replica: Replica, now: Moment) -> Bool {
   is_good(file, replica)
     and replica.latest is some(reading)
     and reading.at <= now < reading.at + 168h
 }
 
-// Whether a copy can be relied on, as a source or as a replacement.
+// Whether a copy can be relied on, as a source or as a replacement. README.md calls this passed.
 pub spec fn is_reliable(file: File, replica: Replica, now: Moment) -> Bool {
-  passed_this_week(file, replica, now) and not replica.needs_recheck
+  is_recently_good(file, replica, now) and not replica.needs_recheck
 }
 
 pub spec fn is_overdue(replica: Replica, now: Moment) -> Bool {
@@ -265,8 +265,8 @@ pub spec fn is_replaced(file: File, number: Size, now: Moment) -> Bool {
   }
 }
 
-// Whether every stored copy has either failed twice, or passed between a week before `damage_found`
-// and a day from now, and none is waiting for a recheck.
+// Whether every stored copy has either failed twice, or read right between a week before
+// `damage_found` and a day from now, and none is waiting for a recheck.
 pub spec fn all_are_heard(file: File, damage_found: Moment, now: Moment) -> Bool {
   every replica in file.replicas {
     if replica.standing is :stored {
@@ -440,7 +440,7 @@ pub spec fn confirms_move(file: File, replica: Replica, finding: Finding) -> Boo
 }
 
 // Whether a reading confirms a stored copy's move, or turns it good at any time after that.
-pub spec fn passes_after_move(file: File, replica: Replica, finding: Finding) -> Bool {
+pub spec fn turns_good_after_move(file: File, replica: Replica, finding: Finding) -> Bool {
   replica.standing is :stored and is_right(file, finding) and match replica.placement {
     :unmoved => false
     :move_unconfirmed => true
