@@ -1,10 +1,12 @@
-// What a curator may do about a file's evidence.
+// What a curator may do about a file's copies and their evidence.
 import ./checksum { Checksum }
 import ./conflicts
 import ./evidence
 import ./file { File, Replica }
 import ./history { Move }
 import ./lemmas
+import ./site { Limits }
+import ./state { State }
 import ./terms {
   awaits_discard_at, is_at_most_questioned, is_undisputed, lifts_a_hold, only_moves, only_questions,
   questioned, witness_count,
@@ -16,6 +18,47 @@ pub type Refusal =
   | no_such_copy
   | discard_pending
   | decision_needed
+  | no_such_source
+  | file_too_large
+  | site_has_copy
+  | site_has_order
+  | too_many_copies
+  | location_has_copy
+  | location_has_order
+
+const max_copies = 30
+
+// Adds a copy that a site with these limits already holds. Follow it with `refuse_if_taken`.
+pub fn register(
+  edit file: File,
+  site: Str,
+  limits: Limits,
+  location: Str,
+  source: Size?,
+  now: Moment,
+) {
+  if source is some(number) and number >= file.replicas.size { fail Refusal.no_such_source }
+  if file.size > limits.daily_bytes { fail Refusal.file_too_large }
+
+  // A copy that's added beside a damaged one is its replacement.
+  if not file.has_only_damage_at(site) { fail Refusal.site_has_copy }
+  if file.copy_orders.any(order => order.site == site and now < order.expires()) {
+    fail Refusal.site_has_order
+  }
+
+  if file.replicas.count(replica => replica.is_present()) >= max_copies {
+    fail Refusal.too_many_copies
+  }
+
+  file.replicas.push(Replica { site, location, source, added: now, origin: :registered })
+}
+
+// Refuses a location that any file has a copy at, or an open order to write to. This is the last
+// test of a registration or a move, since their other refusals come first.
+pub fn refuse_if_taken(state: State, site: Str, location: Str, now: Moment) {
+  if state.has_copy_at(site, location) { fail Refusal.location_has_copy }
+  if state.is_write_target(site, location, now) { fail Refusal.location_has_order }
+}
 
 // Makes `chosen` the accepted checksum, and sets aside the readings that contradict it. `revision`
 // is the one that the curator saw, so that no reading is set aside unseen.
@@ -109,7 +152,7 @@ pub fn write_off(edit file: File, number: Size) {
 }
 
 // Records that a copy is now at another location of its site, and has it read there. Returns none
-// if that's where it was. The caller has to see that the location is free.
+// if that's where it was. Otherwise, follow it with `refuse_if_taken`.
 pub fn move(edit file: File, number: Size, location: Str) -> Move? {
   claim succeeds
     == ((old file).replicas.get(number) is some(was)

@@ -1,11 +1,47 @@
 import tasks
 import server/scenarios { TestClient }
 import ./scenes {
-  carry_out, curator, has_no_work, is_refused, new_file, new_site, post_decision, post_write_off,
-  read_as, show, site_with_copy, sum, take_order, with_delft, with_server,
+  carry_out, curator, has_no_work, is_refused, new_file, new_site, post_copy, post_decision,
+  post_write_off, read_as, show, site_with_copy, sum, take_order, with_delft, with_server,
 }
 
 with scenarios
+
+test "a copy needs a known site, a stated source and a place of its own" {
+  with_server(() => {
+    _ = (new_site("delft"), new_site("leiden"))
+    new_file("wp51", ["delft"])
+    new_file("dos", [])
+    expect post_copy("wp51", "breda").status() == 400
+    expect curator().post("/files/wp51/copies", `{"site":"leiden","location":"a"}`).status() == 400
+    expect is_refused(post_copy("wp51", "leiden", source: 1), "no_such_source")
+    expect is_refused(post_copy("wp51", "delft", location: "elsewhere"), "site_has_copy")
+    expect is_refused(post_copy("dos", "delft", location: "vault/wp51"), "location_taken")
+    expect post_copy("dos", "leiden", location: "vault/wp51").status() == 201
+  })
+}
+
+test "no site holds a file that it could never read within its limit" {
+  with_server(() => {
+    _ = (new_site("delft", daily_bytes: 200), new_site("leiden", daily_bytes: 99))
+    new_file("wp51", ["delft"], size: 100)
+    expect is_refused(post_copy("wp51", "leiden"), "file_too_large")
+
+    lowered = curator().put("/sites/delft/limits", `{"daily_bytes":99,"daily_files":1}`)
+    expect is_refused(lowered, "file_too_large")
+    expect curator().put("/sites/delft/limits", `{"daily_bytes":100,"daily_files":1}`).status()
+      == 200
+  })
+}
+
+test "a file has at most 30 copies" {
+  with_server(() => {
+    names = List.filled_by(31, i => "site{i}")
+    for name in names { _ = new_site(name) }
+    new_file("wp51", names[..30].map(name => name[..]))
+    expect is_refused(post_copy("wp51", names[30]), "too_many_copies")
+  })
+}
 
 // Two independent copies of wp51 agree with each other, against Delft's and the deposit record.
 fn tie() -> (TestClient, TestClient, TestClient) {
@@ -182,7 +218,7 @@ test "writing off a silent site's copy lets a repair finish" {
 
     _ = take_order(leiden, "discard")
     expect is_refused(post_write_off(1), "discard_pending")
-    expect scenes.post_copy("wp51", "breda", source: 0).status() == 201
+    expect post_copy("wp51", "breda", source: 0).status() == 201
   })
 }
 

@@ -5,7 +5,6 @@ import server/saved_state
 import ./checksum { Checksum }
 import ./curation
 import ./file { Finding, Reading, Replica }
-import ./file_routes
 import ./instructions { OrderView, Place }
 import ./orders { Report }
 import ./paging { Wanted }
@@ -363,7 +362,7 @@ test "what's restored in place isn't deleted, whatever order things then happen 
 fn World.record_move(edit self, number: Size, location: Str) -> Bool {
   var file = @file()
   was = file.replicas[number]
-  file_routes.refuse_if_taken(@state, was.site, location, @now) catch _ { return false }
+  curation.refuse_if_taken(@state, was.site, location, @now) catch _ { return false }
   moved = (curation.move(edit file, number, location) catch _ { none }) else return false
   seen = file_view("f", @file(), Policy {}, @now)
   @change("marit", (state, tx) => state.save(edit tx, "f", edit file, :moved(number, moved)))

@@ -21,42 +21,6 @@ test "a file is deposited once, and remembers which copy came from which" {
   })
 }
 
-test "a copy needs a known site, a stated source and a place of its own" {
-  with_server(() => {
-    _ = (new_site("delft"), new_site("leiden"))
-    new_file("wp51", ["delft"])
-    new_file("dos", [])
-    expect post_copy("wp51", "breda").status() == 400
-    expect curator().post("/files/wp51/copies", `{"site":"leiden","location":"a"}`).status() == 400
-    expect is_refused(post_copy("wp51", "leiden", source: 1), "no_such_source")
-    expect is_refused(post_copy("wp51", "delft", location: "elsewhere"), "site_has_copy")
-    expect is_refused(post_copy("dos", "delft", location: "vault/wp51"), "location_taken")
-    expect post_copy("dos", "leiden", location: "vault/wp51").status() == 201
-  })
-}
-
-test "no site holds a file that it could never read within its limit" {
-  with_server(() => {
-    _ = (new_site("delft", daily_bytes: 200), new_site("leiden", daily_bytes: 99))
-    new_file("wp51", ["delft"], size: 100)
-    expect is_refused(post_copy("wp51", "leiden"), "file_too_large")
-
-    lowered = curator().put("/sites/delft/limits", `{"daily_bytes":99,"daily_files":1}`)
-    expect is_refused(lowered, "file_too_large")
-    expect curator().put("/sites/delft/limits", `{"daily_bytes":100,"daily_files":1}`).status()
-      == 200
-  })
-}
-
-test "a file has at most 30 copies" {
-  with_server(() => {
-    names = List.filled_by(31, i => "site{i}")
-    for name in names { _ = new_site(name) }
-    new_file("wp51", names[..30].map(name => name[..]))
-    expect is_refused(post_copy("wp51", names[30]), "too_many_copies")
-  })
-}
-
 test "a tie is listed as a case, until another reading settles it" {
   with_server(() => {
     (delft, leiden) = (new_site("delft"), new_site("leiden"))
