@@ -4,6 +4,7 @@ import random
 import server/saved_state
 import ./checksum { Checksum }
 import ./curation
+import ./expiry
 import ./file { Finding, Reading, Replica }
 import ./instructions { OrderView, Place }
 import ./orders { Report }
@@ -203,7 +204,7 @@ fn World.wait(edit self, duration: Duration) {
     }
   }
 
-  @change("", (state, tx) => drop_expired(edit state, edit tx, "f"))
+  @change("", (state, tx) => expiry.drop_expired(edit state, edit tx, "f"))
 }
 
 fn World.decide_for(edit self, number: Size) {

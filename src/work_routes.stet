@@ -6,7 +6,7 @@ import server/jobs
 import server/verbs { Verbs }
 import ./access
 import ./checksum { Checksum, SentChecksum }
-import ./dispatch
+import ./expiry
 import ./file { File }
 import ./history { Event }
 import ./instructions { OrderView }
@@ -21,7 +21,7 @@ pub fn add_routes(edit router: http.Router<Text>) {
   router.write("POST /orders/:id/report", report)
   router.read("GET /orders", list_orders)
   router.background(() => {
-    jobs.when_due(database, state => state.files.times(it => it.expiries), dispatch.drop_expired)
+    jobs.when_due(database, state => state.files.times(it => it.expiries), expiry.drop_expired)
   })
 }
 
