@@ -1,5 +1,6 @@
 // A deposited file and all of its copies. A copy is a Replica here, since `copy` is a keyword.
 import ./checksum { Checksum }
+import ./older_data
 import ./site { ByteCount }
 import ./terms { damage_is_in_question, only_questions }
 
@@ -181,6 +182,18 @@ pub fn Replica.move_to(edit self, location: Str) {
   @placement = :move_unconfirmed
   @question()
   if @order?.task is some(:reread) { @order = none }
+}
+
+// Adds the copy that a repair or a `copy` order has written, and returns its number. If older data
+// already has one at that location, that one stands for it, so a place never gets two records.
+pub fn File.add_written(edit self, take written: Replica) -> Size {
+  older_data.question_copies_at(edit self, written.site, written.location)
+  found = @replicas.find_where(replica => replica.is_present_at(written.site, written.location))
+  if found is some(number) { return number }
+
+  // allow(slow-guard): a file has only a few copies
+  @replicas.push(written)
+  @replicas.size - 1
 }
 
 // Call this when a copy turns good, or its move is confirmed. If a curator gave its location, it

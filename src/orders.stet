@@ -5,13 +5,14 @@ import ./evidence
 import ./file { CopyOrder, File, Finding, Order, Reading, Replica, Task }
 import ./history { Event }
 import ./lemmas
+import ./older_data
 import ./repair
 import ./schedule
 import ./terms {
   confirms_move, damage_is_in_question, holds_place, is_at_most_questioned, is_disputed,
   is_given_order, is_justified, is_listable, is_overdue, is_repairable, is_right, is_rival,
-  is_undisputed, keeps_dissent, needs_first_repair, only_orders_differ, only_questions,
-  turns_good_after_move, questioned, witness_count,
+  is_undisputed, keeps_dissent, needs_first_repair, only_orders_differ, turns_good_after_move,
+  questioned, witness_count,
 }
 
 // Returns the work that's needed on a copy, unless its site already has some. With
@@ -148,15 +149,14 @@ fn record_report(edit file: File, number: Size, report: Report, now: Moment) -> 
       location = repair.replacement_location(order.id)
       site = file.replicas[number].site
       file.replicas[number].expired_repairs = 0
-      question_copies_at(edit file, site, location)
       written = Replica { site, location, source, added: now, origin: :repair }
-      :replaced(find_or_add(edit file, written), order)
+      :replaced(file.add_written(written), order)
     }
     (:discard, :done) => {
       if file.replicas[number].standing is not :released { panic("its order has released it") }
       file.replicas[number].standing = :discarded
       Replica { site, location, .. } = file.replicas[number]
-      question_copies_at(edit file, site, location)
+      older_data.question_copies_at(edit file, site, location)
       :discarded(number)
     }
     (:reread, :done) | (:repair(_) | :discard, :found(_)) => fail BadReport.wrong_kind
@@ -249,9 +249,7 @@ pub fn complete_copy(edit file: File, name: Str, at: Size, report: Report, now: 
   if report is not :done { fail BadReport.wrong_kind }
   CopyOrder { site, source, .. } = order
   location = order.location(name)
-  question_copies_at(edit file, site, location)
-  number =
-    find_or_add(edit file, Replica { site, location, source, added: now, origin: :copy_order })
+  number = file.add_written(Replica { site, location, source, added: now, origin: :copy_order })
   _ = file.copy_orders.remove(at)
   file.missed_by.retain(missed => missed != site)
   :copied(number, order)
@@ -286,25 +284,6 @@ spec fn records_copy(before: File, after: File, name: Str, at: Size) -> Bool {
         } and added.location == location
       }
   }
-}
-
-// In older saved data, an order may have deleted or written over another copy.
-fn question_copies_at(edit file: File, site: Str, location: Str) {
-  claim only_questions(old file, file)
-
-  for number in 0..file.replicas.size {
-    if file.replicas[number].is_present_at(site, location) { file.replicas[number].question() }
-  }
-}
-
-// Returns the number of the copy at this one's location, after adding it if there's none.
-fn find_or_add(edit file: File, take new: Replica) -> Size {
-  found = file.replicas.find_where(replica => replica.is_present_at(new.site, new.location))
-  if found is some(number) { return number }
-
-  // allow(slow-guard): a file has only a few copies
-  file.replicas.push(new)
-  file.replicas.size - 1
 }
 
 fn record_reading(edit file: File, number: Size, reading: Reading) {
