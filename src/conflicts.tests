@@ -3,6 +3,7 @@ import server/scenarios { TestClient, kill, start }
 import ./curation
 import ./file { Order, Task }
 import ./orders
+import ./report { Report }
 import ./samples { file_of, finding_of }
 import ./scenes {
   carry_out, fail_to_read, has_no_work, new_site, post_copy, post_decision, post_recheck, read_as,
@@ -102,20 +103,20 @@ test "reporting a discard doesn't end the conflict that its copy was in" {
   })
 }
 
-fn report(edit file: File, number: Size, task: Task, result: orders.Report) {
+fn complete_task(edit file: File, number: Size, task: Task, result: Report) {
   file.replicas[number].order = Order { id: "1", task, issued: samples.start }
   _ = orders.complete(edit file, number, result, samples.start)
 }
 
 fn discard(edit file: File, number: Size) {
   file.replicas[number].standing = :released
-  report(edit file, number, :discard, :done)
+  complete_task(edit file, number, :discard, :done)
 }
 
 // Each word is a copy's number and what it's read as, in the letters of samples.tests.
 fn reread(edit file: File, readings: Str) {
   for word in readings.words() {
-    report(edit file, Size(word[0] - '0'), :reread, :found(finding_of(word[1])))
+    complete_task(edit file, Size(word[0] - '0'), :reread, :found(finding_of(word[1])))
   }
 }
 

@@ -1,9 +1,11 @@
-// When a file is given a new copy at a receiving site, and from where.
+// A `copy` order: when a receiving site is given one, from where, and what its report changes.
 import ./evidence
-import ./file { CopyOrder, File }
+import ./file { CopyOrder, File, Replica }
+import ./history { Event }
 import ./policy { Policy }
 import ./repair
-import ./terms { is_safe_source, needs_copy_at }
+import ./report { BadReport, Report }
+import ./terms { holds_place, is_at_most_questioned, is_safe_source, needs_copy_at }
 
 // A site that can't make a copy would otherwise keep the others from being asked.
 const max_expired_orders = 3
@@ -81,4 +83,59 @@ pub fn still_stands(file: File, order: CopyOrder, now: Moment) -> Bool {
   now < order.expires()
     and repair.is_verified(file, file.replicas[order.source], now)
     and evidence.dispute(file) is none
+}
+
+// The position in `copy_orders` of the site's open order with this id, if it's one of those.
+pub fn find_order(file: File, site: Str, id: Str) -> Size? {
+  file.copy_orders.find_where(order => order.site == site and order.id == id)
+}
+
+// Closes the order for a new copy that's at this position in `copy_orders`. Like any other, it's
+// taken even if it no longer stands.
+pub fn complete(edit file: File, name: Str, at: Size, report: Report, now: Moment) -> Event {
+  require at < file.copy_orders.size
+  spec open = (old file).copy_orders[at]
+  claim succeeds == (now < open.issued + 24h and report is :done)
+  claim if succeeds { records_copy(old file, file, name, at) } else { file == old file }
+
+  order = file.copy_orders[at]
+  if now >= order.expires() { fail BadReport.expired }
+  if report is not :done { fail BadReport.wrong_kind }
+  CopyOrder { site, source, .. } = order
+  location = order.location(name)
+  number = file.add_written(Replica { site, location, source, added: now, origin: :copy_order })
+  _ = file.copy_orders.remove(at)
+  file.missed_by.retain(missed => missed != site)
+  :copied(number, order)
+}
+
+// Whether just that order is closed, and an unread copy is added where it wrote, from the source
+// that it named. If the file already had a copy there, none is added.
+spec fn records_copy(before: File, after: File, name: Str, at: Size) -> Bool {
+  before.copy_orders.get(at) is some(order) and {
+    location = "copies/{order.id}/{name}"
+    count = before.replicas.size
+    after == File {
+      ..before,
+      replicas: after.replicas,
+      copy_orders: after.copy_orders,
+      missed_by: after.missed_by,
+    }
+      and after.copy_orders == before.copy_orders[..at] + before.copy_orders[at + 1..]
+      and after.replicas.size
+        == (if holds_place(before, order.site, location) { count } else { count + 1 })
+      and (every other in 0..count {
+        is_at_most_questioned(before.replicas[other], after.replicas[other])
+      })
+      and every number in count..after.replicas.size {
+        added = after.replicas[number]
+        added == Replica {
+          site: order.site,
+          location: added.location,
+          source: order.source,
+          added: added.added,
+          origin: :copy_order,
+        } and added.location == location
+      }
+  }
 }

@@ -7,9 +7,10 @@ import ./curation
 import ./expiry
 import ./file { Finding, Reading, Replica }
 import ./instructions { OrderView, Place }
-import ./orders { Report }
+import ./orders
 import ./paging { Wanted }
 import ./policy { MinSites }
+import ./report { Report }
 import ./samples { checksum_of, file_of, finding_of, start }
 import ./site { Limits, Mode, Site }
 import ./status { open_case, status_of }
@@ -173,7 +174,7 @@ fn World.work(edit self, index: Size, diligence: Diligence) {
   var file = @file()
   if file.copy_orders.find_where(order => order.id == held.told.id) is some(at) {
     return @change("site:{held.site}", (state, tx) => {
-      event = orders.complete_copy(edit file, "f", at, report, tx.now)
+      event = copying.complete(edit file, "f", at, report, tx.now)
       state.save(edit tx, "f", edit file, event)
     })
   }

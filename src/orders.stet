@@ -1,18 +1,21 @@
-// The work on one file: what each copy needs now, and what a report of it changes.
+// The work on one file: what each copy needs now, and what a report of it changes. An order for a
+// copy that isn't there yet is in copying.stet.
 import ./checksum { Checksum }
 import ./conflicts
+import ./copying
 import ./evidence
-import ./file { CopyOrder, File, Finding, Order, Reading, Replica, Task }
+import ./file { File, Finding, Order, Reading, Replica, Task }
 import ./history { Event }
 import ./lemmas
 import ./older_data
 import ./repair
+import ./report { BadReport, Report }
 import ./schedule
 import ./terms {
   confirms_move, damage_is_in_question, holds_place, is_at_most_questioned, is_disputed,
   is_given_order, is_justified, is_listable, is_overdue, is_repairable, is_right, is_rival,
-  is_undisputed, keeps_dissent, needs_first_repair, only_orders_differ, turns_good_after_move,
-  questioned, witness_count,
+  is_undisputed, keeps_dissent, needs_first_repair, only_orders_differ, questioned,
+  turns_good_after_move, witness_count,
 }
 
 // Returns the work that's needed on a copy, unless its site already has some. With
@@ -76,11 +79,16 @@ pub fn still_stands(file: File, number: Size, order: Order, now: Moment) -> Bool
   }
 }
 
-pub type Report = found(Finding) | done
-pub type BadReport = expired | wrong_kind
+// Closes the site's open order with this id, whichever kind it is.
+pub fn close(edit file: File, name: Str, site: Str, id: Str, report: Report, now: Moment) -> Event {
+  if copying.find_order(file, site, id) is some(at) {
+    return copying.complete(edit file, name, at, report, now)
+  }
 
-fn Report.checksum(self) -> Checksum? {
-  if self is :found(:checksum(found)) { found } else { none }
+  number = file.replicas.find_where(replica => replica.site == site and replica.order?.id == id)
+    else panic("an indexed order is there")
+
+  complete(edit file, number, report, now)
 }
 
 // Closes the order on a copy, so that one reading can't be counted twice. A report is taken even
@@ -234,56 +242,6 @@ spec fn is_replacement(added: Replica, site: Str, order: Order) -> Bool {
     and added.dissent.is_empty()
     and added.overruled is none
     and added.order is none
-}
-
-// Closes the order for a new copy that's at this position in `copy_orders`. Like any other, it's
-// taken even if it no longer stands.
-pub fn complete_copy(edit file: File, name: Str, at: Size, report: Report, now: Moment) -> Event {
-  require at < file.copy_orders.size
-  spec open = (old file).copy_orders[at]
-  claim succeeds == (now < open.issued + 24h and report is :done)
-  claim if succeeds { records_copy(old file, file, name, at) } else { file == old file }
-
-  order = file.copy_orders[at]
-  if now >= order.expires() { fail BadReport.expired }
-  if report is not :done { fail BadReport.wrong_kind }
-  CopyOrder { site, source, .. } = order
-  location = order.location(name)
-  number = file.add_written(Replica { site, location, source, added: now, origin: :copy_order })
-  _ = file.copy_orders.remove(at)
-  file.missed_by.retain(missed => missed != site)
-  :copied(number, order)
-}
-
-// Whether just that order is closed, and an unread copy is added where it wrote, from the source
-// that it named. If the file already had a copy there, none is added.
-spec fn records_copy(before: File, after: File, name: Str, at: Size) -> Bool {
-  before.copy_orders.get(at) is some(order) and {
-    location = "copies/{order.id}/{name}"
-    count = before.replicas.size
-    after == File {
-      ..before,
-      replicas: after.replicas,
-      copy_orders: after.copy_orders,
-      missed_by: after.missed_by,
-    }
-      and after.copy_orders == before.copy_orders[..at] + before.copy_orders[at + 1..]
-      and after.replicas.size
-        == (if holds_place(before, order.site, location) { count } else { count + 1 })
-      and (every other in 0..count {
-        is_at_most_questioned(before.replicas[other], after.replicas[other])
-      })
-      and every number in count..after.replicas.size {
-        added = after.replicas[number]
-        added == Replica {
-          site: order.site,
-          location: added.location,
-          source: order.source,
-          added: added.added,
-          origin: :copy_order,
-        } and added.location == location
-      }
-  }
 }
 
 fn record_reading(edit file: File, number: Size, reading: Reading) {

@@ -7,18 +7,17 @@ import server/verbs { Verbs }
 import ./access
 import ./checksum { Checksum, SentChecksum }
 import ./expiry
-import ./file { File }
-import ./history { Event }
 import ./instructions { OrderView }
-import ./orders { Report }
+import ./orders
 import ./paging { Page, PageSize, Wanted }
+import ./report { Report }
 import ./state { database }
 
 pub fn add_routes(edit router: http.Router<Text>) {
   // While a site is receiving or retiring, this looks through every file that needs another site,
   // which mustn't lock an agent out.
   router.with(http.Options { cpu: 10s }, group => group.write("POST /orders", take_orders))
-  router.write("POST /orders/:id/report", report)
+  router.write("POST /orders/:id/report", take_report)
   router.read("GET /orders", list_orders)
   router.background(() => {
     jobs.when_due(database, state => state.files.times(it => it.expiries), expiry.drop_expired)
@@ -67,12 +66,12 @@ fn SentReport.report(self) -> Report {
   }
 }
 
-fn report(caller: SignedIn<Text>, request: Request, id: Str, sent: SentReport) -> Response {
+fn take_report(caller: SignedIn<Text>, request: Request, id: Str, sent: SentReport) -> Response {
   database.write(request, caller, (state, tx) => {
     site = access.agent_site_in(tx)
     (name, found) = error.found(state.files.find(it => it.open_orders, (site, id)))
     var file = found
-    event = close_order(edit file, name, site, id, sent.report(), tx.now) catch problem {
+    event = orders.close(edit file, name, site, id, sent.report(), tx.now) catch problem {
       fail match problem {
         :expired => error.not_found()
         :wrong_kind => error.conflict("that result doesn't suit the order", code: "wrong_result")
@@ -82,22 +81,4 @@ fn report(caller: SignedIn<Text>, request: Request, id: Str, sent: SentReport) -
     state.save(edit tx, name, edit file, event)
     http.empty(204)
   })
-}
-
-fn close_order(
-  edit file: File,
-  name: Str,
-  site: Str,
-  id: Str,
-  result: Report,
-  now: Moment,
-) -> Event {
-  if file.copy_orders.find_where(order => order.site == site and order.id == id) is some(at) {
-    return orders.complete_copy(edit file, name, at, result, now)
-  }
-
-  number = file.replicas.find_where(replica => replica.site == site and replica.order?.id == id)
-    else panic("an indexed order is there")
-
-  orders.complete(edit file, number, result, now)
 }
