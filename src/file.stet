@@ -64,19 +64,9 @@ pub data Replica {
   placement: Placement = :unmoved,
 }
 
-// Whether a curator gave its location, by registering or moving it. Older data may not say, but
-// until an order's copy is moved, it has a source, and that order's id in its location.
+// Whether a curator gave its location, by registering or moving it.
 fn Replica.is_placed_by_curator(self) -> Bool {
-  if @origin is :registered or @placement is not :unmoved or @source is none { return true }
-  if @origin is :copy_order {
-    not (@location.strip_prefix("copies/") is some(rest) and is_order_id(rest.cut('/').0))
-  } else {
-    not (@location.strip_prefix("replacements/") is some(id) and is_order_id(id))
-  }
-}
-
-fn is_order_id(text: Str) -> Bool {
-  text.size == 32 and text.bytes.all(byte => byte is '0'..='9' | 'a'..='f')
+  @origin is :registered or @placement is not :unmoved or older_data.looks_placed_by_curator(self)
 }
 
 pub fn Replica.is_stored_at(self, site: Str) -> Bool { @standing is :stored and @site == site }
