@@ -36,16 +36,23 @@ pub fn to_keep(file: File, earlier: [Conflict], number: Size, found: Checksum?) 
     if stood and is_rival(file, conflict.checksum) and not may_settle { result.has(conflict) }
   }
 
-  fallen = earlier.filter(conflict => {
-    found != file.accepted()
-      and support(file, conflict.checksum) < 2
-      and not file.conflicts.has(conflict)
-  })
+  // A right reading is new evidence, so a conflict that it takes a witness from is settled.
+  fallen = if found == file.accepted() { List<Conflict>() } else { newly_fallen(file, earlier) }
+  still_witnessed(file, file.conflicts + fallen)
+    .filter(conflict => not is_explained(file, conflict, number, found))
+}
 
-  // A source that has the checksum itself explains why the copies that came from it agree.
-  still_witnessed(file, file.conflicts + fallen).filter(conflict => {
-    found != conflict.checksum or conflict.copies.any(other => not comes_from(file, other, number))
-  })
+// Those of the earlier conflicts that the counts no longer show, and that aren't kept already.
+fn newly_fallen(file: File, earlier: [Conflict]) -> List<Conflict> {
+  earlier.filter(
+    conflict => support(file, conflict.checksum) < 2 and not file.conflicts.has(conflict)
+  )
+}
+
+// A source that has the checksum itself explains why the copies that came from it agree. A source
+// of only some of them doesn't, since the others still agreed independently.
+fn is_explained(file: File, conflict: Conflict, source: Size, found: Checksum?) -> Bool {
+  found == conflict.checksum and conflict.copies.all(number => comes_from(file, number, source))
 }
 
 fn comes_from(file: File, number: Size, ancestor: Size) -> Bool {

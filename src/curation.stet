@@ -83,23 +83,31 @@ pub fn decide(edit file: File, chosen: Checksum, revision: Int) {
   }
 
   if revision != file.revision { fail Refusal.evidence_changed }
-  if not file.has_damage() { fail Refusal.nothing_to_decide }
-  if not file.replicas.any(
-    replica => replica.standing is :stored and replica.checksum() == chosen
-  ) {
-    fail Refusal.no_such_copy
-  }
 
-  is_new = chosen != file.accepted()
+  // Until damage is confirmed, a second reading may still settle it.
+  if not file.has_damage() { fail Refusal.nothing_to_decide }
+  if not leaves_a_good_copy(file, chosen) { fail Refusal.no_such_copy }
+
+  changes_checksum = chosen != file.accepted()
   file.decided = chosen
   file.conflicts = []
-  for number in 0..file.replicas.size {
-    found = file.replicas[number].checksum()
-    file.replicas[number].overruled = if found == chosen { none } else { found }
-    file.replicas[number].dissent = []
-  }
+  for number in 0..file.replicas.size { set_aside_dissent(edit file.replicas[number], chosen) }
 
-  if is_new { question_beside_good_copies(edit file) }
+  // Under a new checksum, every good copy has just turned good. Under the same one, none has.
+  if changes_checksum { question_beside_good_copies(edit file) }
+}
+
+// Repairs need a source. A released copy won't do, since it may be gone already.
+fn leaves_a_good_copy(file: File, chosen: Checksum) -> Bool {
+  file.replicas.any(replica => replica.standing is :stored and replica.checksum() == chosen)
+}
+
+// A copy's earlier wrong checksums are forgotten. Its latest is remembered as overruled, so that
+// reading the same damage again doesn't reopen the case.
+fn set_aside_dissent(edit replica: Replica, chosen: Checksum) {
+  found = replica.checksum()
+  replica.overruled = if found == chosen { none } else { found }
+  replica.dissent = []
 }
 
 fn question_beside_good_copies(edit file: File) {
