@@ -2,7 +2,8 @@ import tasks
 import server/scenarios { TestClient }
 import ./scenes {
   carry_out, curator, has_no_work, is_refused, new_file, new_site, post_copy, post_decision,
-  post_write_off, read_as, show, site_with_copy, sum, take_order, with_delft, with_server,
+  post_write_off, read_as, show, show_history, site_with_copy, sum, take_order, with_delft,
+  with_server,
 }
 
 with scenarios
@@ -65,7 +66,7 @@ test "a tie stops all repairs until a curator decides" {
     expect post_decision("wp51", "d", revision).text_at("status") == "repairing"
     expect take_order(leiden, "repair").text_at("items.0.source.site") == "delft"
 
-    entry = curator().get("/files/wp51/history")
+    entry = show_history()
     expect entry.text_at("items.1.event") == "decided" and entry.text_at("items.1.by") == "marit"
     expect entry.text_at("items.1.reason") == "It boots."
   })
@@ -233,10 +234,10 @@ fn with_tie(scene: fn(TestClient)) {
 
 test "a write-off can't take the place of a decision" {
   with_tie(delft => {
-    (file, history) = (show("wp51"), curator().get("/files/wp51/history"))
+    (file, history) = (show("wp51"), show_history())
     for number in [1, 0] { expect is_refused(post_write_off(number), "decision_needed") }
     expect show("wp51").body == file.body
-    expect curator().get("/files/wp51/history").body == history.body
+    expect show_history().body == history.body
     expect has_no_work(delft)
 
     expect post_decision("wp51", "d", file.int_at("revision")).status() == 200

@@ -1,29 +1,17 @@
 // A repair that its site can't make, through the real server.
-import server/scenarios { TestClient, move_clock, power_loss, start, wait }
+import server/scenarios { TestClient, move_clock, power_loss, start }
 import ./scenes {
-  carry_out, curator, has_no_work, new_file, post_copy, post_decision, post_move, post_recheck,
-  post_write_off, read_as, show, site_with_copy, take_order, with_delft,
+  carry_out, curator, has_no_work, let_expire, new_file, pass_a_day, post_copy, post_decision,
+  post_move, post_recheck, post_write_off, read_as, show, site_with_copy, take_order, with_delft,
 }
 
 with scenarios
-
-fn pass_a_day() {
-  move_clock(24h)
-  wait(1m)
-}
-
-fn let_repairs_expire(agent: TestClient, count: Int) {
-  for _ in 0..count {
-    _ = take_order(agent, "repair")
-    pass_a_day()
-  }
-}
 
 // Runs a scene with Delft and Leiden, once this many of Delft's repairs have expired.
 fn with_expired(count: Int, scene: fn(TestClient, TestClient)) {
   with_delft("aa", delft => {
     leiden = site_with_copy("leiden", "d")
-    let_repairs_expire(delft, count)
+    let_expire(delft, "repair", count)
     scene(delft, leiden)
   })
 }
@@ -39,7 +27,7 @@ test "a third expired repair opens a case, and a recheck starts the count again"
   with_expired(2, (delft, leiden) => {
     expect show("wp51").text_at("status") == "repairing"
     restart()
-    let_repairs_expire(delft, 1)
+    let_expire(delft, "repair", 1)
     for _ in 0..2 {
       expect is_failing() and has_no_work(delft)
       expect curator().get("/files?status=case").text_at("items.0.name") == "wp51"
@@ -49,7 +37,7 @@ test "a third expired repair opens a case, and a recheck starts the count again"
     expect post_recheck().text_at("status") == "repairing"
     read_as(delft, "a")
     read_as(leiden, "d")
-    let_repairs_expire(delft, 3)
+    let_expire(delft, "repair", 3)
     expect is_failing() and has_no_work(delft)
   })
 }
@@ -59,7 +47,7 @@ test "a site that can't make a repair gets on with its readings, and others with
     limits = `{"daily_bytes":100,"daily_files":1}`
     expect curator().put("/sites/delft/limits", limits).status() == 200
     new_file("dos", ["delft"])
-    let_repairs_expire(delft, 2)
+    let_expire(delft, "repair", 2)
     expect take_order(delft, "read").text_at("items.0.file") == "dos"
 
     utrecht = site_with_copy("utrecht", "bb")
@@ -86,7 +74,7 @@ test "the count starts again when a repair is done" {
   with_expired(2, (delft, _) => {
     carry_out(delft, "repair")
     expect post_write_off(2).status() == 200
-    let_repairs_expire(delft, 3)
+    let_expire(delft, "repair", 3)
     expect is_failing()
   })
 }
@@ -103,7 +91,7 @@ test "the count starts again when the copy reads right, but not when it reads wr
     move_clock(2160h)
     read_as(leiden, "d")
     read_as(delft, "aa")
-    let_repairs_expire(delft, 3)
+    let_expire(delft, "repair", 3)
   })
 }
 
@@ -124,7 +112,7 @@ test "a copy that's added and turns out damaged has a count of its own" {
     expect post_copy("wp51", "delft", location: "vault/new").status() == 201
     read_as(delft, "bb")
     expect not is_failing()
-    let_repairs_expire(delft, 3)
+    let_expire(delft, "repair", 3)
     expect is_failing() and has_no_work(delft)
   })
 }

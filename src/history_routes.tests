@@ -1,11 +1,7 @@
-import server/scenarios { Reply, day, move_clock, power_loss, start, wait }
-import ./scenes { curator, new_file, new_site, read_as, take_order, with_server }
+import server/scenarios { day, move_clock, power_loss, start, wait }
+import ./scenes { column, curator, new_file, new_site, read_as, take_order, with_server }
 
 with scenarios
-
-fn events(page: Reply) -> List<Text> {
-  List.filled_by(Size(page.int_at("items.size")), i => page.text_at("items.{i}.event"))
-}
 
 test "the history says who did what, newest first, and outlasts a power failure" {
   with_server(() => {
@@ -20,12 +16,13 @@ test "the history says who did what, newest first, and outlasts a power failure"
     start([])
 
     first = curator().get("/files/wp51/history?limit=4")
-    expect events(first) == ["reported", "ordered", "expired", "ordered"]
+    expect column(first, "event") == ["reported", "ordered", "expired", "ordered"]
     expect first.text_at("items.0.by") == "site:delft"
     expect first.text_at("items.0.finding.checksum") == scenes.sum("a")
 
     rest = curator().get("/files/wp51/history?from={first.text_at("next")}")
-    expect events(rest) == ["registered", "deposited"] and rest.text_at("items.0.by") == "marit"
+    expect column(rest, "event") == ["registered", "deposited"]
+      and rest.text_at("items.0.by") == "marit"
     expect curator().get("/files/other/history").status() == 404
   })
 }

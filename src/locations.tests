@@ -2,10 +2,10 @@
 import json { Json }
 import random
 import tasks
-import server/scenarios { Reply, TestClient, checkpoint, move_clock, wait }
+import server/scenarios { Reply, TestClient, checkpoint, move_clock }
 import ./scenes {
-  carry_out, curator, has_no_work, is_refused, new_site, post_copy, post_file, post_write_off,
-  read_as, report_done, report_sum, show, take_order, with_server,
+  curator, has_no_work, is_refused, new_site, pass_a_day, post_copy, post_file, post_write_off,
+  read_as, report_done, report_sum, show, show_history, take_order, with_server,
 }
 
 with scenarios
@@ -34,14 +34,12 @@ fn start_repair() -> HeldRepair {
 
 fn is_taken(reply: Reply) -> Bool { is_refused(reply, "location_taken") }
 
-fn history() -> Text { curator().get("/files/wp51/history").json_at("items") }
-
 test "a copy can't be registered where the file's damaged copy is" {
   with_server(() => {
     (delft, _) = damage_delft()
-    (file, events) = (show("wp51"), history())
+    (file, events) = (show("wp51"), show_history().body)
     expect is_taken(post_copy("wp51", "delft", location: vault))
-    expect show("wp51").body == file.body and history() == events
+    expect show("wp51").body == file.body and show_history().body == events
     expect has_no_work(delft)
   })
 }
@@ -93,8 +91,7 @@ test "an open repair takes its location at its own site, from every file" {
 test "a repair that has expired leaves its location free" {
   with_server(() => {
     target = start_repair().target
-    move_clock(24h)
-    wait(1m)
+    pass_a_day()
     expect post_copy("wp51", "delft", source: 1, location: target).status() == 201
   })
 }
@@ -120,10 +117,9 @@ test "a repair whose copy is written off keeps its location for as long as the a
     expect delft.get("/orders").int_at("items.size") == 1
     expect report_done(delft, id).status() == 404
 
-    move_clock(24h)
-    wait(1m)
+    pass_a_day()
     expect post_copy("dos", "delft", location: target).status() == 201
-    events = curator().get("/files/wp51/history")
+    events = show_history()
     expect events.text_at("items.0.event") == "expired" and events.int_at("items.0.copy") == 2
     expect events.text_at("items.1.event") == "ordered"
   })

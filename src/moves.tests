@@ -1,10 +1,10 @@
 // Moving a copy within its site, through the real server.
 import tasks
-import server/scenarios { Reply, TestClient, kill, move_clock, start, wait }
+import server/scenarios { TestClient, kill, start }
 import ./scenes {
-  carry_out, column, curator, fail_to_read, has_no_work, is_refused, new_file, post_copy, post_file,
-  post_move, post_recheck, post_write_off, read_as, read_at, report_done, report_sum, show,
-  site_with_copy, take_order, with_delft,
+  carry_out, column, curator, fail_to_read, has_no_work, is_refused, listed_ids, new_file,
+  pass_a_day, post_copy, post_file, post_move, post_recheck, post_write_off, read_as, read_at,
+  report_done, report_sum, show, show_history, site_with_copy, take_order, with_delft,
 }
 
 with scenarios
@@ -16,10 +16,8 @@ fn with_two_sites(scene: fn(TestClient, TestClient)) {
 
 fn move(number: Int, location: Str) { expect post_move(number, location).status() == 200 }
 
-fn history() -> Reply { curator().get("/files/wp51/history") }
-
 // All that a curator can see of wp51.
-fn record() -> (Text, Text) { (show("wp51").body, history().body) }
+fn record() -> (Text, Text) { (show("wp51").body, show_history().body) }
 
 fn damage_delft(delft: TestClient, leiden: TestClient) {
   expect post_recheck().status() == 200
@@ -45,7 +43,7 @@ test "a moved copy keeps its evidence, and only it is read again" {
     expect file.text_at("copies.0.location") == "shelf/f"
     expect file.text_at("copies.0.last_reading") == before.text_at("copies.0.last_reading")
 
-    events = history()
+    events = show_history()
     expect events.text_at("items.0.event") == "moved" and events.text_at("items.0.by") == "marit"
     expect events.int_at("items.0.copy") == 0
     expect events.text_at("items.0.from") == "vault/f" and events.text_at("items.0.to") == "shelf/f"
@@ -232,7 +230,7 @@ test "a discard waits until a moved copy has passed at its new location" {
     move(1, "attic/f")
     expect delft.get("/orders").int_at("items.size") == 0
     read_at(leiden, "attic/f", "d")
-    expect column(delft.get("/orders"), "id") == [id]
+    expect listed_ids(delft) == [id]
   })
 }
 
@@ -282,8 +280,7 @@ test "none of a file's copies moves at a site that has a released one" {
         move(number, show("wp51").text_at("copies.{number}.location"))
       }
 
-      move_clock(24h)
-      wait(1m)
+      pass_a_day()
     }
 
     move(1, "shelf/f")  // Leiden has nothing to discard.

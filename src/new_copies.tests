@@ -1,10 +1,11 @@
 // Orders to make a new copy, through the real server.
 import tasks
-import server/scenarios { TestClient, day, move_clock, power_loss, start, wait }
+import server/scenarios { TestClient, day, move_clock, power_loss, start }
 import ./scenes {
-  carry_out, is_refused, post_copy, report_done, column, curator, has_no_work, new_file, new_site,
-  post_decision, post_move, post_recheck, post_write_off, put_policy, read_as, receiving_site,
-  report_sum, set_mode, show, site_with_copy, take_order, with_delft,
+  carry_out, column, curator, has_no_work, is_refused, let_expire, listed_ids, new_file, new_site,
+  pass_a_day, post_copy, post_decision, post_move, post_recheck, post_write_off, put_policy,
+  read_as, receiving_site, report_done, report_sum, set_mode, show, show_history, site_with_copy,
+  take_order, with_delft,
 }
 
 with scenarios
@@ -15,13 +16,6 @@ fn with_shortage(scene: fn(TestClient, TestClient)) {
     expect put_policy(2).status() == 200
     scene(delft, receiving_site("leiden"))
   })
-}
-
-fn listed(agent: TestClient) -> List<Text> { column(agent.get("/orders"), "id") }
-
-fn pass_a_day() {
-  move_clock(24h)
-  wait(1m)
 }
 
 // Adds files that Delft has the only copy of, and has read.
@@ -44,7 +38,7 @@ test "the first receiving site to ask makes the copy, which counts once it has p
 
     power_loss()
     start([])
-    expect curator().get("/policy").int_at("min_sites") == 2 and listed(leiden) == [id]
+    expect curator().get("/policy").int_at("min_sites") == 2 and listed_ids(leiden) == [id]
     expect report_done(utrecht, id).status() == 404
     expect is_refused(report_sum(leiden, id, "d"), "wrong_result")
     expect report_done(leiden, id).status() == 204 and report_done(leiden, id).status() == 404
@@ -53,7 +47,7 @@ test "the first receiving site to ask makes the copy, which counts once it has p
     expect file.text_at("status") == "checking" and file.text_at("copies.1.condition") == "unread"
     expect file.int_at("copies.1.source") == 0
     expect file.text_at("copies.1.location") == "copies/{id}/wp51"
-    copied = curator().get("/files/wp51/history")
+    copied = show_history()
     expect copied.text_at("items.0.event") == "copied" and copied.int_at("items.0.copy") == 1
     expect has_no_work(utrecht)
 
@@ -135,7 +129,7 @@ test "no setting cancels an order, but one at a retiring site doesn't cover the 
     set_mode("leiden", mode)
     expect has_no_work(receiving_site("utrecht")) == (mode == "holding")
     expect put_policy(1).status() == 200
-    expect listed(leiden) == [id]
+    expect listed_ids(leiden) == [id]
   })
 }
 
@@ -143,11 +137,11 @@ test "an order isn't listed while its source is in question, or there's a disput
   with_shortage((delft, leiden) => {
     id = take_order(leiden, "copy").text_at("items.0.id")
     expect post_recheck().status() == 200
-    expect listed(leiden).is_empty()
+    expect listed_ids(leiden).is_empty()
     read_as(delft, "d")
-    expect listed(leiden) == [id] and listed(delft).is_empty()
+    expect listed_ids(leiden) == [id] and listed_ids(delft).is_empty()
     for site in ["utrecht", "breda"] { _ = site_with_copy(site, "aa") }
-    expect listed(leiden).is_empty()
+    expect listed_ids(leiden).is_empty()
 
     // The copy may have been made already, and then it's recorded.
     expect report_done(leiden, id).status() == 204 and show("wp51").int_at("copies.size") == 4
@@ -164,7 +158,7 @@ test "an order that expires is in the history, changes no revision and is given 
       and column(history, "order") == [id, id]
     expect column(history, "action") == ["copy", "copy"]
       and history.text_at("items.0.site") == "leiden"
-    expect show("wp51").int_at("revision") == revision and listed(leiden).is_empty()
+    expect show("wp51").int_at("revision") == revision and listed_ids(leiden).is_empty()
     expect take_order(leiden, "copy").text_at("items.0.id") != id
   })
 }
@@ -213,16 +207,9 @@ test "whatever fails, a new copy is ordered, charged and recorded once" {
   })
 }
 
-fn let_copies_expire(agent: TestClient, count: Int) {
-  for _ in 0..count {
-    _ = take_order(agent, "copy")
-    pass_a_day()
-  }
-}
-
 test "after three expired orders a site isn't given the file, though another is" {
   with_shortage((_, leiden) => {
-    let_copies_expire(leiden, 3)
+    let_expire(leiden, "copy", 3)
     expect show("wp51").text_at("status") == "short" and has_no_work(leiden)
     power_loss()
     start([])
@@ -236,16 +223,16 @@ test "after three expired orders a site isn't given the file, though another is"
 
 test "a recheck starts the count of expired orders again, and so does one that's done" {
   with_shortage((delft, leiden) => {
-    let_copies_expire(leiden, 3)
+    let_expire(leiden, "copy", 3)
     expect post_recheck().status() == 200 and has_no_work(leiden)
     read_as(delft, "d")
-    let_copies_expire(leiden, 2)
+    let_expire(leiden, "copy", 2)
     carry_out(leiden, "copy")
 
     expect post_write_off(1).status() == 200
     move_clock(day * 90)
     read_as(delft, "d")
-    let_copies_expire(leiden, 3)
+    let_expire(leiden, "copy", 3)
     expect has_no_work(leiden)
   })
 }
@@ -286,7 +273,7 @@ test "a source is read again though the site that waits for it is paused, and th
 
 test "a move of the source doesn't start the count of expired orders again" {
   with_shortage((delft, leiden) => {
-    let_copies_expire(leiden, 3)
+    let_expire(leiden, "copy", 3)
     expect post_move(0, "shelf/f").status() == 200
     read_as(delft, "d")
     expect has_no_work(leiden)

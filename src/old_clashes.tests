@@ -2,14 +2,14 @@
 // that, so a program without `State.rules` writes it.
 import server/rules
 import server/saved_state { Tx }
-import server/scenarios { TestClient, checkpoint, move_clock, run_command, wait }
+import server/scenarios { TestClient, checkpoint, move_clock, run_command }
 import server/store
 import ./file { File, Order, Origin }
 import ./main
 import ./samples { file_of, start }
 import ./scenes {
-  curator, has_no_work, is_refused, post_move, post_write_off, read_as, report_done, show,
-  take_order,
+  curator, has_no_work, is_refused, listed_ids, pass_a_day, post_move, post_write_off, read_as,
+  report_done, show, take_order,
 }
 import ./site { Limits, Site }
 
@@ -57,8 +57,6 @@ fn with_saved(wp51: File, dos: File, scene: fn(TestClient)) {
   )
 }
 
-fn listed(agent: TestClient) -> Int { agent.get("/orders").int_at("items.size") }
-
 test "a location that two copies share isn't discarded, and a write-off ends the clash" {
   with_saved(file_of("aa ?=0"), file_of(""), agent => {
     read_as(agent, "d")
@@ -77,10 +75,9 @@ fn file_with_discard() -> File {
 
 test "an open discard of another copy's location is neither listed nor ordered again" {
   with_saved(file_with_discard(), file_of(""), agent => {
-    expect listed(agent) == 0
+    expect listed_ids(agent).is_empty()
     expect is_refused(post_write_off(0), "discard_pending")
-    move_clock(24h)
-    wait(1m)
+    pass_a_day()
     expect has_no_work(agent)
     expect post_write_off(0).text_at("status") == "sound"
   })
@@ -105,7 +102,7 @@ test "an open repair at the file's own copy isn't listed, and if it's done that 
   var wp51 = file_with_repair("aa d d@0")
   wp51.replicas[2].location = "replacements/1"
   with_saved(wp51, file_of(""), agent => {
-    expect listed(agent) == 0
+    expect listed_ids(agent).is_empty()
     expect report_done(agent, "1").status() == 204
     expect show("wp51").int_at("copies.size") == 3
 
@@ -119,13 +116,13 @@ test "an open repair at another file's copy is neither listed nor recorded, whil
   var dos = file_of("d")
   dos.replicas[0].location = "replacements/1"
   with_saved(file_with_repair("aa d"), dos, agent => {
-    expect listed(agent) == 0
+    expect listed_ids(agent).is_empty()
     before = show("wp51").body
     expect report_done(agent, "1").status() == 409
     expect show("wp51").body == before
 
     expect post_write_off(0, "dos").status() == 200
-    expect listed(agent) == 1 and report_done(agent, "1").status() == 204
+    expect listed_ids(agent) == ["1"] and report_done(agent, "1").status() == 204
   })
 }
 

@@ -5,23 +5,13 @@ import ./file { Order, Reading }
 import ./orders
 import ./samples { file_of, finding_of, start }
 import ./scenes {
-  carry_out, column, curator, has_no_work, new_file, new_site, post_recheck, post_write_off,
-  read_as, show, site_with_copy, take_order, with_delft, with_server,
+  carry_out, column, curator, expect_status, has_no_work, new_file, new_site, post_recheck,
+  post_write_off, read_as, show, site_with_copy, take_order, with_delft, with_server,
 }
 
 with scenarios
 
 const year = day * 365
-
-// Expects the only file to have this status, by itself and in every list.
-fn expect_status(status: Str) {
-  expect show("wp51").text_at("status") == status
-  expect column(curator().get("/files"), "status") == [status]
-  for wanted in ["sound", "overdue", "checking", "repairing"] {
-    listed = column(curator().get("/files?status={wanted}"), "status")
-    expect listed == if wanted == status { [status] } else { [] }
-  }
-}
 
 test "time alone makes a file overdue after 97 days, until it's read" {
   with_delft("d", delft => {

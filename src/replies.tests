@@ -5,7 +5,7 @@ import server/scenarios { TestClient, kill, start }
 import ./scenes {
   agent_with_key, carry_out, column, curator, fail_to_read, is_refused, new_file, new_site,
   post_copy, post_decision, post_move, post_recheck, read_as, read_at, report_done, report_sum,
-  show, sum, take_order, with_server,
+  show, show_history, sum, take_order, with_server,
 }
 
 with scenarios
@@ -48,7 +48,7 @@ test "the history of a repair names each step's copy and action" {
     expect report_done(delft, reach_discard(delft)).status() == 204
     expect post_recheck().status() == 200
 
-    entries = json.decode<Entries>(curator().get("/files/wp51/history").body).items
+    entries = json.decode<Entries>(show_history().body).items
     expect entries[..7] == [
       Entry { event: "recheck_requested" },
       Entry { event: "discarded", number: 0 },
@@ -153,13 +153,12 @@ test "a kept conflict is shown before an unconfirmed move, and both outlast a re
     expect post_move(1, "shelf/f").status() == 200
     for _ in 0..2 { read_at(leiden, "shelf/f", "a") }
     expect report_done(delft, discard).status() == 204
-    (file, events) = (show("wp51"), curator().get("/files/wp51/history"))
+    (file, events) = (show("wp51"), show_history())
     expect file.text_at("case") == "conflict"
 
     kill()
     start([])
-    expect show("wp51").body == file.body
-      and curator().get("/files/wp51/history").body == events.body
+    expect show("wp51").body == file.body and show_history().body == events.body
     expect post_decision("wp51", "d", file.int_at("revision")).text_at("case") == "move_unconfirmed"
     _ = take_order(leiden, "repair")
   })

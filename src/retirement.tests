@@ -3,7 +3,7 @@ import tasks
 import server/scenarios { Reply, day, move_clock }
 import ./scenes {
   carry_out, column, curator, has_no_work, new_file, post_copy, post_write_off, put_policy, read_as,
-  receiving_site, set_mode, show, site_with_copy, with_delft,
+  receiving_site, set_mode, show, show_history, site_with_copy, with_delft,
 }
 
 with scenarios
@@ -37,7 +37,7 @@ test "a retiring site's copy is written off once another site has made and read 
     file = show("wp51")
     expect file.text_at("status") == "sound" and file.text_at("copies.0.condition") == "written_off"
     expect file.int_at("revision") == revision + 1
-    entry = curator().get("/files/wp51/history")
+    entry = show_history()
     expect entry.text_at("items.0.event") == "written_off"
       and entry.text_at("items.0.by") == "marit"
     expect entry.text_at("items.0.reason") == "The lease has ended."

@@ -1,6 +1,6 @@
 // Steps for the tests that run the real server on a simulated network, disk and clock.
 import json
-import server/scenarios { Reply, TestClient, as_user }
+import server/scenarios { Reply, TestClient, as_user, move_clock, wait }
 import ./main
 
 const curator_token = "a-curators-long-token"
@@ -52,8 +52,24 @@ pub fn new_file(name: Str, sites: [Str], size: Int = 100) {
 
 pub fn show(file: Str) -> Reply { curator().get("/files/{file}") }
 
+pub fn show_history() -> Reply { curator().get("/files/wp51/history") }
+
 pub fn column(list: Reply, field: Str) -> List<Text> {
   List.filled_by(Size(list.int_at("items.size")), i => list.text_at("items.{i}.{field}"))
+}
+
+// Expects this of wp51, which has to be the only file, by itself and in every list.
+pub fn expect_status(status: Str, good_sites: Int? = none) {
+  (file, all) = (show("wp51"), curator().get("/files"))
+  expect file.text_at("status") == status and column(all, "status") == [status]
+  if good_sites is some(count) {
+    expect file.int_at("good_sites") == count and all.int_at("items.0.good_sites") == count
+  }
+
+  for wanted in ["sound", "short", "overdue", "checking", "repairing"] {
+    listed = column(curator().get("/files?status={wanted}"), "status")
+    expect listed == if wanted == status { [status] } else { [] }
+  }
 }
 
 pub fn is_refused(reply: Reply, code: Str) -> Bool {
@@ -102,6 +118,23 @@ pub fn carry_out(agent: TestClient, action: Str) {
 
 pub fn has_no_work(agent: TestClient) -> Bool {
   agent.post("/orders", "").int_at("items.size") == 0
+}
+
+// The ids of the site's open orders that still stand.
+pub fn listed_ids(agent: TestClient) -> List<Text> { column(agent.get("/orders"), "id") }
+
+// Lets every open order expire, and gives the server time to drop them.
+pub fn pass_a_day() {
+  move_clock(24h)
+  wait(1m)
+}
+
+// Takes an order for this action and lets it expire, this many times.
+pub fn let_expire(agent: TestClient, action: Str, count: Int) {
+  for _ in 0..count {
+    _ = take_order(agent, action)
+    pass_a_day()
+  }
 }
 
 pub fn post_decision(file: Str, digit: Str, revision: Int) -> Reply {

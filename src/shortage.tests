@@ -1,47 +1,37 @@
 // Files that are at too few sites, through the real server.
 import server/scenarios { day, move_clock }
 import ./scenes {
-  carry_out, column, curator, new_file, post_write_off, read_as, report_done, take_order,
-  has_no_work, new_site, post_recheck, put_mode, put_policy, show, site_with_copy, with_delft,
+  carry_out, column, curator, expect_status, has_no_work, new_file, new_site, post_recheck,
+  post_write_off, put_mode, put_policy, read_as, report_done, show, site_with_copy, take_order,
+  with_delft,
 }
 
 with scenarios
 
 fn names(query: Str) -> List<Text> { column(curator().get("/files?{query}"), "name") }
 
-// Expects this of the only file, by itself and in every list.
-fn expect_shown(status: Str, good_sites: Int) {
-  expect show("wp51").text_at("status") == status
-  expect show("wp51").int_at("good_sites") == good_sites
-  expect column(curator().get("/files"), "status") == [status]
-  expect curator().get("/files").int_at("items.0.good_sites") == good_sites
-  for wanted in ["sound", "short", "overdue", "checking", "repairing"] {
-    expect names("status={wanted}").size == if wanted == status { 1 } else { 0 }
-  }
-}
-
 test "a file is short while it has too few good sites, and that alone orders nothing" {
   with_delft("d", delft => {
     leiden = new_site("leiden")
     revision = show("wp51").int_at("revision")
-    expect_shown("sound", 1)
+    expect_status("sound", good_sites: 1)
     expect put_policy(2).status() == 200
-    expect_shown("short", 1)
+    expect_status("short", good_sites: 1)
     expect show("wp51").int_at("revision") == revision
     expect has_no_work(delft) and has_no_work(leiden)
     expect post_recheck().text_at("status") == "short"
 
     _ = site_with_copy("utrecht", "d")
-    expect_shown("sound", 2)
+    expect_status("sound", good_sites: 2)
   })
 }
 
 test "a retiring site doesn't count until it stays after all" {
   with_delft("d", _ => {
     expect put_mode("delft", "retiring").status() == 200
-    expect_shown("short", 0)
+    expect_status("short", good_sites: 0)
     expect put_mode("delft", each("holding", "receiving")).status() == 200
-    expect_shown("sound", 1)
+    expect_status("sound", good_sites: 1)
   })
 }
 
@@ -52,7 +42,7 @@ test "a file that wouldn't be sound isn't short" {
     _ = site_with_copy("leiden", digits)
     expect put_policy(3).status() == 200
     move_clock(day * 400)
-    expect_shown(status, good_sites)
+    expect_status(status, good_sites)
   })
 }
 

@@ -1,16 +1,13 @@
 import json
 import tasks
-import server/scenarios { day, move_clock, power_loss, start, wait }
+import server/scenarios { TestClient, day, move_clock, power_loss, start, wait }
 import ./scenes {
-  agent_with_key, curator, new_file, new_site, read_as, report_sum, show, with_server,
+  agent_with_key, column, curator, new_file, new_site, read_as, report_sum, show, with_server,
 }
 
 with scenarios
 
-fn files_ordered(agent: scenarios.TestClient) -> List<Text> {
-  orders = agent.post("/orders", "")
-  List.filled_by(Size(orders.int_at("items.size")), i => orders.text_at("items.{i}.file"))
-}
+fn files_ordered(agent: TestClient) -> List<Text> { column(agent.post("/orders", ""), "file") }
 
 test "a new copy is read at once, and again after 90 days" {
   with_server(() => {
