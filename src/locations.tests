@@ -4,39 +4,28 @@ import random
 import tasks
 import server/scenarios { Reply, TestClient, checkpoint, move_clock }
 import ./scenes {
-  curator, has_no_work, is_refused, new_site, pass_a_day, post_copy, post_file, post_write_off,
-  read_as, report_done, report_sum, show, show_history, take_order, with_server,
+  curator, has_no_work, is_refused, new_file, pass_a_day, post_copy, post_file, post_write_off,
+  read_as, report_done, report_sum, show, show_history, take_order, with_damage, with_delft,
 }
 
 with scenarios
 
-const vault = "vault/wp51.img"
+const vault = "vault/f"
 
-// Deposits wp51 and dos, and leaves Delft with the only copy of wp51, which is damaged.
-fn damage_delft() -> (TestClient, TestClient) {
-  (delft, leiden) = (new_site("delft"), new_site("leiden"))
-  for name in ["wp51", "dos"] { expect post_file(name, size: 5).status() == 201 }
-  expect post_copy("wp51", "delft", location: vault).status() == 201
-  read_as(delft, "aa")
-  (delft, leiden)
-}
-
-data HeldRepair { delft: TestClient, id: Text, target: Text }
-
-// Gives Leiden a good copy too, and has Delft take its order to repair.
-fn start_repair() -> HeldRepair {
-  (delft, leiden) = damage_delft()
-  expect post_copy("wp51", "leiden", location: vault).status() == 201
-  read_as(leiden, "d")
-  order = take_order(delft, "repair")
-  HeldRepair { delft, id: order.text_at("items.0.id"), target: order.text_at("items.0.location") }
+// Runs a scene with Delft's agent, and the id and the location of the repair that it has taken. A
+// second file, dos, has no copies.
+fn with_held_repair(scene: fn(TestClient, Text, Text)) {
+  with_damage((delft, _) => {
+    new_file("dos", [])
+    order = take_order(delft, "repair")
+    scene(delft, order.text_at("items.0.id"), order.text_at("items.0.location"))
+  })
 }
 
 fn is_taken(reply: Reply) -> Bool { is_refused(reply, "location_taken") }
 
 test "a copy can't be registered where the file's damaged copy is" {
-  with_server(() => {
-    (delft, _) = damage_delft()
+  with_delft("aa", delft => {
     (file, events) = (show("wp51"), show_history().body)
     expect is_taken(post_copy("wp51", "delft", location: vault))
     expect show("wp51").body == file.body and show_history().body == events
@@ -45,8 +34,7 @@ test "a copy can't be registered where the file's damaged copy is" {
 }
 
 test "a file that's restored in place is registered once the old copy is written off" {
-  with_server(() => {
-    (delft, _) = damage_delft()
+  with_delft("aa", delft => {
     expect post_write_off(0).status() == 200
     expect post_copy("wp51", "delft", location: vault).status() == 201
     read_as(delft, "d")
@@ -55,20 +43,19 @@ test "a file that's restored in place is registered once the old copy is written
 }
 
 test "a location is free once its copy is discarded" {
-  with_server(() => {
-    (delft, _) = damage_delft()
+  with_delft("aa", delft => {
     expect post_copy("wp51", "delft", location: "vault/wp51-new.img").status() == 201
     read_as(delft, "da")
     discard = take_order(delft, "discard")
     expect discard.text_at("items.0.location") == vault
     expect report_done(delft, discard.text_at("items.0.id")).status() == 204
+    new_file("dos", [])
     expect post_copy("dos", "delft", location: vault).status() == 201
   })
 }
 
 test "a released copy keeps its location" {
-  with_server(() => {
-    HeldRepair { delft, id, .. } = start_repair()
+  with_held_repair((delft, id, _) => {
     expect report_done(delft, id).status() == 204
     read_as(delft, "d")
     _ = take_order(delft, "discard")
@@ -78,8 +65,7 @@ test "a released copy keeps its location" {
 }
 
 test "an open repair takes its location at its own site, from every file" {
-  with_server(() => {
-    HeldRepair { delft, id, target } = start_repair()
+  with_held_repair((delft, id, target) => {
     for name in ["wp51", "dos"] { expect is_taken(post_copy(name, "delft", location: target)) }
     expect post_copy("dos", "leiden", location: target).status() == 201
     expect report_done(delft, id).status() == 204
@@ -89,16 +75,14 @@ test "an open repair takes its location at its own site, from every file" {
 }
 
 test "a repair that has expired leaves its location free" {
-  with_server(() => {
-    target = start_repair().target
+  with_held_repair((_, _, target) => {
     pass_a_day()
     expect post_copy("wp51", "delft", source: 1, location: target).status() == 201
   })
 }
 
 test "a repair that's no longer listed keeps its location" {
-  with_server(() => {
-    HeldRepair { delft, target, .. } = start_repair()
+  with_held_repair((delft, _, target) => {
     expect curator().post("/files/wp51/recheck", "").status() == 200
     expect delft.get("/orders").int_at("items.size") == 0
     expect is_taken(post_copy(each("wp51", "dos"), "delft", location: target))
@@ -106,8 +90,7 @@ test "a repair that's no longer listed keeps its location" {
 }
 
 test "a repair whose copy is written off keeps its location for as long as the agent may act" {
-  with_server(() => {
-    HeldRepair { delft, id, target } = start_repair()
+  with_held_repair((delft, id, target) => {
     expect post_write_off(0).status() == 200
     expect is_taken(post_copy("dos", "delft", location: target))
 
@@ -126,8 +109,7 @@ test "a repair whose copy is written off keeps its location for as long as the a
 }
 
 test "another refusal comes before a location that's taken" {
-  with_server(() => {
-    _ = start_repair()
+  with_held_repair((_, _, _) => {
     expect is_refused(post_copy("wp51", "delft", source: 2, location: vault), "no_such_source")
     expect is_refused(post_copy("wp51", "leiden", location: vault), "site_has_copy")
     expect post_file("large", size: 1_000_001).status() == 201
@@ -136,8 +118,7 @@ test "another refusal comes before a location that's taken" {
 }
 
 test "a registration at a repair's location loses to its report, whichever comes first" {
-  with_server(() => {
-    HeldRepair { delft, id, target } = start_repair()
+  with_held_repair((delft, id, target) => {
     statuses = simulate(only: [], () => tasks.map_index(3, i => match i {
       0 => report_done(delft, id).status()
       1 => post_copy("wp51", "delft", location: target).status()
@@ -246,10 +227,8 @@ fn Library.take_random_step(edit self, edit rng: random.Rng) {
 test "just the free locations are given out, and no order destroys another copy" (seed: u64) {
   set_time_limit(5m)
   steps_taken = each(0..4)
-  with_server(() => {
-    (delft, leiden) = damage_delft()
-    expect post_copy("wp51", "leiden", location: vault).status() == 201
-    read_as(leiden, "d")
+  with_damage((delft, leiden) => {
+    new_file("dos", [])
     var rng = random.new(seed), library = Library { agents: [delft, leiden] }
     for site in sites {
       for location in [vault, "spare"] { library.places.push(Place { site, location }) }

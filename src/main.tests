@@ -4,29 +4,19 @@ import server/request_search
 import server/scenarios { TestClient, day, move_clock, wait }
 import ./scenes {
   carry_out, has_no_work, new_file, new_site, read_as, report_done, report_sum, show, take_order,
-  with_server,
+  with_damage, with_server,
 }
 
 with scenarios
 
-// Leaves Delft with a damaged copy of wp51, and Leiden with a good one.
-fn damage_delft() -> (TestClient, TestClient) {
-  (delft, leiden) = (new_site("delft"), new_site("leiden"))
-  new_file("wp51", ["delft", "leiden"])
-  read_as(leiden, "d")
-  read_as(delft, "aa")
-  (delft, leiden)
-}
-
 test "a replacement is written beside the damaged copy, and then read" {
-  with_server(() => {
-    (delft, _) = damage_delft()
+  with_damage((delft, _) => {
     order = take_order(delft, "repair")
     id = order.text_at("items.0.id")
     expect order.text_at("items.0.source.site") == "leiden"
-    expect order.text_at("items.0.source.location") == "vault/wp51"
+    expect order.text_at("items.0.source.location") == "vault/f"
     expect order.text_at("items.0.location") == "replacements/{id}"
-    expect delft.get("/site").int_at("today.bytes") == 300
+    expect delft.get("/site").int_at("today.bytes") == 15
 
     expect scenes.is_refused(report_sum(delft, id, "d"), "wrong_result")
     expect report_done(delft, id).status() == 204
@@ -37,8 +27,7 @@ test "a replacement is written beside the damaged copy, and then read" {
 }
 
 test "a stale source is read again before it's used" {
-  with_server(() => {
-    (delft, leiden) = damage_delft()
+  with_damage((delft, leiden) => {
     move_clock(day * 7)
     expect has_no_work(delft)
     read_as(leiden, "d")
@@ -47,8 +36,7 @@ test "a stale source is read again before it's used" {
 }
 
 test "a failed replacement puts its source in question, and two make a case" {
-  with_server(() => {
-    (delft, leiden) = damage_delft()
+  with_damage((delft, leiden) => {
     for digits in ["bb", "cc"] {
       carry_out(delft, "repair")
       read_as(delft, digits)
@@ -62,8 +50,7 @@ test "a failed replacement puts its source in question, and two make a case" {
 }
 
 test "a source that's put in question isn't cleared by a reading that was already under way" {
-  with_server(() => {
-    (delft, leiden) = damage_delft()
+  with_damage((delft, leiden) => {
     move_clock(day * 7 - 1h)
     carry_out(delft, "repair")
     move_clock(1h)
@@ -78,8 +65,7 @@ test "a source that's put in question isn't cleared by a reading that was alread
 }
 
 test "an order to repair isn't shown again once the evidence is tied" {
-  with_server(() => {
-    (delft, _) = damage_delft()
+  with_damage((delft, _) => {
     id = take_order(delft, "repair").text_at("items.0.id")
     expect delft.get("/orders").int_at("items.size") == 1
 
@@ -95,17 +81,16 @@ test "an order to repair isn't shown again once the evidence is tied" {
 }
 
 test "the damaged copy is discarded once its replacement has passed, even on a full day" {
-  with_server(() => {
-    (delft, _) = damage_delft()
+  with_damage((delft, _) => {
     carry_out(delft, "repair")
     check = take_order(delft, "read").text_at("items.0.id")
     expect has_no_work(delft)
-    paused = `{"daily_bytes":100,"daily_files":0}`
+    paused = `{"daily_bytes":5,"daily_files":0}`
     expect scenes.curator().put("/sites/delft/limits", paused).status() == 200
     expect report_sum(delft, check, "d").status() == 204
 
     discard = take_order(delft, "discard")
-    expect discard.text_at("items.0.location") == "vault/wp51"
+    expect discard.text_at("items.0.location") == "vault/f"
     expect show("wp51").text_at("status") == "repairing"
     expect report_done(delft, discard.text_at("items.0.id")).status() == 204
 
@@ -116,14 +101,13 @@ test "the damaged copy is discarded once its replacement has passed, even on a f
 }
 
 test "an unanswered order to discard is only repeated while the replacement is recent" {
-  with_server(() => {
-    (delft, _) = damage_delft()
+  with_damage((delft, _) => {
     carry_out(delft, "repair")
     read_as(delft, "d")
     _ = take_order(delft, "discard")
     move_clock(day * 7)
     wait(5s)
-    expect take_order(delft, "read").text_at("items.0.location") != "vault/wp51"
+    expect take_order(delft, "read").text_at("items.0.location") != "vault/f"
     expect report_sum(delft, delft.get("/orders").text_at("items.0.id"), "d").status() == 204
     carry_out(delft, "discard")
   })
@@ -135,8 +119,7 @@ fn post_once(agent: TestClient, key: Str, path: Str, body: Str) -> scenarios.Rep
 }
 
 test "whatever fails, a repair is recorded once and its reading is charged once" {
-  with_server(() => {
-    (delft, _) = damage_delft()
+  with_damage((delft, _) => {
     path = "/orders/{take_order(delft, "repair").text_at("items.0.id")}/report"
     simulate(() => {
       if post_once(delft, "report", path, `{"result":"done"}`).end is :status(204) {

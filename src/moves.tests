@@ -4,7 +4,7 @@ import server/scenarios { TestClient, kill, start }
 import ./scenes {
   carry_out, column, curator, fail_to_read, has_no_work, is_refused, listed_ids, new_file,
   pass_a_day, post_copy, post_file, post_move, post_recheck, post_write_off, read_as, read_at,
-  report_done, report_sum, show, show_history, site_with_copy, take_order, with_delft,
+  report_done, report_sum, show, show_history, site_with_copy, take_order, with_damage, with_delft,
 }
 
 with scenarios
@@ -19,17 +19,13 @@ fn move(number: Int, location: Str) { expect post_move(number, location).status(
 // All that a curator can see of wp51.
 fn record() -> (Text, Text) { (show("wp51").body, show_history().body) }
 
-fn damage_delft(delft: TestClient, leiden: TestClient) {
-  expect post_recheck().status() == 200
-  read_as(leiden, "d")
-  read_as(delft, "aa")
-}
-
-// Leaves Delft with copy 0 damaged, and copy 2 as its good replacement.
-fn repair_delft(delft: TestClient, leiden: TestClient) {
-  damage_delft(delft, leiden)
-  carry_out(delft, "repair")
-  read_as(delft, "d")
+// Runs a scene with Delft and Leiden, once Delft's damaged copy 0 has a good replacement in copy 2.
+fn with_replacement(scene: fn(TestClient, TestClient)) {
+  with_damage((delft, leiden) => {
+    carry_out(delft, "repair")
+    read_as(delft, "d")
+    scene(delft, leiden)
+  })
 }
 
 test "a moved copy keeps its evidence, and only it is read again" {
@@ -56,8 +52,7 @@ test "a moved copy keeps its evidence, and only it is read again" {
 }
 
 test "a repaired file is put back at its old path" {
-  with_two_sites((delft, leiden) => {
-    repair_delft(delft, leiden)
+  with_replacement((delft, leiden) => {
     carry_out(delft, "discard")
     expect post_move(2, "vault/f").int_at("copies.2.source") == 1
     read_at(delft, "vault/f", "d")
@@ -173,8 +168,7 @@ fn expect_refusal(number: Int, location: Str, code: Str) {
 }
 
 test "no move gets in the way of a repair or its discard" {
-  with_two_sites((delft, leiden) => {
-    damage_delft(delft, leiden)
+  with_damage((delft, _) => {
     repair = take_order(delft, "repair")
     expect_refusal(0, repair.text_at("items.0.location"), "location_taken")
     expect report_done(delft, repair.text_at("items.0.id")).status() == 204
@@ -191,8 +185,7 @@ test "no move gets in the way of a repair or its discard" {
 }
 
 test "a damaged copy that moves keeps its repair, and isn't discarded" {
-  with_two_sites((delft, leiden) => {
-    damage_delft(delft, leiden)
+  with_damage((delft, _) => {
     id = take_order(delft, "repair").text_at("items.0.id")
     move(0, "attic/f")
     expect delft.get("/orders").text_at("items.0.id") == id
@@ -213,15 +206,18 @@ test "a copy that decays after it has read right at its new location is discarde
   with_two_sites((delft, leiden) => {
     move(0, "attic/f")
     read_at(delft, "attic/f", "d")
-    repair_delft(delft, leiden)
+    expect post_recheck().status() == 200
+    read_as(leiden, "d")
+    read_as(delft, "aa")
+    carry_out(delft, "repair")
+    read_as(delft, "d")
     expect show("wp51").text_at("status") == "repairing"
     expect take_order(delft, "discard").text_at("items.0.location") == "attic/f"
   })
 }
 
 test "a discard waits until a moved copy has passed at its new location" {
-  with_two_sites((delft, leiden) => {
-    repair_delft(delft, leiden)
+  with_replacement((delft, leiden) => {
     move(2, "shelf/f")
     read_at(delft, "shelf/f", "d")
     read_at(delft, "vault/f", "a")
@@ -235,8 +231,7 @@ test "a discard waits until a moved copy has passed at its new location" {
 }
 
 test "a replacement is kept if its move is recorded just before the site makes it" {
-  with_two_sites((delft, leiden) => {
-    repair_delft(delft, leiden)
+  with_replacement((delft, _) => {
     move(2, "./vault/f")
     batch = delft.post("/orders", "")
     expect column(batch, "location") == ["vault/f", "./vault/f"]
@@ -253,8 +248,7 @@ test "a replacement is kept if its move is recorded just before the site makes i
 }
 
 test "the damaged copy is read again once a moved one passes, whatever its location" {
-  with_two_sites((delft, leiden) => {
-    repair_delft(delft, leiden)
+  with_replacement((delft, _) => {
     move(2, "shelf/f")
     kill()
     start([])
@@ -270,8 +264,7 @@ test "the damaged copy is read again once a moved one passes, whatever its locat
 }
 
 test "none of a file's copies moves at a site that has a released one" {
-  with_two_sites((delft, leiden) => {
-    repair_delft(delft, leiden)
+  with_replacement((delft, leiden) => {
     _ = take_order(delft, "discard")
     for _ in ["while the order is open", "once it has expired"] {
       for to in ["./vault/f", "shelf/f", "vault/f"] { expect_refusal(2, to, "discard_pending") }
@@ -291,8 +284,7 @@ test "none of a file's copies moves at a site that has a released one" {
 }
 
 test "an open repair is listed again once its source has passed at its new location" {
-  with_two_sites((delft, leiden) => {
-    damage_delft(delft, leiden)
+  with_damage((delft, leiden) => {
     id = take_order(delft, "repair").text_at("items.0.id")
     move(1, "shelf/f")
     expect delft.get("/orders").int_at("items.size") == 0

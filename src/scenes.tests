@@ -188,3 +188,12 @@ pub fn with_delft(digits: Str, scene: fn(TestClient)) {
     scene(site_with_copy("delft", digits))
   })
 }
+
+// Runs a scene with Delft, whose copy 0 has read twice as `a`, and Leiden, whose copy 1 is good.
+pub fn with_damage(scene: fn(TestClient, TestClient)) {
+  with_delft("", delft => {
+    leiden = site_with_copy("leiden", "d")
+    read_as(delft, "aa")
+    scene(delft, leiden)
+  })
+}
