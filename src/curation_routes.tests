@@ -1,9 +1,9 @@
 import tasks
-import server/scenarios { TestClient }
+import server/scenarios
 import ./scenes {
   carry_out, curator, has_no_work, is_refused, new_file, new_site, post_copy, post_decision,
   post_write_off, read_as, show, show_history, site_with_copy, sum, take_order, with_delft,
-  with_server,
+  with_server, with_tie,
 }
 
 with scenarios
@@ -44,21 +44,10 @@ test "a file has at most 30 copies" {
   })
 }
 
-// Two independent copies of wp51 agree with each other, against Delft's and the deposit record.
-fn tie() -> (TestClient, TestClient, TestClient) {
-  (delft, leiden, breda) = (new_site("delft"), new_site("leiden"), new_site("breda"))
-  new_file("wp51", ["delft", "leiden", "breda"])
-  read_as(delft, "d")
-  read_as(leiden, "aa")
-  read_as(breda, "aa")
-  (delft, leiden, breda)
-}
-
 test "a tie stops all repairs until a curator decides" {
-  with_server(() => {
-    (delft, leiden, breda) = tie()
+  with_tie((delft, leiden, utrecht) => {
     expect show("wp51").text_at("case") == "tied"
-    expect has_no_work(delft) and has_no_work(leiden) and has_no_work(breda)
+    expect has_no_work(delft) and has_no_work(leiden) and has_no_work(utrecht)
 
     revision = show("wp51").int_at("revision")
     expect is_refused(post_decision("wp51", "d", revision - 1), "evidence_changed")
@@ -73,8 +62,7 @@ test "a tie stops all repairs until a curator decides" {
 }
 
 test "a curator may decide against the deposit record, which is kept" {
-  with_server(() => {
-    (delft, _, _) = tie()
+  with_tie((delft, _, _) => {
     decided = post_decision("wp51", "a", show("wp51").int_at("revision"))
     expect decided.text_at("accepted") == sum("a") and decided.text_at("deposited") == sum("d")
 
@@ -87,8 +75,7 @@ test "a curator may decide against the deposit record, which is kept" {
 }
 
 test "of two decisions at the same time, one is refused" {
-  with_server(() => {
-    _ = tie()
+  with_tie((_, _, _) => {
     revision = show("wp51").int_at("revision")
     digits = ["a", "d"]
     statuses = simulate(
@@ -100,8 +87,7 @@ test "of two decisions at the same time, one is refused" {
 }
 
 test "a decision is refused if a copy has been released since the curator looked" {
-  with_server(() => {
-    (_, leiden, _) = tie()
+  with_tie((_, leiden, _) => {
     expect post_decision("wp51", "d", show("wp51").int_at("revision")).status() == 200
     carry_out(leiden, "repair")
     read_as(leiden, "d")
@@ -114,8 +100,7 @@ test "a decision is refused if a copy has been released since the curator looked
 }
 
 test "changing a decision can't have a site discard both of its copies" {
-  with_server(() => {
-    (_, leiden, _) = tie()
+  with_tie((_, leiden, _) => {
     expect post_decision("wp51", "d", show("wp51").int_at("revision")).status() == 200
     carry_out(leiden, "repair")
     read_as(leiden, "d")
@@ -125,15 +110,14 @@ test "changing a decision can't have a site discard both of its copies" {
     expect post_decision("wp51", "a", show("wp51").int_at("revision")).status() == 200
     expect leiden.get("/orders").int_at("items.size") == 0
     read_as(leiden, "d")
-    expect take_order(leiden, "repair").text_at("items.0.source.site") == "breda"
+    expect take_order(leiden, "repair").text_at("items.0.source.site") == "utrecht"
   })
 }
 
 test "a recheck has every site read again, and a copy can recover" {
-  with_server(() => {
-    (delft, leiden, breda) = tie()
+  with_tie((delft, leiden, utrecht) => {
     expect curator().post("/files/wp51/recheck", "").status() == 200
-    for agent in [delft, leiden, breda] { read_as(agent, "d") }
+    for agent in [delft, leiden, utrecht] { read_as(agent, "d") }
     expect show("wp51").text_at("status") == "sound" and has_no_work(delft)
   })
 }
@@ -184,20 +168,19 @@ test "a tie stays when one of its copies can't be read, or decays further" {
     "\{\"result\":\"read\",\"checksum\":\"{sum("b")}\"}",
   )
 
-  with_server(() => {
-    (delft, leiden, breda) = tie()
+  with_tie((delft, leiden, utrecht) => {
     for _ in 0..3 {
       expect curator().post("/files/wp51/recheck", "").status() == 200
       read_as(delft, "d")
       read_as(leiden, "a")
-      id = take_order(breda, "read").text_at("items.0.id")
-      expect breda.post("/orders/{id}/report", report).status() == 204
-      expect has_no_work(leiden) and has_no_work(breda)
+      id = take_order(utrecht, "read").text_at("items.0.id")
+      expect utrecht.post("/orders/{id}/report", report).status() == 204
+      expect has_no_work(leiden) and has_no_work(utrecht)
       expect show("wp51").text_at("case") == "tied"
     }
 
     expect post_decision("wp51", "d", show("wp51").int_at("revision")).status() == 200
-    for agent in [leiden, breda] { carry_out(agent, "repair") }
+    for agent in [leiden, utrecht] { carry_out(agent, "repair") }
   })
 }
 
@@ -223,26 +206,17 @@ test "writing off a silent site's copy lets a repair finish" {
   })
 }
 
-// Leiden's copy agrees with Delft's, against Utrecht's and the deposit record.
-fn with_tie(scene: fn(TestClient)) {
-  with_delft("aa", delft => {
-    _ = (site_with_copy("leiden", "aa"), site_with_copy("utrecht", "d"))
-    expect show("wp51").text_at("case") == "tied"
-    scene(delft)
-  })
-}
-
 test "a write-off can't take the place of a decision" {
-  with_tie(delft => {
+  with_tie((_, _, utrecht) => {
     (file, history) = (show("wp51"), show_history())
-    for number in [1, 0] { expect is_refused(post_write_off(number), "decision_needed") }
+    for number in [1, 2] { expect is_refused(post_write_off(number), "decision_needed") }
     expect show("wp51").body == file.body
     expect show_history().body == history.body
-    expect has_no_work(delft)
+    expect has_no_work(utrecht)
 
     expect post_decision("wp51", "d", file.int_at("revision")).status() == 200
     expect post_write_off(1).status() == 200
-    _ = take_order(delft, "repair")
+    _ = take_order(utrecht, "repair")
   })
 }
 
@@ -254,14 +228,14 @@ test "a file's only copy can be written off, though it ties with the record" {
 }
 
 test "a copy in a tie can be written off if a case remains" {
-  with_tie(_ => { expect post_write_off(2).text_at("case") == "conflict" })
+  with_tie((_, _, _) => { expect post_write_off(0).text_at("case") == "conflict" })
 }
 
 test "of two write-offs at the same time that would end a case together, one is refused" {
-  with_tie(delft => {
+  with_tie((_, _, utrecht) => {
     _ = site_with_copy("breda", "aa")
     statuses =
       simulate(only: [], () => tasks.map([1, 3], number => post_write_off(number).status()))
-    expect statuses.sorted() == [200, 409] and has_no_work(delft)
+    expect statuses.sorted() == [200, 409] and has_no_work(utrecht)
   })
 }

@@ -5,7 +5,7 @@ import ./scenes {
   carry_out, column, curator, has_no_work, is_refused, let_expire, listed_ids, new_file, new_site,
   pass_a_day, post_copy, post_decision, post_move, post_recheck, post_write_off, put_policy,
   read_as, receiving_site, report_done, report_sum, set_mode, show, show_history, site_with_copy,
-  take_order, with_delft,
+  take_order, with_delft, with_tie,
 }
 
 with scenarios
@@ -66,9 +66,7 @@ test "of the sites that ask at the same time, only as many get a copy as the fil
 }
 
 test "a tie holds up a new copy, and damaged copies cover the file" {
-  with_delft("d", _ => {
-    for site in ["leiden", "utrecht"] { _ = site_with_copy(site, "aa") }
-    expect show("wp51").text_at("case") == "tied"
+  with_tie((_, _, _) => {
     expect put_policy(4).status() == 200
     breda = receiving_site("breda")
     expect has_no_work(breda)

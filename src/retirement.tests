@@ -3,7 +3,7 @@ import tasks
 import server/scenarios { Reply, day, move_clock }
 import ./scenes {
   carry_out, column, curator, has_no_work, new_file, post_copy, post_write_off, put_policy, read_as,
-  receiving_site, set_mode, show, show_history, site_with_copy, with_delft,
+  receiving_site, set_mode, show, show_history, site_with_copy, with_delft, with_tie,
 }
 
 with scenarios
@@ -69,8 +69,7 @@ test "a withdrawal needs a curator, a known site and a reason" {
 }
 
 test "a withdrawal doesn't end a tie" {
-  with_delft("d", _ => {
-    for site in ["leiden", "utrecht"] { _ = site_with_copy(site, "aa") }
+  with_tie((_, _, _) => {
     set_mode("leiden", "retiring")
     expect withdraw("leiden") == (0, 1) and show("wp51").text_at("case") == "tied"
   })

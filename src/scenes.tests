@@ -197,3 +197,13 @@ pub fn with_damage(scene: fn(TestClient, TestClient)) {
     scene(delft, leiden)
   })
 }
+
+// Runs a scene with Delft, Leiden and Utrecht. The last two have copies 1 and 2, which agree on `a`
+// against Delft's and the deposit record.
+pub fn with_tie(scene: fn(TestClient, TestClient, TestClient)) {
+  with_delft("d", delft => {
+    (leiden, utrecht) = (site_with_copy("leiden", "aa"), site_with_copy("utrecht", "aa"))
+    expect show("wp51").text_at("case") == "tied"
+    scene(delft, leiden, utrecht)
+  })
+}
