@@ -1,10 +1,10 @@
 // Disputes that outlast a fall in their count of witnesses.
 import server/scenarios { TestClient, kill, start }
 import ./curation
-import ./file { Order, Task }
+import ./file { Task }
 import ./orders
 import ./report { Report }
-import ./samples { file_of, finding_of }
+import ./samples { file_of, finding_of, give_order }
 import ./scenes {
   carry_out, fail_to_read, has_no_work, new_site, post_copy, post_decision, post_recheck, read_as,
   report_done, show, site_with_copy, take_order, with_delft,
@@ -104,14 +104,11 @@ test "reporting a discard doesn't end the conflict that its copy was in" {
 }
 
 fn complete_task(edit file: File, number: Size, task: Task, result: Report) {
-  file.replicas[number].order = Order { id: "1", task, issued: samples.start }
+  give_order(edit file, number, task)
   _ = orders.complete(edit file, number, result, samples.start)
 }
 
-fn discard(edit file: File, number: Size) {
-  file.replicas[number].standing = :released
-  complete_task(edit file, number, :discard, :done)
-}
+fn discard(edit file: File, number: Size) { complete_task(edit file, number, :discard, :done) }
 
 // Each word is a copy's number and what it's read as, in the letters of samples.tests.
 fn reread(edit file: File, readings: Str) {

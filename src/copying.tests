@@ -1,6 +1,6 @@
-import ./file { CopyOrder, Standing }
+import ./file { Standing }
 import ./policy { MinSites }
-import ./samples { file_of, start }
+import ./samples { copy_order_for, file_of, start }
 
 fn policy_of(min_sites: MinSites, retiring: List<Text> = []) -> Policy {
   Policy { min_sites, receiving: ["new", "site1"], retiring }
@@ -22,7 +22,7 @@ test "a site that has given up, or only has a copy that's on its way out, covers
 
 test "an open order covers a file, but a retiring site never does" {
   var file = file_of("d")
-  file.copy_orders.push(CopyOrder { id: "1", site: "new", source: 0, issued: start })
+  file.copy_orders.push(copy_order_for("new"))
   expect covering_sites(file, Policy {}) == 2
   expect covering_sites(file, policy_of(1, [each("new", "site0")])) == 1
   expect source_for(file, "new", policy_of(3), start) is none

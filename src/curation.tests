@@ -1,6 +1,6 @@
 import ./evidence
-import ./file { Order, Reading }
-import ./samples { checksum_of, file_of, finding_of, start }
+import ./file { Reading }
+import ./samples { checksum_of, file_of, finding_of, give_order, start }
 
 test "a decision for any stored checksum settles a dispute" {
   var file = file_of(each("d aa aa bb", "d aa a- ba bb"))
@@ -47,6 +47,6 @@ test "a write-off can't let the discard of a released copy go ahead" {
   file.replicas[1].standing = :released
   expect write_off(edit file, each(0, 1)) fails :decision_needed
 
-  file.replicas[1].order = Order { id: "1", task: :discard, issued: start }
+  give_order(edit file, 1, :discard)
   expect write_off(edit file, 1) fails :discard_pending
 }

@@ -4,9 +4,9 @@ import server/rules
 import server/saved_state { Tx }
 import server/scenarios { TestClient, checkpoint, move_clock, run_command }
 import server/store
-import ./file { File, Order, Origin }
+import ./file { File, Origin }
 import ./main
-import ./samples { file_of, start }
+import ./samples { file_of, start, with_order }
 import ./scenes {
   curator, has_no_work, is_refused, listed_ids, pass_a_day, post_move, post_write_off, read_as,
   report_done, show, take_order,
@@ -66,12 +66,7 @@ test "a location that two copies share isn't discarded, and a write-off ends the
 }
 
 // The site holds order 1, to discard copy 0, where copy 2 is too.
-fn file_with_discard() -> File {
-  var file = file_of("aa d d=0")
-  file.replicas[0].standing = :released
-  file.replicas[0].order = Order { id: "1", task: :discard, issued: start }
-  file
-}
+fn file_with_discard() -> File { with_order("aa d d=0", :discard) }
 
 test "an open discard of another copy's location is neither listed nor ordered again" {
   with_saved(file_with_discard(), file_of(""), agent => {
@@ -91,15 +86,8 @@ test "if that discard is carried out anyway, the other copy is read again" {
   })
 }
 
-// The site holds order 1, to repair copy 0.
-fn file_with_repair(copies: Str) -> File {
-  var file = file_of(copies)
-  file.replicas[0].order = Order { id: "1", task: :repair(1), issued: start }
-  file
-}
-
 test "an open repair at the file's own copy isn't listed, and if it's done that copy is reread" {
-  var wp51 = file_with_repair("aa d d@0")
+  var wp51 = with_order("aa d d@0", :repair(1))
   wp51.replicas[2].location = "replacements/1"
   with_saved(wp51, file_of(""), agent => {
     expect listed_ids(agent).is_empty()
@@ -115,7 +103,7 @@ test "an open repair at the file's own copy isn't listed, and if it's done that 
 test "an open repair at another file's copy is neither listed nor recorded, while that's there" {
   var dos = file_of("d")
   dos.replicas[0].location = "replacements/1"
-  with_saved(file_with_repair("aa d"), dos, agent => {
+  with_saved(with_order("aa d", :repair(1)), dos, agent => {
     expect listed_ids(agent).is_empty()
     before = show("wp51").body
     expect report_done(agent, "1").status() == 409

@@ -1,9 +1,9 @@
 // Readings that are too old, or are dated ahead, through the real server.
 import random
 import server/scenarios { day, move_clock }
-import ./file { Order, Reading }
+import ./file { Reading }
 import ./orders
-import ./samples { file_of, finding_of, start }
+import ./samples { finding_of, order_to, start, with_order }
 import ./scenes {
   carry_out, column, curator, expect_status, has_no_work, new_file, new_site, post_recheck,
   post_write_off, read_as, show, site_with_copy, take_order, with_delft, with_server,
@@ -126,12 +126,10 @@ test "a discard waits for a site whose reading is dated ahead" {
 }
 
 test "an open discard isn't listed while a good reading is dated more than a day ahead" {
-  var file = file_of("aa d d@0")
-  order = Order { id: "1", task: :discard, issued: start }
+  var file = with_order("aa d d@0", :discard)
   lead = each(day, day + 1ms)
-  file.replicas[0].standing = :released
   file.replicas[1].latest = Reading { finding: finding_of('d'), at: start + lead }
-  expect orders.still_stands(file, 0, order, start) == (lead == day)
+  expect orders.still_stands(file, 0, order_to(:discard), start) == (lead == day)
 }
 
 test "an overdue reading still comes after more urgent ones" {

@@ -1,6 +1,6 @@
-// Builds files for the tests that need no server.
+// Builds files and orders for the tests that need no server.
 import ./checksum { Checksum }
-import ./file { File, Finding, Reading, Replica }
+import ./file { CopyOrder, File, Finding, Order, Reading, Replica, Task }
 
 pub const start = Moment.from_seconds(1_800_000_000)
 
@@ -36,5 +36,33 @@ pub fn file_of(copies: Str) -> File {
     file.replicas.push(replica)
   }
 
+  file
+}
+
+pub fn order_to(task: Task, issued: Moment = start, id: Str = "1") -> Order {
+  Order { id, task, issued }
+}
+
+// An order for this site to make a new copy from copy 0.
+pub fn copy_order_for(site: Str, issued: Moment = start, id: Str = "1") -> CopyOrder {
+  CopyOrder { id, site, source: 0, issued }
+}
+
+// Gives a copy an open order. One to discard it also releases it.
+pub fn give_order(
+  edit file: File,
+  number: Size,
+  task: Task,
+  issued: Moment = start,
+  id: Str = "1",
+) {
+  file.replicas[number].order = order_to(task, issued, id)
+  if task is :discard { file.replicas[number].standing = :released }
+}
+
+// As `file_of`, where copy 0 has order 1 open for this task.
+pub fn with_order(copies: Str, task: Task) -> File {
+  var file = file_of(copies)
+  give_order(edit file, 0, task)
   file
 }

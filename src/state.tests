@@ -1,7 +1,9 @@
 // These break each rule in `State.rules` on purpose. The routes never do, so nothing else would
 // notice if one were weakened.
-import ./file { Conflict, CopyOrder, Order, Placement, Reading, Replica, Standing, Task }
-import ./samples { checksum_of, file_of, finding_of, start }
+import ./file { Conflict, Placement, Reading, Replica, Standing, Task }
+import ./samples {
+  checksum_of, copy_order_for, file_of, finding_of, give_order, order_to, start, with_order,
+}
 import ./site { Limits }
 
 const a_site = Site { limits: Limits { daily_bytes: 100, daily_files: 1 }, key_hash: "" }
@@ -34,8 +36,8 @@ fn may_edit_charged(file: File, change: fn(edit File), now: Moment = start) -> B
 
 fn may_order(task: Task, copies: Str, now: Moment = start, releases: Bool = true) -> Bool {
   may_edit_charged(file_of(copies), file => {
-    file.replicas[0].order = Order { id: "1", task, issued: now }
-    if task is :discard and releases { file.replicas[0].standing = :released }
+    give_order(edit file, 0, task, now)
+    if not releases { file.replicas[0].standing = :stored }
   }, now)
 }
 
@@ -64,10 +66,7 @@ test "a discard needs two bad readings, a recent replacement at the site, and no
   expect not may_order(:discard, each("aa d", "aa d ?@0", "da d@0", "dd d@0", "aa d@0 aa"))
 }
 
-fn order_discard(edit file: File) {
-  file.replicas[0].order = Order { id: "1", task: :discard, issued: start }
-  file.replicas[0].standing = :released
-}
+fn order_discard(edit file: File) { give_order(edit file, 0, :discard) }
 
 test "a moved copy isn't released until it has read right" {
   var file = file_of("aa d@0")
@@ -92,9 +91,7 @@ test "an order can't delete or write over another stored copy" {
   expect not may_edit_charged(file, order_repair)
 }
 
-fn order_repair(edit file: File) {
-  file.replicas[0].order = Order { id: "1", task: :repair(1), issued: start }
-}
+fn order_repair(edit file: File) { give_order(edit file, 0, :repair(1)) }
 
 fn may_add(file: File, site: Str, location: Str, now: Moment = start) -> Bool {
   added = Replica { site, location, source: none, added: now }
@@ -110,8 +107,7 @@ test "a new copy can't go where another may still be" {
 }
 
 test "a new copy can't go where a repair may still write" {
-  var file = file_of("aa d")
-  file.replicas[0].order = Order { id: "1", task: :repair(1), issued: start }
+  file = with_order("aa d", :repair(1))
   expect not may_add(file, "site0", "replacements/1", start + each(0s, 24h - 1ms))
   expect may_add(file, "site0", "replacements/1", start + 24h)
   expect may_add(file, "site0", "replacements/") and may_add(file, "site1", "replacements/1")
@@ -132,21 +128,13 @@ test "a write-off can't end a dispute and leave a copy to be replaced" {
   expect may_write_off(each("aa", "d aa aa", "aa aa aa d", "aa a d", "aa bb d"))
 }
 
-// Copy 0 has an open order for this task.
-fn with_order(copies: Str, task: Task) -> File {
-  var file = file_of(copies)
-  file.replicas[0].order = Order { id: "1", task, issued: start }
-  if task is :discard { file.replicas[0].standing = :released }
-  file
-}
-
 test "a copy isn't written off while its site may delete it" {
   file = with_order("aa d@0", :discard)
   expect not may_edit("marit", file, it => it.replicas[0].standing = :written_off)
 }
 
 test "only a copy's own site is given an order, which starts then and replaces no other" {
-  order = Order { id: "2", task: :reread, issued: start }
+  order = order_to(:reread, id: "2")
   expect may_edit_charged(file_of("?"), it => it.replicas[0].order = order)
   expect not may_edit_charged(with_order("?", :reread), it => it.replicas[0].order = order)
   expect not may_edit_charged(file_of("?"), it => it.replicas[0].order = order, start + 1ms)
@@ -188,7 +176,7 @@ test "only the site that was ordered to discard a copy says that it has" {
 
 test "a new copy starts out stored, and with no order" {
   fresh = Replica { site: "site0", location: "new", source: none, added: start }
-  ordered = Replica { ..fresh, order: Order { id: "1", task: :reread, issued: start } }
+  ordered = Replica { ..fresh, order: order_to(:reread) }
   released = Replica { ..fresh, standing: :released }
   added = each(fresh, ordered, released)
   allowed = is_allowed("marit", file_of("d"), state => {
@@ -221,8 +209,7 @@ fn answer(edit file: File) {
 }
 
 test "a reading comes from the copy's own site, in answer to an order" {
-  var ordered = file_of("d d")
-  ordered.replicas[0].order = Order { id: "1", task: :reread, issued: start }
+  ordered = with_order("d d", :reread)
   expect may_edit("site:site0", ordered, answer)
   expect not may_edit(each("site:site1", "marit"), ordered, answer)
   expect not may_edit("site:site0", file_of("d d"), answer)
@@ -234,7 +221,7 @@ test "a reading counts once, from when it was ordered, and nothing else meets a 
     for _ in 0..2 { answer(edit it) }
   })
 
-  file.replicas[0].order = Order { id: "1", task: :reread, issued: start - 1h }
+  give_order(edit file, 0, :reread, start - 1h)
   expect not may_edit("site:site0", file, answer)
 
   file.replicas[1].needs_recheck = true
@@ -373,9 +360,7 @@ test "usage is never given back" {
 fn may_charge(task: Task, numbers: [Size], usage: Usage, day: Moment = start) -> Bool {
   is_allowed("site:site0", file_of("aa d bb@0"), state => {
     _ = state.files.update("f", file => {
-      for number in numbers {
-        file.replicas[number].order = Order { id: "{number}", task, issued: start }
-      }
+      for number in numbers { give_order(edit file, number, task, id: "{number}") }
     })
 
     state.usage.put(("site0", time.date(day)), usage)
@@ -391,8 +376,6 @@ test "each reading and repair is charged in full, on the day that it's ordered" 
   expect not may_charge(task, [0], full, start + 24h)
 }
 
-const to_new = CopyOrder { id: "1", site: "new", source: 0, issued: start }
-
 // The site "new" is receiving, "site1" is retiring, and two sites should keep each file.
 fn may_copy(
   file: File,
@@ -406,7 +389,7 @@ fn may_copy(
   before.sites.put("site1", Site { ..a_site, mode: :retiring })
   before.files.put("f", file)
   var after = copy before
-  _ = after.files.update("f", it => it.copy_orders.push(CopyOrder { ..to_new, issued: now }))
+  _ = after.files.update("f", it => it.copy_orders.push(copy_order_for("new", now)))
   after.usage.put(("new", time.date(now)), charged)
   saved_state.run_rules(before, after, edit tx)
   tx.broken_rule is none
@@ -429,11 +412,13 @@ test "a site isn't ordered to make a second copy, or after three misses, or besi
   var holding = file_of("d d"), missed = file_of("d"), ordered = file_of("d")
   holding.replicas[1].site = "new"
   missed.missed_by = ["new", "new", "new"]
-  ordered.copy_orders.push(CopyOrder { ..to_new, id: "0", site: each("new", "other") })
+  ordered.copy_orders.push(copy_order_for(each("new", "other"), id: "0"))
   expect not may_copy(holding) and not may_copy(missed) and not may_copy(ordered)
 }
 
-fn with_copy_order() -> File { File { ..file_of("d"), copy_orders: [to_new] } }
+fn with_copy_order() -> File {
+  File { ..file_of("d"), copy_orders: [copy_order_for("new")] }
+}
 
 test "an order for a new copy is kept until its own site reports it, and is counted if it expires" {
   file = with_copy_order()

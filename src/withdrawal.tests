@@ -1,6 +1,6 @@
 import server/saved_state
-import ./file { Order, Reading }
-import ./samples { file_of, start }
+import ./file { Reading }
+import ./samples { file_of, give_order, start }
 import ./site { Limits, Site }
 
 const two_sites = Policy { min_sites: 2, retiring: ["site0"] }
@@ -18,11 +18,9 @@ test "a file can spare a site's copies once enough sites that are staying have g
 test "it can't while there's a dispute, a suspect copy or an open discard at that site" {
   expect not spares(file_of(each("aa d d aa", "a d d", "d d d -")))
 
-  discard = Order { id: "1", task: :discard, issued: start }
   var file = file_of("aa d d d@0 bb d@4")
   number: Size = each(0, 4)
-  file.replicas[number].standing = :released
-  file.replicas[number].order = discard
+  give_order(edit file, number, :discard)
   expect spares(file) == (number == 4)
 }
 
