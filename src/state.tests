@@ -9,9 +9,17 @@ import ./site { Limits }
 const a_site = Site { limits: Limits { daily_bytes: 100, daily_files: 1 }, key_hash: "" }
 const yesterday = start - 24h
 
-// Returns whether the rules let the caller make this edit. Ids with a colon are agents'.
-fn is_allowed(caller: Str, file: File, change: fn(edit State), now: Moment = start) -> Bool {
-  var before = State {}, tx = saved_state.fake_tx(caller, now, if caller.has(':') { 1 } else { 2 })
+// Returns whether the rules let the caller make this edit. Ids with a colon are agents'. The file
+// and site0 are added to `settings`.
+fn is_allowed(
+  caller: Str,
+  file: File,
+  change: fn(edit State),
+  now: Moment = start,
+  settings: State = State {},
+) -> Bool {
+  var before = copy settings
+  var tx = saved_state.fake_tx(caller, now, if caller.has(':') { 1 } else { 2 })
   before.sites.put("site0", a_site)
   before.usage.put(("site0", time.date(yesterday)), Usage { bytes: 50, files: 1 })
   before.files.put("f", file)
@@ -384,15 +392,13 @@ fn may_copy(
   charged: Usage = Usage { bytes: 100, files: 1 },
   now: Moment = start,
 ) -> Bool {
-  var before = State { min_sites: 2 }, tx = saved_state.fake_tx(caller, now, 1)
-  before.sites.put("new", Site { ..a_site, key_hash: "new", mode })
-  before.sites.put("site1", Site { ..a_site, mode: :retiring })
-  before.files.put("f", file)
-  var after = copy before
-  _ = after.files.update("f", it => it.copy_orders.push(copy_order_for("new", now)))
-  after.usage.put(("new", time.date(now)), charged)
-  saved_state.run_rules(before, after, edit tx)
-  tx.broken_rule is none
+  var settings = State { min_sites: 2 }
+  settings.sites.put("new", Site { ..a_site, key_hash: "new", mode })
+  settings.sites.put("site1", Site { ..a_site, key_hash: "site1", mode: :retiring })
+  is_allowed(caller, file, state => {
+    _ = state.files.update("f", it => it.copy_orders.push(copy_order_for("new", now)))
+    state.usage.put(("new", time.date(now)), charged)
+  }, now, settings)
 }
 
 test "a new copy needs a recent good source, no dispute and a file that lacks one" {
