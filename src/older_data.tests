@@ -1,5 +1,5 @@
-// Starts the real server on saved data that has two things at one location. No request can make
-// that, so a program without `State.rules` writes it.
+// Starts the real server on data that an earlier version could have saved. No request can make that
+// today, so a program without `State.rules` writes it.
 import server/rules
 import server/saved_state { Tx }
 import server/scenarios { TestClient, checkpoint, move_clock, run_command }
@@ -57,11 +57,21 @@ fn with_saved(wp51: File, dos: File, scene: fn(TestClient)) {
   )
 }
 
+// ## Clashes, where two things have one location
+
 test "a location that two copies share isn't discarded, and a write-off ends the clash" {
   with_saved(file_of("aa ?=0"), file_of(""), agent => {
     read_as(agent, "d")
     expect has_no_work(agent)
     expect post_write_off(0).text_at("status") == "sound" and has_no_work(agent)
+  })
+}
+
+test "a copy that moves from a shared location has the one that it leaves read again" {
+  with_saved(file_of("d d d=0"), file_of(""), agent => {
+    expect post_move(2, "vault/0").status() == 200 and has_no_work(agent)
+    expect post_move(2, "shelf").status() == 200
+    expect scenes.column(agent.post("/orders", ""), "location") == ["vault/0", "shelf"]
   })
 }
 
@@ -114,6 +124,8 @@ test "an open repair at another file's copy is neither listed nor recorded, whil
   })
 }
 
+// ## Copies whose origin or move wasn't saved
+
 test "a copy whose origin wasn't saved is taken for a registered one, unless a repair wrote there" {
   written = "replacements/{"0a".repeat(16)}"
   var wp51 = file_of("aa d ?<1@0")
@@ -149,13 +161,5 @@ test "a copy whose move wasn't saved with it is known by not being where its ord
     read_as(agent, "d")
     action = if has_moved { "read" } else { "discard" }
     expect take_order(agent, action).text_at("items.0.location") == "vault/0"
-  })
-}
-
-test "a copy that moves from a shared location has the one that it leaves read again" {
-  with_saved(file_of("d d d=0"), file_of(""), agent => {
-    expect post_move(2, "vault/0").status() == 200 and has_no_work(agent)
-    expect post_move(2, "shelf").status() == 200
-    expect scenes.column(agent.post("/orders", ""), "location") == ["vault/0", "shelf"]
   })
 }
