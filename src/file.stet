@@ -180,9 +180,9 @@ pub fn File.add_written(edit self, take written: Replica) -> Size {
   older_data.question_copies_at(edit self, written.site, written.location)
   found = @replicas.find_where(replica => replica.is_present_at(written.site, written.location))
   if found is some(number) { return number }
-
-  // allow(slow-guard): a file has only a few copies
   @replicas.push(written)
+
+  // allow(slow-guard): the lineage is checked on return, and a file has only a few copies
   @replicas.size - 1
 }
 
