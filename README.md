@@ -1,31 +1,121 @@
 # Preservation Copy Audit
 
-An HTTP service that schedules integrity checks across a library's storage sites, weighs their
-disagreements, and directs repairs without overwriting the last good copy. It never touches the
-files. An agent at each site asks it for orders and reports back, and curators keep the records and
-decide the hard cases. NOTES.md has the rules, and the choices made where SPEC.md is silent.
+A library keeps copies of its files at several storage sites, where they can decay unnoticed. This
+HTTP service has every copy reread on a schedule, weighs the readings that disagree, and has a
+damaged copy replaced before it's deleted.
 
-## Running it
+The service never touches the files. At each site, a program called an *agent* asks it for *orders*,
+carries them out and reports back. People called *curators* keep the records, and decide the cases
+where the evidence conflicts.
+
+Start with [a first repair](#a-first-repair). Before you rely on the service, read its
+[limits](#limits) and [what's proved](#whats-proved-and-what-isnt). NOTES.md lists the numbered
+rules that must always hold, and the finer points that this page leaves out.
+
+## The words used here
+
+A *checksum* is a short fingerprint of a file's contents. When a curator *deposits* a file, its
+checksum goes in the *deposit record*. That is the *accepted* checksum, unless a curator later
+decides on another.
+
+A file's copies are numbered from 0. Each has a *location*, which is its path at its site, and a
+*source*, which is the copy that it was made from. The source is null for a copy that was made from
+the deposited medium itself. A *move* is a change of location within a site.
+
+A *reading* is an agent's report on one copy. It's *right* if it gives the accepted checksum. It's
+*bad* if it gives another, or if the copy is missing or unreadable, which gives no checksum. A
+reading's age counts from when it was ordered. A *recheck* is a call for a new reading, which only
+one that's ordered afterward can meet.
+
+Each copy has a `condition`. In any of the first four, it's said to be *stored*.
+
+| `condition` | Meaning |
+|-|-|
+| `unread` | It has never been read |
+| `good` | Its latest reading was right |
+| `suspect` | Its latest reading was bad, but it hasn't failed twice in a row |
+| `damaged` | Its last two readings were both bad |
+| `released` | Its site has been ordered to delete it. It may be gone at any time, so it's never reread, copied from or counted as good again |
+| `discarded` | Its site has reported deleting it |
+| `written_off` | A curator has taken it out of the audit, which deletes nothing |
+
+A copy has *passed* if it's good, its latest reading is less than seven days old, and it isn't
+waiting for a recheck. The service only orders a copy to be made from one that has passed.
+
+A *witness* is one independent piece of evidence for a checksum. The deposit record is a witness,
+and so is each stored or released copy that gives that checksum. But a source that isn't good is
+*doubtful*, and may have handed on its damage, so it and all its descendants are one witness between
+them. A copy stays a witness for each wrong checksum that it has given until it reads right or a
+curator decides against that, however it decays meanwhile.
+
+A file is in *dispute* if it has no good copy, if another checksum has as many witnesses as the
+accepted one (a *tie*), or if two witnesses agree on another checksum (a *conflict*). Decay doesn't
+give the same wrong checksum twice, so that's a conflict even if they're outnumbered.
+
+## A first repair
+
+You need `stet`, `curl`, `jq` and `sha256sum`. Run this page's examples in order, in one Bash shell
+at the top of the project, starting with no data/ folder. This builds the server, starts it and waits
+until it answers:
 
     stet build
-    export CURATOR=$(head -c 24 /dev/urandom | base64)
+    CURATOR=$(head -c 24 /dev/urandom | base64)
     CURATOR_TOKENS="marit:$CURATOR" tmp/main &
+    SERVER=$!
+    curl -sf -o /dev/null --retry 30 --retry-delay 1 --retry-connrefused 127.0.0.1:8080/healthz
 
-`CURATOR_TOKENS` is a comma-separated list of `name:token`. It listens on `HOST` and `PORT`
-(127.0.0.1:8080), and keeps its data in the folder `DATA` (data/).
+`CURATOR_TOKENS` is a comma-separated list of `name:token`. The server listens on `HOST` and `PORT`
+(127.0.0.1:8080), and keeps its data in the folder `DATA` (data/). When you've finished with the
+examples, stop it with `kill $SERVER`.
 
-This adds a site, a file and a copy, and has the site's agent verify the copy:
+You'll play the curator and both agents, so no real files are needed. `call` sends a request with a
+token. `work` takes an agent's next order, prints it and sends a report.
 
-    call() { curl -s -H "Authorization: Bearer $1" "127.0.0.1:8080$2" ${3:+--json "$3"}; }
+    call() { curl -s -H "Authorization: Bearer $1" "127.0.0.1:8080$2" "${@:3}"; }
+    add_site() {
+      call $CURATOR /sites --json '{"name":"'$1'","daily_bytes":1000,"daily_files":100}' | jq -r .key
+    }
+    work() {
+      ORDER=$(call $1 '/orders?limit=1' -X POST | jq '.items[0]')
+      jq -r '.action + " " + .location' <<< "$ORDER"
+      call $1 /orders/$(jq -r .id <<< "$ORDER")/report --json "$2"
+    }
+    summary() { jq -c '[.status, .copies[].condition]'; }
+
     SUM=$(printf hello | sha256sum | cut -c 1-64)
+    RIGHT='{"result":"read","checksum":"'$SUM'"}'
+    WRONG='{"result":"read","checksum":"'$(printf jello | sha256sum | cut -c 1-64)'"}'
+    DONE='{"result":"done"}'
 
-    AGENT=$(call $CURATOR /sites '{"name":"delft","daily_bytes":1000000,"daily_files":100}' | jq -r .key)
-    call $CURATOR /files '{"name":"wp51","title":"WordPerfect 5.1","size":5,"checksum":"'$SUM'"}'
-    call $CURATOR /files/wp51/copies '{"site":"delft","location":"vault/wp51.img","source":null}'
+Add two sites, which gives you their agents' keys. Then deposit a file, and register a copy at each.
+The comments show what's printed.
 
-    ORDER=$(call $AGENT /orders '{}' | jq -r '.items[0].id')
-    call $AGENT /orders/$ORDER/report '{"result":"read","checksum":"'$SUM'"}'
-    call $CURATOR /files/wp51 | jq .status    # "sound"
+    DELFT=$(add_site delft)
+    LEIDEN=$(add_site leiden)
+    call $CURATOR /files \
+      --json '{"name":"wp51","title":"WordPerfect 5.1","size":5,"checksum":"'$SUM'"}' | summary
+    # ["no_copies"]
+    for SITE in delft leiden; do
+      call $CURATOR /files/wp51/copies \
+        --json '{"site":"'$SITE'","location":"vault/wp51.img","source":null}' | summary
+    done
+    # ["checking","unread"]
+    # ["checking","unread","unread"]
+
+Leiden's copy reads right. Delft's doesn't, so it's read a second time, which confirms the damage.
+
+    work $LEIDEN "$RIGHT"                  # read vault/wp51.img
+    work $DELFT "$WRONG"                   # read vault/wp51.img
+    work $DELFT "$WRONG"                   # read vault/wp51.img
+    call $CURATOR /files/wp51 | summary    # ["repairing","damaged","good"]
+
+Delft is ordered to write a replacement from Leiden's copy, and to read it. Only then is it told to
+delete the damaged copy. ORDER_ID stands for the repair's id.
+
+    work $DELFT "$DONE"                    # repair replacements/ORDER_ID
+    work $DELFT "$RIGHT"                   # read replacements/ORDER_ID
+    work $DELFT "$DONE"                    # discard vault/wp51.img
+    call $CURATOR /files/wp51 | summary    # ["sound","discarded","good","good"]
 
 ## How damage is mended
 
@@ -74,65 +164,19 @@ Decide a `tied` or `conflict` case before you write off any of its copies. A cop
 is no witness. So a write-off gets 409 `decision_needed` if it would end such a case, and leave both
 a good copy and a damaged or released one.
 
-## Keeping every file at enough sites
-
-`PUT /policy` sets `min_sites`, from 1 to 10, which starts at 1. Each site has a `mode`. Neither
-setting changes a file's `revision`, or cancels an order.
-
-| `mode` | |
-|-|-|
-| `holding` | It keeps the copies that it has. Every site starts this way |
-| `receiving` | It also makes new copies of the files that lack a site |
-| `retiring` | It works as before and can be a source, but never counts toward `min_sites` |
-
-A site *covers* a file if it has an open `copy` order for it, or stores a copy in any condition and
-hasn't given up on repairs. While fewer than `min_sites` cover a file, the first receiving site to
-ask that has no stored or released copy is given a `copy` order. Like a repair, that needs a source
-that has passed in the last seven days, and no dispute. If only the reading is lacking, the good
-copies are read again at once.
-
-After three of a site's orders to copy a file have expired in a row, it isn't given that file until
-you ask for a recheck. A site is never given a file that's larger than its `daily_bytes`. Neither
-opens a case, so watch `?status=short`.
-
-## Retiring a site
-
-Here Delft closes and Utrecht takes over, with every file kept at two sites.
-
-    put() { curl -s -X PUT -H "Authorization: Bearer $CURATOR" "127.0.0.1:8080$1" --json "$2"; }
-    put /policy '{"min_sites":2}'
-    put /sites/utrecht/mode '{"mode":"receiving"}'
-    put /sites/delft/mode '{"mode":"retiring"}'
-
-Keep every agent running, Delft's too. Utrecht copies each file that's now short, and reads it. As
-that goes on, repeat this until `remaining` is 0:
-
-    call $CURATOR /sites/delft/withdraw '{"reason":"Delft is closing."}'
-    # {"written_off":1000,"remaining":4000}
-
-Each call writes off Delft's copies of the first 1,000 files, by name, that can spare them, and
-deletes nothing. Both numbers count copies. A file can spare them when:
-
-- it has no dispute, no suspect copy, and no open discard at that site;
-- `min_sites` staying sites have a good copy that's neither overdue nor waiting for a recheck; and
-- one of those copies has passed in the last seven days. If only that is lacking, they're read again
-  at once.
-
-If `remaining` stops falling, `GET /files?site=delft` lists what's left. Add `&status=case` for the
-files that may need a decision, or `&status=short` for those that need another receiving site. If
-Delft was receiving, let its open `copy` orders end before the last call, since each can add a copy.
-
-A copy that's written off is a doubtful source, so those made from it then count as one witness.
-
 ## Putting a repaired file back at its old path
 
 A repair leaves its file at `replacements/` and the order's id. Wait until the damaged copy is
 `discarded`, which frees its location. Then record the move, and as soon as that gets 200, have the
-site move the file, which it does with no order. Here the replacement is copy 2.
+site move the file, which it does with no order. This goes on from the first repair, where the
+replacement is copy 2.
 
-    call $CURATOR /files/wp51 | jq '.copies[0].condition'    # "discarded"
-    call $CURATOR /files/wp51/copies/2/move '{"location":"vault/wp51.img"}'
-    # At Delft: mv replacements/ORDER_ID vault/wp51.img
+    call $CURATOR /files/wp51/copies/2/move --json '{"location":"vault/wp51.img"}' | summary
+    # ["sound","discarded","good","good"]
+
+Delft now moves the file, and its agent is ordered to read it there.
+
+    work $DELFT "$RIGHT"                   # read vault/wp51.img
 
 Any other move within a site is recorded the same way. The copy keeps its number, source, readings
 and condition, and its old location is free again. The file's `revision` goes up by one, and its
@@ -177,10 +221,14 @@ Registering or moving a copy there gets 409 `location_taken`. Registering a file
 an open order to copy it gets 409 `site_has_copy`.
 
 So to record a file that was restored in place, write off the old copy, and then register the new
-one with its source. Here copy 0 was restored from copy 1. For the deposited medium, send null.
+one with its source. Going on from the last example, Leiden's copy 1 is restored from Delft's copy 2.
 
-    call $CURATOR /files/wp51/copies/0/write-off '{"reason":"Restored in place."}'
-    call $CURATOR /files/wp51/copies '{"site":"delft","location":"vault/wp51.img","source":1}'
+    call $CURATOR /files/wp51/copies/1/write-off --json '{"reason":"Restored in place."}' | summary
+    # ["sound","discarded","written_off","good"]
+    call $CURATOR /files/wp51/copies \
+      --json '{"site":"leiden","location":"vault/wp51.img","source":2}' | summary
+    # ["checking","discarded","written_off","good","unread"]
+    work $LEIDEN "$RIGHT"                  # read vault/wp51.img
 
 It's safest to write it off before you touch the file. If that gets 409 `discard_pending`, the site
 holds an order to delete that location, so wait until the order is reported or has expired. If it
@@ -209,6 +257,61 @@ Older saved data may already have two copies of a file at one location. That loc
 discarded while another stored copy has it, so a file with a damaged copy there stays `repairing`.
 End the clash by writing one of them off, normally the older. If an agent may already have deleted
 or written over a copy, ask for a recheck of its file.
+
+## Keeping every file at enough sites
+
+`PUT /policy` sets `min_sites`, from 1 to 10, which starts at 1. Each site has a `mode`. Neither
+setting changes a file's `revision`, or cancels an order.
+
+| `mode` | |
+|-|-|
+| `holding` | It keeps the copies that it has. Every site starts this way |
+| `receiving` | It also makes new copies of the files that lack a site |
+| `retiring` | It works as before and can be a source, but never counts toward `min_sites` |
+
+A site *covers* a file if it has an open `copy` order for it, or stores a copy in any condition and
+hasn't given up on repairs. While fewer than `min_sites` cover a file, the first receiving site to
+ask that has no stored or released copy is given a `copy` order. Like a repair, that needs a source
+that has passed in the last seven days, and no dispute. If only the reading is lacking, the good
+copies are read again at once.
+
+After three of a site's orders to copy a file have expired in a row, it isn't given that file until
+you ask for a recheck. A site is never given a file that's larger than its `daily_bytes`. Neither
+opens a case, so watch `?status=short`.
+
+## Retiring a site
+
+Going on from the last example, Delft closes and Utrecht takes over, with every file kept at two
+sites.
+
+    UTRECHT=$(add_site utrecht)
+    call $CURATOR /policy -X PUT --json '{"min_sites":2}' | jq .min_sites                   # 2
+    call $CURATOR /sites/utrecht/mode -X PUT --json '{"mode":"receiving"}' | jq -r .mode    # receiving
+    call $CURATOR /sites/delft/mode -X PUT --json '{"mode":"retiring"}' | jq -r .mode       # retiring
+
+Keep every agent running, Delft's too. Utrecht copies each file that's now short, and reads it.
+
+    work $UTRECHT "$DONE"                  # copy copies/ORDER_ID/wp51
+    work $UTRECHT "$RIGHT"                 # read copies/ORDER_ID/wp51
+
+As that goes on, repeat this *withdrawal* until `remaining` is 0:
+
+    call $CURATOR /sites/delft/withdraw --json '{"reason":"Delft is closing."}' | jq -c .
+    # {"written_off":1,"remaining":0}
+
+Each call writes off Delft's copies of the first 1,000 files, by name, that can spare them, and
+deletes nothing. Both numbers count copies. A file can spare them when:
+
+- it has no dispute, no suspect copy, and no open discard at that site;
+- `min_sites` staying sites have a good copy that's neither overdue nor waiting for a recheck; and
+- one of those copies has passed in the last seven days. If only that is lacking, they're read again
+  at once.
+
+If `remaining` stops falling, `GET /files?site=delft` lists what's left. Add `&status=case` for the
+files that may need a decision, or `&status=short` for those that need another receiving site. If
+Delft was receiving, let its open `copy` orders end before the last call, since each can add a copy.
+
+A copy that's written off is a doubtful source, so those made from it then count as one witness.
 
 ## The API
 
@@ -271,10 +374,6 @@ They trust Stet's store and server libraries, and they share these limits:
   ran ahead counts as heard from a day before its false date, and as recent when that date comes.
 - That a route reads its request rightly, and then saves and sends the proved answer, is only
   tested. That gap doesn't affect the rules under "Of every route and job".
-
-Here a copy has *passed* if it's stored, its latest reading matched the accepted checksum and was
-ordered in the last seven days, and it isn't waiting for a recheck. To be *good*, it only has to be
-stored, with a latest reading that matched.
 
 ### Proved
 
