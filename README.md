@@ -55,8 +55,8 @@ give the same wrong checksum twice, so that's a conflict even if they're outnumb
 ## A first repair
 
 You need `stet`, `curl`, `jq` and `sha256sum`. Run this page's examples in order, in one Bash shell
-at the top of the project, starting with no data/ folder. This builds the server, starts it and waits
-until it answers:
+at the top of the project, starting with no data/ folder. This builds the server, starts it and
+waits until it answers:
 
     stet build
     CURATOR=$(head -c 24 /dev/urandom | base64)
@@ -73,7 +73,8 @@ token. `work` takes an agent's next order, prints it and sends a report.
 
     call() { curl -s -H "Authorization: Bearer $1" "127.0.0.1:8080$2" "${@:3}"; }
     add_site() {
-      call $CURATOR /sites --json '{"name":"'$1'","daily_bytes":1000,"daily_files":100}' | jq -r .key
+      call $CURATOR /sites \
+        --json '{"name":"'$1'","daily_bytes":1000,"daily_files":100}' | jq -r .key
     }
     work() {
       ORDER=$(call $1 '/orders?limit=1' -X POST | jq '.items[0]')
@@ -119,22 +120,26 @@ delete the damaged copy. ORDER_ID stands for the repair's id.
 
 ## How damage is mended
 
-1. A reading that disagrees with the record makes a copy `suspect`, and a second reading is ordered.
-   If that disagrees too, the copy is `damaged`, and the other sites' readings are brought up to
-   date.
-2. The witnesses for each checksum are counted. The deposit record is one, and so is each copy,
-   except that copies descended from the same doubtful source are one between them. A copy that has
-   given a wrong checksum stays a witness for it until it reads right, however it decays meanwhile.
-3. If a good copy exists, no other checksum has more than one witness and no conflict has been kept
-   (below), the site is ordered to write a replacement beside the damaged copy, and then to read it.
-   Otherwise a case opens.
-4. Once the replacement has passed and every other copy has been heard, the damaged copy is
-   `released`: its site is ordered to discard it. A good copy whose reading is dated more than a day
-   ahead hasn't been heard. If a curator registered or moved the replacement, the damaged copy is
-   first read once more, and stays if it reads right. A copy that hasn't read right since its own
-   latest move is never released.
+A new copy is read at once, and a healthy one every 90 days. Each site may be given `daily_bytes`
+and `daily_files` of work in a UTC day, which are counted when the work is handed out.
 
-A file's `status` is `no_copies`, `checking`, `sound`, `short`, `overdue`, `repairing` or `case`.
+1. A bad reading makes a copy `suspect`, and a second reading is ordered. If that's bad too, the
+   copy is `damaged`, and the other sites' readings are brought up to date.
+2. The witnesses for each checksum are counted. If the file is in dispute, a *case* opens for a
+   curator, and nothing is repaired, copied or discarded.
+3. Otherwise the site is ordered to write a replacement beside the damaged copy, from one that has
+   passed, and then to read it.
+4. Once the replacement has passed and every stored copy has been heard, the damaged copy is
+   `released`, and its site is ordered to discard it.
+
+A copy has been *heard* if it isn't waiting for a recheck, and is either damaged or has a right
+latest reading from the week before the damaged copy's last one or later. A right reading that's
+dated more than a day ahead doesn't count. So a silent site, which could still make a tie, holds up
+a discard until it reports or you write off its copy.
+
+A file's `status` is `sound` when all its remaining copies are good, and `no_copies` when none
+remains. It's `checking` while a copy is unread or suspect. Once one is damaged or released, it's
+`repairing`, or `case` if it needs a curator.
 
 A file that would be `sound` is `overdue` while the latest reading of a stored copy was ordered 97
 days ago or more, which is a week past its routine reading. The same goes for a reading that's dated
@@ -155,10 +160,10 @@ A case is one of these:
 | `repairs_failing` | A repair is still needed, and three orders for it have expired in a row | The same, or ask for a recheck to try again |
 | `move_unconfirmed` | A damaged copy hasn't read right since its latest move, and no other case applies. It holds up no other work | Move it to its true location, or write it off |
 
-A conflict is *kept* when a bad reading or a reported discard takes a wrong checksum from two or
-more witnesses down to one. The file stays in dispute until you decide, or no stored or released
-copy is a witness for that checksum. It's also settled if the source that those copies all came from
-reads as that very checksum.
+A wrong checksum can fall from two or more witnesses to one with nothing explained, when a discard
+is reported or a bad reading makes their source doubtful. Its conflict is then *kept*. The file
+stays in dispute until you decide, or no stored or released copy is a witness for that checksum.
+It's also settled if the source that those copies all came from reads as that very checksum.
 
 Decide a `tied` or `conflict` case before you write off any of its copies. A copy that's written off
 is no witness. So a write-off gets 409 `decision_needed` if it would end such a case, and leave both
@@ -184,9 +189,8 @@ history gains a `moved` event with `copy`, `from` and `to`. Sending the location
 already has changes nothing.
 
 The copy is then read at its new location, and is neither relied on nor released until it has read
-right there. An open order to read the old one is closed, and still counts against its day. No count
-of expired orders starts again. When the copy first reads right, or later turns `good`, the file's
-suspect and damaged copies at that site are read again before any is released.
+right there, which *confirms* the move. An open order to read the old one is closed, and still
+counts against its day. No count of expired orders starts again.
 
 A refused move changes nothing:
 
@@ -199,19 +203,8 @@ A refused move changes nothing:
 | 409 `discard_pending` | Its site has a released copy of the file, with or without an open order. Wait until that's discarded or written off |
 | 409 `location_taken` | A stored or released copy of any file is there, or an open `repair` or `copy` order writes there |
 
-**The service can't see a move that it hasn't accepted,** so a discard can delete a file that was
-moved without one. If the site has already moved a file when its move is refused:
-
-1. Stop the site's agent at once. Setting `daily_files` to 0 doesn't stop a discard.
-2. Have the site move the file back to the location that's on record.
-3. Ask for a recheck of the file, and of any other that it was moved over. That finds a copy that
-   has been lost already, so it can be repaired.
-4. Start the agent again, and make the move only once it's accepted.
-
-Moves that were saved by a version without `move_unconfirmed` are treated as confirmed. Such a copy
-can be released though it never read right at its new location, so write it off or move it again if
-that was mistyped. If it's still `good`, its first reading there has no other copy read again, so
-ask for a recheck of its file. Nor does an upgrade reopen a conflict that such a version closed.
+If the site has already moved the file when its move is refused, a discard may delete it. Follow the
+steps under [Limits](#limits) at once.
 
 ## Restoring a file in place
 
@@ -221,7 +214,8 @@ Registering or moving a copy there gets 409 `location_taken`. Registering a file
 an open order to copy it gets 409 `site_has_copy`.
 
 So to record a file that was restored in place, write off the old copy, and then register the new
-one with its source. Going on from the last example, Leiden's copy 1 is restored from Delft's copy 2.
+one with its source. Going on from the last example, Leiden's copy 1 is restored from Delft's copy
+2.
 
     call $CURATOR /files/wp51/copies/1/write-off --json '{"reason":"Restored in place."}' | summary
     # ["sound","discarded","written_off","good"]
@@ -234,29 +228,19 @@ It's safest to write it off before you touch the file. If that gets 409 `discard
 holds an order to delete that location, so wait until the order is reported or has expired. If it
 gets `decision_needed`, decide the file's case first.
 
+## Rereading a damaged copy
+
 **Spell each location in just one way.** The service takes `vault/f` and `./vault/f` for two places,
-so discarding one deletes the other. As a safeguard, when a copy that you registered turns `good`,
-each damaged copy of that file at the site is read again before it can be released. If the two are
-one place, both then read right, and both stay. **Write off one of the two records then,** or they
-count as two witnesses. That deletes nothing.
+so discarding one deletes the other. A link can give a place a second name too.
 
-A moved copy has the same safeguard, whatever its new location. The file's other stored copies at
-the site are also read again at once if their location differs from the old or the new one only by
-`.`, `..`, extra slashes or ASCII case.
+There is a safeguard for a copy whose location you gave, by registering or moving it. Whenever that
+copy turns `good`, by a reading or a decision, and when its move is confirmed, the file's suspect
+and damaged copies at the site's other locations are read again before any is released. A move also
+has the file's other stored copies at the site read at once, if their location differs from the old
+or the new one only by `.`, `..`, extra slashes or ASCII case.
 
-The safeguards have limits. A place can still be deleted under its other spelling if:
-
-- the two spellings belong to different files;
-- that one reading is bad, because the place decayed again or couldn't be read just then;
-- the old copy was already `released`, so write that off before you restore it;
-- a file was moved there, and the service hasn't accepted that move; or
-- the new copy passed under a version of the service without the safeguard. Ask for a recheck of
-  such a file.
-
-Older saved data may already have two copies of a file at one location. That location isn't
-discarded while another stored copy has it, so a file with a damaged copy there stays `repairing`.
-End the clash by writing one of them off, normally the older. If an agent may already have deleted
-or written over a copy, ask for a recheck of its file.
+If two records are one place, both then read right, and both stay. **Write off one of them then,**
+or they count as two witnesses. [Limits](#limits) says what this safeguard misses.
 
 ## Keeping every file at enough sites
 
@@ -268,6 +252,8 @@ setting changes a file's `revision`, or cancels an order.
 | `holding` | It keeps the copies that it has. Every site starts this way |
 | `receiving` | It also makes new copies of the files that lack a site |
 | `retiring` | It works as before and can be a source, but never counts toward `min_sites` |
+
+A site that isn't retiring is *staying*.
 
 A site *covers* a file if it has an open `copy` order for it, or stores a copy in any condition and
 hasn't given up on repairs. While fewer than `min_sites` cover a file, the first receiving site to
@@ -285,9 +271,10 @@ Going on from the last example, Delft closes and Utrecht takes over, with every 
 sites.
 
     UTRECHT=$(add_site utrecht)
-    call $CURATOR /policy -X PUT --json '{"min_sites":2}' | jq .min_sites                   # 2
-    call $CURATOR /sites/utrecht/mode -X PUT --json '{"mode":"receiving"}' | jq -r .mode    # receiving
-    call $CURATOR /sites/delft/mode -X PUT --json '{"mode":"retiring"}' | jq -r .mode       # retiring
+    put() { call $CURATOR $1 -X PUT --json "$2"; }
+    put /policy '{"min_sites":2}' | jq .min_sites                   # 2
+    put /sites/utrecht/mode '{"mode":"receiving"}' | jq -r .mode    # receiving
+    put /sites/delft/mode '{"mode":"retiring"}' | jq -r .mode       # retiring
 
 Keep every agent running, Delft's too. Utrecht copies each file that's now short, and reads it.
 
@@ -360,6 +347,43 @@ copy is done, when it reads right, or when a curator asks for a recheck.
 An agent that has held an order for a while should check that `GET /orders` still lists it. So
 should one that has retried `POST /orders` under an `Idempotency-Key`, since it gets the first reply
 again, however old that is.
+
+## Limits
+
+### Limits that can cost a copy
+
+**The service can't see a move that it hasn't accepted,** so a discard can delete a file that was
+moved without one. If the site has already moved a file when its move is refused:
+
+1. Stop the site's agent at once. Setting `daily_files` to 0 doesn't stop a discard.
+2. Have the site move the file back to the location that's on record.
+3. Ask for a recheck of the file, and of any other that it was moved over. That finds a copy that
+   has been lost already, so it can be repaired.
+4. Start the agent again, and make the move only once it's accepted.
+
+**A place can be deleted under another spelling.** [Rereading](#rereading-a-damaged-copy) doesn't
+save it if the two spellings belong to different files, if that one reading is bad, or if the old
+copy was already `released`. Spell each location in one way, and write off a copy before you restore
+it.
+
+### Data from an earlier version
+
+These apply only to data that an earlier version of the service saved, and can cost a copy too. Go
+through them after an upgrade, before you start the agents.
+
+- **A witness may be missing.** The earliest versions forgot a copy's wrong checksum once it gave
+  another or couldn't be read, so copies that should be tied can be discarded. Nor does an upgrade
+  reopen a conflict that would be kept today. Read the history of each file that has a damaged copy,
+  and decide it, or write off the copies that mustn't be deleted.
+- **An older move counts as confirmed,** if its version had no `move_unconfirmed`. The copy can be
+  released though it never read right at its new location, so write it off or move it again if that
+  was mistyped.
+- **A damaged copy may not be reread,** if the copy beside it turned good under a version without
+  that safeguard, or was moved under one and is still good. Ask for a recheck of such a file.
+- **Two copies of a file may have one location.** It isn't discarded while another stored copy has
+  it, so a file with a damaged copy there stays `repairing`. End this *clash* by writing one of them
+  off, normally the older. If an agent may already have deleted or written over a copy, ask for a
+  recheck of its file.
 
 ## What's proved, and what isn't
 
@@ -502,11 +526,11 @@ These aren't proved. The store tests them as it runs, and saves nothing if one i
 
 ### Only tested
 
-The schedule, its extra readings and its priorities, that repairs and retirements do finish,
-that every order that still stands is listed, that a free location can be registered or moved to,
-that a fitting decision or write-off is accepted, that `revision` goes up with the evidence or a
-move, that a bad first reading has its source rechecked, what curators are shown, starting on older
-data with a clash, races, and recovery from crashes.
+The schedule, its extra readings and its priorities, that repairs and retirements do finish, that
+every order that still stands is listed, that a free location can be registered or moved to, that a
+fitting decision or write-off is accepted, that `revision` goes up with the evidence or a move, that
+a bad first reading has its source rechecked, what curators are shown, starting on older data with a
+clash, races, and recovery from crashes.
 
 So is that an agent's replies don't give away the expected checksum, another site's orders or its
 first reading. An agent can still tell that a reading was bad, since a second one is ordered.
