@@ -59,16 +59,17 @@
   from it, even those that are gone by then. It does so even if it first gave another bad reading.
 - Work is handed out in this order: discards, repairs, second readings, rechecks, comparisons with a
   damaged copy, first readings, routine readings, `copy` orders, and the extra readings that a
-  `copy` order or a withdrawal waits for. The last two go by file name. A file that doesn't fit in
-  the day is passed over, though once about 500 of one kind have been, the rest of that kind wait
-  for another day. For the last two kinds, they only wait for the site's next request.
-- A reading that's due because of a date that's ahead keeps its kind, and comes last of that kind.
-  A first reading, a second one or a recheck never waits for such a date. A comparison waits for
-  eight days at most.
+  `copy` order or a withdrawal waits for. The last two go by file name. A site's copies of one file
+  are taken together, by number, in the place of the most urgent. A file that doesn't fit in the day
+  is passed over, though once about 500 of one kind have been, the rest of that kind wait for
+  another day. For the last two kinds, they only wait for the site's next request.
+- A reading that's due because of a date that's ahead keeps its kind, and comes last of that kind. A
+  first reading, a second one or a recheck never waits for such a date. A comparison waits for eight
+  days at most.
 - If the clock steps back by a minute or less, orders and other changes go by the time before that
   step, until the clock has caught up.
-- An order that was given while the clock ran ahead stays open and listed until it's reported or its
-  false date comes, and its copy gets no other order meanwhile.
+- An order that was given while the clock ran ahead stays open until it's reported or its false date
+  comes, and its copy gets no other order meanwhile.
 - A repair or a `copy` order counts only against the site that receives it. Even a paused site can
   be its source.
 - An order lasts 24 hours. One that expires still counts against the day that it was handed out. A

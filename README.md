@@ -302,9 +302,11 @@ A copy that's written off is a doubtful source, so those made from it then count
 
 ## The API
 
-Bodies are JSON, and a checksum is a SHA-256 in hex. A list comes as `items` and `next`. Pass `next`
-as `?from=` for the following page, and `?limit=` for up to 200 items. To retry a write safely, send
-it with an `Idempotency-Key` header.
+Bodies are JSON, and a checksum is a SHA-256 in hex. A caller sends its token or key as
+`Authorization: Bearer …`. A list comes as `items` and `next`. Pass `next` as `?from=` for the
+following page, and `?limit=` for 1 to 200 items. The `limit` of `GET /orders` counts files instead,
+so a page can have more orders than that. To retry a write safely, send it with an `Idempotency-Key`
+header.
 
 | For curators | Body | |
 |-|-|-|
@@ -340,9 +342,10 @@ it with an `Idempotency-Key` header.
 | `discard` | Deletes `location`, if it's there | `{"result":"done"}` |
 
 An agent must not act on an order after its `expires`, or delete anything without an order. If it
-can't carry one out, it lets it expire, and the work is ordered again. But after three repairs of
-one copy have expired in a row, no more are ordered. That count starts again when a repair of the
-copy is done, when it reads right, or when a curator asks for a recheck.
+can't read a copy, it should report `unreadable`. If it can't carry out another order, it lets it
+expire, and the work is ordered again. But after three repairs of one copy have expired in a row, no
+more are ordered. That count starts again when a repair of the copy is done, when it reads right, or
+when a curator asks for a recheck.
 
 An agent that has held an order for a while should check that `GET /orders` still lists it. So
 should one that has retried `POST /orders` under an `Idempotency-Key`, since it gets the first reply
@@ -366,6 +369,31 @@ save it if the two spellings belong to different files, if that one reading is b
 copy was already `released`. Spell each location in one way, and write off a copy before you restore
 it.
 
+**A mistyped registration gets that location discarded.** The copy fails twice and is repaired, and
+no case opens as it would for a move. The discard may name an unregistered file, or a whole folder.
+If a copy is bad from its first reading, check its location, and write it off if that's wrong.
+
+**A write-off can let a tie end with no decision.** It isn't refused if the copy that agrees with it
+is only suspect, or if a tie remains only because another copy is unread. The remaining copy can
+then be repaired and discarded. Wait until no copy is unread or suspect, and decide the case, before
+you write off one that disagrees.
+
+**A decision goes on hiding the checksums that it set aside,** even after their copies have read
+right. If they agree on that checksum again, no case opens, and they're repaired and discarded. Look
+for `"overruled":true` on a decided file that returns to `repairing`, and decide again if you've
+changed your mind.
+
+**A clock that jumps ahead expires a discard that an agent still holds.** Once the clock is put
+right, the copy can be written off and another moved to its location, which the agent then deletes
+while the file stays `sound`. Reuse no such location for 24 hours after a jump, and ask for a
+recheck if you already have.
+
+**A wrong clock can make an old reading look recent.** Damage that's confirmed while the clock is
+behind can be discarded without hearing a silent site. A reading that's dated ahead counts as heard
+from a day before its false date, and as recent when that comes, unless the copy is read again.
+After you correct the clock, ask for a recheck of each file that has a damaged copy, before you let
+the agents go on.
+
 ### Data from an earlier version
 
 These apply only to data that an earlier version of the service saved, and can cost a copy too. Go
@@ -385,19 +413,69 @@ through them after an upgrade, before you start the agents.
   off, normally the older. If an agent may already have deleted or written over a copy, ask for a
   recheck of its file.
 
+### Limits that can hold up the audit
+
+**A copy that was found damaged and released while the clock ran ahead isn't discarded** once the
+clock is put right, and its file stays `repairing`. Write it off, and have the site delete it by
+hand. If that gets `discard_pending`, its order is still open but unlisted. Check that the
+replacement is good, and have the agent carry out and report that order, whose id is in the history.
+
+**A reading that keeps expiring is ordered again without end.** No case opens, and it can take up a
+small site's whole day. If a file stays `checking` or `overdue`, look for `expired` in its history,
+and have the agent report `unreadable`, or write off the copy.
+
+**No room is kept for a large file.** One that's nearly a site's `daily_bytes` fits only on a day
+with no earlier work, so its reading or its `copy` order can wait for months. Keep `daily_bytes`
+well above the largest file.
+
+**A file that no receiving site has room for is reread every week,** for a `copy` order that never
+comes. Those readings can hold up the copying of files that come later by name. Raise a receiving
+site's limits until the file fits.
+
+**A site that has only a released copy gets no more work on that file.** That happens if you write
+off the replacement and the discard expires. The file stays `repairing`, so neither `?status=case`
+nor `?status=short` lists it. Write off the released copy too, so that the site can take a new one.
+
+**A decision doesn't hold for copies that were missing or unreadable when it was made.** If they
+give their wrong checksum again, the same case opens. Decide it again.
+
+**A recheck can take the day's last place ahead of a second reading,** when a site has two copies of
+one file. The second reading then waits for the next day, unless you raise the site's limits.
+
+**An agent that holds an order to copy from a moved copy still has the old location.** If another
+file has taken that, it copies the wrong one, which the next reading catches at the cost of a
+repair. Let such an order end before you move its source.
+
+### Sizes and speed
+
+A curator can't register a copy of a file that already has 30 stored or released ones.
+
+Files are kept in memory, and their history on disk. 30,000 files with three copies each took 90 MB.
+`?status=overdue` and `?status=short` look through the sound files too, which took 20 ms at that
+size. While a site is receiving or retiring, a request for orders may look through the files that
+have too few sites or a retiring one, which took up to 45 ms for 30,000. A withdrawal of 1,000 files
+took 50 ms. With 29 copies of each at the site it took 3 s, and got 413 if its reason also had 4,000
+bytes, so shorten the reason if you see that.
+
 ## What's proved, and what isn't
 
-The claims are worded in src/terms.stet and src/rules.stet, apart from the code that plans the work.
-They trust Stet's store and server libraries, and they share these limits:
+A rule is *proved* if `stet prove` has shown that it holds for every input. It's *checked on every
+change* if the running service refuses to save anything that breaks it. It's *only tested* if `stet
+test --scripts` tries it on chosen and random cases.
 
-- They're about what's been recorded. Nothing can check that an agent tells the truth, or does just
-  what it's told, or that a copy is where a curator says.
-- Two locations count as one place only if they're spelled the same. So no proof stops a discard
-  from deleting a good copy under another spelling, or inside a folder that it names.
-- A reading's age goes by its recorded date. So unless its copy is read again, one from a clock that
-  ran ahead counts as heard from a day before its false date, and as recent when that date comes.
-- That a route reads its request rightly, and then saves and sends the proved answer, is only
-  tested. That gap doesn't affect the rules under "Of every route and job".
+In short, it's proved that a repair uses only a source that has passed, that a damaged copy is kept
+until its site has another that has passed, that neither a repair nor a discard is ordered during a
+dispute, that witnesses are counted as described above, and that a site's work stays within its
+limits. That the work is handed out on time, and that repairs finish, is only tested.
+
+The proved statements, called claims, are worded in src/terms.stet and src/rules.stet, apart from
+the code that plans the work. The rule numbers below are those of NOTES.md. The proofs trust Stet's
+store and server libraries, and go by what's been recorded: agents' reports, locations as they're
+spelled, and the clock's dates. Nothing can check that an agent tells the truth or does just what
+it's told, and no proof rules out the [limits](#limits) above.
+
+That a route reads its request rightly, and then saves and sends the proved answer, is only tested.
+That gap doesn't affect the rules under "Of every route and job".
 
 ### Proved
 
@@ -425,9 +503,9 @@ They trust Stet's store and server libraries, and they share these limits:
 - A discard's `location` has no stored copy of the file but the damaged one, and the site keeps a
   copy at another location that has passed.
 - A discard's copy has no move that's unconfirmed.
-- A discard has waited for the other sites. Each stored copy has failed twice, or has a good reading
-  from the week before the damaged copy's last one or later, and at most a day ahead. None is
-  waiting for a recheck.
+- By the recorded dates, a discard has waited for the other sites. Each stored copy has failed
+  twice, or has a good reading from the week before the damaged copy's last one or later, and at
+  most a day ahead. None is waiting for a recheck.
 - There's no dispute, unless it's a reading.
 
 A reply that's repeated for an `Idempotency-Key` was right when it was first given, and isn't
@@ -481,8 +559,8 @@ are only tested.
 - No repair is ordered for a copy whose count of expired repairs has reached three (rule 12).
 - A copy is discarded only after it's released, isn't written off while it has an order to discard
   it, and never comes back.
-- No write-off ends a dispute and leaves a damaged or released copy (rule 11). It may leave a
-  suspect one, which can then be replaced with no decision.
+- No write-off ends a dispute and leaves a damaged or released copy (rule 11). Later readings can
+  still end the dispute with no decision, as [Limits](#limits) says.
 - Only a copy's own site is given an order for it, reports a reading or reports a discard. A reading
   answers an order and counts once. A recheck is met only by a reading that was ordered after it.
 - An order to repair, copy or discard is only given to the site that asks, and is kept until that
@@ -540,10 +618,3 @@ they're told, and curators who change their minds or ask for rechecks. Another h
 and write off copies at random while agents hold orders. Others draw restorations under a second
 spelling, sites that can't make their repairs, jumps of the clock, changes of the settings with
 withdrawals among them, and moves within a site, some of them mistyped, made late or through a link.
-
-Files are kept in memory, and their history on disk. 30,000 files with three copies each took 90 MB.
-`?status=overdue` and `?status=short` look through the sound files too, which took 20 ms at that
-size. While a site is receiving or retiring, a request for orders may look through the files that
-have too few sites or a retiring one, which took up to 45 ms for 30,000. A withdrawal of 1,000 files
-took 50 ms. With 29 copies of each at the site it took 3 s, and got 413 if its reason also had 4,000
-bytes, so shorten the reason if you see that.

@@ -15,7 +15,7 @@ import ./state { State }
 import ./terms { is_listable, is_safe_source, only_gains_orders }
 
 // How many files that don't fit in the rest of the day are passed over in each queue. The oldest
-// stays at the head, and has first claim on tomorrow.
+// stays at the head of its queue, but no room is kept for it.
 const lookahead = 500
 
 // An order is for the copy with this number, or for one that isn't there yet.
