@@ -139,7 +139,8 @@ a discard until it reports or you write off its copy.
 
 A file's `status` is `sound` when all its remaining copies are good, and `no_copies` when none
 remains. It's `checking` while a copy is unread or suspect. Once one is damaged or released, it's
-`repairing`, or `case` if it needs a curator.
+`repairing`, or `case` if it needs a curator. Its `revision` is a number that goes up whenever its
+evidence changes.
 
 A file that would be `sound` is `overdue` while the latest reading of a stored copy was ordered 97
 days ago or more, which is a week past its routine reading. The same goes for a reading that's dated
@@ -147,7 +148,8 @@ more than a day ahead, and that copy is due to be read at once. Time alone bring
 doesn't change the file's `revision` or the priority of its work.
 
 A file's `good_sites` is the number of sites that have a good copy and aren't retiring. While that's
-below `min_sites`, a file that would be `sound` is `short`.
+below `min_sites`, which [you set](#keeping-every-file-at-enough-sites), a file that would be
+`sound` is `short`.
 
 A case is one of these:
 
@@ -214,8 +216,8 @@ Registering or moving a copy there gets 409 `location_taken`. Registering a file
 an open order to copy it gets 409 `site_has_copy`.
 
 So to record a file that was restored in place, write off the old copy, and then register the new
-one with its source. Going on from the last example, Leiden's copy 1 is restored from Delft's copy
-2.
+one with its source. Going on from the last example, Leiden's copy 1 is restored from copy 2 at
+Delft.
 
     call $CURATOR /files/wp51/copies/1/write-off --json '{"reason":"Restored in place."}' | summary
     # ["sound","discarded","written_off","good"]
@@ -255,11 +257,11 @@ setting changes a file's `revision`, or cancels an order.
 
 A site that isn't retiring is *staying*.
 
-A site *covers* a file if it has an open `copy` order for it, or stores a copy in any condition and
-hasn't given up on repairs. While fewer than `min_sites` cover a file, the first receiving site to
-ask that has no stored or released copy is given a `copy` order. Like a repair, that needs a source
-that has passed in the last seven days, and no dispute. If only the reading is lacking, the good
-copies are read again at once.
+A site *covers* a file if it has an open `copy` order for it, or has a stored copy and isn't a site
+whose repairs are failing, as `repairs_failing` describes. While fewer than `min_sites` cover a
+file, the first receiving site to ask that has no stored or released copy is given a `copy` order.
+Like a repair, that needs a source that has passed, and no dispute. If only the reading is lacking,
+the good copies are read again at once.
 
 After three of a site's orders to copy a file have expired in a row, it isn't given that file until
 you ask for a recheck. A site is never given a file that's larger than its `daily_bytes`. Neither
@@ -463,10 +465,11 @@ A rule is *proved* if `stet prove` has shown that it holds for every input. It's
 change* if the running service refuses to save anything that breaks it. It's *only tested* if `stet
 test --scripts` tries it on chosen and random cases.
 
-In short, it's proved that a repair uses only a source that has passed, that a damaged copy is kept
-until its site has another that has passed, that neither a repair nor a discard is ordered during a
-dispute, that witnesses are counted as described above, and that a site's work stays within its
-limits. That the work is handed out on time, and that repairs finish, is only tested.
+In short, it's proved that a repair uses only a source that has passed, that a damaged copy's
+discard isn't ordered until its site has another that has passed, that neither a repair nor a
+discard is ordered during a dispute, that witnesses are counted as described above, and that a
+site's work stays within its limits. That the work is handed out on time, and that repairs finish,
+is only tested.
 
 The proved statements, called claims, are worded in src/terms.stet and src/rules.stet, apart from
 the code that plans the work. The rule numbers below are those of NOTES.md. The proofs trust Stet's
@@ -479,7 +482,7 @@ That gap doesn't affect the rules under "Of every route and job".
 
 ### Proved
 
-**Of the evidence** (rules 3, 4 and 21):
+**Of the evidence** (rules 3 and 4):
 
 - A checksum's count of witnesses is exact. Copies that share a doubtful source add one between
   them, each other copy adds one, and so does the record. A copy that's gone or set aside adds none.
@@ -493,8 +496,8 @@ That gap doesn't affect the rules under "Of every route and job".
   Which of those settle it is only tested.
 - A decision ends the dispute. It's refused unless it names the file's current `revision`.
 
-**Of each order that an agent is given or that's listed,** at that moment (rules 1 to 3, 7, 8, 14,
-20 and 22):
+**Of each order that an agent is given or that's listed,** at that moment (rules 1 to 3, 7, 8, 18
+and 19):
 
 - It's an open order of the agent's own site. A reading's `location` is that copy's.
 - A repair's `source` is the site and location of a copy that has passed, and its `location` is
@@ -511,12 +514,12 @@ That gap doesn't affect the rules under "Of every route and job".
 A reply that's repeated for an `Idempotency-Key` was right when it was first given, and isn't
 checked again.
 
-**Of a file's status** (rules 13 and 16), alone or in a list: `good_sites` is exact. The status is
-`sound` just when the file has copies left, all of them good and none overdue, at `min_sites` or
-more sites that are staying. It's `short` just when only the sites are lacking, and `overdue` just
-when the copies are all good and one is overdue. That the routes pass the current time and settings,
-and that `?status=` and `?site=` pick the right files, are only tested. A reply that's repeated for
-an `Idempotency-Key` has the status that it first had.
+**Of a file's status** (rule 13), alone or in a list: `good_sites` is exact. The status is `sound`
+just when the file has copies left, all of them good and none overdue, at `min_sites` or more sites
+that are staying. It's `short` just when only the sites are lacking, and `overdue` just when the
+copies are all good and one is overdue. That the routes pass the current time and settings, and that
+`?status=` and `?site=` pick the right files, are only tested. A reply that's repeated for an
+`Idempotency-Key` has the status that it first had.
 
 **Of the work that's handed out** (rule 6): each reading, repair and new copy in a batch adds one
 file and its size to that site's usage for the day, which stays within the site's limits.
@@ -527,9 +530,9 @@ that has passed, no dispute, no recheck and fewer than three expired repairs. So
 for every overdue copy. Finding such copies, and fitting their work into the batch and the day, are
 only tested.
 
-**Of the choice of a new copy** (rule 14): a source is chosen for a site just when too few sites
-cover the file, that site is receiving, has no copy or order and has missed fewer than three, a copy
-has passed, and there's no dispute. Finding such files, and their order, are only tested.
+**Of the choice of a new copy** (rules 2, 3 and 14): a source is chosen for a site just when too few
+sites cover the file, that site is receiving, has no copy or order and has missed fewer than three,
+a copy has passed, and there's no dispute. Finding such files, and their order, are only tested.
 
 **Of a withdrawal** (rule 15): it's refused unless the site is retiring. It changes no copy but by
 writing off that site's, and only if their file can spare them. Each file that it changes is left
@@ -543,12 +546,12 @@ discarded nor written off. If it confirms a move, or turns a moved copy `good`, 
 damaged copy at the site's other locations then waits for a recheck. That's only tested for a move
 in older data, and so is finding the order by its id.
 
-**Of a move** (rule 17): every checksum keeps its count of witnesses. The copy gets the location
-that was sent, waits for a recheck and loses its order to read. Every copy keeps its site, source,
-readings and count of expired repairs, and those at other sites don't change at all. A move to a
-free location is refused just when the copy is gone or unknown, or its site has a released copy of
-the file. That the copy is then given its reading, and which others at the site are reread at once,
-are only tested.
+**Of a move** (rules 16 and 17): every checksum keeps its count of witnesses. The copy gets the
+location that was sent, waits for a recheck and loses its order to read. Every copy keeps its site,
+source, readings and count of expired repairs, and those at other sites don't change at all. A move
+to a free location is refused just when the copy is gone or unknown, or its site has a released copy
+of the file. That the copy is then given its reading, and which others at the site are reread at
+once, are only tested.
 
 **Of every route and job,** including any that's added later:
 
@@ -568,12 +571,12 @@ are only tested.
 - No usage is recorded above a site's limits, and a day's usage never goes down.
 - Deposited checksums, sizes, a copy's site, lineage and history are never rewritten.
 - A copy's location changes only along with a `moved` entry in its file's history, which names the
-  caller, the copy and both locations (rule 18). The copy is then waiting for a recheck, and has no
+  caller, the copy and both locations (rule 16). The copy is then waiting for a recheck, and has no
   order to read or discard it.
-- No copy moves at a site that has a released copy of its file (rule 19).
+- No copy moves at a site that has a released copy of its file (rule 17).
 - A move is unconfirmed until its copy reads right, in answer to an order that was given after it.
-  Until then, that copy isn't released (rule 20).
-- No discard is ordered while a good copy's reading is dated more than a day ahead (rule 22).
+  Until then, that copy isn't released (rule 18).
+- No discard is ordered while a good copy's reading is dated more than a day ahead (rule 19).
 
 **Of who may call** (rule 7): every route is for curators, but for an agent's four and `/healthz`.
 `GET /site` and `GET /orders` look up only the caller's own site. That a token or a key signs in the
@@ -584,14 +587,14 @@ right caller, with the right role, is only tested.
 These aren't proved. The store tests them as it runs, and saves nothing if one is broken:
 
 - A new or moved copy's location isn't taken, by any file's copy or by an open order, and no new
-  order deletes or writes over another stored copy (rules 8, 9 and 14).
+  order deletes or writes over another stored copy (rules 8 and 9).
 - On any route, a `copy` order only goes to a receiving site that has no copy and has missed fewer
   than three, for a file that too few others cover (rule 14). Each expiry adds one to that site's
   count, and only a finished copy or a curator's recheck takes it back to zero.
 - On any route, a copy's wrong checksum stays in the evidence until a curator, a right reading or a
   discard takes it out (rule 3).
 - A kept conflict stays for just as long as a copy is a witness for its checksum, unless that very
-  checksum is read (rule 21).
+  checksum is read (rule 3).
 - When a copy that's recorded as registered or moved turns `good`, even by a decision, each damaged
   copy of the file at its site is marked for a recheck (rule 10). For a copy from older data, that's
   only tested.
@@ -600,7 +603,7 @@ These aren't proved. The store tests them as it runs, and saves nothing if one i
 - Whichever route orders a reading, a repair or a new copy charges it to its site's day (rule 6).
 - Only a curator makes a deposit, a decision, a move or a write-off, sets a reading aside, or
   changes a site or the policy. An agent adds only the copy that it was ordered to write (rules 7
-  and 18).
+  and 16).
 
 ### Only tested
 
